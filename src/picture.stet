@@ -1,0 +1,142 @@
+// Pictures in the binary Netpbm formats, PGM (P5) and PPM (P6).
+//
+// A file is a short text header and then its samples, row by row. A sample takes one byte, or two
+// with the high one first if the header's largest value is over 255. A Picture keeps the file's
+// bytes as they are, and converts a row at a time, so a large frame is never copied whole.
+
+// The bound only keeps a picture's size in bytes within an Int.
+pub type Side = Int where 1 <= it <= 1 << 30
+pub type MaxValue = Int where 1 <= it <= 65_535
+pub type Channels = Int where 1 <= it <= 3
+
+pub table Color | channels: Channels | magic: Str | extension: Str {
+  gray          | 1                  | "P5"       | "pgm"
+  rgb           | 3                  | "P6"       | "ppm"
+}
+
+pub data Shape { width: Side, height: Side, color: Color, max_value: MaxValue }
+
+pub fn Shape.row_samples(self) -> Size { @width * @color.channels }
+
+fn Shape.is_deep(self) -> Bool { @max_value > 255 }
+
+fn Shape.row_bytes(self) -> Size {
+  if @is_deep() { 2 * @row_samples() } else { @row_samples() }
+}
+
+pub type Picture { pub readonly shape: Shape, pub readonly file: List<u8>, header_size: Size }
+
+pub table Damaged | message: Str {
+  unknown_format  | "it isn't a binary PGM or PPM picture"
+  bad_header      | "its header has no valid width, height and largest value"
+  truncated       | "it ends before its last pixel"
+  trailing_bytes  | "it has more data after its last pixel"
+  sample_too_high | "it has a sample above its header's largest value"
+}
+
+const spaces = ascii_set(" \t\r\n\u{b}\u{c}")
+const digits = ascii_set("0123456789")
+const line_ends = ascii_set("\r\n")
+
+pub fn decode(take file: List<u8>) -> Picture fails Damaged {
+  color = Color.all.first_where(each_color => file.starts_with(each_color.magic))
+    else fail :unknown_format
+  var at: Size = 2
+  width = Side.of(read_number(file, edit at)) else fail :bad_header
+  height = Side.of(read_number(file, edit at)) else fail :bad_header
+  max_value = MaxValue.of(read_number(file, edit at)) else fail :bad_header
+
+  // Just one space ends the header, since the first sample may look like another.
+  skip_comment(file, edit at)
+  if at >= file.size or not spaces.has(file[at]) { fail :bad_header }
+
+  shape = Shape { width, height, color, max_value }
+  raster = file[at + 1..]
+  if raster.size < shape.row_bytes() * height { fail :truncated }
+  if raster.size > shape.row_bytes() * height { fail :trailing_bytes }
+  if max_value != 255 and max_value != 65_535 and highest(raster, shape.is_deep()) > max_value {
+    fail :sample_too_high
+  }
+
+  Picture { shape, file, header_size: at + 1 }
+}
+
+// Reads a number of the header, and the spaces and comments that have to come before it.
+fn read_number(file: [u8], edit at: Size) -> Int fails Damaged {
+  start = at
+  while at < file.size and (file[at] == '#' or spaces.has(file[at])) {
+    skip_comment(file, edit at)
+    at = file.skip(at, spaces)
+  }
+
+  if at == start { fail :bad_header }
+  first_digit = at
+  at = file.skip(at, digits)
+  file[first_digit..at].to_int() else fail :bad_header
+}
+
+fn skip_comment(file: [u8], edit at: Size) {
+  if file.get(at) == '#' { at += file[at..].find_in_or_end(line_ends) }
+}
+
+simd fn highest(raster: [u8], is_deep: Bool) -> u16 {
+  var found: u16 = 0
+  if is_deep {
+    for i in 0..raster.size / 2 { found = max(found, raster.load_be16(2 * i)) }
+  } else {
+    for byte in raster { found = max(found, u16(byte)) }
+  }
+
+  found
+}
+
+// Makes a picture on all cores. `fill` is given a row's number, and sets that row's samples.
+pub fn from_rows(shape: Shape, fill: pure fn(Int, edit [u16])) -> Picture {
+  header = "{shape.color.magic}\n{shape.width} {shape.height}\n{shape.max_value}\n"
+  var file = List.filled(header.size + shape.row_bytes() * shape.height, u8(0))
+  file[..header.size].copy_from(header)
+  file[header.size..].parallel_chunks(shape.row_bytes(), (start, edit bytes) => {
+    var samples = List.filled(shape.row_samples(), u16(0))
+    fill(start / shape.row_bytes(), edit samples)
+    if shape.is_deep() { store_deep(samples, edit bytes) } else { store_bytes(samples, edit bytes) }
+  })
+
+  Picture { shape, file, header_size: header.size }
+}
+
+// Fills `samples` from row y, starting at pixel x. A pixel's channels are side by side.
+pub fn Picture.read_row(self, x: Size, y: Size, edit samples: [u16]) {
+  require y < @shape.height, x * @shape.color.channels + samples.size <= @shape.row_samples()
+
+  first = x * @shape.color.channels
+  row = @file[@header_size + y * @shape.row_bytes()..]
+  if @shape.is_deep() {
+    load_deep(row[2 * first..], edit samples)
+  } else {
+    load_bytes(row[first..], edit samples)
+  }
+}
+
+simd fn load_bytes(bytes: [u8], edit samples: [u16]) {
+  require samples.size <= bytes.size
+
+  for i in 0..samples.size { samples[i] = bytes[i] }
+}
+
+simd fn load_deep(bytes: [u8], edit samples: [u16]) {
+  require 2 * samples.size <= bytes.size
+
+  for i in 0..samples.size { samples[i] = bytes.load_be16(2 * i) }
+}
+
+simd fn store_bytes(samples: [u16], edit bytes: [u8]) {
+  require samples.size == bytes.size
+
+  for i in 0..samples.size { bytes[i] = u8(samples[i]) }
+}
+
+simd fn store_deep(samples: [u16], edit bytes: [u8]) {
+  require 2 * samples.size == bytes.size
+
+  for i in 0..samples.size { bytes.store_be16(2 * i, samples[i]) }
+}
