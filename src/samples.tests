@@ -34,3 +34,26 @@ pub table Depth | max_value: MaxValue {
 pub fn gray(width: Int, height: Int) -> Shape {
   Shape { width, height, color: Color.gray, max_value: 255 }
 }
+
+// Lenses along one direction. One of their clusters starts at `offset`.
+pub data Lenses { spacing: F64, offset: F64 }
+
+pub fn lenses(spacing: Int, offset: Int) -> Lenses {
+  Lenses { spacing: F64(spacing), offset: F64(offset) }
+}
+
+// How far a pixel is from the middle of its cluster, from -1 to 1.
+fn Lenses.off_center(self, at: Int) -> F64 {
+  place = (F64(at) + 0.5 - @offset) / @spacing
+  2.0 * (place - place.floor()) - 1.0
+}
+
+// The share of the light that each lens passes to a pixel, which fades toward a cluster's rim.
+pub fn light(across: Lenses, down: Lenses, x: Int, y: Int) -> F64 {
+  max(0.0, 1.0 - 0.8 * (across.off_center(x).powi(2) + down.off_center(y).powi(2)))
+}
+
+pub fn white_wall(shape: Shape, across: Lenses, down: Lenses) -> Picture {
+  top = shape.max_value
+  paint(shape, (x, y, _) => (F64(top) * light(across, down, x, y)).round().to_int_clamped(0, top))
+}

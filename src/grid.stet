@@ -1,0 +1,153 @@
+// Finds where the clusters are, from the picture of a white wall.
+//
+// Each lens makes a bright spot there, so the sums of the picture's columns rise and fall once in
+// each cluster, and so do the sums of its rows. The two directions are worked out separately.
+import math { tau }
+import parallel
+import ./picture { Picture, Side }
+
+// Along one direction, there are `count` complete clusters, and the first starts at `offset`.
+pub data Axis { spacing: Side, offset: Size, count: Side } where offset < spacing
+
+pub data Grid { x: Axis, y: Axis }
+
+pub table NoGrid   | message: Str {
+  no_pattern       | "it shows no regular grid of bright spots"
+  not_whole_pixels | "its spots aren't a whole number of pixels apart"
+}
+
+// A period has to explain this share of the changes from one sum to the next.
+const min_fit = 0.5
+
+// Multiples of the spacing fit about as well as it does, so the shortest period that has this share
+// of the best fit wins. Half the spacing seldom gets over 0.5.
+const near_best = 0.75
+
+// A pattern that's fainter than this is taken for the sensor's own stripes.
+const min_contrast_percent = 5
+
+pub fn find(white: Picture) -> Grid fails NoGrid {
+  width = white.shape.width
+  height = white.shape.height
+  Grid {
+    x: find_axis(white.column_sums(0, 1, height), height),
+    y: find_axis(white.row_sums(), width),
+  }
+}
+
+fn find_axis(sums: [Int], other_side: Side) -> Axis fails NoGrid {
+  // Differences leave out the slow fading of the whole picture toward its edges.
+  changes = List.filled_by(sums.size - 1, i => F64(sums[i + 1] - sums[i]))
+
+  // Trying every period would take hours on a strip that's millions of pixels long and a few wide.
+  longest = min(sums.size / 2, max(other_side, 1024))
+  spacing = find_period(changes, longest) else fail :no_pattern
+  cluster = fold(sums, spacing)
+  darkest = cluster.min() else panic("a period isn't empty")
+  brightest = cluster.max() else panic("a period isn't empty")
+  contrast = brightest - darkest
+  if contrast * 100 < brightest * min_contrast_percent { fail :no_pattern }
+
+  // Lenses that are 7.5 pixels apart repeat every 15, but with two spots in each period. Those that
+  // are 7.01 apart nearly repeat every 7, but creep out of their clusters. Fading moves a wide
+  // spot's middle a little too, so that's allowed more than half a pixel.
+  if count_spots(cluster, contrast / 5) > 1 { fail :not_whole_pixels }
+  if creep(changes, spacing) > max(0.5, F64(spacing) / 16.0) { fail :not_whole_pixels }
+
+  offset = centering_offset(cluster)
+  Axis { spacing, offset, count: (sums.size - offset) / spacing }
+}
+
+fn find_period(changes: [F64], longest: Size) -> Side? {
+  fits = parallel.filled_by(longest + 2, period => fit(changes, period))
+  best = fits[..longest + 1].max_by(share => share) else panic("it has at least one")
+  for period in 2..=longest {
+    // With few and wide clusters, a period that's one pixel short fits well too.
+    is_peak = fits[period] >= fits[period + 1]
+    if is_peak and fits[period] >= max(min_fit, near_best * best) { return period }
+  }
+
+  none
+}
+
+// The share of the values' variance that repeats with this period. It's adjusted for the period's
+// length, since a long one would fit some of any noise.
+simd fn fit(values: [F64], period: Size) -> F64 {
+  if period < 2 or period >= values.size { return 0.0 }
+
+  var totals = List.filled(period, 0.0), squares = List.filled(period, 0.0)
+  for repeat in values.chunks(period) {
+    for phase, value in repeat {
+      totals[phase] += value
+      squares[phase] += value * value
+    }
+  }
+
+  var unexplained = 0.0
+  for phase, total in totals {
+    unexplained += squares[phase] - total * total / F64((values.size - phase).ceil_div(period))
+  }
+
+  variation = squares.sum() - totals.sum().powi(2) / F64(values.size)
+  if variation <= 0.0 { return 0.0 }
+  1.0 - (unexplained / F64(values.size - period)) / (variation / F64(values.size - 1))
+}
+
+// Adds up the whole periods of `sums`, place by place.
+pub fn fold(sums: [Int], period: Side) -> List<Int> {
+  var folded = List.filled(period, 0)
+  for i in 0..sums.size / period * period { folded[i % period] += sums[i] }
+  folded
+}
+
+// Counts the peaks around the period that stand more than `margin` above the dips beside them.
+fn count_spots(cluster: [Int], margin: Int) -> Int {
+  start = cluster.find_min_by(sum => sum) else panic("a period isn't empty")
+  var spots = 0, is_in_spot = false, extreme = cluster[start]
+  for i in 0..cluster.size {
+    sum = cluster[(start + i) % cluster.size]
+    extreme = if is_in_spot { max(extreme, sum) } else { min(extreme, sum) }
+    if (sum - extreme).abs() > margin {
+      is_in_spot = not is_in_spot
+      spots += Int(is_in_spot)
+      extreme = sum
+    }
+  }
+
+  spots
+}
+
+// How many pixels the pattern has moved within its period, from the first half to the second.
+fn creep(values: [F64], period: Side) -> F64 {
+  half = values.size / period / 2 * period
+  if half == 0 { return 0.0 }
+  turns = (phase_of(values[..half], period) - phase_of(values[half..2 * half], period)) / tau
+  (turns - turns.round()).abs() * F64(period)
+}
+
+// The angle at which the wave of this period peaks.
+fn phase_of(values: [F64], period: Side) -> F64 {
+  var cosines = 0.0, sines = 0.0
+  for i, value in values {
+    angle = tau * F64(i % period) / F64(period)
+    cosines += value * angle.cos()
+    sines += value * angle.sin()
+  }
+
+  sines.atan2(cosines)
+}
+
+// Where to cut the period so that its light is nearest to the middle of the cluster.
+fn centering_offset(cluster: [Int]) -> Size {
+  size = cluster.size
+  spreads = List.filled_by(size, offset => {
+    var spread = i128(0)
+    for i in 0..size {
+      spread += i128(cluster[(offset + i) % size]) * (2 * i + 1 - size).pow(2)
+    }
+
+    spread
+  })
+
+  spreads.find_min_by(spread => spread) else panic("a period isn't empty")
+}

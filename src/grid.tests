@@ -1,0 +1,77 @@
+import ./picture { Color, Shape }
+import ./samples { Depth, Lenses, gray, lenses, light, noise, paint, sample_at, white_wall }
+
+type Spacing = Int where 3 <= it <= 16
+type Clusters = Int where 3 <= it <= 7
+
+// A direction of a sensor, with a part of a cluster before and after the complete ones.
+data Layout { spacing: Spacing, count: Clusters, before: u8, after: u8 }
+
+fn Layout.axis(self) -> Axis {
+  Axis { spacing: @spacing, offset: Int(@before) % @spacing, count: @count }
+}
+
+fn Layout.size(self) -> Int { @axis().offset + @spacing * @count + Int(@after) % @spacing }
+
+fn Layout.lenses(self) -> Lenses { lenses(@spacing, @axis().offset) }
+
+test "the camera's grid is found" (x: Layout, y: Layout, color: Color, depth: Depth) {
+  shape = Shape { width: x.size(), height: y.size(), color, max_value: depth.max_value }
+  expect find(white_wall(shape, x.lenses(), y.lenses())) == Grid { x: x.axis(), y: y.axis() }
+}
+
+test "noise, dark corners, uneven lighting and dust don't move the grid" {
+  spacing = each(3, 4, 9, 14)
+  size = 12 * spacing + 5
+  grain = noise(gray(size, size), u64(spacing))
+  white = paint(gray(size, size), (x, y, _) => {
+    (u, v) = (F64(x) / F64(size) - 0.5, F64(y) / F64(size) - 0.5)
+    dust = if (u - 0.2).abs() < 0.05 and v.abs() < 0.05 { 0.1 } else { 1.0 }
+    wall = 150.0 * dust * (1.0 - 1.6 * (u * u + v * v)) * (1.0 + 0.6 * u)
+    lit = wall * light(lenses(spacing, 2), lenses(spacing, 1), x, y)
+    lit.to_int_clamped(0, 200) + sample_at(grain, x, y, 0) / 8
+  })
+
+  found = find(white)
+  expect (found.x.spacing, found.y.spacing) == (spacing, spacing)
+  expect (found.x.offset, found.y.offset) == (2, 1)
+}
+
+test "a few wide clusters aren't taken for slightly narrower ones" {
+  axis = Axis { spacing: 40, offset: 7, count: 2 }
+  expect find(white_wall(gray(95, 95), lenses(40, 7), lenses(40, 7))) == Grid { x: axis, y: axis }
+}
+
+test "flat cells with a dark line between them are kept whole" {
+  spacing = each(2, 3, 8)
+  white = paint(gray(50, 50), (x, y, _) => 200 * Int(x % spacing != 0 and y % spacing != 0))
+  axis = Axis { spacing, offset: 0, count: 50 / spacing }
+  expect find(white) == Grid { x: axis, y: axis }
+}
+
+test "a picture with no lenses has no grid" {
+  shape = gray(60, 60)
+  level = each(0, 255)
+  expect find(paint(shape, (_, _, _) => level)) fails :no_pattern
+  expect find(paint(shape, (x, y, _) => 255 - x * x / 30 - y * y / 30)) fails :no_pattern
+  expect find(paint(shape, (x, y, _) => 200 + x % 2 + y % 2)) fails :no_pattern
+  expect find(paint(shape, (x, _, _) => 200 * (x % 2))) fails :no_pattern
+}
+
+test "noise has no grid" (seed: u64) { expect find(noise(gray(48, 48), seed)) fails _ }
+
+test "a picture that's too small to repeat has no grid" {
+  expect find(noise(gray(each(1, 2, 3, 20), each(1, 2, 3)), 1)) fails :no_pattern
+}
+
+test "lenses that aren't a whole number of pixels apart are refused" {
+  uneven = Lenses { spacing: each(2.5, 3.5, 4.25, 5.04, 7.5, 8.92, 9.2), offset: 0.0 }
+  expect find(white_wall(gray(200, 40), uneven, lenses(5, 0))) fails _
+  expect find(white_wall(gray(200, 200), uneven, uneven)) fails :not_whole_pixels
+}
+
+test "a grid that creeps by less than a pixel in all is accepted" {
+  almost = Lenses { spacing: 5.01, offset: 1.8 }
+  expect find(white_wall(gray(200, 20), almost, lenses(5, 0))).x
+    == Axis { spacing: 5, offset: 2, count: 39 }
+}
