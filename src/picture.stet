@@ -105,6 +105,30 @@ pub fn from_rows(shape: Shape, fill: pure fn(Int, edit [u16])) -> Picture {
   Picture { shape, file, header_size: header.size }
 }
 
+// The same, where `fill` is given a row's number and a channel, and sets just that channel.
+pub fn from_lines(shape: Shape, fill: pure fn(Int, Int, edit [u16])) -> Picture {
+  width = shape.width
+  from_rows(shape, (y, edit row) => {
+    if shape.color is :gray { return fill(y, 0, edit row) }
+    var lines = List.filled(3 * width, u16(0))
+    for channel in 0..3 {
+      fill(y, channel, edit lines[channel * width..(channel + 1) * width])
+    }
+
+    interleave_rgb(lines, width, edit row)
+  })
+}
+
+simd fn interleave_rgb(lines: [u16], width: Side, edit row: [u16]) {
+  require lines.size == 3 * width, row.size == 3 * width
+
+  for x in 0..width {
+    row[3 * x] = lines[x]
+    row[3 * x + 1] = lines[width + x]
+    row[3 * x + 2] = lines[2 * width + x]
+  }
+}
+
 // Fills `samples` from row y, starting at pixel x. A pixel's channels are side by side.
 pub fn Picture.read_row(self, x: Size, y: Size, edit samples: [u16]) {
   require y < @shape.height, x * @shape.color.channels + samples.size <= @shape.row_samples()
