@@ -1,0 +1,59 @@
+// Decides which views get enough light to be worth refocusing with. The pixels near a cluster's rim
+// and in its corners see little of the lens, and hold mostly noise.
+import ./grid { Grid, fold }
+import ./light_field { View }
+import ./picture { Picture }
+
+pub type Percent = Int where 1 <= it <= 100
+
+// `light` is the sum of a view's samples in the white picture.
+pub data Exposure { view: View, light: Size }
+
+// Measures the views row by row, over the complete clusters.
+pub fn measure(white: Picture, grid: Grid) -> List<Exposure> {
+  var exposures = List<Exposure>()
+  end = grid.x.offset + grid.x.spacing * grid.x.count
+  for row in 0..grid.y.spacing {
+    sums = white.column_sums(grid.y.offset + row, grid.y.spacing, grid.y.count)
+    for column, light in fold(sums[grid.x.offset..end], grid.x.spacing) {
+      exposures.push(Exposure { view: View { row, column }, light })
+    }
+  }
+
+  exposures
+}
+
+// A view is too dark if it's black, or has under `min_percent` of some other view's light.
+pub spec fn is_too_dark(exposure: Exposure, exposures: [Exposure], min_percent: Int) -> Bool {
+  exposure.light == 0 or any other in exposures { 100 * exposure.light < min_percent * other.light }
+}
+
+pub fn bright_views(exposures: [Exposure], min_percent: Percent) -> List<View> {
+  // A view that's too dark is left out, and no other is.
+  claim every view in result {
+    any exposure in exposures {
+      exposure.view == view and not is_too_dark(exposure, exposures, min_percent)
+    }
+  }
+
+  claim every exposure in exposures {
+    is_too_dark(exposure, exposures, min_percent) or result.has(exposure.view)
+  }
+
+  // No setting leaves the user with nothing to refocus, if any light came through.
+  claim result.is_empty() == every exposure in exposures { exposure.light == 0 }
+
+  most = most_light(exposures)
+  exposures
+    .filter(exposure => exposure.light > 0 and 100 * exposure.light >= min_percent * most)
+    .map(exposure => exposure.view)
+}
+
+pub fn most_light(exposures: [Exposure]) -> Size {
+  claim every exposure in exposures { exposure.light <= result }
+  claim result == 0 or any exposure in exposures { exposure.light == result }
+
+  var most: Size = 0
+  for exposure in exposures { most = max(most, exposure.light) }
+  most
+}

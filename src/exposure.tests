@@ -1,0 +1,39 @@
+import ./grid { Axis }
+import ./picture { Color, Shape }
+import ./samples { noise, sample_at }
+
+// The columns of the views that are kept, from one row of views with this much light.
+fn kept(lights: [Int], min_percent: Percent) -> List<Int> {
+  exposures = List.filled_by(lights.size, column => Exposure {
+    view: View { row: 0, column },
+    light: lights[column],
+  })
+
+  bright_views(exposures, min_percent).map(view => view.column)
+}
+
+expect kept([49, 100, 50, 0], 50) == [1, 2]
+expect kept([50, 101], 50) == [1]
+expect kept([7, 6, 7], 100) == [0, 2]
+expect kept([0, 1, 100], 1) == [1, 2]
+expect kept([1 << 55, 1 << 56], 50) == [0, 1]
+expect kept([0, 0], 50) == [] and kept([], 50) == []
+
+test "a view's light is its sum over the complete clusters" (color: Color, seed: u64) {
+  white = noise(Shape { width: 12, height: 6, color, max_value: 65_535 }, seed)
+  grid = Grid {
+    x: Axis { spacing: 3, offset: 2, count: 3 },
+    y: Axis { spacing: 2, offset: 1, count: 2 },
+  }
+
+  var expected =
+    List.filled_by(6, i => Exposure { view: View { row: i / 3, column: i % 3 }, light: 0 })
+  for y in 1..5 {
+    for x in 2..11 {
+      edit exposure = expected[(y - 1) % 2 * 3 + (x - 2) % 3]
+      for channel in 0..color.channels { exposure.light += sample_at(white, x, y, channel) }
+    }
+  }
+
+  expect measure(white, grid) == expected
+}
