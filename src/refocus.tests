@@ -1,0 +1,70 @@
+import ./grid { Axis, Grid }
+import ./light_field { split }
+import ./picture { Color, Shape }
+import ./samples { Depth, gray, noise, paint, sample_at }
+
+// A slow version, which reads the raw frame itself.
+fn plain_refocus(raw: Picture, grid: Grid, views: [View], focus: Int) -> Picture {
+  paint(Shape { ..raw.shape, width: grid.x.count, height: grid.y.count }, (x, y, channel) => {
+    sum = views.sum(view => {
+      sample_at(
+        raw,
+        seen_at(grid.x, x, view.column, focus),
+        seen_at(grid.y, y, view.row, focus),
+        channel,
+      )
+    })
+
+    (2 * sum + views.size) / (2 * views.size)
+  })
+}
+
+fn seen_at(axis: Axis, cluster: Int, place: Int, focus: Int) -> Int {
+  moved = F64(focus) * (F64(place) - F64(axis.spacing - 1) / 2.0) / F64(axis.spacing)
+  nearest = (F64(cluster) + moved + 0.5).floor().to_int_clamped(0, axis.count - 1)
+  axis.offset + nearest * axis.spacing + place
+}
+
+type Spacing = Int where 1 <= it <= 4
+type Width = Int where 1 <= it <= 36
+
+fn whole_grid(spacing_x: Int, spacing_y: Int, width: Int, height: Int) -> Grid {
+  Grid {
+    x: Axis { spacing: spacing_x, offset: 0, count: width },
+    y: Axis { spacing: spacing_y, offset: 0, count: height },
+  }
+}
+
+test "refocusing matches a plain version" (
+  across: Spacing,
+  down: Spacing,
+  width: Width,
+  focus: Focus,
+  left_out: u16,
+  color: Color,
+  depth: Depth,
+) {
+  shape = Shape { width: across * width, height: down * 4, color, max_value: depth.max_value }
+  raw = noise(shape, left_out)
+  grid = whole_grid(across, down, width, 4)
+  field = split(raw, grid)
+  views = field.spacing.views().filter(view => (left_out >> (4 * view.row + view.column)) & 1 == 0)
+  if views.is_empty() { return }
+  expect refocus(field, views, focus) == plain_refocus(raw, grid, views, focus)
+}
+
+test "a point is sharp at its own focus, and spread out at another" {
+  // The point is one pixel farther right in each of the three views.
+  raw = paint(gray(15, 1), (x, _, _) => if x / 3 == 1 + x % 3 { 90 } else { 0 })
+  field = split(raw, whole_grid(3, 1, 5, 1))
+  expect refocus(field, field.spacing.views(), 3).file.last_items(5) == [0, 0, 90, 0, 0]
+  expect refocus(field, field.spacing.views(), 0).file.last_items(5) == [0, 30, 30, 30, 0]
+  expect refocus(field, field.spacing.views(), -3).file.last_items(5) == [30, 0, 30, 0, 30]
+}
+
+test "the brightest samples of more than a batch of views don't overflow" {
+  shape = Shape { width: 2, height: 1, color: :gray, max_value: 65_535 }
+  white = paint(shape, (_, _, _) => 65_535)
+  views = List.filled(2 * batch_size + 3, View { row: 0, column: 0 })
+  expect refocus(split(white, whole_grid(1, 1, 2, 1)), views, 1) == white
+}
