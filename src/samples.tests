@@ -57,3 +57,15 @@ pub fn white_wall(shape: Shape, across: Lenses, down: Lenses) -> Picture {
   top = shape.max_value
   paint(shape, (x, y, _) => (F64(top) * light(across, down, x, y)).round().to_int_clamped(0, top))
 }
+
+// What a camera with 5-pixel clusters sees of a wall of noise that's in focus at `near` left of
+// cluster 12, and at `far` from there on. It has 24 by 10 clusters, at offset 0.
+pub fn two_walls(near: Int, far: Int, seed: u64) -> Picture {
+  wall = noise(gray(64, 64), seed)
+  paint(gray(120, 50), (x, y, _) => {
+    focus = if x / 5 < 12 { near } else { far }
+    moved_x = (F64(focus * (x % 5 - 2)) / 5.0).round().to_int_clamped(-20, 20)
+    moved_y = (F64(focus * (y % 5 - 2)) / 5.0).round().to_int_clamped(-20, 20)
+    sample_at(wall, 20 + x / 5 - moved_x, 20 + y / 5 - moved_y, 0)
+  })
+}

@@ -1,0 +1,88 @@
+// Finds the focus at which a marked area is sharpest.
+import parallel
+import ./light_field { LightField, View }
+import ./picture { Shape, Side }
+import ./refocus { Focus, blend_line }
+
+// A rectangle in a view's pixels, from its top left corner.
+pub data Area { x: Size, y: Size, width: Side, height: Side }
+
+pub fn Area.is_inside(self, shape: Shape) -> Bool {
+  @x + @width <= shape.width and @y + @height <= shape.height
+}
+
+pub type Reach = Focus where it >= 0
+
+pub data Trial { focus: Focus, sharpness: i128 }
+
+pub data Search { best: Trial, trials: List<Trial> }
+
+// Tries every focus from -reach to reach.
+pub fn search(field: LightField, views: [View], area: Area, reach: Reach) -> Search {
+  require not views.is_empty(), area.is_inside(field.shape)
+  claim result.trials.size == 2 * reach + 1
+  claim every i, trial in result.trials {
+    trial.focus == i - reach and trial.sharpness == sharpness(field, views, area, trial.focus)
+  }
+
+  claim result.trials.has(result.best)
+  claim every trial in result.trials { trial.sharpness <= result.best.sharpness }
+
+  trials = parallel.filled_by(2 * reach + 1, i => Trial {
+    focus: i - reach,
+    sharpness: sharpness(field, views, area, i - reach),
+  })
+
+  Search { best: sharpest(trials), trials }
+}
+
+fn sharpest(trials: [Trial]) -> Trial {
+  require not trials.is_empty()
+  claim trials.has(result)
+  claim every trial in trials { trial.sharpness <= result.sharpness }
+
+  // An area with no detail doesn't send the focus to the end of its range.
+  claim every trial in trials {
+    if trial.sharpness == result.sharpness { result.focus.abs() <= trial.focus.abs() }
+  }
+
+  var best = trials[0]
+  for trial in trials {
+    is_nearer = trial.sharpness == best.sharpness and trial.focus.abs() < best.focus.abs()
+    if trial.sharpness > best.sharpness or is_nearer { best = trial }
+  }
+
+  best
+}
+
+// The sum of the squared differences between neighbors in the area, across and down and in each
+// channel, when it's refocused. Only the area is blended, a line at a time.
+pub fn sharpness(field: LightField, views: [View], area: Area, focus: Focus) -> i128 {
+  require not views.is_empty(), area.is_inside(field.shape)
+
+  var score = i128(0)
+  var line = List.filled(area.width, u16(0)), above = List.filled(area.width, u16(0))
+  for channel in 0..field.shape.color.channels {
+    for y in area.y..area.y + area.height {
+      blend_line(field, views, focus, area.x, y, channel, edit line)
+      score += squared_distance(line[1..], line[..area.width - 1])
+      if y > area.y { score += squared_distance(line, above) }
+      swap(edit line, edit above)
+    }
+  }
+
+  score
+}
+
+// Nothing here can wrap, as a line has at most 2^30 samples and each square is under 2^32.
+simd fn squared_distance(a: [u16], b: [u16]) -> Int {
+  require a.size == b.size
+
+  var sum = 0
+  for i in 0..a.size {
+    difference = u32(max(a[i], b[i]) -% min(a[i], b[i]))
+    sum +%= Int(difference *% difference)
+  }
+
+  sum
+}

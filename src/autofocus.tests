@@ -1,0 +1,61 @@
+import ./grid { Axis, Grid }
+import ./light_field { split }
+import ./picture { Color, Picture }
+import ./refocus { refocus }
+import ./samples { Depth, gray, noise, paint, sample_at, two_walls }
+
+fn field_of(raw: Picture, spacing: Int) -> LightField {
+  split(raw, Grid {
+    x: Axis { spacing, offset: 0, count: raw.shape.width / spacing },
+    y: Axis { spacing, offset: 0, count: raw.shape.height / spacing },
+  })
+}
+
+fn plain_sharpness(image: Picture, area: Area) -> Int {
+  var score = 0
+  for c in 0..image.shape.color.channels {
+    for y in area.y..area.y + area.height {
+      for x in area.x..area.x + area.width {
+        here = sample_at(image, x, y, c)
+        if x > area.x { score += (here - sample_at(image, x - 1, y, c)).pow(2) }
+        if y > area.y { score += (here - sample_at(image, x, y - 1, c)).pow(2) }
+      }
+    }
+  }
+
+  score
+}
+
+test "each score is that of the area in the whole refocused picture" (
+  corners: [u8; 4],
+  color: Color,
+  depth: Depth,
+  seed: u64,
+) {
+  field =
+    field_of(noise(Shape { width: 40, height: 8, color, max_value: depth.max_value }, seed), 2)
+  views = field.spacing.views()
+  (x, y) = (Int(corners[0]) % 20, Int(corners[1]) % 4)
+  area = Area { x, y, width: 1 + Int(corners[2]) % (20 - x), height: 1 + Int(corners[3]) % (4 - y) }
+  for trial in search(field, views, area, 4).trials {
+    expect trial.sharpness == plain_sharpness(refocus(field, views, trial.focus), area)
+  }
+}
+
+test "the focus goes to the depth of whichever area is marked" {
+  near = each(-7, 0, 3)
+  field = field_of(two_walls(near, 5, 1), 5)
+  views = field.spacing.views()
+  expect search(field, views, Area { x: 3, y: 3, width: 6, height: 4 }, 10).best.focus == near
+
+  // With 5 views across, 4 rounds to the same shifts as 5 does, and wins the tie.
+  expect search(field, views, Area { x: 15, y: 3, width: 6, height: 4 }, 10).best.focus == 4
+}
+
+test "an area with no detail stays at focus 0" {
+  field = field_of(paint(gray(12, 12), (_, _, _) => 9), 3)
+  found = search(field, field.spacing.views(), Area { x: 0, y: 0, width: 4, height: 4 }, each(0, 6))
+  expect found.best == Trial { focus: 0, sharpness: 0 }
+}
+
+expect squared_distance([0, 65_535], [65_535, 0]) == 2 * 65_535 * 65_535
