@@ -17,6 +17,8 @@ pub table Color | channels: Channels | magic: Str | extension: Str {
 
 pub data Shape { width: Side, height: Side, color: Color, max_value: MaxValue }
 
+pub fn Shape.size_text(self) -> Text { "{@width}x{@height}" }
+
 pub fn Shape.row_samples(self) -> Size { @width * @color.channels }
 
 fn Shape.is_deep(self) -> Bool { @max_value > 255 }

@@ -7,7 +7,9 @@ import ./picture { Picture, Side }
 
 // How many pixels apart a thing in focus would be, in two views that are a whole cluster apart. At
 // 0 the views aren't shifted. One step moves even the outermost view by less than half a pixel.
-pub type Focus = Int where -65_535 <= it <= 65_535
+pub type Focus = Int where -max_focus <= it <= max_focus
+
+pub const max_focus = 65_535
 
 pub fn refocus(field: LightField, views: [View], focus: Focus) -> Picture {
   require not views.is_empty()
