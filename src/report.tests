@@ -1,0 +1,48 @@
+import ./autofocus { Area }
+import ./picture { Picture }
+import ./samples { gray, lenses, paint, two_walls, white_wall }
+import ./unpick { Choices, unpick }
+
+test "the whole report" {
+  // One point of light, which is one pixel farther right in each column of views.
+  raw = paint(gray(16, 11), (x, y, _) => {
+    90 * Int(x > 0 and (x - 1) / 3 == 1 + (x - 1) % 3 and y >= 2)
+  })
+
+  white = white_wall(raw.shape, lenses(3, 1), lenses(3, 2))
+  choices = Choices { area: Area { x: 0, y: 1, width: 5, height: 1 }, reach: 2 }
+  expect full(unpick(raw, white, choices)) == """
+    spacing: 3x3
+    offset: 1,2
+    views: 9 of 5x3 pixels
+    bright views: 5
+    area: 0,1,5,1
+    focus: 2 (tried -2 to 2)
+
+    Each view's brightness, in percent of the brightest. Those in brackets were left out.
+     [29]  64  [29]
+      64  100   64
+     [29]  64  [29]
+
+    focus  sharpness
+       -2       6480
+       -1       3240
+        0       3240
+        1       3240
+        2      16200  chosen
+
+    """
+}
+
+fn warning_for(raw: Picture, reach: Int) -> Text {
+  white = white_wall(raw.shape, lenses(5, 0), lenses(5, 0))
+  copy (warning(unpick(raw, white, Choices { reach })) else "")
+}
+
+test "a doubtful focus comes with a warning" {
+  expect warning_for(two_walls(4, 4, 1), 9) == ""
+  expect warning_for(two_walls(4, 4, 1), 0) == ""
+  expect warning_for(paint(gray(120, 50), (_, _, _) => 9), 3).contains("equally sharp")
+  expect warning_for(two_walls(5, 5, 1), 3).contains("--reach")
+  expect warning_for(two_walls(-5, -5, 1), 3).contains("--reach")
+}
