@@ -7,6 +7,24 @@ import ./refocus { Focus, blend_line }
 // A rectangle in a view's pixels, from its top left corner.
 pub data Area { x: Size, y: Size, width: Side, height: Side }
 
+pub Area is Shown {
+  fn text(self) -> Text { "{@x},{@y},{@width},{@height}" }
+}
+
+pub Area is FromText {
+  misfit = "has to be X,Y,WIDTH,HEIGHT in whole pixels, such as 40,30,64,48"
+
+  fn read(text: Str) -> Area? {
+    [x, y, width, height] = text.split(',').list() else return none
+    Area {
+      x: try Size.of(try x.to_int()),
+      y: try Size.of(try y.to_int()),
+      width: try Side.of(try width.to_int()),
+      height: try Side.of(try height.to_int()),
+    }
+  }
+}
+
 pub fn Area.is_inside(self, shape: Shape) -> Bool {
   @x + @width <= shape.width and @y + @height <= shape.height
 }

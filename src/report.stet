@@ -4,13 +4,13 @@ import ./exposure { most_light }
 import ./unpick { Unpicked }
 
 pub fn summary(done: Unpicked) -> Text {
-  (x, y, area) = (done.grid.x, done.grid.y, done.area)
+  (x, y) = (done.grid.x, done.grid.y)
   """
     spacing: {x.spacing}x{y.spacing}
     offset: {x.offset},{y.offset}
     views: {done.exposures.size} of {done.field.shape.size_text()} pixels
     bright views: {done.used.size}
-    area: {area.x},{area.y},{area.width},{area.height}
+    area: {done.area}
     focus: {done.search.best.focus} (tried {-done.reach} to {done.reach})
 
     """
