@@ -5,8 +5,8 @@
 // holds the whole of one run.
 import cores
 import io
-import ./light_field { View }
-import ./picture { Color }
+import ./light_field { Spacing, View }
+import ./picture { Color, Picture, Side }
 import ./report
 import ./unpick { Unpicked }
 
@@ -31,7 +31,7 @@ fn is_view_name(name: Str) -> Bool {
 }
 
 // Whether saving to the folder could replace or remove this file.
-pub fn claims(folder: Path, file: Path) -> Bool {
+pub fn would_replace(folder: Path, file: Path) -> Bool {
   io.is_within(file, views_path(folder))
     or io.is_within(file, report_path(folder))
     or Color.all.any(color => io.is_within(file, refocused_path(folder, color)))
@@ -57,4 +57,50 @@ pub fn save(folder: Path, done: Unpicked) {
 
   io.save(refocused_path(folder, color), done.refocused.file)
   io.save(report_path(folder), report.full(done))
+}
+
+// The folder can be read, but doesn't hold the views of one finished run.
+pub data Unusable { message: Text }
+
+// Reads the views in the order of `spacing.views()`. They all have the same shape.
+pub fn load_views(folder: Path) -> (List<Picture>, Spacing) {
+  _lock = io.lock("{folder}/", shared: true)
+  text = io.read_text(report_path(folder)) catch io.Error { reason: :missing, .. } {
+    fail Unusable { message: "it has no report.txt, so no run has finished there" }
+  }
+
+  spacing = report.spacing_in(text) else fail Unusable { message: "its report.txt has no spacing" }
+
+  // The spacing isn't trusted to size anything, since the report may have been edited.
+  names = Set.of(io.list_names(views_path(folder)))
+  color = if names.has(view_name(View { row: 0, column: 0 }, :rgb)) {
+    Color.rgb
+  } else {
+    Color.gray
+  }
+
+  var views = List<Picture>()
+  for row in 0..spacing.y {
+    for column in 0..spacing.x {
+      name = view_name(View { row, column }, color)
+      if not names.has(name) { fail Unusable { message: "{name} is missing" } }
+      bytes = io.read("{views_path(folder)}/{name}")
+      view = picture.decode(bytes) catch damage {
+        fail Unusable { message: "{name}: {damage.message}" }
+      }
+
+      if views.first() is some(first) and view.shape != first.shape {
+        fail Unusable { message: "{name} differs from the first view in size, color or depth" }
+      }
+
+      views.push(view)
+    }
+  }
+
+  shape = views[0].shape
+  if Side.of(shape.width * spacing.x) is none or Side.of(shape.height * spacing.y) is none {
+    fail Unusable { message: "its views are too large to have come from one frame" }
+  }
+
+  (views, spacing)
 }

@@ -6,6 +6,7 @@ import system
 import ./autofocus { Area, Reach }
 import ./exposure { Percent }
 import ./folder
+import ./light_field { weave }
 import ./picture { Picture }
 import ./report
 import ./unpick { Choices, unpick }
@@ -15,6 +16,8 @@ import ./unpick { Choices, unpick }
 type Command =
   // write the views and a refocused picture
   | refocus(raw: cli.File, white: cli.File, RefocusOptions)
+  // put a folder's views back together, into the frame's complete clusters
+  | weave(WeaveOptions)
 
 data RefocusOptions {
   out: cli.File,                 // the folder to write to
@@ -23,7 +26,13 @@ data RefocusOptions {
   min_brightness: Percent = 50,  // leave out views that are darker, against the brightest
 }
 
+data WeaveOptions {
+  from: cli.File,  // the folder that refocus wrote
+  out: cli.File,   // the picture to write
+}
+
 Command is cli.Cli
+WeaveOptions is cli.Cli { from as "--from FOLDER", out as "-o --out FILE" }
 
 RefocusOptions is cli.Cli {
   out as "-o --out FOLDER",
@@ -50,7 +59,7 @@ fn read_picture(file: cli.File) -> Picture {
 fn run_refocus(raw: cli.File, white: cli.File, options: RefocusOptions) {
   out = options.out.path()
   for input in [raw, white] {
-    is_at_risk = folder.claims(out, input.path()) catch e { stop(:bad_argument, "{e}") }
+    is_at_risk = folder.would_replace(out, input.path()) catch e { stop(:bad_argument, "{e}") }
     if is_at_risk {
       stop(:bad_argument, "{input.text()} is where the results go, so choose another --out")
     }
@@ -70,10 +79,31 @@ fn run_refocus(raw: cli.File, white: cli.File, options: RefocusOptions) {
   if report.warning(done) is some(warning) { io.print_error("unpick: warning: {warning}") }
 }
 
+fn run_weave(options: WeaveOptions) {
+  results = options.from.path()
+  out = options.out.path()
+  is_at_risk = folder.would_replace(results, out) catch e { stop(:bad_argument, "{e}") }
+  if is_at_risk {
+    stop(:bad_argument, "{options.out.text()} is where the results are, so choose another --out")
+  }
+
+  (views, spacing) = folder.load_views(results) catch e {
+    match e {
+      folder.Unusable(reason) =>
+        stop(:unusable, "can't weave {options.from.text()}: {reason.message}")
+      io.Error(reason) => stop(:bad_argument, "{reason}")
+    }
+  }
+
+  woven = weave(views, spacing)
+  io.save_or_print(out, add => add(woven.file)) catch e { stop(:write_failed, "{e}") }
+}
+
 fn main() -> u8 {
   command = cli.read<Command>("unpick") catch e { return cli.report(e) }
   match command {
     :refocus(raw, white, options) => run_refocus(raw, white, options)
+    :weave(options) => run_weave(options)
   } catch failure {
     return io.report(failure.problem.exit_code, "unpick: {system.unquoted_line(failure.message)}")
   }

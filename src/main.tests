@@ -1,6 +1,8 @@
 // These tests run the real main on a simulated machine.
 import io
-import server/scenarios { CommandResult, read_file, read_file_bytes, run_command, write_file }
+import server/scenarios {
+  CommandResult, check_concurrent, read_file, read_file_bytes, run_command, write_file,
+}
 import ./picture { Shape }
 import ./samples { gray, lenses, noise, paint, sample_at, two_walls, white_wall }
 
@@ -12,6 +14,7 @@ fn with_tool(scene: fn()) {
     write_file("raw.pgm", two_walls(-3, 8, 1).file)
     write_file("white.pgm", white_wall(gray(120, 50), lenses(5, 0), lenses(5, 0)).file)
     write_file("a.ppm", noise(small, 1).file)
+    write_file("b.ppm", noise(small, 2).file)
     write_file("small.ppm", white_wall(small, lenses(3, 1), lenses(3, 2)).file)
     scene()
   })
@@ -98,5 +101,79 @@ test "bad input is explained, and nothing is written" with scenarios {
     }
 
     expect not io.exists("o")
+  })
+}
+
+fn complete_clusters(raw: Picture) -> Picture {
+  paint(Shape { ..small, width: 9, height: 6 }, (x, y, c) => sample_at(raw, x + 1, y + 2, c))
+}
+
+test "weave restores the complete clusters from the files" with scenarios {
+  with_tool(() => {
+    expect run_command("refocus a.ppm small.ppm -o o").exit_code == 0
+    expect run_command("weave --from o -o woven") == CommandResult {}
+    expect picture_in("woven") == complete_clusters(picture_in("a.ppm"))
+
+    expect run_command("refocus raw.pgm white.pgm -o o").exit_code == 0
+    expect run_command("weave --from o -o woven") == CommandResult {}
+    expect picture_in("woven") == picture_in("raw.pgm")
+  })
+}
+
+test "weave refuses a folder that was tampered with, and won't write over it" with scenarios {
+  with_tool(() => {
+    expect run_command("refocus a.ppm small.ppm -o o").exit_code == 0
+    view = "o/views/view-02-01.ppm"
+    expect run_command("weave --from o -o {view}")
+      == refusal(2, "{view} is where the results are, so choose another --out")
+
+    write_file(view, noise(small, 1).file)
+    expect_unweavable("view-02-01.ppm differs from the first view in size, color or depth")
+    write_file(view, "P6 3 2 4095\n")
+    expect_unweavable("view-02-01.ppm: it ends before its last pixel")
+    io.remove("o/views/view-02-01.ppm")
+    expect_unweavable("view-02-01.ppm is missing")
+    write_file("o/report.txt", "spacing: 1000000000x1000000000\n")
+    expect_unweavable("view-00-03.ppm is missing")
+    write_file("o/report.txt", "spacing: 0x3\n")
+    expect_unweavable("its report.txt has no spacing")
+    io.remove("o/report.txt")
+    expect_unweavable("it has no report.txt, so no run has finished there")
+  })
+}
+
+fn expect_unweavable(reason: Str) {
+  expect run_command("weave --from o -o woven") == refusal(1, "can't weave o: {reason}")
+  expect not io.exists("woven")
+}
+
+test "a run that's cut short can't be woven into a mix of two frames" with scenarios {
+  with_tool(() => {
+    expect run_command("refocus a.ppm small.ppm -o o --reach 0").exit_code == 0
+    var has_finished = false
+    simulate(() => {
+      has_finished = run_command("refocus b.ppm small.ppm -o o --reach 0").exit_code == 0
+    })
+
+    woven = run_command("weave --from o -o woven")
+    if woven.exit_code != 0 and not has_finished {
+      expect woven
+        == refusal(1, "can't weave o: it has no report.txt, so no run has finished there")
+    } else if has_finished or picture_in("woven") != complete_clusters(picture_in("a.ppm")) {
+      expect picture_in("woven") == complete_clusters(picture_in("b.ppm"))
+    }
+  })
+}
+
+table Concurrent | arguments: Str {
+  refocus_a      | "refocus a.ppm small.ppm -o o --reach 0"
+  weave          | "weave --from o -o woven"
+}
+
+test "two commands on one folder act as if one ran after the other" with scenarios {
+  set_time_limit(120s)
+  with_tool(() => {
+    expect run_command(Concurrent.refocus_a.arguments).exit_code == 0
+    check_concurrent(each(Concurrent.all).arguments, "refocus b.ppm small.ppm -o o --reach 0")
   })
 }

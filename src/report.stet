@@ -1,6 +1,8 @@
 // Tells the user what was found, and what was chosen.
 import unicode
 import ./exposure { most_light }
+import ./light_field { Spacing }
+import ./picture { Side }
 import ./unpick { Unpicked }
 
 pub fn summary(done: Unpicked) -> Text {
@@ -23,6 +25,12 @@ pub fn full(done: Unpicked) -> Text {
     {brightness_map(done)}
     {scores(done)}
     """
+}
+
+// Reads the spacing back from a report's first line.
+pub fn spacing_in(report: Str) -> Spacing? {
+  (x, y) = (try report.cut('\n').0.strip_prefix("spacing: ")).cut('x')
+  Spacing { x: try Side.of(try x.to_int()), y: try Side.of(try (try y).to_int()) }
 }
 
 fn brightness_map(done: Unpicked) -> Text {

@@ -29,6 +29,9 @@ expect_text out 'spacing: 3x3'
 printf 'P5\n2 2\n255\nhkz2' | cmp - results/views/view-01-01.pgm
 cmp results/views/view-01-01.pgm results/refocused.pgm
 
+expect_exit 0 "$PROGRAM" weave --from results --out woven.pgm
+cmp raw.pgm woven.pgm
+
 # The results may go beside the inputs, but not over one, even through a link.
 expect_exit 0 "$PROGRAM" refocus raw.pgm white.pgm --out .
 ln -s results/refocused.pgm link.pgm
