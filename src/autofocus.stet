@@ -2,7 +2,7 @@
 import parallel
 import ./light_field { LightField, View }
 import ./picture { Shape, Side }
-import ./refocus { Focus, blend_line }
+import ./refocus { Focus, blend_line, max_focus }
 
 // A rectangle in a view's pixels, from its top left corner.
 pub data Area { x: Size, y: Size, width: Side, height: Side }
@@ -29,7 +29,7 @@ pub fn Area.is_inside(self, shape: Shape) -> Bool {
   @x + @width <= shape.width and @y + @height <= shape.height
 }
 
-pub type Reach = Focus where it >= 0
+pub type Reach = Int where 0 <= it <= max_focus
 
 pub data Trial { focus: Focus, sharpness: i128 }
 
