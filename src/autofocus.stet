@@ -1,6 +1,7 @@
 // Finds the focus at which a marked area is sharpest.
 import parallel
-import ./light_field { LightField, View }
+import ./exposure { Aperture }
+import ./light_field { LightField }
 import ./picture { Shape, Side }
 import ./refocus { Focus, blend_line, max_focus }
 
@@ -36,11 +37,11 @@ pub data Trial { focus: Focus, sharpness: i128 }
 pub data Search { best: Trial, trials: List<Trial> }
 
 // Tries every focus from -reach to reach.
-pub fn search(field: LightField, views: [View], area: Area, reach: Reach) -> Search {
-  require not views.is_empty(), area.is_inside(field.shape)
+pub fn search(field: LightField, aperture: Aperture, area: Area, reach: Reach) -> Search {
+  require area.is_inside(field.shape)
   claim result.trials.size == 2 * reach + 1
   claim every i, trial in result.trials {
-    trial.focus == i - reach and trial.sharpness == sharpness(field, views, area, trial.focus)
+    trial.focus == i - reach and trial.sharpness == sharpness(field, aperture, area, trial.focus)
   }
 
   claim result.trials.has(result.best)
@@ -48,7 +49,7 @@ pub fn search(field: LightField, views: [View], area: Area, reach: Reach) -> Sea
 
   trials = parallel.filled_by(2 * reach + 1, i => Trial {
     focus: i - reach,
-    sharpness: sharpness(field, views, area, i - reach),
+    sharpness: sharpness(field, aperture, area, i - reach),
   })
 
   Search { best: sharpest(trials), trials }
@@ -75,14 +76,14 @@ fn sharpest(trials: [Trial]) -> Trial {
 
 // The sum of the squared differences between neighbors in the area, across and down and in each
 // channel, when it's refocused. Only the area is blended, a line at a time.
-pub fn sharpness(field: LightField, views: [View], area: Area, focus: Focus) -> i128 {
-  require not views.is_empty(), area.is_inside(field.shape)
+pub fn sharpness(field: LightField, aperture: Aperture, area: Area, focus: Focus) -> i128 {
+  require area.is_inside(field.shape)
 
   var score = i128(0)
   var line = List.filled(area.width, u16(0)), above = List.filled(area.width, u16(0))
   for channel in 0..field.shape.color.channels {
     for y in area.y..area.y + area.height {
-      blend_line(field, views, focus, area.x, y, channel, edit line)
+      blend_line(field, aperture, focus, area.x, y, channel, edit line)
       score += squared_distance(line[1..], line[..area.width - 1])
       if y > area.y { score += squared_distance(line, above) }
       swap(edit line, edit above)

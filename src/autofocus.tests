@@ -2,7 +2,7 @@ import ./grid { Axis, Grid }
 import ./light_field { split }
 import ./picture { Color, Picture }
 import ./refocus { refocus }
-import ./samples { Depth, gray, noise, paint, sample_at, two_walls }
+import ./samples { Depth, evenly_lit, gray, noise, paint, sample_at, two_walls }
 
 fn field_of(raw: Picture, spacing: Int) -> LightField {
   split(raw, Grid {
@@ -34,7 +34,7 @@ test "each score is that of the area in the whole refocused picture" (
 ) {
   field =
     field_of(noise(Shape { width: 40, height: 8, color, max_value: depth.max_value }, seed), 2)
-  views = field.spacing.views()
+  views = evenly_lit(field.spacing.views())
   (x, y) = (Int(corners[0]) % 20, Int(corners[1]) % 4)
   area = Area { x, y, width: 1 + Int(corners[2]) % (20 - x), height: 1 + Int(corners[3]) % (4 - y) }
   for trial in search(field, views, area, 4).trials {
@@ -45,7 +45,7 @@ test "each score is that of the area in the whole refocused picture" (
 test "the focus goes to the depth of whichever area is marked" {
   near = each(-7, 0, 3)
   field = field_of(two_walls(near, 5, 1), 5)
-  views = field.spacing.views()
+  views = evenly_lit(field.spacing.views())
   expect search(field, views, Area { x: 3, y: 3, width: 6, height: 4 }, 10).best.focus == near
 
   // With 5 views across, 4 rounds to the same shifts as 5 does, and wins the tie.
@@ -54,7 +54,12 @@ test "the focus goes to the depth of whichever area is marked" {
 
 test "an area with no detail stays at focus 0" {
   field = field_of(paint(gray(12, 12), (_, _, _) => 9), 3)
-  found = search(field, field.spacing.views(), Area { x: 0, y: 0, width: 4, height: 4 }, each(0, 6))
+  found = search(
+    field,
+    evenly_lit(field.spacing.views()),
+    Area { x: 0, y: 0, width: 4, height: 4 },
+    each(0, 6),
+  )
   expect found.best == Trial { focus: 0, sharpness: 0 }
 }
 

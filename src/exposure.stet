@@ -49,6 +49,18 @@ pub fn bright_views(exposures: [Exposure], min_percent: Percent) -> List<View> {
     .map(exposure => exposure.view)
 }
 
+// The views to refocus with. `weight` is their total light, counting the brightest view's as 1.
+pub data Aperture { views: List<View>, weight: F64 }
+
+// Returns none if every view is black.
+pub fn aperture(exposures: [Exposure], min_percent: Percent) -> Aperture? {
+  views = bright_views(exposures, min_percent)
+  if views.is_empty() { return none }
+  used = Set.of(views)
+  light = exposures.filter(exposure => used.has(exposure.view)).sum(exposure => exposure.light)
+  Aperture { views, weight: F64(light) / F64(most_light(exposures)) }
+}
+
 pub fn most_light(exposures: [Exposure]) -> Size {
   claim every exposure in exposures { exposure.light <= result }
   claim result == 0 or any exposure in exposures { exposure.light == result }

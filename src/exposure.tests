@@ -4,12 +4,14 @@ import ./samples { noise, sample_at }
 
 // The columns of the views that are kept, from one row of views with this much light.
 fn kept(lights: [Int], min_percent: Percent) -> List<Int> {
-  exposures = List.filled_by(lights.size, column => Exposure {
+  bright_views(row_of(lights), min_percent).map(view => view.column)
+}
+
+fn row_of(lights: [Int]) -> List<Exposure> {
+  List.filled_by(lights.size, column => Exposure {
     view: View { row: 0, column },
     light: lights[column],
   })
-
-  bright_views(exposures, min_percent).map(view => view.column)
 }
 
 expect kept([49, 100, 50, 0], 50) == [1, 2]
@@ -18,6 +20,9 @@ expect kept([7, 6, 7], 100) == [0, 2]
 expect kept([0, 1, 100], 1) == [1, 2]
 expect kept([1 << 55, 1 << 56], 50) == [0, 1]
 expect kept([0, 0], 50) == [] and kept([], 50) == []
+
+expect aperture(row_of([10, 80, 60]), 50)?.weight == 1.75
+expect aperture(row_of([0, 0]), 50) is none
 
 test "a view's light is its sum over the complete clusters" (color: Color, seed: u64) {
   white = noise(Shape { width: 12, height: 6, color, max_value: 65_535 }, seed)

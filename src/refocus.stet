@@ -1,9 +1,11 @@
-// Refocuses by shifting each view in proportion to its place in the cluster, and averaging them.
+// Refocuses by shifting each view in proportion to its place in the cluster, and adding them up.
+// The sum is scaled so that the white wall would come out as it does in the brightest view.
 //
 // Shifts are rounded to whole pixels. Interpolating would blur a view at most settings of the focus
 // but not at the others, and the search for the sharpest would then favor those others.
-import ./light_field { LightField, View }
-import ./picture { Picture, Side }
+import ./exposure { Aperture }
+import ./light_field { LightField }
+import ./picture { MaxValue, Picture, Side }
 
 // How many pixels apart a thing in focus would be, in two views that are a whole cluster apart. At
 // 0 the views aren't shifted. One step moves even the outermost view by less than half a pixel.
@@ -11,12 +13,10 @@ pub type Focus = Int where -max_focus <= it <= max_focus
 
 pub const max_focus = 65_535
 
-pub fn refocus(field: LightField, views: [View], focus: Focus) -> Picture {
-  require not views.is_empty()
-
+pub fn refocus(field: LightField, aperture: Aperture, focus: Focus) -> Picture {
   picture.from_lines(
     field.shape,
-    (y, channel, edit line) => blend_line(field, views, focus, 0, y, channel, edit line),
+    (y, channel, edit line) => blend_line(field, aperture, focus, 0, y, channel, edit line),
   )
 }
 
@@ -32,18 +32,16 @@ const batch_size = 1 << 15
 // Fills `line` with one channel of row y of the refocused picture, from column `left` on.
 pub fn blend_line(
   field: LightField,
-  views: [View],
+  aperture: Aperture,
   focus: Focus,
   left: Size,
   y: Size,
   channel: Size,
   edit line: [u16],
 ) {
-  require not views.is_empty()
-
   // Floats hold these totals exactly, and unlike integers they can be divided in vectors.
   var totals = List.filled(line.size, 0.0), sums = List.filled(line.size, i32(0))
-  for batch in views.chunks(batch_size) {
+  for batch in aperture.views.chunks(batch_size) {
     for view in batch {
       source_y = (y + shift(focus, view.row, field.spacing.y)).clamp(0, field.shape.height - 1)
       source_x = left + shift(focus, view.column, field.spacing.x)
@@ -53,7 +51,7 @@ pub fn blend_line(
     carry(edit sums, edit totals)
   }
 
-  average(totals, views.size, edit line)
+  scale(totals, aperture.weight, field.shape.max_value, edit line)
 }
 
 // Adds `source[start + i]` to each `sums[i]`. Beyond its ends, the source repeats its end samples.
@@ -76,11 +74,11 @@ simd fn carry(edit sums: [i32], edit totals: [F64]) {
   }
 }
 
-// Rounds to the nearest value, and a half up.
-simd fn average(totals: [F64], count: Size, edit line: [u16]) {
+// Rounds to the nearest value, and a half up. A highlight that overloads even the dim views clips.
+simd fn scale(totals: [F64], weight: F64, max_value: MaxValue, edit line: [u16]) {
   require totals.size == line.size
 
   for i in 0..line.size {
-    line[i] = u16((totals[i] / F64(count) + 0.5).to_int_clamped(0, 65_535))
+    line[i] = u16((totals[i] / weight + 0.5).to_int_clamped(0, max_value))
   }
 }

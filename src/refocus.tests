@@ -1,7 +1,7 @@
 import ./grid { Axis, Grid }
-import ./light_field { split }
+import ./light_field { View, split }
 import ./picture { Color, Shape }
-import ./samples { Depth, gray, noise, paint, sample_at }
+import ./samples { Depth, evenly_lit, gray, noise, paint, sample_at }
 
 // A slow version, which reads the raw frame itself.
 fn plain_refocus(raw: Picture, grid: Grid, views: [View], focus: Int) -> Picture {
@@ -50,21 +50,31 @@ test "refocusing matches a plain version" (
   field = split(raw, grid)
   views = field.spacing.views().filter(view => (left_out >> (4 * view.row + view.column)) & 1 == 0)
   if views.is_empty() { return }
-  expect refocus(field, views, focus) == plain_refocus(raw, grid, views, focus)
+  expect refocus(field, evenly_lit(views), focus) == plain_refocus(raw, grid, views, focus)
 }
 
 test "a point is sharp at its own focus, and spread out at another" {
   // The point is one pixel farther right in each of the three views.
   raw = paint(gray(15, 1), (x, _, _) => if x / 3 == 1 + x % 3 { 90 } else { 0 })
   field = split(raw, whole_grid(3, 1, 5, 1))
-  expect refocus(field, field.spacing.views(), 3).file.last_items(5) == [0, 0, 90, 0, 0]
-  expect refocus(field, field.spacing.views(), 0).file.last_items(5) == [0, 30, 30, 30, 0]
-  expect refocus(field, field.spacing.views(), -3).file.last_items(5) == [30, 0, 30, 0, 30]
+  all_views = evenly_lit(field.spacing.views())
+  expect refocus(field, all_views, 3).file.last_items(5) == [0, 0, 90, 0, 0]
+  expect refocus(field, all_views, 0).file.last_items(5) == [0, 30, 30, 30, 0]
+  expect refocus(field, all_views, -3).file.last_items(5) == [30, 0, 30, 0, 30]
 }
 
 test "the brightest samples of more than a batch of views don't overflow" {
   shape = Shape { width: 2, height: 1, color: :gray, max_value: 65_535 }
   white = paint(shape, (_, _, _) => 65_535)
   views = List.filled(2 * batch_size + 3, View { row: 0, column: 0 })
-  expect refocus(split(white, whole_grid(1, 1, 2, 1)), views, 1) == white
+  expect refocus(split(white, whole_grid(1, 1, 2, 1)), evenly_lit(views), 1) == white
+}
+
+test "dim views don't darken the picture, and a highlight clips at the largest value" {
+  shape = Shape { width: 4, height: 1, color: :gray, max_value: 200 }
+  raw = paint(shape, (x, _, _) => [100, 50, 200, 200][x])
+  field = split(raw, whole_grid(2, 1, 2, 1))
+  expect refocus(field, Aperture { views: field.spacing.views(), weight: 1.5 }, 0).file
+      .last_items(2)
+    == [100, 200]
 }

@@ -11,7 +11,7 @@ pub fn summary(done: Unpicked) -> Text {
     spacing: {x.spacing}x{y.spacing}
     offset: {x.offset},{y.offset}
     views: {done.exposures.size} of {done.field.shape.size_text()} pixels
-    bright views: {done.used.size}
+    bright views: {done.used.views.size}
     area: {done.area}
     focus: {done.search.best.focus} (tried {-done.reach} to {done.reach})
 
@@ -35,7 +35,7 @@ pub fn spacing_in(report: Str) -> Spacing? {
 
 fn brightness_map(done: Unpicked) -> Text {
   most = most_light(done.exposures)
-  used = Set.of(done.used)
+  used = Set.of(done.used.views)
   var map = ""
   for row in done.exposures.chunks(done.field.spacing.x) {
     cells = row.map(exposure => {

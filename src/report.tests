@@ -1,15 +1,17 @@
 import ./autofocus { Area }
 import ./picture { Picture }
-import ./samples { gray, lenses, paint, two_walls, white_wall }
+import ./samples { gray, lenses, paint, sample_at, two_walls, white_wall }
 import ./unpick { Choices, unpick }
 
 test "the whole report" {
+  white = white_wall(gray(16, 11), lenses(3, 1), lenses(3, 2))
+
   // One point of light, which is one pixel farther right in each column of views.
   raw = paint(gray(16, 11), (x, y, _) => {
-    90 * Int(x > 0 and (x - 1) / 3 == 1 + (x - 1) % 3 and y >= 2)
+    is_lit = x > 0 and (x - 1) / 3 == 1 + (x - 1) % 3 and y >= 2
+    if is_lit { sample_at(white, x, y, 0) } else { 0 }
   })
 
-  white = white_wall(raw.shape, lenses(3, 1), lenses(3, 2))
   choices = Choices { area: Area { x: 0, y: 1, width: 5, height: 1 }, reach: 2 }
   expect full(unpick(raw, white, choices)) == """
     spacing: 3x3
@@ -25,11 +27,11 @@ test "the whole report" {
      [29]  64  [29]
 
     focus  sharpness
-       -2       6480
-       -1       3240
-        0       3240
-        1       3240
-        2      16200  chosen
+       -2      57370
+       -1      31610
+        0      31610
+        1      31610
+        2     130050  chosen
 
     """
 }

@@ -1,5 +1,7 @@
 // Pictures for the other tests, and a plain way to look at them.
 import random
+import ./exposure { Aperture }
+import ./light_field { View }
 import ./picture { Color, MaxValue, Picture, Shape }
 
 // Paints a picture from a function of x, y and the channel.
@@ -69,3 +71,6 @@ pub fn two_walls(near: Int, far: Int, seed: u64) -> Picture {
     sample_at(wall, 20 + x / 5 - moved_x, 20 + y / 5 - moved_y, 0)
   })
 }
+
+// Views that all get the same light, so that refocusing takes their plain average.
+pub fn evenly_lit(views: [View]) -> Aperture { Aperture { views, weight: F64(views.size) } }

@@ -1,8 +1,8 @@
 // The whole job, from two pictures to the views and a refocused picture. It touches no files.
 import ./autofocus { Area, Reach, Search, search, sharpness }
-import ./exposure { Exposure, Percent, bright_views, measure }
+import ./exposure { Aperture, Exposure, Percent, aperture, bright_views, measure }
 import ./grid { Grid, NoGrid }
-import ./light_field { LightField, View, split }
+import ./light_field { LightField, split }
 import ./picture { Picture, Shape }
 import ./refocus { max_focus, refocus }
 
@@ -12,7 +12,7 @@ pub data Unpicked {
   grid: Grid,
   field: LightField,
   exposures: List<Exposure>,
-  used: List<View>,
+  used: Aperture,
   area: Area,
   reach: Reach,
   search: Search,
@@ -33,7 +33,7 @@ pub fn Refusal.message(self) -> Text {
 pub fn unpick(raw: Picture, white: Picture, choices: Choices) -> Unpicked fails Refusal {
   // The picture is made from just the views that are bright in the white picture.
   claim if succeeds {
-    result.used == bright_views(measure(white, result.grid), choices.min_percent)
+    result.used.views == bright_views(measure(white, result.grid), choices.min_percent)
       and result.refocused == refocus(result.field, result.used, result.search.best.focus)
   }
 
@@ -53,8 +53,7 @@ pub fn unpick(raw: Picture, white: Picture, choices: Choices) -> Unpicked fails 
 
   found = grid.find(white) catch reason { fail :no_grid(reason) }
   exposures = measure(white, found)
-  used = bright_views(exposures, choices.min_percent)
-  if used.is_empty() { fail :no_grid(:no_pattern) }
+  used = aperture(exposures, choices.min_percent) else fail :no_grid(:no_pattern)
 
   field = split(raw, found)
   area = choices.area else Area { x: 0, y: 0, width: field.shape.width, height: field.shape.height }
@@ -62,6 +61,7 @@ pub fn unpick(raw: Picture, white: Picture, choices: Choices) -> Unpicked fails 
 
   reach = choices.reach else default_reach(found)
   searched = search(field, used, area, reach)
+  prove every focus in -reach..reach + 1 { searched.trials[focus + reach].focus == focus }
   refocused = refocus(field, used, searched.best.focus)
   Unpicked { grid: found, field, exposures, used, area, reach, search: searched, refocused }
 }

@@ -1,3 +1,4 @@
+import ./light_field { View }
 import ./samples { gray, lenses, noise, paint, sample_at, two_walls, white_wall }
 
 // A cluster's middle row is 124, 222, 255, 222, 124, and the next is 92, 190, 222, 190, 92. So just
@@ -21,13 +22,23 @@ test "whatever the dark views hold, the focus and the picture are the same" (see
 test "each bright view has an equal share in the picture" {
   (column, row) = (each(1, 2, 3), each(1, 2, 3))
   raw = paint(gray(120, 50), (x, y, _) => 180 * Int(x % 5 == column and y % 5 == row))
+
+  // The nine views have 1903 / 255 times the light of the brightest, and 180 over that is 24.
   expect unpick(raw, white(), Choices { reach: 0 }).refocused
-    == paint(gray(24, 10), (_, _, _) => 20)
+    == paint(gray(24, 10), (_, _, _) => 24)
+}
+
+test "the white wall comes out as bright as in the brightest view" (min_percent: Percent) {
+  expect unpick(white(), white(), Choices { min_percent, reach: 0 }).refocused
+    == paint(gray(24, 10), (_, _, _) => 255)
 }
 
 test "the marked wall comes out as the middle view sees it, and the other is blurred" {
   choices = Choices { area: Area { x: 3, y: 3, width: 6, height: 4 } }
-  done = unpick(two_walls(-3, 8, 1), white(), choices)
+
+  // With the nine views evenly lit, nothing is scaled.
+  even = paint(gray(120, 50), (x, y, _) => 200 * Int(is_middle(x, y)))
+  done = unpick(two_walls(-3, 8, 1), even, choices)
   expect done.search.best.focus == -3 and done.reach == 10
 
   middle = done.field.picture_of(View { row: 2, column: 2 })
@@ -39,7 +50,7 @@ test "the marked wall comes out as the middle view sees it, and the other is blu
 }
 
 test "a lower limit lets dimmer views in" {
-  expect unpick(white(), white(), Choices { min_percent: 40, reach: 0 }).used.size == 13
+  expect unpick(white(), white(), Choices { min_percent: 40, reach: 0 }).used.views.size == 13
 }
 
 test "pictures and areas that don't fit are refused" {
