@@ -2,7 +2,7 @@
 import parallel
 import ./exposure { Aperture }
 import ./light_field { LightField }
-import ./picture { Shape, Side }
+import ./picture { Channels, Shape, Side }
 import ./refocus { Focus, blend_line, max_focus }
 
 // A rectangle in a view's pixels, from its top left corner.
@@ -47,9 +47,15 @@ pub fn search(field: LightField, aperture: Aperture, area: Area, reach: Reach) -
   claim result.trials.has(result.best)
   claim every trial in result.trials { trial.sharpness <= result.best.sharpness }
 
-  trials = parallel.filled_by(2 * reach + 1, i => Trial {
+  // Each band gets every focus in turn while it's in the cache, so the views are read only once.
+  bands = bands_of(area, field.shape.color.channels)
+  scores = parallel.map(bands, band => {
+    List.filled_by(2 * reach + 1, i => band_sharpness(field, aperture, area, band, i - reach))
+  })
+
+  trials = List.filled_by(2 * reach + 1, i => Trial {
     focus: i - reach,
-    sharpness: sharpness(field, aperture, area, i - reach),
+    sharpness: scores.sum(of_band => of_band[i]),
   })
 
   Search { best: sharpest(trials), trials }
@@ -75,19 +81,48 @@ fn sharpest(trials: [Trial]) -> Trial {
 }
 
 // The sum of the squared differences between neighbors in the area, across and down and in each
-// channel, when it's refocused. Only the area is blended, a line at a time.
-pub fn sharpness(field: LightField, aperture: Aperture, area: Area, focus: Focus) -> i128 {
-  require area.is_inside(field.shape)
+// channel, when it's refocused.
+pub spec fn sharpness(field: LightField, aperture: Aperture, area: Area, focus: Focus) -> Int {
+  bands_of(area, field.shape.color.channels)
+    .sum(band => band_sharpness(field, aperture, area, band, focus))
+}
 
+// One channel of a few of an area's rows.
+data Band { channel: Size, top: Size, bottom: Size }
+
+const band_height = 8
+
+fn bands_of(area: Area, channels: Channels) -> List<Band> {
+  var bands = List<Band>()
+  bottom = area.y + area.height
+  for channel in 0..channels {
+    for top in area.y..bottom by band_height {
+      bands.push(Band { channel, top, bottom: min(top + band_height, bottom) })
+    }
+  }
+
+  bands
+}
+
+// Compares each of the band's samples with the ones to its left and above it in the area.
+fn band_sharpness(
+  field: LightField,
+  aperture: Aperture,
+  area: Area,
+  band: Band,
+  focus: Focus,
+) -> i128 {
   var score = i128(0)
   var line = List.filled(area.width, u16(0)), above = List.filled(area.width, u16(0))
-  for channel in 0..field.shape.color.channels {
-    for y in area.y..area.y + area.height {
-      blend_line(field, aperture, focus, area.x, y, channel, edit line)
-      score += squared_distance(line[1..], line[..area.width - 1])
-      if y > area.y { score += squared_distance(line, above) }
-      swap(edit line, edit above)
-    }
+  if band.top > area.y {
+    blend_line(field, aperture, focus, area.x, band.top - 1, band.channel, edit above)
+  }
+
+  for y in band.top..band.bottom {
+    blend_line(field, aperture, focus, area.x, y, band.channel, edit line)
+    score += squared_distance(line[1..], line[..area.width - 1])
+    if y > area.y { score += squared_distance(line, above) }
+    swap(edit line, edit above)
   }
 
   score

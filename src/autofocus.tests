@@ -33,10 +33,16 @@ test "each score is that of the area in the whole refocused picture" (
   seed: u64,
 ) {
   field =
-    field_of(noise(Shape { width: 40, height: 8, color, max_value: depth.max_value }, seed), 2)
+    field_of(noise(Shape { width: 40, height: 40, color, max_value: depth.max_value }, seed), 2)
   views = evenly_lit(field.spacing.views())
-  (x, y) = (Int(corners[0]) % 20, Int(corners[1]) % 4)
-  area = Area { x, y, width: 1 + Int(corners[2]) % (20 - x), height: 1 + Int(corners[3]) % (4 - y) }
+  (x, y) = (Int(corners[0]) % 20, Int(corners[1]) % 20)
+  area = Area {
+    x,
+    y,
+    width: 1 + Int(corners[2]) % (20 - x),
+    height: 1 + Int(corners[3]) % (20 - y),
+  }
+
   for trial in search(field, views, area, 4).trials {
     expect trial.sharpness == plain_sharpness(refocus(field, views, trial.focus), area)
   }
@@ -64,3 +70,17 @@ test "an area with no detail stays at focus 0" {
 }
 
 expect squared_distance([0, 65_535], [65_535, 0]) == 2 * 65_535 * 65_535
+
+test "no row is missed or counted twice at a band's edge" {
+  field = field_of(noise(gray(6, 40), 1), 2)
+  views = evenly_lit(field.spacing.views())
+  area = Area {
+    x: 0,
+    y: 1,
+    width: 3,
+    height: each(band_height, band_height + 1, 2 * band_height + 1),
+  }
+
+  expect search(field, views, area, 0).best.sharpness
+    == plain_sharpness(refocus(field, views, 0), area)
+}
