@@ -14,6 +14,7 @@ pub data Grid { x: Axis, y: Axis }
 pub table NoGrid   | message: Str {
   no_pattern       | "it shows no regular grid of bright spots"
   not_whole_pixels | "its spots aren't a whole number of pixels apart"
+  staggered        | "its spots are staggered, as in a honeycomb"
 }
 
 // A period has to explain this share of the changes from one sum to the next.
@@ -26,13 +27,36 @@ const near_best = 0.75
 // A pattern that's fainter than this is taken for the sensor's own stripes.
 const min_contrast_percent = 5
 
+// Dust and noise make a square grid's clusters unlike too, but by less than this.
+const max_stagger_percent = 10
+
 pub fn find(white: Picture) -> Grid fails NoGrid {
   width = white.shape.width
   height = white.shape.height
-  Grid {
-    x: find_axis(white.column_sums(0, 1, height), height),
-    y: find_axis(white.row_sums(), width),
+  x = find_axis(white.column_sums(0, 1, height), height)
+  y = find_axis(white.row_sums(), width)
+  if is_staggered(white, x, y) { fail :staggered }
+  Grid { x, y }
+}
+
+// In a honeycomb each line of lenses fills the gaps of the one before, so its sums repeat twice as
+// often as the lenses do. The clusters that this gives are unlike in the way that a chessboard's
+// squares are. That's looked for along their top and middle rows, as either may happen to hide it.
+fn is_staggered(white: Picture, x: Axis, y: Axis) -> Bool {
+  if y.count < 2 { return false }
+
+  var unlike = 0, total = 0
+  for row in [y.offset, y.offset + y.spacing / 2] {
+    even = fold(white.column_sums(row, 2 * y.spacing, y.count / 2), 2 * x.spacing)
+    odd = fold(white.column_sums(row + y.spacing, 2 * y.spacing, y.count / 2), 2 * x.spacing)
+    for i in 0..x.spacing {
+      unlike += (even[i] + odd[i + x.spacing] - odd[i] - even[i + x.spacing]).abs()
+    }
+
+    total += even.sum() + odd.sum()
   }
+
+  unlike * 100 > total * max_stagger_percent
 }
 
 fn find_axis(sums: [Int], other_side: Side) -> Axis fails NoGrid {

@@ -75,3 +75,13 @@ test "a grid that creeps by less than a pixel in all is accepted" {
   expect find(white_wall(gray(200, 20), almost, lenses(5, 0))).x
     == Axis { spacing: 5, offset: 2, count: 39 }
 }
+
+test "lenses in a honeycomb are refused, whichever way it's turned" {
+  is_turned = each(false, true)
+  white = paint(gray(130, 130), (across, down, _) => {
+    (x, y) = if is_turned { (down, across) } else { (across, down) }
+    (250.0 * light(lenses(10, y / 9 % 2 * 5), lenses(9, 0), x, y)).to_int_clamped(0, 255)
+  })
+
+  expect find(white) fails :staggered
+}
