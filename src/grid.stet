@@ -15,6 +15,7 @@ pub table NoGrid   | message: Str {
   no_pattern       | "it shows no regular grid of bright spots"
   not_whole_pixels | "its spots aren't a whole number of pixels apart"
   staggered        | "its spots are staggered, as in a honeycomb"
+  rotated          | "its rows of spots don't follow the rows of pixels"
 }
 
 // A period has to explain this share of the changes from one sum to the next.
@@ -33,9 +34,12 @@ const max_stagger_percent = 10
 pub fn find(white: Picture) -> Grid fails NoGrid {
   width = white.shape.width
   height = white.shape.height
-  x = find_axis(white.column_sums(0, 1, height), height)
   y = find_axis(white.row_sums(), width)
+  top = white.column_sums(0, 1, height / 2)
+  bottom = white.column_sums(height / 2, 1, height - height / 2)
+  x = find_axis(List.filled_by(width, i => top[i] + bottom[i]), height)
   if is_staggered(white, x, y) { fail :staggered }
+  if is_displaced(differences(top), differences(bottom), x.spacing) { fail :rotated }
   Grid { x, y }
 }
 
@@ -59,9 +63,13 @@ fn is_staggered(white: Picture, x: Axis, y: Axis) -> Bool {
   unlike * 100 > total * max_stagger_percent
 }
 
+// These leave out the slow fading of the whole picture toward its edges.
+fn differences(sums: [Int]) -> List<F64> {
+  List.filled_by(sums.size - 1, i => F64(sums[i + 1] - sums[i]))
+}
+
 fn find_axis(sums: [Int], other_side: Side) -> Axis fails NoGrid {
-  // Differences leave out the slow fading of the whole picture toward its edges.
-  changes = List.filled_by(sums.size - 1, i => F64(sums[i + 1] - sums[i]))
+  changes = differences(sums)
 
   // Trying every period would take hours on a strip that's millions of pixels long and a few wide.
   longest = min(sums.size / 2, max(other_side, 1024))
@@ -73,10 +81,10 @@ fn find_axis(sums: [Int], other_side: Side) -> Axis fails NoGrid {
   if contrast * 100 < brightest * min_contrast_percent { fail :no_pattern }
 
   // Lenses that are 7.5 pixels apart repeat every 15, but with two spots in each period. Those that
-  // are 7.01 apart nearly repeat every 7, but creep out of their clusters. Fading moves a wide
-  // spot's middle a little too, so that's allowed more than half a pixel.
+  // are 7.01 apart nearly repeat every 7, but creep out of their clusters.
   if count_spots(cluster, contrast / 5) > 1 { fail :not_whole_pixels }
-  if creep(changes, spacing) > max(0.5, F64(spacing) / 16.0) { fail :not_whole_pixels }
+  half = changes.size / 2 / spacing * spacing
+  if is_displaced(changes[..half], changes[half..], spacing) { fail :not_whole_pixels }
 
   offset = centering_offset(cluster)
   Axis { spacing, offset, count: (sums.size - offset) / spacing }
@@ -141,18 +149,18 @@ fn count_spots(cluster: [Int], margin: Int) -> Int {
   spots
 }
 
-// How many pixels the pattern has moved within its period, from the first half to the second.
-fn creep(values: [F64], period: Side) -> F64 {
-  half = values.size / period / 2 * period
-  if half == 0 { return 0.0 }
-  turns = (phase_of(values[..half], period) - phase_of(values[half..2 * half], period)) / tau
-  (turns - turns.round()).abs() * F64(period)
+// Whether the pattern is over half a pixel apart in two halves of the picture. Fading moves a wide
+// spot's middle a little too, so that's allowed more.
+fn is_displaced(first: [F64], second: [F64], period: Side) -> Bool {
+  if first.size < period or second.size < period { return false }
+  turns = (phase_of(first, period) - phase_of(second, period)) / tau
+  (turns - turns.round()).abs() * F64(period) > max(0.5, F64(period) / 16.0)
 }
 
-// The angle at which the wave of this period peaks.
+// The angle at which the wave of this period peaks, over the whole periods.
 fn phase_of(values: [F64], period: Side) -> F64 {
   var cosines = 0.0, sines = 0.0
-  for i, value in values {
+  for i, value in values[..values.size / period * period] {
     angle = tau * F64(i % period) / F64(period)
     cosines += value * angle.cos()
     sines += value * angle.sin()

@@ -85,3 +85,17 @@ test "lenses in a honeycomb are refused, whichever way it's turned" {
 
   expect find(white) fails :staggered
 }
+
+fn rotated(radians: F64) -> Picture {
+  paint(gray(120, 120), (x, y, _) => {
+    across = Lenses { spacing: 8.0, offset: radians * F64(y - 60) }
+    down = Lenses { spacing: 8.0, offset: -radians * F64(x - 60) }
+    (250.0 * light(across, down, x, y)).to_int_clamped(0, 255)
+  })
+}
+
+test "a rotated grid is refused, unless it stays within a pixel" {
+  expect find(rotated(each(-0.04, 0.012, 0.03, 0.09))) fails :rotated
+  axis = Axis { spacing: 8, offset: 0, count: 15 }
+  expect find(rotated(0.005)) == Grid { x: axis, y: axis }
+}
