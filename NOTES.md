@@ -2,11 +2,11 @@
 
 ## Open questions about the spec
 - **What file is a "raw frame"?** Taken to be a binary PGM or PPM of up to 16 bits, which raw
-  converters and ffmpeg write. A Bayer mosaic has to be demosaiced first.
-- **How are the lenses laid out?** Taken to be in rows and columns that follow the sensor's.
-  Hexagonal and rotated arrays aren't handled.
+  converters and ffmpeg write. A Bayer mosaic has to be demosaiced first, and isn't detected.
+- **How are the lenses laid out?** Taken to be in rows and columns that follow the sensor's, each
+  making one bright spot. Honeycombs and rotated arrays are refused, and a mirror lens's rings may be.
 - **How dark is "too dark"?** Taken to be under half as bright as the brightest view. The user can
-  choose another share.
+  choose another share. The sensor's black level isn't subtracted.
 - **In whose pixels is the area marked?** In a view's, since that's the picture the user can look at.
 
 ## Rules that must always hold
@@ -17,6 +17,22 @@
    focus.
 4. I get my camera's real spacing and offset. If the white picture shows no whole-pixel grid, I'm
    told so.
-5. My raw frame and white picture are never overwritten.
+5. A command never overwrites the files that it reads.
 6. A run that was cut short never passes for a finished one, so I can't weave views of two frames
    together.
+
+## Other rules
+- The two pictures must have the same width and height, but may differ in color and depth.
+- A file holds one picture. Bytes after it, or a sample above the header's largest value, are refused.
+- The spacing may differ across and down. It's at least 2, and the picture is at least twice that long.
+- A side is at most 2^30 pixels, and a spacing over 1,024 is only found if it's at most the other side.
+- A white picture is refused if its grid has under 5% contrast, or drifts by over about a pixel from
+  edge to edge (an eighth of the spacing, if that's more).
+- Incomplete clusters along the edges are dropped.
+- Views are shifted by whole pixels, and repeat their edge pixels where a shift goes past them.
+- The refocused picture is scaled to be as bright as the brightest view, and highlights clip.
+- Of equally sharp settings, the focus nearest 0 wins, and then the negative one.
+- A warning is printed if every focus is equally sharp, or if the sharpest is at the end of the range.
+- A run replaces an earlier run's views, refocused picture and report, and leaves other files alone.
+  Runs on one folder take turns.
+- `weave` needs the folder's report.txt, which gives the spacing and shows that the run finished.
