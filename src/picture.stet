@@ -9,6 +9,7 @@ import parallel
 pub type Side = Int where 1 <= it <= 1 << 30
 pub type MaxValue = Int where 1 <= it <= 65_535
 pub type Channels = Int where 1 <= it <= 3
+pub type PixelBytes = Int where 1 <= it <= 6
 
 pub table Color | channels: Channels | magic: Str | extension: Str {
   gray          | 1                  | "P5"       | "pgm"
@@ -21,11 +22,17 @@ pub fn Shape.size_text(self) -> Text { "{@width}x{@height}" }
 
 pub fn Shape.row_samples(self) -> Size { @width * @color.channels }
 
-fn Shape.is_deep(self) -> Bool { @max_value > 255 }
+pub fn Shape.is_deep(self) -> Bool { @max_value > 255 }
 
-fn Shape.row_bytes(self) -> Size {
-  if @is_deep() { 2 * @row_samples() } else { @row_samples() }
+pub fn Shape.pixel_bytes(self) -> PixelBytes {
+  if @is_deep() { 2 * @color.channels } else { @color.channels }
 }
+
+pub fn Shape.row_bytes(self) -> Size { @width * @pixel_bytes() }
+
+pub fn Shape.allows_any_sample(self) -> Bool { @max_value == 255 or @max_value == 65_535 }
+
+pub fn Shape.header(self) -> Text { "{@color.magic}\n{@width} {@height}\n{@max_value}\n" }
 
 pub type Picture { pub readonly shape: Shape, pub readonly file: List<u8>, header_size: Size }
 
@@ -42,6 +49,15 @@ const digits = ascii_set("0123456789")
 const line_ends = ascii_set("\r\n")
 
 pub fn decode(take file: List<u8>) -> Picture fails Damaged {
+  header = read_header(file, file.size)
+  if has_sample_too_high(file[header.size..], header.shape) { fail :sample_too_high }
+  Picture { shape: header.shape, file, header_size: header.size }
+}
+
+pub data Header { shape: Shape, size: Size }
+
+// Checks the file's size against its header too. `file` may be only the start of it.
+pub fn read_header(file: [u8], file_size: Size) -> Header fails Damaged {
   color = Color.all.first_where(each_color => file.starts_with(each_color.magic))
     else fail :unknown_format
   var at: Size = 2
@@ -54,14 +70,14 @@ pub fn decode(take file: List<u8>) -> Picture fails Damaged {
   if at >= file.size or not spaces.has(file[at]) { fail :bad_header }
 
   shape = Shape { width, height, color, max_value }
-  raster = file[at + 1..]
-  if raster.size < shape.row_bytes() * height { fail :truncated }
-  if raster.size > shape.row_bytes() * height { fail :trailing_bytes }
-  if max_value != 255 and max_value != 65_535 and highest(raster, shape.is_deep()) > max_value {
-    fail :sample_too_high
-  }
+  raster_size = file_size - (at + 1)
+  if raster_size < shape.row_bytes() * height { fail :truncated }
+  if raster_size > shape.row_bytes() * height { fail :trailing_bytes }
+  Header { shape, size: at + 1 }
+}
 
-  Picture { shape, file, header_size: at + 1 }
+pub fn has_sample_too_high(raster: [u8], shape: Shape) -> Bool {
+  not shape.allows_any_sample() and highest(raster, shape.is_deep()) > shape.max_value
 }
 
 // Reads a number of the header, and the spaces and comments that have to come before it.
@@ -95,7 +111,7 @@ simd fn highest(raster: [u8], is_deep: Bool) -> u16 {
 
 // Makes a picture on all cores. `fill` is given a row's number, and sets that row's samples.
 pub fn from_rows(shape: Shape, fill: pure fn(Int, edit [u16])) -> Picture {
-  header = "{shape.color.magic}\n{shape.width} {shape.height}\n{shape.max_value}\n"
+  header = shape.header()
   var file = List.filled(header.size + shape.row_bytes() * shape.height, u8(0))
   file[..header.size].copy_from(header)
   file[header.size..].parallel_chunks(shape.row_bytes(), (start, edit bytes) => {

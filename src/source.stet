@@ -1,0 +1,94 @@
+// A picture that's read a piece at a time, so that a large one is never in memory.
+import cores
+import io
+import ./picture { Damaged, Header, Shape, has_sample_too_high, read_header }
+
+pub type Source { pub readonly shape: Shape, header_size: Size, store: Store }
+
+// A file comes with the state that it had when it was opened.
+type Store = memory(List<u8>) | file(io.File, io.Stat)
+
+// Tells a failure to read the input from a failure to write the output.
+pub data Unreadable { error: io.Error }
+
+// Nearly every header fits in this many bytes. A file that's no longer is simply read whole.
+const first_read_bytes = 4096
+
+// This many bytes stay in a core's cache from being read to being used.
+const piece_bytes = 128 * 1024
+
+pub fn open(path: Path) -> Source fails Damaged | Unreadable {
+  open_file(path) catch io.Error(error) { fail Unreadable { error } }
+}
+
+// Unlike `open`, this keeps no file open.
+pub fn load(path: Path) -> Source fails Damaged | Unreadable {
+  of_bytes(io.read(path) catch error { fail Unreadable { error } })
+}
+
+pub fn of_bytes(take bytes: List<u8>) -> Source fails Damaged {
+  header = read_header(bytes, bytes.size)
+  if has_sample_too_high(bytes[header.size..], header.shape) { fail :sample_too_high }
+  Source { shape: header.shape, header_size: header.size, store: :memory(bytes) }
+}
+
+fn open_file(path: Path) -> Source {
+  // A pipe can only be read once, and in order.
+  is_large_file =
+    io.stat(path) is some(found) and found.kind is :file and found.size > first_read_bytes
+  if not is_large_file { return load(path) }
+
+  file = io.open(path)
+  stat = file.stat()
+  header = header_of(file, stat.size)
+  source = Source { shape: header.shape, header_size: header.size, store: :file(file, stat) }
+  if not source.shape.allows_any_sample() { source.check_samples() }
+  source
+}
+
+fn header_of(file: io.File, file_size: Size) -> Header {
+  var size: Size = first_read_bytes
+  loop {
+    start = file.read_exact(0, min(size, file_size)) else fail file.error(:changed)
+    return read_header(start, file_size) catch damage {
+      if damage is not :bad_header or size >= file_size { fail damage }
+      size *= 16  // Comments can make a header any length.
+      continue
+    }
+  }
+}
+
+fn Source.check_samples(self) {
+  size = @shape.row_bytes() * @shape.height
+  shares = List.filled_by(cores.count(), share => share)
+  _ = cores.map(shares, share => {
+    var buffer = List.filled(piece_bytes, u8(0))
+    for at in share * piece_bytes..size by shares.size * piece_bytes {
+      edit piece = buffer[..min(piece_bytes, size - at)]
+      @read_at(@header_size + at, edit piece)
+      if has_sample_too_high(piece, @shape) { fail Damaged.sample_too_high }
+    }
+  })
+}
+
+// Fills `bytes` with the pixels from x, y on, as the file has them.
+pub fn Source.read(self, x: Size, y: Size, edit bytes: [u8]) fails Unreadable {
+  @read_at(@header_size + y * @shape.row_bytes() + x * @shape.pixel_bytes(), edit bytes)
+}
+
+fn Source.read_at(self, at: Size, edit bytes: [u8]) fails Unreadable {
+  match @store {
+    :memory(whole) => bytes.copy_from(whole[at..at + bytes.size])
+    :file(file, _) => {
+      size = file.read_at(at, edit bytes) catch error { fail Unreadable { error } }
+      if size < bytes.size { fail Unreadable { error: file.error(:changed) } }
+    }
+  }
+}
+
+// Call this after the last read, so that pieces of two pictures don't pass for one.
+pub fn Source.fail_if_changed(self) fails Unreadable {
+  :file(file, at_first) = @store else return
+  now = file.stat() catch error { fail Unreadable { error } }
+  if now != at_first { fail Unreadable { error: file.error(:changed) } }
+}
