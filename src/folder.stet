@@ -5,10 +5,13 @@
 // holds the whole of one run.
 import cores
 import io
+import unix { Process }
 import ./light_field { Spacing, View }
-import ./picture { Color, Picture, Side }
+import ./picture { Color, Damaged, Side }
 import ./report
+import ./source { Source }
 import ./unpick { Unpicked }
+import ./weave { Views }
 
 fn views_path(folder: Path) -> Path { "{folder}/views" }
 
@@ -62,8 +65,15 @@ pub fn save(folder: Path, done: Unpicked) {
 // The folder can be read, but doesn't hold the views of one finished run.
 pub data Unusable { message: Text }
 
-// Reads the views in the order of `spacing.views()`. They all have the same shape.
-pub fn load_views(folder: Path) -> (List<Picture>, Spacing) {
+// A camera may have more views than a program can have open files.
+fn max_open_views() -> Size {
+  :ok(limit, _) = Process.resource_limit(:files) else return 0
+  max(min(limit, 16_384) / 2 - 4 * cores.count() - 16, 0)
+}
+
+// A later run removes a view before it writes one of that name, so an open view keeps its pixels
+// after the lock is gone.
+pub fn open_views(folder: Path) -> Views {
   _lock = io.lock("{folder}/", shared: true)
   text = io.read_text(report_path(folder)) catch io.Error { reason: :missing, .. } {
     fail Unusable { message: "it has no report.txt, so no run has finished there" }
@@ -79,13 +89,18 @@ pub fn load_views(folder: Path) -> (List<Picture>, Spacing) {
     Color.gray
   }
 
-  var views = List<Picture>()
+  max_open = max_open_views()
+  var views = List<Source>()
   for row in 0..spacing.y {
     for column in 0..spacing.x {
       name = view_name(View { row, column }, color)
       if not names.has(name) { fail Unusable { message: "{name} is missing" } }
-      bytes = io.read("{views_path(folder)}/{name}")
-      view = picture.decode(bytes) catch damage {
+      path: Path = "{views_path(folder)}/{name}"
+      view = (if views.size < max_open {
+        source.open(path)
+      } else {
+        source.load(path)
+      }) catch Damaged(damage) {
         fail Unusable { message: "{name}: {damage.message}" }
       }
 
@@ -102,5 +117,5 @@ pub fn load_views(folder: Path) -> (List<Picture>, Spacing) {
     fail Unusable { message: "its views are too large to have come from one frame" }
   }
 
-  (views, spacing)
+  Views { sources: views, spacing }
 }

@@ -52,24 +52,3 @@ pub fn LightField.line(self, view: View, y: Size, channel: Size) -> [u16] {
 pub fn LightField.picture_of(self, view: View) -> Picture {
   picture.from_lines(@shape, (y, channel, edit line) => line.copy_from(@line(view, y, channel)))
 }
-
-// Rebuilds the complete clusters from views that are in the order of `spacing.views()`.
-pub fn weave(views: [Picture], spacing: Spacing) -> Picture {
-  require views.size == spacing.x * spacing.y
-  require every view in views { view.shape == views[0].shape }
-
-  shape = views[0].shape
-  channels = shape.color.channels
-  whole = Shape { ..shape, width: shape.width * spacing.x, height: shape.height * spacing.y }
-  picture.from_rows(whole, (y, edit row) => {
-    var part = List.filled(shape.row_samples(), u16(0))
-    for column in 0..spacing.x {
-      views[y % spacing.y * spacing.x + column].read_row(0, y / spacing.y, edit part)
-      for channel in 0..channels {
-        for x in 0..shape.width {
-          row[(x * spacing.x + column) * channels + channel] = part[x * channels + channel]
-        }
-      }
-    }
-  })
-}

@@ -1,6 +1,8 @@
 import ./grid { Axis }
 import ./picture { Color }
 import ./samples { Depth, gray, noise, paint, sample_at }
+import ./source
+import ./weave { Views }
 
 // Up to 40 clusters across is enough for two whole SIMD tiles and a part of a third.
 type Across { spacing: Int, count: Int, before: u8, after: u8 }
@@ -54,13 +56,23 @@ test "weaving the views restores every pixel of the complete clusters" (
   color: Color,
   depth: Depth,
   seed: u64,
+  piece_size: u8,
 ) {
   (raw, grid) = frame(across, down, color, depth, seed)
   field = split(raw, grid)
-  views = field.spacing.views().map(view => picture.decode(field.picture_of(view).file))
+  sources = field.spacing.views().map(view => source.of_bytes(field.picture_of(view).file))
+  views = Views { sources, spacing: field.spacing }
+
+  // The pieces end anywhere, in the header or in a row.
+  step = Int(piece_size) + 5
+  var woven = List.filled(views.woven_size(), u8(0))
+  for start in 0..woven.size by step {
+    views.weave(start, edit woven[start..min(start + step, woven.size)])
+  }
+
   width = across.spacing * across.count
   height = down.spacing * down.count
-  expect weave(views, field.spacing) == paint(
+  expect picture.decode(woven) == paint(
     Shape { ..raw.shape, width, height },
     (x, y, c) => sample_at(raw, grid.x.offset + x, grid.y.offset + y, c),
   )

@@ -6,9 +6,10 @@ import system
 import ./autofocus { Area, Reach }
 import ./exposure { Percent }
 import ./folder
-import ./light_field { weave }
+import ./large_file
 import ./picture { Picture }
 import ./report
+import ./source { Unreadable }
 import ./unpick { Choices, unpick }
 
 // Separates a lens-array camera's frame into its views, and refocuses it. Pictures are binary PGM
@@ -87,16 +88,25 @@ fn run_weave(options: WeaveOptions) {
     stop(:bad_argument, "{options.out.text()} is where the results are, so choose another --out")
   }
 
-  (views, spacing) = folder.load_views(results) catch e {
+  views = folder.open_views(results) catch e {
     match e {
       folder.Unusable(reason) =>
         stop(:unusable, "can't weave {options.from.text()}: {reason.message}")
+      Unreadable(input) => stop(:bad_argument, "{input.error}")
       io.Error(reason) => stop(:bad_argument, "{reason}")
     }
   }
 
-  woven = weave(views, spacing)
-  io.save_or_print(out, add => add(woven.file)) catch e { stop(:write_failed, "{e}") }
+  large_file.save(
+    out,
+    views.woven_size(),
+    (start, edit piece) => views.weave(start, edit piece),
+  ) catch e {
+    match e {
+      Unreadable(input) => stop(:bad_argument, "{input.error}")
+      io.Error(reason) => stop(:write_failed, "{reason}")
+    }
+  }
 }
 
 fn main() -> u8 {

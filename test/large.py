@@ -51,4 +51,9 @@ view = (row[at : at + PIXEL] for row in complete[2::SPACING] for at in starts)
 assert contents("out/views/view-02-13.ppm") == picture(ACROSS, DOWN, view)
 
 run("weave", "--from", "out", "--out", "woven.ppm")
-assert contents("woven.ppm") == picture(ACROSS * SPACING, DOWN * SPACING, complete)
+woven = picture(ACROSS * SPACING, DOWN * SPACING, complete)
+assert contents("woven.ppm") == woven
+
+# A pipe gets the same bytes, even if most of the views can't be kept open.
+to_pipe = 'ulimit -n 100; "$PROGRAM" weave --from out --out /dev/stdout'
+assert subprocess.check_output(to_pipe, shell=True, env={**os.environ, "STET_CORES": "4"}) == woven
