@@ -1,26 +1,19 @@
 // Decides which views get enough light to be worth refocusing with. The pixels near a cluster's rim
 // and in its corners see little of the lens, and hold mostly noise.
-import ./grid { Grid, fold }
+import ./grid { Calibration }
 import ./light_field { View }
-import ./picture { Picture }
 
 pub type Percent = Int where 1 <= it <= 100
 
 // `light` is the sum of a view's samples in the white picture.
 pub data Exposure { view: View, light: Size }
 
-// Measures the views row by row, over the complete clusters.
-pub fn measure(white: Picture, grid: Grid) -> List<Exposure> {
-  var exposures = List<Exposure>()
-  end = grid.x.offset + grid.x.spacing * grid.x.count
-  for row in 0..grid.y.spacing {
-    sums = white.column_sums(grid.y.offset + row, grid.y.spacing, grid.y.count)
-    for column, light in fold(sums[grid.x.offset..end], grid.x.spacing) {
-      exposures.push(Exposure { view: View { row, column }, light })
-    }
-  }
-
-  exposures
+pub fn exposures_of(calibration: Calibration) -> List<Exposure> {
+  across = calibration.grid.x.spacing
+  List.filled_by(calibration.light.size, i => Exposure {
+    view: View { row: i / across, column: i % across },
+    light: calibration.light[i],
+  })
 }
 
 // A view is too dark if it's black, or has under `min_percent` of some other view's light.

@@ -1,6 +1,7 @@
-import ./grid { Axis }
+import ./grid { Axis, Grid }
 import ./picture { Color, Shape }
-import ./samples { noise, sample_at }
+import ./samples { noise, sample_at, source_of }
+import ./survey
 
 // The columns of the views that are kept, from one row of views with this much light.
 fn kept(lights: [Int], min_percent: Percent) -> List<Int> {
@@ -40,5 +41,6 @@ test "a view's light is its sum over the complete clusters" (color: Color, seed:
     }
   }
 
-  expect measure(white, grid) == expected
+  light = survey.take_for(source_of(white), grid).light
+  expect exposures_of(Calibration { grid, light }) == expected
 }

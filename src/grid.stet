@@ -4,12 +4,19 @@
 // each cluster, and so do the sums of its rows. The two directions are worked out separately.
 import math { tau }
 import parallel
-import ./picture { Picture, Side }
+import ./picture { Side }
+import ./source { Source, Unreadable }
+import ./survey { Run }
 
 // Along one direction, there are `count` complete clusters, and the first starts at `offset`.
 pub data Axis { spacing: Side, offset: Size, count: Side } where offset < spacing
 
+pub fn Axis.end(self) -> Size { @offset + @spacing * @count }
+
 pub data Grid { x: Axis, y: Axis }
+
+// `light` has each view's sum over the complete clusters, row by row.
+pub data Calibration { grid: Grid, light: List<Int> }
 
 pub table NoGrid   | message: Str {
   no_pattern       | "it shows no regular grid of bright spots"
@@ -31,28 +38,57 @@ const min_contrast_percent = 5
 // Dust and noise make a square grid's clusters unlike too, but by less than this.
 const max_stagger_percent = 10
 
-pub fn find(white: Picture) -> Grid fails NoGrid {
-  width = white.shape.width
-  height = white.shape.height
-  y = find_axis(white.row_sums(), width)
-  top = white.column_sums(0, 1, height / 2)
-  bottom = white.column_sums(height / 2, 1, height - height / 2)
-  x = find_axis(List.filled_by(width, i => top[i] + bottom[i]), height)
-  if is_staggered(white, x, y) { fail :staggered }
-  if is_displaced(differences(top), differences(bottom), x.spacing) { fail :rotated }
-  Grid { x, y }
+// Some of the sums depend on the grid, which depends on the others. So they're all taken for a
+// guess, and the picture is only read again if that was wrong. The guess never affects the answer.
+pub fn calibrate(white: Source) -> Calibration fails NoGrid | Unreadable {
+  guessed = guess(white)
+  var sums = survey.take_for(white, guessed)
+  y = find_axis(sums.rows, white.shape.width)
+  x = find_axis(
+    List.filled_by(sums.top.size, i => sums.top[i] + sums.bottom[i]),
+    white.shape.height,
+  )
+  grid = Grid { x, y }
+  if grid != guessed { sums = survey.take_for(white, grid) }
+
+  if is_staggered(sums.by_phase, x, y) { fail NoGrid.staggered }
+  if is_displaced(differences(sums.top), differences(sums.bottom), x.spacing) {
+    fail NoGrid.rotated
+  }
+
+  Calibration { grid, light: sums.light }
+}
+
+const patch_side = 256
+
+// Extends the grid of a patch in the middle of the picture.
+fn guess(white: Source) -> Grid {
+  (width, height) = (min(white.shape.width, patch_side), min(white.shape.height, patch_side))
+  (left, top) = ((white.shape.width - width) / 2, (white.shape.height - height) / 2)
+  sums = survey.sum_run(white, left, width, Run { first: top, step: 1, count: height })
+  Grid {
+    x: guess_axis(sums.columns.map(sum => Int(sum)), left, white.shape.width),
+    y: guess_axis(sums.rows, top, white.shape.height),
+  }
+}
+
+fn guess_axis(patch_sums: [Int], patch_start: Size, side: Side) -> Axis {
+  axis = find_axis(patch_sums, patch_side) catch _ {
+    return Axis { spacing: 1, offset: 0, count: side }
+  }
+
+  offset = (patch_start + axis.offset) % axis.spacing
+  Axis { spacing: axis.spacing, offset, count: (side - offset) / axis.spacing }
 }
 
 // In a honeycomb each line of lenses fills the gaps of the one before, so its sums repeat twice as
 // often as the lenses do. The clusters that this gives are unlike in the way that a chessboard's
 // squares are. That's looked for along their top and middle rows, as either may happen to hide it.
-fn is_staggered(white: Picture, x: Axis, y: Axis) -> Bool {
-  if y.count < 2 { return false }
-
+fn is_staggered(by_phase: [List<Int>], x: Axis, y: Axis) -> Bool {
   var unlike = 0, total = 0
-  for row in [y.offset, y.offset + y.spacing / 2] {
-    even = fold(white.column_sums(row, 2 * y.spacing, y.count / 2), 2 * x.spacing)
-    odd = fold(white.column_sums(row + y.spacing, 2 * y.spacing, y.count / 2), 2 * x.spacing)
+  for row in [0, y.spacing / 2] {
+    even = by_phase[row]
+    odd = by_phase[row + y.spacing]
     for i in 0..x.spacing {
       unlike += (even[i] + odd[i + x.spacing] - odd[i] - even[i + x.spacing]).abs()
     }
@@ -91,6 +127,35 @@ fn find_axis(sums: [Int], other_side: Side) -> Axis fails NoGrid {
 }
 
 fn find_period(changes: [F64], longest: Size) -> Side? {
+  clear_period(changes, longest) else compare_all_periods(changes, longest)
+}
+
+// Trying periods one after another is quicker than trying them all on all cores up to about here.
+const longest_clear_period = 256
+
+// Returns what `compare_all_periods` would, or none. If the first period that fits at all is near
+// the best fit that there can be, the longer ones needn't be tried.
+fn clear_period(changes: [F64], longest: Size) -> Side? {
+  // Only rounding takes a fit over 1, and not by 1% unless the changes are nearly all alike.
+  max_fit = 1.01
+  if 2.0 * changes.sum().powi(2) > F64(changes.size) * changes.sum(change => change * change) {
+    return none
+  }
+
+  var share = fit(changes, 2)
+  for period in 2..=min(longest, longest_clear_period) {
+    next = fit(changes, period + 1)
+    if share >= next and share >= min_fit {
+      return if share >= near_best * max_fit { period } else { none }
+    }
+
+    share = next
+  }
+
+  none
+}
+
+fn compare_all_periods(changes: [F64], longest: Size) -> Side? {
   fits = parallel.filled_by(longest + 2, period => fit(changes, period))
   best = fits[..longest + 1].max_by(share => share) else panic("it has at least one")
   for period in 2..=longest {
@@ -126,7 +191,7 @@ simd fn fit(values: [F64], period: Size) -> F64 {
 }
 
 // Adds up the whole periods of `sums`, place by place.
-pub fn fold(sums: [Int], period: Side) -> List<Int> {
+fn fold(sums: [Int], period: Side) -> List<Int> {
   var folded = List.filled(period, 0)
   for i in 0..sums.size / period * period { folded[i % period] += sums[i] }
   folded
@@ -159,11 +224,17 @@ fn is_displaced(first: [F64], second: [F64], period: Side) -> Bool {
 
 // The angle at which the wave of this period peaks, over the whole periods.
 fn phase_of(values: [F64], period: Side) -> F64 {
+  wave = List.filled_by(period, i => {
+    angle = tau * F64(i) / F64(period)
+    (angle.cos(), angle.sin())
+  })
+
   var cosines = 0.0, sines = 0.0
-  for i, value in values[..values.size / period * period] {
-    angle = tau * F64(i % period) / F64(period)
-    cosines += value * angle.cos()
-    sines += value * angle.sin()
+  for repeat in 0..values.size / period {
+    for i, value in values.chunk(repeat, period) {
+      cosines += value * wave[i].0
+      sines += value * wave[i].1
+    }
   }
 
   sines.atan2(cosines)

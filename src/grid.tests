@@ -1,5 +1,9 @@
-import ./picture { Color, Shape }
-import ./samples { Depth, Lenses, gray, lenses, light, noise, paint, sample_at, white_wall }
+import ./picture { Color, Picture, Shape }
+import ./samples {
+  Depth, Lenses, gray, lenses, light, noise, paint, sample_at, source_of, white_wall,
+}
+
+fn find(white: Picture) -> Grid { calibrate(source_of(white)).grid }
 
 type Spacing = Int where 3 <= it <= 16
 type Clusters = Int where 3 <= it <= 7
@@ -99,3 +103,41 @@ test "a rotated grid is refused, unless it stays within a pixel" {
   axis = Axis { spacing: 8, offset: 0, count: 15 }
   expect find(rotated(0.005)) == Grid { x: axis, y: axis }
 }
+
+test "the guess is right for a clean picture, and a wrong one does no harm" {
+  clean = white_wall(gray(700, 17), lenses(7, 3), lenses(5, 1))
+  grid = Grid {
+    x: Axis { spacing: 7, offset: 3, count: 99 },
+    y: Axis { spacing: 5, offset: 1, count: 3 },
+  }
+
+  expect guess(source_of(clean)) == grid
+
+  covered = source_of(paint(clean.shape, (x, y, _) => if 220 <= x < 479 {
+    0
+  } else {
+    sample_at(clean, x, y, 0)
+  }))
+
+  expect guess(covered) != grid
+  expect calibrate(covered) == Calibration { grid, light: survey.take_for(covered, grid).light }
+}
+
+test "a clear period is the one that comparing them all finds" (
+  short: Spacing,
+  long: Spacing,
+  strengths: [u8; 3],
+  slope: u16,
+  seed: u64,
+) {
+  grain = noise(gray(100, 3), seed)
+  changes = differences(List.filled_by(100, i => {
+    pattern = sample_at(grain, i % short, 0, 0) * strengths[0]
+    overlay = sample_at(grain, i % (2 * long), 1, 0) * strengths[1]
+    i * slope + pattern + overlay + sample_at(grain, i, 2, 0) * strengths[2] / 4
+  }))
+
+  if clear_period(changes, 50) is some(period) { expect compare_all_periods(changes, 50) == period }
+}
+
+expect clear_period(List.filled_by(30, i => F64(i % 3 - 1)), 15) == 3

@@ -7,10 +7,10 @@ import ./autofocus { Area, Reach }
 import ./exposure { Percent }
 import ./folder
 import ./large_file
-import ./picture { Picture }
+import ./picture { Damaged, Picture }
 import ./report
-import ./source { Unreadable }
-import ./unpick { Choices, unpick }
+import ./source { Source, Unreadable }
+import ./unpick { Choices, Refusal, unpick }
 
 // Separates a lens-array camera's frame into its views, and refocuses it. Pictures are binary PGM
 // or PPM files.
@@ -57,6 +57,12 @@ fn read_picture(file: cli.File) -> Picture {
   picture.decode(bytes) catch damage { stop(:unusable, "{file.text()}: {damage.message}") }
 }
 
+fn open_picture(file: cli.File) -> Source {
+  source.open(file.path()) catch Damaged(damage) {
+    stop(:unusable, "{file.text()}: {damage.message}")
+  }
+}
+
 fn run_refocus(raw: cli.File, white: cli.File, options: RefocusOptions) {
   out = options.out.path()
   for input in [raw, white] {
@@ -73,8 +79,8 @@ fn run_refocus(raw: cli.File, white: cli.File, options: RefocusOptions) {
   }
 
   frame = read_picture(raw)
-  wall = read_picture(white)
-  done = unpick(frame, wall, choices) catch refusal { stop(:unusable, refusal.message()) }
+  wall = open_picture(white)
+  done = unpick(frame, wall, choices) catch Refusal(refusal) { stop(:unusable, refusal.message()) }
   folder.save(out, done) catch e { stop(:write_failed, "{e}") }
   io.write_stdout(report.summary(done)) catch e { stop(:write_failed, "{e}") }
   if report.warning(done) is some(warning) { io.print_error("unpick: warning: {warning}") }
@@ -114,7 +120,12 @@ fn main() -> u8 {
   match command {
     :refocus(raw, white, options) => run_refocus(raw, white, options)
     :weave(options) => run_weave(options)
-  } catch failure {
+  } catch e {
+    failure = match e {
+      Failure(stopped) => stopped
+      Unreadable(input) => Failure { problem: :bad_argument, message: "{input.error}" }
+    }
+
     return io.report(failure.problem.exit_code, "unpick: {system.unquoted_line(failure.message)}")
   }
 

@@ -3,7 +3,6 @@
 // A file is a short text header and then its samples, row by row. A sample takes one byte, or two
 // with the high one first if the header's largest value is over 255. A Picture keeps the file's
 // bytes as they are, and converts a row at a time, so a large frame is never copied whole.
-import parallel
 
 // The bound only keeps a picture's size in bytes within an Int.
 pub type Side = Int where 1 <= it <= 1 << 30
@@ -182,48 +181,4 @@ simd fn store_deep(samples: [u16], edit bytes: [u8]) {
   require 2 * samples.size == bytes.size
 
   for i in 0..samples.size { bytes.store_be16(2 * i, samples[i]) }
-}
-
-// Adds up the samples of each row.
-pub fn Picture.row_sums(self) -> List<Int> {
-  parallel.filled_by(@shape.height, y => {
-    var row = List.filled(@shape.row_samples(), u16(0))
-    @read_row(0, y, edit row)
-    total(row)
-  })
-}
-
-// Adds up the samples of each column, over `count` rows that start at `first` and are `step` apart.
-pub fn Picture.column_sums(self, first: Size, step: Side, count: Side) -> List<Int> {
-  require first + step * (count - 1) < @shape.height
-
-  parallel
-    .filled_by(@shape.width.ceil_div(strip_width), strip => {
-      x = strip * strip_width
-      size = min(strip_width, @shape.width - x) * @shape.color.channels
-      var row = List.filled(size, u16(0)), sums = List.filled(size, 0)
-      for i in 0..count {
-        @read_row(x, first + i * step, edit row)
-        add_to(edit sums, row)
-      }
-
-      sums.chunks(@shape.color.channels).map(pixel => pixel.sum())
-    })
-    .flat_map(sums => sums)
-}
-
-// Each core adds up this many columns at a time, so that their sums stay in its cache.
-const strip_width = 512
-
-// No row or column is long enough for these two to wrap, and a guard would stop their vectorizing.
-simd fn total(samples: [u16]) -> Int {
-  var sum = 0
-  for sample in samples { sum +%= Int(sample) }
-  sum
-}
-
-simd fn add_to(edit sums: [Int], samples: [u16]) {
-  require sums.size == samples.size
-
-  for i in 0..sums.size { sums[i] +%= Int(samples[i]) }
 }

@@ -64,13 +64,3 @@ test "a damaged file is refused, or all its rows can be read" (at: u8, byte: u8?
     expect row_of(image, y).all(sample => sample <= image.shape.max_value)
   }
 }
-
-test "rows and columns add up, across the edge of a strip" {
-  color = each(Color.all)
-  image = noise(Shape { width: strip_width + 3, height: 5, color, max_value: 65_535 }, 1)
-  expect image.row_sums()[4] == row_of(image, 4).sum(sample => Int(sample))
-  for x, sum in image.column_sums(1, 3, 2) {
-    channels = List.filled_by(color.channels, channel => channel)
-    expect sum == channels.sum(c => sample_at(image, x, 1, c) + sample_at(image, x, 4, c))
-  }
-}

@@ -3,6 +3,7 @@ import random
 import ./exposure { Aperture }
 import ./light_field { View }
 import ./picture { Color, MaxValue, Picture, Shape }
+import ./source { Source }
 
 // Paints a picture from a function of x, y and the channel.
 pub fn paint(shape: Shape, sample: pure fn(Int, Int, Int) -> Int) -> Picture {
@@ -11,6 +12,8 @@ pub fn paint(shape: Shape, sample: pure fn(Int, Int, Int) -> Int) -> Picture {
     for i in 0..row.size { row[i] = u16(sample(i / channels, y, i % channels)) }
   })
 }
+
+pub fn source_of(image: Picture) -> Source { source.of_bytes(image.file) }
 
 pub fn noise(shape: Shape, seed: u64) -> Picture {
   var rng = random.new(seed)

@@ -1,10 +1,11 @@
-// The whole job, from two pictures to the views and a refocused picture. It touches no files.
+// The whole job, from two pictures to the views and a refocused picture. It writes no files.
 import ./autofocus { Area, Reach, Search, search, sharpness }
-import ./exposure { Aperture, Exposure, Percent, aperture, bright_views, measure }
+import ./exposure { Aperture, Exposure, Percent, aperture, bright_views, exposures_of }
 import ./grid { Grid, NoGrid }
 import ./light_field { LightField, split }
 import ./picture { Picture, Shape }
 import ./refocus { max_focus, refocus }
+import ./source { Source, Unreadable }
 
 pub data Choices { area: Area? = none, reach: Reach? = none, min_percent: Percent = 50 }
 
@@ -30,10 +31,11 @@ pub fn Refusal.message(self) -> Text {
   }
 }
 
-pub fn unpick(raw: Picture, white: Picture, choices: Choices) -> Unpicked fails Refusal {
+pub fn unpick(raw: Picture, white: Source, choices: Choices) -> Unpicked
+    fails Refusal | Unreadable {
   // The picture is made from just the views that are bright in the white picture.
   claim if succeeds {
-    result.used.views == bright_views(measure(white, result.grid), choices.min_percent)
+    result.used.views == bright_views(result.exposures, choices.min_percent)
       and result.refocused == refocus(result.field, result.used, result.search.best.focus)
   }
 
@@ -48,16 +50,17 @@ pub fn unpick(raw: Picture, white: Picture, choices: Choices) -> Unpicked fails 
   }
 
   if raw.shape.width != white.shape.width or raw.shape.height != white.shape.height {
-    fail :sizes_differ(raw.shape, white.shape)
+    fail Refusal.sizes_differ(raw.shape, white.shape)
   }
 
-  found = grid.find(white) catch reason { fail :no_grid(reason) }
-  exposures = measure(white, found)
-  used = aperture(exposures, choices.min_percent) else fail :no_grid(:no_pattern)
+  calibration = grid.calibrate(white) catch NoGrid(reason) { fail Refusal.no_grid(reason) }
+  found = calibration.grid
+  exposures = exposures_of(calibration)
+  used = aperture(exposures, choices.min_percent) else fail Refusal.no_grid(:no_pattern)
 
   field = split(raw, found)
   area = choices.area else Area { x: 0, y: 0, width: field.shape.width, height: field.shape.height }
-  if not area.is_inside(field.shape) { fail :area_outside(field.shape) }
+  if not area.is_inside(field.shape) { fail Refusal.area_outside(field.shape) }
 
   reach = choices.reach else default_reach(found)
   searched = search(field, used, area, reach)

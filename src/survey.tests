@@ -1,0 +1,66 @@
+import ./picture { Color, Picture, Shape }
+import ./samples { Depth, noise, paint, sample_at, source_of }
+
+fn plain_survey(white: Picture, grid: Grid) -> Survey {
+  Shape { width, height, color, .. } = white.shape
+  var survey = Survey {
+    rows: List.filled(height, 0),
+    top: List.filled(width, 0),
+    bottom: List.filled(width, 0),
+    by_phase: List.filled(2 * grid.y.spacing, List.filled(2 * grid.x.spacing, 0)),
+    light: List.filled(grid.x.spacing * grid.y.spacing, 0),
+  }
+
+  for y in 0..height {
+    for x in 0..width {
+      light = List.filled_by(color.channels, channel => sample_at(white, x, y, channel)).sum()
+      survey.rows[y] += light
+      if y < height / 2 { survey.top[x] += light } else { survey.bottom[x] += light }
+
+      (across, down) = (x - grid.x.offset, y - grid.y.offset)
+      if down < 0 { continue }
+      is_in_whole_block = x / (2 * grid.x.spacing) < width / (2 * grid.x.spacing)
+      if is_in_whole_block and down / (2 * grid.y.spacing) < grid.y.count / 2 {
+        survey.by_phase[down % (2 * grid.y.spacing)][x % (2 * grid.x.spacing)] += light
+      }
+
+      if across >= 0
+          and across / grid.x.spacing < grid.x.count
+          and down / grid.y.spacing < grid.y.count {
+        survey.light[down % grid.y.spacing * grid.x.spacing + across % grid.x.spacing] += light
+      }
+    }
+  }
+
+  survey
+}
+
+// Returns an axis, and a side that it fits.
+fn any_axis(numbers: [u8; 4]) -> (Axis, Side) {
+  spacing = 1 + Int(numbers[0]) % 6
+  axis = Axis { spacing, offset: Int(numbers[1]) % spacing, count: 1 + Int(numbers[2]) % 7 }
+  (axis, axis.end() + Int(numbers[3]) % spacing)
+}
+
+test "the survey matches a plain version, for any grid" (
+  across: [u8; 4],
+  down: [u8; 4],
+  color: Color,
+  depth: Depth,
+  seed: u64,
+) {
+  ((x, width), (y, height)) = (any_axis(across), any_axis(down))
+  white = noise(Shape { width, height, color, max_value: depth.max_value }, seed)
+  expect take_for(source_of(white), Grid { x, y }) == plain_survey(white, Grid { x, y })
+}
+
+test "the brightest samples add up in a very long row, and in many runs" {
+  (width, height) = each((stretch_size / 3 + 9, 1), (1, 4 * max_run_rows + 7))
+  white = paint(Shape { width, height, color: :rgb, max_value: 65_535 }, (_, _, _) => 65_535)
+  grid = Grid {
+    x: Axis { spacing: 1, offset: 0, count: width },
+    y: Axis { spacing: 1, offset: 0, count: height },
+  }
+
+  expect take_for(source_of(white), grid) == plain_survey(white, grid)
+}
