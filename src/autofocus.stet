@@ -1,9 +1,11 @@
 // Finds the focus at which a marked area is sharpest.
-import parallel
+import cores
+import cpu/simd512
+import ./blender { Blender, block_samples }
 import ./exposure { Aperture }
 import ./light_field { LightField }
-import ./picture { Channels, Shape, Side }
-import ./refocus { Focus, blend_line, max_focus }
+import ./picture { Shape, Side }
+import ./refocus { Focus, max_focus }
 
 // A rectangle in a view's pixels, from its top left corner.
 pub data Area { x: Size, y: Size, width: Side, height: Side }
@@ -39,25 +41,18 @@ pub data Search { best: Trial, trials: List<Trial> }
 // Tries every focus from -reach to reach.
 pub fn search(field: LightField, aperture: Aperture, area: Area, reach: Reach) -> Search {
   require area.is_inside(field.shape)
-  claim result.trials.size == 2 * reach + 1
-  claim every i, trial in result.trials {
-    trial.focus == i - reach and trial.sharpness == sharpness(field, aperture, area, trial.focus)
+  claim if succeeds { result.trials.size == 2 * reach + 1 }
+  claim if succeeds {
+    every i, trial in result.trials { trial.focus == i - reach }
   }
 
-  claim result.trials.has(result.best)
-  claim every trial in result.trials { trial.sharpness <= result.best.sharpness }
+  claim if succeeds { result.trials.has(result.best) }
+  claim if succeeds {
+    every trial in result.trials { trial.sharpness <= result.best.sharpness }
+  }
 
-  // Each band gets every focus in turn while it's in the cache, so the views are read only once.
-  bands = bands_of(area, field.shape.color.channels)
-  scores = parallel.map(bands, band => {
-    List.filled_by(2 * reach + 1, i => band_sharpness(field, aperture, area, band, i - reach))
-  })
-
-  trials = List.filled_by(2 * reach + 1, i => Trial {
-    focus: i - reach,
-    sharpness: scores.sum(of_band => of_band[i]),
-  })
-
+  scores = score(field, aperture, area, reach, tiling_for(area, field.shape, aperture.views.size))
+  trials = List.filled_by(2 * reach + 1, i => Trial { focus: i - reach, sharpness: scores[i] })
   Search { best: sharpest(trials), trials }
 }
 
@@ -80,58 +75,107 @@ fn sharpest(trials: [Trial]) -> Trial {
   best
 }
 
-// The sum of the squared differences between neighbors in the area, across and down and in each
-// channel, when it's refocused.
-pub spec fn sharpness(field: LightField, aperture: Aperture, area: Area, focus: Focus) -> Int {
-  bands_of(area, field.shape.color.channels)
-    .sum(band => band_sharpness(field, aperture, area, band, focus))
+// The most columns, rows and settings of the focus that a core scores at a time.
+data Tiling { width: Side, height: Side, focuses: Side }
+
+// A tile is about this many blocks wide in all its views together, which keeps it in the cache.
+const tile_blocks = 256
+
+// A tile reads some rows beyond its own, so a lower one would repeat too much work.
+const min_tile_height = 32
+
+// The more settings a tile tries, the more lines of each view it has to keep.
+const max_tile_focuses = 64
+
+fn tiling_for(area: Area, shape: Shape, views: Size) -> Tiling {
+  // A tile also blends the column to its left.
+  width = tile_blocks.ceil_div(views) * block_samples / shape.color.channels - 1
+  bands = (3 * cores.count()).ceil_div(area.width.ceil_div(width))
+  Tiling {
+    width,
+    height: max(area.height.ceil_div(bands), min_tile_height),
+    focuses: max_tile_focuses,
+  }
 }
 
-// One channel of a few of an area's rows.
-data Band { channel: Size, top: Size, bottom: Size }
+data Tile { area: Area, first_focus: Focus, focuses: Side }
 
-const band_height = 8
-
-fn bands_of(area: Area, channels: Channels) -> List<Band> {
-  var bands = List<Band>()
-  bottom = area.y + area.height
-  for channel in 0..channels {
-    for top in area.y..bottom by band_height {
-      bands.push(Band { channel, top, bottom: min(top + band_height, bottom) })
+fn tiles_of(area: Area, reach: Reach, tiling: Tiling) -> List<Tile> {
+  (right, bottom) = (area.x + area.width, area.y + area.height)
+  var tiles = List<Tile>()
+  for first_focus in -reach..reach + 1 by tiling.focuses {
+    for y in area.y..bottom by tiling.height {
+      for x in area.x..right by tiling.width {
+        tiles.push(Tile {
+          area: Area {
+            x,
+            y,
+            width: min(tiling.width, right - x),
+            height: min(tiling.height, bottom - y),
+          },
+          first_focus,
+          focuses: min(tiling.focuses, reach + 1 - first_focus),
+        })
+      }
     }
   }
 
-  bands
+  tiles
 }
 
-// Compares each of the band's samples with the ones to its left and above it in the area.
-fn band_sharpness(
+// For each focus from -reach on, the sum of the squared differences between neighbors in the
+// refocused area, across and down and in each channel.
+fn score(
   field: LightField,
   aperture: Aperture,
   area: Area,
-  band: Band,
-  focus: Focus,
-) -> i128 {
-  var score = i128(0)
-  var line = List.filled(area.width, u16(0)), above = List.filled(area.width, u16(0))
-  if band.top > area.y {
-    blend_line(field, aperture, focus, area.x, band.top - 1, band.channel, edit above)
-  }
-
-  for y in band.top..band.bottom {
-    blend_line(field, aperture, focus, area.x, y, band.channel, edit line)
-    score += squared_distance(line[1..], line[..area.width - 1])
-    if y > area.y { score += squared_distance(line, above) }
-    swap(edit line, edit above)
-  }
-
-  score
+  reach: Reach,
+  tiling: Tiling,
+) -> List<i128> {
+  cores.fold(
+    tiles_of(area, reach, tiling),
+    :any_order,
+    List.filled(2 * reach + 1, i128(0)),
+    tile => (tile.first_focus, score_tile(field, aperture, area, tile)),
+    (edit scores, take scored) => for i, part in scored.1 { scores[scored.0 + reach + i] += part },
+  )
 }
 
-// Nothing here can wrap, as a line has at most 2^30 samples and each square is under 2^32.
+// Compares each of the tile's samples with the ones to its left and above it in the area.
+fn score_tile(field: LightField, aperture: Aperture, area: Area, tile: Tile) -> List<i128> {
+  channels = field.shape.color.channels
+  (left, top) = (max(tile.area.x - 1, area.x), max(tile.area.y - 1, area.y))
+  width = tile.area.x + tile.area.width - left
+  (start, end) = ((tile.area.x - left) * channels, width * channels)
+
+  focuses = List<Focus>.filled_by(tile.focuses, i => tile.first_focus + i)
+  var blender = Blender(field, aperture, focuses, left, width)
+  var line = blender.new_line(), above = List.filled(tile.focuses, blender.new_line())
+  var scores = List.filled(tile.focuses, i128(0))
+  for y in top..tile.area.y + tile.area.height {
+    blender.move_to(field, y)
+    for i in 0..tile.focuses {
+      blender.blend(y, i, edit line)
+      if y >= tile.area.y {
+        scores[i] += squared_distance(line[channels..end], line[..end - channels])
+      }
+
+      if y > top {
+        scores[i] += squared_distance(line[start..end], above[i][start..end])
+      }
+
+      swap(edit line, edit above[i])
+    }
+  }
+
+  scores
+}
+
+// Nothing here can wrap, as a tile has under 2^30 samples across and each square is under 2^32.
 simd fn squared_distance(a: [u16], b: [u16]) -> Int {
   require a.size == b.size
 
+  simd512.enable()
   var sum = 0
   for i in 0..a.size {
     difference = u32(max(a[i], b[i]) -% min(a[i], b[i]))

@@ -1,8 +1,7 @@
 import ./grid { Axis, Grid }
-import ./light_field { split }
 import ./picture { Color, Picture }
 import ./refocus { refocus }
-import ./samples { Depth, evenly_lit, gray, noise, paint, sample_at, two_walls }
+import ./samples { Depth, evenly_lit, gray, noise, paint, sample_at, split, two_walls }
 
 fn field_of(raw: Picture, spacing: Int) -> LightField {
   split(raw, Grid {
@@ -71,16 +70,29 @@ test "an area with no detail stays at focus 0" {
 
 expect squared_distance([0, 65_535], [65_535, 0]) == 2 * 65_535 * 65_535
 
-test "no row is missed or counted twice at a band's edge" {
-  field = field_of(noise(gray(6, 40), 1), 2)
+test "no row, column or focus is missed or counted twice at a tile's edge" (
+  sizes: [u8; 3],
+  color: Color,
+) {
+  field = field_of(noise(Shape { width: 27, height: 36, color, max_value: 65_535 }, 1), 3)
   views = evenly_lit(field.spacing.views())
-  area = Area {
-    x: 0,
-    y: 1,
-    width: 3,
-    height: each(band_height, band_height + 1, 2 * band_height + 1),
+  area = Area { x: 1, y: 1, width: 8, height: 10 }
+  tiling = Tiling {
+    width: 1 + Int(sizes[0]) % 9,
+    height: 1 + Int(sizes[1]) % 11,
+    focuses: 1 + Int(sizes[2]) % 12,
   }
 
-  expect search(field, views, area, 0).best.sharpness
-    == plain_sharpness(refocus(field, views, 0), area)
+  for i, sharpness in score(field, views, area, 5, tiling) {
+    expect sharpness == plain_sharpness(refocus(field, views, i - 5), area)
+  }
+}
+
+test "a reach may shift the views far past their edges" {
+  field = field_of(noise(gray(15, 12), 1), 3)
+  views = evenly_lit(field.spacing.views())
+  area = Area { x: each(0, 2), y: 0, width: 3, height: 4 }
+  for trial in search(field, views, area, max_tile_focuses + 9).trials {
+    expect trial.sharpness == plain_sharpness(refocus(field, views, trial.focus), area)
+  }
 }

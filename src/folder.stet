@@ -54,10 +54,13 @@ pub fn save(folder: Path, done: Unpicked) {
   for color in Color.all { io.remove(refocused_path(folder, color)) }
 
   color = done.field.shape.color
-  _ = cores.map(done.field.spacing.views(), view => {
-    io.save("{views}/{view_name(view, color)}", done.field.picture_of(view).file)
+  _ = cores.map(done.field.spacing.groups(32), group => {
+    done.field.split(group, 0, done.field.shape.file_size(), (i, bytes) => {
+      io.save("{views}/{view_name(group.views()[i], color)}", bytes)
+    })
   })
 
+  done.field.raw.fail_if_changed()
   io.save(refocused_path(folder, color), done.refocused.file)
   io.save(report_path(folder), report.full(done))
 }

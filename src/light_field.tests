@@ -1,6 +1,6 @@
 import ./grid { Axis }
-import ./picture { Color }
-import ./samples { Depth, gray, noise, paint, sample_at }
+import ./picture { Color, Picture }
+import ./samples { Depth, decode, gray, noise, paint, picture_of, sample_at, split }
 import ./source
 import ./weave { Views }
 
@@ -26,7 +26,7 @@ fn frame(x: Across, y: Down, color: Color, depth: Depth, seed: u64) -> (Picture,
 test "the views of a frame, worked by hand" {
   axis = Axis { spacing: 2, offset: 1, count: 2 }
   field = split(paint(gray(6, 5), (x, y, _) => 10 * y + x), Grid { x: axis, y: axis })
-  expect field.picture_of(View { row: 0, column: 1 }).file
+  expect picture_of(field, View { row: 0, column: 1 }).file
     == concat(["P5\n2 2\n255\n", [12, 14, 32, 34]])
 }
 
@@ -43,7 +43,7 @@ test "a view has the same place of every cluster" (
   for view in field.spacing.views() {
     left = grid.x.offset + view.column
     top = grid.y.offset + view.row
-    expect field.picture_of(view) == paint(
+    expect picture_of(field, view) == paint(
       shape,
       (x, y, c) => sample_at(raw, left + x * across.spacing, top + y * down.spacing, c),
     )
@@ -60,7 +60,7 @@ test "weaving the views restores every pixel of the complete clusters" (
 ) {
   (raw, grid) = frame(across, down, color, depth, seed)
   field = split(raw, grid)
-  sources = field.spacing.views().map(view => source.of_bytes(field.picture_of(view).file))
+  sources = field.spacing.views().map(view => source.of_bytes(picture_of(field, view).file))
   views = Views { sources, spacing: field.spacing }
 
   // The pieces end anywhere, in the header or in a row.
@@ -72,8 +72,35 @@ test "weaving the views restores every pixel of the complete clusters" (
 
   width = across.spacing * across.count
   height = down.spacing * down.count
-  expect picture.decode(woven) == paint(
+  expect decode(woven) == paint(
     Shape { ..raw.shape, width, height },
     (x, y, c) => sample_at(raw, grid.x.offset + x, grid.y.offset + y, c),
   )
+}
+
+test "a view's file is the same in any groups and pieces" (
+  across: Across,
+  down: Down,
+  color: Color,
+  depth: Depth,
+  sizes: [u8; 2],
+) {
+  (raw, grid) = frame(across, down, color, depth, 1)
+  field = split(raw, grid)
+  (size, step) = (field.shape.file_size(), Int(sizes[0]) + 5)
+  var files = List<List<u8>>()
+  for group in field.spacing.groups(1 + Int(sizes[1]) % 10) {
+    first = files.size
+    files.grow_by(group.columns, [])
+    for start in 0..size by step {
+      field.split(
+        group,
+        start,
+        min(start + step, size),
+        (i, bytes) => files[first + i].extend(bytes),
+      )
+    }
+  }
+
+  expect files == field.spacing.views().map(view => picture_of(field, view).file)
 }

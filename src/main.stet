@@ -7,7 +7,7 @@ import ./autofocus { Area, Reach }
 import ./exposure { Percent }
 import ./folder
 import ./large_file
-import ./picture { Damaged, Picture }
+import ./picture { Damaged }
 import ./report
 import ./source { Source, Unreadable }
 import ./unpick { Choices, Refusal, unpick }
@@ -52,11 +52,6 @@ data Failure { problem: Problem, message: Text }
 
 fn stop(problem: Problem, message: Str) -> never { fail Failure { problem, message } }
 
-fn read_picture(file: cli.File) -> Picture {
-  bytes = io.read(file.path()) catch e { stop(:bad_argument, "{e}") }
-  picture.decode(bytes) catch damage { stop(:unusable, "{file.text()}: {damage.message}") }
-}
-
 fn open_picture(file: cli.File) -> Source {
   source.open(file.path()) catch Damaged(damage) {
     stop(:unusable, "{file.text()}: {damage.message}")
@@ -78,10 +73,10 @@ fn run_refocus(raw: cli.File, white: cli.File, options: RefocusOptions) {
     min_percent: options.min_brightness,
   }
 
-  frame = read_picture(raw)
+  frame = open_picture(raw)
   wall = open_picture(white)
   done = unpick(frame, wall, choices) catch Refusal(refusal) { stop(:unusable, refusal.message()) }
-  folder.save(out, done) catch e { stop(:write_failed, "{e}") }
+  folder.save(out, done) catch io.Error(e) { stop(:write_failed, "{e}") }
   io.write_stdout(report.summary(done)) catch e { stop(:write_failed, "{e}") }
   if report.warning(done) is some(warning) { io.print_error("unpick: warning: {warning}") }
 }

@@ -3,8 +3,8 @@ import io
 import server/scenarios {
   CommandResult, check_concurrent, read_file, read_file_bytes, run_command, write_file,
 }
-import ./picture { Shape }
-import ./samples { gray, lenses, noise, paint, sample_at, source_of, two_walls, white_wall }
+import ./picture { Picture, Shape }
+import ./samples { decode, gray, lenses, noise, paint, sample_at, source_of, two_walls, white_wall }
 
 // A small color frame, with 3 by 2 complete clusters of 3 pixels, at offset 1,2.
 const small = Shape { width: 11, height: 9, color: :rgb, max_value: 4095 }
@@ -20,9 +20,7 @@ fn with_tool(scene: fn()) {
   })
 }
 
-fn picture_in(path: Str) -> Picture {
-  picture.decode(read_file_bytes(path) else panic("no {path}"))
-}
+fn picture_in(path: Str) -> Picture { decode(read_file_bytes(path) else panic("no {path}")) }
 
 fn refusal(exit_code: Int, message: Str) -> CommandResult {
   CommandResult { exit_code, stderr: "unpick: {message}\n" }
@@ -49,7 +47,7 @@ test "refocus writes every view, the refocused picture and a report" with scenar
       == paint(gray(24, 10), (x, y, _) => sample_at(raw, 5 * x + 4, 5 * y, 0))
     choices = Choices { area: Area { x: 3, y: 3, width: 6, height: 4 } }
     expect picture_in("o/refocused.pgm")
-      == unpick(raw, source_of(picture_in("white.pgm")), choices).refocused
+      == unpick(source_of(raw), source_of(picture_in("white.pgm")), choices).refocused
   })
 }
 

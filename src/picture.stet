@@ -1,8 +1,7 @@
 // Pictures in the binary Netpbm formats, PGM (P5) and PPM (P6).
 //
 // A file is a short text header and then its samples, row by row. A sample takes one byte, or two
-// with the high one first if the header's largest value is over 255. A Picture keeps the file's
-// bytes as they are, and converts a row at a time, so a large frame is never copied whole.
+// with the high one first if the header's largest value is over 255.
 
 // The bound only keeps a picture's size in bytes within an Int.
 pub type Side = Int where 1 <= it <= 1 << 30
@@ -33,7 +32,9 @@ pub fn Shape.allows_any_sample(self) -> Bool { @max_value == 255 or @max_value =
 
 pub fn Shape.header(self) -> Text { "{@color.magic}\n{@width} {@height}\n{@max_value}\n" }
 
-pub type Picture { pub readonly shape: Shape, pub readonly file: List<u8>, header_size: Size }
+pub fn Shape.file_size(self) -> Size { @header().size + @row_bytes() * @height }
+
+pub type Picture { pub readonly shape: Shape, pub readonly file: List<u8> }
 
 pub table Damaged | message: Str {
   unknown_format  | "it isn't a binary PGM or PPM picture"
@@ -46,12 +47,6 @@ pub table Damaged | message: Str {
 const spaces = ascii_set(" \t\r\n\u{b}\u{c}")
 const digits = ascii_set("0123456789")
 const line_ends = ascii_set("\r\n")
-
-pub fn decode(take file: List<u8>) -> Picture fails Damaged {
-  header = read_header(file, file.size)
-  if has_sample_too_high(file[header.size..], header.shape) { fail :sample_too_high }
-  Picture { shape: header.shape, file, header_size: header.size }
-}
 
 pub data Header { shape: Shape, size: Size }
 
@@ -119,56 +114,7 @@ pub fn from_rows(shape: Shape, fill: pure fn(Int, edit [u16])) -> Picture {
     if shape.is_deep() { store_deep(samples, edit bytes) } else { store_bytes(samples, edit bytes) }
   })
 
-  Picture { shape, file, header_size: header.size }
-}
-
-// The same, where `fill` is given a row's number and a channel, and sets just that channel.
-pub fn from_lines(shape: Shape, fill: pure fn(Int, Int, edit [u16])) -> Picture {
-  width = shape.width
-  from_rows(shape, (y, edit row) => {
-    if shape.color is :gray { return fill(y, 0, edit row) }
-    var lines = List.filled(3 * width, u16(0))
-    for channel in 0..3 {
-      fill(y, channel, edit lines[channel * width..(channel + 1) * width])
-    }
-
-    interleave_rgb(lines, width, edit row)
-  })
-}
-
-simd fn interleave_rgb(lines: [u16], width: Side, edit row: [u16]) {
-  require lines.size == 3 * width, row.size == 3 * width
-
-  for x in 0..width {
-    row[3 * x] = lines[x]
-    row[3 * x + 1] = lines[width + x]
-    row[3 * x + 2] = lines[2 * width + x]
-  }
-}
-
-// Fills `samples` from row y, starting at pixel x. A pixel's channels are side by side.
-pub fn Picture.read_row(self, x: Size, y: Size, edit samples: [u16]) {
-  require y < @shape.height, x * @shape.color.channels + samples.size <= @shape.row_samples()
-
-  first = x * @shape.color.channels
-  row = @file[@header_size + y * @shape.row_bytes()..]
-  if @shape.is_deep() {
-    load_deep(row[2 * first..], edit samples)
-  } else {
-    load_bytes(row[first..], edit samples)
-  }
-}
-
-simd fn load_bytes(bytes: [u8], edit samples: [u16]) {
-  require samples.size <= bytes.size
-
-  for i in 0..samples.size { samples[i] = bytes[i] }
-}
-
-simd fn load_deep(bytes: [u8], edit samples: [u16]) {
-  require 2 * samples.size <= bytes.size
-
-  for i in 0..samples.size { samples[i] = bytes.load_be16(2 * i) }
+  Picture { shape, file }
 }
 
 simd fn store_bytes(samples: [u16], edit bytes: [u8]) {

@@ -1,7 +1,7 @@
 import ./grid { Axis, Grid }
-import ./light_field { View, split }
+import ./light_field { View }
 import ./picture { Color, Shape }
-import ./samples { Depth, evenly_lit, gray, noise, paint, sample_at }
+import ./samples { Depth, evenly_lit, gray, noise, paint, sample_at, split }
 
 // A slow version, which reads the raw frame itself.
 fn plain_refocus(raw: Picture, grid: Grid, views: [View], focus: Int) -> Picture {
@@ -63,10 +63,10 @@ test "a point is sharp at its own focus, and spread out at another" {
   expect refocus(field, all_views, -3).file.last_items(5) == [30, 0, 30, 0, 30]
 }
 
-test "the brightest samples of more than a batch of views don't overflow" {
+test "the brightest samples of very many views don't overflow" {
   shape = Shape { width: 2, height: 1, color: :gray, max_value: 65_535 }
   white = paint(shape, (_, _, _) => 65_535)
-  views = List.filled(2 * batch_size + 3, View { row: 0, column: 0 })
+  views = List.filled((1 << 16) + 3, View { row: 0, column: 0 })
   expect refocus(split(white, whole_grid(1, 1, 2, 1)), evenly_lit(views), 1) == white
 }
 

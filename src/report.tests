@@ -13,7 +13,7 @@ test "the whole report" {
   })
 
   choices = Choices { area: Area { x: 0, y: 1, width: 5, height: 1 }, reach: 2 }
-  expect full(unpick(raw, source_of(white), choices)) == """
+  expect full(unpick(source_of(raw), source_of(white), choices)) == """
     spacing: 3x3
     offset: 1,2
     views: 9 of 5x3 pixels
@@ -38,7 +38,7 @@ test "the whole report" {
 
 fn warning_for(raw: Picture, reach: Int) -> Text {
   white = white_wall(raw.shape, lenses(5, 0), lenses(5, 0))
-  copy (warning(unpick(raw, source_of(white), Choices { reach })) else "")
+  copy (warning(unpick(source_of(raw), source_of(white), Choices { reach })) else "")
 }
 
 test "a doubtful focus comes with a warning" {

@@ -1,7 +1,8 @@
 // Pictures for the other tests, and a plain way to look at them.
 import random
 import ./exposure { Aperture }
-import ./light_field { View }
+import ./grid { Grid }
+import ./light_field { Group, LightField, View }
 import ./picture { Color, MaxValue, Picture, Shape }
 import ./source { Source }
 
@@ -14,6 +15,30 @@ pub fn paint(shape: Shape, sample: pure fn(Int, Int, Int) -> Int) -> Picture {
 }
 
 pub fn source_of(image: Picture) -> Source { source.of_bytes(image.file) }
+
+// Reads a file as the program does, and writes it again with a plain header.
+pub fn decode(take file: List<u8>) -> Picture {
+  opened = source.of_bytes(file)
+  shape = opened.shape
+  var raster = List.filled(shape.row_bytes() * shape.height, u8(0))
+  opened.read(0, 0, edit raster) catch _ { panic("it's in memory") }
+  paint(shape, (x, y, channel) => {
+    i = (y * shape.width + x) * shape.color.channels + channel
+    if shape.is_deep() { Int(raster.load_be16(2 * i)) } else { Int(raster[i]) }
+  })
+}
+
+pub fn split(raw: Picture, grid: Grid) -> LightField { LightField(source_of(raw), grid) }
+
+pub fn picture_of(field: LightField, view: View) -> Picture {
+  var file = List<u8>()
+  group = Group { row: view.row, first_column: 0, columns: field.spacing.x }
+  field.split(group, 0, field.shape.file_size(), (i, bytes) => if i == view.column {
+    file.extend(bytes)
+  })
+
+  decode(file)
+}
 
 pub fn noise(shape: Shape, seed: u64) -> Picture {
   var rng = random.new(seed)

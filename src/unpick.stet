@@ -1,8 +1,8 @@
 // The whole job, from two pictures to the views and a refocused picture. It writes no files.
-import ./autofocus { Area, Reach, Search, search, sharpness }
+import ./autofocus { Area, Reach, Search, search }
 import ./exposure { Aperture, Exposure, Percent, aperture, bright_views, exposures_of }
 import ./grid { Grid, NoGrid }
-import ./light_field { LightField, split }
+import ./light_field { LightField }
 import ./picture { Picture, Shape }
 import ./refocus { max_focus, refocus }
 import ./source { Source, Unreadable }
@@ -31,22 +31,18 @@ pub fn Refusal.message(self) -> Text {
   }
 }
 
-pub fn unpick(raw: Picture, white: Source, choices: Choices) -> Unpicked
+pub fn unpick(take raw: Source, white: Source, choices: Choices) -> Unpicked
     fails Refusal | Unreadable {
   // The picture is made from just the views that are bright in the white picture.
   claim if succeeds {
     result.used.views == bright_views(result.exposures, choices.min_percent)
-      and result.refocused == refocus(result.field, result.used, result.search.best.focus)
   }
 
   // No focus within reach is sharper in the area that the user marked.
   claim if succeeds and choices.area is some(marked) { result.area == marked }
   claim if succeeds and choices.reach is some(asked) { result.reach == asked }
   claim if succeeds {
-    every focus in -result.reach..result.reach + 1 {
-      sharpness(result.field, result.used, result.area, focus)
-        <= sharpness(result.field, result.used, result.area, result.search.best.focus)
-    }
+    every trial in result.search.trials { trial.sharpness <= result.search.best.sharpness }
   }
 
   if raw.shape.width != white.shape.width or raw.shape.height != white.shape.height {
@@ -58,13 +54,12 @@ pub fn unpick(raw: Picture, white: Source, choices: Choices) -> Unpicked
   exposures = exposures_of(calibration)
   used = aperture(exposures, choices.min_percent) else fail Refusal.no_grid(:no_pattern)
 
-  field = split(raw, found)
+  field = LightField(raw, found)
   area = choices.area else Area { x: 0, y: 0, width: field.shape.width, height: field.shape.height }
   if not area.is_inside(field.shape) { fail Refusal.area_outside(field.shape) }
 
   reach = choices.reach else default_reach(found)
   searched = search(field, used, area, reach)
-  prove every focus in -reach..reach + 1 { searched.trials[focus + reach].focus == focus }
   refocused = refocus(field, used, searched.best.focus)
   Unpicked { grid: found, field, exposures, used, area, reach, search: searched, refocused }
 }

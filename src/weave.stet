@@ -12,10 +12,7 @@ fn Views.woven_shape(self) -> Shape {
   Shape { ..view, width: view.width * @spacing.x, height: view.height * @spacing.y }
 }
 
-pub fn Views.woven_size(self) -> Size {
-  shape = @woven_shape()
-  shape.header().size + shape.row_bytes() * shape.height
-}
+pub fn Views.woven_size(self) -> Size { @woven_shape().file_size() }
 
 // Fills `piece` with the bytes that the woven picture's file has from `start` on.
 pub fn Views.weave(self, start: Size, edit piece: [u8]) {
