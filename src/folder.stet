@@ -5,12 +5,14 @@
 // holds the whole of one run.
 import cores
 import io
+import queue
+import tasks
 import unix { Process }
-import ./light_field { Spacing, View }
+import ./light_field { LightField, View }
 import ./picture { Color, Damaged, Side }
 import ./report
 import ./source { Source }
-import ./unpick { Unpicked }
+import ./unpick { Plan, Unpicked, develop }
 import ./weave { Views }
 
 fn views_path(folder: Path) -> Path { "{folder}/views" }
@@ -40,29 +42,77 @@ pub fn would_replace(folder: Path, file: Path) -> Bool {
     or Color.all.any(color => io.is_within(file, refocused_path(folder, color)))
 }
 
-pub fn save(folder: Path, done: Unpicked) {
+// The disk takes longer than all the rest. So the views are written first, and it works on them
+// while the focus is searched for.
+pub fn save(folder: Path, plan: Plan) -> Unpicked {
   views = views_path(folder)
   io.make_folders(views)
   _lock = io.lock("{folder}/")
   io.remove(report_path(folder))
 
   // An earlier run may have had more views, or another color.
-  for name in io.list_names(views) {
-    if is_view_name(name) { io.remove("{views}/{name}", durable: false) }
-  }
-
+  old_views = io.list_names(views).filter(name => is_view_name(name))
+  _ = cores.map(old_views, name => io.remove("{views}/{name}", durable: false))
   for color in Color.all { io.remove(refocused_path(folder, color)) }
 
-  color = done.field.shape.color
-  _ = cores.map(done.field.spacing.groups(32), group => {
-    done.field.split(group, 0, done.field.shape.file_size(), (i, bytes) => {
-      io.save("{views}/{view_name(group.views()[i], color)}", bytes)
-    })
-  })
+  // A view is open while it's written, while it waits in the queue and while it's synced.
+  at_once = max(max_open_views() / 3, 1)
+  (done, _) = with Unsynced = queue.Queue<io.File>.new(at_once) {
+    tasks.all(
+      () => {
+        write_views(views, plan.field, min(at_once, max_group_views))
+        queue.close(unsynced)
+        developed = develop(plan)
+        plan.field.raw.fail_if_changed()
+        io.save(refocused_path(folder, plan.field.shape.color), developed.refocused.file)
+        developed
+      },
+      () => tasks.map_index(min(min(at_once, max_syncs), plan.exposures.size), _ => {
+        while queue.pop(unsynced) is :ok(file) { file.sync() }
+      }),
+    )
+  }
 
-  done.field.raw.fail_if_changed()
-  io.save(refocused_path(folder, color), done.refocused.file)
+  io.sync(views)
   io.save(report_path(folder), report.full(done))
+  done
+}
+
+const max_syncs = 32
+const max_group_views = 32
+
+// A core separates this much of each view in a group at a time.
+const piece_bytes = 64 * 1024
+
+shared port Unsynced = queue.Queue<io.File> { handle }
+
+fn unsynced(take request: queue.Request<io.File>) -> queue.Response<io.File> {
+  Unsynced.handle(request)
+}
+
+fn write_views(views: Path, field: LightField, group_views: Side) {
+  size = field.shape.file_size()
+  starts = List.filled_by(size.ceil_div(piece_bytes), i => i * piece_bytes)
+  for group in field.spacing.groups(group_views) {
+    files = group.views().map(view => {
+      io.create_new("{views}/{view_name(view, field.shape.color)}", replacing: none)
+    })
+
+    _ = cores.map(starts, start => {
+      field.split(
+        group,
+        start,
+        min(start + piece_bytes, size),
+        (i, bytes) => files[i].write_at(start, bytes),
+      )
+    })
+
+    for file in take files {
+      if not queue.put(unsynced, file) { fail io.error(views, :canceled) }
+    }
+
+    _ = tasks.sleep(0s)  // This lets their syncs start.
+  }
 }
 
 // The folder can be read, but doesn't hold the views of one finished run.

@@ -1,6 +1,7 @@
 // The command line. It exits with 1 if the pictures can't be used, with 2 for a wrong argument or
 // a file that can't be read, and with 3 if the output couldn't be written.
 import cli
+import cores
 import io
 import system
 import ./autofocus { Area, Reach }
@@ -10,7 +11,7 @@ import ./large_file
 import ./picture { Damaged }
 import ./report
 import ./source { Source, Unreadable }
-import ./unpick { Choices, Refusal, unpick }
+import ./unpick { Choices, Refusal, prepare }
 
 // Separates a lens-array camera's frame into its views, and refocuses it. Pictures are binary PGM
 // or PPM files.
@@ -58,6 +59,9 @@ fn open_picture(file: cli.File) -> Source {
   }
 }
 
+// Starting threads would take longer than the work on a smaller frame.
+const min_bytes_for_threads = 1 << 20
+
 fn run_refocus(raw: cli.File, white: cli.File, options: RefocusOptions) {
   out = options.out.path()
   for input in [raw, white] {
@@ -75,8 +79,10 @@ fn run_refocus(raw: cli.File, white: cli.File, options: RefocusOptions) {
 
   frame = open_picture(raw)
   wall = open_picture(white)
-  done = unpick(frame, wall, choices) catch Refusal(refusal) { stop(:unusable, refusal.message()) }
-  folder.save(out, done) catch io.Error(e) { stop(:write_failed, "{e}") }
+  if frame.shape.file_size() < min_bytes_for_threads { cores.at_most(1) }
+  plan = prepare(frame, wall, choices) catch Refusal(refusal) { stop(:unusable, refusal.message()) }
+  wall.fail_if_changed()
+  done = folder.save(out, plan) catch io.Error(e) { stop(:write_failed, "{e}") }
   io.write_stdout(report.summary(done)) catch e { stop(:write_failed, "{e}") }
   if report.warning(done) is some(warning) { io.print_error("unpick: warning: {warning}") }
 }

@@ -4,7 +4,7 @@ import server/scenarios {
   CommandResult, check_concurrent, read_file, read_file_bytes, run_command, write_file,
 }
 import ./picture { Picture, Shape }
-import ./samples { decode, gray, lenses, noise, paint, sample_at, source_of, two_walls, white_wall }
+import ./samples { decode, gray, lenses, noise, paint, sample_at, two_walls, unpicked, white_wall }
 
 // A small color frame, with 3 by 2 complete clusters of 3 pixels, at offset 1,2.
 const small = Shape { width: 11, height: 9, color: :rgb, max_value: 4095 }
@@ -47,7 +47,7 @@ test "refocus writes every view, the refocused picture and a report" with scenar
       == paint(gray(24, 10), (x, y, _) => sample_at(raw, 5 * x + 4, 5 * y, 0))
     choices = Choices { area: Area { x: 3, y: 3, width: 6, height: 4 } }
     expect picture_in("o/refocused.pgm")
-      == unpick(source_of(raw), source_of(picture_in("white.pgm")), choices).refocused
+      == unpicked(raw, picture_in("white.pgm"), choices).refocused
   })
 }
 

@@ -10,7 +10,7 @@ pub fn summary(done: Unpicked) -> Text {
   """
     spacing: {x.spacing}x{y.spacing}
     offset: {x.offset},{y.offset}
-    views: {done.exposures.size} of {done.field.shape.size_text()} pixels
+    views: {done.exposures.size} of {done.refocused.shape.size_text()} pixels
     bright views: {done.used.views.size}
     area: {done.area}
     focus: {done.search.best.focus} (tried {-done.reach} to {done.reach})
@@ -37,7 +37,7 @@ fn brightness_map(done: Unpicked) -> Text {
   most = most_light(done.exposures)
   used = Set.of(done.used.views)
   var map = ""
-  for row in done.exposures.chunks(done.field.spacing.x) {
+  for row in done.exposures.chunks(done.grid.x.spacing) {
     cells = row.map(exposure => {
       percent = "{100 * exposure.light / most}"
       (if used.has(exposure.view) { "{percent} " } else { "[{percent}]" }).pad_start(5)

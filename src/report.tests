@@ -1,7 +1,7 @@
 import ./autofocus { Area }
 import ./picture { Picture }
-import ./samples { gray, lenses, paint, sample_at, source_of, two_walls, white_wall }
-import ./unpick { Choices, unpick }
+import ./samples { gray, lenses, paint, sample_at, two_walls, unpicked, white_wall }
+import ./unpick { Choices }
 
 test "the whole report" {
   white = white_wall(gray(16, 11), lenses(3, 1), lenses(3, 2))
@@ -13,7 +13,7 @@ test "the whole report" {
   })
 
   choices = Choices { area: Area { x: 0, y: 1, width: 5, height: 1 }, reach: 2 }
-  expect full(unpick(source_of(raw), source_of(white), choices)) == """
+  expect full(unpicked(raw, white, choices)) == """
     spacing: 3x3
     offset: 1,2
     views: 9 of 5x3 pixels
@@ -38,7 +38,7 @@ test "the whole report" {
 
 fn warning_for(raw: Picture, reach: Int) -> Text {
   white = white_wall(raw.shape, lenses(5, 0), lenses(5, 0))
-  copy (warning(unpick(source_of(raw), source_of(white), Choices { reach })) else "")
+  copy (warning(unpicked(raw, white, Choices { reach })) else "")
 }
 
 test "a doubtful focus comes with a warning" {

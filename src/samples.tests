@@ -5,6 +5,7 @@ import ./grid { Grid }
 import ./light_field { Group, LightField, View }
 import ./picture { Color, MaxValue, Picture, Shape }
 import ./source { Source }
+import ./unpick { Choices, Unpicked, develop, prepare }
 
 // Paints a picture from a function of x, y and the channel.
 pub fn paint(shape: Shape, sample: pure fn(Int, Int, Int) -> Int) -> Picture {
@@ -26,6 +27,10 @@ pub fn decode(take file: List<u8>) -> Picture {
     i = (y * shape.width + x) * shape.color.channels + channel
     if shape.is_deep() { Int(raster.load_be16(2 * i)) } else { Int(raster[i]) }
   })
+}
+
+pub fn unpicked(raw: Picture, white: Picture, choices: Choices) -> Unpicked {
+  develop(prepare(source_of(raw), source_of(white), choices))
 }
 
 pub fn split(raw: Picture, grid: Grid) -> LightField { LightField(source_of(raw), grid) }

@@ -9,9 +9,17 @@ import ./source { Source, Unreadable }
 
 pub data Choices { area: Area? = none, reach: Reach? = none, min_percent: Percent = 50 }
 
+// All that's settled before anything is written. Nothing is refused after this.
+pub data Plan {
+  field: LightField,
+  exposures: List<Exposure>,
+  used: Aperture,
+  area: Area,
+  reach: Reach,
+}
+
 pub data Unpicked {
   grid: Grid,
-  field: LightField,
   exposures: List<Exposure>,
   used: Aperture,
   area: Area,
@@ -31,19 +39,15 @@ pub fn Refusal.message(self) -> Text {
   }
 }
 
-pub fn unpick(take raw: Source, white: Source, choices: Choices) -> Unpicked
+pub fn prepare(take raw: Source, white: Source, choices: Choices) -> Plan
     fails Refusal | Unreadable {
-  // The picture is made from just the views that are bright in the white picture.
+  // Just the views that are bright in the white picture are used.
   claim if succeeds {
     result.used.views == bright_views(result.exposures, choices.min_percent)
   }
 
-  // No focus within reach is sharper in the area that the user marked.
   claim if succeeds and choices.area is some(marked) { result.area == marked }
   claim if succeeds and choices.reach is some(asked) { result.reach == asked }
-  claim if succeeds {
-    every trial in result.search.trials { trial.sharpness <= result.search.best.sharpness }
-  }
 
   if raw.shape.width != white.shape.width or raw.shape.height != white.shape.height {
     fail Refusal.sizes_differ(raw.shape, white.shape)
@@ -58,10 +62,39 @@ pub fn unpick(take raw: Source, white: Source, choices: Choices) -> Unpicked
   area = choices.area else Area { x: 0, y: 0, width: field.shape.width, height: field.shape.height }
   if not area.is_inside(field.shape) { fail Refusal.area_outside(field.shape) }
 
-  reach = choices.reach else default_reach(found)
-  searched = search(field, used, area, reach)
-  refocused = refocus(field, used, searched.best.focus)
-  Unpicked { grid: found, field, exposures, used, area, reach, search: searched, refocused }
+  Plan { field, exposures, used, area, reach: choices.reach else default_reach(found) }
+}
+
+pub fn develop(plan: Plan) -> Unpicked {
+  // Every focus within reach is tried on the area, and none scores higher than the chosen one.
+  claim before search(_, views, area, _) { views.views == plan.used.views and area == plan.area }
+  claim if succeeds {
+    result.search.trials.size == 2 * plan.reach + 1 and every i, trial in result.search.trials {
+      trial.focus == i - plan.reach and trial.sharpness <= result.search.best.sharpness
+    }
+  }
+
+  claim if succeeds { result.search.trials.has(result.search.best) }
+
+  // The picture is made from the bright views, at that focus.
+  claim if succeeds {
+    any refocus(_, views, focus) returned made {
+      views.views == plan.used.views
+        and focus == result.search.best.focus
+        and made == result.refocused
+    }
+  }
+
+  searched = search(plan.field, plan.used, plan.area, plan.reach)
+  Unpicked {
+    grid: plan.field.grid,
+    exposures: plan.exposures,
+    used: plan.used,
+    area: plan.area,
+    reach: plan.reach,
+    refocused: refocus(plan.field, plan.used, searched.best.focus),
+    search: searched,
+  }
 }
 
 // This is enough for things that move two pixels from one view to the next.
