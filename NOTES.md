@@ -35,4 +35,7 @@
 - A warning is printed if every focus is equally sharp, or if the sharpest is at the end of the range.
 - A run replaces an earlier run's views, refocused picture and report, and leaves other files alone.
   Runs on one folder take turns.
+- A run that's cut short may leave a part of a view, but never with a report.
+- Pictures are read as they're needed. One that changes during a run is refused with exit code 2, and
+  an earlier run's results may be gone by then.
 - `weave` needs the folder's report.txt, which gives the spacing and shows that the run finished.

@@ -43,21 +43,25 @@ sum of the squared differences between neighboring samples in the area.
 The exit code is 1 if the pictures can't be used or the area doesn't fit them, 2 for a wrong
 argument or a file that can't be read, and 3 if the output couldn't be written.
 
-An 8K frame of 16-bit color (200 MB, 196 views) takes about 0.6 s and 600 MB on four cores.
+An 8K frame of 16-bit color (200 MB, 196 views) takes about 0.2 s and 12 MB to refocus on four
+cores, and about 0.2 s and 6 MB to weave. Most of that time goes to saving the 200 MB, so it depends
+on the disk. A picture that comes through a pipe is held in memory whole.
 
 ## What's proved
 - A view is chosen for refocusing exactly when it isn't black and its measured light reaches the
   limit, so one is always chosen if any light came through. Measuring the light is only tested, and
   so is that the blending reads no other views.
-- Every focus within reach is tried on the marked area, none scores higher than the chosen one, and
-  the picture is refocused at that one. The score's arithmetic and the blending are only tested,
-  against plain versions.
+- Every focus within reach gets a score for the area, none scores higher than the chosen one, and
+  the picture is refocused at that one. That each recorded score is the right one for its focus is
+  only tested, against a plain version, and so is the blending.
 
 ## What's only tested
 - Weaving restores every pixel of the complete clusters: on generated frames, and byte for byte on
-  an 8K one. The SIMD deinterleaver is also compared with a plain loop.
+  an 8K one. The SIMD transposer, which both deinterleaves and weaves, is also compared with a plain
+  loop.
 - Finding the grid, and refusing a picture that has none. This was tried on synthetic pictures with
-  noise, dust and dark corners, and not on a real camera's.
+  noise, dust and dark corners, and not on a real camera's. The white picture's sums, and the
+  shortcut that stops at a clear period, are compared with plain versions.
 - Reading and writing PGM and PPM.
 - A run doesn't overwrite its inputs. Neither a crash nor two runs at once leave a folder that weaves
   into a mix of two frames.
