@@ -1,6 +1,7 @@
 // A picture that's read a piece at a time, so that a large one is never in memory.
 import cores
 import io
+import system { Disk }
 import ./picture { Damaged, Header, Shape, has_sample_too_high, read_header }
 
 pub type Source { pub readonly shape: Shape, header_size: Size, store: Store }
@@ -13,6 +14,9 @@ pub data Unreadable { error: io.Error }
 
 // Nearly every header fits in this many bytes. A file that's no longer is simply read whole.
 const first_read_bytes = 4096
+
+// A picture is read a row at a time. With shorter rows than this, it's quicker to read it whole.
+const min_row_bytes = 512
 
 // This many bytes stay in a core's cache from being read to being used.
 const piece_bytes = 128 * 1024
@@ -41,6 +45,8 @@ fn open_file(path: Path) -> Source {
   file = io.open(path)
   stat = file.stat()
   header = header_of(file, stat.size)
+  if header.shape.row_bytes() < min_row_bytes { return load(path) }
+
   source = Source { shape: header.shape, header_size: header.size, store: :file(file, stat) }
   if not source.shape.allows_any_sample() { source.check_samples() }
   source
@@ -80,8 +86,15 @@ fn Source.read_at(self, at: Size, edit bytes: [u8]) fails Unreadable {
   match @store {
     :memory(whole) => bytes.copy_from(whole[at..at + bytes.size])
     :file(file, _) => {
-      size = file.read_at(at, edit bytes) catch error { fail Unreadable { error } }
-      if size < bytes.size { fail Unreadable { error: file.error(:changed) } }
+      // On a disk in memory, `file.read_at` takes many times as long as this for a short read.
+      var done: Size = 0
+      while done < bytes.size {
+        match Disk.read_at(file.handle, at + done, edit bytes[done..]) {
+          :ok(0) => fail Unreadable { error: file.error(:changed) }
+          :ok(size) => done += size
+          :failed(reason) => fail Unreadable { error: file.error(reason) }
+        }
+      }
     }
   }
 }

@@ -32,11 +32,11 @@ test "damage is found in a large file, up to its last byte" {
 }
 
 test "a file that changes while it's open is refused" {
-  source = opened(noise(gray(100, 100), 1).file)
+  source = opened(noise(gray(1000, 10), 1).file)
   source.fail_if_changed()
 
   io.open_to_write("picture").resize(5000)
   var row = List.filled(100, u8(0))
-  expect source.read(0, 99, edit row) fails Unreadable { error: io.Error { reason: :changed, .. } }
+  expect source.read(0, 9, edit row) fails Unreadable { error: io.Error { reason: :changed, .. } }
   expect source.fail_if_changed() fails Unreadable { error: io.Error { reason: :changed, .. } }
 }
