@@ -43,9 +43,9 @@ sum of the squared differences between neighboring samples in the area.
 The exit code is 1 if the pictures can't be used or the area doesn't fit them, 2 for a wrong
 argument or a file that can't be read, and 3 if the output couldn't be written.
 
-An 8K frame of 16-bit color (200 MB, 196 views) takes about 0.2 s and 12 MB to refocus on four
-cores, and about 0.2 s and 6 MB to weave. Most of that time goes to saving the 200 MB, so it depends
-on the disk. A picture that comes through a pipe is held in memory whole.
+An 8K frame of 16-bit color (200 MB, 196 views) takes 0.15 to 0.35 s and 12 MB to refocus on four
+cores, and 0.1 to 0.35 s and 6 MB to weave. Most of that time goes to saving the 200 MB, so it
+depends on the disk. A picture that comes through a pipe is held in memory whole.
 
 ## What's proved
 - A view is chosen for refocusing exactly when it isn't black and its measured light reaches the

@@ -13,11 +13,13 @@ const piece_bytes = 512 * 1024
 // A second sync keeps the disk busy while the first one ends.
 const syncs_at_once = 2
 
-// `fill` is given a piece of the file to fill in, and where that starts.
+// `fill` is given a piece of the file to fill in, and where that starts. `confirm` is called after
+// the last piece, and if it fails the old file stays.
 pub fn save<E: Copy>(
   path: Path,
   size: Size,
   fill: concurrent fn(Size, edit [u8]) fails E | io.Error,
+  confirm: fn() fails E | io.Error,
 ) {
   starts = List.filled_by(size.ceil_div(piece_bytes), i => i * piece_bytes)
 
@@ -27,11 +29,14 @@ pub fn save<E: Copy>(
       for batch in starts.chunks(2 * cores.count()) {
         for piece in cores.map(batch, start => piece_at(start, size, fill)) { add(piece) }
       }
+
+      confirm()
     })
   }
 
   with_draft(path, file => while_syncing(file, () => {
     _ = cores.map(starts, start => file.write_at(start, piece_at(start, size, fill)))
+    confirm()
   }))
 }
 
@@ -63,7 +68,9 @@ fn with_draft<E>(path: Path, write: fn(io.File) fails E | io.Error) {
       else => fail draft.error(:other)
     }
   } catch e {
+    // `e` is the failure to report.
     _ = Disk.unlink(draft.handle)
+    draft.close() catch _ {}
     fail e
   }
 

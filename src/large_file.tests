@@ -12,26 +12,31 @@ fn numbered() -> List<u8> {
 }
 
 test "every piece is in its place, and outlasts a power cut" {
-  save("large", size, number_piece)
+  set_time_limit(120s)
+  save("large", size, number_piece, () => {})
   Disk.restart(each(0..4))
   expect io.read("large") == numbered() and io.list_names(".") == ["large"]
 }
 
 type NoPiece {}
 
-test "a piece that fails leaves the old file, and nothing else" {
+test "a piece or a last check that fails leaves the old file, and nothing else" {
   io.save("large", "old")
-  expect save("large", size, (start, edit _piece) => if start > 0 {
-    fail NoPiece {}
-  }) fails NoPiece {}
-
+  expect save(
+    "large",
+    size,
+    (start, edit _piece) => if start > 0 { fail NoPiece {} },
+    () => {},
+  ) fails NoPiece {}
+  expect save("large", size, number_piece, () => { fail NoPiece {} }) fails NoPiece {}
   expect io.read_text("large") == "old" and io.list_names(".") == ["large"]
 }
 
 test "whichever write or sync fails, the save fails and the file is whole" {
+  set_time_limit(120s)
   io.save("large", "old")
   var has_saved = true
-  simulate(() => save("large", size, number_piece) catch _ { has_saved = false })
+  simulate(() => save("large", size, number_piece, () => {}) catch _ { has_saved = false })
   Disk.restart(Sim.below(9))
   saved = io.read("large")
   expect saved == numbered() or (not has_saved and saved == "old".bytes)

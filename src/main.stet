@@ -108,6 +108,7 @@ fn run_weave(options: WeaveOptions) {
     out,
     views.woven_size(),
     (start, edit piece) => views.weave(start, edit piece),
+    () => for view in views.sources { view.fail_if_changed() },
   ) catch e {
     match e {
       Unreadable(input) => stop(:bad_argument, "{input.error}")
