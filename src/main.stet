@@ -80,7 +80,11 @@ fn run_refocus(raw: cli.File, white: cli.File, options: RefocusOptions) {
   frame = open_picture(raw)
   wall = open_picture(white)
   if frame.shape.file_size() < min_bytes_for_threads { cores.at_most(1) }
-  plan = prepare(frame, wall, choices) catch Refusal(refusal) { stop(:unusable, refusal.message()) }
+  plan = prepare(frame, wall, choices) catch Refusal(refusal) {
+    wall.fail_if_changed()  // Parts of two good pictures may show no grid.
+    stop(:unusable, refusal.message())
+  }
+
   wall.fail_if_changed()
   done = folder.save(out, plan) catch io.Error(e) { stop(:write_failed, "{e}") }
   io.write_stdout(report.summary(done)) catch e { stop(:write_failed, "{e}") }

@@ -3,6 +3,8 @@ import io
 import server/scenarios {
   CommandResult, check_concurrent, read_file, read_file_bytes, run_command, write_file,
 }
+import sim
+import tasks
 import ./picture { Picture, Shape }
 import ./samples { decode, gray, lenses, noise, paint, sample_at, two_walls, unpicked, white_wall }
 
@@ -174,5 +176,89 @@ test "two commands on one folder act as if one ran after the other" with scenari
   with_tool(() => {
     expect run_command(Concurrent.refocus_a.arguments).exit_code == 0
     check_concurrent(each(Concurrent.all).arguments, "refocus b.ppm small.ppm -o o --reach 0")
+  })
+}
+
+// Such a picture is too large to be read whole, so it stays open during a run.
+const wide = Shape { width: 87, height: 9, color: :rgb, max_value: 4095 }
+
+// What a command printed, and what its output files then hold.
+data Outcome { ran: CommandResult, outputs: List<List<u8>?> }
+
+fn outcome_of(arguments: Str, outputs: [Str]) -> Outcome {
+  Outcome { ran: run_command(arguments), outputs: outputs.map(path => read_file_bytes(path)) }
+}
+
+// Writes `later` over an input in place, just before each of a command's file operations in turn.
+// The command has to use just the later picture, then refuse, and then use just the earlier one.
+fn expect_change_is_refused(arguments: Str, input: Path, later: Picture, outputs: [Str]) {
+  earlier = io.read(input)
+  io.save(input, later.file)
+  from_later = outcome_of(arguments, outputs)
+  io.save(input, earlier)
+  from_earlier = outcome_of(arguments, outputs)
+
+  var outcomes = List<Outcome>(), operation = 1
+  loop {
+    io.save(input, earlier)
+    for path in outputs { io.remove(system.any_path(path)) }
+    (outcome, change) = sim.pause_at_file_operation(
+      operation,
+      1m,
+      () => outcome_of(arguments, outputs),
+      _ => {
+        _ = tasks.sleep(1s)  // A change within one tick of the disk's clock can't be seen.
+        io.open_to_write(input).write_at(0, later.file)
+      },
+    )
+
+    if change is none { break }
+    outcomes.push(outcome)
+    operation += 1
+  }
+
+  refused = Outcome {
+    ran: refusal(2, "{io.error(input, :changed)}"),
+    outputs: outputs.map(_ => none),
+  }
+
+  outcomes.dedup()
+  expect outcomes == [from_later, refused, from_earlier]
+}
+
+test "refocus refuses an input that changes midway" with scenarios {
+  set_time_limit(120s)
+  with_tool(() => {
+    write_file("raw", noise(wide, 1).file)
+    write_file("white", white_wall(wide, lenses(3, 0), lenses(3, 0)).file)
+    arguments = "refocus raw white -o o --reach 1"
+    outputs: [Str] = ["o/refocused.ppm", "o/report.txt"]
+
+    // Parts of two good pictures may look like a damaged one, or like a rotated grid.
+    match each(0..3) {
+      0 => expect_change_is_refused(arguments, "raw", noise(wide, 2), outputs)
+      1 => expect_change_is_refused(
+        arguments,
+        "raw",
+        noise(Shape { ..wide, height: 10 }, 2),
+        outputs,
+      )
+      else => {
+        moved = white_wall(wide, lenses(3, 1), lenses(3, 0))
+        expect_change_is_refused(arguments, "white", moved, outputs)
+      }
+    }
+  })
+}
+
+test "weave refuses a view that changes midway" with scenarios {
+  set_time_limit(120s)
+  with_tool(() => {
+    io.make_folders("o/views")
+    write_file("o/report.txt", "spacing: 2x1\n")
+    write_file("o/views/view-00-00.ppm", noise(wide, 1).file)
+    write_file("o/views/view-00-01.ppm", noise(wide, 2).file)
+    view: Path = "o/views/view-00-0{each(0, 1)}.ppm"
+    expect_change_is_refused("weave --from o -o woven", view, noise(wide, 3), ["woven"])
   })
 }

@@ -44,11 +44,20 @@ fn open_file(path: Path) -> Source {
 
   file = io.open(path)
   stat = file.stat()
-  header = header_of(file, stat.size)
+  header = header_of(file, stat.size) catch Damaged(damage) {
+    fail_unless_same(file, stat)  // Parts of two good pictures may look like a damaged one.
+    fail damage
+  }
+
   if header.shape.row_bytes() < min_row_bytes { return load(path) }
 
   source = Source { shape: header.shape, header_size: header.size, store: :file(file, stat) }
-  if not source.shape.allows_any_sample() { source.check_samples() }
+  if source.shape.allows_any_sample() { return source }
+  source.check_samples() catch Damaged(damage) {
+    source.fail_if_changed()
+    fail damage
+  }
+
   source
 }
 
@@ -101,7 +110,10 @@ fn Source.read_at(self, at: Size, edit bytes: [u8]) fails Unreadable {
 
 // Call this after the last read, so that pieces of two pictures don't pass for one.
 pub fn Source.fail_if_changed(self) fails Unreadable {
-  :file(file, at_first) = @store else return
+  if @store is :file(file, at_first) { fail_unless_same(file, at_first) }
+}
+
+fn fail_unless_same(file: io.File, at_first: io.Stat) fails Unreadable {
   now = file.stat() catch error { fail Unreadable { error } }
   if now != at_first { fail Unreadable { error: file.error(:changed) } }
 }
