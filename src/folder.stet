@@ -15,6 +15,8 @@ import ./source { Source }
 import ./unpick { Plan, Unpicked, develop }
 import ./weave { Views }
 
+fn lock_path(folder: Path) -> Path { "{folder}/" }
+
 fn views_path(folder: Path) -> Path { "{folder}/views" }
 
 fn report_path(folder: Path) -> Path { "{folder}/report.txt" }
@@ -45,9 +47,34 @@ pub fn would_replace(folder: Path, file: Path) -> Bool {
 // The disk takes longer than all the rest. So the views are written first, and it works on them
 // while the focus is searched for.
 pub fn save(folder: Path, plan: Plan) -> Unpicked {
+  // No result changes until the folder is locked, and its old report is gone for good.
+  claim before io.remove(path, durable) {
+    is_locked(folder) and ((path == report_path(folder) and durable) or has_no_report(folder))
+  }
+
+  claim before write_views(_, _, _) { is_locked(folder) and has_no_report(folder) }
+  claim before io.save(_, _, _) { is_locked(folder) and has_no_report(folder) }
+
+  // Neither the picture nor the report is saved unless all the views were written, and the frame
+  // was still the same once the picture had been made.
+  claim before io.save(_, _, _) {
+    write_views returned _
+      and develop returned _
+      and Source.fail_if_changed(plan.field.raw) returned _
+  }
+
+  claim before Source.fail_if_changed(_) { write_views returned _ and develop returned _ }
+
+  // The report comes last, once no sync has failed and the picture is saved.
+  claim before report.full(_) {
+    io.sync(views_path(folder)) returned _
+      and io.save(refocused_path(folder, plan.field.shape.color)) returned _
+      and io.File.sync never failed
+  }
+
   views = views_path(folder)
   io.make_folders(views)
-  _lock = io.lock("{folder}/")
+  _lock = io.lock(lock_path(folder))
   io.remove(report_path(folder))
 
   // An earlier run may have had more views, or another color.
@@ -77,6 +104,10 @@ pub fn save(folder: Path, plan: Plan) -> Unpicked {
   io.save(report_path(folder), report.full(done))
   done
 }
+
+spec fn is_locked(folder: Path) -> Bool { io.lock(lock_path(folder), shared: false) returned _ }
+
+spec fn has_no_report(folder: Path) -> Bool { io.remove(report_path(folder)) returned _ }
 
 const max_syncs = 32
 const max_group_views = 32
@@ -127,7 +158,7 @@ fn max_open_views() -> Size {
 // A later run removes a view before it writes one of that name, so an open view keeps its pixels
 // after the lock is gone.
 pub fn open_views(folder: Path) -> Views {
-  _lock = io.lock("{folder}/", shared: true)
+  _lock = io.lock(lock_path(folder), shared: true)
   text = io.read_text(report_path(folder)) catch io.Error { reason: :missing, .. } {
     fail Unusable { message: "it has no report.txt, so no run has finished there" }
   }

@@ -63,6 +63,19 @@ fn open_picture(file: cli.File) -> Source {
 const min_bytes_for_threads = 1 << 20
 
 fn run_refocus(raw: cli.File, white: cli.File, options: RefocusOptions) {
+  // Nothing is written unless both inputs are out of the way, and the white picture stayed the same
+  // while it was measured.
+  claim before folder.save(results, _) {
+    folder.would_replace(results, raw.path()) returned false
+      and folder.would_replace(results, white.path()) returned false
+  }
+
+  claim before folder.save(_, _) {
+    after prepare(_, wall, _) returned _ { Source.fail_if_changed(wall) returned _ }
+  }
+
+  claim never uses files except [files.read, folder.save]
+
   out = options.out.path()
   for input in [raw, white] {
     is_at_risk = folder.would_replace(out, input.path()) catch e { stop(:bad_argument, "{e}") }
@@ -92,6 +105,13 @@ fn run_refocus(raw: cli.File, white: cli.File, options: RefocusOptions) {
 }
 
 fn run_weave(options: WeaveOptions) {
+  // The woven picture is never saved over one of the results that it's made from.
+  claim before large_file.save(path, _, _, _) {
+    folder.would_replace(options.from.path(), path) returned false
+  }
+
+  claim never uses files except [files.read, io.lock, large_file.save]
+
   results = options.from.path()
   out = options.out.path()
   is_at_risk = folder.would_replace(results, out) catch e { stop(:bad_argument, "{e}") }
