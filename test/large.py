@@ -1,7 +1,9 @@
 #!/usr/bin/env python3
 """Takes an 8K frame of 16-bit color noise through both commands, and compares it byte for byte."""
+import math
 import os
 import random
+import struct
 import subprocess
 import sys
 import time
@@ -11,15 +13,19 @@ import camera
 
 WIDTH, HEIGHT, SPACING, LEFT, TOP, PIXEL = 7680, 4320, 14, 5, 11, 6
 ACROSS, DOWN = (WIDTH - LEFT) // SPACING, (HEIGHT - TOP) // SPACING
+REACH, WHOLE = 2 * SPACING, (0, 0, ACROSS, DOWN)
 
 
 def picture(width, height, rows):
     return b"P6\n%d %d\n65535\n" % (width, height) + b"".join(rows)
 
 
+def light(column, row):
+    return int(60000 * camera.light(column, row, SPACING))
+
+
 def white_row(row):
-    shares = [camera.light((x - LEFT) % SPACING, row, SPACING) for x in range(WIDTH)]
-    return b"".join(int(60000 * share).to_bytes(2, "big") * 3 for share in shares)
+    return b"".join(light((x - LEFT) % SPACING, row).to_bytes(2, "big") * 3 for x in range(WIDTH))
 
 
 def run(*arguments):
@@ -32,6 +38,55 @@ def run(*arguments):
 def contents(path):
     with open(path, "rb") as file:
         return file.read()
+
+
+def padded_line(frame_row, column):
+    """A view's line, with REACH more of each edge pixel. A sample takes four bytes, low first."""
+    starts = range(column * PIXEL, len(frame_row), SPACING * PIXEL)
+    pixels = [frame_row[at : at + PIXEL] for at in starts]
+    line = b"".join(pixels[:1] * REACH + pixels + pixels[-1:] * REACH)
+    wide = bytearray(2 * len(line))
+    wide[0::4], wide[1::4] = line[1::2], line[0::2]
+    return wide
+
+
+def shift(focus, place):
+    return math.floor(focus * (place - (SPACING - 1) / 2) / SPACING + 0.5)
+
+
+def refocused(views, weight, focus, area):
+    """The area's rows of samples. Lines are added as huge numbers, in which nothing carries."""
+    left, top, width, height = area
+    shifted = [(lines, shift(focus, column), shift(focus, row)) for (column, row), lines in views]
+    rows = []
+    for y in range(top, top + height):
+        total = 0
+        for lines, across, down in shifted:
+            start = 12 * (REACH + left + across)
+            line = lines[min(max(y + down, 0), DOWN - 1)]
+            total += int.from_bytes(line[start : start + 12 * width], "little")
+        sums = struct.unpack(f"<{3 * width}I", total.to_bytes(12 * width, "little"))
+        rows.append([min(int(sample / weight + 0.5), 65535) for sample in sums])
+    return rows
+
+
+def sharpness(rows):
+    pairs = [(row, row[3:]) for row in rows] + list(zip(rows, rows[1:]))
+    return sum((a - b) ** 2 for first, second in pairs for a, b in zip(first, second))
+
+
+def check_results(views, weight, printed, area, focuses):
+    """Checks the chosen focus, its picture, its score and the scores of some other focuses."""
+    table = contents("out/report.txt").decode().split("sharpness\n")[1]
+    scores = {int(line.split()[0]): int(line.split()[1]) for line in table.splitlines()}
+    assert list(scores) == list(range(-REACH, REACH + 1)), scores
+    best = min(scores, key=lambda focus: (-scores[focus], abs(focus), focus))
+    assert f"bright views: {len(views)}\n" in printed and f"focus: {best} (" in printed, printed
+
+    for focus in {best, *focuses}:
+        assert scores[focus] == sharpness(refocused(views, weight, focus, area)), focus
+    rows = (struct.pack(f">{len(row)}H", *row) for row in refocused(views, weight, best, WHOLE))
+    assert contents("out/refocused.ppm") == picture(ACROSS, DOWN, rows)
 
 
 rng = random.Random(1)
@@ -49,6 +104,17 @@ complete = [row[LEFT * PIXEL :][: ACROSS * SPACING * PIXEL] for row in raw[TOP:]
 starts = range(13 * PIXEL, len(complete[0]), SPACING * PIXEL)
 view = (row[at : at + PIXEL] for row in complete[2::SPACING] for at in starts)
 assert contents("out/views/view-02-13.ppm") == picture(ACROSS, DOWN, view)
+
+lights = {(column, row): light(column, row) for row in range(SPACING) for column in range(SPACING)}
+most = max(lights.values())
+bright = [place for place in lights if 2 * lights[place] >= most]
+weight = sum(lights[place] for place in bright) / most
+views = [((x, y), [padded_line(row, x) for row in complete[y::SPACING]]) for x, y in bright]
+check_results(views, weight, printed, WHOLE, [-REACH, -9, 0, REACH])
+
+# This area is small enough to check at every focus, and still takes several tiles each way.
+printed = run("refocus", "raw.ppm", "white.ppm", "--out", "out", "--area", "438,237,110,70")
+check_results(views, weight, printed, (438, 237, 110, 70), range(-REACH, REACH + 1))
 
 run("weave", "--from", "out", "--out", "woven.ppm")
 woven = picture(ACROSS * SPACING, DOWN * SPACING, complete)
