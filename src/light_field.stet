@@ -1,4 +1,6 @@
 // Separates a raw frame into its views, a few lines at a time.
+part proofs/light_field
+
 import ./grid { Grid }
 import ./picture { PixelBytes, Shape, Side }
 import ./source { Source }
@@ -21,14 +23,80 @@ pub type LightField {
   pub readonly spacing: Spacing,
   pub readonly shape: Shape,  // of each view
 }
+  claim @spacing.x == @grid.x.spacing and @spacing.y == @grid.y.spacing
+  claim @shape == Shape { ..@raw.shape, width: @grid.x.count, height: @grid.y.count }
 
 pub fn LightField.new(take raw: Source, grid: Grid) -> LightField {
   shape = Shape { ..raw.shape, width: grid.x.count, height: grid.y.count }
   LightField { raw, grid, spacing: Spacing { x: grid.x.spacing, y: grid.y.spacing }, shape }
 }
 
+// One byte of the pixel at x, y in the view of this row and column, if `frame` is the raw file.
+pub spec fn LightField.byte(
+  self,
+  frame: [u8],
+  row: Int,
+  column: Int,
+  x: Int,
+  y: Int,
+  byte: Int,
+) -> u8 {
+  (across, down) = (@grid.x, @grid.y)
+  @raw.byte(
+    frame,
+    across.offset + x * across.spacing + column,
+    down.offset + y * down.spacing + row,
+    byte,
+  )
+}
+
+// The byte at `at` in line y of that view.
+pub spec fn LightField.line_byte(self, frame: [u8], row: Int, column: Int, y: Int, at: Int) -> u8 {
+  @byte(frame, row, column, at / @shape.pixel_bytes(), y, at % @shape.pixel_bytes())
+}
+
+// The byte at `at` in that view's file.
+pub spec fn LightField.file_byte(self, frame: [u8], row: Int, column: Int, at: Int) -> u8 {
+  header = @shape.header().bytes
+  past = at - header.size
+  header.get(at)
+    else @line_byte(frame, row, column, past / @shape.row_bytes(), past % @shape.row_bytes())
+}
+
 // `width` pixels from `left` on, in each of some views that are side by side in a cluster's `row`.
 pub data Stretch { row: Size, first_column: Size, columns: Side, left: Size, width: Side }
+
+spec fn LightField.has_stretch(
+  self,
+  frame: [u8],
+  stretch: Stretch,
+  y: Int,
+  lines: [u8],
+  stride: Int,
+) -> Bool {
+  require stride > 0
+
+  every at in 0..lines.size {
+    if at / stride < stretch.columns and at % stride < stretch.width * @shape.pixel_bytes() {
+      lines[at] == @line_byte(
+        frame,
+        stretch.row,
+        stretch.first_column + at / stride,
+        y,
+        stretch.left * @shape.pixel_bytes() + at % stride,
+      )
+    }
+  }
+}
+
+// Nothing has changed but the first `size` bytes of `count` lines.
+pub spec fn keeps_rest(before: [u8], lines: [u8], count: Int, size: Int, stride: Int) -> Bool {
+  require stride > 0, before.size == lines.size
+
+  every at in 0..lines.size {
+    (at / stride < count and at % stride < size) or lines[at] == before[at]
+  }
+}
 
 // Puts row y of the stretch in `lines`, where the views' lines start `stride` bytes apart.
 pub fn LightField.read_lines(
@@ -39,6 +107,15 @@ pub fn LightField.read_lines(
   edit lines: [u8],
   stride: Size,
 ) {
+  require stride >= stretch.width * @shape.pixel_bytes()
+  claim if succeeds {
+    keeps_rest(old lines, lines, stretch.columns, stretch.width * @shape.pixel_bytes(), stride)
+  }
+
+  claim every frame: List<u8> {
+    if succeeds and @raw.holds(frame) { @has_stretch(frame, stretch, y, lines, stride) }
+  }
+
   size = stretch.width * @spacing.x * @shape.pixel_bytes()
   scratch.grow_to(size, 0)
   @read_clusters(stretch, y, edit scratch[..size])
@@ -124,6 +201,19 @@ pub fn LightField.split<E>(
   end: Size,
   write: fn(Size, [u8]) fails E,
 ) {
+  // Each view is written once, and gets just its own pixel of each cluster.
+  claim before write_piece(i, bytes, _) {
+    i == write_piece.calls.size and bytes.size == end - start and every frame: List<u8> {
+      if @raw.holds(frame) {
+        every k in 0..bytes.size {
+          bytes[k] == @file_byte(frame, group.row, group.first_column + i, start + k)
+        }
+      }
+    }
+  }
+
+  claim if succeeds { write_piece.calls.size == group.columns }
+
   header = @shape.header()
   row_bytes = @shape.row_bytes()
   top = max(start - header.size, 0) / row_bytes
@@ -135,12 +225,35 @@ pub fn LightField.split<E>(
   Group { row, first_column, columns } = group
   stretch = Stretch { row, first_column, columns, left: 0, width: @shape.width }
   for y in top..bottom {
+    invariant files.size == columns * stride
+    invariant every frame: List<u8> {
+      if @raw.holds(frame) {
+        @has_lines(frame, group, top, (y - top) * row_bytes, files, stride)
+      }
+    }
+
+    spec before = files
     @read_lines(stretch, y, edit scratch, edit files[header.size + (y - top) * row_bytes..], stride)
+    prove every frame: List<u8> {
+      if @raw.holds(frame) {
+        @has_lines(frame, group, top, (y + 1 - top) * row_bytes, files, stride)
+      }
+    } by {
+      if @raw.holds(frame) {
+        one_more_line(self, frame, group, stretch, top, y, bottom, before, files, stride)
+      }
+    }
   }
 
+  spec lines = files
   for i in 0..columns {
+    invariant files.size == lines.size and files[i * stride..] == lines[i * stride..]
+
     edit file = files.chunk(i, stride)
     file[..header.size].copy_from(header)
-    write(i, file[start - top * row_bytes..end - top * row_bytes])
+    write_piece(i, file[start - top * row_bytes..end - top * row_bytes], write)
   }
 }
+
+// A claim can't name the calls of a parameter.
+fn write_piece<E>(index: Size, bytes: [u8], write: fn(Size, [u8]) fails E) { write(index, bytes) }

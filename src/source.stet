@@ -86,18 +86,52 @@ fn Source.check_samples(self) {
   })
 }
 
+// Whether every read so far has agreed with `file`. A proof can't know that nobody else writes the
+// file, so this is the condition of each claim about what's made from a picture.
+pub spec fn Source.holds(self, file: [u8]) -> Bool {
+  every Source.read_at(from, at, bytes) returned _ {
+    not identical(from, self) or is_part_of(file, at, bytes)
+  }
+}
+
+spec fn is_part_of(file: [u8], at: Int, bytes: [u8]) -> Bool {
+  every i, byte in bytes { file.get(at + i) == byte }
+}
+
+// One byte of the pixel at x, y, if the picture's file is `file`.
+pub spec fn Source.byte(self, file: [u8], x: Int, y: Int, byte: Int) -> u8 {
+  file.get(@header_size + y * @shape.row_bytes() + x * @shape.pixel_bytes() + byte) else 0
+}
+
 // Fills `bytes` with the pixels from x, y on, as the file has them.
 pub fn Source.read(self, x: Size, y: Size, edit bytes: [u8]) fails Unreadable {
+  claim every file: List<u8> {
+    if succeeds and @holds(file) {
+      every i in 0..bytes.size { bytes[i] == @byte(file, x, y, i) }
+    }
+  }
+
   @read_at(@header_size + y * @shape.row_bytes() + x * @shape.pixel_bytes(), edit bytes)
 }
 
 fn Source.read_at(self, at: Size, edit bytes: [u8]) fails Unreadable {
+  // So `holds` is true of a picture in memory, and of one that the disk gives back unchanged.
+  claim if succeeds and @store is :memory(whole) { is_part_of(whole, at, bytes) }
+  claim every file: List<u8> {
+    if succeeds and @store is :file(_, _) and is_on_disk(file) { is_part_of(file, at, bytes) }
+  }
+
   match @store {
     :memory(whole) => bytes.copy_from(whole[at..at + bytes.size])
     :file(file, _) => {
       // On a disk in memory, `file.read_at` takes many times as long as this for a short read.
       var done: Size = 0
       while done < bytes.size {
+        invariant done <= bytes.size
+        invariant every contents: List<u8> {
+          if is_on_disk(contents) { is_part_of(contents, at, bytes[..done]) }
+        }
+
         match Disk.read_at(file.handle, at + done, edit bytes[done..]) {
           :ok(0) => fail Unreadable { error: file.error(:changed) }
           :ok(size) => done += size
@@ -105,6 +139,12 @@ fn Source.read_at(self, at: Size, edit bytes: [u8]) fails Unreadable {
         }
       }
     }
+  }
+}
+
+spec fn is_on_disk(file: [u8]) -> Bool {
+  every Disk.read_at(_, at, into) returned outcome {
+    if outcome is :ok(size) { is_part_of(file, at, into[..size.clamp(0, into.size)]) }
   }
 }
 
