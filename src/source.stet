@@ -4,7 +4,7 @@ import io
 import system { Disk }
 import ./picture { Damaged, Header, Shape, has_sample_too_high, read_header }
 
-pub type Source { pub readonly shape: Shape, header_size: Size, store: Store }
+pub type Source { pub readonly shape: Shape, pub readonly header_size: Size, store: Store }
 
 // A file comes with the state that it had when it was opened.
 type Store = memory(List<u8>) | file(io.File, io.Stat)
