@@ -171,13 +171,19 @@ fn score_tile(field: LightField, aperture: Aperture, area: Area, tile: Tile) -> 
   scores
 }
 
-// Nothing here can wrap, as a tile has under 2^30 samples across and each square is under 2^32.
+spec fn square(n: Int) -> Int { n * n }
+
+// Nothing here wraps, and a guard would stop the vectorizing.
 simd fn squared_distance(a: [u16], b: [u16]) -> Int {
-  require a.size == b.size
+  require a.size == b.size, a.size <= 1 << 30
+  claim result == range_list(0, a.size).sum(i => square(Int(a[i]) - Int(b[i])))
 
   simd512.enable()
   var sum = 0
   for i in 0..a.size {
+    invariant sum == range_list(0, i).sum(k => square(Int(a[k]) - Int(b[k])))
+    invariant 0 <= sum <= i * 65_535 * 65_535
+
     difference = u32(max(a[i], b[i]) -% min(a[i], b[i]))
     sum +%= Int(difference *% difference)
   }

@@ -3,6 +3,8 @@
 // A Blender works down a strip of the picture. It keeps just the lines of each view that the
 // current row needs at some focus, so they stay in the core's cache and are read from the frame
 // only once.
+part proofs/blender
+
 import cpu/simd512
 import ./exposure { Aperture }
 import ./light_field { LightField, Stretch }
@@ -196,19 +198,51 @@ pub simd fn Blender.blend(edit self, y: Size, focus_index: Size, edit line: [u16
 simd fn add_lines(lines: [u8], starts: [Size], edit sums: [i32]) {
   require starts.size <= batch_size
 
+  // Nothing is lost where a lane wraps.
+  claim every i in 0..sums.size / block_samples * block_samples {
+    sums[i] == sum_at(lines, starts, 2 * i)
+  }
+
   simd512.enable()
   for block in 0..sums.size / block_samples {
+    invariant every i in 0..block * block_samples { sums[i] == sum_at(lines, starts, 2 * i) }
+
     var mixed = [[u16(0); lanes]; block_vectors], lows = [[u16(0); lanes]; block_vectors]
     rest = lines[2 * block * block_samples..]
-    for start in starts {
-      bytes = rest[start..start + 2 * block_samples]
-      for i in 0..block_vectors {
-        var swapped = [u16(0); lanes]
-        for k in 0..lanes { swapped[k] = bytes.load_le16(2 * (i * lanes + k)) }
-        for k in 0..lanes {
-          mixed[i][k] +%= swapped[k]
-          lows[i][k] +%= swapped[k] >> 8
+    for added, start in starts {
+      invariant every i in 0..block_vectors {
+        every k in 0..lanes {
+          is_lane(
+            lines,
+            starts[..added],
+            2 * (block * block_samples + i * lanes + k),
+            mixed[i][k],
+            lows[i][k],
+          )
         }
+      }
+
+      spec (mixed_before, lows_before) = (mixed, lows)
+      add_block(rest[start..start + 2 * block_samples], edit mixed, edit lows)
+      prove every i in 0..block_vectors {
+        every k in 0..lanes {
+          is_lane(
+            lines,
+            starts[..added + 1],
+            2 * (block * block_samples + i * lanes + k),
+            mixed[i][k],
+            lows[i][k],
+          )
+        }
+      } by {
+        one_more_in_lane(
+          lines,
+          starts,
+          added,
+          2 * (block * block_samples + i * lanes + k),
+          mixed_before[i][k],
+          lows_before[i][k],
+        )
       }
     }
 
@@ -218,6 +252,28 @@ simd fn add_lines(lines: [u8], starts: [Size], edit sums: [i32]) {
         highs = mixed[i][k] -% (lows[i][k] <<% 8)
         target[i * lanes + k] = 256 * i32(highs) + i32(lows[i][k])
       }
+    }
+  }
+}
+
+type Block = [[u16; lanes]; block_vectors]
+
+inline fn add_block(bytes: [u8], edit mixed: Block, edit lows: Block) {
+  claim every i in 0..block_vectors {
+    every k in 0..lanes {
+      at = 2 * (i * lanes + k)
+      at + 1 < bytes.size
+        and mixed[i][k] == ((old mixed)[i][k] + Int(bytes[at]) + 256 * Int(bytes[at + 1])) % 65_536
+        and lows[i][k] == ((old lows)[i][k] + Int(bytes[at + 1])) % 65_536
+    }
+  }
+
+  for i in 0..block_vectors {
+    var swapped = [u16(0); lanes]
+    for k in 0..lanes { swapped[k] = bytes.load_le16(2 * (i * lanes + k)) }
+    for k in 0..lanes {
+      mixed[i][k] +%= swapped[k]
+      lows[i][k] +%= swapped[k] >> 8
     }
   }
 }

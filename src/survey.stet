@@ -102,19 +102,53 @@ pub fn sum_run(white: Source, left: Size, width: Side, run: Run) -> RunSums {
   RunSums { rows, columns: if white.shape.color is :rgb { join_channels(sums) } else { sums } }
 }
 
+spec fn sample_in(bytes: [u8], sample_bytes: Int, i: Int) -> Int {
+  if sample_bytes == 2 {
+    256 * Int(bytes.get(2 * i) else 0) + (bytes.get(2 * i + 1) else 0)
+  } else {
+    Int(bytes.get(i) else 0)
+  }
+}
+
+spec fn is_added(bytes: [u8], sample_bytes: Int, before: [u32], sums: [u32], done: Int) -> Bool {
+  require before.size == sums.size
+
+  every i in 0..sums.size {
+    if i >= done {
+      sums[i] == before[i]
+    } else if before[i] <= 65_535 * max_run_rows {
+      sums[i] == before[i] + sample_in(bytes, sample_bytes, i)
+    }
+  }
+}
+
 // The most samples that are sure to add up within a u32.
 const stretch_size = 1 << 16
 
-// Adds each sample to its place in `sums`, and returns their total. Nothing here can wrap, and a
+// Adds each sample to its place in `sums`, and returns their total. Nothing here wraps, and a
 // guard would stop the vectorizing.
 simd fn add_row<sample_bytes>(bytes: [u8], edit sums: [u32]) -> Int {
   require bytes.size == sample_bytes * sums.size
+  claim every i in 0..sums.size {
+    if (old sums)[i] <= 65_535 * max_run_rows {
+      sums[i] == (old sums)[i] + sample_in(bytes, sample_bytes, i)
+    }
+  }
+
+  claim result == range_list(0, sums.size).sum(i => sample_in(bytes, sample_bytes, i))
 
   simd512.enable()
   var total = 0
   for start in 0..sums.size by stretch_size {
+    invariant total == range_list(0, start).sum(k => sample_in(bytes, sample_bytes, k))
+    invariant is_added(bytes, sample_bytes, old sums, sums, start)
+
     var stretch: u32 = 0
     for i in start..min(start + stretch_size, sums.size) {
+      invariant total + stretch == range_list(0, i).sum(k => sample_in(bytes, sample_bytes, k))
+      invariant stretch <= 65_535 * (i - start)
+      invariant is_added(bytes, sample_bytes, old sums, sums, i)
+
       sample = if sample_bytes == 2 { u32(bytes.load_be16(2 * i)) } else { u32(bytes[i]) }
       sums[i] +%= sample
       stretch +%= sample
