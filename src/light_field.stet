@@ -4,7 +4,7 @@ part proofs/light_field
 import ./grid { Grid }
 import ./picture { PixelBytes, Shape, Side }
 import ./source { Source }
-import ./transpose { Layout, transpose }
+import ./transpose { Layout, swapped, transpose }
 
 // A view is made of the pixel at this place in every cluster.
 pub data View { row: Size, column: Size }
@@ -122,7 +122,47 @@ pub fn LightField.read_lines(
   @deinterleave(stretch, scratch, @shape.pixel_bytes(), edit lines, stride)
 }
 
-// The same, but each sample takes two bytes even if it takes one in the frame.
+// One sample of the pixel at x, y in a view, which repeats its edge pixels beyond its edges.
+pub spec fn LightField.sample(
+  self,
+  frame: [u8],
+  row: Int,
+  column: Int,
+  x: Int,
+  y: Int,
+  channel: Int,
+) -> Int {
+  opaque
+
+  claim 0 <= result <= 65_535
+
+  (across, down) = (@grid.x, @grid.y)
+  @raw.sample(
+    frame,
+    across.offset + x.clamp(0, across.count - 1) * across.spacing + column,
+    down.offset + y.clamp(0, down.count - 1) * down.spacing + row,
+    channel,
+  )
+}
+
+// Whether `line` has a view's samples from pixel `left` of line y on, each with its high byte
+// first.
+pub spec fn LightField.is_deep_line(
+  self,
+  frame: [u8],
+  row: Int,
+  column: Int,
+  left: Int,
+  y: Int,
+  line: [u8],
+) -> Bool {
+  channels = @shape.color.channels
+  every i in 0..line.size / 2 {
+    line.load_be16(2 * i) == @sample(frame, row, column, left + i / channels, y, i % channels)
+  }
+}
+
+// The same as `read_lines`, but each sample takes two bytes even if it takes one in the frame.
 pub fn LightField.read_deep_lines(
   self,
   stretch: Stretch,
@@ -131,6 +171,29 @@ pub fn LightField.read_deep_lines(
   edit lines: [u8],
   stride: Size,
 ) {
+  spec line_bytes = stretch.width * 2 * @shape.color.channels
+  require y < @shape.height, stretch.left + stretch.width <= @shape.width
+  require stride >= stretch.width * 2 * @shape.color.channels
+  require (stretch.columns - 1) * stride + stretch.width * 2 * @shape.color.channels <= lines.size
+  claim every frame: List<u8> {
+    every i in 0..stretch.columns {
+      if succeeds and @raw.holds(frame) {
+        @is_deep_line(
+          frame,
+          stretch.row,
+          stretch.first_column + i,
+          stretch.left,
+          y,
+          lines[i * stride..i * stride + line_bytes],
+        )
+      }
+    }
+  } by {
+    mul_monotonic(i, stretch.columns - 1, stride)
+    mul_nonnegative(i, stride)
+    if succeeds and @raw.holds(frame) { is_each_line(self, frame, stretch, y, lines, stride, i) }
+  }
+
   if @shape.is_deep() {
     return @read_lines(stretch, y, edit scratch, edit lines, stride)
   }
@@ -140,6 +203,13 @@ pub fn LightField.read_deep_lines(
   @read_clusters(stretch, y, edit scratch[..size])
   widen(scratch[..size], edit scratch[size..])
   @deinterleave(stretch, scratch[size..], 2 * @shape.color.channels, edit lines, stride)
+  prove every frame: List<u8> {
+    if @raw.holds(frame) { @has_widened(frame, stretch, y, lines, stride) }
+  } by {
+    if @raw.holds(frame) {
+      is_widened(self, frame, stretch, y, scratch[..size], scratch[size..], lines, stride)
+    }
+  }
 }
 
 fn LightField.read_clusters(self, stretch: Stretch, y: Size, edit clusters: [u8]) {
@@ -158,19 +228,25 @@ fn LightField.deinterleave(
   edit lines: [u8],
   stride: Size,
 ) {
-  layout = Layout {
+  layout = @layout_of(stretch, pixel_bytes, stride)
+  transpose(clusters[stretch.first_column * pixel_bytes..], layout, edit lines)
+}
+
+fn LightField.layout_of(self, stretch: Stretch, pixel_bytes: PixelBytes, stride: Size) -> Layout {
+  Layout {
     pixel_bytes,
     rows: stretch.width,
     columns: stretch.columns,
     source_stride: @spacing.x * pixel_bytes,
     target_stride: stride,
   }
-
-  transpose(clusters[stretch.first_column * pixel_bytes..], layout, edit lines)
 }
 
 simd fn widen(bytes: [u8], edit deep: [u8]) {
   require 2 * bytes.size <= deep.size
+  claim every at in 0..2 * bytes.size {
+    deep[at] == if at % 2 == 0 { 0 } else { bytes[at / 2] }
+  }
 
   for i in 0..bytes.size { deep.store_be16(2 * i, bytes[i]) }
 }

@@ -103,6 +103,13 @@ pub spec fn Source.byte(self, file: [u8], x: Int, y: Int, byte: Int) -> u8 {
   file.get(@header_size + y * @shape.row_bytes() + x * @shape.pixel_bytes() + byte) else 0
 }
 
+pub spec fn Source.sample(self, file: [u8], x: Int, y: Int, channel: Int) -> Int {
+  claim 0 <= result <= 65_535
+
+  if not @shape.is_deep() { return @byte(file, x, y, channel) }
+  256 * Int(@byte(file, x, y, 2 * channel)) + @byte(file, x, y, 2 * channel + 1)
+}
+
 // Fills `bytes` with the pixels from x, y on, as the file has them.
 pub fn Source.read(self, x: Size, y: Size, edit bytes: [u8]) fails Unreadable {
   claim every file: List<u8> {

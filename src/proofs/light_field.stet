@@ -95,3 +95,164 @@ proof fn one_more_line(
     }
   }
 }
+
+// The same as `has_stretch`, with a zero before each byte.
+spec fn LightField.has_widened(
+  self,
+  frame: [u8],
+  stretch: Stretch,
+  y: Int,
+  lines: [u8],
+  stride: Int,
+) -> Bool {
+  require stride > 0
+
+  every at in 0..lines.size {
+    if at / stride < stretch.columns and at % stride < stretch.width * 2 * @shape.color.channels {
+      lines[at]
+        == if at % stride % 2 == 0 {
+          0
+        } else {
+          @line_byte(
+            frame,
+            stretch.row,
+            stretch.first_column + at / stride,
+            y,
+            stretch.left * @shape.color.channels + at % stride / 2,
+          )
+        }
+    }
+  }
+}
+
+proof fn is_each_line(
+  field: LightField,
+  frame: [u8],
+  stretch: Stretch,
+  y: Int,
+  lines: [u8],
+  stride: Int,
+  i: Int,
+) {
+  spec channels = field.shape.color.channels
+  spec line_bytes = stretch.width * 2 * channels
+
+  require 0 <= y < field.shape.height, stretch.left + stretch.width <= field.shape.width
+  require 0 <= i < stretch.columns,
+    stride >= line_bytes,
+    stride > 0,
+    0 <= i * stride <= lines.size - line_bytes
+  require if field.shape.is_deep() {
+    field.has_stretch(frame, stretch, y, lines, stride)
+  } else {
+    field.has_widened(frame, stretch, y, lines, stride)
+  }
+
+  claim field.is_deep_line(
+    frame,
+    stretch.row,
+    stretch.first_column + i,
+    stretch.left,
+    y,
+    lines[i * stride..i * stride + line_bytes],
+  )
+
+  prove every k in 0..stretch.width * channels {
+    256 * Int(lines[i * stride + 2 * k]) + lines[i * stride + 2 * k + 1] == field.sample(
+      frame,
+      stretch.row,
+      stretch.first_column + i,
+      stretch.left + k / channels,
+      y,
+      k % channels,
+    )
+  } by {
+    division_is_unique(i * stride + 2 * k, stride, i, 2 * k)
+    division_is_unique(i * stride + 2 * k + 1, stride, i, 2 * k + 1)
+    unfold field.sample(
+      frame,
+      stretch.row,
+      stretch.first_column + i,
+      stretch.left + k / channels,
+      y,
+      k % channels,
+    )
+    cases field.shape.color, field.shape.is_deep()
+  }
+}
+
+proof fn is_widened(
+  field: LightField,
+  frame: [u8],
+  stretch: Stretch,
+  y: Int,
+  clusters: [u8],
+  deep: [u8],
+  lines: [u8],
+  stride: Size,
+) {
+  spec channels = field.shape.color.channels
+  spec across = field.spacing.x
+  spec layout = field.layout_of(stretch, 2 * channels, stride)
+
+  require not field.shape.is_deep(), stride > 0, stretch.first_column + stretch.columns <= across
+  require clusters.size == stretch.width * across * channels, deep.size >= 2 * clusters.size
+  require stretch.first_column * 2 * channels <= deep.size
+  require every i in 0..clusters.size {
+    clusters[i] == field.raw.byte(
+      frame,
+      field.grid.x.offset + stretch.left * across,
+      field.grid.y.offset + y * field.spacing.y + stretch.row,
+      i,
+    )
+  }
+
+  require every at in 0..2 * clusters.size {
+    deep[at] == if at % 2 == 0 { 0 } else { clusters[at / 2] }
+  }
+
+  require every at in 0..lines.size {
+    if layout.covers(at) {
+      lines[at] == swapped(deep[stretch.first_column * 2 * channels..], layout, at)
+    }
+  }
+
+  claim field.has_widened(frame, stretch, y, lines, stride)
+
+  prove every at in 0..lines.size {
+    if layout.covers(at) {
+      lines[at]
+        == if at % stride % 2 == 0 {
+          0
+        } else {
+          field.line_byte(
+            frame,
+            stretch.row,
+            stretch.first_column + at / stride,
+            y,
+            stretch.left * channels + at % stride / 2,
+          )
+        }
+    }
+  } by {
+    (column, x, byte) = (
+      stretch.first_column + at / stride,
+      at % stride / (2 * channels),
+      at % stride % (2 * channels),
+    )
+    prove 0 <= x < stretch.width by { cases field.shape.color }
+    mul_monotonic(x + 1, stretch.width, across)
+    mul_nonnegative(x, across)
+    pixel = x * across + column
+    prove 0 <= pixel * channels + byte / 2 < clusters.size by { cases field.shape.color }
+    prove lines[at] == deep[2 * pixel * channels + byte]
+    prove field.line_byte(frame, stretch.row, column, y, stretch.left * channels + at % stride / 2)
+        == field.byte(frame, stretch.row, column, stretch.left + x, y, byte / 2) by {
+      cases field.shape.color
+    }
+
+    prove field.byte(frame, stretch.row, column, stretch.left + x, y, byte / 2)
+      == clusters[pixel * channels + byte / 2]
+    cases field.shape.color
+  }
+}
