@@ -9,7 +9,7 @@ import cpu/simd512
 import ./exposure { Aperture }
 import ./light_field { LightField, Stretch }
 import ./picture { MaxValue, Shape, Side }
-import ./refocus { Focus, shift }
+import ./refocus { Focus, scaled, shift }
 
 // The bright views of one row of the cluster, whose lines come from one row of the frame.
 data ViewRow {
@@ -180,14 +180,61 @@ pub simd fn Blender.blend(edit self, y: Size, focus_index: Size, edit line: [u16
     first += row.views
   }
 
-  // Floats hold these totals exactly, and unlike integers they can be divided in vectors.
-  for batch in 0..@starts.size by batch_size {
-    if batch > 0 { carry(@sums, edit @totals) }
-    add_lines(@lines, @starts[batch..min(batch + batch_size, @starts.size)], edit @sums)
+  mix(@lines, @starts, @weight, @shape.max_value, edit @sums, edit @totals, edit line)
+}
+
+// Sets `line` to the scaled sum of the lines at `starts`. `totals` is all zeros before and after.
+inline fn mix(
+  lines: [u8],
+  starts: [Size],
+  weight: F64,
+  max_value: MaxValue,
+  edit sums: [i32],
+  edit totals: [F64],
+  edit line: [u16],
+) {
+  require 0 < starts.size <= 1 << 32, sums.size % block_samples == 0
+  require totals.size == sums.size, line.size == sums.size
+  claim if is_all_zeros(old totals) {
+    is_all_zeros(totals) and every i in 0..line.size {
+      line[i] == scaled(sum_at(lines, starts, 2 * i), weight, max_value)
+    }
   }
 
-  scale(@totals, @sums, @weight, @shape.max_value, edit line)
-  if @starts.size > batch_size { @totals.fill(0.0) }
+  // Floats hold these totals exactly, and unlike integers they can be divided in vectors.
+  spec var carried = 0
+  for batch in 0..starts.size by batch_size {
+    invariant carried == max(batch - batch_size, 0)
+    invariant if is_all_zeros(old totals) { has_totals(lines, starts[..carried], totals) }
+    invariant batch == 0
+      or every i in 0..sums.size { sums[i] == sum_at(lines, starts[carried..batch], 2 * i) }
+
+    spec before = totals
+    if batch > 0 {
+      carry(sums, edit totals)
+      prove every i in 0..totals.size {
+        if is_all_zeros(old totals) {
+          identical(totals[i], F64(sum_at(lines, starts[..batch], 2 * i)))
+        }
+      } by {
+        adds_exactly(lines, starts[..batch], carried, 2 * i)
+      }
+    }
+
+    spec carried = batch
+    add_lines(lines, starts[batch..min(batch + batch_size, starts.size)], edit sums)
+  }
+
+  prove every i in 0..totals.size {
+    if is_all_zeros(old totals) {
+      identical(totals[i] + F64(sums[i]), F64(sum_at(lines, starts, 2 * i)))
+    }
+  } by {
+    adds_exactly(lines, starts, carried, 2 * i)
+  }
+
+  scale(totals, sums, weight, max_value, edit line)
+  if starts.size > batch_size { totals.fill(0.0) }
 }
 
 // Sets `sums` to the sum of the lines at `starts`.
@@ -280,6 +327,7 @@ inline fn add_block(bytes: [u8], edit mixed: Block, edit lows: Block) {
 
 simd fn carry(sums: [i32], edit totals: [F64]) {
   require sums.size == totals.size
+  claim every i in 0..sums.size { identical(totals[i], (old totals)[i] + F64(sums[i])) }
 
   for i in 0..sums.size { totals[i] += F64(sums[i]) }
 }
@@ -287,6 +335,9 @@ simd fn carry(sums: [i32], edit totals: [F64]) {
 // Rounds to the nearest value, and a half up. A highlight that overloads even the dim views clips.
 simd fn scale(totals: [F64], sums: [i32], weight: F64, max_value: MaxValue, edit line: [u16]) {
   require totals.size == line.size, sums.size == line.size
+  claim every i in 0..line.size {
+    line[i] == ((totals[i] + F64(sums[i])) / weight + 0.5).to_int_clamped(0, max_value)
+  }
 
   simd512.enable()
   for i in 0..line.size {

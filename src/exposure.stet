@@ -43,7 +43,8 @@ pub fn bright_views(exposures: [Exposure], min_percent: Percent) -> List<View> {
 }
 
 // The views to refocus with. `weight` is their total light, counting the brightest view's as 1.
-pub data Aperture { views: List<View>, weight: F64 }
+// The bound keeps the views' total exact in a float.
+pub data Aperture { views: List<View>, weight: F64 } where views.size <= 1 << 32
 
 // Returns none if every view is black.
 pub fn aperture(exposures: [Exposure], min_percent: Percent) -> Aperture? {

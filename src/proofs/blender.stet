@@ -30,3 +30,24 @@ proof fn one_more_in_lane(lines: [u8], starts: [Size], added: Int, at: Int, mixe
     u16((lows + low) % 65_536),
   )
 }
+
+spec fn is_all_zeros(totals: [F64]) -> Bool {
+  every total in totals { identical(total, 0.0) }
+}
+
+spec fn has_totals(lines: [u8], starts: [Size], totals: [F64]) -> Bool {
+  require starts.size <= 1 << 32
+
+  every i in 0..totals.size { identical(totals[i], F64(sum_at(lines, starts, 2 * i))) }
+}
+
+proof fn adds_exactly(lines: [u8], starts: [Size], cut: Int, at: Int) {
+  require 0 <= cut <= starts.size <= 1 << 32
+  claim identical(
+    F64(sum_at(lines, starts[..cut], at)) + F64(sum_at(lines, starts[cut..], at)),
+    F64(sum_at(lines, starts, at)),
+  )
+
+  prove sum_at(lines, starts[..cut], at) + sum_at(lines, starts[cut..], at)
+    == sum_at(lines, starts, at)
+}
