@@ -155,7 +155,7 @@ fn score_tile(field: LightField, aperture: Aperture, area: Area, tile: Tile) -> 
   for y in top..tile.area.y + tile.area.height {
     blender.move_to(field, y)
     for i in 0..tile.focuses {
-      blender.blend(y, i, edit line)
+      blender.blend(i, edit line)
       if y >= tile.area.y {
         scores[i] += squared_distance(line[channels..end], line[..end - channels])
       }

@@ -7,38 +7,49 @@ part proofs/blender
 
 import cpu/simd512
 import ./exposure { Aperture }
-import ./light_field { LightField, Stretch }
+import ./light_field { LightField, Stretch, View }
 import ./picture { MaxValue, Shape, Side }
-import ./refocus { Focus, scaled, shift }
+import ./refocus { Focus, exact_shift, refocused_sample, scaled, shift, total_of }
 
 // The bright views of one row of the cluster, whose lines come from one row of the frame.
 data ViewRow {
   row: Size,
   first_column: Size,
   columns: Side,  // up to the last bright one
+  first_view: Size,
   views: Side,
   shifts: List<Int>,  // down, at each focus
   least_shift: Int,
 
-  // It has a ring of this many slots from `start` on. A slot has a line for each of the columns.
+  // It has a ring of this many slots in `start..end`. A slot has a line for each of the columns.
   slots: Side,
   start: Size,
-  next_y: Size = 0,  // the first row of the views that hasn't been loaded or skipped
+  end: Size,
+}
+
+// Every line has the same columns of its view, which repeats its edge pixels beyond its edges.
+// A sample takes two bytes here, with the high one first, whatever it takes in the frame.
+data Span { left: Int, width: Side, bytes: Size }
+
+// What a Blender was made for.
+pub spec data Strip {
+  field: LightField,
+  aperture: Aperture,
+  focuses: List<Focus>,
+  left: Size,
+  width: Side,
 }
 
 pub type Blender {
-  shape: Shape,  // of each view
+  pub readonly strip: ProofOnly<Strip>,
+  pub readonly y: Size? = none,  // the row that it has been moved to
+  shape: Shape,                  // of each view
   weight: F64,
   rows: List<ViewRow>,
-
-  // Every line has the same columns of its view, which repeats its edge pixels beyond its edges.
-  // A sample takes two bytes here, with the high one first, whatever it takes in the frame.
+  span: Span,
   lines: List<u8>,
-  line_left: Int,
-  line_width: Side,
-  line_bytes: Size,
 
-  // At each focus, where each view's shifted strip starts in a slot.
+  // At each focus, where each view's shifted strip would start in a slot that had every column.
   places: List<List<Size>>,
 
   // Scratch space, which is kept so that nothing is allocated for each row.
@@ -47,6 +58,11 @@ pub type Blender {
   sums: List<i32>,
   totals: List<F64>,
 }
+  claim @shape == @strip.field.shape and identical(@weight, @strip.aperture.weight)
+  claim are_rows(@strip, @rows, @span.bytes, @strip.aperture.views.size, @lines.size)
+  claim are_places(@strip, @span, @places)
+  claim @starts.size == @strip.aperture.views.size and is_all_zeros(@totals)
+  claim @sums.size >= @strip.width * @shape.color.channels
 
 // Samples are added a block at a time, which is as many as AVX2's registers have room for.
 const lanes = 32
@@ -65,6 +81,10 @@ pub fn Blender.new(
   width: Side,
 ) -> Blender {
   require not focuses.is_empty(), not aperture.views.is_empty()
+  claim identical(result.strip, Strip { field, aperture, focuses, left, width })
+    and result.y is none
+
+  spec strip = Strip { field, aperture, focuses, left, width }
 
   // A longer shift than this would find the same edge pixels.
   shifts = focuses.map(focus => aperture.views.map(view => {
@@ -75,112 +95,385 @@ pub fn Blender.new(
   spread = highest(shifts.map(at_focus => highest(at_focus))) - least
   pixel_bytes = 2 * field.shape.color.channels
   samples = (width * field.shape.color.channels).round_up(block_samples)
-  line_bytes = 2 * samples + spread * pixel_bytes
+  span = Span {
+    left: left + least,
+    width: width + spread,
+    bytes: 2 * samples + spread * pixel_bytes,
+  }
 
-  var rows = List<ViewRow>(), size: Size = 0, line_starts = List<Size>()
-  for views in aperture.views.chunks_by(view => view.row) {
-    columns = views.map(view => Int(view.column))
-    down = focuses.map(focus => shift(focus, views[0].row, field.spacing.y))
-    row = ViewRow {
-      row: views[0].row,
-      first_column: lowest(columns),
-      columns: highest(columns) - lowest(columns) + 1,
-      views: views.size,
-      shifts: down,
-      least_shift: lowest(down),
-      slots: min(highest(down) - lowest(down) + 1, field.shape.height),
-      start: size,
+  places = shifts.map(at_focus => List<Size>.filled_by(at_focus.size, i => {
+    aperture.views[i].column * span.bytes + (at_focus[i] - least) * pixel_bytes
+  }))
+
+  prove every f in 0..focuses.size {
+    every i in 0..aperture.views.size {
+      shifts[f][i] == strip.across(f, i) and least <= shifts[f][i] <= least + spread
     }
+  }
 
-    for column in columns { line_starts.push((column - row.first_column) * line_bytes) }
-    size += row.slots * row.columns * line_bytes
+  prove are_places(strip, span, places)
+
+  var rows = List<ViewRow>(), first: Size = 0, size: Size = 0
+  while first < aperture.views.size {
+    invariant are_rows(strip, rows, span.bytes, first, size)
+
+    row = ViewRow(field, aperture.views, first, focuses, size, span.bytes)
+    (first, size) = (first + row.views, row.end)
     rows.push(row)
   }
 
   Blender {
+    strip: proof_only(strip),
     shape: field.shape,
     weight: aperture.weight,
     rows,
+    span,
     lines: List.filled(size, u8(0)),
-    line_left: left + least,
-    line_width: width + spread,
-    line_bytes,
-    places: shifts.map(at_focus => {
-      List<Size>.filled_by(at_focus.size, i => line_starts[i] + (at_focus[i] - least) * pixel_bytes)
-    }),
+    places,
     starts: List.filled(aperture.views.size, 0),
     sums: List.filled(samples, i32(0)),
     totals: List.filled(samples, 0.0),
   }
 }
 
-fn lowest(numbers: [Int]) -> Int { numbers.min() else panic("there's a view and a focus") }
+// Takes the views from `first_view` on that are in the same row.
+fn ViewRow.new(
+  field: LightField,
+  views: [View],
+  first_view: Size,
+  focuses: [Focus],
+  start: Size,
+  line_bytes: Size,
+) -> ViewRow {
+  claim result.first_view == first_view and result.start == start
+  claim result.is_for(field, views, focuses, line_bytes)
 
-fn highest(numbers: [Int]) -> Int { numbers.max() else panic("there's a view and a focus") }
+  (row, rest) = (views[first_view].row, views[first_view..])
+  columns =
+    rest[..rest.find_where(view => view.row != row) else rest.size].map(view => Int(view.column))
+  (first_column, count) = (lowest(columns), highest(columns) - lowest(columns) + 1)
+  shifts = focuses.map(focus => shift(focus, row, field.spacing.y))
+  slots = min(highest(shifts) - lowest(shifts) + 1, field.shape.height)
+  prove every i in first_view..first_view + columns.size {
+    views[i].column == columns[i - first_view] and views[i].row == row
+  }
+
+  ViewRow {
+    row,
+    first_column,
+    columns: count,
+    first_view,
+    views: columns.size,
+    least_shift: lowest(shifts),
+    shifts,
+    slots,
+    start,
+    end: start + slots * count * line_bytes,
+  }
+}
+
+fn lowest(numbers: [Int]) -> Int {
+  claim every number in numbers { result <= number }
+
+  numbers.min() else panic("there's a view and a focus")
+}
+
+fn highest(numbers: [Int]) -> Int {
+  claim every number in numbers { number <= result }
+
+  numbers.max() else panic("there's a view and a focus")
+}
 
 // Returns room for a row of the strip, and for the rest of its last block.
 pub fn Blender.new_line(self) -> List<u16> { List.filled(@sums.size, u16(0)) }
 
+// Whether it has the lines of this frame that its row needs.
+pub spec fn Blender.has_lines(self, frame: [u8]) -> Bool {
+  y = @y else return true
+  every row in @rows { row.is_loaded(@strip.field, frame, @span, y, @lines) }
+}
+
 // Loads what row y needs at every focus. Rows have to be taken from the top down.
 pub fn Blender.move_to(edit self, field: LightField, y: Size) {
-  pixel_bytes = 2 * @shape.color.channels
-  left = max(@line_left, 0)
-  width = min(@line_left + @line_width, @shape.width) - left
-  (start, end) = ((left - @line_left) * pixel_bytes, (left - @line_left + width) * pixel_bytes)
-  for edit row in @rows {
-    top = (y + row.least_shift).clamp(0, @shape.height - 1)
-    bottom = min(top + row.slots, @shape.height)
-    stretch = Stretch {
-      row: row.row,
-      first_column: row.first_column,
-      columns: row.columns,
-      left,
-      width,
-    }
+  require (@y else 0) <= y
+  proved require identical(field, @strip.field)
+  claim identical(@strip, old @strip)
+  claim if succeeds { @y == y }
+  claim every frame: List<u8> {
+    if succeeds and field.raw.holds(frame) and (old self).has_lines(frame) { @has_lines(frame) }
+  }
 
-    for source_y in max(top, row.next_y)..bottom {
-      slot = row.slot_start(source_y, @line_bytes)
-      field.read_deep_lines(
-        stretch,
-        source_y,
-        edit @frame_bytes,
-        edit @lines[slot + start..],
-        @line_bytes,
-      )
-      if width == @line_width { continue }
-      for column in 0..row.columns {
-        line = slot + column * @line_bytes
-        repeat_edges(edit @lines[line..line + @line_width * pixel_bytes], start, end, pixel_bytes)
+  for done, row in @rows {
+    invariant @lines.size == old @lines.size
+    invariant every frame: List<u8> {
+      if field.raw.holds(frame) and (old self).has_lines(frame) {
+        every i, other in @rows {
+          if i < done {
+            other.is_loaded(field, frame, @span, y, @lines)
+          } else if @y is some(last) {
+            other.is_loaded(field, frame, @span, last, @lines)
+          }
+        }
       }
     }
 
-    row.next_y = bottom
+    spec before = @lines
+    row.load(field, @span, @y, y, edit @frame_bytes, edit @lines[row.start..row.end])
+    prove every i, other in @rows {
+      i == done or @lines[other.start..other.end] == before[other.start..other.end]
+    }
+  }
+
+  @y = y
+}
+
+// Row y of the strip needs these views' lines from `top` up to `bottom`.
+fn ViewRow.top(self, y: Size, height: Side) -> Size { (y + @least_shift).clamp(0, height - 1) }
+
+fn ViewRow.bottom(self, y: Size, height: Side) -> Size { min(@top(y, height) + @slots, height) }
+
+// Loads the lines that row y needs, and that the ring doesn't have from row `last`.
+inline fn ViewRow.load(
+  self,
+  field: LightField,
+  span: Span,
+  last: Size?,
+  y: Size,
+  edit scratch: List<u8>,
+  edit ring: [u8],
+) {
+  proved require span.fits(field), (last else 0) <= y, ring.size == @slots * @columns * span.bytes
+  claim every frame: List<u8> {
+    if succeeds
+        and field.raw.holds(frame)
+        and (last is not some(earlier) or @has_ring(field, frame, span, earlier, old ring)) {
+      @has_ring(field, frame, span, y, ring)
+    }
+  }
+
+  height = field.shape.height
+  top = @top(y, height)
+  first = if last is some(earlier) { max(top, @bottom(earlier, height)) } else { top }
+  for source_y in first..@bottom(y, height) {
+    invariant every frame: List<u8> {
+      if field.raw.holds(frame)
+          and (last is not some(earlier) or @has_ring(field, frame, span, earlier, old ring)) {
+        every loaded in top..source_y {
+          @has_slot(field, frame, span, loaded, @slot_in(ring, span, loaded))
+        }
+      }
+    }
+
+    spec before = ring
+    @load_slot(
+      field,
+      span,
+      source_y,
+      edit scratch,
+      edit ring.chunk(source_y % @slots, @columns * span.bytes),
+    )
+    prove every loaded in top..source_y {
+      @slot_in(ring, span, loaded) == @slot_in(before, span, loaded)
+    } by {
+      keeps_other_slot(self, span, before, ring, loaded, source_y)
+    }
   }
 }
 
-fn ViewRow.slot_start(self, y: Size, line_bytes: Size) -> Size {
-  @start + y % @slots * @columns * line_bytes
+inline fn ViewRow.load_slot(
+  self,
+  field: LightField,
+  span: Span,
+  y: Size,
+  edit scratch: List<u8>,
+  edit slot: [u8],
+) {
+  proved require span.fits(field), slot.size == @columns * span.bytes
+  claim every frame: List<u8> {
+    if succeeds and field.raw.holds(frame) { @has_slot(field, frame, span, y, slot) }
+  }
+
+  pixel_bytes = 2 * field.shape.color.channels
+  left = max(span.left, 0)
+  width = min(span.left + span.width, field.shape.width) - left
+  (start, end) = ((left - span.left) * pixel_bytes, (left - span.left + width) * pixel_bytes)
+  stretch = Stretch { row: @row, first_column: @first_column, columns: @columns, left, width }
+  field.read_deep_lines(stretch, y, edit scratch, edit slot[start..], span.bytes)
+  spec inside = slot
+  prove 0 <= start < end <= span.width * pixel_bytes by { cases field.shape.color }
+  prove every frame: List<u8> {
+    every column in 0..@columns {
+      if field.raw.holds(frame) {
+        field.is_deep_line(
+          frame,
+          @row,
+          @first_column + column,
+          left,
+          y,
+          line_in(inside, field, span, column)[start..end],
+        )
+      }
+    }
+  } by {
+    mul_monotonic(column + 1, @columns, span.bytes)
+    prove line_in(inside, field, span, column)[start..end]
+      == inside[start..][
+        column * span.bytes..column * span.bytes + width * 2 * field.shape.color.channels
+      ]
+  }
+
+  if width == span.width { return }
+  for column in 0..@columns {
+    invariant slot[column * span.bytes..] == inside[column * span.bytes..]
+    invariant every done in 0..column {
+      has_edges(
+        line_in(inside, field, span, done),
+        line_in(slot, field, span, done),
+        start,
+        end,
+        pixel_bytes,
+      )
+    }
+
+    spec before = slot
+    line = column * span.bytes
+    repeat_edges(edit slot[line..line + span.width * pixel_bytes], start, end, pixel_bytes)
+    prove every done in 0..column {
+      line_in(slot, field, span, done) == line_in(before, field, span, done)
+    } by {
+      mul_monotonic(done + 1, column, span.bytes)
+    }
+  }
+
+  prove every frame: List<u8> {
+    every column in 0..@columns {
+      if field.raw.holds(frame) {
+        field.is_deep_line(
+          frame,
+          @row,
+          @first_column + column,
+          span.left,
+          y,
+          line_in(slot, field, span, column),
+        )
+      }
+    }
+  } by {
+    if field.raw.holds(frame) {
+      edges_repeat(
+        field,
+        frame,
+        @row,
+        @first_column + column,
+        span,
+        y,
+        line_in(inside, field, span, column),
+        line_in(slot, field, span, column),
+      )
+    }
+  }
 }
 
 fn repeat_edges(edit line: [u8], start: Size, end: Size, pixel_bytes: Side) {
+  proved require pixel_bytes == 2 or pixel_bytes == 6, start < end <= line.size
+  proved require every at in [start, end, line.size] { in_pixel(at, pixel_bytes) == 0 }
+  claim has_edges(old line, line, start, end, pixel_bytes)
+
   for channel in 0..pixel_bytes by 2 {
+    invariant has_some_edges(old line, line, start, end, pixel_bytes, channel, 0)
+
     (first, last) = (line.load_le16(start + channel), line.load_le16(end - pixel_bytes + channel))
-    for at in channel..start by pixel_bytes { line.store_le16(at, first) }
-    for at in end + channel..line.size by pixel_bytes { line.store_le16(at, last) }
+    prove first == (old line).load_le16(start + channel)
+      and last == (old line).load_le16(end - pixel_bytes + channel)
+    for at in channel..start by pixel_bytes {
+      invariant in_pixel(at, pixel_bytes) == channel
+      invariant has_some_edges(old line, line, start, end, pixel_bytes, channel, at)
+
+      line.store_le16(at, first)
+    }
+
+    for at in end + channel..line.size by pixel_bytes {
+      invariant in_pixel(at, pixel_bytes) == channel
+      invariant has_some_edges(old line, line, start, end, pixel_bytes, channel, at)
+
+      line.store_le16(at, last)
+    }
   }
 }
 
-// Fills `line` with the strip's row y, which it has been moved to, at the focus with this index.
-pub simd fn Blender.blend(edit self, y: Size, focus_index: Size, edit line: [u16]) {
-  var first: Size = 0
-  for row in @rows {
-    slot = row.slot_start((y + row.shifts[focus_index]).clamp(0, @shape.height - 1), @line_bytes)
-    edit starts = @starts[first..first + row.views]
-    for i, place in @places[focus_index][first..first + row.views] { starts[i] = slot + place }
-    first += row.views
+// Fills `line` with the row that it has been moved to, at the focus with this index.
+pub simd fn Blender.blend(edit self, focus_index: Size, edit line: [u16]) {
+  require focus_index < @places.size
+  spec field = old @strip.field
+  spec aperture = old @strip.aperture
+  spec focuses = old @strip.focuses
+  spec left = old @strip.left
+  spec width = old @strip.width
+  spec channels = field.shape.color.channels
+  claim identical(@strip, old @strip) and @y == old @y and line.size >= width * channels
+  claim every frame: List<u8> {
+    if (old self).has_lines(frame) {
+      @has_lines(frame) and @y is some(y) and every i in 0..width * channels {
+        line[i] == refocused_sample(
+          field,
+          frame,
+          aperture,
+          focuses[focus_index],
+          left + i / channels,
+          y,
+          i % channels,
+        )
+      }
+    }
+  }
+
+  y = @y else panic("it has been moved to a row")
+  for done, row in @rows {
+    invariant @starts.size == aperture.views.size
+    invariant every frame: List<u8> {
+      every view in 0..views_before(@rows, done) {
+        if (old self).has_lines(frame) {
+          is_start(@strip, frame, @lines, focus_index, y, view, @starts[view])
+        }
+      }
+    }
+
+    source_y = (y + row.shifts[focus_index]).clamp(0, @shape.height - 1)
+    slot = row.start + (source_y % row.slots * row.columns - row.first_column) * @span.bytes
+    (first, end) = (row.first_view, row.first_view + row.views)
+    edit starts = @starts[first..end]
+    for i, place in @places[focus_index][first..end] { starts[i] = slot + place }
+    prove every frame: List<u8> {
+      every view in first..end {
+        if (old self).has_lines(frame) {
+          is_start(@strip, frame, @lines, focus_index, y, view, @starts[view])
+        }
+      }
+    } by {
+      if (old self).has_lines(frame) {
+        finds_start(@strip, frame, @span, @places, row, @lines, focus_index, y, view, @starts[view])
+      }
+    }
   }
 
   mix(@lines, @starts, @weight, @shape.max_value, edit @sums, edit @totals, edit line)
+  prove every frame: List<u8> {
+    every i in 0..width * channels {
+      if (old self).has_lines(frame) {
+        line[i] == refocused_sample(
+          field,
+          frame,
+          aperture,
+          focuses[focus_index],
+          left + i / channels,
+          y,
+          i % channels,
+        )
+      }
+    }
+  } by {
+    if (old self).has_lines(frame) { adds_up(@strip, frame, @lines, @starts, focus_index, y, i) }
+  }
 }
 
 // Sets `line` to the scaled sum of the lines at `starts`. `totals` is all zeros before and after.

@@ -81,7 +81,7 @@ pub fn refocus(field: LightField, aperture: Aperture, focus: Focus) -> Picture {
     var line = blender.new_line(), samples = List<u16>()
     for y in top..min(top + band_height, shape.height) {
       blender.move_to(field, y)
-      blender.blend(y, 0, edit line)
+      blender.blend(0, edit line)
       samples.extend(line[..shape.row_samples()])
     }
 
