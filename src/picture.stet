@@ -103,28 +103,79 @@ simd fn highest(raster: [u8], is_deep: Bool) -> u16 {
   found
 }
 
-// Makes a picture on all cores. `fill` is given a row's number, and sets that row's samples.
-pub fn from_rows(shape: Shape, fill: pure fn(Int, edit [u16])) -> Picture {
+// The sample at this index in row y, as the file has it.
+pub spec fn Picture.sample(self, y: Int, index: Int) -> Int {
+  sample_in(@file, @shape.header().size + y * @shape.row_bytes(), @shape.is_deep(), index)
+}
+
+spec fn sample_in(bytes: [u8], start: Int, is_deep: Bool, index: Int) -> Int {
+  if not is_deep { return bytes.get(start + index) else 0 }
+  256 * Int(bytes.get(start + 2 * index) else 0) + (bytes.get(start + 2 * index + 1) else 0)
+}
+
+// Makes a picture on all cores. `row_at` is given a row's number, and returns that row's samples.
+pub fn from_rows(shape: Shape, row_at: pure fn(Int) -> List<u16>) -> Picture {
+  claim result.shape == shape and result.file.size == shape.file_size()
+  claim result.file.starts_with(shape.header())
+  claim every y in 0..shape.height {
+    if row_at(y) returns row {
+      every i in 0..min(row.size, shape.row_samples()) { result.sample(y, i) == row[i] }
+    }
+  }
+
   header = shape.header()
-  var file = List.filled(header.size + shape.row_bytes() * shape.height, u8(0))
+  row_bytes = shape.row_bytes()
+  var file = List.filled(header.size + row_bytes * shape.height, u8(0))
   file[..header.size].copy_from(header)
-  file[header.size..].parallel_chunks(shape.row_bytes(), (start, edit bytes) => {
-    var samples = List.filled(shape.row_samples(), u16(0))
-    fill(start / shape.row_bytes(), edit samples)
+  file[header.size..].parallel_chunks(row_bytes, (start, edit bytes) => {
+    invariant file[..header.size] == header.bytes
+    invariant every at in 0..min(start, row_bytes * shape.height) {
+      if row_at(at / row_bytes) returns row {
+        is_stored(row, shape.is_deep(), at % row_bytes, file[header.size + at])
+      }
+    }
+
+    samples = row_at(start / row_bytes)
     if shape.is_deep() { store_deep(samples, edit bytes) } else { store_bytes(samples, edit bytes) }
+    prove every at in start..start + bytes.size {
+      at / row_bytes == start / row_bytes and at % row_bytes == at - start
+    } by {
+      division_is_unique(at, row_bytes, start / row_bytes, at - start)
+    }
+
+    prove every at in 0..bytes.size { is_stored(samples, shape.is_deep(), at, bytes[at]) }
   })
+
+  prove every y in 0..shape.height {
+    every at in 0..row_bytes {
+      if row_at(y) returns row {
+        is_stored(row, shape.is_deep(), at, file[header.size + y * row_bytes + at])
+      }
+    }
+  } by {
+    index_splits(y, at, row_bytes)
+    mul_monotonic(y + 1, shape.height, row_bytes)
+  }
 
   Picture { shape, file }
 }
 
+// Whether `byte` belongs at `at` in a row of these samples.
+spec fn is_stored(row: [u16], is_deep: Bool, at: Int, byte: u8) -> Bool {
+  if not is_deep { return row.get(at) is some(whole) and byte == whole }
+  row.get(at / 2) is some(sample) and byte == if at % 2 == 0 { sample / 256 } else { sample % 256 }
+}
+
 simd fn store_bytes(samples: [u16], edit bytes: [u8]) {
   require samples.size == bytes.size
+  claim every i in 0..samples.size { bytes[i] == samples[i] }
 
   for i in 0..samples.size { bytes[i] = u8(samples[i]) }
 }
 
 simd fn store_deep(samples: [u16], edit bytes: [u8]) {
   require 2 * samples.size == bytes.size
+  claim every i in 0..samples.size { bytes.load_be16(2 * i) == samples[i] }
 
   for i in 0..samples.size { bytes.store_be16(2 * i, samples[i]) }
 }

@@ -15,7 +15,7 @@ test "the format, worked by hand" {
 
   deep = concat(["P6\n1 1\n256\n", [1, 0, 0, 255, 0, 7]])
   expect row_of(decode(deep), 0) == [256, 255, 7]
-  expect from_rows(decode(deep).shape, (_, edit row) => row.copy_from([256, 255, 7])).file == deep
+  expect from_rows(decode(deep).shape, _ => [256, 255, 7]).file == deep
 }
 
 test "a header may have comments, and a first sample may look like a space or a comment" {

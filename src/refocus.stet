@@ -70,28 +70,103 @@ pub spec fn exact_shift(focus: Int, place: Int, spacing: Side) -> Int {
   (focus * (2 * place + 1 - spacing) + spacing).floor_div(2 * spacing)
 }
 
+pub spec fn is_refocused(
+  image: Picture,
+  field: LightField,
+  frame: [u8],
+  aperture: Aperture,
+  focus: Int,
+) -> Bool {
+  channels = field.shape.color.channels
+  image.shape == field.shape and every y in 0..field.shape.height {
+    every i in 0..field.shape.width * channels {
+      image.sample(y, i)
+        == refocused_sample(field, frame, aperture, focus, i / channels, y, i % channels)
+    }
+  }
+}
+
 // Each core blends this many rows at a time.
 const band_height = 16
 
 pub fn refocus(field: LightField, aperture: Aperture, focus: Focus) -> Picture {
+  claim every frame: List<u8> {
+    if succeeds and field.raw.holds(frame) { is_refocused(result, field, frame, aperture, focus) }
+  }
+
   shape = field.shape
-  tops = List.filled_by(shape.height.ceil_div(band_height), i => i * band_height)
-  bands = cores.map(tops, top => {
-    var blender = Blender(field, aperture, [focus], 0, shape.width)
-    var line = blender.new_line(), samples = List<u16>()
-    for y in top..min(top + band_height, shape.height) {
-      blender.move_to(field, y)
-      blender.blend(0, edit line)
-      samples.extend(line[..shape.row_samples()])
+  tops = List<Size>.filled_by(shape.height.ceil_div(band_height), i => i * band_height)
+  bands = cores.map(tops, top => refocus_band(field, aperture, focus, top))
+  prove every frame: List<u8> {
+    if field.raw.holds(frame) {
+      every i in 0..tops.size { is_band(bands[i], field, frame, aperture, focus, tops[i]) }
+    }
+  }
+
+  prove every frame: List<u8> {
+    every y in 0..shape.height {
+      if field.raw.holds(frame) {
+        bands[y / band_height].get(y % band_height) is some(row)
+          and is_row(row, field, frame, aperture, focus, y)
+      }
+    }
+  }
+
+  picture.from_rows(shape, y => bands[y / band_height][y % band_height])
+}
+
+fn refocus_band(field: LightField, aperture: Aperture, focus: Focus, top: Size) -> List<List<u16>> {
+  claim every frame: List<u8> {
+    if succeeds and field.raw.holds(frame) { is_band(result, field, frame, aperture, focus, top) }
+  }
+
+  shape = field.shape
+  var blender = Blender(field, aperture, [focus], 0, shape.width)
+  var line = blender.new_line(), rows = List<List<u16>>()
+  spec strip = blender.strip
+  for y in top..min(top + band_height, shape.height) {
+    invariant identical(blender.strip, strip) and rows.size == y - top
+    invariant every frame: List<u8> {
+      if field.raw.holds(frame) {
+        blender.has_lines(frame)
+          and every i, row in rows { is_row(row, field, frame, aperture, focus, top + i) }
+      }
     }
 
-    samples
-  })
+    blender.move_to(field, y)
+    blender.blend(0, edit line)
+    rows.push(line[..shape.row_samples()])
+  }
 
-  picture.from_rows(
-    shape,
-    (y, edit row) => row.copy_from(bands[y / band_height].chunk(y % band_height, row.size)),
-  )
+  rows
+}
+
+spec fn is_band(
+  rows: [List<u16>],
+  field: LightField,
+  frame: [u8],
+  aperture: Aperture,
+  focus: Int,
+  top: Int,
+) -> Bool {
+  opaque
+
+  rows.size == (field.shape.height - top).clamp(0, band_height)
+    and every i, row in rows { is_row(row, field, frame, aperture, focus, top + i) }
+}
+
+spec fn is_row(
+  row: [u16],
+  field: LightField,
+  frame: [u8],
+  aperture: Aperture,
+  focus: Int,
+  y: Int,
+) -> Bool {
+  channels = field.shape.color.channels
+  row.size == field.shape.width * channels and every i, sample in row {
+    sample == refocused_sample(field, frame, aperture, focus, i / channels, y, i % channels)
+  }
 }
 
 // focus * (place - middle) / spacing, to the nearest pixel. A half always goes up, so that views

@@ -10,8 +10,8 @@ import ./unpick { Choices, Unpicked, develop, prepare }
 // Paints a picture from a function of x, y and the channel.
 pub fn paint(shape: Shape, sample: pure fn(Int, Int, Int) -> Int) -> Picture {
   channels = shape.color.channels
-  picture.from_rows(shape, (y, edit row) => {
-    for i in 0..row.size { row[i] = u16(sample(i / channels, y, i % channels)) }
+  picture.from_rows(shape, y => {
+    List.filled_by(shape.row_samples(), i => u16(sample(i / channels, y, i % channels)))
   })
 }
 
