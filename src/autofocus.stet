@@ -1,11 +1,13 @@
 // Finds the focus at which a marked area is sharpest.
+part proofs/autofocus
+
 import cores
 import cpu/simd512
 import ./blender { Blender, block_samples }
 import ./exposure { Aperture }
 import ./light_field { LightField }
 import ./picture { Shape, Side }
-import ./refocus { Focus, max_focus }
+import ./refocus { Focus, max_focus, refocused_sample }
 
 // A rectangle in a view's pixels, from its top left corner.
 pub data Area { x: Size, y: Size, width: Side, height: Side }
@@ -38,6 +40,63 @@ pub data Trial { focus: Focus, sharpness: i128 }
 
 pub data Search { best: Trial, trials: List<Trial> }
 
+// An area of what the raw file `frame` shows through an aperture.
+pub spec data Marked { field: LightField, frame: List<u8>, aperture: Aperture, area: Area }
+
+// The sum of the squared differences between neighbors in the refocused area, across and down and
+// in each channel.
+pub spec fn Marked.sharpness(self, focus: Int) -> Int {
+  @sharpness_in(focus, @area.x, @area.x + @area.width, @area.y, @area.y + @area.height)
+}
+
+spec fn Marked.sharpness_in(self, focus: Int, left: Int, right: Int, top: Int, bottom: Int) -> Int {
+  range_list(top, bottom).sum(y => @row_sharpness(focus, y, left, right))
+}
+
+spec fn Marked.row_sharpness(self, focus: Int, y: Int, left: Int, right: Int) -> Int {
+  channels = @field.shape.color.channels
+  range_list(left * channels, right * channels).sum(i => @contrast(focus, y, i))
+}
+
+// Compares the sample at index i of row y with the ones to its left and above it in the area.
+spec fn Marked.contrast(self, focus: Int, y: Int, i: Int) -> Int {
+  (here, channels) = (@sample(focus, y, i), @field.shape.color.channels)
+  across = if i - channels >= @area.x * channels {
+    here - @sample(focus, y, i - channels)
+  } else {
+    0
+  }
+
+  down = if y - 1 >= @area.y { here - @sample(focus, y - 1, i) } else { 0 }
+  square(across) + square(down)
+}
+
+spec fn Marked.sample(self, focus: Int, y: Int, i: Int) -> Int {
+  channels = @field.shape.color.channels
+  refocused_sample(@field, @frame, @aperture, focus, i / channels, y, i % channels)
+}
+
+spec fn square(n: Int) -> Int { n * n }
+
+// Whether the search scored every focus from -reach to reach, and chose the sharpest. Of equally
+// sharp ones, it's the nearest to 0, and then the negative one.
+pub spec fn Search.is_right(self, marked: Marked, reach: Int) -> Bool {
+  chosen = @best.focus
+  @trials.size == 2 * reach + 1
+    and (every i, trial in @trials {
+      trial.focus == i - reach and trial.sharpness == marked.sharpness(trial.focus)
+    })
+    and @trials.has(@best)
+    and every focus in -reach..=reach {
+      marked.sharpness(focus) < marked.sharpness(chosen)
+        or (marked.sharpness(focus) == marked.sharpness(chosen) and is_preferred(chosen, focus))
+    }
+}
+
+spec fn is_preferred(focus: Int, other: Int) -> Bool {
+  focus.abs() < other.abs() or (focus.abs() == other.abs() and focus <= other)
+}
+
 // Tries every focus from -reach to reach.
 pub fn search(field: LightField, aperture: Aperture, area: Area, reach: Reach) -> Search {
   require area.is_inside(field.shape)
@@ -51,19 +110,27 @@ pub fn search(field: LightField, aperture: Aperture, area: Area, reach: Reach) -
     every trial in result.trials { trial.sharpness <= result.best.sharpness }
   }
 
+  claim every frame: List<u8> {
+    if succeeds and field.raw.holds(frame) {
+      result.is_right(Marked { field, frame, aperture, area }, reach)
+    }
+  }
+
   scores = score(field, aperture, area, reach, tiling_for(area, field.shape, aperture.views.size))
   trials = List.filled_by(2 * reach + 1, i => Trial { focus: i - reach, sharpness: scores[i] })
+  prove every focus in -reach..=reach { trials[focus + reach].focus == focus }
   Search { best: sharpest(trials), trials }
 }
 
 fn sharpest(trials: [Trial]) -> Trial {
   require not trials.is_empty()
+  proved require every i, trial in trials { trial.focus == trials[0].focus + i }
   claim trials.has(result)
   claim every trial in trials { trial.sharpness <= result.sharpness }
 
   // An area with no detail doesn't send the focus to the end of its range.
   claim every trial in trials {
-    if trial.sharpness == result.sharpness { result.focus.abs() <= trial.focus.abs() }
+    if trial.sharpness == result.sharpness { is_preferred(result.focus, trial.focus) }
   }
 
   var best = trials[0]
@@ -101,11 +168,31 @@ fn tiling_for(area: Area, shape: Shape, views: Size) -> Tiling {
 data Tile { area: Area, first_focus: Focus, focuses: Side }
 
 fn tiles_of(area: Area, reach: Reach, tiling: Tiling) -> List<Tile> {
+  claim every tile in result { tile.is_inside(area, reach) }
+
+  // No row, column or focus is missed or counted twice.
+  claim every marked: Marked {
+    every focus in -reach..=reach {
+      marked.total(result, focus)
+        == marked.sharpness_in(focus, area.x, area.x + area.width, area.y, area.y + area.height)
+    }
+  }
+
   (right, bottom) = (area.x + area.width, area.y + area.height)
   var tiles = List<Tile>()
   for first_focus in -reach..reach + 1 by tiling.focuses {
+    invariant every tile in tiles { tile.is_inside(area, reach) }
+    invariant are_tiled(tiles, area, reach, first_focus, 0, area.y, 0, area.x)
+
     for y in area.y..bottom by tiling.height {
+      invariant every tile in tiles { tile.is_inside(area, reach) }
+      invariant are_tiled(tiles, area, reach, first_focus, tiling.focuses, y, 0, area.x)
+
       for x in area.x..right by tiling.width {
+        invariant every tile in tiles { tile.is_inside(area, reach) }
+        invariant are_tiled(tiles, area, reach, first_focus, tiling.focuses, y, tiling.height, x)
+
+        spec before = tiles
         tiles.push(Tile {
           area: Area {
             x,
@@ -116,15 +203,18 @@ fn tiles_of(area: Area, reach: Reach, tiling: Tiling) -> List<Tile> {
           first_focus,
           focuses: min(tiling.focuses, reach + 1 - first_focus),
         })
+
+        proof one_more_tile(before, tiles[before.size], area, reach, tiling)
       }
+
+      proof one_more_band(tiles, area, reach, first_focus, tiling.focuses, y, tiling.height)
     }
   }
 
   tiles
 }
 
-// For each focus from -reach on, the sum of the squared differences between neighbors in the
-// refocused area, across and down and in each channel.
+// Returns the area's sharpness at each focus from -reach on.
 fn score(
   field: LightField,
   aperture: Aperture,
@@ -132,17 +222,50 @@ fn score(
   reach: Reach,
   tiling: Tiling,
 ) -> List<i128> {
-  cores.fold(
-    tiles_of(area, reach, tiling),
-    :any_order,
+  claim if succeeds { result.size == 2 * reach + 1 }
+  claim every frame: List<u8> {
+    if succeeds and field.raw.holds(frame) {
+      every i, sharpness in result {
+        sharpness == Marked { field, frame, aperture, area }.sharpness(i - reach)
+      }
+    }
+  }
+
+  tiles = tiles_of(area, reach, tiling)
+  scores = cores.fold(
+    tiles,
+    :in_order,
     List.filled(2 * reach + 1, i128(0)),
     tile => (tile.first_focus, score_tile(field, aperture, area, tile)),
-    (edit scores, take scored) => for i, part in scored.1 { scores[scored.0 + reach + i] += part },
+    (edit scores, take scored) => add_parts(scored.1, scored.0 + reach, edit scores),
   )
+
+  prove every frame: List<u8> {
+    if field.raw.holds(frame) {
+      every i in 0..scores.size {
+        scores[i] == Marked { field, frame, aperture, area }.total(tiles, i - reach)
+      }
+    }
+  }
+
+  scores
+}
+
+fn add_parts(parts: [i128], first: Size, edit scores: [i128]) {
+  claim every i in 0..scores.size { scores[i] == (old scores)[i] + (parts.get(i - first) else 0) }
+
+  for i, part in parts { scores[first + i] += part }
 }
 
 // Compares each of the tile's samples with the ones to its left and above it in the area.
 fn score_tile(field: LightField, aperture: Aperture, area: Area, tile: Tile) -> List<i128> {
+  require area.x <= tile.area.x, area.y <= tile.area.y
+  claim every frame: List<u8> {
+    if succeeds and field.raw.holds(frame) {
+      Marked { field, frame, aperture, area }.is_scored(tile, result)
+    }
+  }
+
   channels = field.shape.color.channels
   (left, top) = (max(tile.area.x - 1, area.x), max(tile.area.y - 1, area.y))
   width = tile.area.x + tile.area.width - left
@@ -152,9 +275,40 @@ fn score_tile(field: LightField, aperture: Aperture, area: Area, tile: Tile) -> 
   var blender = Blender(field, aperture, focuses, left, width)
   var line = blender.new_line(), above = List.filled(tile.focuses, blender.new_line())
   var scores = List.filled(tile.focuses, i128(0))
+  spec strip = blender.strip
   for y in top..tile.area.y + tile.area.height {
+    invariant identical(blender.strip, strip)
+      and above.size == tile.focuses
+      and scores.size == tile.focuses
+    invariant every frame: List<u8> {
+      if field.raw.holds(frame) {
+        blender.has_lines(frame) and every k in 0..tile.focuses {
+          Marked { field, frame, aperture, area }.is_scored_above(tile, k, y, above[k], scores[k])
+        }
+      }
+    }
+
     blender.move_to(field, y)
     for i in 0..tile.focuses {
+      invariant identical(blender.strip, strip)
+        and blender.y == y
+        and above.size == tile.focuses
+        and scores.size == tile.focuses
+      invariant every frame: List<u8> {
+        if field.raw.holds(frame) {
+          blender.has_lines(frame) and every k in 0..tile.focuses {
+            Marked { field, frame, aperture, area }.is_scored_above(
+              tile,
+              k,
+              y + Int(k < i),
+              above[k],
+              scores[k],
+            )
+          }
+        }
+      }
+
+      spec score = scores[i]
       blender.blend(i, edit line)
       if y >= tile.area.y {
         scores[i] += squared_distance(line[channels..end], line[..end - channels])
@@ -164,6 +318,25 @@ fn score_tile(field: LightField, aperture: Aperture, area: Area, tile: Tile) -> 
         scores[i] += squared_distance(line[start..end], above[i][start..end])
       }
 
+      prove every frame: List<u8> {
+        if field.raw.holds(frame) {
+          Marked { field, frame, aperture, area }.is_scored_above(tile, i, y + 1, line, scores[i])
+        }
+      } by {
+        if field.raw.holds(frame) {
+          one_more_row(
+            Marked { field, frame, aperture, area },
+            tile,
+            i,
+            y,
+            above[i],
+            line,
+            score,
+            scores[i],
+          )
+        }
+      }
+
       swap(edit line, edit above[i])
     }
   }
@@ -171,17 +344,15 @@ fn score_tile(field: LightField, aperture: Aperture, area: Area, tile: Tile) -> 
   scores
 }
 
-spec fn square(n: Int) -> Int { n * n }
-
 // Nothing here wraps, and a guard would stop the vectorizing.
 simd fn squared_distance(a: [u16], b: [u16]) -> Int {
   require a.size == b.size, a.size <= 1 << 30
-  claim result == range_list(0, a.size).sum(i => square(Int(a[i]) - Int(b[i])))
+  claim result == distance(a, b, a.size)
 
   simd512.enable()
   var sum = 0
   for i in 0..a.size {
-    invariant sum == range_list(0, i).sum(k => square(Int(a[k]) - Int(b[k])))
+    invariant sum == distance(a, b, i)
     invariant 0 <= sum <= i * 65_535 * 65_535
 
     difference = u32(max(a[i], b[i]) -% min(a[i], b[i]))
