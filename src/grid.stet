@@ -6,12 +6,17 @@ import math { tau }
 import parallel
 import ./picture { Side }
 import ./source { Source, Unreadable }
-import ./survey { Run }
+import ./survey { Run, is_light_of }
 
 // Along one direction, there are `count` complete clusters, and the first starts at `offset`.
 pub data Axis { spacing: Side, offset: Size, count: Side } where offset < spacing
 
 pub fn Axis.end(self) -> Size { @offset + @spacing * @count }
+
+// Whether it has every complete cluster of a picture's side, and nothing past that side's end.
+pub spec fn Axis.fills(self, side: Int) -> Bool {
+  0 <= side - (@offset + @spacing * @count) < @spacing
+}
 
 pub data Grid { x: Axis, y: Axis }
 
@@ -41,6 +46,15 @@ const max_stagger_percent = 10
 // Some of the sums depend on the grid, which depends on the others. So they're all taken for a
 // guess, and the picture is only read again if that was wrong. The guess never affects the answer.
 pub fn calibrate(white: Source) -> Calibration fails NoGrid | Unreadable {
+  claim if succeeds {
+    result.grid.x.fills(white.shape.width) and result.grid.y.fills(white.shape.height)
+  }
+
+  // The light is measured on the grid that was found, and never on the guess.
+  claim every file: List<u8> {
+    if succeeds and white.holds(file) { is_light_of(result.light, white, file, result.grid) }
+  }
+
   guessed = guess(white)
   var sums = survey.take_for(white, guessed)
   y = find_axis(sums.rows, white.shape.width)
@@ -105,6 +119,8 @@ fn differences(sums: [Int]) -> List<F64> {
 }
 
 fn find_axis(sums: [Int], other_side: Side) -> Axis fails NoGrid {
+  claim if succeeds { result.fills(sums.size) }
+
   changes = differences(sums)
 
   // Trying every period would take hours on a strip that's millions of pixels long and a few wide.

@@ -1,4 +1,6 @@
 // Takes all the sums of the white picture that are needed, in one reading of it.
+part proofs/survey
+
 import cores
 import cpu/simd512
 import ./grid { Axis, Grid }
@@ -28,7 +30,50 @@ pub data Run { first: Size, step: Size, count: RunRows }
 
 pub data RunSums { rows: List<Int>, columns: List<u32> }
 
+// The view at this row and column of the clusters, in the white picture whose file is `file`.
+pub spec data WhiteView { white: Source, file: List<u8>, grid: Grid, row: Int, column: Int }
+
+// The sum of its samples over the complete clusters.
+pub spec fn WhiteView.light(self) -> Int {
+  range_list(0, @grid.y.count)
+    .sum(down => @light_in_row(@grid.y.offset + down * @grid.y.spacing + @row))
+}
+
+spec fn WhiteView.light_in_row(self, y: Int) -> Int {
+  range_list(0, @grid.x.count).sum(
+    across => pixel_light(@white, @file, @grid.x.offset + across * @grid.x.spacing + @column, y)
+  )
+}
+
+spec fn pixel_light(white: Source, file: [u8], x: Int, y: Int) -> Int {
+  first = white.sample(file, x, y, 0)
+  if white.shape.color is :gray {
+    first
+  } else {
+    first + white.sample(file, x, y, 1) + white.sample(file, x, y, 2)
+  }
+}
+
+// Whether `light` has each view's light, row by row.
+pub spec fn is_light_of(light: [Int], white: Source, file: [u8], grid: Grid) -> Bool {
+  light.size == grid.x.spacing * grid.y.spacing
+    and every i, sum in light { sum == view_at(white, file, grid, i).light() }
+}
+
+pub spec fn view_at(white: Source, file: [u8], grid: Grid, index: Int) -> WhiteView {
+  WhiteView { white, file, grid, row: index / grid.x.spacing, column: index % grid.x.spacing }
+}
+
 pub fn take_for(white: Source, grid: Grid) -> Survey {
+  require grid.x.end() <= white.shape.width, grid.y.end() <= white.shape.height
+  claim if succeeds {
+    result.rows.size == white.shape.height and result.top.size == white.shape.width
+  }
+
+  claim every file: List<u8> {
+    if succeeds and white.holds(file) { is_light_of(result.light, white, file, grid) }
+  }
+
   empty = Survey {
     rows: List.filled(white.shape.height, 0),
     top: List.filled(white.shape.width, 0),
@@ -37,26 +82,84 @@ pub fn take_for(white: Source, grid: Grid) -> Survey {
     light: List.filled(grid.x.spacing * grid.y.spacing, 0),
   }
 
-  cores.fold(
-    runs_of(white.shape.height, grid.y),
-    :any_order,
+  runs = runs_of(white.shape.height, grid.y)
+  whole = cores.fold(
+    runs,
+    :in_order,
     empty,
     run => (run, sum_run(white, 0, white.shape.width, run)),
     (edit survey, take summed) => survey.add(grid, summed.0, summed.1),
   )
+
+  prove whole.light.size == grid.x.spacing * grid.y.spacing
+  prove every file: List<u8> {
+    if white.holds(file) {
+      every i in 0..whole.light.size {
+        whole.light[i] == runs.sum(run => view_at(white, file, grid, i).share(run))
+      }
+    }
+  }
+
+  prove every file: List<u8> {
+    every i in 0..whole.light.size {
+      runs.sum(run => view_at(white, file, grid, i).share(run))
+        == view_at(white, file, grid, i).light()
+    }
+  } by {
+    quotient_bound(i, grid.x.spacing, grid.y.spacing)
+    shares_add_up(view_at(white, file, grid, i), runs, white.shape.height)
+  }
+
+  whole
 }
 
 fn pairs_end(axis: Axis) -> Size { axis.offset + axis.count / 2 * 2 * axis.spacing }
 
 // Groups the rows so that all of a run's count toward the same sums.
 fn runs_of(height: Side, axis: Axis) -> List<Run> {
+  require axis.end() <= height
+  claim every run in result { run.is_uncut(axis) }
+
+  // Each row is in just one run.
+  claim every view: WhiteView { view.in_runs(result) == view.in_rows(0, height) }
+
   step = 2 * axis.spacing
   cuts = [0, axis.offset, height / 2, pairs_end(axis), axis.end(), height].sorted()
   var runs = List<Run>()
+  prove cuts.has(0) and cuts.has(height) and cuts.has(axis.offset) and cuts.has(axis.end())
+  prove every cut in cuts { 0 <= cut <= height }
+  prove cuts[0] == 0 and cuts[5] == height
   for i in 1..cuts.size {
+    invariant every run in runs { run.is_uncut(axis) }
+    invariant every view: WhiteView { view.in_runs(runs) == view.in_rows(0, cuts[i - 1]) }
+
+    prove not (cuts[i - 1] < axis.offset < cuts[i]) and not (cuts[i - 1] < axis.end() < cuts[i])
     for top in cuts[i - 1]..cuts[i] by step * max_run_rows {
+      invariant every run in runs { run.is_uncut(axis) }
+      invariant every view: WhiteView { view.in_runs(runs) == view.in_rows(0, min(top, cuts[i])) }
+
+      spec end = min(top + step * max_run_rows, cuts[i])
+      prove every view: WhiteView { view.in_phases(top, end, step, 0) == 0 }
       for first in top..min(top + step, cuts[i]) {
-        runs.push(Run { first, step, count: min((cuts[i] - first).ceil_div(step), max_run_rows) })
+        invariant every run in runs { run.is_uncut(axis) }
+        invariant every view: WhiteView {
+          view.in_runs(runs) == view.in_rows(0, top) + view.in_phases(top, end, step, first - top)
+        }
+
+        run = Run { first, step, count: min((cuts[i] - first).ceil_div(step), max_run_rows) }
+        prove first + (run.count - 1) * step < end <= first + run.count * step
+        prove every view: WhiteView {
+          view.in_phases(top, end, step, first + 1 - top)
+            == view.in_phases(top, end, step, first - top) + view.in_run(run)
+        } by {
+          one_more_phase(view, top, end, run)
+        }
+
+        runs.push(run)
+      }
+
+      prove every view: WhiteView { view.in_runs(runs) == view.in_rows(0, end) } by {
+        all_phases(view, top, end, step, min(top + step, cuts[i]) - top)
       }
     }
   }
@@ -65,6 +168,19 @@ fn runs_of(height: Side, axis: Axis) -> List<Run> {
 }
 
 fn Survey.add(edit self, grid: Grid, run: Run, sums: RunSums) {
+  claim @rows.size == old @rows.size
+    and @top.size == old @top.size
+    and @light.size == old @light.size
+  claim every i in 0..@light.size {
+    @light[i]
+      == (old @light)[i]
+        + if run.has_view_row(grid.y, i / grid.x.spacing) {
+          period_sum(sums.columns, grid.x.offset + i % grid.x.spacing, grid.x.spacing, grid.x.count)
+        } else {
+          0
+        }
+  }
+
   Grid { x, y } = grid
   for i, sum in sums.rows { @rows[run.first + i * run.step] = sum }
   edit half = if run.first < @rows.size / 2 { @top } else { @bottom }
@@ -79,17 +195,59 @@ fn Survey.add(edit self, grid: Grid, run: Run, sums: RunSums) {
 
 // Adds each whole period of `sums` to `totals`, which is one period long.
 fn add_periods(sums: [u32], edit totals: [Int]) {
+  claim every i in 0..totals.size {
+    totals[i] == (old totals)[i] + period_sum(sums, i, totals.size, sums.size / totals.size)
+  }
+
   for repeat in 0..sums.size / totals.size {
+    invariant every i in 0..totals.size {
+      totals[i] == (old totals)[i] + period_sum(sums, i, totals.size, repeat)
+    }
+
     for i, sum in sums.chunk(repeat, totals.size) { totals[i] += sum }
   }
 }
 
 // Adds up the rows and the columns of a run, in `width` columns from `left` on.
 pub fn sum_run(white: Source, left: Size, width: Side, run: Run) -> RunSums {
+  claim if succeeds {
+    result.rows.size == run.count and result.columns.size == width
+  }
+
+  claim every file: List<u8> {
+    if succeeds and white.holds(file) {
+      every x, sum in result.columns { sum == column_light(white, file, left + x, run) }
+    }
+  }
+
+  spec channels = white.shape.color.channels
   var bytes = List.filled(width * white.shape.pixel_bytes(), u8(0))
   var sums = List.filled(width * white.shape.color.channels, u32(0)), rows = List<Int>()
   for i in 0..run.count {
+    invariant rows.size == i
+      and sums.size == width * channels
+      and bytes.size == width * white.shape.pixel_bytes()
+    invariant every sum in sums { sum <= 65_535 * i }
+    invariant every file: List<u8> {
+      if white.holds(file) {
+        every k, sum in sums {
+          sum == samples_down(white, file, left + k / channels, k % channels, run, i)
+        }
+      }
+    }
+
     white.read(left, run.first + i * run.step, edit bytes)
+    prove every file: List<u8> {
+      every k in 0..sums.size {
+        if white.holds(file) {
+          sample_in(bytes, 1 + Int(white.shape.is_deep()), k)
+            == white.sample(file, left + k / channels, run.first + i * run.step, k % channels)
+        }
+      }
+    } by {
+      cases white.shape.color, white.shape.is_deep()
+    }
+
     rows.push(
       if white.shape.is_deep() {
         add_row<2>(bytes, edit sums)
@@ -99,27 +257,20 @@ pub fn sum_run(white: Source, left: Size, width: Side, run: Run) -> RunSums {
     )
   }
 
-  RunSums { rows, columns: if white.shape.color is :rgb { join_channels(sums) } else { sums } }
-}
-
-spec fn sample_in(bytes: [u8], sample_bytes: Int, i: Int) -> Int {
-  if sample_bytes == 2 {
-    256 * Int(bytes.get(2 * i) else 0) + (bytes.get(2 * i + 1) else 0)
-  } else {
-    Int(bytes.get(i) else 0)
-  }
-}
-
-spec fn is_added(bytes: [u8], sample_bytes: Int, before: [u32], sums: [u32], done: Int) -> Bool {
-  require before.size == sums.size
-
-  every i in 0..sums.size {
-    if i >= done {
-      sums[i] == before[i]
-    } else if before[i] <= 65_535 * max_run_rows {
-      sums[i] == before[i] + sample_in(bytes, sample_bytes, i)
+  prove every file: List<u8> {
+    every x in 0..width {
+      column_light(white, file, left + x, run)
+        == samples_down(white, file, left + x, 0, run, run.count)
+          + if white.shape.color is :gray {
+            0
+          } else {
+            samples_down(white, file, left + x, 1, run, run.count)
+              + samples_down(white, file, left + x, 2, run, run.count)
+          }
     }
   }
+
+  RunSums { rows, columns: if white.shape.color is :rgb { join_channels(sums) } else { sums } }
 }
 
 // The most samples that are sure to add up within a u32.
