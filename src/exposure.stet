@@ -9,6 +9,12 @@ pub type Percent = Int where 1 <= it <= 100
 pub data Exposure { view: View, light: Size }
 
 pub fn exposures_of(calibration: Calibration) -> List<Exposure> {
+  claim result.size == calibration.light.size and every i, exposure in result {
+    exposure.view.row == i / calibration.grid.x.spacing
+      and exposure.view.column == i % calibration.grid.x.spacing
+      and exposure.light == calibration.light[i]
+  }
+
   across = calibration.grid.x.spacing
   List.filled_by(calibration.light.size, i => Exposure {
     view: View { row: i / across, column: i % across },
@@ -33,25 +39,49 @@ pub fn bright_views(exposures: [Exposure], min_percent: Percent) -> List<View> {
     is_too_dark(exposure, exposures, min_percent) or result.has(exposure.view)
   }
 
+  claim result == bright_ones(exposures, min_percent).map(exposure => exposure.view)
+
   // No setting leaves the user with nothing to refocus, if any light came through.
   claim result.is_empty() == every exposure in exposures { exposure.light == 0 }
 
+  keep_bright(exposures, min_percent).map(exposure => exposure.view)
+}
+
+pub spec fn bright_ones(exposures: [Exposure], min_percent: Int) -> List<Exposure> {
+  exposures.filter(exposure => not is_too_dark(exposure, exposures, min_percent))
+}
+
+fn keep_bright(exposures: [Exposure], min_percent: Percent) -> List<Exposure> {
+  claim result == bright_ones(exposures, min_percent)
+
   most = most_light(exposures)
-  exposures
-    .filter(exposure => exposure.light > 0 and 100 * exposure.light >= min_percent * most)
-    .map(exposure => exposure.view)
+  exposures.filter(exposure => exposure.light > 0 and 100 * exposure.light >= min_percent * most)
 }
 
 // The views to refocus with. `weight` is their total light, counting the brightest view's as 1.
 // The bound keeps the views' total exact in a float.
 pub data Aperture { views: List<View>, weight: F64 } where views.size <= 1 << 32
 
+// Whether it has the bright views, and their weight.
+pub spec fn Aperture.is_for(self, exposures: [Exposure], min_percent: Int) -> Bool {
+  bright = bright_ones(exposures, min_percent)
+  light = bright.sum(exposure => exposure.light)
+  @views == bright.map(exposure => exposure.view)
+    and 0 <= light <= Int.max_value()
+    and any brightest in exposures {
+      identical(@weight, F64(light) / F64(brightest.light))
+        and every other in exposures { other.light <= brightest.light }
+    }
+}
+
 // Returns none if every view is black.
 pub fn aperture(exposures: [Exposure], min_percent: Percent) -> Aperture? {
+  claim (result is none) == every exposure in exposures { exposure.light == 0 }
+  claim if result is some(found) { found.is_for(exposures, min_percent) }
+
   views = bright_views(exposures, min_percent)
   if views.is_empty() { return none }
-  used = Set.of(views)
-  light = exposures.filter(exposure => used.has(exposure.view)).sum(exposure => exposure.light)
+  light = keep_bright(exposures, min_percent).sum(exposure => exposure.light)
   Aperture { views, weight: F64(light) / F64(most_light(exposures)) }
 }
 

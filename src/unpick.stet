@@ -1,11 +1,12 @@
 // The whole job, from two pictures to the views and a refocused picture. It writes no files.
-import ./autofocus { Area, Reach, Search, search }
-import ./exposure { Aperture, Exposure, Percent, aperture, bright_views, exposures_of }
+import ./autofocus { Area, Marked, Reach, Search, search }
+import ./exposure { Aperture, Exposure, Percent, aperture, bright_ones, exposures_of, is_too_dark }
 import ./grid { Grid, NoGrid }
 import ./light_field { LightField }
-import ./picture { Picture, Shape }
-import ./refocus { max_focus, refocus }
+import ./picture { Picture, Shape, Side }
+import ./refocus { is_refocused, max_focus, refocus }
 import ./source { Source, Unreadable }
+import ./survey { view_at }
 
 pub data Choices { area: Area? = none, reach: Reach? = none, min_percent: Percent = 50 }
 
@@ -39,15 +40,78 @@ pub fn Refusal.message(self) -> Text {
   }
 }
 
+// Whether there's an exposure for each view, row by row, with its light in the white picture.
+spec fn are_measured(exposures: [Exposure], white: Source, file: [u8], found: Grid) -> Bool {
+  exposures.size == found.x.spacing * found.y.spacing and every i, exposure in exposures {
+    view = view_at(white, file, found, i)
+    exposure.view.row == view.row
+      and exposure.view.column == view.column
+      and exposure.light == view.light()
+  }
+}
+
+proof fn each_once(exposures: [Exposure], across: Side, min_percent: Int, i: Int) {
+  require 0 <= i < exposures.size
+  require every k, exposure in exposures { exposure.view.row * across + exposure.view.column == k }
+  claim bright_ones(exposures, min_percent)
+      .map(exposure => exposure.view)
+      .count_of(exposures[i].view)
+    == Int(not is_too_dark(exposures[i], exposures, min_percent))
+
+  prove every n in 0..exposures.size + 1 {
+    exposures[..n]
+        .filter(exposure => not is_too_dark(exposure, exposures, min_percent))
+        .map(exposure => exposure.view)
+        .count_of(exposures[i].view)
+      == Int(i < n and not is_too_dark(exposures[i], exposures, min_percent))
+  }
+}
+
 pub fn prepare(take raw: Source, white: Source, choices: Choices) -> Plan
     fails Refusal | Unreadable {
-  // Just the views that are bright in the white picture are used.
+  // The views are cut from the raw frame, along the grid of the white picture.
   claim if succeeds {
-    result.used.views == bright_views(result.exposures, choices.min_percent)
+    identical(result.field.raw, raw) and any grid.calibrate(measured) returned calibration {
+      identical(measured, white) and calibration.grid == result.field.grid
+    }
   }
 
-  claim if succeeds and choices.area is some(marked) { result.area == marked }
-  claim if succeeds and choices.reach is some(asked) { result.reach == asked }
+  claim if succeeds {
+    result.field.grid.x.fills(raw.shape.width) and result.field.grid.y.fills(raw.shape.height)
+  }
+
+  // Just the views that are bright in the white picture are used, each once.
+  claim if succeeds { result.used.is_for(result.exposures, choices.min_percent) }
+  claim every file: List<u8> {
+    if succeeds and white.holds(file) {
+      are_measured(result.exposures, white, file, result.field.grid)
+    }
+  }
+
+  claim if succeeds {
+    every i, exposure in result.exposures {
+      result.used.views.count_of(exposure.view)
+        == Int(not is_too_dark(exposure, result.exposures, choices.min_percent))
+    }
+  } by {
+    if succeeds {
+      each_once(result.exposures, result.field.grid.x.spacing, choices.min_percent, i)
+    }
+  }
+
+  // Unless the user says otherwise, the area is the whole view and the reach is twice the spacing.
+  claim if succeeds {
+    (across, down) = (result.field.grid.x, result.field.grid.y)
+    result.area == (choices.area else Area { x: 0, y: 0, width: across.count, height: down.count })
+      and result.reach == (choices.reach else min(2 * max(across.spacing, down.spacing), 65_535))
+      and result.area.x + result.area.width <= across.count
+      and result.area.y + result.area.height <= down.count
+  }
+
+  // Nothing is refused without its reason.
+  claim (fails :sizes_differ(_, _))
+    == (raw.shape.width != white.shape.width or raw.shape.height != white.shape.height)
+  claim if fails :area_outside(view) { choices.area is some(marked) and not marked.is_inside(view) }
 
   if raw.shape.width != white.shape.width or raw.shape.height != white.shape.height {
     fail Refusal.sizes_differ(raw.shape, white.shape)
@@ -66,7 +130,18 @@ pub fn prepare(take raw: Source, white: Source, choices: Choices) -> Plan
 }
 
 pub fn develop(plan: Plan) -> Unpicked {
-  // Every focus within reach is tried on the area, and none scores higher than the chosen one.
+  // Every focus within reach is scored on the area, the sharpest is chosen, and the picture is made
+  // from the bright views at that focus.
+  claim every frame: List<u8> {
+    if succeeds and plan.field.raw.holds(frame) {
+      result.search.is_right(
+        Marked { field: plan.field, frame, aperture: plan.used, area: plan.area },
+        plan.reach,
+      ) and is_refocused(result.refocused, plan.field, frame, plan.used, result.search.best.focus)
+    }
+  }
+
+  // These hold even if the frame changes meanwhile.
   claim before search(_, views, area, _) { views.views == plan.used.views and area == plan.area }
   claim if succeeds {
     result.search.trials.size == 2 * plan.reach + 1 and every i, trial in result.search.trials {
@@ -75,14 +150,21 @@ pub fn develop(plan: Plan) -> Unpicked {
   }
 
   claim if succeeds { result.search.trials.has(result.search.best) }
-
-  // The picture is made from the bright views, at that focus.
   claim if succeeds {
     any refocus(_, views, focus) returned made {
       views.views == plan.used.views
         and focus == result.search.best.focus
         and made == result.refocused
     }
+  }
+
+  // The report is told what was really used.
+  claim if succeeds {
+    result.grid == plan.field.grid
+      and result.exposures == plan.exposures
+      and identical(result.used, plan.used)
+      and result.area == plan.area
+      and result.reach == plan.reach
   }
 
   searched = search(plan.field, plan.used, plan.area, plan.reach)
