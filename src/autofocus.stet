@@ -7,7 +7,7 @@ import ./blender { Blender, block_samples }
 import ./exposure { Aperture }
 import ./light_field { LightField }
 import ./picture { Shape, Side }
-import ./refocus { Focus, max_focus, refocused_sample }
+import ./refocus { Focus, is_brighter_by, max_focus, picture_ignores_other_views, refocused_sample }
 
 // A rectangle in a view's pixels, from its top left corner.
 pub data Area { x: Size, y: Size, width: Side, height: Side }
@@ -77,6 +77,34 @@ spec fn Marked.sample(self, focus: Int, y: Int, i: Int) -> Int {
 }
 
 spec fn square(n: Int) -> Int { n * n }
+
+// Two frames that differ only outside the aperture's views get the same scores.
+pub proof fn scores_ignore_other_views(marked: Marked, other: [u8], focus: Int) {
+  spec changed = Marked { ..marked, frame: other }
+
+  require every view in marked.aperture.views {
+    is_brighter_by(marked.field, marked.frame, other, view, 0)
+  }
+
+  claim changed.sharpness(focus) == marked.sharpness(focus)
+
+  Marked { field, frame, aperture, area } = marked
+  channels = field.shape.color.channels
+  (left, right) = (area.x, area.x + area.width)
+  prove every y in area.y..area.y + area.height {
+    every i in 0..right * channels { changed.sample(focus, y, i) == marked.sample(focus, y, i) }
+  } by {
+    picture_ignores_other_views(field, frame, other, aperture, focus, i / channels, y, i % channels)
+  }
+
+  prove every y in area.y..area.y + area.height {
+    changed.row_sharpness(focus, y, left, right) == marked.row_sharpness(focus, y, left, right)
+  } by {
+    prove every i in left * channels..right * channels {
+      changed.contrast(focus, y, i) == marked.contrast(focus, y, i)
+    }
+  }
+}
 
 // Whether the search scored every focus from -reach to reach, and chose the sharpest. Of equally
 // sharp ones, it's the nearest to 0, and then the negative one.
