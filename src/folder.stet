@@ -65,6 +65,18 @@ pub fn save(folder: Path, plan: Plan) -> Unpicked {
 
   claim before Source.fail_if_changed(_) { write_views returned _ and develop returned _ }
 
+  // The views, the picture and the report all come from this plan.
+  claim before write_views(_, field, _) { identical(field, plan.field) }
+  claim before develop(developed) { identical(developed, plan) }
+  claim before io.save(path, bytes, _) {
+    any develop returned done {
+      (path == refocused_path(folder, plan.field.shape.color) and bytes == done.refocused.file)
+        or (path == report_path(folder) and any report.full(reported) returned text {
+          identical(reported, done) and bytes == text.bytes
+        })
+    }
+  }
+
   // The report comes last, once no sync has failed and the picture is saved.
   claim before report.full(_) {
     io.sync(views_path(folder)) returned _

@@ -59,6 +59,10 @@ fn open_picture(file: cli.File) -> Source {
   }
 }
 
+spec fn is_opened(file: cli.File, picture: Source) -> Bool {
+  any source.open(path) returned opened { path == file.path() and identical(opened, picture) }
+}
+
 // Starting threads would take longer than the work on a smaller frame.
 const min_bytes_for_threads = 1 << 20
 
@@ -75,6 +79,18 @@ fn run_refocus(raw: cli.File, white: cli.File, options: RefocusOptions) {
   }
 
   claim never uses files except [files.read, folder.save]
+
+  // The two pictures aren't mixed up, and the user's settings are the ones that are used.
+  claim before prepare(frame, wall, choices) {
+    is_opened(raw, frame)
+      and is_opened(white, wall)
+      and choices
+        == Choices { area: options.area, reach: options.reach, min_percent: options.min_brightness }
+  }
+
+  claim before folder.save(_, plan) {
+    any prepare returned prepared { identical(prepared, plan) }
+  }
 
   out = options.out.path()
   for input in [raw, white] {

@@ -5,8 +5,10 @@ import server/scenarios {
 }
 import sim
 import tasks
-import ./picture { Picture, Shape }
-import ./samples { decode, gray, lenses, noise, paint, sample_at, two_walls, unpicked, white_wall }
+import ./picture { Color, Picture, Shape }
+import ./samples {
+  Depth, decode, gray, lenses, noise, paint, sample_at, two_walls, unpicked, white_wall,
+}
 
 // A small color frame, with 3 by 2 complete clusters of 3 pixels, at offset 1,2.
 const small = Shape { width: 11, height: 9, color: :rgb, max_value: 4095 }
@@ -118,6 +120,43 @@ test "weave restores the complete clusters from the files" with scenarios {
     expect run_command("refocus raw.pgm white.pgm -o o").exit_code == 0
     expect run_command("weave --from o -o woven") == CommandResult {}
     expect picture_in("woven") == picture_in("raw.pgm")
+  })
+}
+
+// The widest clusters have more views in a row than are written together.
+table Clusters | across: Int | down: Int {
+  tall         | 3           | 5
+  flat         | 4           | 3
+  very_wide    | 35          | 3
+}
+
+test "both commands keep across and down apart, at any offset and depth" (
+  offsets: [u8; 2],
+  color: Color,
+  depth: Depth,
+) with scenarios {
+  set_time_limit(120s)
+  clusters = each(Clusters.all)
+  (across, down) = (clusters.across, clusters.down)
+  (left, top) = (Int(offsets[0]) % across, Int(offsets[1]) % down)
+  complete = Shape { width: 4 * across, height: 3 * down, color, max_value: depth.max_value }
+  shape = Shape { ..complete, width: left + complete.width + 2, height: top + complete.height + 1 }
+  raw = noise(shape, 1)
+  scenarios.run(main, autostart: false, () => {
+    write_file("raw", raw.file)
+    write_file(
+      "white",
+      white_wall(gray(shape.width, shape.height), lenses(across, left), lenses(down, top)).file,
+    )
+    expect run_command("refocus raw white -o o --reach 0").stdout
+      .starts_with("spacing: {across}x{down}\noffset: {left},{top}\n")
+    expect picture_in("o/views/view-01-{(across - 1).zero_pad(2)}.{color.extension}") == paint(
+      Shape { ..complete, width: 4, height: 3 },
+      (x, y, c) => sample_at(raw, left + x * across + across - 1, top + y * down + 1, c),
+    )
+
+    expect run_command("weave --from o -o woven") == CommandResult {}
+    expect picture_in("woven") == paint(complete, (x, y, c) => sample_at(raw, left + x, top + y, c))
   })
 }
 

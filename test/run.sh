@@ -38,6 +38,13 @@ ln -s results/refocused.pgm link.pgm
 expect_exit 2 "$PROGRAM" refocus link.pgm white.pgm --out results
 expect_text err 'is where the results go'
 
+# Nor may the woven picture go over a view by another name.
+ln -s results/views/view-01-01.pgm view.pgm
+expect_exit 2 "$PROGRAM" weave --from results --out view.pgm
+ln results/views/view-01-01.pgm hard.pgm
+expect_exit 0 "$PROGRAM" weave --from results --out hard.pgm
+printf 'P5\n2 2\n255\nhkz2' | cmp - results/views/view-01-01.pgm
+
 expect_exit 2 "$PROGRAM" refocus missing white.pgm --out results
 expect_text err 'no such file or folder'
 
