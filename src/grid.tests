@@ -24,6 +24,26 @@ test "the camera's grid is found" (x: Layout, y: Layout, color: Color, depth: De
   expect find(white_wall(shape, x.lenses(), y.lenses())) == Grid { x: x.axis(), y: y.axis() }
 }
 
+type AnySpacing = Int where 3 <= it <= 48
+type FewClusters = Int where 2 <= it <= 5
+
+test "as few as two noisy clusters give the camera's grid, however wide they are" (
+  spacing: AnySpacing,
+  count: FewClusters,
+  margins: [u8; 2],
+  seed: u64,
+) {
+  x = Axis { spacing, offset: Int(margins[0]) % spacing, count }
+  shape = gray(x.end() + Int(margins[1]) % spacing, 40)
+  grain = noise(shape, seed)
+  white = paint(shape, (across, down, _) => {
+    lit = 230.0 * light(lenses(spacing, x.offset), lenses(5, 0), across, down)
+    lit.to_int_clamped(0, 230) + sample_at(grain, across, down, 0) / 64
+  })
+
+  expect find(white) == Grid { x, y: Axis { spacing: 5, offset: 0, count: 8 } }
+}
+
 test "noise, dark corners, uneven lighting and dust don't move the grid" {
   spacing = each(3, 4, 9, 14)
   size = 12 * spacing + 5
