@@ -146,7 +146,6 @@ pub fn search(field: LightField, aperture: Aperture, area: Area, reach: Reach) -
 
   scores = score(field, aperture, area, reach, tiling_for(area, field.shape, aperture.views.size))
   trials = List.filled_by(2 * reach + 1, i => Trial { focus: i - reach, sharpness: scores[i] })
-  prove every focus in -reach..=reach { trials[focus + reach].focus == focus }
   Search { best: sharpest(trials), trials }
 }
 
@@ -209,15 +208,13 @@ fn tiles_of(area: Area, reach: Reach, tiling: Tiling) -> List<Tile> {
   (right, bottom) = (area.x + area.width, area.y + area.height)
   var tiles = List<Tile>()
   for first_focus in -reach..reach + 1 by tiling.focuses {
-    invariant every tile in tiles { tile.is_inside(area, reach) }
     invariant are_tiled(tiles, area, reach, first_focus, 0, area.y, 0, area.x)
 
     for y in area.y..bottom by tiling.height {
-      invariant every tile in tiles { tile.is_inside(area, reach) }
       invariant are_tiled(tiles, area, reach, first_focus, tiling.focuses, y, 0, area.x)
 
       for x in area.x..right by tiling.width {
-        invariant every tile in tiles { tile.is_inside(area, reach) }
+        // The tiles so far cover the earlier focuses, the earlier bands and this band up to x.
         invariant are_tiled(tiles, area, reach, first_focus, tiling.focuses, y, tiling.height, x)
 
         spec before = tiles
@@ -305,9 +302,6 @@ fn score_tile(field: LightField, aperture: Aperture, area: Area, tile: Tile) -> 
   var scores = List.filled(tile.focuses, i128(0))
   spec strip = blender.strip
   for y in top..tile.area.y + tile.area.height {
-    invariant identical(blender.strip, strip)
-      and above.size == tile.focuses
-      and scores.size == tile.focuses
     invariant every frame: List<u8> {
       if field.raw.holds(frame) {
         blender.has_lines(frame) and every k in 0..tile.focuses {

@@ -154,9 +154,6 @@ fn ViewRow.new(
   (first_column, count) = (lowest(columns), highest(columns) - lowest(columns) + 1)
   shifts = focuses.map(focus => shift(focus, row, field.spacing.y))
   slots = min(highest(shifts) - lowest(shifts) + 1, field.shape.height)
-  prove every i in first_view..first_view + columns.size {
-    views[i].column == columns[i - first_view] and views[i].row == row
-  }
 
   ViewRow {
     row,
@@ -204,7 +201,6 @@ pub fn Blender.move_to(edit self, field: LightField, y: Size) {
   }
 
   for done, row in @rows {
-    invariant @lines.size == old @lines.size
     invariant every frame: List<u8> {
       if field.raw.holds(frame) and (old self).has_lines(frame) {
         every i, other in @rows {
@@ -217,11 +213,7 @@ pub fn Blender.move_to(edit self, field: LightField, y: Size) {
       }
     }
 
-    spec before = @lines
     row.load(field, @span, @y, y, edit @frame_bytes, edit @lines[row.start..row.end])
-    prove every i, other in @rows {
-      i == done or @lines[other.start..other.end] == before[other.start..other.end]
-    }
   }
 
   @y = y
@@ -429,7 +421,6 @@ pub simd fn Blender.blend(edit self, focus_index: Size, edit line: [u16]) {
 
   y = @y else panic("it has been moved to a row")
   for done, row in @rows {
-    invariant @starts.size == aperture.views.size
     invariant every frame: List<u8> {
       every view in 0..views_before(@rows, done) {
         if (old self).has_lines(frame) {
@@ -497,7 +488,6 @@ inline fn mix(
   // Floats hold these totals exactly, and unlike integers they can be divided in vectors.
   spec var carried = 0
   for batch in 0..starts.size by batch_size {
-    invariant carried == max(batch - batch_size, 0)
     invariant if is_all_zeros(old totals) { has_totals(lines, starts[..carried], totals) }
     invariant batch == 0
       or every i in 0..sums.size { sums[i] == sum_at(lines, starts[carried..batch], 2 * i) }
@@ -545,8 +535,6 @@ simd fn add_lines(lines: [u8], starts: [Size], edit sums: [i32]) {
 
   simd512.enable()
   for block in 0..sums.size / block_samples {
-    invariant every i in 0..block * block_samples { sums[i] == sum_at(lines, starts, 2 * i) }
-
     var mixed = [[u16(0); lanes]; block_vectors], lows = [[u16(0); lanes]; block_vectors]
     rest = lines[2 * block * block_samples..]
     for added, start in starts {

@@ -189,8 +189,6 @@ pub fn LightField.read_deep_lines(
       }
     }
   } by {
-    mul_monotonic(i, stretch.columns - 1, stride)
-    mul_nonnegative(i, stride)
     if succeeds and @raw.holds(frame) { is_each_line(self, frame, stretch, y, lines, stride, i) }
   }
 
@@ -301,7 +299,6 @@ pub fn LightField.split<E>(
   Group { row, first_column, columns } = group
   stretch = Stretch { row, first_column, columns, left: 0, width: @shape.width }
   for y in top..bottom {
-    invariant files.size == columns * stride
     invariant every frame: List<u8> {
       if @raw.holds(frame) {
         @has_lines(frame, group, top, (y - top) * row_bytes, files, stride)

@@ -128,7 +128,6 @@ pub fn from_rows(shape: Shape, row_at: pure fn(Int) -> List<u16>) -> Picture {
   var file = List.filled(header.size + row_bytes * shape.height, u8(0))
   file[..header.size].copy_from(header)
   file[header.size..].parallel_chunks(row_bytes, (start, edit bytes) => {
-    invariant file[..header.size] == header.bytes
     invariant every at in 0..min(start, row_bytes * shape.height) {
       if row_at(at / row_bytes) returns row {
         is_stored(row, shape.is_deep(), at % row_bytes, file[header.size + at])
@@ -142,8 +141,6 @@ pub fn from_rows(shape: Shape, row_at: pure fn(Int) -> List<u16>) -> Picture {
     } by {
       division_is_unique(at, row_bytes, start / row_bytes, at - start)
     }
-
-    prove every at in 0..bytes.size { is_stored(samples, shape.is_deep(), at, bytes[at]) }
   })
 
   prove every y in 0..shape.height {

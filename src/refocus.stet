@@ -134,8 +134,6 @@ pub proof fn picture_ignores_other_views(
     y,
     channel,
   )
-  unfold refocused_sample(field, frame, aperture, focus, x, y, channel)
-  unfold refocused_sample(field, other, aperture, focus, x, y, channel)
 }
 
 // Light that's added to one view reaches every sample's total, once for each time that the view is
@@ -167,9 +165,6 @@ pub proof fn total_gains(
   down = y + exact_shift(focus, last.row, field.spacing.y)
   unfold field.sample(frame, last.row, last.column, across, down, channel)
   unfold field.sample(other, last.row, last.column, across, down, channel)
-  prove field.sample(other, last.row, last.column, across, down, channel)
-    == field.sample(frame, last.row, last.column, across, down, channel)
-      + if last == lit { gain } else { 0 }
 }
 
 // Each core blends this many rows at a time.

@@ -134,11 +134,6 @@ fn Source.read_at(self, at: Size, edit bytes: [u8]) fails Unreadable {
       // On a disk in memory, `file.read_at` takes many times as long as this for a short read.
       var done: Size = 0
       while done < bytes.size {
-        invariant done <= bytes.size
-        invariant every contents: List<u8> {
-          if is_on_disk(contents) { is_part_of(contents, at, bytes[..done]) }
-        }
-
         match Disk.read_at(file.handle, at + done, edit bytes[done..]) {
           :ok(0) => fail Unreadable { error: file.error(:changed) }
           :ok(size) => done += size

@@ -126,22 +126,16 @@ fn runs_of(height: Side, axis: Axis) -> List<Run> {
   step = 2 * axis.spacing
   cuts = [0, axis.offset, height / 2, pairs_end(axis), axis.end(), height].sorted()
   var runs = List<Run>()
-  prove cuts.has(0) and cuts.has(height) and cuts.has(axis.offset) and cuts.has(axis.end())
   prove every cut in cuts { 0 <= cut <= height }
-  prove cuts[0] == 0 and cuts[5] == height
   for i in 1..cuts.size {
-    invariant every run in runs { run.is_uncut(axis) }
     invariant every view: WhiteView { view.in_runs(runs) == view.in_rows(0, cuts[i - 1]) }
 
     prove not (cuts[i - 1] < axis.offset < cuts[i]) and not (cuts[i - 1] < axis.end() < cuts[i])
     for top in cuts[i - 1]..cuts[i] by step * max_run_rows {
-      invariant every run in runs { run.is_uncut(axis) }
       invariant every view: WhiteView { view.in_runs(runs) == view.in_rows(0, min(top, cuts[i])) }
 
       spec end = min(top + step * max_run_rows, cuts[i])
-      prove every view: WhiteView { view.in_phases(top, end, step, 0) == 0 }
       for first in top..min(top + step, cuts[i]) {
-        invariant every run in runs { run.is_uncut(axis) }
         invariant every view: WhiteView {
           view.in_runs(runs) == view.in_rows(0, top) + view.in_phases(top, end, step, first - top)
         }
@@ -298,7 +292,6 @@ simd fn add_row<sample_bytes>(bytes: [u8], edit sums: [u32]) -> Int {
     for i in start..min(start + stretch_size, sums.size) {
       invariant total + stretch == range_list(0, i).sum(k => sample_in(bytes, sample_bytes, k))
       invariant stretch <= 65_535 * (i - start)
-      invariant is_added(bytes, sample_bytes, old sums, sums, i)
 
       sample = if sample_bytes == 2 { u32(bytes.load_be16(2 * i)) } else { u32(bytes[i]) }
       sums[i] +%= sample

@@ -60,24 +60,10 @@ fn one_at_a_time(source: [u8], layout: Layout, edit target: [u8]) {
 
   Layout { pixel_bytes, rows, columns, source_stride, target_stride } = layout
   for column in 0..columns {
-    invariant is_done_before(source, layout, old target, target, column, 0, 0)
-
     for row in 0..rows {
       invariant is_done_before(source, layout, old target, target, column, 1, row * pixel_bytes)
 
       for byte in 0..pixel_bytes {
-        invariant is_done_before(
-          source,
-          layout,
-          old target,
-          target,
-          column,
-          1,
-          row * pixel_bytes + byte,
-        )
-
-        proof index_splits(row, byte, pixel_bytes)
-        proof index_splits(column, row * pixel_bytes + byte, target_stride)
         target[column * target_stride + row * pixel_bytes + byte] =
           source[row * source_stride + column * pixel_bytes + byte]
       }
@@ -98,14 +84,14 @@ simd fn in_tiles<pixel_bytes, side>(source: [u8], layout: Layout, edit target: [
   Layout { rows, columns, source_stride, target_stride, .. } = layout
   last_row = rows - side
   for next in 0..columns by side {
-    invariant is_done_before(source, layout, old target, target, next, 0, 0)
-
     column = min(next, columns - side)
     from = source[column * pixel_bytes..]
     edit to = target[column * target_stride..]
     var at: Size = 0
     for row in 0..last_row by side {
       invariant at == row * source_stride
+
+      // A tile that overlaps an earlier one only writes the same bytes again.
       invariant is_done_before(source, layout, old target, target, column, side, row * pixel_bytes)
 
       spec before = target

@@ -57,14 +57,6 @@ proof fn each_once(exposures: [Exposure], across: Side, min_percent: Int, i: Int
       .map(exposure => exposure.view)
       .count_of(exposures[i].view)
     == Int(not is_too_dark(exposures[i], exposures, min_percent))
-
-  prove every n in 0..exposures.size + 1 {
-    exposures[..n]
-        .filter(exposure => not is_too_dark(exposure, exposures, min_percent))
-        .map(exposure => exposure.view)
-        .count_of(exposures[i].view)
-      == Int(i < n and not is_too_dark(exposures[i], exposures, min_percent))
-  }
 }
 
 pub fn prepare(take raw: Source, white: Source, choices: Choices) -> Plan

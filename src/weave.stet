@@ -165,9 +165,6 @@ fn Views.interleave(self, lines: [u8], edit row: [u8]) {
   }
 
   transpose(lines, layout, edit row)
-  prove every at in 0..row.size { row[at] == swapped(lines, layout, at) } by {
-    quotient_bound(at, layout.target_stride, view.width)
-  }
 
   prove every files: List<List<u8>> {
     every y: Size {

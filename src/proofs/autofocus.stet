@@ -54,12 +54,6 @@ proof fn empty_part(marked: Marked, focus: Int, left: Int, right: Int, top: Int,
   claim if right <= left or bottom <= top {
     marked.sharpness_in(focus, left, right, top, bottom) == 0
   }
-
-  if right <= left {
-    prove every y in top..bottom { marked.row_sharpness(focus, y, left, right) == 0 } by {
-      cases marked.field.shape.color
-    }
-  }
 }
 
 proof fn side_by_side(
@@ -79,8 +73,6 @@ proof fn side_by_side(
   prove every y in top..bottom {
     marked.row_sharpness(focus, y, left, right)
       == marked.row_sharpness(focus, y, left, x) + marked.row_sharpness(focus, y, x, right)
-  } by {
-    cases marked.field.shape.color
   }
 }
 
@@ -131,15 +123,6 @@ proof fn one_more_band(
   require are_tiled(tiles, area, reach, first, focuses, y, height, right)
 
   claim are_tiled(tiles, area, reach, first, focuses, y + height, 0, area.x)
-
-  end = min(y + height, bottom)
-  prove every marked: Marked {
-    every focus in -reach..=reach {
-      marked.sharpness_in(focus, area.x, right, area.y, end)
-        == marked.sharpness_in(focus, area.x, right, area.y, y)
-          + marked.sharpness_in(focus, area.x, right, y, end)
-    }
-  }
 }
 
 // The sum of the squared differences between the first `size` samples of two lines.

@@ -137,15 +137,6 @@ proof fn keeps_other_slot(row: ViewRow, span: Span, before: [u8], ring: [u8], ot
   require ring[..at] == before[..at], ring[at + size..] == before[at + size..]
 
   claim row.slot_in(ring, span, other) == row.slot_in(before, span, other)
-
-  later = other % row.slots + y - other
-  if later < row.slots {
-    division_is_unique(y, row.slots, other / row.slots, later)
-    mul_monotonic(other % row.slots + 1, y % row.slots, size)
-  } else {
-    division_is_unique(y, row.slots, other / row.slots + 1, later - row.slots)
-    mul_monotonic(y % row.slots + 1, other % row.slots, size)
-  }
 }
 
 // This is `at % pixel_bytes`, with divisors that the prover can work with.
@@ -211,40 +202,8 @@ proof fn edges_repeat(
   } by {
     x = (span.left + i / channels).clamp(0, field.shape.width - 1)
     k = (x - left) * channels + i % channels
-    prove 0 <= 2 * k < end - start - 1
-        and k / channels == x - left
-        and k % channels == i % channels by {
-      cases field.shape.color
-    }
-
-    prove nearest_read(2 * i, start, end, 2 * channels) == start + 2 * k
-        and nearest_read(2 * i + 1, start, end, 2 * channels) == start + 2 * k + 1 by {
-      cases field.shape.color
-    }
-
-    prove line.load_be16(2 * i) == read[start..end].load_be16(2 * k)
-    same_sample(field, frame, row, column, span.left + i / channels, y, x, y, i % channels)
+    prove 0 <= 2 * k < end - start - 1 and k / channels == x - left and k % channels == i % channels
   }
-}
-
-proof fn same_sample(
-  field: LightField,
-  frame: [u8],
-  row: Int,
-  column: Int,
-  x: Int,
-  y: Int,
-  other_x: Int,
-  other_y: Int,
-  channel: Int,
-) {
-  require x.clamp(0, field.shape.width - 1) == other_x.clamp(0, field.shape.width - 1)
-  require y.clamp(0, field.shape.height - 1) == other_y.clamp(0, field.shape.height - 1)
-  claim field.sample(frame, row, column, x, y, channel)
-    == field.sample(frame, row, column, other_x, other_y, channel)
-
-  unfold field.sample(frame, row, column, x, y, channel)
-  unfold field.sample(frame, row, column, other_x, other_y, channel)
 }
 
 // Whether this view's shifted row of the strip is at `start`.
@@ -306,14 +265,7 @@ proof fn finds_start(
   slot = row.slot_in(lines[row.start..row.end], span, source_y)
   line = line_in(slot, field, span, column - row.first_column)
   prove row.has_slot(field, frame, span, source_y, slot)
-  prove field.is_deep_line(frame, row.row, column, span.left, source_y, line)
-  mul_monotonic(source_y % row.slots + 1, row.slots, row.columns * span.bytes)
-  mul_nonnegative(source_y % row.slots, row.columns * span.bytes)
   mul_monotonic(column - row.first_column + 1, row.columns, span.bytes)
-  mul_nonnegative(column - row.first_column, span.bytes)
-  at = start - skipped * 2 * channels
-  prove 0 <= at <= lines.size - span.width * 2 * channels
-    and line == lines[at..at + span.width * 2 * channels]
   prove every i in 0..width * channels {
     256 * Int(lines.get(start + 2 * i) else 0) + (lines.get(start + 2 * i + 1) else 0)
       == field.sample(
@@ -327,25 +279,12 @@ proof fn finds_start(
   } by {
     k = skipped * channels + i
     prove 0 <= k < span.width * channels
-        and k / channels == skipped + i / channels
-        and k % channels == i % channels
-        and 0 <= i / channels < width by {
-      cases field.shape.color
-    }
+      and k / channels == skipped + i / channels
+      and k % channels == i % channels
+      and 0 <= i / channels < width
 
     prove line.load_be16(2 * k)
       == field.sample(frame, row.row, column, span.left + k / channels, source_y, k % channels)
-    same_sample(
-      field,
-      frame,
-      row.row,
-      column,
-      span.left + k / channels,
-      source_y,
-      left + i / channels + exact_shift(focuses[focus], column, field.spacing.x),
-      y + row.shifts[focus],
-      i % channels,
-    )
   }
 }
 
@@ -445,7 +384,4 @@ proof fn adds_exactly(lines: [u8], starts: [Size], cut: Int, at: Int) {
     F64(sum_at(lines, starts[..cut], at)) + F64(sum_at(lines, starts[cut..], at)),
     F64(sum_at(lines, starts, at)),
   )
-
-  prove sum_at(lines, starts[..cut], at) + sum_at(lines, starts[cut..], at)
-    == sum_at(lines, starts, at)
 }

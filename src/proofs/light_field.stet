@@ -82,16 +82,8 @@ proof fn one_more_line(
     at = i * stride + k - done
     if k >= done {
       division_is_unique(at, stride, i, k - done)
-      division_is_unique(k, row_bytes, y - top, k - done)
-      prove files[header + done..][at]
-        == field.line_byte(frame, group.row, group.first_column + i, y, k - done)
     } else {
-      if i > 0 {
-        division_is_unique(at, stride, i - 1, stride + k - done)
-        prove files[header + done..][at] == before[header + done..][at]
-      }
-
-      prove files.get(i * stride + header + k) == before.get(i * stride + header + k)
+      if i > 0 { division_is_unique(at, stride, i - 1, stride + k - done) }
     }
   }
 }
@@ -166,18 +158,6 @@ proof fn is_each_line(
       y,
       k % channels,
     )
-  } by {
-    division_is_unique(i * stride + 2 * k, stride, i, 2 * k)
-    division_is_unique(i * stride + 2 * k + 1, stride, i, 2 * k + 1)
-    unfold field.sample(
-      frame,
-      stretch.row,
-      stretch.first_column + i,
-      stretch.left + k / channels,
-      y,
-      k % channels,
-    )
-    cases field.shape.color, field.shape.is_deep()
   }
 }
 
@@ -240,19 +220,9 @@ proof fn is_widened(
       at % stride / (2 * channels),
       at % stride % (2 * channels),
     )
-    prove 0 <= x < stretch.width by { cases field.shape.color }
     mul_monotonic(x + 1, stretch.width, across)
-    mul_nonnegative(x, across)
     pixel = x * across + column
-    prove 0 <= pixel * channels + byte / 2 < clusters.size by { cases field.shape.color }
+    prove 0 <= pixel * channels + byte / 2 < clusters.size
     prove lines[at] == deep[2 * pixel * channels + byte]
-    prove field.line_byte(frame, stretch.row, column, y, stretch.left * channels + at % stride / 2)
-        == field.byte(frame, stretch.row, column, stretch.left + x, y, byte / 2) by {
-      cases field.shape.color
-    }
-
-    prove field.byte(frame, stretch.row, column, stretch.left + x, y, byte / 2)
-      == clusters[pixel * channels + byte / 2]
-    cases field.shape.color
   }
 }

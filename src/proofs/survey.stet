@@ -95,19 +95,7 @@ proof fn phase_is_spaced(view: WhiteView, top: Int, end: Int, step: Int, phase: 
   if count > 0 { mul_nonnegative(count - 1, step) }
   if end == top { return }
   past = end - 1 - top - (count - 1) * step
-  if past == phase {
-    prove count > 0
-    division_is_unique(end - 1 - top, step, count - 1, past)
-    phase_is_spaced(view, top, end - 1, step, phase, count - 1)
-  } else {
-    if past < step {
-      division_is_unique(end - 1 - top, step, count - 1, past)
-    } else {
-      division_is_unique(end - 1 - top, step, count, past - step)
-    }
-
-    phase_is_spaced(view, top, end - 1, step, phase, count)
-  }
+  phase_is_spaced(view, top, end - 1, step, phase, if past == phase { count - 1 } else { count })
 }
 
 proof fn one_more_phase(view: WhiteView, top: Int, end: Int, run: Run) {
@@ -128,7 +116,6 @@ proof fn all_phases(view: WhiteView, top: Int, end: Int, step: Int, phases: Int)
   require step > 0, 0 <= top <= end, phases >= min(step, end - top)
   claim view.in_rows(0, top) + view.in_phases(top, end, step, phases) == view.in_rows(0, end)
 
-  prove every y in top..end { (y - top) % step < phases }
   prove view.in_phases(top, end, step, phases) == view.in_rows(top, end)
 }
 
@@ -140,30 +127,12 @@ proof fn share_is_its_rows(view: WhiteView, run: Run) {
   claim view.share(run) == view.in_run(run)
 
   prove every i in 0..run.count {
-    is_view_row(axis, run.first + i * run.step, view.row) == run.has_view_row(axis, view.row)
-  } by {
-    mul_monotonic(i, run.count - 1, run.step)
-    mul_nonnegative(i, run.step)
-    past = run.first - axis.offset
-    if past >= 0 {
-      division_is_unique(
-        past + i * run.step,
-        axis.spacing,
-        past / axis.spacing + 2 * i,
-        past % axis.spacing,
-      )
-    }
-  }
-
-  prove every i in 0..run.count {
     view.in_row(run.first + i * run.step)
       == if run.has_view_row(axis, view.row) {
         view.light_in_row(run.first + i * run.step)
       } else {
         0
       }
-  } by {
-    unfold view.in_row(run.first + i * run.step)
   }
 
   if not run.has_view_row(axis, view.row) { return }
@@ -195,20 +164,13 @@ proof fn shares_add_up(view: WhiteView, runs: [Run], height: Int) {
     share_is_its_rows(view, run)
   }
 
-  prove every y in 0..height { is_view_row(axis, y, view.row) or view.in_row(y) == 0 } by {
-    unfold view.in_row(y)
-  }
+  prove every y in 0..height { is_view_row(axis, y, view.row) or view.in_row(y) == 0 }
 
   prove view.in_rows(0, axis.offset) == 0 and view.in_rows(end, height) == 0
-  prove view.in_rows(0, height) == view.in_rows(axis.offset, end)
   prove view.in_rows(axis.offset, end) == view.in_phase(axis.offset, end, axis.spacing, view.row)
   phase_is_spaced(view, axis.offset, end, axis.spacing, view.row, axis.count)
   prove every i in 0..axis.count {
     view.in_row(axis.offset + view.row + i * axis.spacing)
       == view.light_in_row(axis.offset + i * axis.spacing + view.row)
-  } by {
-    index_splits(i, view.row, axis.spacing)
-    mul_monotonic(i + 1, axis.count, axis.spacing)
-    unfold view.in_row(axis.offset + view.row + i * axis.spacing)
   }
 }

@@ -78,7 +78,6 @@ proof fn one_more_tile(
 
   Layout { pixel_bytes, target_stride, .. } = layout
   to = column * target_stride + row * pixel_bytes
-  mul_monotonic(row + side, layout.rows, pixel_bytes)
   prove every at in 0..target.size {
     if column <= at / target_stride < column + side
         and row * pixel_bytes <= at % target_stride < (row + side) * pixel_bytes {
@@ -86,8 +85,6 @@ proof fn one_more_tile(
     }
   } by {
     (i, k) = (at / target_stride - column, at % target_stride - row * pixel_bytes)
-    prove at == to + i * target_stride + k and 0 <= i < side and 0 <= k < side * pixel_bytes
-    division_is_unique(at % target_stride, pixel_bytes, row + k / pixel_bytes, k % pixel_bytes)
     tile_has_byte(source, layout, before, target, row, column, side, i, k)
   }
 
@@ -98,8 +95,6 @@ proof fn one_more_tile(
           and row * pixel_bytes <= at % target_stride < (row + side) * pixel_bytes
       }
     }
-  } by {
-    division_is_unique(at, target_stride, column + i, at - (column + i) * target_stride)
   }
 }
 
