@@ -3,9 +3,10 @@ part proofs/autofocus
 
 import cores
 import cpu/simd512
-import ./blender { Blender, block_samples }
+import ./blender { Blender }
 import ./exposure { Aperture }
 import ./light_field { LightField }
+import ./mixer { block_samples }
 import ./picture { Shape, Side }
 import ./refocus { Focus, is_brighter_by, max_focus, picture_ignores_other_views, refocused_sample }
 
@@ -77,34 +78,6 @@ spec fn Marked.sample(self, focus: Int, y: Int, i: Int) -> Int {
 }
 
 spec fn square(n: Int) -> Int { n * n }
-
-// Two frames that differ only outside the aperture's views get the same scores.
-pub proof fn scores_ignore_other_views(marked: Marked, other: [u8], focus: Int) {
-  spec changed = Marked { ..marked, frame: other }
-
-  require every view in marked.aperture.views {
-    is_brighter_by(marked.field, marked.frame, other, view, 0)
-  }
-
-  claim changed.sharpness(focus) == marked.sharpness(focus)
-
-  Marked { field, frame, aperture, area } = marked
-  channels = field.shape.color.channels
-  (left, right) = (area.x, area.x + area.width)
-  prove every y in area.y..area.y + area.height {
-    every i in 0..right * channels { changed.sample(focus, y, i) == marked.sample(focus, y, i) }
-  } by {
-    picture_ignores_other_views(field, frame, other, aperture, focus, i / channels, y, i % channels)
-  }
-
-  prove every y in area.y..area.y + area.height {
-    changed.row_sharpness(focus, y, left, right) == marked.row_sharpness(focus, y, left, right)
-  } by {
-    prove every i in left * channels..right * channels {
-      changed.contrast(focus, y, i) == marked.contrast(focus, y, i)
-    }
-  }
-}
 
 // Whether the search scored every focus from -reach to reach, and chose the sharpest. Of equally
 // sharp ones, it's the nearest to 0, and then the negative one.
@@ -382,4 +355,32 @@ simd fn squared_distance(a: [u16], b: [u16]) -> Int {
   }
 
   sum
+}
+
+// Two frames that differ only outside the aperture's views get the same scores.
+pub proof fn scores_ignore_other_views(marked: Marked, other: [u8], focus: Int) {
+  spec changed = Marked { ..marked, frame: other }
+
+  require every view in marked.aperture.views {
+    is_brighter_by(marked.field, marked.frame, other, view, 0)
+  }
+
+  claim changed.sharpness(focus) == marked.sharpness(focus)
+
+  Marked { field, frame, aperture, area } = marked
+  channels = field.shape.color.channels
+  (left, right) = (area.x, area.x + area.width)
+  prove every y in area.y..area.y + area.height {
+    every i in 0..right * channels { changed.sample(focus, y, i) == marked.sample(focus, y, i) }
+  } by {
+    picture_ignores_other_views(field, frame, other, aperture, focus, i / channels, y, i % channels)
+  }
+
+  prove every y in area.y..area.y + area.height {
+    changed.row_sharpness(focus, y, left, right) == marked.row_sharpness(focus, y, left, right)
+  } by {
+    prove every i in left * channels..right * channels {
+      changed.contrast(focus, y, i) == marked.contrast(focus, y, i)
+    }
+  }
 }

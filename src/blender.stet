@@ -5,10 +5,10 @@
 // only once.
 part proofs/blender
 
-import cpu/simd512
 import ./exposure { Aperture }
 import ./light_field { LightField, Stretch, View }
-import ./picture { MaxValue, Shape, Side }
+import ./mixer { block_samples, is_all_zeros, mix, sum_at }
+import ./picture { Shape, Side }
 import ./refocus { Focus, exact_shift, refocused_sample, scaled, shift, total_of }
 
 // The bright views of one row of the cluster, whose lines come from one row of the frame.
@@ -63,14 +63,6 @@ pub type Blender {
   claim are_places(@strip, @span, @places)
   claim @starts.size == @strip.aperture.views.size and is_all_zeros(@totals)
   claim @sums.size >= @strip.width * @shape.color.channels
-
-// Samples are added a block at a time, which is as many as AVX2's registers have room for.
-const lanes = 32
-const block_vectors = 3
-pub const block_samples = lanes * block_vectors
-
-// The most views whose bytes are sure to add up within a u16.
-const batch_size = 256
 
 // The strip has `width` columns from `left` on.
 pub fn Blender.new(
@@ -464,164 +456,5 @@ pub simd fn Blender.blend(edit self, focus_index: Size, edit line: [u16]) {
     }
   } by {
     if (old self).has_lines(frame) { adds_up(@strip, frame, @lines, @starts, focus_index, y, i) }
-  }
-}
-
-// Sets `line` to the scaled sum of the lines at `starts`. `totals` is all zeros before and after.
-inline fn mix(
-  lines: [u8],
-  starts: [Size],
-  weight: F64,
-  max_value: MaxValue,
-  edit sums: [i32],
-  edit totals: [F64],
-  edit line: [u16],
-) {
-  require 0 < starts.size <= 1 << 32, sums.size % block_samples == 0
-  require totals.size == sums.size, line.size == sums.size
-  claim if is_all_zeros(old totals) {
-    is_all_zeros(totals) and every i in 0..line.size {
-      line[i] == scaled(sum_at(lines, starts, 2 * i), weight, max_value)
-    }
-  }
-
-  // Floats hold these totals exactly, and unlike integers they can be divided in vectors.
-  spec var carried = 0
-  for batch in 0..starts.size by batch_size {
-    invariant if is_all_zeros(old totals) { has_totals(lines, starts[..carried], totals) }
-    invariant batch == 0
-      or every i in 0..sums.size { sums[i] == sum_at(lines, starts[carried..batch], 2 * i) }
-
-    spec before = totals
-    if batch > 0 {
-      carry(sums, edit totals)
-      prove every i in 0..totals.size {
-        if is_all_zeros(old totals) {
-          identical(totals[i], F64(sum_at(lines, starts[..batch], 2 * i)))
-        }
-      } by {
-        adds_exactly(lines, starts[..batch], carried, 2 * i)
-      }
-    }
-
-    spec carried = batch
-    add_lines(lines, starts[batch..min(batch + batch_size, starts.size)], edit sums)
-  }
-
-  prove every i in 0..totals.size {
-    if is_all_zeros(old totals) {
-      identical(totals[i] + F64(sums[i]), F64(sum_at(lines, starts, 2 * i)))
-    }
-  } by {
-    adds_exactly(lines, starts, carried, 2 * i)
-  }
-
-  scale(totals, sums, weight, max_value, edit line)
-  if starts.size > batch_size { totals.fill(0.0) }
-}
-
-// Sets `sums` to the sum of the lines at `starts`.
-//
-// Widening each sample would take most of the time, so they're added in 16-bit lanes, with their
-// bytes left in the wrong order. A lane of `mixed` gets high + 256 * low, and is meant to wrap. The
-// low bytes are also added by themselves, and taking those out of it leaves the high bytes' sum.
-simd fn add_lines(lines: [u8], starts: [Size], edit sums: [i32]) {
-  require starts.size <= batch_size
-
-  // Nothing is lost where a lane wraps.
-  claim every i in 0..sums.size / block_samples * block_samples {
-    sums[i] == sum_at(lines, starts, 2 * i)
-  }
-
-  simd512.enable()
-  for block in 0..sums.size / block_samples {
-    var mixed = [[u16(0); lanes]; block_vectors], lows = [[u16(0); lanes]; block_vectors]
-    rest = lines[2 * block * block_samples..]
-    for added, start in starts {
-      invariant every i in 0..block_vectors {
-        every k in 0..lanes {
-          is_lane(
-            lines,
-            starts[..added],
-            2 * (block * block_samples + i * lanes + k),
-            mixed[i][k],
-            lows[i][k],
-          )
-        }
-      }
-
-      spec (mixed_before, lows_before) = (mixed, lows)
-      add_block(rest[start..start + 2 * block_samples], edit mixed, edit lows)
-      prove every i in 0..block_vectors {
-        every k in 0..lanes {
-          is_lane(
-            lines,
-            starts[..added + 1],
-            2 * (block * block_samples + i * lanes + k),
-            mixed[i][k],
-            lows[i][k],
-          )
-        }
-      } by {
-        one_more_in_lane(
-          lines,
-          starts,
-          added,
-          2 * (block * block_samples + i * lanes + k),
-          mixed_before[i][k],
-          lows_before[i][k],
-        )
-      }
-    }
-
-    edit target = sums.chunk(block, block_samples)
-    for i in 0..block_vectors {
-      for k in 0..lanes {
-        highs = mixed[i][k] -% (lows[i][k] <<% 8)
-        target[i * lanes + k] = 256 * i32(highs) + i32(lows[i][k])
-      }
-    }
-  }
-}
-
-type Block = [[u16; lanes]; block_vectors]
-
-inline fn add_block(bytes: [u8], edit mixed: Block, edit lows: Block) {
-  claim every i in 0..block_vectors {
-    every k in 0..lanes {
-      at = 2 * (i * lanes + k)
-      at + 1 < bytes.size
-        and mixed[i][k] == ((old mixed)[i][k] + Int(bytes[at]) + 256 * Int(bytes[at + 1])) % 65_536
-        and lows[i][k] == ((old lows)[i][k] + Int(bytes[at + 1])) % 65_536
-    }
-  }
-
-  for i in 0..block_vectors {
-    var swapped = [u16(0); lanes]
-    for k in 0..lanes { swapped[k] = bytes.load_le16(2 * (i * lanes + k)) }
-    for k in 0..lanes {
-      mixed[i][k] +%= swapped[k]
-      lows[i][k] +%= swapped[k] >> 8
-    }
-  }
-}
-
-simd fn carry(sums: [i32], edit totals: [F64]) {
-  require sums.size == totals.size
-  claim every i in 0..sums.size { identical(totals[i], (old totals)[i] + F64(sums[i])) }
-
-  for i in 0..sums.size { totals[i] += F64(sums[i]) }
-}
-
-// Rounds to the nearest value, and a half up. A highlight that overloads even the dim views clips.
-simd fn scale(totals: [F64], sums: [i32], weight: F64, max_value: MaxValue, edit line: [u16]) {
-  require totals.size == line.size, sums.size == line.size
-  claim every i in 0..line.size {
-    line[i] == ((totals[i] + F64(sums[i])) / weight + 0.5).to_int_clamped(0, max_value)
-  }
-
-  simd512.enable()
-  for i in 0..line.size {
-    line[i] = u16(((totals[i] + F64(sums[i])) / weight + 0.5).to_int_clamped(0, max_value))
   }
 }

@@ -86,87 +86,6 @@ pub spec fn is_refocused(
   }
 }
 
-// Whether each of this view's samples is `gain` more in the `other` frame.
-pub spec fn is_brighter_by(
-  field: LightField,
-  frame: [u8],
-  other: [u8],
-  view: View,
-  gain: Int,
-) -> Bool {
-  (across, down) = (field.grid.x, field.grid.y)
-  every x in 0..across.count {
-    every y in 0..down.count {
-      every channel in 0..field.shape.color.channels {
-        (left, top) = (across.offset + x * across.spacing, down.offset + y * down.spacing)
-        field.raw.sample(other, left + view.column, top + view.row, channel)
-          == field.raw.sample(frame, left + view.column, top + view.row, channel) + gain
-      }
-    }
-  }
-}
-
-// Two frames that differ only outside the aperture's views give the same picture.
-pub proof fn picture_ignores_other_views(
-  field: LightField,
-  frame: [u8],
-  other: [u8],
-  aperture: Aperture,
-  focus: Int,
-  x: Int,
-  y: Int,
-  channel: Int,
-) {
-  require every view in aperture.views { is_brighter_by(field, frame, other, view, 0) }
-  require 0 <= channel < field.shape.color.channels
-  claim refocused_sample(field, other, aperture, focus, x, y, channel)
-    == refocused_sample(field, frame, aperture, focus, x, y, channel)
-
-  total_gains(
-    field,
-    frame,
-    other,
-    aperture.views,
-    View { row: 0, column: 0 },
-    0,
-    focus,
-    x,
-    y,
-    channel,
-  )
-}
-
-// Light that's added to one view reaches every sample's total, once for each time that the view is
-// listed. So no bright view is dropped, even at an edge or at a far focus.
-pub proof fn total_gains(
-  field: LightField,
-  frame: [u8],
-  other: [u8],
-  views: [View],
-  lit: View,
-  gain: Int,
-  focus: Int,
-  x: Int,
-  y: Int,
-  channel: Int,
-) {
-  require every view in views {
-    is_brighter_by(field, frame, other, view, if view == lit { gain } else { 0 })
-  }
-
-  require 0 <= channel < field.shape.color.channels
-  claim total_of(field, other, views, focus, x, y, channel)
-    == total_of(field, frame, views, focus, x, y, channel) + gain * views.count_of(lit)
-
-  if views.size == 0 { return }
-  last = views[views.size - 1]
-  total_gains(field, frame, other, views[..views.size - 1], lit, gain, focus, x, y, channel)
-  across = x + exact_shift(focus, last.column, field.spacing.x)
-  down = y + exact_shift(focus, last.row, field.spacing.y)
-  unfold field.sample(frame, last.row, last.column, across, down, channel)
-  unfold field.sample(other, last.row, last.column, across, down, channel)
-}
-
 // Each core blends this many rows at a time.
 const band_height = 16
 
@@ -256,4 +175,85 @@ pub fn shift(focus: Focus, place: Size, spacing: Side) -> Int {
   claim result == exact_shift(focus, place, spacing)
 
   (focus * (2 * place + 1 - spacing) + spacing).floor_div(2 * spacing)
+}
+
+// Whether each of this view's samples is `gain` more in the `other` frame.
+pub spec fn is_brighter_by(
+  field: LightField,
+  frame: [u8],
+  other: [u8],
+  view: View,
+  gain: Int,
+) -> Bool {
+  (across, down) = (field.grid.x, field.grid.y)
+  every x in 0..across.count {
+    every y in 0..down.count {
+      every channel in 0..field.shape.color.channels {
+        (left, top) = (across.offset + x * across.spacing, down.offset + y * down.spacing)
+        field.raw.sample(other, left + view.column, top + view.row, channel)
+          == field.raw.sample(frame, left + view.column, top + view.row, channel) + gain
+      }
+    }
+  }
+}
+
+// Two frames that differ only outside the aperture's views give the same picture.
+pub proof fn picture_ignores_other_views(
+  field: LightField,
+  frame: [u8],
+  other: [u8],
+  aperture: Aperture,
+  focus: Int,
+  x: Int,
+  y: Int,
+  channel: Int,
+) {
+  require every view in aperture.views { is_brighter_by(field, frame, other, view, 0) }
+  require 0 <= channel < field.shape.color.channels
+  claim refocused_sample(field, other, aperture, focus, x, y, channel)
+    == refocused_sample(field, frame, aperture, focus, x, y, channel)
+
+  total_gains(
+    field,
+    frame,
+    other,
+    aperture.views,
+    View { row: 0, column: 0 },
+    0,
+    focus,
+    x,
+    y,
+    channel,
+  )
+}
+
+// Light that's added to one view reaches every sample's total, once for each time that the view is
+// listed. So no bright view is dropped, even at an edge or at a far focus.
+pub proof fn total_gains(
+  field: LightField,
+  frame: [u8],
+  other: [u8],
+  views: [View],
+  lit: View,
+  gain: Int,
+  focus: Int,
+  x: Int,
+  y: Int,
+  channel: Int,
+) {
+  require every view in views {
+    is_brighter_by(field, frame, other, view, if view == lit { gain } else { 0 })
+  }
+
+  require 0 <= channel < field.shape.color.channels
+  claim total_of(field, other, views, focus, x, y, channel)
+    == total_of(field, frame, views, focus, x, y, channel) + gain * views.count_of(lit)
+
+  if views.size == 0 { return }
+  last = views[views.size - 1]
+  total_gains(field, frame, other, views[..views.size - 1], lit, gain, focus, x, y, channel)
+  across = x + exact_shift(focus, last.column, field.spacing.x)
+  down = y + exact_shift(focus, last.row, field.spacing.y)
+  unfold field.sample(frame, last.row, last.column, across, down, channel)
+  unfold field.sample(other, last.row, last.column, across, down, channel)
 }

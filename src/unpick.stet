@@ -50,15 +50,6 @@ spec fn are_measured(exposures: [Exposure], white: Source, file: [u8], found: Gr
   }
 }
 
-proof fn each_once(exposures: [Exposure], across: Side, min_percent: Int, i: Int) {
-  require 0 <= i < exposures.size
-  require every k, exposure in exposures { exposure.view.row * across + exposure.view.column == k }
-  claim bright_ones(exposures, min_percent)
-      .map(exposure => exposure.view)
-      .count_of(exposures[i].view)
-    == Int(not is_too_dark(exposures[i], exposures, min_percent))
-}
-
 pub fn prepare(take raw: Source, white: Source, choices: Choices) -> Plan
     fails Refusal | Unreadable {
   // The views are cut from the raw frame, along the grid of the white picture.
@@ -173,3 +164,13 @@ pub fn develop(plan: Plan) -> Unpicked {
 
 // This is enough for things that move two pixels from one view to the next.
 fn default_reach(found: Grid) -> Reach { min(2 * max(found.x.spacing, found.y.spacing), max_focus) }
+
+// No two exposures have the same view, so no view is used twice.
+proof fn each_once(exposures: [Exposure], across: Side, min_percent: Int, i: Int) {
+  require 0 <= i < exposures.size
+  require every k, exposure in exposures { exposure.view.row * across + exposure.view.column == k }
+  claim bright_ones(exposures, min_percent)
+      .map(exposure => exposure.view)
+      .count_of(exposures[i].view)
+    == Int(not is_too_dark(exposures[i], exposures, min_percent))
+}

@@ -43,49 +43,6 @@ pub spec fn Views.file_byte(self, files: [List<u8>], at: Int) -> u8 {
   header.get(at) else @row_byte(files, past / row_bytes, past % row_bytes)
 }
 
-// Weaving the files that `LightField.split` wrote gives every pixel of the complete clusters.
-// - That `open_views` finds the spacing and each view's header again is only tested.
-pub proof fn weaving_restores(
-  field: LightField,
-  frame: [u8],
-  views: Views,
-  files: [List<u8>],
-  x: Int,
-  y: Int,
-  byte: Int,
-) {
-  require views.spacing == field.spacing, files.size == views.sources.size
-  require every source in views.sources {
-    source.shape == field.shape and source.header_size == field.shape.header().size
-  }
-
-  require every i, file in files {
-    file.size == field.shape.header().size + field.shape.row_bytes() * field.shape.height
-      and every at in 0..file.size {
-        file[at] == field.file_byte(frame, i / field.spacing.x, i % field.spacing.x, at)
-      }
-  }
-
-  require 0 <= x < field.spacing.x * field.shape.width,
-    0 <= y < field.spacing.y * field.shape.height
-  require 0 <= byte < field.shape.pixel_bytes()
-  claim views.byte(files, x, y, byte)
-    == field.raw.byte(frame, field.grid.x.offset + x, field.grid.y.offset + y, byte)
-
-  (across, down) = (field.spacing.x, field.spacing.y)
-  (pixel_bytes, row_bytes) = (field.shape.pixel_bytes(), field.shape.row_bytes())
-  quotient_bound(x, across, field.shape.width)
-  quotient_bound(y, down, field.shape.height)
-  place_in_table(y % down, x % across, down, across)
-  place_in_table(x / across, byte, field.shape.width, pixel_bytes)
-  place_in_table(y / down, x / across * pixel_bytes + byte, field.shape.height, row_bytes)
-  at = field.shape.header().size + y / down * row_bytes + x / across * pixel_bytes + byte
-  prove files[y % down * across + x % across][at]
-    == field.file_byte(frame, y % down, x % across, at)
-  prove field.file_byte(frame, y % down, x % across, at)
-    == field.byte(frame, y % down, x % across, x / across, y / down, byte)
-}
-
 // Fills `piece` with the bytes that the woven picture's file has from `start` on.
 pub fn Views.weave(self, start: Size, edit piece: [u8]) {
   claim every files: List<List<u8>> {
@@ -183,4 +140,47 @@ fn Views.interleave(self, lines: [u8], edit row: [u8]) {
 fn copy_overlap(bytes: [u8], at: Int, edit piece: [u8]) {
   (start, end) = (max(at, 0), min(at + bytes.size, piece.size))
   if start < end { piece[start..end].copy_from(bytes[start - at..end - at]) }
+}
+
+// Weaving the files that `LightField.split` wrote gives every pixel of the complete clusters.
+// - That `open_views` finds the spacing and each view's header again is only tested.
+pub proof fn weaving_restores(
+  field: LightField,
+  frame: [u8],
+  views: Views,
+  files: [List<u8>],
+  x: Int,
+  y: Int,
+  byte: Int,
+) {
+  require views.spacing == field.spacing, files.size == views.sources.size
+  require every source in views.sources {
+    source.shape == field.shape and source.header_size == field.shape.header().size
+  }
+
+  require every i, file in files {
+    file.size == field.shape.header().size + field.shape.row_bytes() * field.shape.height
+      and every at in 0..file.size {
+        file[at] == field.file_byte(frame, i / field.spacing.x, i % field.spacing.x, at)
+      }
+  }
+
+  require 0 <= x < field.spacing.x * field.shape.width,
+    0 <= y < field.spacing.y * field.shape.height
+  require 0 <= byte < field.shape.pixel_bytes()
+  claim views.byte(files, x, y, byte)
+    == field.raw.byte(frame, field.grid.x.offset + x, field.grid.y.offset + y, byte)
+
+  (across, down) = (field.spacing.x, field.spacing.y)
+  (pixel_bytes, row_bytes) = (field.shape.pixel_bytes(), field.shape.row_bytes())
+  quotient_bound(x, across, field.shape.width)
+  quotient_bound(y, down, field.shape.height)
+  place_in_table(y % down, x % across, down, across)
+  place_in_table(x / across, byte, field.shape.width, pixel_bytes)
+  place_in_table(y / down, x / across * pixel_bytes + byte, field.shape.height, row_bytes)
+  at = field.shape.header().size + y / down * row_bytes + x / across * pixel_bytes + byte
+  prove files[y % down * across + x % across][at]
+    == field.file_byte(frame, y % down, x % across, at)
+  prove field.file_byte(frame, y % down, x % across, at)
+    == field.byte(frame, y % down, x % across, x / across, y / down, byte)
 }

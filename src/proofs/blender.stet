@@ -1,4 +1,4 @@
-// Why the blender's lines and lanes add up to the refocused picture.
+// Why the blender's lines add up to the refocused picture.
 part of blender
 
 // How far a view is shifted across at a focus, but no farther than finds the same edge pixels.
@@ -335,53 +335,5 @@ proof fn adds_up(
     left + i / channels,
     y,
     i % channels,
-  )
-}
-
-// The total of the samples that are `at` bytes into each of the lines at `starts`.
-spec fn sum_at(lines: [u8], starts: [Size], at: Int) -> Int {
-  256 * byte_sum(lines, starts, at) + byte_sum(lines, starts, at + 1)
-}
-
-spec fn byte_sum(lines: [u8], starts: [Size], at: Int) -> Int {
-  claim 0 <= result <= 255 * starts.size
-
-  starts.sum(start => Int(lines.get(start + at) else 0))
-}
-
-spec fn is_lane(lines: [u8], starts: [Size], at: Int, mixed: u16, lows: u16) -> Bool {
-  lows == byte_sum(lines, starts, at + 1)
-    and mixed == (byte_sum(lines, starts, at) + 256 * Int(lows)) % 65_536
-}
-
-proof fn one_more_in_lane(lines: [u8], starts: [Size], added: Int, at: Int, mixed: u16, lows: u16) {
-  require 0 <= added < starts.size <= batch_size, is_lane(lines, starts[..added], at, mixed, lows)
-
-  spec (high, low) =
-    (Int(lines.get(starts[added] + at) else 0), Int(lines.get(starts[added] + at + 1) else 0))
-  claim is_lane(
-    lines,
-    starts[..added + 1],
-    at,
-    u16((mixed + high + 256 * low) % 65_536),
-    u16((lows + low) % 65_536),
-  )
-}
-
-spec fn is_all_zeros(totals: [F64]) -> Bool {
-  every total in totals { identical(total, 0.0) }
-}
-
-spec fn has_totals(lines: [u8], starts: [Size], totals: [F64]) -> Bool {
-  require starts.size <= 1 << 32
-
-  every i in 0..totals.size { identical(totals[i], F64(sum_at(lines, starts, 2 * i))) }
-}
-
-proof fn adds_exactly(lines: [u8], starts: [Size], cut: Int, at: Int) {
-  require 0 <= cut <= starts.size <= 1 << 32
-  claim identical(
-    F64(sum_at(lines, starts[..cut], at)) + F64(sum_at(lines, starts[cut..], at)),
-    F64(sum_at(lines, starts, at)),
   )
 }
