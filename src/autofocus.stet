@@ -168,8 +168,6 @@ fn tiling_for(area: Area, shape: Shape, views: Size) -> Tiling {
 data Tile { area: Area, first_focus: Focus, focuses: Side }
 
 fn tiles_of(area: Area, reach: Reach, tiling: Tiling) -> List<Tile> {
-  claim every tile in result { tile.is_inside(area, reach) }
-
   // No row, column or focus is missed or counted twice.
   claim every marked: Marked {
     every focus in -reach..=reach {

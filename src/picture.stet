@@ -23,6 +23,8 @@ pub fn Shape.row_samples(self) -> Size { @width * @color.channels }
 pub fn Shape.is_deep(self) -> Bool { @max_value > 255 }
 
 pub fn Shape.pixel_bytes(self) -> PixelBytes {
+  claim result == (if @color is :gray { 1 } else { 3 }) * (if @max_value < 256 { 1 } else { 2 })
+
   if @is_deep() { 2 * @color.channels } else { @color.channels }
 }
 

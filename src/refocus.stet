@@ -78,12 +78,15 @@ pub spec fn is_refocused(
   focus: Int,
 ) -> Bool {
   channels = field.shape.color.channels
-  image.shape == field.shape and every y in 0..field.shape.height {
-    every i in 0..field.shape.width * channels {
-      image.sample(y, i)
-        == refocused_sample(field, frame, aperture, focus, i / channels, y, i % channels)
+  image.shape == field.shape
+    and image.file.starts_with(field.shape.header())
+    and image.file.size == field.shape.header().size + field.shape.row_bytes() * field.shape.height
+    and every y in 0..field.shape.height {
+      every i in 0..field.shape.width * channels {
+        image.sample(y, i)
+          == refocused_sample(field, frame, aperture, focus, i / channels, y, i % channels)
+      }
     }
-  }
 }
 
 // Each core blends this many rows at a time.

@@ -51,6 +51,8 @@ pub fn Views.weave(self, start: Size, edit piece: [u8]) {
     }
   }
 
+  claim if fails { Source.read_at failed _ }
+
   view = @sources[0].shape
   header = @woven_shape().header()
   copy_overlap(header, -start, edit piece)
@@ -168,6 +170,14 @@ pub proof fn weaving_restores(
   require 0 <= x < field.spacing.x * field.shape.width,
     0 <= y < field.spacing.y * field.shape.height
   require 0 <= byte < field.shape.pixel_bytes()
+
+  claim if views.woven_shape() returns woven {
+    woven.width == field.grid.x.spacing * field.grid.x.count
+      and woven.height == field.grid.y.spacing * field.grid.y.count
+      and woven.color == field.raw.shape.color
+      and woven.max_value == field.raw.shape.max_value
+  }
+
   claim views.byte(files, x, y, byte)
     == field.raw.byte(frame, field.grid.x.offset + x, field.grid.y.offset + y, byte)
 

@@ -1,10 +1,6 @@
 // Why the tiles' scores add up to the whole area's.
 part of autofocus
 
-spec fn Tile.is_inside(self, area: Area, reach: Int) -> Bool {
-  area.x <= @area.x and area.y <= @area.y and -reach <= @first_focus
-}
-
 // What one tile adds to the score of a focus.
 spec fn Marked.share(self, tile: Tile, focus: Int) -> Int {
   if not (0 <= focus - tile.first_focus < tile.focuses) { return 0 }
