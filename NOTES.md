@@ -36,6 +36,6 @@
 - A run replaces an earlier run's views, refocused picture and report, and leaves other files alone.
   Runs on one folder take turns.
 - A run that's cut short may leave a part of a view, but never with a report.
-- Pictures are read as they're needed. One that changes during a run is refused with exit code 2, and
-  an earlier run's results may be gone by then.
+- Pictures are read as they're needed. One whose size or time changes while it's in use is refused
+  with exit code 2, even if it then looks damaged. An earlier run's results may be gone by then.
 - `weave` needs the folder's report.txt, which gives the spacing and shows that the run finished.

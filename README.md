@@ -48,22 +48,46 @@ cores, and 0.1 to 0.35 s and 6 MB to weave. Most of that time goes to saving the
 depends on the disk. A picture that comes through a pipe is held in memory whole.
 
 ## What's proved
-- A view is chosen for refocusing exactly when it isn't black and its measured light reaches the
-  limit, so one is always chosen if any light came through. Measuring the light is only tested, and
-  so is that the blending reads no other views.
-- Every focus within reach gets a score for the area, none scores higher than the chosen one, and
-  the picture is refocused at that one. That each recorded score is the right one for its focus is
-  only tested, against a plain version, and so is the blending.
+The proofs about pixels are of the tuned code, for a picture of any size. They start from the width,
+height and depth that were read from its header, and suppose that the file doesn't change while it's
+read. They're about runs that finish, so that a good picture is accepted is only tested.
+
+- **Weaving is exact.** The bytes made for each view's file are its pixel of every complete cluster,
+  and weaving such files gives back every one of those pixels. That covers the SIMD transposer.
+  Saving the pieces in the right files, and finding the views and their spacing again, are only
+  tested.
+- **Just the bright views are used.** A view's light is the sum of its samples in the white picture,
+  on the grid that was found. A view is used, once, exactly when it isn't black and its light reaches
+  the limit, so one is always used if any light came through. What the other views hold can't change
+  the picture or a score.
+- **Each refocused sample is right.** It's the exact total of the used views' samples, each shifted
+  to the nearest pixel. That's divided by their light against the brightest view's, in 64-bit
+  floats, and then rounded and clipped.
+- **The sharpest focus is chosen.** Every focus within reach gets a score, which is the sharpness of
+  the area in the picture at that focus. None is sharper than the chosen one, a tie goes to the focus
+  nearest 0 and then to the negative one, and the picture that's saved is made at that focus. The
+  area, reach and limit are the ones you gave, and the area and reach otherwise have the defaults
+  above. Reading the command line and printing the report are only tested.
+- **The checks come before the writing.** Neither command writes until it has asked whether that
+  would replace an input, and was told no. That the answer is right is only tested. `refocus` locks
+  the folder and removes the old report before it changes a result. It saves the new report only
+  after the views and the picture, and after checking that its inputs haven't changed.
 
 ## What's only tested
-- Weaving restores every pixel of the complete clusters: on generated frames, and byte for byte on
-  an 8K one. The SIMD transposer, which both deinterleaves and weaves, is also compared with a plain
-  loop.
 - Finding the grid, and refusing a picture that has none. This was tried on synthetic pictures with
-  noise, dust and dark corners, and not on a real camera's. The white picture's sums, and the
-  shortcut that stops at a clear period, are compared with plain versions.
-- Reading and writing PGM and PPM.
-- A run doesn't overwrite its inputs. Neither a crash nor two runs at once leave a folder that weaves
-  into a mix of two frames.
+  noise, dust and dark corners, and not on a real camera's. The sums that it's found from, and the
+  shortcut that stops at a clear period, are compared with plain versions. All that's proved of the
+  grid is that it has every complete cluster of its spacing and offset.
+- Parsing and writing the headers of PGM and PPM files, and refusing a damaged file.
+- Neither a crash nor two runs at once leave a folder that weaves into a mix of two frames.
+- Both commands refuse an input that's written over before any one of their file operations, unless
+  they read just one version of it. That's seen by the file's size and time, so a change that keeps
+  both goes unnoticed.
+- The built program, on an 8K frame: a view, the woven frame and the refocused picture are compared
+  byte for byte with a model in Python, and so are every score of a marked area and a few of the
+  whole view's.
 
-Indexes and arithmetic that the compiler couldn't show to be safe are checked at run time.
+Indexes, arithmetic and preconditions that the compiler couldn't show to be safe are checked at run
+time. It isn't proved that those checks never fail.
+
+The claims are at the top of the functions that they're about, and src/proofs/ has the longer steps.
