@@ -110,18 +110,32 @@ test "lenses in a honeycomb are refused, whichever way it's turned" {
   expect find(white) fails :staggered
 }
 
-fn rotated(radians: F64) -> Picture {
-  paint(gray(120, 120), (x, y, _) => {
-    across = Lenses { spacing: 8.0, offset: radians * F64(y - 60) }
-    down = Lenses { spacing: 8.0, offset: -radians * F64(x - 60) }
-    (250.0 * light(across, down, x, y)).to_int_clamped(0, 255)
+// The lenses are turned about the middle of the picture, where they keep their places.
+fn turned_wall(shape: Shape, x: Lenses, y: Lenses, radians: F64) -> Picture {
+  paint(shape, (column, row, _) => {
+    across = Lenses { ..x, offset: x.offset + radians * F64(row - shape.height / 2) }
+    down = Lenses { ..y, offset: y.offset - radians * F64(column - shape.width / 2) }
+    (250.0 * light(across, down, column, row)).to_int_clamped(0, 255)
   })
 }
 
+fn rotated(width: Int, height: Int, radians: F64) -> Picture {
+  turned_wall(gray(width, height), lenses(8, 0), lenses(8, 0), radians)
+}
+
 test "a rotated grid is refused, unless it stays within a pixel" {
-  expect find(rotated(each(-0.04, 0.012, 0.03, 0.09))) fails :rotated
+  expect find(rotated(120, 120, each(-0.04, 0.012, 0.03, 0.09))) fails :rotated
   axis = Axis { spacing: 8, offset: 0, count: 15 }
-  expect find(rotated(0.005)) == Grid { x: axis, y: axis }
+  expect find(rotated(120, 120, 0.005)) == Grid { x: axis, y: axis }
+}
+
+test "a rotated grid is refused if only its long side drifts by over a pixel" {
+  (width, height) = each((800, 80), (80, 800))
+  expect find(rotated(width, height, 0.008)) fails :rotated
+}
+
+test "a rotated grid is refused if it drifts by a whole cluster in each half of the picture" {
+  expect find(rotated(640, 360, each(0.042, 0.047))) fails :rotated
 }
 
 test "the guess is right for a clean picture, and a wrong one does no harm" {
