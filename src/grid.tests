@@ -138,6 +138,48 @@ test "a rotated grid is refused if it drifts by a whole cluster in each half of 
   expect find(rotated(640, 360, each(0.042, 0.047))) fails :rotated
 }
 
+// `drift` is how many pixels a line of lenses strays, from one end of the longer side to the other.
+// NOTES.md allows about 1, or an eighth of the spacing.
+fn expect_own_grid_or_refusal(grid: Grid, drift: F64) {
+  Grid { x, y } = grid
+  shape = gray(x.end(), y.end())
+  radians = drift / F64(max(shape.width, shape.height))
+  white = turned_wall(shape, lenses(x.spacing, x.offset), lenses(y.spacing, y.offset), radians)
+  allowed = max(1.0, F64(max(x.spacing, y.spacing)) / 8.0)
+  found = find(white) catch _ {
+    expect drift.abs() > 0.6
+    return
+  }
+
+  expect found == grid and drift.abs() < 1.5 * allowed
+}
+
+type ManyClusters = Int where 6 <= it <= 40
+
+test "no grid is given that the lenses stray from, whatever the frame's shape and the angle" (
+  spacing: Spacing,
+  across: ManyClusters,
+  down: ManyClusters,
+  margins: [u8; 2],
+  turn: i8,
+) {
+  set_time_limit(120s)
+  grid = Grid {
+    x: Axis { spacing, offset: Int(margins[0]) % spacing, count: across },
+    y: Axis { spacing, offset: Int(margins[1]) % spacing, count: down },
+  }
+
+  // This goes up to five clusters, and is under three pixels about half the time.
+  expect_own_grid_or_refusal(grid, F64(5 * spacing) * (F64(turn) / 128.0).powi(5))
+}
+
+test "no angle is missed, in steps of a quarter of a pixel" {
+  (long, short) =
+    (Axis { spacing: 6, offset: 1, count: 48 }, Axis { spacing: 6, offset: 4, count: 27 })
+  grid = each(Grid { x: long, y: short }, Grid { x: short, y: long })
+  expect_own_grid_or_refusal(grid, F64(each(0..120)) / 4.0)
+}
+
 test "the guess is right for a clean picture, and a wrong one does no harm" {
   clean = white_wall(gray(700, 17), lenses(7, 3), lenses(5, 1))
   grid = Grid {
