@@ -4,9 +4,9 @@
 // each cluster, and so do the sums of its rows. The two directions are worked out separately.
 import math { tau }
 import parallel
-import ./picture { Side }
+import ./picture { Shape, Side }
 import ./source { Source, Unreadable }
-import ./survey { Run, is_light_of }
+import ./survey { Survey, is_light_of }
 
 // Along one direction, there are `count` complete clusters, and the first starts at `offset`.
 pub data Axis { spacing: Side, offset: Size, count: Side } where offset < spacing
@@ -43,6 +43,10 @@ const min_contrast_percent = 5
 // Dust and noise make a square grid's clusters unlike too, but by less than this.
 const max_stagger_percent = 10
 
+// Dark corners can make the spots twice as clear in the middle as in the whole picture. A drift
+// that the halves miss makes them at least five times as clear.
+const max_smear = 3.0
+
 // Some of the sums depend on the grid, which depends on the others. So they're all taken for a
 // guess, and the picture is only read again if that was wrong. The guess never affects the answer.
 pub fn calibrate(white: Source) -> Calibration fails NoGrid | Unreadable {
@@ -57,20 +61,19 @@ pub fn calibrate(white: Source) -> Calibration fails NoGrid | Unreadable {
 
   guessed = guess(white)
   var sums = survey.take_for(white, guessed)
-  y = find_axis(sums.rows, white.shape.width)
-  x = find_axis(
-    List.filled_by(sums.top.size, i => sums.top[i] + sums.bottom[i]),
-    white.shape.height,
-  )
+  y = find_axis(added(sums.left, sums.right), white.shape.width)
+  x = find_axis(added(sums.top, sums.bottom), white.shape.height)
   grid = Grid { x, y }
   if grid != guessed { sums = survey.take_for(white, grid) }
 
   if is_staggered(sums.by_phase, x, y) { fail NoGrid.staggered }
-  if is_displaced(differences(sums.top), differences(sums.bottom), x.spacing) {
-    fail NoGrid.rotated
-  }
+  if is_rotated(white, sums, grid) { fail NoGrid.rotated }
 
   Calibration { grid, light: sums.light }
+}
+
+fn added(first: [Int], second: [Int]) -> List<Int> {
+  List.filled_by(first.size, i => first[i] + second[i])
 }
 
 const patch_side = 256
@@ -79,9 +82,9 @@ const patch_side = 256
 fn guess(white: Source) -> Grid {
   (width, height) = (min(white.shape.width, patch_side), min(white.shape.height, patch_side))
   (left, top) = ((white.shape.width - width) / 2, (white.shape.height - height) / 2)
-  sums = survey.sum_run(white, left, width, Run { first: top, step: 1, count: height })
+  sums = survey.sum_patch(white, left, top, width, height)
   Grid {
-    x: guess_axis(sums.columns.map(sum => Int(sum)), left, white.shape.width),
+    x: guess_axis(sums.columns, left, white.shape.width),
     y: guess_axis(sums.rows, top, white.shape.height),
   }
 }
@@ -111,6 +114,33 @@ fn is_staggered(by_phase: [List<Int>], x: Axis, y: Axis) -> Bool {
   }
 
   unlike * 100 > total * max_stagger_percent
+}
+
+// A turn shows most along the longer side, so both directions are checked. The picture's halves
+// show a slight one, but they agree again once the spots have drifted by a whole cluster in each.
+// By then the spots are smeared in its sums, though they're still clear in one line of lenses.
+fn is_rotated(white: Source, sums: Survey, grid: Grid) -> Bool {
+  Grid { x, y } = grid
+  Shape { width, height, .. } = white.shape
+  if is_displaced(differences(sums.top), differences(sums.bottom), x.spacing)
+      or is_displaced(differences(sums.left), differences(sums.right), y.spacing) {
+    return true
+  }
+
+  across = survey.sum_patch(white, 0, y.middle_start(), width, y.spacing).columns
+  down = survey.sum_patch(white, x.middle_start(), 0, x.spacing, height).rows
+  is_smeared(added(sums.top, sums.bottom), across, y.count, x.spacing)
+    or is_smeared(added(sums.left, sums.right), down, x.count, y.spacing)
+}
+
+fn Axis.middle_start(self) -> Size { @offset + @count / 2 * @spacing }
+
+// Whether the spots are far clearer in one line of lenses than in the sums of all the `lines`.
+fn is_smeared(whole: [Int], line: [Int], lines: Side, period: Side) -> Bool {
+  // A line that's in shadow holds only noise, which mustn't count for more because it's dark.
+  gain = min(F64(whole.sum()) / F64(max(line.sum(), 1)), F64(lines))
+  gain * wave_in(differences(line), period).strength
+    > max_smear * wave_in(differences(whole), period).strength
 }
 
 // These leave out the slow fading of the whole picture toward its edges.
@@ -234,12 +264,15 @@ fn count_spots(cluster: [Int], margin: Int) -> Int {
 // spot's middle a little too, so that's allowed more.
 fn is_displaced(first: [F64], second: [F64], period: Side) -> Bool {
   if first.size < period or second.size < period { return false }
-  turns = (phase_of(first, period) - phase_of(second, period)) / tau
+  turns = (wave_in(first, period).phase - wave_in(second, period).phase) / tau
   (turns - turns.round()).abs() * F64(period) > max(0.5, F64(period) / 16.0)
 }
 
-// The angle at which the wave of this period peaks, over the whole periods.
-fn phase_of(values: [F64], period: Side) -> F64 {
+// `phase` is the angle at which it peaks.
+data Wave { phase: F64, strength: F64 }
+
+// The wave of this period, over the whole periods.
+fn wave_in(values: [F64], period: Side) -> Wave {
   wave = List.filled_by(period, i => {
     angle = tau * F64(i) / F64(period)
     (angle.cos(), angle.sin())
@@ -253,7 +286,7 @@ fn phase_of(values: [F64], period: Side) -> F64 {
     }
   }
 
-  sines.atan2(cosines)
+  Wave { phase: sines.atan2(cosines), strength: sines.hypot(cosines) }
 }
 
 // Where to cut the period so that its light is nearest to the middle of the cluster.

@@ -1,4 +1,4 @@
-// Takes all the sums of the white picture that are needed, in one reading of it.
+// Takes the sums of the white picture: those of all of it in one reading, and those of a patch.
 part proofs/survey
 
 import cores
@@ -9,9 +9,10 @@ import ./source { Source }
 
 // Only `by_phase` and `light` depend on the grid that it was taken for.
 pub data Survey {
-  rows: List<Int>,
   top: List<Int>,  // each column's sum over the top half of the picture
   bottom: List<Int>,
+  left: List<Int>,  // each row's sum over the left half
+  right: List<Int>,
 
   // For each row of a block of 2 by 2 clusters, its sums over all such blocks. Across, the blocks
   // start at the picture's edge.
@@ -26,9 +27,10 @@ const max_run_rows = 256
 type RunRows = Int where 1 <= it <= max_run_rows
 
 // `count` rows that start at `first` and are `step` apart.
-pub data Run { first: Size, step: Size, count: RunRows }
+data Run { first: Size, step: Size, count: RunRows }
 
-pub data RunSums { rows: List<Int>, columns: List<u32> }
+// Each row's sums over its left and right halves, and each column's sum.
+data RunSums { rows: List<(Int, Int)>, columns: List<u32> }
 
 // The view at this row and column of the clusters, in the white picture whose file is `file`.
 pub spec data WhiteView { white: Source, file: List<u8>, grid: Grid, row: Int, column: Int }
@@ -67,7 +69,7 @@ pub spec fn view_at(white: Source, file: [u8], grid: Grid, index: Int) -> WhiteV
 pub fn take_for(white: Source, grid: Grid) -> Survey {
   require grid.x.end() <= white.shape.width, grid.y.end() <= white.shape.height
   claim if succeeds {
-    result.rows.size == white.shape.height and result.top.size == white.shape.width
+    result.left.size == white.shape.height and result.top.size == white.shape.width
   }
 
   claim every file: List<u8> {
@@ -75,9 +77,10 @@ pub fn take_for(white: Source, grid: Grid) -> Survey {
   }
 
   empty = Survey {
-    rows: List.filled(white.shape.height, 0),
     top: List.filled(white.shape.width, 0),
     bottom: List.filled(white.shape.width, 0),
+    left: List.filled(white.shape.height, 0),
+    right: List.filled(white.shape.height, 0),
     by_phase: List.filled(2 * grid.y.spacing, List.filled(2 * grid.x.spacing, 0)),
     light: List.filled(grid.x.spacing * grid.y.spacing, 0),
   }
@@ -162,7 +165,7 @@ fn runs_of(height: Side, axis: Axis) -> List<Run> {
 }
 
 fn Survey.add(edit self, grid: Grid, run: Run, sums: RunSums) {
-  claim @rows.size == old @rows.size
+  claim @left.size == old @left.size
     and @top.size == old @top.size
     and @light.size == old @light.size
   claim every i in 0..@light.size {
@@ -176,8 +179,12 @@ fn Survey.add(edit self, grid: Grid, run: Run, sums: RunSums) {
   }
 
   Grid { x, y } = grid
-  for i, sum in sums.rows { @rows[run.first + i * run.step] = sum }
-  edit half = if run.first < @rows.size / 2 { @top } else { @bottom }
+  for i, (left, right) in sums.rows {
+    @left[run.first + i * run.step] = left
+    @right[run.first + i * run.step] = right
+  }
+
+  edit half = if run.first < @left.size / 2 { @top } else { @bottom }
   add_periods(sums.columns, edit half)
 
   phase = (run.first - y.offset).floor_mod(2 * y.spacing)
@@ -202,8 +209,23 @@ fn add_periods(sums: [u32], edit totals: [Int]) {
   }
 }
 
+pub data PatchSums { rows: List<Int>, columns: List<Int> }
+
+// Adds up the rows and the columns of a rectangle.
+pub fn sum_patch(white: Source, left: Size, top: Size, width: Side, height: Side) -> PatchSums {
+  var patch = PatchSums { rows: [], columns: List.filled(width, 0) }
+  for first in top..top + height by max_run_rows {
+    run = Run { first, step: 1, count: min(top + height - first, max_run_rows) }
+    sums = sum_run(white, left, width, run)
+    for halves in sums.rows { patch.rows.push(halves.0 + halves.1) }
+    add_periods(sums.columns, edit patch.columns)
+  }
+
+  patch
+}
+
 // Adds up the rows and the columns of a run, in `width` columns from `left` on.
-pub fn sum_run(white: Source, left: Size, width: Side, run: Run) -> RunSums {
+fn sum_run(white: Source, left: Size, width: Side, run: Run) -> RunSums {
   claim if succeeds {
     result.rows.size == run.count and result.columns.size == width
   }
@@ -216,7 +238,8 @@ pub fn sum_run(white: Source, left: Size, width: Side, run: Run) -> RunSums {
 
   spec channels = white.shape.color.channels
   var bytes = List.filled(width * white.shape.pixel_bytes(), u8(0))
-  var sums = List.filled(width * white.shape.color.channels, u32(0)), rows = List<Int>()
+  var sums = List.filled(width * white.shape.color.channels, u32(0)), rows = List<(Int, Int)>()
+  middle = width / 2 * white.shape.color.channels
   for i in 0..run.count {
     invariant rows.size == i
       and sums.size == width * channels
@@ -244,9 +267,9 @@ pub fn sum_run(white: Source, left: Size, width: Side, run: Run) -> RunSums {
 
     rows.push(
       if white.shape.is_deep() {
-        add_row<2>(bytes, edit sums)
+        add_halves<2>(bytes, middle, edit sums)
       } else {
-        add_row<1>(bytes, edit sums)
+        add_halves<1>(bytes, middle, edit sums)
       }
     )
   }
@@ -265,6 +288,20 @@ pub fn sum_run(white: Source, left: Size, width: Side, run: Run) -> RunSums {
   }
 
   RunSums { rows, columns: if white.shape.color is :rgb { join_channels(sums) } else { sums } }
+}
+
+// Adds each sample to its place in `sums`, and returns the totals before and from `middle`.
+fn add_halves<sample_bytes>(bytes: [u8], middle: Size, edit sums: [u32]) -> (Int, Int) {
+  require bytes.size == sample_bytes * sums.size, middle <= sums.size
+  claim every i in 0..sums.size {
+    if (old sums)[i] <= 65_535 * max_run_rows {
+      sums[i] == (old sums)[i] + sample_in(bytes, sample_bytes, i)
+    }
+  }
+
+  left = add_row<sample_bytes>(bytes[..sample_bytes * middle], edit sums[..middle])
+  right = add_row<sample_bytes>(bytes[sample_bytes * middle..], edit sums[middle..])
+  (left, right)
 }
 
 // The most samples that are sure to add up within a u32.

@@ -4,9 +4,10 @@ import ./samples { Depth, noise, paint, sample_at, source_of }
 fn plain_survey(white: Picture, grid: Grid) -> Survey {
   Shape { width, height, color, .. } = white.shape
   var survey = Survey {
-    rows: List.filled(height, 0),
     top: List.filled(width, 0),
     bottom: List.filled(width, 0),
+    left: List.filled(height, 0),
+    right: List.filled(height, 0),
     by_phase: List.filled(2 * grid.y.spacing, List.filled(2 * grid.x.spacing, 0)),
     light: List.filled(grid.x.spacing * grid.y.spacing, 0),
   }
@@ -14,7 +15,7 @@ fn plain_survey(white: Picture, grid: Grid) -> Survey {
   for y in 0..height {
     for x in 0..width {
       light = List.filled_by(color.channels, channel => sample_at(white, x, y, channel)).sum()
-      survey.rows[y] += light
+      if x < width / 2 { survey.left[y] += light } else { survey.right[y] += light }
       if y < height / 2 { survey.top[x] += light } else { survey.bottom[x] += light }
 
       (across, down) = (x - grid.x.offset, y - grid.y.offset)
@@ -55,7 +56,7 @@ test "the survey matches a plain version, for any grid" (
 }
 
 test "the brightest samples add up in a very long row, and in many runs" {
-  (width, height) = each((stretch_size / 3 + 9, 1), (1, 4 * max_run_rows + 7))
+  (width, height) = each((2 * (stretch_size / 3 + 9), 1), (1, 4 * max_run_rows + 7))
   white = paint(Shape { width, height, color: :rgb, max_value: 65_535 }, (_, _, _) => 65_535)
   grid = Grid {
     x: Axis { spacing: 1, offset: 0, count: width },
@@ -63,4 +64,23 @@ test "the brightest samples add up in a very long row, and in many runs" {
   }
 
   expect take_for(source_of(white), grid) == plain_survey(white, grid)
+}
+
+test "a patch's sums are of just its own pixels, even if it takes several runs" (
+  color: Color,
+  depth: Depth,
+  seed: u64,
+) {
+  white = noise(Shape { width: 8, height: 300, color, max_value: depth.max_value }, seed)
+  (left, top, width, height) = each((0, 0, 8, 300), (2, 7, 5, max_run_rows + 1), (7, 299, 1, 1))
+  var plain = PatchSums { rows: List.filled(height, 0), columns: List.filled(width, 0) }
+  for y in 0..height {
+    for x in 0..width {
+      light = List.filled_by(color.channels, c => sample_at(white, left + x, top + y, c)).sum()
+      plain.rows[y] += light
+      plain.columns[x] += light
+    }
+  }
+
+  expect sum_patch(source_of(white), left, top, width, height) == plain
 }
