@@ -110,6 +110,33 @@ test "lenses in a honeycomb are refused, whichever way it's turned" {
   expect find(white) fails :staggered
 }
 
+// Round spots of even brightness, in lines that are `down` apart. Every other line is moved along
+// by `stagger` of the spacing. A spot is `fill` times as wide as the spacing.
+data Discs { across: Int, down: Int, stagger: F64, fill: F64, black: Int, is_turned: Bool = false }
+
+fn Discs.level(self, x: Int, y: Int) -> Int {
+  var lit = 0.0
+  for line in y / @down - 1..=y / @down + 1 {
+    place = (F64(x) + 0.5) / F64(@across) + @stagger * F64(line.floor_mod(2))
+    distance = ((place - place.floor() - 0.5) * F64(@across)).hypot(
+      F64(y) + 0.5 - (F64(line) + 0.5) * F64(@down)
+    )
+    lit = max(lit, (@fill * F64(@across) / 2.0 - distance + 0.5).clamp(0.0, 1.0))
+  }
+
+  @black + (200.0 * lit).to_int_clamped(0, 200)
+}
+
+fn Discs.wall(self, width: Int, height: Int) -> Picture {
+  if @is_turned { return paint(gray(height, width), (x, y, _) => @level(y, x)) }
+  paint(gray(width, height), (x, y, _) => @level(x, y))
+}
+
+test "a honeycomb of flat spots isn't taken for a grid of half its spacing" {
+  discs = Discs { across: 20, down: 20, stagger: 0.5, fill: 0.9, black: 30 }
+  expect find(discs.wall(240, 200)) fails :staggered
+}
+
 // The lenses are turned about the middle of the picture, where they keep their places.
 fn turned_wall(shape: Shape, x: Lenses, y: Lenses, radians: F64) -> Picture {
   paint(shape, (column, row, _) => {
