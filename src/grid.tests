@@ -137,6 +137,42 @@ test "a honeycomb of flat spots isn't taken for a grid of half its spacing" {
   expect find(discs.wall(240, 200)) fails :staggered
 }
 
+type DiscSpacing = Int where 4 <= it <= 24
+type DiscCount = Int where 3 <= it <= 12
+type FillPercent = Int where 60 <= it <= 100
+type BlackLevel = Int where 0 <= it <= 55
+
+test "the same spots give the camera's grid if they're in line, and a refusal if they're staggered" (
+  spacing: DiscSpacing,
+  across: DiscCount,
+  down: DiscCount,
+  fill: FillPercent,
+  black: BlackLevel,
+  is_packed: Bool,
+  is_turned: Bool,
+) {
+  square = Discs {
+    across: spacing,
+    down: spacing,
+    stagger: 0.0,
+    fill: F64(fill) / 100.0,
+    black,
+    is_turned,
+  }
+
+  (x, y) = (Axis { spacing, offset: 0, count: across }, Axis { spacing, offset: 0, count: down })
+  expect find(square.wall(x.end(), y.end()))
+    == if is_turned { Grid { x: y, y: x } } else { Grid { x, y } }
+
+  staggered = Discs {
+    ..square,
+    down: if is_packed { (7 * spacing + 4) / 8 } else { spacing },
+    stagger: each(0.5, 1.0 / 3.0),
+  }
+
+  expect find(staggered.wall(x.end(), down * staggered.down)) fails _
+}
+
 // The lenses are turned about the middle of the picture, where they keep their places.
 fn turned_wall(shape: Shape, x: Lenses, y: Lenses, radians: F64) -> Picture {
   paint(shape, (column, row, _) => {
