@@ -40,8 +40,9 @@ const near_best = 0.75
 // A pattern that's fainter than this is taken for the sensor's own stripes.
 const min_contrast_percent = 5
 
-// Dust and noise make a square grid's clusters unlike too, but by less than this.
-const max_stagger_percent = 10
+// Dust and noise make a square grid's clusters unlike too, but by less than this share of their
+// pattern.
+const max_stagger = 0.25
 
 // Dark corners can make the spots twice as clear in the middle as in the whole picture. A drift
 // that the halves miss makes them at least five times as clear.
@@ -98,22 +99,30 @@ fn guess_axis(patch_sums: [Int], patch_start: Size, side: Side) -> Axis {
   Axis { spacing: axis.spacing, offset, count: (side - offset) / axis.spacing }
 }
 
-// In a honeycomb each line of lenses fills the gaps of the one before, so its sums repeat twice as
-// often as the lenses do. The clusters that this gives are unlike in the way that a chessboard's
-// squares are. That's looked for along their top and middle rows, as either may happen to hide it.
+// In a honeycomb each line of lenses fills the gaps of the one before. Whichever spacing its sums
+// give, the four clusters of a block are then unlike each other. Each pixel of a cluster is split
+// into what the four have in common, and how they differ across, down and like a chessboard.
 fn is_staggered(by_phase: [List<Int>], x: Axis, y: Axis) -> Bool {
-  var unlike = 0, total = 0
-  for row in [0, y.spacing / 2] {
-    even = by_phase[row]
-    odd = by_phase[row + y.spacing]
+  var common = List<F64>(), across = List<F64>(), down = List<F64>(), chessboard = 0.0
+  for row in 0..y.spacing {
+    (upper, lower) = (by_phase[row], by_phase[row + y.spacing])
     for i in 0..x.spacing {
-      unlike += (even[i] + odd[i + x.spacing] - odd[i] - even[i + x.spacing]).abs()
+      (a, b, c, d) = (upper[i], upper[i + x.spacing], lower[i], lower[i + x.spacing])
+      common.push(F64(a + b + c + d))
+      across.push(F64(a - b + c - d))
+      down.push(F64(a + b - c - d))
+      chessboard += F64(a - b - c + d).powi(2)
     }
-
-    total += even.sum() + odd.sum()
   }
 
-  unlike * 100 > total * max_stagger_percent
+  // Variations leave out the black level, and the fading from one cluster to the next.
+  variation(across) + variation(down) + chessboard > max_stagger * variation(common)
+}
+
+// The sum of the squared distances from the mean.
+fn variation(values: [F64]) -> F64 {
+  mean = values.sum() / F64(values.size)
+  values.sum(value => (value - mean).powi(2))
 }
 
 // A turn shows most along the longer side, so both directions are checked. The picture's halves
