@@ -243,6 +243,22 @@ test "no angle is missed, in steps of a quarter of a pixel" {
   expect_own_grid_or_refusal(grid, F64(each(0..120)) / 4.0)
 }
 
+// Small lenses that are turned a long way, with dark corners.
+fn far_turned_wall(spacing: Int, degrees: F64) -> Picture {
+  (sine, cosine) = (degrees.to_radians().sin(), degrees.to_radians().cos())
+  paint(gray(200, 200), (x, y, _) => {
+    (u, v) = (F64(x) - 99.5, F64(y) - 99.5)
+    across = Lenses { spacing: F64(spacing), offset: 0.5 - u * cosine - v * sine }
+    down = Lenses { spacing: F64(spacing), offset: 0.5 + u * sine - v * cosine }
+    wall = 250.0 * (1.0 - 0.6 * (u * u + v * v) / 20_000.0)
+    (wall * light(across, down, 0, 0)).round().to_int_clamped(0, 255)
+  })
+}
+
+test "the ripples of a rotated grid aren't taken for wide clusters" {
+  expect find(far_turned_wall(4, 30.0)) fails _
+}
+
 test "the guess is right for a clean picture, and a wrong one does no harm" {
   clean = white_wall(gray(700, 17), lenses(7, 3), lenses(5, 1))
   grid = Grid {
