@@ -259,6 +259,11 @@ test "the ripples of a rotated grid aren't taken for wide clusters" {
   expect find(far_turned_wall(4, 30.0)) fails _
 }
 
+test "small lenses are refused at every angle, in steps of a quarter of a degree" {
+  set_time_limit(120s)
+  expect find(far_turned_wall(each(3, 4, 5), F64(each(4..=180)) / 4.0)) fails _
+}
+
 test "the guess is right for a clean picture, and a wrong one does no harm" {
   clean = white_wall(gray(700, 17), lenses(7, 3), lenses(5, 1))
   grid = Grid {
