@@ -68,7 +68,7 @@ pub fn calibrate(white: Source) -> Calibration fails NoGrid | Unreadable {
   if grid != guessed { sums = survey.take_for(white, grid) }
 
   if is_staggered(sums.by_phase, x, y) { fail NoGrid.staggered }
-  if is_rotated(white, sums, grid) { fail NoGrid.rotated }
+  if is_rotated(white, sums, grid) or has_many_spots(sums.light, x) { fail NoGrid.rotated }
 
   Calibration { grid, light: sums.light }
 }
@@ -150,6 +150,15 @@ fn is_smeared(whole: [Int], line: [Int], lines: Side, period: Side) -> Bool {
   gain = min(F64(whole.sum()) / F64(max(line.sum(), 1)), F64(lines))
   gain * wave_in(differences(line), period).strength
     > max_smear * wave_in(differences(whole), period).strength
+}
+
+// The sums of small lenses that are turned a long way can ripple with a period of many lenses. A
+// row through one real spot meets it once, or twice if it's a ring.
+fn has_many_spots(light: [Int], x: Axis) -> Bool {
+  peak = light.find_max_by(sum => sum) else panic("a cluster isn't empty")
+  row = light.chunk(peak / x.spacing, x.spacing)
+  darkest = light.min() else panic("a cluster isn't empty")
+  count_spots(row, (light[peak] - darkest) / 2) > 2
 }
 
 // These leave out the slow fading of the whole picture toward its edges.

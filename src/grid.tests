@@ -264,6 +264,14 @@ test "small lenses are refused at every angle, in steps of a quarter of a degree
   expect find(far_turned_wall(each(3, 4, 5), F64(each(4..=180)) / 4.0)) fails _
 }
 
+test "noise on flat spots that touch isn't taken for more spots" (seed: u64) {
+  discs = Discs { across: 15, down: 15, stagger: 0.0, fill: 1.05, black: 10 }
+  grain = noise(gray(60, 60), seed)
+  white = paint(gray(60, 60), (x, y, _) => discs.level(x, y) + sample_at(grain, x, y, 0) / 16)
+  axis = Axis { spacing: 15, offset: 0, count: 4 }
+  expect find(white) == Grid { x: axis, y: axis }
+}
+
 test "the guess is right for a clean picture, and a wrong one does no harm" {
   clean = white_wall(gray(700, 17), lenses(7, 3), lenses(5, 1))
   grid = Grid {
