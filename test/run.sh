@@ -45,6 +45,10 @@ ln results/views/view-01-01.pgm hard.pgm
 expect_exit 0 "$PROGRAM" weave --from results --out hard.pgm
 printf 'P5\n2 2\n255\nhkz2' | cmp - results/views/view-01-01.pgm
 
+# This is how a shell passes <(command).
+cat raw.pgm | expect_exit 0 "$PROGRAM" refocus /dev/fd/3 white.pgm --out piped 3<&0
+cmp piped/refocused.pgm ./refocused.pgm
+
 expect_exit 2 "$PROGRAM" refocus missing white.pgm --out results
 expect_text err 'no such file or folder'
 
