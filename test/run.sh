@@ -45,9 +45,29 @@ ln results/views/view-01-01.pgm hard.pgm
 expect_exit 0 "$PROGRAM" weave --from results --out hard.pgm
 printf 'P5\n2 2\n255\nhkz2' | cmp - results/views/view-01-01.pgm
 
-# This is how a shell passes <(command).
-cat raw.pgm | expect_exit 0 "$PROGRAM" refocus /dev/fd/3 white.pgm --out piped 3<&0
-cmp piped/refocused.pgm ./refocused.pgm
+# Any picture may go through any kind of pipe. /dev/fd/3 is how a shell passes <(command).
+for pipe in /dev/fd/3 /dev/stdin; do
+  cat raw.pgm | expect_exit 0 "$PROGRAM" refocus $pipe white.pgm --out piped 3<&0
+  cmp piped/refocused.pgm refocused.pgm
+  cat white.pgm | expect_exit 0 "$PROGRAM" refocus raw.pgm $pipe --out piped 3<&0
+  cmp piped/refocused.pgm refocused.pgm
+done
+
+for pipe in /dev/fd/3 /dev/stdout; do
+  "$PROGRAM" weave --from piped --out $pipe 3>&1 | cmp - raw.pgm
+done
+
+mkfifo named
+timeout 20 sh -c 'cat raw.pgm > named' &
+expect_exit 0 "$PROGRAM" refocus named white.pgm --out piped
+cmp piped/refocused.pgm refocused.pgm
+timeout 20 "$PROGRAM" weave --from piped --out named &
+timeout 20 cmp named raw.pgm
+wait $!
+
+# A result that's passed by its descriptor is still safe.
+expect_exit 2 "$PROGRAM" refocus /dev/fd/3 white.pgm --out piped 3< piped/refocused.pgm
+expect_text err 'is where the results go'
 
 expect_exit 2 "$PROGRAM" refocus missing white.pgm --out results
 expect_text err 'no such file or folder'
