@@ -39,6 +39,9 @@ fn is_view_name(name: Str) -> Bool {
 
 // Whether saving to the folder could replace or remove this file.
 pub fn would_replace(folder: Path, file: Path) -> Bool {
+  // A pipe holds nothing to lose, and one from a shell has no path that could be compared.
+  if io.stat(file)?.kind == :pipe { return false }
+
   io.is_within(file, views_path(folder))
     or io.is_within(file, report_path(folder))
     or Color.all.any(color => io.is_within(file, refocused_path(folder, color)))
