@@ -182,6 +182,15 @@ test "weave refuses a folder that was tampered with, and won't write over it" wi
   })
 }
 
+test "weave refuses a report that ends in the middle of its spacing" with scenarios {
+  with_tool(() => {
+    write_file("tall", white_wall(gray(12, 48), lenses(3, 0), lenses(12, 0)).file)
+    expect run_command("refocus tall tall -o o --reach 0").stdout.starts_with("spacing: 3x12\n")
+    write_file("o/report.txt", "spacing: 3x1")
+    expect_unweavable("its report.txt has no spacing")
+  })
+}
+
 fn expect_unweavable(reason: Str) {
   expect run_command("weave --from o -o woven") == refusal(1, "can't weave o: {reason}")
   expect not io.exists("woven")
