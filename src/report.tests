@@ -36,6 +36,20 @@ test "the whole report" {
     """
 }
 
+type AnySpacing = Int where 3 <= it <= 24
+
+test "a report gives its run's spacing, and no other wherever it's cut" (
+  x: AnySpacing,
+  y: AnySpacing,
+) {
+  white = white_wall(gray(3 * x, 3 * y), lenses(x, 0), lenses(y, 0))
+  text = full(unpicked(white, white, Choices { reach: 0 }))
+  expect spacing_in(text) == Spacing { x, y }
+  for size in 0..text.size {
+    if spacing_in(text.first_bytes(size)) is some(found) { expect found == Spacing { x, y } }
+  }
+}
+
 fn warning_for(raw: Picture, reach: Int) -> Text {
   white = white_wall(raw.shape, lenses(5, 0), lenses(5, 0))
   copy (warning(unpicked(raw, white, Choices { reach })) else "")
