@@ -27,9 +27,10 @@ pub fn full(done: Unpicked) -> Text {
     """
 }
 
-// Reads the spacing back from a report's first line.
+// Reads the spacing back from a report's first line, which has to be whole.
 pub fn spacing_in(report: Str) -> Spacing? {
-  (x, y) = (try report.cut('\n').0.strip_prefix("spacing: ")).cut('x')
+  (line, some(_)) = report.cut('\n') else return none
+  (x, y) = (try line.strip_prefix("spacing: ")).cut('x')
   Spacing { x: try Side.of(try x.to_int()), y: try Side.of(try (try y).to_int()) }
 }
 
