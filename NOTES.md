@@ -2,11 +2,18 @@
 
 ## Open questions about the spec
 - **What file is a "raw frame"?** Taken to be a binary PGM or PPM of up to 16 bits, which raw
-  converters and ffmpeg write. A Bayer mosaic has to be demosaiced first, and isn't detected.
+  converters and ffmpeg write. A Bayer mosaic has to be demosaiced first, and isn't detected. With
+  an even spacing it's accepted, and many red and blue views count as dark. Should it be refused?
 - **How are the lenses laid out?** Taken to be in rows and columns that follow the sensor's, each
   making one bright spot. Honeycombs and rotated arrays are refused, and a mirror lens's rings may be.
+- **Must the lenses light the whole frame?** A white picture whose lit circle is only about half as
+  wide as the frame is refused as having no grid, so both pictures have to be cropped first.
 - **How dark is "too dark"?** Taken to be under half as bright as the brightest view. The user can
-  choose another share. The sensor's black level isn't subtracted.
+  choose another share. The sensor's black level isn't subtracted, and an overexposed white picture
+  isn't noticed. Both let in views that are really dark: 45 and 61 of 81 in one trial, where 37 were
+  bright. Should there be an option for the first, and a warning for the second?
+- **May a run replace a file that it didn't write?** It does if that has a result's name, such as the
+  user's own report.txt with `--out .`. It could refuse such a folder instead.
 - **In whose pixels is the area marked?** In a view's, since that's the picture the user can look at.
 
 ## Rules that must always hold
@@ -27,15 +34,17 @@
 - The spacing may differ across and down. It's at least 2, and the picture is at least twice that long.
 - A side is at most 2^30 pixels, and a spacing over 1,024 is only found if it's at most the other side.
 - A white picture is refused if its grid has under 5% contrast, or drifts by over about a pixel from
-  edge to edge (an eighth of the spacing, if that's more).
+  edge to edge (an eighth of the spacing, if that's more) along either side. So is one whose
+  neighboring clusters are unlike, which noise can cause if there are only a few and they're dim.
 - Incomplete clusters along the edges are dropped.
 - Views are shifted by whole pixels, and repeat their edge pixels where a shift goes past them.
 - The refocused picture is scaled to be as bright as the brightest view, and highlights clip.
 - Of equally sharp settings, the focus nearest 0 wins, and then the negative one.
 - A warning is printed if every focus is equally sharp, or if the sharpest is at the end of the range.
-- A run replaces an earlier run's views, refocused picture and report, and leaves other files alone.
-  Runs on one folder take turns.
+- A run replaces an earlier run's views, refocused picture and report, and leaves files of other names
+  alone. Runs on one folder take turns.
 - A run that's cut short may leave a part of a view, but never with a report.
 - Pictures are read as they're needed. One whose size or time changes while it's in use is refused
   with exit code 2, even if it then looks damaged. An earlier run's results may be gone by then.
 - `weave` needs the folder's report.txt, which gives the spacing and shows that the run finished.
+  It trusts that spacing and the views, so it doesn't notice if the user has edited or swapped them.
