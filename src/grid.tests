@@ -137,6 +137,19 @@ test "a honeycomb of flat spots isn't taken for a grid of half its spacing" {
   expect find(discs.wall(240, 200)) fails :staggered
 }
 
+test "a honeycomb of small spots isn't taken for a grid of a quarter of its spacing" {
+  discs = Discs {
+    across: 12,
+    down: 12,
+    stagger: 0.5,
+    fill: 0.6,
+    black: 0,
+    is_turned: each(false, true),
+  }
+
+  expect find(discs.wall(36, 48)) fails :staggered
+}
+
 type DiscSpacing = Int where 4 <= it <= 24
 type DiscCount = Int where 3 <= it <= 12
 type FillPercent = Int where 60 <= it <= 100
@@ -257,6 +270,10 @@ fn far_turned_wall(spacing: Int, degrees: F64) -> Picture {
 
 test "the ripples of a rotated grid aren't taken for wide clusters" {
   expect find(far_turned_wall(4, 30.0)) fails _
+}
+
+test "lenses that are turned onto another grid of whole pixels are refused" {
+  expect find(far_turned_wall(3, 36.87)) fails _
 }
 
 test "small lenses are refused at every angle, in steps of a quarter of a degree" {
