@@ -78,9 +78,8 @@ read. They're about runs that finish, so that a good picture is accepted is only
   noise, dust and dark corners, and not on a real camera's. The sums that it's found from, and the
   shortcut that stops at a clear period, are compared with plain versions. All that's proved of the
   grid is that it has every complete cluster of its spacing and offset.
-- Refusing a rotated or staggered grid. Two rare kinds are known to get through. One is turned so
-  that its spots fall on another grid of whole pixels, as can happen at 18.4, 26.6 or 36.9 degrees,
-  and gets a wrong spacing. The other tapers, so that just its corners stray, by up to a few pixels.
+- Refusing a rotated or staggered grid. One that tapers, so that just its corners stray by up to a
+  few pixels, isn't noticed. With only two clusters along a side, the spacing can be a pixel out.
 - Parsing and writing the headers of PGM and PPM files, and refusing a damaged file.
 - Neither a crash nor two runs at once leave a folder that weaves into a mix of two frames.
 - Both commands refuse an input that's written over before any one of their file operations, unless

@@ -4,14 +4,16 @@
 // each cluster, and so do the sums of its rows. The two directions are worked out separately.
 import math { tau }
 import parallel
-import ./picture { Shape, Side }
+import ./picture { Side }
 import ./source { Source, Unreadable }
-import ./survey { Survey, is_light_of }
+import ./survey { is_light_of }
 
 // Along one direction, there are `count` complete clusters, and the first starts at `offset`.
 pub data Axis { spacing: Side, offset: Size, count: Side } where offset < spacing
 
 pub fn Axis.end(self) -> Size { @offset + @spacing * @count }
+
+fn Axis.middle_start(self) -> Size { @offset + @count / 2 * @spacing }
 
 // Whether it has every complete cluster of a picture's side, and nothing past that side's end.
 pub spec fn Axis.fills(self, side: Int) -> Bool {
@@ -44,6 +46,10 @@ const min_contrast_percent = 5
 // pattern.
 const max_stagger = 0.25
 
+// The more often the sums repeat for each lens, the fainter they are. None over this has been seen
+// to pass for a grid.
+const max_multiple = 16
+
 // Dark corners can make the spots twice as clear in the middle as in the whole picture. A drift
 // that the halves miss makes them at least five times as clear.
 const max_smear = 3.0
@@ -67,8 +73,21 @@ pub fn calibrate(white: Source) -> Calibration fails NoGrid | Unreadable {
   grid = Grid { x, y }
   if grid != guessed { sums = survey.take_for(white, grid) }
 
-  if is_staggered(sums.by_phase, x, y) { fail NoGrid.staggered }
-  if is_rotated(white, sums, grid) or has_many_spots(sums.light, x) { fail NoGrid.rotated }
+  // The sums along the middle line of clusters, in each direction.
+  across = survey.sum_patch(white, 0, y.middle_start(), white.shape.width, y.spacing).columns
+  down = survey.sum_patch(white, x.middle_start(), 0, x.spacing, white.shape.height).rows
+
+  if is_staggered(sums.by_phase, x, y)
+      or has_longer_period(across, x.spacing)
+      or has_longer_period(down, y.spacing) {
+    fail NoGrid.staggered
+  }
+
+  if is_rotated(sums.top, sums.bottom, across, y.count, x.spacing)
+      or is_rotated(sums.left, sums.right, down, x.count, y.spacing)
+      or has_many_spots(sums.light, x) {
+    fail NoGrid.rotated
+  }
 
   Calibration { grid, light: sums.light }
 }
@@ -125,24 +144,24 @@ fn variation(values: [F64]) -> F64 {
   values.sum(value => (value - mean).powi(2))
 }
 
-// A turn shows most along the longer side, so both directions are checked. The picture's halves
-// show a slight one, but they agree again once the spots have drifted by a whole cluster in each.
-// By then the spots are smeared in its sums, though they're still clear in one line of lenses.
-fn is_rotated(white: Source, sums: Survey, grid: Grid) -> Bool {
-  Grid { x, y } = grid
-  Shape { width, height, .. } = white.shape
-  if is_displaced(differences(sums.top), differences(sums.bottom), x.spacing)
-      or is_displaced(differences(sums.left), differences(sums.right), y.spacing) {
-    return true
+// Lines of lenses that are out of step can add up to sums that repeat several times for each lens.
+// One line by itself then repeats far better with a multiple of that period.
+fn has_longer_period(line: [Int], period: Side) -> Bool {
+  changes = differences(line)
+  needed = max(fit(changes, period), 0.0) + min_fit
+  for multiple in 2..=min(line.size / 2 / period, max_multiple) {
+    if fit(changes, multiple * period) > needed { return true }
   }
 
-  across = survey.sum_patch(white, 0, y.middle_start(), width, y.spacing).columns
-  down = survey.sum_patch(white, x.middle_start(), 0, x.spacing, height).rows
-  is_smeared(added(sums.top, sums.bottom), across, y.count, x.spacing)
-    or is_smeared(added(sums.left, sums.right), down, x.count, y.spacing)
+  false
 }
 
-fn Axis.middle_start(self) -> Size { @offset + @count / 2 * @spacing }
+// The sums of the picture's two halves show a slight turn, but they agree again once the spots have
+// drifted by a whole cluster in each. By then they're smeared, though one `line` is still clear.
+fn is_rotated(first: [Int], second: [Int], line: [Int], lines: Side, period: Side) -> Bool {
+  is_displaced(differences(first), differences(second), period)
+    or is_smeared(added(first, second), line, lines, period)
+}
 
 // Whether the spots are far clearer in one line of lenses than in the sums of all the `lines`.
 fn is_smeared(whole: [Int], line: [Int], lines: Side, period: Side) -> Bool {
