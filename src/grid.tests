@@ -272,6 +272,10 @@ test "the ripples of a rotated grid aren't taken for wide clusters" {
   expect find(far_turned_wall(4, 30.0)) fails _
 }
 
+test "a cluster of many spots is refused, even if no row of it meets more than two" {
+  expect find(turned_wall(gray(19, 37), lenses(3, 1), lenses(3, 1), 0.332)) fails :rotated
+}
+
 test "lenses that are turned onto another grid of whole pixels are refused" {
   expect find(far_turned_wall(3, 36.87)) fails _
 }
