@@ -50,6 +50,10 @@ const max_stagger = 0.25
 // to pass for a grid.
 const max_multiple = 16
 
+// The share of one spot's pattern that shows in its sums is over this, unless the spot is under a
+// twentieth as wide as its cluster.
+const min_shown = 0.1
+
 // Dark corners can make the spots twice as clear in the middle as in the whole picture. A drift
 // that the halves miss makes them at least five times as clear.
 const max_smear = 3.0
@@ -85,7 +89,7 @@ pub fn calibrate(white: Source) -> Calibration fails NoGrid | Unreadable {
 
   if is_rotated(sums.top, sums.bottom, across, y.count, x.spacing)
       or is_rotated(sums.left, sums.right, down, x.count, y.spacing)
-      or has_many_spots(sums.light, x) {
+      or has_many_spots(sums.light, x, y) {
     fail NoGrid.rotated
   }
 
@@ -171,13 +175,13 @@ fn is_smeared(whole: [Int], line: [Int], lines: Side, period: Side) -> Bool {
     > max_smear * wave_in(differences(whole), period).strength
 }
 
-// The sums of small lenses that are turned a long way can ripple with a period of many lenses. A
-// row through one real spot meets it once, or twice if it's a ring.
-fn has_many_spots(light: [Int], x: Axis) -> Bool {
-  peak = light.find_max_by(sum => sum) else panic("a cluster isn't empty")
-  row = light.chunk(peak / x.spacing, x.spacing)
-  darkest = light.min() else panic("a cluster isn't empty")
-  count_spots(row, (light[peak] - darkest) / 2) > 2
+// The sums of small lenses that are turned a long way can ripple with a period of many lenses. The
+// sums of a cluster's rows and columns then show almost none of what's in it.
+fn has_many_spots(light: [Int], x: Axis, y: Axis) -> Bool {
+  rows = List.filled_by(y.spacing, row => F64(light.chunk(row, x.spacing).sum()))
+  columns = fold(light, x.spacing).map(sum => F64(sum))
+  shown = variation(rows) / F64(x.spacing) + variation(columns) / F64(y.spacing)
+  shown < min_shown * variation(light.map(sum => F64(sum)))
 }
 
 // These leave out the slow fading of the whole picture toward its edges.
