@@ -276,6 +276,11 @@ test "a cluster of many spots is refused, even if no row of it meets more than t
   expect find(turned_wall(gray(19, 37), lenses(3, 1), lenses(3, 1), 0.332)) fails :rotated
 }
 
+test "smeared spots are refused, even if their sums repeat only every few lenses" {
+  (width, height, radians) = each((39, 40, 0.168), (42, 43, 0.0707))
+  expect find(turned_wall(gray(width, height), lenses(3, 0), lenses(3, 1), radians)) fails :rotated
+}
+
 test "lenses that are turned onto another grid of whole pixels are refused" {
   expect find(far_turned_wall(3, 36.87)) fails _
 }
