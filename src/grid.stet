@@ -171,8 +171,12 @@ fn is_rotated(first: [Int], second: [Int], line: [Int], lines: Side, period: Sid
 fn is_smeared(whole: [Int], line: [Int], lines: Side, period: Side) -> Bool {
   // A line that's in shadow holds only noise, which mustn't count for more because it's dark.
   gain = min(F64(whole.sum()) / F64(max(line.sum(), 1)), F64(lines))
-  gain * wave_in(differences(line), period).strength
-    > max_smear * wave_in(differences(whole), period).strength
+  gain * strength(line, period) > max_smear * strength(whole, period)
+}
+
+// How much the sums rise and fall within a period.
+fn strength(sums: [Int], period: Side) -> F64 {
+  variation(fold(sums, period).map(sum => F64(sum))).sqrt()
 }
 
 // The sums of small lenses that are turned a long way can ripple with a period of many lenses. The
@@ -305,15 +309,12 @@ fn count_spots(cluster: [Int], margin: Int) -> Int {
 // spot's middle a little too, so that's allowed more.
 fn is_displaced(first: [F64], second: [F64], period: Side) -> Bool {
   if first.size < period or second.size < period { return false }
-  turns = (wave_in(first, period).phase - wave_in(second, period).phase) / tau
+  turns = (phase_of(first, period) - phase_of(second, period)) / tau
   (turns - turns.round()).abs() * F64(period) > max(0.5, F64(period) / 16.0)
 }
 
-// `phase` is the angle at which it peaks.
-data Wave { phase: F64, strength: F64 }
-
-// The wave of this period, over the whole periods.
-fn wave_in(values: [F64], period: Side) -> Wave {
+// The angle at which the wave of this period peaks, over the whole periods.
+fn phase_of(values: [F64], period: Side) -> F64 {
   wave = List.filled_by(period, i => {
     angle = tau * F64(i) / F64(period)
     (angle.cos(), angle.sin())
@@ -327,7 +328,7 @@ fn wave_in(values: [F64], period: Side) -> Wave {
     }
   }
 
-  Wave { phase: sines.atan2(cosines), strength: sines.hypot(cosines) }
+  sines.atan2(cosines)
 }
 
 // Where to cut the period so that its light is nearest to the middle of the cluster.
