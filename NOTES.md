@@ -36,6 +36,7 @@
 - A white picture is refused if its grid has under 5% contrast, or drifts by over about a pixel from
   edge to edge (an eighth of the spacing, if that's more) along either side. So is one whose
   neighboring clusters are unlike, which noise can cause if there are only a few and they're dim.
+- A spot has to be at least about a twentieth as wide as its cluster.
 - Incomplete clusters along the edges are dropped.
 - Views are shifted by whole pixels, and repeat their edge pixels where a shift goes past them.
 - The refocused picture is scaled to be as bright as the brightest view, and highlights clip.
