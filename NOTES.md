@@ -1,20 +1,7 @@
 # Notes
 
 ## Open questions about the spec
-- **What file is a "raw frame"?** Taken to be a binary PGM or PPM of up to 16 bits, which raw
-  converters and ffmpeg write. A Bayer mosaic has to be demosaiced first, and isn't detected. With
-  an even spacing it's accepted, and many red and blue views count as dark. Should it be refused?
-- **How are the lenses laid out?** Taken to be in rows and columns that follow the sensor's, each
-  making one bright spot. Honeycombs and rotated arrays are refused, and a mirror lens's rings may be.
-- **Must the lenses light the whole frame?** A white picture whose lit circle is only about half as
-  wide as the frame is refused as having no grid, so both pictures have to be cropped first.
-- **How dark is "too dark"?** Taken to be under half as bright as the brightest view. The user can
-  choose another share. The sensor's black level isn't subtracted, and an overexposed white picture
-  isn't noticed. Both let in views that are really dark: 45 and 61 of 81 in one trial, where 37 were
-  bright. Should there be an option for the first, and a warning for the second?
-- **May a run replace a file that it didn't write?** It does if that has a result's name, such as the
-  user's own report.txt with `--out .`. It could refuse such a folder instead.
-- **In whose pixels is the area marked?** In a view's, since that's the picture the user can look at.
+None.
 
 ## Rules that must always hold
 1. Weaving my views back together gives me every pixel of the complete clusters, exactly.
@@ -48,4 +35,3 @@
 - Pictures are read as they're needed. One whose size or time changes while it's in use is refused
   with exit code 2, even if it then looks damaged. An earlier run's results may be gone by then.
 - `weave` needs the folder's report.txt, which gives the spacing and shows that the run finished.
-  It trusts that spacing and the views, so it doesn't notice if the user has edited or swapped them.

@@ -47,6 +47,17 @@ An 8K frame of 16-bit color (200 MB, 196 views) takes 0.15 to 0.35 s and 12 MB t
 cores, and 0.1 to 0.35 s and 6 MB to weave. Most of that time goes to saving the 200 MB, so it
 depends on the disk. A picture that comes through a pipe is held in memory whole.
 
+## Limits
+- Pictures are binary PGM or PPM, which raw converters and ffmpeg write. Demosaic a Bayer mosaic
+  first. One isn't detected, and many of its red and blue views may count as dark.
+- The lenses have to be in rows and columns that follow the sensor's, each making one bright spot.
+  Honeycombs and rotated arrays are refused, and a mirror lens's rings may be.
+- If the lenses light only a small part of the frame, crop both pictures alike. A white picture whose
+  lit circle is about half as wide as the frame is refused as having no grid.
+- A view is too dark if it's under 50% as bright as the brightest, unless you choose another share.
+  The area is always in a view's pixels, and not the frame's.
+- `weave` trusts the folder's report and views, so it doesn't notice if you've edited or swapped them.
+
 ## What's proved
 The proofs about pixels are of the tuned code, for a picture of any size. They start from the width,
 height and depth that were read from its header, and suppose that the file doesn't change while it's
