@@ -310,3 +310,61 @@ test "weave refuses a view that changes midway" with scenarios {
     expect_change_is_refused("weave --from o -o woven", view, noise(wide, 3), ["woven"])
   })
 }
+
+// A gray frame of 6 by 4 clusters of 3 pixels, which is sharpest at focus 2. Its samples are
+// letters.
+const letters = [
+  "NSNOSNOYNOYONYOPNOSN^NYNYNSNdN^NYYoNNNNOSNOYNOYONYOPNO",
+  "OSNO^NOYOO^ON^OOSOSYSYYSYdSYdYNdYdNYNNONSNONNNYNONOO^N",
+  "OSNPYNOdONYPPNOOdN^YNYoS^d^^oYSo^YY^NSNOSNOYNOYONYOPNO",
+  "NSPPNNNdNPSPNdNNSPYYSddSYzYNdddNY^zNOSNO^NOYOO^ON^OOSO",
+]
+
+// Writes that frame, and a white picture with 122 in the middle of each cluster, 100 beside it and
+// 80 in the corners.
+fn write_letters(raw_max: Int = 255, white_max: Int = 255) {
+  write_file("raw.pgm", "P5\n18 12\n{raw_max}\n{letters.join("")}")
+  (rim, middle) = ("PdP".repeat(6), "dzd".repeat(6))
+  write_file("white.pgm", "P5\n18 12\n{white_max}\n{"{rim}{middle}{rim}".repeat(4)}")
+}
+
+fn letters_summary(bright_views: Int, focus: Int) -> Text {
+  """
+    spacing: 3x3
+    offset: 0,0
+    views: 9 of 6x4 pixels
+    bright views: {bright_views}
+    area: 0,0,6,4
+    focus: {focus} (tried -6 to 6)
+
+    """
+}
+
+test "a folder that has the user's own report or picture is refused" with scenarios {
+  scenarios.run(main, autostart: false, () => {
+    write_letters()
+    write_file("report.txt", "Camera report, day 3\n")
+    expect run_command("refocus raw.pgm white.pgm --out .")
+      == refusal(2, "./report.txt may be your own file, so move it or choose another --out")
+    expect read_file("report.txt") == "Camera report, day 3\n" and not io.exists("views")
+
+    io.make_folders("stills")
+    write_file("stills/refocused.ppm", "P6\n1 1\n255\nabc")
+    expect run_command("refocus raw.pgm white.pgm --out stills")
+      == refusal(2, "stills/refocused.ppm may be your own file, so move it or choose another --out")
+    expect io.list_names("stills") == ["refocused.ppm"]
+  })
+}
+
+test "a folder that a run left unfinished is used again" with scenarios {
+  scenarios.run(main, autostart: false, () => {
+    write_letters()
+    io.make_folders("cut/views")
+    write_file("cut/views/view-00-00.pgm", "P5\n6 4\n")
+    write_file("cut/refocused.pgm", "P5\n1 1\n255\na")
+    write_file("cut/notes.txt", "Keep this.\n")
+    expect run_command("refocus raw.pgm white.pgm --out cut")
+      == CommandResult { stdout: letters_summary(9, 2) }
+    expect read_file("cut/notes.txt") == "Keep this.\n"
+  })
+}
