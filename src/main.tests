@@ -1,4 +1,5 @@
 // These tests run the real main on a simulated machine.
+import file_details
 import io
 import server/scenarios {
   CommandResult, check_concurrent, read_file, read_file_bytes, run_command, write_file,
@@ -366,5 +367,104 @@ test "a folder that a run left unfinished is used again" with scenarios {
     expect run_command("refocus raw.pgm white.pgm --out cut")
       == CommandResult { stdout: letters_summary(9, 2) }
     expect read_file("cut/notes.txt") == "Keep this.\n"
+  })
+}
+
+table Report         | is_foreign: Bool {
+  missing            | false
+  whole              | false
+  binary_after_line  | false
+  empty              | true
+  prose              | true
+  binary             | true
+  cut_in_spacing     | true
+  more_after_spacing | true
+  spacing_further_on | true
+  folder             | true
+  broken_link        | true
+}
+
+fn Report.put_in_folder(self) {
+  match self {
+    :missing => {}
+    :whole => write_file("o/report.txt", "spacing: 5x12\noffset: 0,0\n")
+    :binary_after_line => write_file("o/report.txt", concat(["spacing: 9x9\n", [0xff; 5000]]))
+    :empty => write_file("o/report.txt", "")
+    :prose => write_file("o/report.txt", "Camera report, day 3\n")
+    :binary => write_file("o/report.txt", [0xff, 0xfe, '\n'])
+    :cut_in_spacing => write_file("o/report.txt", "spacing: 3x1")
+    :more_after_spacing => write_file("o/report.txt", "spacing: 3x3 meters\n")
+    :spacing_further_on => write_file("o/report.txt", "\nspacing: 3x3\n")
+    :folder => io.make_folders("o/report.txt")
+    :broken_link => file_details.make_symlink("elsewhere", "o/report.txt")
+  }
+}
+
+type ViewsEntry = missing | folder | file
+
+// Each name below the folder, with its size, time and identity.
+fn listing(folder: Path) -> List<(Text, io.Stat)> {
+  io.walk(folder, _ => true).map(entry => (entry.name, entry.stat))
+}
+
+test "a folder is refused, and left as it was, just when a result's name isn't a run's"
+    with scenarios {
+  (old_report, views) = (each(Report.all), each(ViewsEntry.all))
+  pictures =
+    each("", "refocused.pgm", "refocused.ppm", "refocused.pgm refocused.ppm").words().list()
+  scenarios.run(main, autostart: false, () => {
+    write_letters()
+    io.make_folders("o")
+    old_report.put_in_folder()
+    for name in pictures { write_file("o/{name}", "mine") }
+    if views is :folder { io.make_folders("o/views") }
+    if views is :file { write_file("o/views", "mine") }
+
+    is_stray = old_report is :missing and views is not :folder
+    foreign = if old_report.is_foreign {
+      "report.txt"
+    } else if is_stray {
+      pictures.first()
+    } else {
+      none
+    }
+
+    before = listing("o")
+    _ = tasks.sleep(1s)  // A change within one tick of the disk's clock can't be seen.
+    ran = run_command("refocus raw.pgm white.pgm --out o")
+    if foreign is some(name) {
+      expect ran == refusal(2, "o/{name} may be your own file, so move it or choose another --out")
+      expect listing("o") == before
+    } else if views is :file {
+      expect ran.exit_code == 3 and listing("o") == before
+    } else {
+      expect ran == CommandResult { stdout: letters_summary(9, 2) }
+      expect io.list_names("o") == ["refocused.pgm", "report.txt", "views"]
+    }
+  })
+}
+
+type EarlierRun = never_made | finished | views_deleted
+
+fn EarlierRun.leave_in_folder(self) {
+  if self is :never_made { return }
+  expect run_command("refocus a.ppm small.ppm -o o --reach 0").exit_code == 0
+  if self is :views_deleted { io.remove_tree("o/views") }
+}
+
+test "wherever a run is cut short, the next one accepts its folder" with scenarios {
+  set_time_limit(120s)
+  with_tool(() => {
+    each(EarlierRun.all).leave_in_folder()
+    simulate(() => _ = run_command("refocus b.ppm small.ppm -o o --reach 0"))
+    expect run_command("refocus a.ppm small.ppm -o o --reach 0").exit_code == 0
+  })
+}
+
+test "a run doesn't refuse the folder that another is halfway through" with scenarios {
+  set_time_limit(120s)
+  with_tool(() => {
+    each(EarlierRun.never_made, :views_deleted).leave_in_folder()
+    check_concurrent(Concurrent.refocus_a.arguments, "refocus b.ppm small.ppm -o o --reach 0")
   })
 }
