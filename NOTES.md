@@ -14,6 +14,8 @@ None.
 5. A command never overwrites the files that it reads.
 6. A run that was cut short never passes for a finished one, so I can't weave views of two frames
    together.
+7. A folder that's refused is left exactly as it was, and no run, finished or cut short, leaves a
+   folder that the next run refuses.
 
 ## Other rules
 - The two pictures must have the same width and height, but may differ in color and depth.
@@ -31,6 +33,8 @@ None.
 - A warning is printed if every focus is equally sharp, or if the sharpest is at the end of the range.
 - A run replaces an earlier run's views, refocused picture and report, and leaves files of other names
   alone. Runs on one folder take turns.
+- The folder is checked after the pictures and the area, so their refusals come first. A report.txt
+  that can't be read, or is a folder, a pipe or a broken link, is refused with exit code 2.
 - A run that's cut short may leave a part of a view, but never with a report.
 - Pictures are read as they're needed. One whose size or time changes while it's in use is refused
   with exit code 2, even if it then looks damaged. An earlier run's results may be gone by then.

@@ -31,6 +31,10 @@ A gray frame gives .pgm files. To put the views back together into the frame's c
 
     out/unpick weave --from results --out woven.ppm
 
+`refocus` replaces an earlier run's results, and refuses a folder in which one may be your own file.
+That's a report.txt that doesn't begin with a whole spacing line, or a refocused.pgm or refocused.ppm
+that has neither a report.txt nor a views folder beside it. It names the file, and changes nothing.
+
 | Option of `refocus` | Meaning | Default |
 |-|-|-|
 | `--area X,Y,WIDTH,HEIGHT` | What to focus on, in a view's pixels from its top left | The whole view |
@@ -41,7 +45,7 @@ A focus is how many pixels the views are shifted across a whole cluster. Its sha
 sum of the squared differences between neighboring samples in the area.
 
 The exit code is 1 if the pictures can't be used or the area doesn't fit them, 2 for a wrong
-argument or a file that can't be read, and 3 if the output couldn't be written.
+argument, a refused folder or a file that can't be read, and 3 if the output couldn't be written.
 
 An 8K frame of 16-bit color (200 MB, 196 views) takes 0.15 to 0.35 s and 12 MB to refocus on four
 cores, and 0.1 to 0.35 s and 6 MB to weave. Most of that time goes to saving the 200 MB, so it
@@ -81,8 +85,9 @@ read. They're about runs that finish, so that a good picture is accepted is only
   above. Reading the command line and printing the report are only tested.
 - **The checks come before the writing.** Neither command writes until it has asked whether that
   would replace an input, and was told no. That the answer is right is only tested. `refocus` locks
-  the folder and removes the old report before it changes a result. It saves the new report only
-  after the views and the picture, and after checking that its inputs haven't changed.
+  the folder and checks it for your own files before it changes anything there. It makes the views
+  folder and removes the old report before it changes a result. It saves the new report only after
+  the views and the picture, and after checking that its inputs haven't changed.
 
 ## What's only tested
 - Finding the grid, and refusing a picture that has none. This was tried on synthetic pictures with
@@ -92,7 +97,9 @@ read. They're about runs that finish, so that a good picture is accepted is only
 - Refusing a rotated or staggered grid. One that tapers, so that just its corners stray by up to a
   few pixels, isn't noticed. With only two clusters along a side, the spacing can be a pixel out.
 - Parsing and writing the headers of PGM and PPM files, and refusing a damaged file.
-- Neither a crash nor two runs at once leave a folder that weaves into a mix of two frames.
+- Telling your own report or picture from an earlier run's.
+- Neither a crash nor two runs at once leave a folder that weaves into a mix of two frames, or that
+  the next run refuses.
 - Both commands refuse an input that's written over before any one of their file operations, unless
   they read just one version of it. That's seen by the file's size and time, so a change that keeps
   both goes unnoticed.

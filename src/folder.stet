@@ -2,7 +2,8 @@
 // color.
 //
 // The report is removed before anything else changes, and is saved last. So a folder that has one
-// holds the whole of one run.
+// holds the whole of one run. The views folder is made before that, so a run's picture always has
+// one or the other beside it.
 import cores
 import io
 import queue
@@ -11,7 +12,7 @@ import unix { Process }
 import ./light_field { LightField, View }
 import ./picture { Color, Damaged, Side }
 import ./report
-import ./source { Source }
+import ./source { Source, Unreadable }
 import ./unpick { Plan, Unpicked, develop }
 import ./weave { Views }
 
@@ -47,9 +48,47 @@ pub fn would_replace(folder: Path, file: Path) -> Bool {
     or Color.all.any(color => io.is_within(file, refocused_path(folder, color)))
 }
 
+// A file that has a result's name, but that no run seems to have written.
+pub data Foreign { file: Text }
+
+fn fail_if_foreign(folder: Path) {
+  if io.exists(report_path(folder)) {
+    if begins_with_spacing(report_path(folder)) { return }
+    fail Foreign { file: report_path(folder).display() }
+  }
+
+  if io.stat(views_path(folder))?.kind == :folder { return }
+  for color in Color.all {
+    picture = refocused_path(folder, color)
+    if io.exists(picture) { fail Foreign { file: picture.display() } }
+  }
+}
+
+// A run's spacing line is far shorter than this.
+const report_start_bytes = 4096
+
+// The user's own file may be huge, or not be text, or be a pipe that would never end.
+fn begins_with_spacing(path: Path) -> Bool {
+  if io.stat(path)?.kind != :file { return false }
+  var start = [u8(0); report_start_bytes]
+  size = io.open(path).read_at(0, edit start)
+  report.spacing_in(start[..size].utf8_lossy()) is not none
+}
+
 // The disk takes longer than all the rest. So the views are written first, and it works on them
 // while the focus is searched for.
 pub fn save(folder: Path, plan: Plan) -> Unpicked {
+  // Nothing in the folder changes until it's locked, and has been found to hold no foreign file.
+  claim before fail_if_foreign(_) { is_locked(folder) }
+  claim before io.make_folders(path, _) { path == folder or fail_if_foreign(folder) returned _ }
+
+  // Nothing is removed until there's a views folder, which shows the next run whose picture this
+  // is.
+  claim before io.remove(_, _) {
+    fail_if_foreign(folder) returned _
+      and io.make_folders(views_path(folder), durable: true) returned _
+  }
+
   // No result changes until the folder is locked, and its old report is gone for good.
   claim before io.remove(path, durable) {
     is_locked(folder) and ((path == report_path(folder) and durable) or has_no_report(folder))
@@ -87,9 +126,12 @@ pub fn save(folder: Path, plan: Plan) -> Unpicked {
       and io.File.sync never failed
   }
 
+  io.make_folders(folder)
+  _lock = io.lock(lock_path(folder))
+  fail_if_foreign(folder) catch io.Error(error) { fail Unreadable { error } }
+
   views = views_path(folder)
   io.make_folders(views)
-  _lock = io.lock(lock_path(folder))
   io.remove(report_path(folder))
 
   // An earlier run may have had more views, or another color.

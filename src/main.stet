@@ -115,7 +115,17 @@ fn run_refocus(raw: cli.File, white: cli.File, options: RefocusOptions) {
   }
 
   wall.fail_if_changed()
-  done = folder.save(out, plan) catch io.Error(e) { stop(:write_failed, "{e}") }
+  done = folder.save(out, plan) catch e {
+    match e {
+      folder.Foreign(foreign) => stop(
+        :bad_argument,
+        "{foreign.file} may be your own file, so move it or choose another --out",
+      )
+      Unreadable(input) => stop(:bad_argument, "{input.error}")
+      io.Error(reason) => stop(:write_failed, "{reason}")
+    }
+  }
+
   io.write_stdout(report.summary(done)) catch e { stop(:write_failed, "{e}") }
   if report.warning(done) is some(warning) { io.print_error("unpick: warning: {warning}") }
 }

@@ -45,6 +45,13 @@ ln results/views/view-01-01.pgm hard.pgm
 expect_exit 0 "$PROGRAM" weave --from results --out hard.pgm
 printf 'P5\n2 2\n255\nhkz2' | cmp - results/views/view-01-01.pgm
 
+# A report of the user's own is spared, even if it's a pipe that nobody writes to.
+mkdir mine
+mkfifo mine/report.txt
+expect_exit 2 timeout 20 "$PROGRAM" refocus raw.pgm white.pgm --out mine
+expect_text err 'mine/report.txt may be your own file'
+test "$(ls -A mine)" = report.txt
+
 # Any picture may go through any kind of pipe. /dev/fd/3 is how a shell passes <(command).
 for pipe in /dev/fd/3 /dev/stdin; do
   cat raw.pgm | expect_exit 0 "$PROGRAM" refocus $pipe white.pgm --out piped 3<&0
