@@ -468,3 +468,42 @@ test "a run doesn't refuse the folder that another is halfway through" with scen
     check_concurrent(Concurrent.refocus_a.arguments, "refocus b.ppm small.ppm -o o --reach 0")
   })
 }
+
+test "the black level isn't counted as light" with scenarios {
+  scenarios.run(main, autostart: false, () => {
+    write_letters()
+    io.make_folders("old")
+    write_file("old/report.txt", "spacing: 5x5\noffset: 0,0\n")
+    write_file("old/refocused.ppm", "P6\n1 1\n255\nabc")
+    expect run_command("refocus raw.pgm white.pgm --out old --black-level 78")
+      == CommandResult { stdout: letters_summary(5, 2) }
+    expect picture_in("old/refocused.pgm").file.last_items(24)[..6] == [81, 88, 82, 100, 82, 100]
+
+    expect run_command("refocus raw.pgm white.pgm --out old --black-level 79").stdout
+      == letters_summary(1, 0)
+    expect picture_in("old/refocused.pgm") == picture_in("old/views/view-01-01.pgm")
+
+    before = listing("old")
+    expect run_command("refocus raw.pgm white.pgm --out old --black-level {each(122, 65_535)}")
+      == refusal(1, "no view of the white picture has any light above the black level")
+    expect listing("old") == before
+  })
+}
+
+test "a black level has to be in range, and both pictures on its scale" with scenarios {
+  scenarios.run(main, autostart: false, () => {
+    write_letters(raw_max: 127)
+    expect run_command("refocus raw.pgm white.pgm --out o --black-level {each(1, 78)}") == refusal(
+      1,
+      "one black level can't fit a raw frame that goes up to 127 and a white picture that goes up to 255",
+    )
+
+    for level in ["-1", "65536", "1.5"] {
+      expect run_command("refocus raw.pgm white.pgm --out o --black-level={level}").exit_code == 2
+    }
+
+    expect not io.exists("o")
+    expect run_command("refocus raw.pgm white.pgm --out o --black-level 0")
+      == CommandResult { stdout: letters_summary(9, 2) }
+  })
+}
