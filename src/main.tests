@@ -507,3 +507,75 @@ test "a black level has to be in range, and both pictures on its scale" with sce
       == CommandResult { stdout: letters_summary(9, 2) }
   })
 }
+
+fn lifted(image: Picture, shape: Shape, level: Int) -> Picture {
+  paint(shape, (x, y, c) => sample_at(image, x, y, c) + level)
+}
+
+// It leaves room in 16 bits for the pictures below, and enough contrast to find their grid.
+type Lift = Int where 0 <= it <= 40_000
+
+test "a black level that's added to both pictures is just added to the refocused one" (
+  level: Lift,
+  raw_color: Color,
+  white_color: Color,
+  seed: u64,
+) with scenarios {
+  raw = noise(Shape { width: 27, height: 16, color: raw_color, max_value: 9000 }, seed)
+  white = white_wall(
+    Shape { ..raw.shape, color: white_color, max_value: 20_000 },
+    lenses(5, 1),
+    lenses(3, 2),
+  )
+
+  scenarios.run(main, autostart: false, () => {
+    for (out, added) in [("plain", 0), ("lifted", level)] {
+      write_file("raw", lifted(raw, Shape { ..raw.shape, max_value: 65_535 }, added).file)
+      write_file("white", lifted(white, Shape { ..white.shape, max_value: 65_535 }, added).file)
+      option = if added > 0 { " --black-level {added}" } else { "" }
+      expect run_command("refocus raw white -o {out} --reach 4{option}").exit_code == 0
+    }
+
+    // The report has the views that were used, their brightness, the scores and the focus.
+    expect read_file("lifted/report.txt") == read_file("plain/report.txt")
+    plain = picture_in("plain/refocused.{raw_color.extension}")
+    expect picture_in("lifted/refocused.{raw_color.extension}") == lifted(plain, plain.shape, level)
+  })
+}
+
+// A slow version of the picture at focus 0, for clusters of 3 by 3 at offset 0 that are all alike
+// in a gray white picture. It's none if no view has any light.
+fn plain_unshifted(raw: Picture, white: Picture, level: Int, min_percent: Int) -> Picture? {
+  lights = List.filled_by(9, i => max(sample_at(white, i % 3, i / 3, 0) - level, 0))
+  most = try lights.max()
+  if most == 0 { return none }
+  used = List.filled_by(9, i => i).filter(i => 100 * lights[i] >= min_percent * most)
+  weight = F64(used.sum(i => lights[i])) / F64(most)
+  shape = Shape { ..raw.shape, width: raw.shape.width / 3, height: raw.shape.height / 3 }
+  paint(shape, (x, y, c) => {
+    total = used.sum(i => sample_at(raw, 3 * x + i % 3, 3 * y + i / 3, c) - level)
+    rounded = (F64(total) / weight + 0.5).floor().to_int() else panic("it's small")
+    (rounded + level).clamp(0, shape.max_value)
+  })
+}
+
+test "any black level gives the picture of a plain version, though samples are below it" (
+  level: u8,
+  min_percent: Percent,
+  color: Color,
+  seed: u64,
+) with scenarios {
+  raw = noise(Shape { ..gray(18, 12), color }, seed)
+  white = white_wall(gray(18, 12), lenses(3, 0), lenses(3, 0))
+  scenarios.run(main, autostart: false, () => {
+    write_file("raw", raw.file)
+    write_file("white", white.file)
+    options = "--reach 0 --black-level {level} --min-brightness {min_percent}"
+    ran = run_command("refocus raw white -o o {options}")
+    if plain_unshifted(raw, white, level, min_percent) is some(expected) {
+      expect ran.exit_code == 0 and picture_in("o/refocused.{color.extension}") == expected
+    } else {
+      expect ran.exit_code == 1 and ran.stderr.contains("black level") and not io.exists("o")
+    }
+  })
+}
