@@ -16,9 +16,15 @@ None.
    together.
 7. A folder that's refused is left exactly as it was, and no run, finished or cut short, leaves a
    folder that the next run refuses.
+8. Given the same grid and no clipping, adding N to every sample of both pictures and giving
+   `--black-level N` changes neither the views used nor the focus, and adds just N to every
+   refocused sample.
 
 ## Other rules
-- The two pictures must have the same width and height, but may differ in color and depth.
+- The two pictures must have the same width and height, but may differ in color. They may differ in
+  depth too, unless there's a black level.
+- The grid is found without regard to the black level. So a white picture that's all black is refused
+  for having no grid, and a high level lowers the contrast that's seen.
 - A file holds one picture. Bytes after it, or a sample above the header's largest value, are refused.
 - The spacing may differ across and down. It's at least 2, and the picture is at least twice that long.
 - A side is at most 2^30 pixels, and a spacing over 1,024 is only found if it's at most the other side.
@@ -28,7 +34,8 @@ None.
 - A spot has to be at least about a twentieth as wide as its cluster.
 - Incomplete clusters along the edges are dropped.
 - Views are shifted by whole pixels, and repeat their edge pixels where a shift goes past them.
-- The refocused picture is scaled to be as bright as the brightest view, and highlights clip.
+- The refocused picture is scaled to be as bright as the brightest view, and highlights clip. Black
+  stays at its level, and noise below it is kept, down to 0.
 - Of equally sharp settings, the focus nearest 0 wins, and then the negative one.
 - A warning is printed if every focus is equally sharp, or if the sharpest is at the end of the range.
 - A run replaces an earlier run's views, refocused picture and report, and leaves files of other names

@@ -40,9 +40,14 @@ that has neither a report.txt nor a views folder beside it. It names the file, a
 | `--area X,Y,WIDTH,HEIGHT` | What to focus on, in a view's pixels from its top left | The whole view |
 | `--reach N` | Try each focus from -N to N | Twice the spacing |
 | `--min-brightness PERCENT` | Leave out views that are darker, against the brightest | 50 |
+| `--black-level N` | What a sample reads in the dark, from 0 to 65535 | 0 |
 
 A focus is how many pixels the views are shifted across a whole cluster. Its sharpness score is the
 sum of the squared differences between neighboring samples in the area.
+
+The black level isn't counted as light when the views are chosen and the picture is scaled, and black
+stays at that level. The views' files keep it. With a level over 0, the two headers have to give the
+same largest value. A level that leaves no view any light is refused.
 
 The exit code is 1 if the pictures can't be used or the area doesn't fit them, 2 for a wrong
 argument, a refused folder or a file that can't be read, and 3 if the output couldn't be written.
@@ -72,17 +77,17 @@ read. They're about runs that finish, so that a good picture is accepted is only
   Saving the pieces in the right files, and finding the views and their spacing again, are only
   tested.
 - **Just the bright views are used.** A view's light is the sum of its samples in the white picture,
-  on the grid that was found. A view is used, once, exactly when it isn't black and its light reaches
-  the limit, so one is always used if any light came through. What the other views hold can't change
-  the picture or a score.
+  on the grid that was found, less the black level for each, or 0 if that's negative. A view is used,
+  once, exactly when it has some light and that reaches the limit, so one is always used if any light
+  came through. What the other views hold can't change the picture or a score.
 - **Each refocused sample is right.** It's the exact total of the used views' samples, each shifted
-  to the nearest pixel. That's divided by their light against the brightest view's, in 64-bit
-  floats, and then rounded and clipped.
+  to the nearest pixel and less the black level. That's divided by their light against the brightest
+  view's, in 64-bit floats, and rounded. Then the black level is added back, and it's clipped.
 - **The sharpest focus is chosen.** Every focus within reach gets a score, which is the sharpness of
   the area in the picture at that focus. None is sharper than the chosen one, a tie goes to the focus
   nearest 0 and then to the negative one, and the picture that's saved is made at that focus. The
-  area, reach and limit are the ones you gave, and the area and reach otherwise have the defaults
-  above. Reading the command line and printing the report are only tested.
+  area, reach, limit and black level are the ones you gave, and the area and reach otherwise have the
+  defaults above. Reading the command line and printing the report are only tested.
 - **The checks come before the writing.** Neither command writes until it has asked whether that
   would replace an input, and was told no. That the answer is right is only tested. `refocus` locks
   the folder and checks it for your own files before it changes anything there. It makes the views

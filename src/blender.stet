@@ -5,7 +5,7 @@
 // only once.
 part proofs/blender
 
-import ./exposure { Aperture }
+import ./exposure { Aperture, BlackLevel }
 import ./light_field { LightField, Stretch, View }
 import ./mixer { block_samples, is_all_zeros, mix, sum_at }
 import ./picture { Shape, Side }
@@ -45,6 +45,7 @@ pub type Blender {
   pub readonly y: Size? = none,  // the row that it has been moved to
   shape: Shape,                  // of each view
   weight: F64,
+  black_level: BlackLevel,
   rows: List<ViewRow>,
   span: Span,
   lines: List<u8>,
@@ -59,6 +60,7 @@ pub type Blender {
   totals: List<F64>,
 }
   claim @shape == @strip.field.shape and identical(@weight, @strip.aperture.weight)
+  claim @black_level == @strip.aperture.black_level
   claim are_rows(@strip, @rows, @span.bytes, @strip.aperture.views.size, @lines.size)
   claim are_places(@strip, @span, @places)
   claim @starts.size == @strip.aperture.views.size and is_all_zeros(@totals)
@@ -118,6 +120,7 @@ pub fn Blender.new(
     strip: proof_only(strip),
     shape: field.shape,
     weight: aperture.weight,
+    black_level: aperture.black_level,
     rows,
     span,
     lines: List.filled(size, u8(0)),
@@ -439,7 +442,7 @@ pub simd fn Blender.blend(edit self, focus_index: Size, edit line: [u16]) {
     }
   }
 
-  mix(@lines, @starts, @weight, @shape.max_value, edit @sums, edit @totals, edit line)
+  mix(@lines, @starts, @weight, @black_level, @shape.max_value, edit @sums, edit @totals, edit line)
   prove every frame: List<u8> {
     every i in 0..width * channels {
       if (old self).has_lines(frame) {

@@ -2,23 +2,35 @@
 // and in its corners see little of the lens, and hold mostly noise.
 import ./grid { Calibration }
 import ./light_field { View }
+import ./picture { Color }
 
 pub type Percent = Int where 1 <= it <= 100
 
-// `light` is the sum of a view's samples in the white picture.
+// What a sample reads in the dark.
+pub type BlackLevel = Int where 0 <= it <= 65_535
+
+// `light` is the sum of a view's samples in the white picture, less the black level for each, or 0
+// if that's negative.
 pub data Exposure { view: View, light: Size }
 
-pub fn exposures_of(calibration: Calibration) -> List<Exposure> {
+// `color` is the white picture's.
+pub fn exposures_of(
+  calibration: Calibration,
+  color: Color,
+  black_level: BlackLevel,
+) -> List<Exposure> {
+  spec samples = calibration.grid.x.count * calibration.grid.y.count * color.channels
   claim result.size == calibration.light.size and every i, exposure in result {
     exposure.view.row == i / calibration.grid.x.spacing
       and exposure.view.column == i % calibration.grid.x.spacing
-      and exposure.light == calibration.light[i]
+      and exposure.light == max(calibration.light[i] - black_level * samples, 0)
   }
 
   across = calibration.grid.x.spacing
+  black = black_level * calibration.grid.x.count * calibration.grid.y.count * color.channels
   List.filled_by(calibration.light.size, i => Exposure {
     view: View { row: i / across, column: i % across },
-    light: calibration.light[i],
+    light: max(calibration.light[i] - black, 0),
   })
 }
 
@@ -60,7 +72,8 @@ fn keep_bright(exposures: [Exposure], min_percent: Percent) -> List<Exposure> {
 
 // The views to refocus with. `weight` is their total light, counting the brightest view's as 1.
 // The bound keeps the views' total exact in a float.
-pub data Aperture { views: List<View>, weight: F64 } where views.size <= 1 << 32
+pub data Aperture { views: List<View>, weight: F64, black_level: BlackLevel }
+  where views.size <= 1 << 32
 
 // Whether it has the bright views, and their weight.
 pub spec fn Aperture.is_for(self, exposures: [Exposure], min_percent: Int) -> Bool {
@@ -75,14 +88,16 @@ pub spec fn Aperture.is_for(self, exposures: [Exposure], min_percent: Int) -> Bo
 }
 
 // Returns none if every view is black.
-pub fn aperture(exposures: [Exposure], min_percent: Percent) -> Aperture? {
+pub fn aperture(exposures: [Exposure], min_percent: Percent, black_level: BlackLevel) -> Aperture? {
   claim (result is none) == every exposure in exposures { exposure.light == 0 }
-  claim if result is some(found) { found.is_for(exposures, min_percent) }
+  claim if result is some(found) {
+    found.is_for(exposures, min_percent) and found.black_level == black_level
+  }
 
   views = bright_views(exposures, min_percent)
   if views.is_empty() { return none }
   light = keep_bright(exposures, min_percent).sum(exposure => exposure.light)
-  Aperture { views, weight: F64(light) / F64(most_light(exposures)) }
+  Aperture { views, weight: F64(light) / F64(most_light(exposures)), black_level }
 }
 
 pub fn most_light(exposures: [Exposure]) -> Size {

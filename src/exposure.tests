@@ -22,25 +22,32 @@ expect kept([0, 1, 100], 1) == [1, 2]
 expect kept([1 << 55, 1 << 56], 50) == [0, 1]
 expect kept([0, 0], 50) == [] and kept([], 50) == []
 
-expect aperture(row_of([10, 80, 60]), 50)?.weight == 1.75
-expect aperture(row_of([0, 0]), 50) is none
+expect aperture(row_of([10, 80, 60]), 50, 0)?.weight == 1.75
+expect aperture(row_of([0, 0]), 50, 0) is none
 
-test "a view's light is its sum over the complete clusters" (color: Color, seed: u64) {
+test "a view's light is its sum over the complete clusters, above the black level" (
+  color: Color,
+  black_level: BlackLevel,
+  seed: u64,
+) {
   white = noise(Shape { width: 12, height: 6, color, max_value: 65_535 }, seed)
   grid = Grid {
     x: Axis { spacing: 3, offset: 2, count: 3 },
     y: Axis { spacing: 2, offset: 1, count: 2 },
   }
 
-  var expected =
-    List.filled_by(6, i => Exposure { view: View { row: i / 3, column: i % 3 }, light: 0 })
+  var sums = List.filled(6, 0)
   for y in 1..5 {
     for x in 2..11 {
-      edit exposure = expected[(y - 1) % 2 * 3 + (x - 2) % 3]
-      for channel in 0..color.channels { exposure.light += sample_at(white, x, y, channel) }
+      edit sum = sums[(y - 1) % 2 * 3 + (x - 2) % 3]
+      for channel in 0..color.channels { sum += sample_at(white, x, y, channel) - black_level }
     }
   }
 
   light = survey.take_for(source_of(white), grid).light
-  expect exposures_of(Calibration { grid, light }) == expected
+  expect exposures_of(Calibration { grid, light }, color, black_level)
+    == List.filled_by(6, i => Exposure {
+      view: View { row: i / 3, column: i % 3 },
+      light: max(sums[i], 0),
+    })
 }

@@ -5,7 +5,7 @@ import cores
 import io
 import system
 import ./autofocus { Area, Reach }
-import ./exposure { Percent }
+import ./exposure { BlackLevel, Percent }
 import ./folder
 import ./large_file
 import ./picture { Damaged }
@@ -26,6 +26,7 @@ data RefocusOptions {
   area: Area?,                   // what to focus on, in a view's pixels (default: all of it)
   reach: Reach?,                 // try each focus from -N to N (default: twice the spacing)
   min_brightness: Percent = 50,  // leave out views that are darker, against the brightest
+  black_level: BlackLevel = 0,   // what a sample reads in the dark
 }
 
 data WeaveOptions {
@@ -40,7 +41,8 @@ RefocusOptions is cli.Cli {
   out as "-o --out FOLDER",
   area as "-a --area X,Y,WIDTH,HEIGHT",
   reach as "--reach N",
-  min_brightness as "--min-brightness PERCENT"
+  min_brightness as "--min-brightness PERCENT",
+  black_level as "--black-level N"
 }
 
 table Problem  | exit_code: u8 {
@@ -84,8 +86,12 @@ fn run_refocus(raw: cli.File, white: cli.File, options: RefocusOptions) {
   claim before prepare(frame, wall, choices) {
     is_opened(raw, frame)
       and is_opened(white, wall)
-      and choices
-        == Choices { area: options.area, reach: options.reach, min_percent: options.min_brightness }
+      and choices == Choices {
+        area: options.area,
+        reach: options.reach,
+        min_percent: options.min_brightness,
+        black_level: options.black_level,
+      }
   }
 
   claim before folder.save(_, plan) {
@@ -104,6 +110,7 @@ fn run_refocus(raw: cli.File, white: cli.File, options: RefocusOptions) {
     area: options.area,
     reach: options.reach,
     min_percent: options.min_brightness,
+    black_level: options.black_level,
   }
 
   frame = open_picture(raw)

@@ -493,10 +493,8 @@ test "the black level isn't counted as light" with scenarios {
 test "a black level has to be in range, and both pictures on its scale" with scenarios {
   scenarios.run(main, autostart: false, () => {
     write_letters(raw_max: 127)
-    expect run_command("refocus raw.pgm white.pgm --out o --black-level {each(1, 78)}") == refusal(
-      1,
-      "one black level can't fit a raw frame that goes up to 127 and a white picture that goes up to 255",
-    )
+    expect run_command("refocus raw.pgm white.pgm --out o --black-level {each(1, 78)}")
+      == refusal(1, "a black level can't fit both headers, whose largest values are 127 and 255")
 
     for level in ["-1", "65536", "1.5"] {
       expect run_command("refocus raw.pgm white.pgm --out o --black-level={level}").exit_code == 2

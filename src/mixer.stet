@@ -2,6 +2,7 @@
 part proofs/mixer
 
 import cpu/simd512
+import ./exposure { BlackLevel }
 import ./picture { MaxValue }
 import ./refocus { scaled }
 
@@ -33,6 +34,7 @@ pub inline fn mix(
   lines: [u8],
   starts: [Size],
   weight: F64,
+  black_level: BlackLevel,
   max_value: MaxValue,
   edit sums: [i32],
   edit totals: [F64],
@@ -42,7 +44,12 @@ pub inline fn mix(
   require totals.size == sums.size, line.size == sums.size
   claim if is_all_zeros(old totals) {
     is_all_zeros(totals) and every i in 0..line.size {
-      line[i] == scaled(sum_at(lines, starts, 2 * i), weight, max_value)
+      line[i] == scaled(
+        sum_at(lines, starts, 2 * i) - black_level * starts.size,
+        weight,
+        black_level,
+        max_value,
+      )
     }
   }
 
@@ -69,15 +76,20 @@ pub inline fn mix(
     add_lines(lines, starts[batch..min(batch + batch_size, starts.size)], edit sums)
   }
 
+  black_total = black_level * starts.size
   prove every i in 0..totals.size {
     if is_all_zeros(old totals) {
-      identical(totals[i] + F64(sums[i]), F64(sum_at(lines, starts, 2 * i)))
+      identical(
+        totals[i] + F64(sums[i]) - F64(black_total),
+        F64(sum_at(lines, starts, 2 * i) - black_total),
+      )
     }
   } by {
     adds_exactly(lines, starts, carried, 2 * i)
+    subtracts_exactly(sum_at(lines, starts, 2 * i), black_total)
   }
 
-  scale(totals, sums, weight, max_value, edit line)
+  scale(totals, sums, F64(black_total), weight, black_level, max_value, edit line)
   if starts.size > batch_size { totals.fill(0.0) }
 }
 
@@ -174,15 +186,26 @@ simd fn carry(sums: [i32], edit totals: [F64]) {
   for i in 0..sums.size { totals[i] += F64(sums[i]) }
 }
 
-// Rounds to the nearest value, and a half up. A highlight that overloads even the dim views clips.
-simd fn scale(totals: [F64], sums: [i32], weight: F64, max_value: MaxValue, edit line: [u16]) {
+// Scales what each total has above `black_total`, and rounds to the nearest value, and a half up. A
+// highlight that overloads even the dim views clips, and so does noise that's far below black.
+simd fn scale(
+  totals: [F64],
+  sums: [i32],
+  black_total: F64,
+  weight: F64,
+  black_level: BlackLevel,
+  max_value: MaxValue,
+  edit line: [u16],
+) {
   require totals.size == line.size, sums.size == line.size
   claim every i in 0..line.size {
-    line[i] == ((totals[i] + F64(sums[i])) / weight + 0.5).to_int_clamped(0, max_value)
+    rounded = ((totals[i] + F64(sums[i]) - black_total) / weight + 0.5).floor().to_int_clamped()
+    line[i] == (rounded + black_level).clamp(0, max_value)
   }
 
   simd512.enable()
   for i in 0..line.size {
-    line[i] = u16(((totals[i] + F64(sums[i])) / weight + 0.5).to_int_clamped(0, max_value))
+    rounded = ((totals[i] + F64(sums[i]) - black_total) / weight + 0.5).floor()
+    line[i] = u16(rounded.to_int_clamped(-black_level, max_value - black_level) + black_level)
   }
 }

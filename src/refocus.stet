@@ -1,11 +1,12 @@
 // Refocuses by shifting each view in proportion to its place in the cluster, and adding them up.
-// The sum is scaled so that the white wall would come out as it does in the brightest view.
+// What the sum has above the black level is scaled so that the white wall would come out as it does
+// in the brightest view.
 //
 // Shifts are rounded to whole pixels. Interpolating would blur a view at most settings of the focus
 // but not at the others, and the search for the sharpest would then favor those others.
 import cores
 import ./blender { Blender }
-import ./exposure { Aperture }
+import ./exposure { Aperture, BlackLevel }
 import ./light_field { LightField, View }
 import ./picture { MaxValue, Picture, Side }
 
@@ -31,8 +32,10 @@ pub spec fn refocused_sample(
   claim 0 <= result <= field.shape.max_value
 
   scaled(
-    total_of(field, frame, aperture.views, focus, x, y, channel),
+    total_of(field, frame, aperture.views, focus, x, y, channel)
+      - aperture.black_level * aperture.views.size,
     aperture.weight,
+    aperture.black_level,
     field.shape.max_value,
   )
 }
@@ -55,10 +58,12 @@ pub spec fn total_of(
   })
 }
 
-pub spec fn scaled(total: Int, weight: F64, max_value: MaxValue) -> Int {
-  require 0 <= total <= 1 << 48
+// `light` is the views' total above the black level, and is negative where noise takes it below.
+pub spec fn scaled(light: Int, weight: F64, black_level: BlackLevel, max_value: MaxValue) -> Int {
+  require light.abs() <= 1 << 48
 
-  (F64(total) / weight + 0.5).to_int_clamped(0, max_value)
+  rounded = (F64(light) / weight + 0.5).floor().to_int_clamped()
+  (rounded + black_level).clamp(0, max_value)
 }
 
 pub spec fn exact_shift(focus: Int, place: Int, spacing: Side) -> Int {

@@ -74,7 +74,28 @@ test "dim views don't darken the picture, and a highlight clips at the largest v
   shape = Shape { width: 4, height: 1, color: :gray, max_value: 200 }
   raw = paint(shape, (x, _, _) => [100, 50, 200, 200][x])
   field = split(raw, whole_grid(2, 1, 2, 1))
-  expect refocus(field, Aperture { views: field.spacing.views(), weight: 1.5 }, 0).file
-      .last_items(2)
-    == [100, 200]
+  expect refocus(
+    field,
+    Aperture { views: field.spacing.views(), weight: 1.5, black_level: 0 },
+    0,
+  ).file.last_items(2) == [100, 200]
+}
+
+test "black stays at its level, a half goes up on both sides of it, and both ends clip" {
+  shape = Shape { width: 12, height: 1, color: :gray, max_value: 200 }
+  samples = [50, 50, 50, 53, 50, 47, 50, 46, 0, 0, 200, 200]
+  field = split(paint(shape, (x, _, _) => samples[x]), whole_grid(2, 1, 6, 1))
+  views = field.spacing.views()
+  expect refocus(field, Aperture { views, weight: 2.0, black_level: 50 }, 0).file.last_items(6)
+    == [50, 52, 49, 48, 0, 200]
+  expect refocus(field, Aperture { views, weight: 1.5, black_level: 50 }, 0).file.last_items(6)
+    == [50, 52, 48, 47, 0, 200]
+}
+
+test "the black level is taken off each of very many views" {
+  shape = Shape { width: 2, height: 1, color: :gray, max_value: 65_535 }
+  raw = paint(shape, (x, _, _) => 65_535 * x)
+  views = List.filled((1 << 16) + 3, View { row: 0, column: 0 })
+  aperture = Aperture { ..evenly_lit(views), black_level: each(1, 65_535) }
+  expect refocus(split(raw, whole_grid(1, 1, 2, 1)), aperture, 0) == raw
 }

@@ -106,4 +106,6 @@ pub fn two_walls(near: Int, far: Int, seed: u64) -> Picture {
 }
 
 // Views that all get the same light, so that refocusing takes their plain average.
-pub fn evenly_lit(views: [View]) -> Aperture { Aperture { views, weight: F64(views.size) } }
+pub fn evenly_lit(views: [View]) -> Aperture {
+  Aperture { views, weight: F64(views.size), black_level: 0 }
+}

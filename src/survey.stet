@@ -41,6 +41,12 @@ pub spec fn WhiteView.light(self) -> Int {
     .sum(down => @light_in_row(@grid.y.offset + down * @grid.y.spacing + @row))
 }
 
+// The same, less the black level for each of those samples, or 0 if that's negative.
+pub spec fn WhiteView.light_above(self, black_level: Int) -> Int {
+  samples = @grid.x.count * @grid.y.count * if @white.shape.color is :gray { 1 } else { 3 }
+  max(@light() - black_level * samples, 0)
+}
+
 spec fn WhiteView.light_in_row(self, y: Int) -> Int {
   range_list(0, @grid.x.count).sum(
     across => pixel_light(@white, @file, @grid.x.offset + across * @grid.x.spacing + @column, y)

@@ -1,14 +1,21 @@
 // The whole job, from two pictures to the views and a refocused picture. It writes no files.
 import ./autofocus { Area, Marked, Reach, Search, search }
-import ./exposure { Aperture, Exposure, Percent, aperture, bright_ones, exposures_of, is_too_dark }
+import ./exposure {
+  Aperture, BlackLevel, Exposure, Percent, aperture, bright_ones, exposures_of, is_too_dark,
+}
 import ./grid { Grid, NoGrid }
 import ./light_field { LightField }
-import ./picture { Picture, Shape, Side }
+import ./picture { MaxValue, Picture, Shape, Side }
 import ./refocus { is_refocused, max_focus, refocus }
 import ./source { Source, Unreadable }
 import ./survey { view_at }
 
-pub data Choices { area: Area? = none, reach: Reach? = none, min_percent: Percent = 50 }
+pub data Choices {
+  area: Area? = none,
+  reach: Reach? = none,
+  min_percent: Percent = 50,
+  black_level: BlackLevel = 0,
+}
 
 // All that's settled before anything is written. Nothing is refused after this.
 pub data Plan {
@@ -29,24 +36,38 @@ pub data Unpicked {
   refocused: Picture,
 }
 
-pub type Refusal = sizes_differ(Shape, Shape) | no_grid(NoGrid) | area_outside(Shape)
+pub type Refusal =
+  | sizes_differ(Shape, Shape)
+  | depths_differ(MaxValue, MaxValue)
+  | no_grid(NoGrid)
+  | no_light
+  | area_outside(Shape)
 
 pub fn Refusal.message(self) -> Text {
   match self {
     :sizes_differ(raw, white) =>
       "the raw frame is {raw.size_text()}, but the white picture is {white.size_text()}"
+    :depths_differ(raw, white) =>
+      "a black level can't fit both headers, whose largest values are {raw} and {white}"
     :no_grid(reason) => "the white picture can't be used: {reason.message}"
+    :no_light => "no view of the white picture has any light above the black level"
     :area_outside(view) => "the area doesn't fit in a view, which is {view.size_text()}"
   }
 }
 
 // Whether there's an exposure for each view, row by row, with its light in the white picture.
-spec fn are_measured(exposures: [Exposure], white: Source, file: [u8], found: Grid) -> Bool {
+spec fn are_measured(
+  exposures: [Exposure],
+  white: Source,
+  file: [u8],
+  found: Grid,
+  black_level: Int,
+) -> Bool {
   exposures.size == found.x.spacing * found.y.spacing and every i, exposure in exposures {
     view = view_at(white, file, found, i)
     exposure.view.row == view.row
       and exposure.view.column == view.column
-      and exposure.light == view.light()
+      and exposure.light == view.light_above(black_level)
   }
 }
 
@@ -65,9 +86,10 @@ pub fn prepare(take raw: Source, white: Source, choices: Choices) -> Plan
 
   // Just the views that are bright in the white picture are used, each once.
   claim if succeeds { result.used.is_for(result.exposures, choices.min_percent) }
+  claim if succeeds { result.used.black_level == choices.black_level }
   claim every file: List<u8> {
     if succeeds and white.holds(file) {
-      are_measured(result.exposures, white, file, result.field.grid)
+      are_measured(result.exposures, white, file, result.field.grid, choices.black_level)
     }
   }
 
@@ -91,19 +113,40 @@ pub fn prepare(take raw: Source, white: Source, choices: Choices) -> Plan
       and result.area.y + result.area.height <= down.count
   }
 
+  // One black level is never taken off samples of two scales, and there's always a view to use.
+  claim if succeeds {
+    choices.black_level == 0 or raw.shape.max_value == white.shape.max_value
+  }
+
+  claim if succeeds { not result.used.views.is_empty() }
+
   // Nothing is refused without its reason.
   claim (fails :sizes_differ(_, _))
     == (raw.shape.width != white.shape.width or raw.shape.height != white.shape.height)
+  claim if fails :depths_differ(_, _) {
+    choices.black_level > 0 and raw.shape.max_value != white.shape.max_value
+  }
+
+  claim if fails :no_light {
+    any exposures_of returned measured {
+      every exposure in measured { exposure.light == 0 }
+    }
+  }
+
   claim if fails :area_outside(view) { choices.area is some(marked) and not marked.is_inside(view) }
 
   if raw.shape.width != white.shape.width or raw.shape.height != white.shape.height {
     fail Refusal.sizes_differ(raw.shape, white.shape)
   }
 
+  if choices.black_level > 0 and raw.shape.max_value != white.shape.max_value {
+    fail Refusal.depths_differ(raw.shape.max_value, white.shape.max_value)
+  }
+
   calibration = grid.calibrate(white) catch NoGrid(reason) { fail Refusal.no_grid(reason) }
   found = calibration.grid
-  exposures = exposures_of(calibration)
-  used = aperture(exposures, choices.min_percent) else fail Refusal.no_grid(:no_pattern)
+  exposures = exposures_of(calibration, white.shape.color, choices.black_level)
+  used = aperture(exposures, choices.min_percent, choices.black_level) else fail Refusal.no_light
 
   field = LightField(raw, found)
   area = choices.area else Area { x: 0, y: 0, width: field.shape.width, height: field.shape.height }

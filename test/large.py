@@ -54,7 +54,7 @@ def shift(focus, place):
     return math.floor(focus * (place - (SPACING - 1) / 2) / SPACING + 0.5)
 
 
-def refocused(views, weight, focus, area):
+def refocused(views, weight, black, focus, area):
     """The area's rows of samples. Lines are added as huge numbers, in which nothing carries."""
     left, top, width, height = area
     shifted = [(lines, shift(focus, column), shift(focus, row)) for (column, row), lines in views]
@@ -66,7 +66,8 @@ def refocused(views, weight, focus, area):
             line = lines[min(max(y + down, 0), DOWN - 1)]
             total += int.from_bytes(line[start : start + 12 * width], "little")
         sums = struct.unpack(f"<{3 * width}I", total.to_bytes(12 * width, "little"))
-        rows.append([min(int(sample / weight + 0.5), 65535) for sample in sums])
+        scaled = (math.floor((sample - black * len(views)) / weight + 0.5) for sample in sums)
+        rows.append([min(max(sample + black, 0), 65535) for sample in scaled])
     return rows
 
 
@@ -75,8 +76,19 @@ def sharpness(rows):
     return sum((a - b) ** 2 for first, second in pairs for a, b in zip(first, second))
 
 
-def check_results(views, weight, printed, area, focuses):
+def aperture(black):
+    """The bright views with their lines, and their weight."""
+    places = [(column, row) for row in range(SPACING) for column in range(SPACING)]
+    lights = {place: max(light(*place) - black, 0) for place in places}
+    most = max(lights.values())
+    bright = [place for place in places if 2 * lights[place] >= most]
+    views = [((x, y), [padded_line(row, x) for row in complete[y::SPACING]]) for x, y in bright]
+    return views, sum(lights[place] for place in bright) / most
+
+
+def check_results(black, printed, area, focuses):
     """Checks the chosen focus, its picture, its score and the scores of some other focuses."""
+    views, weight = aperture(black)
     table = contents("out/report.txt").decode().split("sharpness\n")[1]
     scores = {int(line.split()[0]): int(line.split()[1]) for line in table.splitlines()}
     assert list(scores) == list(range(-REACH, REACH + 1)), scores
@@ -84,8 +96,9 @@ def check_results(views, weight, printed, area, focuses):
     assert f"bright views: {len(views)}\n" in printed and f"focus: {best} (" in printed, printed
 
     for focus in {best, *focuses}:
-        assert scores[focus] == sharpness(refocused(views, weight, focus, area)), focus
-    rows = (struct.pack(f">{len(row)}H", *row) for row in refocused(views, weight, best, WHOLE))
+        assert scores[focus] == sharpness(refocused(views, weight, black, focus, area)), focus
+    whole = refocused(views, weight, black, best, WHOLE)
+    rows = (struct.pack(f">{len(row)}H", *row) for row in whole)
     assert contents("out/refocused.ppm") == picture(ACROSS, DOWN, rows)
 
 
@@ -105,16 +118,15 @@ starts = range(13 * PIXEL, len(complete[0]), SPACING * PIXEL)
 view = (row[at : at + PIXEL] for row in complete[2::SPACING] for at in starts)
 assert contents("out/views/view-02-13.ppm") == picture(ACROSS, DOWN, view)
 
-lights = {(column, row): light(column, row) for row in range(SPACING) for column in range(SPACING)}
-most = max(lights.values())
-bright = [place for place in lights if 2 * lights[place] >= most]
-weight = sum(lights[place] for place in bright) / most
-views = [((x, y), [padded_line(row, x) for row in complete[y::SPACING]]) for x, y in bright]
-check_results(views, weight, printed, WHOLE, [-REACH, -9, 0, REACH])
+check_results(0, printed, WHOLE, [-REACH, -9, 0, REACH])
 
 # This area is small enough to check at every focus, and still takes several tiles each way.
 printed = run("refocus", "raw.ppm", "white.ppm", "--out", "out", "--area", "438,237,110,70")
-check_results(views, weight, printed, (438, 237, 110, 70), range(-REACH, REACH + 1))
+check_results(0, printed, (438, 237, 110, 70), range(-REACH, REACH + 1))
+
+# Half of the frame's samples are below this black level.
+printed = run("refocus", "raw.ppm", "white.ppm", "--out", "out", "--black-level", "32768")
+check_results(32768, printed, WHOLE, [])
 
 run("weave", "--from", "out", "--out", "woven.ppm")
 woven = picture(ACROSS * SPACING, DOWN * SPACING, complete)

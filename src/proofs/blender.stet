@@ -304,7 +304,12 @@ proof fn adds_up(
   require starts.size == aperture.views.size, 0 <= focus < focuses.size, 0 <= i < width * channels
   require every view, start in starts { is_start(strip, frame, lines, focus, y, view, start) }
 
-  claim scaled(sum_at(lines, starts, 2 * i), aperture.weight, field.shape.max_value)
+  claim scaled(
+    sum_at(lines, starts, 2 * i) - aperture.black_level * starts.size,
+    aperture.weight,
+    aperture.black_level,
+    field.shape.max_value,
+  )
     == refocused_sample(
       field,
       frame,

@@ -33,3 +33,8 @@ proof fn adds_exactly(lines: [u8], starts: [Size], cut: Int, at: Int) {
     F64(sum_at(lines, starts, at)),
   )
 }
+
+proof fn subtracts_exactly(a: Int, b: Int) {
+  require 0 <= a <= 1 << 48, 0 <= b <= 1 << 48
+  claim identical(F64(a) - F64(b), F64(a - b))
+}
