@@ -88,6 +88,10 @@ read. They're about runs that finish, so that a good picture is accepted is only
   nearest 0 and then to the negative one, and the picture that's saved is made at that focus. The
   area, reach, limit and black level are the ones you gave, and the area and reach otherwise have the
   defaults above. Reading the command line and printing the report are only tested.
+- **The black level is just carried through.** On the same grid, adding N to every sample and giving
+  `--black-level N` changes no view's light. With the same views it adds just N to each refocused
+  sample that doesn't clip, and changes no score of an area that doesn't. That two whole runs agree
+  is only tested.
 - **The checks come before the writing.** Neither command writes until it has asked whether that
   would replace an input, and was told no. That the answer is right is only tested. `refocus` locks
   the folder and checks it for your own files before it changes anything there. It makes the views

@@ -4,11 +4,14 @@ part proofs/autofocus
 import cores
 import cpu/simd512
 import ./blender { Blender }
-import ./exposure { Aperture }
+import ./exposure { Aperture, BlackLevel }
 import ./light_field { LightField }
 import ./mixer { block_samples }
 import ./picture { Shape, Side }
-import ./refocus { Focus, is_brighter_by, max_focus, picture_ignores_other_views, refocused_sample }
+import ./refocus {
+  Focus, is_brighter_by, max_focus, picture_ignores_other_views, picture_keeps_black_level,
+  refocused_sample, total_of, unclipped,
+}
 
 // A rectangle in a view's pixels, from its top left corner.
 pub data Area { x: Size, y: Size, width: Side, height: Side }
@@ -372,6 +375,61 @@ pub proof fn scores_ignore_other_views(marked: Marked, other: [u8], focus: Int) 
     every i in 0..right * channels { changed.sample(focus, y, i) == marked.sample(focus, y, i) }
   } by {
     picture_ignores_other_views(field, frame, other, aperture, focus, i / channels, y, i % channels)
+  }
+
+  prove every y in area.y..area.y + area.height {
+    changed.row_sharpness(focus, y, left, right) == marked.row_sharpness(focus, y, left, right)
+  } by {
+    prove every i in left * channels..right * channels {
+      changed.contrast(focus, y, i) == marked.contrast(focus, y, i)
+    }
+  }
+}
+
+// A black level that's in every sample, and is given, changes no score, unless the area clips.
+pub proof fn scores_ignore_black_level(
+  marked: Marked,
+  lifted: [u8],
+  level: BlackLevel,
+  focus: Int,
+) {
+  spec (field, aperture, area) = (marked.field, marked.aperture, marked.area)
+  spec changed = Marked {
+    ..marked,
+    frame: lifted,
+    aperture: Aperture { ..aperture, black_level: level },
+  }
+
+  spec channels = field.shape.color.channels
+
+  require aperture.black_level == 0
+  require every view in aperture.views { is_brighter_by(field, marked.frame, lifted, view, level) }
+  require every y in area.y..area.y + area.height {
+    every i in area.x * channels..(area.x + area.width) * channels {
+      total = total_of(field, marked.frame, aperture.views, focus, i / channels, y, i % channels)
+      0 <= unclipped(total, aperture.weight) <= field.shape.max_value - level
+    }
+  }
+
+  claim changed.sharpness(focus) == marked.sharpness(focus)
+
+  (left, right) = (area.x, area.x + area.width)
+  prove every y in area.y..area.y + area.height {
+    every i in left * channels..right * channels {
+      changed.sample(focus, y, i) == marked.sample(focus, y, i) + level
+    }
+  } by {
+    picture_keeps_black_level(
+      field,
+      marked.frame,
+      lifted,
+      aperture,
+      level,
+      focus,
+      i / channels,
+      y,
+      i % channels,
+    )
   }
 
   prove every y in area.y..area.y + area.height {

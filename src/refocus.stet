@@ -62,8 +62,13 @@ pub spec fn total_of(
 pub spec fn scaled(light: Int, weight: F64, black_level: BlackLevel, max_value: MaxValue) -> Int {
   require light.abs() <= 1 << 48
 
-  rounded = (F64(light) / weight + 0.5).floor().to_int_clamped()
-  (rounded + black_level).clamp(0, max_value)
+  (unclipped(light, weight) + black_level).clamp(0, max_value)
+}
+
+pub spec fn unclipped(light: Int, weight: F64) -> Int {
+  require light.abs() <= 1 << 48
+
+  (F64(light) / weight + 0.5).floor().to_int_clamped()
 }
 
 pub spec fn exact_shift(focus: Int, place: Int, spacing: Side) -> Int {
@@ -233,6 +238,56 @@ pub proof fn picture_ignores_other_views(
     y,
     channel,
   )
+}
+
+// A black level that's in every sample, and is given, is just added to the picture, unless it
+// clips.
+pub proof fn picture_keeps_black_level(
+  field: LightField,
+  frame: [u8],
+  lifted: [u8],
+  aperture: Aperture,
+  level: BlackLevel,
+  focus: Int,
+  x: Int,
+  y: Int,
+  channel: Int,
+) {
+  spec given = Aperture { ..aperture, black_level: level }
+
+  require aperture.black_level == 0, 0 <= channel < field.shape.color.channels
+  require every view in aperture.views { is_brighter_by(field, frame, lifted, view, level) }
+  require 0
+    <= unclipped(total_of(field, frame, aperture.views, focus, x, y, channel), aperture.weight)
+    <= field.shape.max_value - level
+
+  claim refocused_sample(field, lifted, given, focus, x, y, channel)
+    == refocused_sample(field, frame, aperture, focus, x, y, channel) + level
+
+  total_lifts(field, frame, lifted, aperture.views, level, focus, x, y, channel)
+  unfold refocused_sample(field, frame, aperture, focus, x, y, channel)
+  unfold refocused_sample(field, lifted, given, focus, x, y, channel)
+}
+
+proof fn total_lifts(
+  field: LightField,
+  frame: [u8],
+  lifted: [u8],
+  views: [View],
+  level: Int,
+  focus: Int,
+  x: Int,
+  y: Int,
+  channel: Int,
+) {
+  require every view in views { is_brighter_by(field, frame, lifted, view, level) }
+  require 0 <= channel < field.shape.color.channels
+  claim total_of(field, lifted, views, focus, x, y, channel)
+    == total_of(field, frame, views, focus, x, y, channel) + level * views.size
+
+  last = views.last() else return
+  total_lifts(field, frame, lifted, views[..views.size - 1], level, focus, x, y, channel)
+  total_gains(field, frame, lifted, [last], last, level, focus, x, y, channel)
 }
 
 // Light that's added to one view reaches every sample's total, once for each time that the view is

@@ -350,3 +350,37 @@ simd fn add_row<sample_bytes>(bytes: [u8], edit sums: [u32]) -> Int {
 fn join_channels(sums: [u32]) -> List<u32> {
   List.filled_by(sums.size / 3, x => sums[3 * x] + sums[3 * x + 1] + sums[3 * x + 2])
 }
+
+// A black level that's in every sample, and is given, changes no view's light.
+pub proof fn light_ignores_black_level(view: WhiteView, lifted: [u8], level: Int) {
+  spec (white, across, down) = (view.white, view.grid.x, view.grid.y)
+  spec changed = WhiteView { ..view, file: lifted }
+
+  require 0 <= view.row < down.spacing, 0 <= view.column < across.spacing
+  require every x in 0..across.end() {
+    every y in 0..down.end() {
+      every channel in 0..white.shape.color.channels {
+        white.sample(lifted, x, y, channel) == white.sample(view.file, x, y, channel) + level
+      }
+    }
+  }
+
+  claim changed.light_above(level) == view.light_above(0)
+
+  gain = level * if white.shape.color is :gray { 1 } else { 3 }
+  prove every k in 0..down.count {
+    y = down.offset + k * down.spacing + view.row
+    changed.light_in_row(y) == view.light_in_row(y) + gain * across.count
+  } by {
+    y = down.offset + k * down.spacing + view.row
+    prove every i in 0..across.count {
+      x = across.offset + i * across.spacing + view.column
+      pixel_light(white, lifted, x, y) == pixel_light(white, view.file, x, y) + gain
+    } by {
+      mul_monotonic(i + 1, across.count, across.spacing)
+      mul_monotonic(k + 1, down.count, down.spacing)
+    }
+  }
+
+  prove changed.light() == view.light() + gain * across.count * down.count
+}
