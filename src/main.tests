@@ -577,3 +577,22 @@ test "any black level gives the picture of a plain version, though samples are b
     }
   })
 }
+
+const overexposed =
+  "unpick: warning: the white picture is overexposed, so dark views may count as bright\n"
+
+test "an overexposed white picture gets a warning, and the same results" with scenarios {
+  scenarios.run(main, autostart: false, () => {
+    write_letters()
+    expect run_command("refocus raw.pgm white.pgm --out good").stderr == ""
+    write_letters(white_max: 122)
+    expect run_command("refocus raw.pgm white.pgm --out o")
+      == CommandResult { stdout: letters_summary(9, 2), stderr: overexposed }
+    expect read_file("o/report.txt") == read_file("good/report.txt")
+    expect picture_in("o/refocused.pgm") == picture_in("good/refocused.pgm")
+
+    at_end = "the area is sharpest at the end of the range, so a larger --reach may do better"
+    expect run_command("refocus raw.pgm white.pgm --out o --reach 2").stderr
+      == "{overexposed}unpick: warning: {at_end}\n"
+  })
+}
