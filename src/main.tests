@@ -596,3 +596,29 @@ test "an overexposed white picture gets a warning, and the same results" with sc
       == "{overexposed}unpick: warning: {at_end}\n"
   })
 }
+
+test "the warning comes just when over 1% of the complete clusters' samples are at the top" (
+  color: Color,
+  depth: Depth,
+  has_clipped_edges: Bool,
+) with scenarios {
+  // There are 10 by 4 clusters of 5 by 5 at offset 3,4, so 1% is 10 samples for each channel.
+  shape = Shape { width: 56, height: 27, color, max_value: depth.max_value }
+  excess = each(0, 1)
+  wall = white_wall(Shape { ..shape, max_value: shape.max_value - 1 }, lenses(5, 3), lenses(5, 4))
+  white = paint(shape, (x, y, c) => {
+    is_complete = 3 <= x < 53 and 4 <= y < 24
+    nth = ((y - 4) / 5 * 10 + (x - 3) / 5) * color.channels + c
+    is_clipped = if is_complete { nth < 10 * color.channels + excess } else { has_clipped_edges }
+    is_middle = x % 5 == 0 and y % 5 == 1
+    if is_middle and is_clipped { shape.max_value } else { sample_at(wall, x, y, c) }
+  })
+
+  scenarios.run(main, autostart: false, () => {
+    write_file("raw", paint(gray(56, 27), (_, _, _) => 255).file)  // This one doesn't count.
+    write_file("white", white.file)
+    ran = run_command("refocus raw white -o o --reach 0")
+    expect ran.exit_code == 0 and ran.stdout.starts_with("spacing: 5x5\noffset: 3,4\n")
+    expect ran.stderr == if excess > 0 { overexposed } else { "" }
+  })
+}
