@@ -38,6 +38,7 @@ None.
   stays at its level, and noise below it is kept, down to 0.
 - Of equally sharp settings, the focus nearest 0 wins, and then the negative one.
 - A warning is printed if every focus is equally sharp, or if the sharpest is at the end of the range.
+  The one about overexposure has its own line before that. A run that fails prints neither.
 - A run replaces an earlier run's views, refocused picture and report, and leaves files of other names
   alone. Runs on one folder take turns.
 - The folder is checked after the pictures and the area, so their refusals come first. A report.txt

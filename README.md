@@ -49,6 +49,10 @@ The black level isn't counted as light when the views are chosen and the picture
 stays at that level. The views' files keep it. With a level over 0, the two headers have to give the
 same largest value. A level that leaves no view any light is refused.
 
+If over 1% of the samples in the white picture's complete clusters equal its header's largest value,
+a warning says that it's overexposed. Dark views may then be used and the picture come out too dim, so
+take it again with less light. The results and the exit code are the same as without the warning.
+
 The exit code is 1 if the pictures can't be used or the area doesn't fit them, 2 for a wrong
 argument, a refused folder or a file that can't be read, and 3 if the output couldn't be written.
 
@@ -63,6 +67,8 @@ depends on the disk. A picture that comes through a pipe is held in memory whole
   Honeycombs and rotated arrays are refused, and a mirror lens's rings may be.
 - If the lenses light only a small part of the frame, crop both pictures alike. A white picture whose
   lit circle is about half as wide as the frame is refused as having no grid.
+- Clipping below the header's largest value isn't seen, as when a 12-bit sensor's samples are saved
+  under a header of 65535.
 - A view is too dark if it's under 50% as bright as the brightest, unless you choose another share.
   The area is always in a view's pixels, and not the frame's.
 - `weave` trusts the folder's report and views, so it doesn't notice if you've edited or swapped them.
@@ -106,6 +112,7 @@ read. They're about runs that finish, so that a good picture is accepted is only
 - Refusing a rotated or staggered grid. One that tapers, so that just its corners stray by up to a
   few pixels, isn't noticed. With only two clusters along a side, the spacing can be a pixel out.
 - Parsing and writing the headers of PGM and PPM files, and refusing a damaged file.
+- Counting the white picture's clipped samples, and the warning that it's overexposed.
 - Telling your own report or picture from an earlier run's.
 - Neither a crash nor two runs at once leave a folder that weaves into a mix of two frames, or that
   the next run refuses.

@@ -1,6 +1,6 @@
 // Decides which views get enough light to be worth refocusing with. The pixels near a cluster's rim
 // and in its corners see little of the lens, and hold mostly noise.
-import ./grid { Calibration }
+import ./grid { Calibration, Grid }
 import ./light_field { View }
 import ./picture { Color }
 
@@ -32,6 +32,13 @@ pub fn exposures_of(
     view: View { row: i / across, column: i % across },
     light: max(calibration.light[i] - black, 0),
   })
+}
+
+// Whether over 1% of the complete clusters' samples are clipped. The brightest views then seem
+// dimmer than they are.
+pub fn is_overexposed(calibration: Calibration, color: Color) -> Bool {
+  Grid { x, y } = calibration.grid
+  100 * calibration.clipped > x.spacing * x.count * y.spacing * y.count * color.channels
 }
 
 // A view is too dark if it's black, or has under `min_percent` of some other view's light.

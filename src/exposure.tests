@@ -45,7 +45,7 @@ test "a view's light is its sum over the complete clusters, above the black leve
   }
 
   light = survey.take_for(source_of(white), grid).light
-  expect exposures_of(Calibration { grid, light }, color, black_level)
+  expect exposures_of(Calibration { grid, light, clipped: 0 }, color, black_level)
     == List.filled_by(6, i => Exposure {
       view: View { row: i / 3, column: i % 3 },
       light: max(sums[i], 0),

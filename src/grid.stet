@@ -22,8 +22,9 @@ pub spec fn Axis.fills(self, side: Int) -> Bool {
 
 pub data Grid { x: Axis, y: Axis }
 
-// `light` has each view's sum over the complete clusters, row by row.
-pub data Calibration { grid: Grid, light: List<Int> }
+// `light` has each view's sum over the complete clusters, row by row. `clipped` counts their
+// samples that equal the header's largest value.
+pub data Calibration { grid: Grid, light: List<Int>, clipped: Int }
 
 pub table NoGrid   | message: Str {
   no_pattern       | "it shows no regular grid of bright spots"
@@ -93,7 +94,7 @@ pub fn calibrate(white: Source) -> Calibration fails NoGrid | Unreadable {
     fail NoGrid.rotated
   }
 
-  Calibration { grid, light: sums.light }
+  Calibration { grid, light: sums.light, clipped: sums.clipped }
 }
 
 fn added(first: [Int], second: [Int]) -> List<Int> {

@@ -314,7 +314,8 @@ test "the guess is right for a clean picture, and a wrong one does no harm" {
   }))
 
   expect guess(covered) != grid
-  expect calibrate(covered) == Calibration { grid, light: survey.take_for(covered, grid).light }
+  sums = survey.take_for(covered, grid)
+  expect calibrate(covered) == Calibration { grid, light: sums.light, clipped: sums.clipped }
 }
 
 test "a clear period is the one that comparing them all finds" (

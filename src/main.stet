@@ -134,7 +134,7 @@ fn run_refocus(raw: cli.File, white: cli.File, options: RefocusOptions) {
   }
 
   io.write_stdout(report.summary(done)) catch e { stop(:write_failed, "{e}") }
-  if report.warning(done) is some(warning) { io.print_error("unpick: warning: {warning}") }
+  for warning in report.warnings(done) { io.print_error("unpick: warning: {warning}") }
 }
 
 fn run_weave(options: WeaveOptions) {

@@ -17,12 +17,18 @@ const small = Shape { width: 11, height: 9, color: :rgb, max_value: 4095 }
 fn with_tool(scene: fn()) {
   scenarios.run(main, autostart: false, () => {
     write_file("raw.pgm", two_walls(-3, 8, 1).file)
-    write_file("white.pgm", white_wall(gray(120, 50), lenses(5, 0), lenses(5, 0)).file)
+    wall = white_wall(Shape { ..gray(120, 50), max_value: 254 }, lenses(5, 0), lenses(5, 0))
+    write_file("white.pgm", lifted(wall, gray(120, 50), 0).file)  // It isn't overexposed.
     write_file("a.ppm", noise(small, 1).file)
     write_file("b.ppm", noise(small, 2).file)
     write_file("small.ppm", white_wall(small, lenses(3, 1), lenses(3, 2)).file)
     scene()
   })
+}
+
+// The picture under another header, with `level` added to each sample.
+fn lifted(image: Picture, shape: Shape, level: Int) -> Picture {
+  paint(shape, (x, y, c) => sample_at(image, x, y, c) + level)
 }
 
 fn picture_in(path: Str) -> Picture { decode(read_file_bytes(path) else panic("no {path}")) }
@@ -504,10 +510,6 @@ test "a black level has to be in range, and both pictures on its scale" with sce
     expect run_command("refocus raw.pgm white.pgm --out o --black-level 0")
       == CommandResult { stdout: letters_summary(9, 2) }
   })
-}
-
-fn lifted(image: Picture, shape: Shape, level: Int) -> Picture {
-  paint(shape, (x, y, c) => sample_at(image, x, y, c) + level)
 }
 
 // It leaves room in 16 bits for the pictures below, and enough contrast to find their grid.

@@ -2,6 +2,7 @@
 //
 // A file is a short text header and then its samples, row by row. A sample takes one byte, or two
 // with the high one first if the header's largest value is over 255.
+import cpu/simd512
 
 // The bound only keeps a picture's size in bytes within an Int.
 pub type Side = Int where 1 <= it <= 1 << 30
@@ -103,6 +104,21 @@ simd fn highest(raster: [u8], is_deep: Bool) -> u16 {
   }
 
   found
+}
+
+// Counts the samples that equal the header's largest value.
+pub simd fn count_clipped(raster: [u8], shape: Shape) -> Int {
+  simd512.enable()
+  var count = 0
+  if shape.is_deep() {
+    for i in 0..raster.size / 2 {
+      count += Int(raster.load_be16(2 * i) == u16(shape.max_value))
+    }
+  } else {
+    for byte in raster { count += Int(byte == u8(shape.max_value)) }
+  }
+
+  count
 }
 
 // The sample at this index in row y, as the file has it.

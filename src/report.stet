@@ -60,8 +60,18 @@ fn scores(done: Unpicked) -> Text {
   unicode.format_table(rows, [:right, :right])
 }
 
+pub fn warnings(done: Unpicked) -> List<Text> {
+  var found = List<Text>()
+  if done.is_overexposed {
+    found.push("the white picture is overexposed, so dark views may count as bright")
+  }
+
+  if focus_warning(done) is some(warning) { found.push(warning) }
+  found
+}
+
 // Says so if the chosen focus may not be the one that the user wants.
-pub fn warning(done: Unpicked) -> Str? {
+fn focus_warning(done: Unpicked) -> Str? {
   trials = done.search.trials
   best = done.search.best.sharpness
   if trials.size == 1 { return none }

@@ -4,10 +4,10 @@ part proofs/survey
 import cores
 import cpu/simd512
 import ./grid { Axis, Grid }
-import ./picture { Side }
+import ./picture { Side, count_clipped }
 import ./source { Source }
 
-// Only `by_phase` and `light` depend on the grid that it was taken for.
+// Only `by_phase`, `light` and `clipped` depend on the grid that it was taken for.
 pub data Survey {
   top: List<Int>,  // each column's sum over the top half of the picture
   bottom: List<Int>,
@@ -20,6 +20,9 @@ pub data Survey {
 
   // Each view's sum over the complete clusters, row by row.
   light: List<Int>,
+
+  // How many of the complete clusters' samples equal the header's largest value.
+  clipped: Int,
 }
 
 // A run's rows are few enough that a column's sum fits in a u32.
@@ -29,8 +32,9 @@ type RunRows = Int where 1 <= it <= max_run_rows
 // `count` rows that start at `first` and are `step` apart.
 data Run { first: Size, step: Size, count: RunRows }
 
-// Each row's sums over its left and right halves, and each column's sum.
-data RunSums { rows: List<(Int, Int)>, columns: List<u32> }
+// Each row's sums over its left and right halves, each column's sum, and a count of clipped
+// samples.
+data RunSums { rows: List<(Int, Int)>, columns: List<u32>, clipped: Int }
 
 // The view at this row and column of the clusters, in the white picture whose file is `file`.
 pub spec data WhiteView { white: Source, file: List<u8>, grid: Grid, row: Int, column: Int }
@@ -89,6 +93,7 @@ pub fn take_for(white: Source, grid: Grid) -> Survey {
     right: List.filled(white.shape.height, 0),
     by_phase: List.filled(2 * grid.y.spacing, List.filled(2 * grid.x.spacing, 0)),
     light: List.filled(grid.x.spacing * grid.y.spacing, 0),
+    clipped: 0,
   }
 
   runs = runs_of(white.shape.height, grid.y)
@@ -96,7 +101,7 @@ pub fn take_for(white: Source, grid: Grid) -> Survey {
     runs,
     :in_order,
     empty,
-    run => (run, sum_run(white, 0, white.shape.width, run)),
+    run => (run, sum_run(white, 0, white.shape.width, run, clusters: grid.x)),
     (edit survey, take summed) => survey.add(grid, summed.0, summed.1),
   )
 
@@ -197,6 +202,7 @@ fn Survey.add(edit self, grid: Grid, run: Run, sums: RunSums) {
   if y.offset <= run.first < pairs_end(y) { add_periods(sums.columns, edit @by_phase[phase]) }
   if y.offset <= run.first < y.end() {
     add_periods(sums.columns[x.offset..x.end()], edit @light.chunk(phase % y.spacing, x.spacing))
+    @clipped += sums.clipped
   }
 }
 
@@ -230,8 +236,9 @@ pub fn sum_patch(white: Source, left: Size, top: Size, width: Side, height: Side
   patch
 }
 
-// Adds up the rows and the columns of a run, in `width` columns from `left` on.
-fn sum_run(white: Source, left: Size, width: Side, run: Run) -> RunSums {
+// Adds up the rows and the columns of a run, in `width` columns from `left` on. It counts the
+// clipped samples of any `clusters` along those.
+fn sum_run(white: Source, left: Size, width: Side, run: Run, clusters: Axis? = none) -> RunSums {
   claim if succeeds {
     result.rows.size == run.count and result.columns.size == width
   }
@@ -245,6 +252,7 @@ fn sum_run(white: Source, left: Size, width: Side, run: Run) -> RunSums {
   spec channels = white.shape.color.channels
   var bytes = List.filled(width * white.shape.pixel_bytes(), u8(0))
   var sums = List.filled(width * white.shape.color.channels, u32(0)), rows = List<(Int, Int)>()
+  var clipped = 0
   middle = width / 2 * white.shape.color.channels
   for i in 0..run.count {
     invariant rows.size == i
@@ -278,6 +286,14 @@ fn sum_run(white: Source, left: Size, width: Side, run: Run) -> RunSums {
         add_halves<1>(bytes, middle, edit sums)
       }
     )
+
+    if clusters is some(across) {
+      pixel_bytes = white.shape.pixel_bytes()
+      clipped += count_clipped(
+        bytes[across.offset * pixel_bytes..across.end() * pixel_bytes],
+        white.shape,
+      )
+    }
   }
 
   prove every file: List<u8> {
@@ -293,7 +309,11 @@ fn sum_run(white: Source, left: Size, width: Side, run: Run) -> RunSums {
     }
   }
 
-  RunSums { rows, columns: if white.shape.color is :rgb { join_channels(sums) } else { sums } }
+  RunSums {
+    rows,
+    columns: if white.shape.color is :rgb { join_channels(sums) } else { sums },
+    clipped,
+  }
 }
 
 // Adds each sample to its place in `sums`, and returns the totals before and from `middle`.

@@ -1,8 +1,8 @@
-import ./picture { Color, Picture, Shape }
+import ./picture { Color, MaxValue, Picture, Shape }
 import ./samples { Depth, noise, paint, sample_at, source_of }
 
 fn plain_survey(white: Picture, grid: Grid) -> Survey {
-  Shape { width, height, color, .. } = white.shape
+  Shape { width, height, color, max_value } = white.shape
   var survey = Survey {
     top: List.filled(width, 0),
     bottom: List.filled(width, 0),
@@ -10,11 +10,13 @@ fn plain_survey(white: Picture, grid: Grid) -> Survey {
     right: List.filled(height, 0),
     by_phase: List.filled(2 * grid.y.spacing, List.filled(2 * grid.x.spacing, 0)),
     light: List.filled(grid.x.spacing * grid.y.spacing, 0),
+    clipped: 0,
   }
 
   for y in 0..height {
     for x in 0..width {
-      light = List.filled_by(color.channels, channel => sample_at(white, x, y, channel)).sum()
+      pixel = List.filled_by(color.channels, channel => sample_at(white, x, y, channel))
+      light = pixel.sum()
       if x < width / 2 { survey.left[y] += light } else { survey.right[y] += light }
       if y < height / 2 { survey.top[x] += light } else { survey.bottom[x] += light }
 
@@ -29,6 +31,7 @@ fn plain_survey(white: Picture, grid: Grid) -> Survey {
           and across / grid.x.spacing < grid.x.count
           and down / grid.y.spacing < grid.y.count {
         survey.light[down % grid.y.spacing * grid.x.spacing + across % grid.x.spacing] += light
+        survey.clipped += pixel.count(sample => sample == max_value)
       }
     }
   }
@@ -52,6 +55,20 @@ test "the survey matches a plain version, for any grid" (
 ) {
   ((x, width), (y, height)) = (any_axis(across), any_axis(down))
   white = noise(Shape { width, height, color, max_value: depth.max_value }, seed)
+  expect take_for(source_of(white), Grid { x, y }) == plain_survey(white, Grid { x, y })
+}
+
+test "clipped samples are counted in just the complete clusters, whatever the largest value" (
+  across: [u8; 4],
+  down: [u8; 4],
+  color: Color,
+  max_value: MaxValue,
+  seed: u64,
+) {
+  ((x, width), (y, height)) = (any_axis(across), any_axis(down))
+  below = noise(Shape { width, height, color, max_value: min(max_value, 2) }, seed)
+  white =
+    paint(Shape { ..below.shape, max_value }, (i, k, c) => max_value - sample_at(below, i, k, c))
   expect take_for(source_of(white), Grid { x, y }) == plain_survey(white, Grid { x, y })
 }
 

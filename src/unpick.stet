@@ -1,7 +1,8 @@
 // The whole job, from two pictures to the views and a refocused picture. It writes no files.
 import ./autofocus { Area, Marked, Reach, Search, search }
 import ./exposure {
-  Aperture, BlackLevel, Exposure, Percent, aperture, bright_ones, exposures_of, is_too_dark,
+  Aperture, BlackLevel, Exposure, Percent, aperture, bright_ones, exposures_of, is_overexposed,
+  is_too_dark,
 }
 import ./grid { Grid, NoGrid }
 import ./light_field { LightField }
@@ -21,6 +22,7 @@ pub data Choices {
 pub data Plan {
   field: LightField,
   exposures: List<Exposure>,
+  is_overexposed: Bool,
   used: Aperture,
   area: Area,
   reach: Reach,
@@ -29,6 +31,7 @@ pub data Plan {
 pub data Unpicked {
   grid: Grid,
   exposures: List<Exposure>,
+  is_overexposed: Bool,
   used: Aperture,
   area: Area,
   reach: Reach,
@@ -152,7 +155,14 @@ pub fn prepare(take raw: Source, white: Source, choices: Choices) -> Plan
   area = choices.area else Area { x: 0, y: 0, width: field.shape.width, height: field.shape.height }
   if not area.is_inside(field.shape) { fail Refusal.area_outside(field.shape) }
 
-  Plan { field, exposures, used, area, reach: choices.reach else default_reach(found) }
+  Plan {
+    field,
+    exposures,
+    is_overexposed: is_overexposed(calibration, white.shape.color),
+    used,
+    area,
+    reach: choices.reach else default_reach(found),
+  }
 }
 
 pub fn develop(plan: Plan) -> Unpicked {
@@ -188,6 +198,7 @@ pub fn develop(plan: Plan) -> Unpicked {
   claim if succeeds {
     result.grid == plan.field.grid
       and result.exposures == plan.exposures
+      and result.is_overexposed == plan.is_overexposed
       and identical(result.used, plan.used)
       and result.area == plan.area
       and result.reach == plan.reach
@@ -197,6 +208,7 @@ pub fn develop(plan: Plan) -> Unpicked {
   Unpicked {
     grid: plan.field.grid,
     exposures: plan.exposures,
+    is_overexposed: plan.is_overexposed,
     used: plan.used,
     area: plan.area,
     reach: plan.reach,
