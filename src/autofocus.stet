@@ -434,9 +434,5 @@ pub proof fn scores_ignore_black_level(
 
   prove every y in area.y..area.y + area.height {
     changed.row_sharpness(focus, y, left, right) == marked.row_sharpness(focus, y, left, right)
-  } by {
-    prove every i in left * channels..right * channels {
-      changed.contrast(focus, y, i) == marked.contrast(focus, y, i)
-    }
   }
 }

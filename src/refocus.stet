@@ -265,8 +265,6 @@ pub proof fn picture_keeps_black_level(
     == refocused_sample(field, frame, aperture, focus, x, y, channel) + level
 
   total_lifts(field, frame, lifted, aperture.views, level, focus, x, y, channel)
-  unfold refocused_sample(field, frame, aperture, focus, x, y, channel)
-  unfold refocused_sample(field, lifted, given, focus, x, y, channel)
 }
 
 proof fn total_lifts(

@@ -105,7 +105,6 @@ pub fn take_for(white: Source, grid: Grid) -> Survey {
     (edit survey, take summed) => survey.add(grid, summed.0, summed.1),
   )
 
-  prove whole.light.size == grid.x.spacing * grid.y.spacing
   prove every file: List<u8> {
     if white.holds(file) {
       every i in 0..whole.light.size {
@@ -120,7 +119,6 @@ pub fn take_for(white: Source, grid: Grid) -> Survey {
         == view_at(white, file, grid, i).light()
     }
   } by {
-    quotient_bound(i, grid.x.spacing, grid.y.spacing)
     shares_add_up(view_at(white, file, grid, i), runs, white.shape.height)
   }
 
@@ -396,9 +394,6 @@ pub proof fn light_ignores_black_level(view: WhiteView, lifted: [u8], level: Int
     prove every i in 0..across.count {
       x = across.offset + i * across.spacing + view.column
       pixel_light(white, lifted, x, y) == pixel_light(white, view.file, x, y) + gain
-    } by {
-      mul_monotonic(i + 1, across.count, across.spacing)
-      mul_monotonic(k + 1, down.count, down.spacing)
     }
   }
 

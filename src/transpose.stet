@@ -61,8 +61,6 @@ fn one_at_a_time(source: [u8], layout: Layout, edit target: [u8]) {
   Layout { pixel_bytes, rows, columns, source_stride, target_stride } = layout
   for column in 0..columns {
     for row in 0..rows {
-      invariant is_done_before(source, layout, old target, target, column, 1, row * pixel_bytes)
-
       for byte in 0..pixel_bytes {
         target[column * target_stride + row * pixel_bytes + byte] =
           source[row * source_stride + column * pixel_bytes + byte]

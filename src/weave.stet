@@ -61,7 +61,6 @@ pub fn Views.weave(self, start: Size, edit piece: [u8]) {
   first = start - header.size
   var lines = List.filled(row_bytes, u8(0)), row = List.filled(row_bytes, u8(0))
   for y in max(first, 0) / row_bytes..max(first + piece.size, 0).ceil_div(row_bytes) {
-    invariant lines.size == row_bytes and row.size == row_bytes
     invariant every files: List<List<u8>> {
       if @hold(files) {
         every k in 0..piece.size {

@@ -220,7 +220,6 @@ proof fn is_widened(
       at % stride / (2 * channels),
       at % stride % (2 * channels),
     )
-    mul_monotonic(x + 1, stretch.width, across)
     pixel = x * across + column
     prove 0 <= pixel * channels + byte / 2 < clusters.size
     prove lines[at] == deep[2 * pixel * channels + byte]

@@ -92,7 +92,6 @@ proof fn phase_is_spaced(view: WhiteView, top: Int, end: Int, step: Int, phase: 
   claim view.in_phase(top, end, step, phase)
     == range_list(0, count).sum(i => view.in_row(top + phase + i * step))
 
-  if count > 0 { mul_nonnegative(count - 1, step) }
   if end == top { return }
   past = end - 1 - top - (count - 1) * step
   phase_is_spaced(view, top, end - 1, step, phase, if past == phase { count - 1 } else { count })
