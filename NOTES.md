@@ -19,6 +19,11 @@ None.
 8. Given the same grid and no clipping, adding N to every sample of both pictures and giving
    `--black-level N` changes neither the views used nor the focus, and adds just N to every
    refocused sample.
+9. Each picture of my shot is, byte for byte, what `refocus` would save for that frame at that focus.
+10. A pull meets every key on its frame, and never overshoots or turns back between two. With no key,
+    no focus that was tried is sharper over my whole shot.
+11. A shot never overwrites or removes its inputs, passes for finished when it was cut short or
+    failed, or leaves a folder that the next run refuses.
 
 ## Other rules
 - The two pictures must have the same width and height, but may differ in color. They may differ in
@@ -47,3 +52,14 @@ None.
 - Pictures are read as they're needed. One whose size or time changes while it's in use is refused
   with exit code 2, even if it then looks damaged. An earlier run's results may be gone by then.
 - `weave` needs the folder's report.txt, which gives the spacing and shows that the run finished.
+- A shot checks its keys first, then that no input is among the folder's results, then the pictures
+  and the areas, and then the folder. Its white picture may be a pipe.
+- Only a link or a name in the folder puts an input among a shot's results. A hard link doesn't. A
+  link with a result's name that leads out of the folder is refused with exit code 2.
+- The line `unfinished` has to be whole, as a spacing line does. A shot.txt that can't be read, or is
+  a folder, a pipe or a link, is refused with exit code 2.
+- A folder that's named like a shot's picture is never removed, so saving a picture of that name fails.
+- A shot's frame has changed if it was written, touched, replaced or removed, or got other permissions.
+- An earlier shot stays finished until every focus of the new one is chosen.
+- A shot whose summary can't be printed exits with 3, and is marked as unfinished again.
+- A shot's searches are reported and warned of in the order of their frames.
