@@ -114,6 +114,7 @@ pub fn search(field: LightField, aperture: Aperture, area: Area, reach: Reach) -
     every trial in result.trials { trial.sharpness <= result.best.sharpness }
   }
 
+  claim if succeeds { result.has_sharpest() }
   claim every frame: List<u8> {
     if succeeds and field.raw.holds(frame) {
       result.is_right(Marked { field, frame, aperture, area }, reach)
@@ -123,6 +124,33 @@ pub fn search(field: LightField, aperture: Aperture, area: Area, reach: Reach) -
   scores = score(field, aperture, area, reach, tiling_for(area, field.shape, aperture.views.size))
   trials = List.filled_by(2 * reach + 1, i => Trial { focus: i - reach, sharpness: scores[i] })
   Search { best: sharpest(trials), trials }
+}
+
+// Adds up the scores of two searches that had the same reach, and chooses again.
+pub fn Search.plus(self, other: Search) -> Search {
+  require not @trials.is_empty(), other.trials.size == @trials.size
+  proved require every i, trial in @trials { trial.focus == @trials[0].focus + i }
+  claim result.trials.size == @trials.size and every i, trial in result.trials {
+    trial.focus == @trials[i].focus
+      and trial.sharpness == @trials[i].sharpness + other.trials[i].sharpness
+  }
+
+  claim result.has_sharpest()
+
+  trials = List.filled_by(@trials.size, i => Trial {
+    focus: @trials[i].focus,
+    sharpness: @trials[i].sharpness + other.trials[i].sharpness,
+  })
+
+  Search { best: sharpest(trials), trials }
+}
+
+// Whether no trial is sharper than the chosen one, or as sharp and preferred to it.
+pub spec fn Search.has_sharpest(self) -> Bool {
+  @trials.has(@best) and every trial in @trials {
+    trial.sharpness < @best.sharpness
+      or (trial.sharpness == @best.sharpness and is_preferred(@best.focus, trial.focus))
+  }
 }
 
 fn sharpest(trials: [Trial]) -> Trial {
