@@ -16,7 +16,7 @@ import ./source { Source, Unreadable }
 import ./unpick { Plan, Unpicked, develop }
 import ./weave { Views }
 
-fn lock_path(folder: Path) -> Path { "{folder}/" }
+pub fn lock_path(folder: Path) -> Path { "{folder}/" }
 
 fn views_path(folder: Path) -> Path { "{folder}/views" }
 
@@ -53,7 +53,7 @@ pub data Foreign { file: Text }
 
 fn fail_if_foreign(folder: Path) {
   if io.exists(report_path(folder)) {
-    if begins_with_spacing(report_path(folder)) { return }
+    if report.spacing_in(start_of(report_path(folder))) is not none { return }
     fail Foreign { file: report_path(folder).display() }
   }
 
@@ -68,11 +68,11 @@ fn fail_if_foreign(folder: Path) {
 const report_start_bytes = 4096
 
 // The user's own file may be huge, or not be text, or be a pipe that would never end.
-fn begins_with_spacing(path: Path) -> Bool {
-  if io.stat(path)?.kind != :file { return false }
+pub fn start_of(path: Path) -> Text {
+  if io.stat(path)?.kind != :file { return "" }
   var start = [u8(0); report_start_bytes]
   size = io.open(path).read_at(0, edit start)
-  report.spacing_in(start[..size].utf8_lossy()) is not none
+  start[..size].utf8_lossy()
 }
 
 // The disk takes longer than all the rest. So the views are written first, and it works on them
@@ -162,7 +162,7 @@ pub fn save(folder: Path, plan: Plan) -> Unpicked {
   done
 }
 
-spec fn is_locked(folder: Path) -> Bool { io.lock(lock_path(folder), shared: false) returned _ }
+pub spec fn is_locked(folder: Path) -> Bool { io.lock(lock_path(folder), shared: false) returned _ }
 
 spec fn has_no_report(folder: Path) -> Bool { io.remove(report_path(folder)) returned _ }
 

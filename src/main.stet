@@ -7,9 +7,12 @@ import system
 import ./autofocus { Area, Reach }
 import ./exposure { BlackLevel, Percent }
 import ./folder
+import ./footage
 import ./large_file
 import ./picture { Damaged }
 import ./report
+import ./shot { Shot }
+import ./shot_folder
 import ./source { Source, Unreadable }
 import ./unpick { Choices, Refusal, prepare }
 
@@ -18,10 +21,23 @@ import ./unpick { Choices, Refusal, prepare }
 type Command =
   // write the views and a refocused picture
   | refocus(raw: cli.File, white: cli.File, RefocusOptions)
+  // refocus every frame of a shot, holding the focus or pulling it
+  | shot(frame: Frames, ShotOptions)
   // put a folder's views back together, into the frame's complete clusters
   | weave(WeaveOptions)
 
 data RefocusOptions {
+  out: cli.File,                 // the folder to write to
+  area: Area?,                   // what to focus on, in a view's pixels (default: all of it)
+  reach: Reach?,                 // try each focus from -N to N (default: twice the spacing)
+  min_brightness: Percent = 50,  // leave out views that are darker, against the brightest
+  black_level: BlackLevel = 0,   // what a sample reads in the dark
+}
+
+type Frames = List<cli.File> where it.size > 0
+
+data ShotOptions {
+  white: cli.File,               // the picture of a white wall
   out: cli.File,                 // the folder to write to
   area: Area?,                   // what to focus on, in a view's pixels (default: all of it)
   reach: Reach?,                 // try each focus from -N to N (default: twice the spacing)
@@ -45,6 +61,15 @@ RefocusOptions is cli.Cli {
   black_level as "--black-level N"
 }
 
+ShotOptions is cli.Cli {
+  white as "--white WHITE",
+  out as "-o --out FOLDER",
+  area as "-a --area X,Y,WIDTH,HEIGHT",
+  reach as "--reach N",
+  min_brightness as "--min-brightness PERCENT",
+  black_level as "--black-level N"
+}
+
 table Problem  | exit_code: u8 {
   unusable     | 1
   bad_argument | 2
@@ -54,6 +79,14 @@ table Problem  | exit_code: u8 {
 data Failure { problem: Problem, message: Text }
 
 fn stop(problem: Problem, message: Str) -> never { fail Failure { problem, message } }
+
+fn refuse_input(file: Str) -> never {
+  stop(:bad_argument, "{file} is where the results go, so choose another --out")
+}
+
+fn refuse_foreign(file: Str) -> never {
+  stop(:bad_argument, "{file} may be your own file, so move it or choose another --out")
+}
 
 fn open_picture(file: cli.File) -> Source {
   source.open(file.path()) catch Damaged(damage) {
@@ -101,9 +134,7 @@ fn run_refocus(raw: cli.File, white: cli.File, options: RefocusOptions) {
   out = options.out.path()
   for input in [raw, white] {
     is_at_risk = folder.would_replace(out, input.path()) catch e { stop(:bad_argument, "{e}") }
-    if is_at_risk {
-      stop(:bad_argument, "{input.text()} is where the results go, so choose another --out")
-    }
+    if is_at_risk { refuse_input(input.text()) }
   }
 
   choices = Choices {
@@ -124,10 +155,7 @@ fn run_refocus(raw: cli.File, white: cli.File, options: RefocusOptions) {
   wall.fail_if_changed()
   done = folder.save(out, plan) catch e {
     match e {
-      folder.Foreign(foreign) => stop(
-        :bad_argument,
-        "{foreign.file} may be your own file, so move it or choose another --out",
-      )
+      folder.Foreign(foreign) => refuse_foreign(foreign.file)
       Unreadable(input) => stop(:bad_argument, "{input.error}")
       io.Error(reason) => stop(:write_failed, "{reason}")
     }
@@ -135,6 +163,52 @@ fn run_refocus(raw: cli.File, white: cli.File, options: RefocusOptions) {
 
   io.write_stdout(report.summary(done)) catch e { stop(:write_failed, "{e}") }
   for warning in report.warnings(done) { io.print_error("unpick: warning: {warning}") }
+}
+
+fn run_shot(files: Frames, options: ShotOptions) {
+  out = options.out.path()
+  inputs = files.map(file => file.path()) + [options.white.path()]
+
+  // This is asked again under the lock. It's asked now because a result may not pass for a frame.
+  at_risk = shot_folder.input_at_risk(out, inputs) catch e { stop(:bad_argument, "{e}") }
+  if at_risk is some(input) { refuse_input(input) }
+
+  planned = plan_shot(files, options)
+  focusing = shot_folder.save(out, planned, inputs) catch e {
+    match e {
+      shot_folder.AtRisk(input) => refuse_input(input.file)
+      folder.Foreign(foreign) => refuse_foreign(foreign.file)
+      Unreadable(input) => stop(:bad_argument, "{input.error}")
+      io.Error(reason) => stop(:write_failed, "{reason}")
+    }
+  }
+
+  for warning in report.shot_warnings(planned, focusing) {
+    io.print_error("unpick: warning: {warning}")
+  }
+}
+
+fn plan_shot(files: Frames, options: ShotOptions) -> Shot {
+  choices = Choices {
+    area: options.area,
+    reach: options.reach,
+    min_percent: options.min_brightness,
+    black_level: options.black_level,
+  }
+
+  frames = files.map(file => footage.check(file.path()) catch Damaged(damage) {
+    stop(:unusable, "{file.text()}: {damage.message}")
+  })
+
+  wall = open_picture(options.white)
+  if frames[0].shape.file_size() < min_bytes_for_threads { cores.at_most(1) }
+  planned = Shot(frames, wall, choices) catch shot.Unusable(refusal) {
+    wall.fail_if_changed()  // Parts of two good pictures may show no grid.
+    stop(:unusable, refusal.message)
+  }
+
+  wall.fail_if_changed()
+  planned
 }
 
 fn run_weave(options: WeaveOptions) {
@@ -178,6 +252,7 @@ fn main() -> u8 {
   command = cli.read<Command>("unpick") catch e { return cli.report(e) }
   match command {
     :refocus(raw, white, options) => run_refocus(raw, white, options)
+    :shot(frames, options) => run_shot(frames, options)
     :weave(options) => run_weave(options)
   } catch e {
     failure = match e {

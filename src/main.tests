@@ -8,7 +8,8 @@ import sim
 import tasks
 import ./picture { Color, Picture, Shape }
 import ./samples {
-  Depth, decode, gray, lenses, noise, paint, sample_at, two_walls, unpicked, white_wall,
+  Depth, decode, frame_a, frame_b, frame_c, frame_two, gray, lenses, noise, paint, sample_at,
+  two_walls, unpicked, white_wall,
 }
 
 // A small color frame, with 3 by 2 complete clusters of 3 pixels, at offset 1,2.
@@ -622,5 +623,73 @@ test "the warning comes just when over 1% of the complete clusters' samples are 
     ran = run_command("refocus raw white -o o --reach 0")
     expect ran.exit_code == 0 and ran.stdout.starts_with("spacing: 5x5\noffset: 3,4\n")
     expect ran.stderr == if excess > 0 { overexposed } else { "" }
+  })
+}
+
+// Writes those frames, and a white picture like that of `write_letters`.
+fn with_footage(scene: fn()) {
+  scenarios.run(main, autostart: false, () => {
+    for (name, rows) in [("a", frame_a), ("b", frame_b), ("c", frame_c), ("two", frame_two)] {
+      write_file("{name}.pgm", "P5\n30 12\n255\n{rows.join("")}")
+    }
+
+    write_footage_white(255)
+    scene()
+  })
+}
+
+fn write_footage_white(max_value: Int) {
+  (rim, middle) = ("PdP".repeat(10), "dzd".repeat(10))
+  write_file("white.pgm", "P5\n30 12\n{max_value}\n{"{rim}{middle}{rim}".repeat(4)}")
+}
+
+fn run_shot_on(arguments: Str) -> CommandResult {
+  run_command("shot {arguments} --white white.pgm --out o")
+}
+
+fn shot_summary(focuses: [Int], bright_views: Int = 9) -> Text {
+  var text = "spacing: 3x3\noffset: 0,0\nviews: 9 of 10x4 pixels\nbright views: {bright_views}\n"
+  for index, focus in focuses { text.add("frame {index + 1}: focus {focus}\n") }
+  text
+}
+
+test "a shot with no key holds one focus, and writes a picture for each frame" with scenarios {
+  with_footage(() => {
+    expect run_shot_on("a.pgm b.pgm c.pgm") == CommandResult { stdout: shot_summary([2, 2, 2]) }
+    expect io.list_names("o")
+      == ["shot-000001.pgm", "shot-000002.pgm", "shot-000003.pgm", "shot.txt"]
+    expect picture_in("o/shot-000001.pgm").file.last_items(40)[..10]
+      == [93, 98, 95, 99, 99, 98, 98, 96, 98, 97]
+    expect (read_file("o/shot.txt") else "").starts_with(shot_summary([2, 2, 2]))
+  })
+}
+
+test "a shot of one frame has the picture and the scores of refocus, in one folder" with scenarios {
+  with_tool(() => {
+    options = "-o o --reach 3 --min-brightness 70 --black-level 9 --area 1,0,2,2"
+    single = run_command("refocus a.ppm small.ppm {options}")
+    ran = run_command("shot a.ppm --white small.ppm {options}")
+    expect ran.exit_code == 0 and ran.stderr == single.stderr
+    expect ran.stdout.lines()[..4] == single.stdout.lines()[..4]
+    expect read_file_bytes("o/shot-000001.ppm") == read_file_bytes("o/refocused.ppm")
+
+    scores = io.read_text("o/report.txt").split_text("\n\n").list()[2]
+    expect read_file("o/shot.txt")
+      == "{ran.stdout}\nThe area 1,0,2,2, summed over all frames:\n{scores}"
+    expect run_command("weave --from o -o woven") == CommandResult {}
+  })
+}
+
+test "a shot takes over an unfinished one's folder, and warns once of overexposure" with scenarios {
+  with_footage(() => {
+    write_footage_white(122)
+    io.make_folders("o")
+    write_file("o/shot.txt", "unfinished\n")
+    write_file("o/shot-000003.pgm", "P5\n10 4\n")
+    write_file("o/report.txt", "Camera report, day 3\n")
+    expect run_shot_on("two.pgm a.pgm --area 6,0,4,4")
+      == CommandResult { stdout: shot_summary([-2, -2]), stderr: overexposed }
+    expect io.list_names("o") == ["report.txt", "shot-000001.pgm", "shot-000002.pgm", "shot.txt"]
+    expect read_file("o/report.txt") == "Camera report, day 3\n"
   })
 }

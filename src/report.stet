@@ -1,20 +1,29 @@
 // Tells the user what was found, and what was chosen.
 import unicode
-import ./exposure { most_light }
+import ./autofocus { Search }
+import ./exposure { Aperture, most_light }
+import ./grid { Grid }
 import ./light_field { Spacing }
 import ./picture { Side }
+import ./shot { Focusing, Shot }
 import ./unpick { Unpicked }
 
 pub fn summary(done: Unpicked) -> Text {
-  (x, y) = (done.grid.x, done.grid.y)
   """
-    spacing: {x.spacing}x{y.spacing}
-    offset: {x.offset},{y.offset}
-    views: {done.exposures.size} of {done.refocused.shape.size_text()} pixels
-    bright views: {done.used.views.size}
+    {camera_lines(done.grid, done.used)}
     area: {done.area}
     focus: {done.search.best.focus} (tried {-done.reach} to {done.reach})
 
+    """
+}
+
+fn camera_lines(grid: Grid, used: Aperture) -> Text {
+  Grid { x, y } = grid
+  """
+    spacing: {x.spacing}x{y.spacing}
+    offset: {x.offset},{y.offset}
+    views: {x.spacing * y.spacing} of {x.count}x{y.count} pixels
+    bright views: {used.views.size}
     """
 }
 
@@ -23,8 +32,23 @@ pub fn full(done: Unpicked) -> Text {
     {summary(done)}
     Each view's brightness, in percent of the brightest. Those in brackets were left out.
     {brightness_map(done)}
-    {scores(done)}
+    {scores(done.search)}
     """
+}
+
+pub fn shot_summary(shot: Shot, focusing: Focusing) -> Text {
+  var text = "{camera_lines(shot.plan.field.grid, shot.plan.used)}\n"
+  for index, focus in focusing.focuses { text.add("frame {index + 1}: focus {focus}\n") }
+  text
+}
+
+pub fn shot_full(shot: Shot, focusing: Focusing) -> Text {
+  var text = shot_summary(shot, focusing)
+  for done in focusing.searches {
+    text.add("\nThe area {done.area}, summed over all frames:\n{scores(done.search)}")
+  }
+
+  text
 }
 
 // Reads the spacing back from a report's first line, which has to be whole.
@@ -50,30 +74,39 @@ fn brightness_map(done: Unpicked) -> Text {
   map
 }
 
-fn scores(done: Unpicked) -> Text {
+fn scores(search: Search) -> Text {
   var rows: List<List<Text>> = [["focus", "sharpness"]]
-  for trial in done.search.trials {
+  for trial in search.trials {
     rows.push(["{trial.focus}", "{trial.sharpness}"])
-    if trial == done.search.best { rows[rows.size - 1].push("chosen") }
+    if trial == search.best { rows[rows.size - 1].push("chosen") }
   }
 
   unicode.format_table(rows, [:right, :right])
 }
 
+const overexposed = "the white picture is overexposed, so dark views may count as bright"
+
 pub fn warnings(done: Unpicked) -> List<Text> {
   var found = List<Text>()
-  if done.is_overexposed {
-    found.push("the white picture is overexposed, so dark views may count as bright")
+  if done.is_overexposed { found.push(overexposed) }
+  if focus_warning(done.search) is some(warning) { found.push(warning) }
+  found
+}
+
+pub fn shot_warnings(shot: Shot, focusing: Focusing) -> List<Text> {
+  var found = List<Text>()
+  if shot.plan.is_overexposed { found.push(overexposed) }
+  for done in focusing.searches {
+    if focus_warning(done.search) is some(warning) { found.push(warning) }
   }
 
-  if focus_warning(done) is some(warning) { found.push(warning) }
   found
 }
 
 // Says so if the chosen focus may not be the one that the user wants.
-fn focus_warning(done: Unpicked) -> Str? {
-  trials = done.search.trials
-  best = done.search.best.sharpness
+fn focus_warning(search: Search) -> Str? {
+  trials = search.trials
+  best = search.best.sharpness
   if trials.size == 1 { return none }
   if trials.all(trial => trial.sharpness == best) {
     return "the area is equally sharp at every focus, so mark one with more detail"

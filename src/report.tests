@@ -52,7 +52,7 @@ test "a report gives its run's spacing, and no other wherever it's cut" (
 
 fn warning_for(raw: Picture, reach: Int) -> Text {
   white = white_wall(raw.shape, lenses(5, 0), lenses(5, 0))
-  copy (focus_warning(unpicked(raw, white, Choices { reach })) else "")
+  copy (focus_warning(unpicked(raw, white, Choices { reach }).search) else "")
 }
 
 test "a doubtful focus comes with a warning" {

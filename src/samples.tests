@@ -109,3 +109,32 @@ pub fn two_walls(near: Int, far: Int, seed: u64) -> Picture {
 pub fn evenly_lit(views: [View]) -> Aperture {
   Aperture { views, weight: F64(views.size), black_level: 0 }
 }
+
+// Gray frames of 10 by 4 clusters of 3 pixels, whose samples are letters. The last has two depths.
+pub const frame_a = [
+  "EFE8VEEVEEVEEVEEVEEV8EF88F88FEFUFFUVFiVViVViFVUFFUVFiVViVViFEVEEVEEVEEV8EF88FE8V8EFE8VEEV8",
+  "8F88FE8VEEVEEV8EF88FE8VEEVEEV8ViVViVViVViFVUFFUVFiFVUVFiVViFEF88F88FE8V8EFE8VEEV8EFE8VEEVE",
+  "EVEEVEEVEEV8EF88FE8V8EFE8VEEV8VUFFUFFUVFiFVUVFiVViFVUVFiVViV8FE8V8EFE8VEEVEEV8EF88F88F88FE",
+  "EF88F88FE8V8EFE8VEEV8EFE8VEEVEFUVFiFVUVFiVViVViFVUFFUFFUFFUV8F88FE8V8EFE8VEEVEEV8EFE8VEEVE",
+]
+
+pub const frame_b = [
+  "PdPPdP'dP'1PP1'Pd''dPP1P'd''1Pd<d1z1d<ddz11zd1<d1<1d<11z1d<dPd'PdPPdP'dPP1P'd''1PP1'Pd''dP",
+  "'1P'1'P1''d''1P'1''1''1''1'P1'dzddzd1zd1<dd<1dz11zdd<d1z11<dP1P'd'P1PPd''dP'1P'1'P1''d'P1P",
+  "'1P'1''1''1''1'P1'Pd''dP'1PP1'1<d1<1d<11z11<d1<11<11<11<1d<1PdPPdP'dP'1PP1'Pd''dPP1P'd''1P",
+  "'dPP1PPd'PdP'dP'1PP1'Pd''dPP1P1<d1<11<11<11<1d<1dz11zd1<dd<1'1P'1'P1''d''1P'1''1''1''1'P1'",
+]
+
+pub const frame_c = [
+  "EV8EFE8VEEVEEVEEV8EFE8VEEV8EFEViFVUVFiFVUFFUVFiFVUFFUVFiVViV8V8EFE8VEEV8EF88F88FE8VEEVEEV8",
+  "EV8EFE8V8EF88FE8V8EF88FE8VEEVEFiFVUVFiVViFVUFFUFFUVFiVViVViFEVEEV8EFE8V8EFE8VEEVEEVEEVEEVE",
+  "8V8EFE8VEEV8EF88F88FE8VEEVEEV8ViVViFVUVFiFVUVFiVViVViVViVViV8F88FE8VEEVEEV8EFE8V8EF88FE8VE",
+  "EVEEV8EFE8V8EFE8VEEVEEVEEVEEVEFUFFUVFiVViVViFVUVFiFVUFFUVFiVEF88F88F88F88FE8VEEV8EF88F88FE",
+]
+
+pub const frame_two = [
+  "Pd'PdP'dP'1P'1''d'P1''1P'd'P1'dzddzddzddzd1zdd<11<d1zddzddz1'dPP1PPd''dPP1P'1''1''1P'dPPdP",
+  "P1'Pd''dPP1PPd'P1''1P'dPPdPPd'dz1dzd1zd1<d1<11<11<11<d1zddzdPdPPdPPdPPdP'dPPd'P1''1''1''1P",
+  "Pd''dP'1P'1''1''1''1''1P'dPPdPd<1dz11zdd<ddz1dz1d<11<11<11<dPd'PdP'dP'1P'1''1''1P'dPPd'P1'",
+  "'1P'1'P1''d''1PPd'P1''1''1''1Pdz11zd1<d1<11<11<11<d1zddz1d<1P1'Pd''dPP1PPd''1''1''1''1P'd'",
+]
