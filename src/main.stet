@@ -8,6 +8,7 @@ import ./autofocus { Area, Reach }
 import ./exposure { BlackLevel, Percent }
 import ./folder
 import ./footage
+import ./keys { KeyFrame }
 import ./large_file
 import ./picture { Damaged }
 import ./report
@@ -39,6 +40,7 @@ type Frames = List<cli.File> where it.size > 0
 data ShotOptions {
   white: cli.File,               // the picture of a white wall
   out: cli.File,                 // the folder to write to
+  key: List<KeyFrame>,           // set frame N's focus, or focus it on an area X,Y,WIDTH,HEIGHT
   area: Area?,                   // what to focus on, in a view's pixels (default: all of it)
   reach: Reach?,                 // try each focus from -N to N (default: twice the spacing)
   min_brightness: Percent = 50,  // leave out views that are darker, against the brightest
@@ -64,6 +66,7 @@ RefocusOptions is cli.Cli {
 ShotOptions is cli.Cli {
   white as "--white WHITE",
   out as "-o --out FOLDER",
+  key as "--key N:FOCUS",
   area as "-a --area X,Y,WIDTH,HEIGHT",
   reach as "--reach N",
   min_brightness as "--min-brightness PERCENT",
@@ -166,6 +169,14 @@ fn run_refocus(raw: cli.File, white: cli.File, options: RefocusOptions) {
 }
 
 fn run_shot(files: Frames, options: ShotOptions) {
+  if not options.key.is_empty() and options.area is not none {
+    stop(:bad_argument, "--key can't go with --area, so give each key its own area")
+  }
+
+  key_frames = keys.in_order(options.key, files.size) catch bad {
+    stop(:bad_argument, bad.message())
+  }
+
   out = options.out.path()
   inputs = files.map(file => file.path()) + [options.white.path()]
 
@@ -173,7 +184,7 @@ fn run_shot(files: Frames, options: ShotOptions) {
   at_risk = shot_folder.input_at_risk(out, inputs) catch e { stop(:bad_argument, "{e}") }
   if at_risk is some(input) { refuse_input(input) }
 
-  planned = plan_shot(files, options)
+  planned = plan_shot(files, key_frames, options)
   focusing = shot_folder.save(out, planned, inputs) catch e {
     match e {
       shot_folder.AtRisk(input) => refuse_input(input.file)
@@ -188,7 +199,7 @@ fn run_shot(files: Frames, options: ShotOptions) {
   }
 }
 
-fn plan_shot(files: Frames, options: ShotOptions) -> Shot {
+fn plan_shot(files: Frames, key_frames: [KeyFrame], options: ShotOptions) -> Shot {
   choices = Choices {
     area: options.area,
     reach: options.reach,
@@ -202,7 +213,7 @@ fn plan_shot(files: Frames, options: ShotOptions) -> Shot {
 
   wall = open_picture(options.white)
   if frames[0].shape.file_size() < min_bytes_for_threads { cores.at_most(1) }
-  planned = Shot(frames, wall, choices) catch shot.Unusable(refusal) {
+  planned = Shot(frames, key_frames, wall, choices) catch shot.Unusable(refusal) {
     wall.fail_if_changed()  // Parts of two good pictures may show no grid.
     stop(:unusable, refusal.message)
   }

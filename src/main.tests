@@ -693,3 +693,73 @@ test "a shot takes over an unfinished one's folder, and warns once of overexposu
     expect read_file("o/report.txt") == "Camera report, day 3\n"
   })
 }
+
+test "keys pull the focus, and a shorter shot leaves none of a longer one's pictures"
+    with scenarios {
+  with_footage(() => {
+    expect run_shot_on("a.pgm b.pgm c.pgm a.pgm b.pgm c.pgm a.pgm --key 6:-3 --key 2:3 --reach 1")
+      == CommandResult { stdout: shot_summary([3, 3, 1, 0, -1, -3, -3]) }
+    expect read_file("o/shot.txt") == shot_summary([3, 3, 1, 0, -1, -3, -3])
+    expect io.exists("o/shot-000007.pgm")
+
+    frames = "two.pgm a.pgm b.pgm two.pgm c.pgm a.pgm"
+    pull = "--key 1:0,0,4,4 --key 4:6,0,4,4 --key 6:-9"
+    at_end = "the area is sharpest at the end of the range, so a larger --reach may do better"
+    expect run_shot_on("{frames} {pull} --reach 4 --min-brightness 70 --black-level 20")
+      == CommandResult {
+        stdout: shot_summary([2, 1, -1, -2, -5, -9], bright_views: 5),
+        stderr: "unpick: warning: frame 1: {at_end}\nunpick: warning: frame 4: {at_end}\n",
+      }
+
+    expect io.exists("o/shot-000006.pgm") and not io.exists("o/shot-000007.pgm")
+
+    before = listing("o")
+    expect run_shot_on("a.pgm b.pgm --key 3:0")
+      == refusal(2, "--key names frame 3, which isn't in the shot")
+    expect listing("o") == before
+  })
+}
+
+test "a key's area gets the focus, picture, scores and warning that refocus gives it"
+    with scenarios {
+  with_footage(() => {
+    var scores = "", warnings = ""
+    ran = run_shot_on(
+      "a.pgm two.pgm b.pgm c.pgm --key 4:3,1,1,1 --key 2:6,0,4,4 --key 1:7 --reach 2"
+    )
+    for (number, frame, area) in [(2, "two.pgm", "6,0,4,4"), (4, "c.pgm", "3,1,1,1")] {
+      single = run_command("refocus {frame} white.pgm -o one --area {area} --reach 2")
+      expect read_file_bytes("o/shot-00000{number}.pgm") == read_file_bytes("one/refocused.pgm")
+      expect single.stderr != ""
+      warnings.add(single.stderr.replace("warning: ", "warning: frame {number}: "))
+      scores.add("\nThe area {area}, in frame {number}:\n")
+      scores.add(io.read_text("one/report.txt").split_text("\n\n").list()[2])
+    }
+
+    expect ran == CommandResult { stdout: shot_summary([7, -2, -1, 0]), stderr: warnings }
+    expect read_file("o/shot.txt") == ran.stdout + scores
+  })
+}
+
+test "a bad key is refused" with scenarios {
+  with_footage(() => {
+    for options in [
+      "--key 1",
+      "--key -1:0",
+      "--key 1:65536",
+      "--key 1:0,0,0,4",
+      "--key 0:1",
+      "--key 3:1",
+      "--key 2:1 --key 1:0 --key 2:1",
+      "--key 1:0 --area 0,0,4,4",
+      "--key",
+    ] {
+      ran = run_shot_on("a.pgm b.pgm {options}")
+      expect ran.exit_code == 2 and ran.stderr.contains("--key") and ran.stdout == ""
+    }
+
+    expect run_shot_on("a.pgm b.pgm --key 1:0,0,10,4 --key 2:1,0,10,4")
+      == refusal(1, "--key 2:1,0,10,4: the area doesn't fit in a view, which is 10x4")
+    expect not io.exists("o")
+  })
+}

@@ -45,7 +45,8 @@ pub fn shot_summary(shot: Shot, focusing: Focusing) -> Text {
 pub fn shot_full(shot: Shot, focusing: Focusing) -> Text {
   var text = shot_summary(shot, focusing)
   for done in focusing.searches {
-    text.add("\nThe area {done.area}, summed over all frames:\n{scores(done.search)}")
+    frames = if done.frame is some(frame) { "in frame {frame}" } else { "summed over all frames" }
+    text.add("\nThe area {done.area}, {frames}:\n{scores(done.search)}")
   }
 
   text
@@ -97,7 +98,8 @@ pub fn shot_warnings(shot: Shot, focusing: Focusing) -> List<Text> {
   var found = List<Text>()
   if shot.plan.is_overexposed { found.push(overexposed) }
   for done in focusing.searches {
-    if focus_warning(done.search) is some(warning) { found.push(warning) }
+    warning = focus_warning(done.search) else continue
+    found.push(if done.frame is some(frame) { "frame {frame}: {warning}" } else { warning })
   }
 
   found

@@ -13,7 +13,7 @@ fn shot_of(raws: [Picture], white: Picture, choices: Choices) -> Shot {
     footage.check("./{i + 1}")
   })
 
-  Shot(frames, source_of(white), choices)
+  Shot(frames, [], source_of(white), choices)
 }
 
 fn wall() -> Picture { white_wall(gray(120, 50), lenses(5, 0), lenses(5, 0)) }
