@@ -391,19 +391,19 @@ table Report         | is_foreign: Bool {
   broken_link        | true
 }
 
-fn Report.put_in_folder(self) {
+fn Report.put_at(self, path: Path) {
   match self {
     :missing => {}
-    :whole => write_file("o/report.txt", "spacing: 5x12\noffset: 0,0\n")
-    :binary_after_line => write_file("o/report.txt", concat(["spacing: 9x9\n", [0xff; 5000]]))
-    :empty => write_file("o/report.txt", "")
-    :prose => write_file("o/report.txt", "Camera report, day 3\n")
-    :binary => write_file("o/report.txt", [0xff, 0xfe, '\n'])
-    :cut_in_spacing => write_file("o/report.txt", "spacing: 3x1")
-    :more_after_spacing => write_file("o/report.txt", "spacing: 3x3 meters\n")
-    :spacing_further_on => write_file("o/report.txt", "\nspacing: 3x3\n")
-    :folder => io.make_folders("o/report.txt")
-    :broken_link => file_details.make_symlink("elsewhere", "o/report.txt")
+    :whole => io.save(path, "spacing: 5x12\noffset: 0,0\n")
+    :binary_after_line => io.save(path, concat(["spacing: 9x9\n", [0xff; 5000]]))
+    :empty => io.save(path, "")
+    :prose => io.save(path, "Camera report, day 3\n")
+    :binary => io.save(path, [0xff, 0xfe, '\n'])
+    :cut_in_spacing => io.save(path, "spacing: 3x1")
+    :more_after_spacing => io.save(path, "spacing: 3x3 meters\n")
+    :spacing_further_on => io.save(path, "\nspacing: 3x3\n")
+    :folder => io.make_folders(path)
+    :broken_link => file_details.make_symlink("elsewhere", path)
   }
 }
 
@@ -422,7 +422,7 @@ test "a folder is refused, and left as it was, just when a result's name isn't a
   scenarios.run(main, autostart: false, () => {
     write_letters()
     io.make_folders("o")
-    old_report.put_in_folder()
+    old_report.put_at("o/report.txt")
     for name in pictures { write_file("o/{name}", "mine") }
     if views is :folder { io.make_folders("o/views") }
     if views is :file { write_file("o/views", "mine") }
@@ -761,5 +761,135 @@ test "a bad key is refused" with scenarios {
     expect run_shot_on("a.pgm b.pgm --key 1:0,0,10,4 --key 2:1,0,10,4")
       == refusal(1, "--key 2:1,0,10,4: the area doesn't fit in a view, which is 10x4")
     expect not io.exists("o")
+  })
+}
+
+// Expects that a shot is refused, and that the folder o stays exactly as it is.
+fn expect_shot_refused(arguments: Str, exit_code: Int, message: Str) {
+  before = listing("o")
+  _ = tasks.sleep(1s)  // A change within one tick of the disk's clock can't be seen.
+  expect run_command("shot {arguments} --out o") == refusal(exit_code, message)
+  expect listing("o") == before
+}
+
+test "a shot is refused before its folder changes, though only its last frame is at fault"
+    with scenarios {
+  with_footage(() => {
+    expect run_shot_on("a.pgm").exit_code == 0
+    write_file("shallow.pgm", "P5\n30 12\n127\n{frame_c.join("")}")
+    write_file("bright.pgm", "P5\n30 12\n99\n{frame_c.join("")}")
+    write_file("short.pgm", "P5\n30 13\n255\n{frame_c.join("")}")
+    write_file("turned.pgm", "P5\n12 30\n255\n{frame_c.join("")}")
+    file_details.make_pipe("pipe", 0o600)
+    for (frame, exit_code, message) in [
+      ("shallow.pgm", 1, "shallow.pgm: its color or largest value differs from the first frame's"),
+      ("bright.pgm", 1, "bright.pgm: it has a sample above its header's largest value"),
+      ("short.pgm", 1, "short.pgm: it ends before its last pixel"),
+      ("turned.pgm", 1, "turned.pgm: the raw frame is 12x30, but the white picture is 30x12"),
+      ("nothing", 2, `"nothing": no such file or folder`),
+      ("pipe", 2, `"pipe": it's a pipe, a socket or a device that can't be used here`),
+    ] {
+      expect_shot_refused("a.pgm b.pgm {frame} --white white.pgm --key 1:0", exit_code, message)
+    }
+
+    expect_shot_refused("a.pgm --white short.pgm", 1, "short.pgm: it ends before its last pixel")
+    expect_shot_refused(
+      "a.pgm --white white.pgm --black-level 122",
+      1,
+      "no view of the white picture has any light above the black level",
+    )
+    expect run_shot_on("").exit_code == 2
+  })
+}
+
+test "a shot never replaces or removes an input, under any name" with scenarios {
+  with_footage(() => {
+    expect run_shot_on("a.pgm").exit_code == 0
+    path = each("o/shot-000001.pgm", "o/shot-000009.pgm", "o/shot-000000.ppm", "o/shot.txt")
+    write_file(path, io.read("white.pgm"))
+    file_details.make_symlink(system.any_path(path), "link")
+    input = each(path, "o/../{path}", "link")
+    expect_shot_refused(
+      each("a.pgm {input} --white white.pgm", "a.pgm --white {input}"),
+      2,
+      "{input} is where the results go, so choose another --out",
+    )
+  })
+}
+
+test "a frame that's reached through a link with a picture's name is spared" with scenarios {
+  with_footage(() => {
+    expect run_shot_on("a.pgm").exit_code == 0
+    io.rename("a.pgm", "o/a.pgm")
+    file_details.make_symlink("a.pgm", "o/shot-000002.pgm")
+    expect_shot_refused(
+      "o/shot-000002.pgm --white white.pgm",
+      2,
+      "o/shot-000002.pgm is where the results go, so choose another --out",
+    )
+  })
+}
+
+test "a shot removes just the earlier pictures, and its frames may be beside them" with scenarios {
+  with_footage(() => {
+    io.make_folders("o/shot-000005.pgm")
+    write_file("o/shot.txt", "unfinished\n")
+    others: List<Text> = [
+      "shot-00001.pgm", "shot-0000001.pgm", "shot-+00001.pgm", "shot-000001.png", "shot-000001",
+      "shot-000001.pgm.bak", "my-shot-000001.pgm", ".shot-000001.pgm", "refocused.pgm",
+    ]
+
+    for name in others + ["shot-000000.pgm", "shot-000001.ppm", "shot-999999.ppm"] {
+      write_file("o/{name}", io.read("b.pgm"))
+    }
+
+    file_details.make_symlink("refocused.pgm", "o/shot-000001.pgm")
+    file_details.make_hard_link("a.pgm", "o/shot-000002.pgm")
+    _ = tasks.sleep(1s)
+    expect run_shot_on("a.pgm o/shot-00001.pgm").exit_code == 0
+    expect io.list_names("o")
+      == (others + ["shot-000001.pgm", "shot-000002.pgm", "shot-000005.pgm", "shot.txt"]).sorted()
+    for name in others { expect io.read("o/{name}") == io.read("b.pgm") }
+  })
+}
+
+test "a folder is refused just when its shot.txt or its pictures aren't a shot's" with scenarios {
+  (old_report, has_picture) = (each(Report.all), each(false, true))
+  with_footage(() => {
+    io.make_folders("o")
+    old_report.put_at("o/shot.txt")
+    if has_picture { write_file("o/shot-000007.ppm", "P6\n1 1\n255\nabc") }
+    if old_report.is_foreign {
+      expect_foreign("shot.txt")
+    } else if old_report is :missing and has_picture {
+      expect_foreign("shot-000007.ppm")
+    } else {
+      expect run_shot_on("a.pgm b.pgm").exit_code == 0
+      expect io.list_names("o") == ["shot-000001.pgm", "shot-000002.pgm", "shot.txt"]
+    }
+  })
+}
+
+fn expect_foreign(name: Str) {
+  expect_shot_refused(
+    "a.pgm b.pgm --white white.pgm",
+    2,
+    "o/{name} may be your own file, so move it or choose another --out",
+  )
+}
+
+test "shot.txt has to say unfinished on a whole line, and mustn't be a link" with scenarios {
+  with_footage(() => {
+    expect run_command("refocus a.pgm white.pgm --out o").exit_code == 0
+    file_details.make_symlink("report.txt", "o/shot.txt")
+    expect_foreign("shot.txt")
+    io.remove("o/shot.txt")
+    for text in ["unfinished", "unfinished business\n", "\nunfinished\n"] {
+      write_file("o/shot.txt", text)
+      expect_foreign("shot.txt")
+    }
+
+    write_file("o/shot.txt", "unfinished\nThe power went.\n")
+    expect run_shot_on("a.pgm").exit_code == 0
   })
 }
