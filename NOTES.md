@@ -61,5 +61,6 @@ None.
 - A folder that's named like a shot's picture is never removed, so saving a picture of that name fails.
 - A shot's frame has changed if it was written, touched, replaced or removed, or got other permissions.
 - An earlier shot stays finished until every focus of the new one is chosen.
-- A shot whose summary can't be printed exits with 3, and is marked as unfinished again.
+- A shot whose summary can't be printed exits with 3, and is marked as unfinished again. If the disk
+  refuses that too, the message says so. All its pictures are saved by then.
 - A shot's searches are reported and warned of in the order of their frames.

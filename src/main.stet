@@ -187,6 +187,8 @@ fn run_shot(files: Frames, options: ShotOptions) {
   planned = plan_shot(files, key_frames, options)
   focusing = shot_folder.save(out, planned, inputs) catch e {
     match e {
+      shot_folder.StillMarked(late) =>
+        stop(:write_failed, "{late.cause}, and shot.txt couldn't be marked as unfinished again")
       shot_folder.AtRisk(input) => refuse_input(input.file)
       folder.Foreign(foreign) => refuse_foreign(foreign.file)
       Unreadable(input) => stop(:bad_argument, "{input.error}")

@@ -2,7 +2,7 @@
 import file_details
 import io
 import server/scenarios {
-  CommandResult, check_concurrent, read_file, read_file_bytes, run_command, write_file,
+  CommandResult, check_concurrent, power_loss, read_file, read_file_bytes, run_command, write_file,
 }
 import sim
 import tasks
@@ -238,11 +238,16 @@ test "two commands on one folder act as if one ran after the other" with scenari
 // Such a picture is too large to be read whole, so it stays open during a run.
 const wide = Shape { width: 87, height: 9, color: :rgb, max_value: 4095 }
 
-// What a command printed, and what its output files then hold.
+// What a command printed, and what its output files then hold. An unfinished shot's don't count.
 data Outcome { ran: CommandResult, outputs: List<List<u8>?> }
 
 fn outcome_of(arguments: Str, outputs: [Str]) -> Outcome {
-  Outcome { ran: run_command(arguments), outputs: outputs.map(path => read_file_bytes(path)) }
+  ran = run_command(arguments)
+  if read_file("o/shot.txt") == "unfinished\n" {
+    return Outcome { ran, outputs: outputs.map(_ => none) }
+  }
+
+  Outcome { ran, outputs: outputs.map(path => read_file_bytes(path)) }
 }
 
 // Writes `later` over an input in place, just before each of a command's file operations in turn.
@@ -891,5 +896,93 @@ test "shot.txt has to say unfinished on a whole line, and mustn't be a link" wit
 
     write_file("o/shot.txt", "unfinished\nThe power went.\n")
     expect run_shot_on("a.pgm").exit_code == 0
+  })
+}
+
+test "a shot refuses a frame that changes at any time between its check and its last use"
+    with scenarios {
+  set_time_limit(120s)
+  shape = each(small, wide)
+  arguments =
+    each("raw other --reach 1", "other raw --key 2:0,0,2,2 --reach 1", "raw raw --key 1:2")
+  later = noise(each(shape, Shape { ..shape, max_value: 65_535 }), 2)
+  scenarios.run(main, autostart: false, () => {
+    write_file("raw", noise(shape, 1).file)
+    write_file("other", noise(shape, 3).file)
+    write_file("white", white_wall(shape, lenses(3, 0), lenses(3, 0)).file)
+    outputs: [Str] = ["o/shot-000001.ppm", "o/shot-000002.ppm", "o/shot.txt"]
+    expect_change_is_refused("shot {arguments} --white white -o o", "raw", later, outputs)
+  })
+}
+
+test "a shot refuses a white picture that changes while it's measured" with scenarios {
+  set_time_limit(120s)
+  scenarios.run(main, autostart: false, () => {
+    write_file("raw", noise(wide, 1).file)
+    write_file("white", white_wall(wide, lenses(3, 0), lenses(3, 0)).file)
+    expect_change_is_refused(
+      "shot raw --white white -o o --key 1:2",
+      "white",
+      white_wall(wide, lenses(3, 1), lenses(3, 0)),
+      ["o/shot-000001.ppm", "o/shot.txt"],
+    )
+  })
+}
+
+// Each file in the folder that isn't hidden, with its bytes.
+fn contents_of(folder: Path) -> List<(Text, List<u8>)> {
+  if not io.exists(folder) { return [] }
+  names = io.list_names(folder).filter(name => not name.starts_with("."))
+  names.map(name => (name, io.read("{folder}/{name}")))
+}
+
+test "a shot that's cut short never passes for finished, and the next one clears it away"
+    with scenarios {
+  set_time_limit(120s)
+  with_footage(() => {
+    arguments = "b.pgm two.pgm --key 1:2 --key 2:-2"
+    expect run_command("shot {arguments} --white white.pgm -o whole").exit_code == 0
+    if each(false, true) {
+      expect run_shot_on("a.pgm c.pgm a.pgm --key 1:0").exit_code == 0
+    }
+
+    earlier = contents_of("o")
+
+    ran = simulate(() => run_shot_on(arguments))
+    if each(false, true) { power_loss() }
+
+    left = contents_of("o")
+    is_unfinished = read_file("o/shot.txt") == "unfinished\n"
+    if ran.exit_code == 0 {
+      expect left == contents_of("whole")
+    } else if ran.exit_code is 2 | 3 and not ran.stderr.contains("couldn't be marked") {
+      expect is_unfinished or left == earlier
+    } else {
+      // It may have been killed just after it finished, or have lost its disk then.
+      expect is_unfinished or left == earlier or left == contents_of("whole")
+    }
+
+    expect run_shot_on("c.pgm --key 1:1").exit_code == 0
+    expect io.list_names("o") == ["shot-000001.pgm", "shot.txt"]
+  })
+}
+
+test "a shot whose picture can't be saved exits with 3, and stays unfinished" with scenarios {
+  with_footage(() => {
+    expect run_shot_on("a.pgm").exit_code == 0
+    io.make_folders("o/shot-000002.pgm")
+    ran = run_shot_on("a.pgm b.pgm")
+    expect ran.exit_code == 3 and ran.stdout == "" and ran.stderr.contains("shot-000002.pgm")
+    expect read_file("o/shot.txt") == "unfinished\n"
+  })
+}
+
+test "a shot takes turns with another, and with refocus" with scenarios {
+  set_time_limit(120s)
+  with_footage(() => {
+    check_concurrent(
+      "shot a.pgm b.pgm --white white.pgm -o o --key 1:2",
+      each("shot c.pgm --white white.pgm -o o --key 1:0", "refocus c.pgm white.pgm -o o --reach 0"),
+    )
   })
 }

@@ -71,6 +71,9 @@ fn fail_if_foreign(out: Path) {
   }
 }
 
+// The last write failed, and so did taking back any report that it left.
+pub data StillMarked { cause: io.Error }
+
 // It prints the summary too, since a shot that can't do that has to be left unfinished.
 pub fn save(out: Path, shot: Shot, inputs: [Path]) -> Focusing {
   io.make_folders(out)
@@ -93,7 +96,7 @@ pub fn save(out: Path, shot: Shot, inputs: [Path]) -> Focusing {
     io.save(report_path(out), report.shot_full(shot, focusing))
     io.write_stdout(report.shot_summary(shot, focusing))
   } catch e {
-    io.save(report_path(out), unfinished) catch _ {}  // `e` is the failure to report.
+    io.save(report_path(out), unfinished) catch _ { fail StillMarked { cause: e } }
     fail e
   }
 
