@@ -14,7 +14,7 @@ pub fn check(path: Path) -> Frame fails Damaged | Unreadable {
   metadata = metadata_at(path)
   if metadata.kind is :folder { fail unreadable(path, :is_folder) }
   if metadata.kind is not :file { fail unreadable(path, :not_file) }
-  Frame { path, shape: open_if_same(path, metadata).shape, metadata }
+  Frame { path, shape: open_if_same(path, metadata, is_checked: false).shape, metadata }
 }
 
 // What's read from the picture can only be trusted after `fail_if_changed`.
@@ -25,15 +25,19 @@ pub fn Frame.open(self) -> Source fails Unreadable {
   }
 
   @fail_if_changed()  // It may be a pipe by now, which would never end.
-  opened = open_if_same(@path, @metadata) catch Damaged(_) { fail unreadable(@path, :changed) }
+  opened = open_if_same(@path, @metadata, is_checked: true) catch Damaged(_) {
+    fail unreadable(@path, :changed)
+  }
+
   if opened.shape != @shape { fail unreadable(@path, :changed) }
   opened
 }
 
 pub fn Frame.fail_if_changed(self) fails Unreadable { fail_unless_same(@path, @metadata) }
 
-fn open_if_same(path: Path, at_first: Metadata) -> Source fails Damaged | Unreadable {
-  opened = source.open(path) catch Damaged(damage) {
+fn open_if_same(path: Path, at_first: Metadata, is_checked: Bool) -> Source
+    fails Damaged | Unreadable {
+  opened = source.open(path, is_checked) catch Damaged(damage) {
     fail_unless_same(path, at_first)  // A good picture that's half written looks damaged.
     fail damage
   }

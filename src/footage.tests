@@ -55,4 +55,7 @@ test "a frame has to be an ordinary file that holds a picture" {
   expect check("pipe") fails Unreadable { error: io.Error { reason: :not_file, .. } }
   expect check("nothing") fails Unreadable { error: io.Error { reason: :missing, .. } }
   expect check("short") fails Damaged.truncated
+
+  io.save("bright", "P5 1000 30 97\n{"a".repeat(29_999)}b")
+  expect check("bright") fails Damaged.sample_too_high
 }

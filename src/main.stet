@@ -214,7 +214,7 @@ fn plan_shot(files: Frames, key_frames: [KeyFrame], options: ShotOptions) -> Sho
   })
 
   wall = open_picture(options.white)
-  if frames[0].shape.file_size() < min_bytes_for_threads { cores.at_most(1) }
+  if frames[0].shape.file_size() < min_bytes_for_threads / frames.size { cores.at_most(1) }
   planned = Shot(frames, key_frames, wall, choices) catch shot.Unusable(refusal) {
     wall.fail_if_changed()  // Parts of two good pictures may show no grid.
     stop(:unusable, refusal.message)

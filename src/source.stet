@@ -21,8 +21,9 @@ const min_row_bytes = 512
 // This many bytes stay in a core's cache from being read to being used.
 const piece_bytes = 128 * 1024
 
-pub fn open(path: Path) -> Source fails Damaged | Unreadable {
-  open_file(path) catch io.Error(error) { fail Unreadable { error } }
+// With `is_checked`, a large file isn't read through for samples that are too high.
+pub fn open(path: Path, is_checked: Bool = false) -> Source fails Damaged | Unreadable {
+  open_file(path, is_checked) catch io.Error(error) { fail Unreadable { error } }
 }
 
 // Unlike `open`, this keeps no file open.
@@ -36,7 +37,7 @@ pub fn of_bytes(take bytes: List<u8>) -> Source fails Damaged {
   Source { shape: header.shape, header_size: header.size, store: :memory(bytes) }
 }
 
-fn open_file(path: Path) -> Source {
+fn open_file(path: Path, is_checked: Bool) -> Source {
   // A pipe can only be read once, and in order.
   is_large_file =
     io.stat(path) is some(found) and found.kind is :file and found.size > first_read_bytes
@@ -52,7 +53,7 @@ fn open_file(path: Path) -> Source {
   if header.shape.row_bytes() < min_row_bytes { return load(path) }
 
   source = Source { shape: header.shape, header_size: header.size, store: :file(file, stat) }
-  if source.shape.allows_any_sample() { return source }
+  if is_checked or source.shape.allows_any_sample() { return source }
   source.check_samples() catch Damaged(damage) {
     source.fail_if_changed()
     fail damage
