@@ -1,5 +1,5 @@
 #!/usr/bin/env python3
-"""Takes an 8K frame of 16-bit color noise through both commands, and compares it byte for byte."""
+"""Takes an 8K frame of 16-bit color noise through each command, and compares it byte for byte."""
 import math
 import os
 import random
@@ -86,6 +86,11 @@ def aperture(black):
     return views, sum(lights[place] for place in bright) / most
 
 
+def whole_picture(views, weight, black, focus):
+    rows = refocused(views, weight, black, focus, WHOLE)
+    return picture(ACROSS, DOWN, (struct.pack(f">{len(row)}H", *row) for row in rows))
+
+
 def check_results(black, printed, area, focuses):
     """Checks the chosen focus, its picture, its score and the scores of some other focuses."""
     views, weight = aperture(black)
@@ -97,9 +102,7 @@ def check_results(black, printed, area, focuses):
 
     for focus in {best, *focuses}:
         assert scores[focus] == sharpness(refocused(views, weight, black, focus, area)), focus
-    whole = refocused(views, weight, black, best, WHOLE)
-    rows = (struct.pack(f">{len(row)}H", *row) for row in whole)
-    assert contents("out/refocused.ppm") == picture(ACROSS, DOWN, rows)
+    assert contents("out/refocused.ppm") == whole_picture(views, weight, black, best)
 
 
 rng = random.Random(1)
@@ -127,6 +130,14 @@ check_results(0, printed, (438, 237, 110, 70), range(-REACH, REACH + 1))
 # Half of the frame's samples are below this black level.
 printed = run("refocus", "raw.ppm", "white.ppm", "--out", "out", "--black-level", "32768")
 check_results(32768, printed, WHOLE, [])
+
+# A pull may go beyond the reach. The folder is shared with refocus, whose views are woven below.
+keys = ["--key", "1:-21", "--key", "3:28", "--reach", "1"]
+printed = run("shot", *["raw.ppm"] * 3, "--white", "white.ppm", "--out", "out", *keys)
+assert printed.endswith("frame 1: focus -21\nframe 2: focus 3\nframe 3: focus 28\n"), printed
+views, weight = aperture(0)
+for number, focus in [(1, -21), (2, 3), (3, 28)]:
+    assert contents(f"out/shot-{number:06}.ppm") == whole_picture(views, weight, 0, focus)
 
 run("weave", "--from", "out", "--out", "woven.ppm")
 woven = picture(ACROSS * SPACING, DOWN * SPACING, complete)

@@ -76,6 +76,30 @@ wait $!
 expect_exit 2 "$PROGRAM" refocus /dev/fd/3 white.pgm --out piped 3< piped/refocused.pgm
 expect_text err 'is where the results go'
 
+# A shot's white picture may be a pipe, but its frames may not, even if nobody writes to one.
+cat white.pgm | expect_exit 0 "$PROGRAM" shot raw.pgm --white /dev/stdin --out shot
+cmp shot/shot-000001.pgm refocused.pgm
+cat raw.pgm | expect_exit 2 "$PROGRAM" shot raw.pgm /dev/stdin --white white.pgm --out shot
+expect_text err /dev/stdin
+expect_exit 2 timeout 20 "$PROGRAM" shot raw.pgm named --white white.pgm --out shot
+expect_text err named
+
+expect_exit 2 "$PROGRAM" shot /dev/fd/3 --white white.pgm --out shot 3< shot/shot-000001.pgm
+expect_text err 'is where the results go'
+
+# A shot that can't print its summary isn't left finished.
+if [ -w /dev/full ]; then
+  expect_exit 3 sh -c '"$PROGRAM" shot raw.pgm --white white.pgm --out shot > /dev/full'
+  echo unfinished | cmp - shot/shot.txt
+fi
+
+# Nothing is written through a link that leads out of the folder.
+cp raw.pgm kept.pgm
+ln -s ../kept.pgm shot/shot-000002.pgm
+expect_exit 2 "$PROGRAM" shot raw.pgm raw.pgm --white white.pgm --out shot
+expect_text err shot-000002.pgm
+cmp raw.pgm kept.pgm
+
 expect_exit 2 "$PROGRAM" refocus missing white.pgm --out results
 expect_text err 'no such file or folder'
 
