@@ -168,23 +168,54 @@ fn run_refocus(raw: cli.File, white: cli.File, options: RefocusOptions) {
   for warning in report.warnings(done) { io.print_error("unpick: warning: {warning}") }
 }
 
-fn run_shot(files: Frames, options: ShotOptions) {
+fn run_shot(raws: Frames, options: ShotOptions) {
+  // The folder is asked about every input, and nothing else is written.
+  claim before shot_folder.save(results, _, spared) {
+    results == options.out.path()
+      and spared.has(options.white.path())
+      and every file in raws { spared.has(file.path()) }
+  }
+
+  claim never uses files except [files.read, shot_folder.save]
+
+  // The shot is made of the user's frames, in order, and of the user's keys and settings.
+  claim before Shot.new(frames, given, wall, choices) {
+    frames.size == raws.size
+      and (every i, frame in frames { frame.path == raws[i].path() })
+      and is_permutation(given, options.key)
+      and is_opened(options.white, wall)
+      and choices == Choices {
+        area: options.area,
+        reach: options.reach,
+        min_percent: options.min_brightness,
+        black_level: options.black_level,
+      }
+  }
+
+  claim before shot_folder.save(_, planned, _) {
+    any Shot.new returned made { identical(made, planned) }
+  }
+
+  claim before shot_folder.save(_, _, _) {
+    after Shot.new(_, _, wall, _) returned _ { Source.fail_if_changed(wall) returned _ }
+  }
+
   if not options.key.is_empty() and options.area is not none {
     stop(:bad_argument, "--key can't go with --area, so give each key its own area")
   }
 
-  key_frames = keys.in_order(options.key, files.size) catch bad {
+  key_frames = keys.in_order(options.key, raws.size) catch bad {
     stop(:bad_argument, bad.message())
   }
 
   out = options.out.path()
-  inputs = files.map(file => file.path()) + [options.white.path()]
+  inputs = raws.map(file => file.path()) + [options.white.path()]
 
   // This is asked again under the lock. It's asked now because a result may not pass for a frame.
   at_risk = shot_folder.input_at_risk(out, inputs) catch e { stop(:bad_argument, "{e}") }
   if at_risk is some(input) { refuse_input(input) }
 
-  planned = plan_shot(files, key_frames, options)
+  planned = plan_shot(raws, key_frames, options)
   focusing = shot_folder.save(out, planned, inputs) catch e {
     match e {
       shot_folder.StillMarked(late) =>
@@ -201,7 +232,9 @@ fn run_shot(files: Frames, options: ShotOptions) {
   }
 }
 
-fn plan_shot(files: Frames, key_frames: [KeyFrame], options: ShotOptions) -> Shot {
+fn plan_shot(raws: Frames, key_frames: [KeyFrame], options: ShotOptions) -> Shot {
+  proved require keys.suit(key_frames, raws.size)
+
   choices = Choices {
     area: options.area,
     reach: options.reach,
@@ -209,7 +242,7 @@ fn plan_shot(files: Frames, key_frames: [KeyFrame], options: ShotOptions) -> Sho
     black_level: options.black_level,
   }
 
-  frames = files.map(file => footage.check(file.path()) catch Damaged(damage) {
+  frames = raws.map(file => footage.check(file.path()) catch Damaged(damage) {
     stop(:unusable, "{file.text()}: {damage.message}")
   })
 

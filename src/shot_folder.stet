@@ -4,7 +4,7 @@
 // removed, so a run's pictures always have it beside them.
 import file_trees
 import io
-import ./folder { Foreign, lock_path, start_of }
+import ./folder { Foreign, is_locked, lock_path, start_of }
 import ./picture { Color }
 import ./report
 import ./shot { Focusing, Shot }
@@ -76,6 +76,38 @@ pub data StillMarked { cause: io.Error }
 
 // It prints the summary too, since a shot that can't do that has to be left unfinished.
 pub fn save(out: Path, shot: Shot, inputs: [Path]) -> Focusing {
+  // Nothing in the folder changes until it's locked, and found to hold no input or foreign file.
+  claim before input_at_risk(_, _) { is_locked(out) }
+  claim before fail_if_foreign(_) { is_locked(out) }
+  claim before io.save(_, _, _) {
+    input_at_risk(out, inputs) returned none and fail_if_foreign(out) returned _
+  }
+
+  claim never uses files except [
+    files.read,
+    io.make_folders,
+    io.lock,
+    io.remove,
+    io.save,
+    io.sync,
+    io.sync_all,
+  ]
+
+  // No picture changes until the shot is marked as unfinished for good.
+  claim before io.remove(_, _) { is_marked(out) }
+  claim before save_pictures(_, _, _) { is_marked(out) }
+
+  // The pictures are of this shot, at the focuses that were chosen for it.
+  claim before Shot.focus(focused) { identical(focused, shot) }
+  claim before save_pictures(place, saved, focusing) {
+    place == out
+      and identical(saved, shot)
+      and any Shot.focus returned chosen { chosen == focusing }
+  }
+
+  // The report comes last.
+  claim before report.shot_full(_, focusing) { save_pictures(focusing: focusing) returned _ }
+
   io.make_folders(out)
   _lock = io.lock(lock_path(out))
   stale = {
@@ -103,8 +135,32 @@ pub fn save(out: Path, shot: Shot, inputs: [Path]) -> Focusing {
   focusing
 }
 
+spec fn is_marked(out: Path) -> Bool {
+  any io.save(path, bytes, durable) returned _ {
+    path == report_path(out) and bytes == unfinished.bytes and durable
+  }
+}
+
 // Syncing each small picture by itself would take far longer than making it.
 fn save_pictures(out: Path, shot: Shot, focusing: Focusing) {
+  // Each frame's picture is made at that frame's focus, and is saved under that frame's number.
+  claim before Shot.picture(pictured, index, focus) {
+    identical(pictured, shot)
+      and index == io.save.calls.size
+      and focusing.focuses.get(index) == focus
+  }
+
+  claim before io.save(path, bytes, _) {
+    path == picture_path(out, io.save.calls.size, shot.plan.field.shape.color)
+      and last Shot.picture returned made
+      and bytes == made.file
+  }
+
+  claim if succeeds { io.save.calls.size == shot.frames.size }
+  claim if succeeds {
+    after io.save(_, _, _) returned _ { io.sync_all returned _ and io.sync(out) returned _ }
+  }
+
   paths = List.filled_by(shot.frames.size, i => picture_path(out, i, shot.plan.field.shape.color))
   for index, path in paths {
     io.save(path, shot.picture(index, focusing.focuses[index]).file, durable: false)
