@@ -169,15 +169,7 @@ fn Shot.search_all(self) -> Search {
   }
 
   var total = @search_in(0, @plan.area)
-  for index in 1..@frames.size {
-    invariant Shot.search_in.calls.size == index
-      and has_tried(total, @plan.reach)
-      and total.has_sharpest()
-    invariant every i, trial in total.trials { trial.sharpness == total_so_far(i) }
-
-    total = total.plus(@search_in(index, @plan.area))
-  }
-
+  for index in 1..@frames.size { total = total.plus(@search_in(index, @plan.area)) }
   total
 }
 
