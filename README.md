@@ -2,7 +2,8 @@
 
 `unpick` separates a lens-array camera's frame into its viewpoints, and refocuses it on an area that
 you mark. It needs the raw frame and a picture of a white wall from the same camera, in which it
-finds the clusters' spacing and offset. Both are binary PGM or PPM files of up to 16 bits.
+finds the clusters' spacing and offset. Both are binary PGM or PPM files of up to 16 bits. It can
+also refocus a whole shot, holding the focus or pulling it.
 
 ## Try it
 
@@ -60,6 +61,40 @@ An 8K frame of 16-bit color (200 MB, 196 views) takes 0.15 to 0.35 s and 12 MB t
 cores, and 0.1 to 0.35 s and 6 MB to weave. Most of that time goes to saving the 200 MB, so it
 depends on the disk. A picture that comes through a pipe is held in memory whole.
 
+## A whole shot
+
+    out/unpick shot raw.ppm raw.ppm raw.ppm --white white.ppm --out pull --key 1:40,70,40,40 --key 3:-8
+
+That pulls the focus from the target to the wall. It prints the first four lines above, and then:
+
+    frame 1: focus 12
+    frame 2: focus 2
+    frame 3: focus -8
+
+`shot` has the options of `refocus`. Frames count from 1 in the order given. They have to be ordinary
+files, with the first one's size, color and largest value.
+
+| Option | The focus |
+|-|-|
+| No key | Every frame gets the one whose scores on `--area`, summed over all frames, are highest |
+| `--key N:FOCUS` | Frame N gets this one, from -65535 to 65535, whatever the reach |
+| `--key N:X,Y,WIDTH,HEIGHT` | Frame N gets the one that `refocus` would choose for that area of it |
+
+Give any number of keys, in any order, but not with `--area`. Between two, the focus moves evenly,
+rounded with halves going toward 0. Before the first and after the last it stays put.
+
+The folder gets shot-000001.ppm and so on, in place of all an earlier shot's pictures, and no views.
+Its shot.txt says `unfinished` until every picture is saved, and then has what was printed and each
+search's scores. Other files stay, so `refocus` may use the same folder.
+
+Every frame is checked before the folder changes. A shot is refused if it would replace or remove an
+input, if shot.txt begins with neither `unfinished` nor a spacing line, or if there's no shot.txt but
+a file is named like a picture. A frame that changes before its last use stops the shot with exit
+code 2. The other exit codes and the warnings are those of `refocus`.
+
+Frames are used one at a time. A shot of 1,500 of the 8K frames above, all in the disk's cache, takes
+about a minute and 14 MB on four cores. With keys it's about six times as fast.
+
 ## Limits
 - Pictures are binary PGM or PPM, which raw converters and ffmpeg write. Demosaic a Bayer mosaic
   first. One isn't detected, and many of its red and blue views may count as dark.
@@ -98,7 +133,19 @@ read. They're about runs that finish, so that a good picture is accepted is only
   `--black-level N` changes no view's light. With the same views it adds just N to each refocused
   sample that doesn't clip, and changes no score of an area that doesn't. That two whole runs agree
   is only tested.
-- **The checks come before the writing.** Neither command writes until it has asked whether that
+- **A shot's frames are treated as single ones are.** The grid, the bright views, each frame's scores
+  and each picture come from the code above, with your settings. Each frame's picture is made at that
+  frame's focus, and saved once. That its file is named rightly, and has the bytes that a run of
+  `refocus` saves, is only tested.
+- **A held focus is the sharpest over the shot.** Each frame is scored once, at every focus within
+  reach. No focus has a higher total than the one that all frames get, and ties go as above.
+- **A pull meets its keys.** Each key's frame gets the focus that you gave, or the sharpest for your
+  area of that frame. Between two keys it's the nearest to a straight line, with halves toward 0, and
+  never overshoots or turns back. Outside them all it stays put. Reading the keys is only tested.
+- **A shot is marked before it changes anything.** Under the folder's lock, it checks for inputs and
+  your own files, and then saves `unfinished` before it removes or saves a picture. It makes its report
+  only after every picture is saved. It asks whether a frame has changed after each search and picture.
+- **The checks come before the writing.** No command writes a file until it has asked whether that
   would replace an input, and was told no. That the answer is right is only tested. `refocus` locks
   the folder and checks it for your own files before it changes anything there. It makes the views
   folder and removes the old report before it changes a result. It saves the new report only after
@@ -116,12 +163,18 @@ read. They're about runs that finish, so that a good picture is accepted is only
 - Telling your own report or picture from an earlier run's.
 - Neither a crash nor two runs at once leave a folder that weaves into a mix of two frames, or that
   the next run refuses.
-- Both commands refuse an input that's written over before any one of their file operations, unless
+- `refocus` and `weave` refuse an input that's written over before any one of their file operations, unless
   they read just one version of it. That's seen by the file's size and time, so a change that keeps
   both goes unnoticed.
-- The built program, on an 8K frame: a view, the woven frame and the refocused picture are compared
-  byte for byte with a model in Python, and so are every score of a marked area and a few of the
-  whole view's.
+- A shot refuses a frame that's written over before any one of its file operations, from its check to
+  its last use. That's seen by the file's identity, size and times, so a write within a tick of the
+  disk's clock after the last one can go unnoticed.
+- Which files a shot removes, and which folders and frames it refuses. No crash, power cut, failed
+  write or second run leaves a part of a shot marked as finished, or a folder that the next refuses.
+- The built program, on an 8K frame: a view, the woven frame, the refocused picture and a pull's
+  pictures are compared byte for byte with a model in Python, and so are every score of a marked area
+  and a few of the whole view's. A shot of 5,000 frames is run with 256 open files, and compared with
+  `refocus`. Its memory was only measured by hand.
 
 Indexes, arithmetic and preconditions that the compiler couldn't show to be safe are checked at run
 time. It isn't proved that those checks never fail.
