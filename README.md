@@ -93,7 +93,7 @@ a file is named like a picture. A frame that changes before its last use stops t
 code 2. The other exit codes and the warnings are those of `refocus`.
 
 Frames are used one at a time. A shot of 1,500 of the 8K frames above, all in the disk's cache, takes
-about a minute and 14 MB on four cores. With keys it's about six times as fast.
+about a minute and 14 MB on four cores. With just a few keys it's about six times as fast.
 
 ## Limits
 - Pictures are binary PGM or PPM, which raw converters and ffmpeg write. Demosaic a Bayer mosaic
