@@ -1,7 +1,12 @@
 # Notes
 
 ## Open questions about the spec
-None.
+- May a shot be named `report`? The ticket allows it, but its report.txt would be that of `refocus`.
+  It could replace that, make a cut-short `refocus` pass for finished (rule 6), or say `unfinished`,
+  which `refocus` refuses (rules 7 and 11). So that name is refused with exit code 2, in any folder.
+- Should `Report` be refused everywhere too? It only clashes on a disk that ignores case, where it's
+  refused if `refocus` has used the folder. A `refocus` that comes later takes Report.txt for its
+  report.txt there.
 
 ## Rules that must always hold
 1. Weaving my views back together gives me every pixel of the complete clusters, exactly.
@@ -24,6 +29,8 @@ None.
     no focus that was tried is sharper over my whole shot.
 11. A shot never overwrites or removes its inputs, passes for finished when it was cut short or
     failed, or leaves a folder that the next run refuses.
+12. A name changes only what my shot's files are called.
+13. A shot, finished or cut short, never changes or removes the files of a shot with another name.
 
 ## Other rules
 - The two pictures must have the same width and height, but may differ in color. They may differ in
@@ -52,12 +59,14 @@ None.
 - Pictures are read as they're needed. One whose size or time changes while it's in use is refused
   with exit code 2, even if it then looks damaged. An earlier run's results may be gone by then.
 - `weave` needs the folder's report.txt, which gives the spacing and shows that the run finished.
-- A shot checks its keys first, then that no input is among the folder's results, then the pictures
-  and the areas, and then the folder. Its white picture may be a pipe.
+- A shot checks its name and keys first, then that no input is among its own name's results, then the
+  pictures and the areas, and then the folder. Its white picture may be a pipe.
+- Names that differ only in case are different names. On a disk that ignores case, a shot is refused
+  with exit code 2 if the folder has files of such a name.
 - Only a link or a name in the folder puts an input among a shot's results. A hard link doesn't. A
   link with a result's name that leads out of the folder is refused with exit code 2.
-- The line `unfinished` has to be whole, as a spacing line does. A shot.txt that can't be read, or is
-  a folder, a pipe or a link, is refused with exit code 2.
+- The line `unfinished` has to be whole, as a spacing line does. A shot's NAME.txt that can't be read,
+  or is a folder, a pipe or a link, is refused with exit code 2.
 - A folder that's named like a shot's picture is never removed, so saving a picture of that name fails.
 - A shot's frame has changed if it was written, touched, replaced or removed, or got other permissions.
 - An earlier shot stays finished until every focus of the new one is chosen.
