@@ -14,6 +14,7 @@ import ./picture { Damaged }
 import ./report
 import ./shot { Shot }
 import ./shot_folder
+import ./shot_name { ShotName, report_file }
 import ./source { Source, Unreadable }
 import ./unpick { Choices, Refusal, prepare }
 
@@ -40,6 +41,7 @@ type Frames = List<cli.File> where it.size > 0
 data ShotOptions {
   white: cli.File,               // the picture of a white wall
   out: cli.File,                 // the folder to write to
+  name: ShotName = "shot",       // what the names of the shot's files begin with
   key: List<KeyFrame>,           // set frame N's focus, or focus it on an area X,Y,WIDTH,HEIGHT
   area: Area?,                   // what to focus on, in a view's pixels (default: all of it)
   reach: Reach?,                 // try each focus from -N to N (default: twice the spacing)
@@ -66,6 +68,7 @@ RefocusOptions is cli.Cli {
 ShotOptions is cli.Cli {
   white as "--white WHITE",
   out as "-o --out FOLDER",
+  name as "--name NAME",
   key as "--key N:FOCUS",
   area as "-a --area X,Y,WIDTH,HEIGHT",
   reach as "--reach N",
@@ -170,8 +173,9 @@ fn run_refocus(raw: cli.File, white: cli.File, options: RefocusOptions) {
 
 fn run_shot(raws: Frames, options: ShotOptions) {
   // The folder is asked about every input, and nothing else is written.
-  claim before shot_folder.save(results, _, spared) {
+  claim before shot_folder.save(results, name, _, spared) {
     results == options.out.path()
+      and name == options.name
       and spared.has(options.white.path())
       and every file in raws { spared.has(file.path()) }
   }
@@ -192,11 +196,11 @@ fn run_shot(raws: Frames, options: ShotOptions) {
       }
   }
 
-  claim before shot_folder.save(_, planned, _) {
+  claim before shot_folder.save(_, _, planned, _) {
     any Shot.new returned made { identical(made, planned) }
   }
 
-  claim before shot_folder.save(_, _, _) {
+  claim before shot_folder.save(_, _, _, _) {
     after Shot.new(_, _, wall, _) returned _ { Source.fail_if_changed(wall) returned _ }
   }
 
@@ -209,17 +213,20 @@ fn run_shot(raws: Frames, options: ShotOptions) {
   }
 
   out = options.out.path()
+  name = options.name
   inputs = raws.map(file => file.path()) + [options.white.path()]
 
   // This is asked again under the lock. It's asked now because a result may not pass for a frame.
-  at_risk = shot_folder.input_at_risk(out, inputs) catch e { stop(:bad_argument, "{e}") }
+  at_risk = shot_folder.input_at_risk(out, name, inputs) catch e { stop(:bad_argument, "{e}") }
   if at_risk is some(input) { refuse_input(input) }
 
   planned = plan_shot(raws, key_frames, options)
-  focusing = shot_folder.save(out, planned, inputs) catch e {
+  focusing = shot_folder.save(out, name, planned, inputs) catch e {
     match e {
-      shot_folder.StillMarked(late) =>
-        stop(:write_failed, "{late.cause}, and shot.txt couldn't be marked as unfinished again")
+      shot_folder.StillMarked(late) => stop(
+        :write_failed,
+        "{late.cause}, and {report_file(name)} couldn't be marked as unfinished again",
+      )
       shot_folder.AtRisk(input) => refuse_input(input.file)
       folder.Foreign(foreign) => refuse_foreign(foreign.file)
       Unreadable(input) => stop(:bad_argument, "{input.error}")

@@ -986,3 +986,80 @@ test "a shot takes turns with another, and with refocus" with scenarios {
     )
   })
 }
+
+// The files of a finished shot of gray frames.
+fn files_of(name: Str, frames: Size) -> List<Text> {
+  List.filled_by(frames, i => "{name}-{(i + 1).zero_pad(6)}.pgm") + ["{name}.txt"]
+}
+
+test "shots of different names share a folder, and each replaces just its own" with scenarios {
+  with_footage(() => {
+    io.make_folders("o")
+    write_file("o/shot.txt", "Shot list, day 3\n")
+    write_file("o/shot-000007.ppm", "P6\n1 1\n255\nabc")
+    mine: List<Text> = ["shot-000007.ppm", "shot.txt"]
+
+    expect run_shot_on("a.pgm b.pgm c.pgm --name take3")
+      == CommandResult { stdout: shot_summary([2, 2, 2]) }
+    expect run_shot_on("a.pgm b.pgm --name take3-b --key 1:3 --key 2:-3")
+      == CommandResult { stdout: shot_summary([3, -3]) }
+    expect io.list_names("o") == (mine + files_of("take3", 3) + files_of("take3-b", 2)).sorted()
+    expect run_command("refocus o/take3-000003.pgm white.pgm --out check")
+      == refusal(1, "the raw frame is 10x4, but the white picture is 30x12")
+
+    expect run_shot_on("b.pgm --name take3").stdout == shot_summary([2])
+    expect io.list_names("o") == (mine + files_of("take3", 1) + files_of("take3-b", 2)).sorted()
+    expect run_command("refocus o/take3-000003.pgm white.pgm --out check")
+      == refusal(2, `"o/take3-000003.pgm": no such file or folder`)
+    expect run_command("refocus o/take3-b-000002.pgm white.pgm --out check")
+      == refusal(1, "the raw frame is 10x4, but the white picture is 30x12")
+    expect read_file("o/shot.txt") == "Shot list, day 3\n"
+    expect read_file("o/shot-000007.ppm") == "P6\n1 1\n255\nabc"
+  })
+}
+
+test "a name changes only what the files are called" with scenarios {
+  name = each("shot", "A001_C007", "7", "views", "take-000001", "x".repeat(64))
+  options = each("--area 1,0,2,2", "--key 1:0,0,1,1 --key 2:-3")
+  with_tool(() => {
+    plain = run_command("shot a.ppm b.ppm --white small.ppm {options} -o plain")
+    expect plain.exit_code == 0
+    expect run_command("shot a.ppm b.ppm --white small.ppm {options} -o o --name {name}") == plain
+    expect contents_of("o")
+      == contents_of("plain").map(((file, bytes)) => (file.replace("shot", name), bytes))
+  })
+}
+
+test "a bad name is refused before anything is written" with scenarios {
+  with_footage(() => {
+    for name in ["day3/take3", "../up", "take.3", "-a", "_a", "é", "", "x".repeat(65)] {
+      ran = run_shot_on("a.pgm --name={name}")
+      expect ran.exit_code == 2 and ran.stderr.contains("--name") and ran.stdout == ""
+    }
+
+    expect not io.exists("o")
+  })
+}
+
+test "a named shot spares the user's files and its inputs, and says which" with scenarios {
+  file = each("o/A001_C007.txt", "o/A001_C007-000004.ppm")
+  with_footage(() => {
+    io.make_folders("o")
+    write_file(file, "Good take, but the boom is in the frame.\n")
+    expect_shot_refused(
+      "a.pgm --white white.pgm --name A001_C007",
+      2,
+      "{file} may be your own file, so move it or choose another --out",
+    )
+
+    write_file(file, io.read("a.pgm"))
+    expect_shot_refused(
+      "{file} --white white.pgm --name A001_C007",
+      2,
+      "{file} is where the results go, so choose another --out",
+    )
+
+    expect run_shot_on("{file} --name A001").exit_code == 0
+      and picture_in(file) == picture_in("a.pgm")
+  })
+}

@@ -1,43 +1,30 @@
-// A shot's results: shot-000001.pgm and so on, or .ppm for color, and shot.txt.
+// A shot's results, in a folder that shots of other names may share.
 //
-// shot.txt says `unfinished` before any picture changes, and gets the report last. It's never
+// NAME.txt says `unfinished` before any picture changes, and gets the report last. It's never
 // removed, so a run's pictures always have it beside them.
-import file_trees
 import io
 import ./folder { Foreign, is_locked, lock_path, start_of }
 import ./picture { Color }
 import ./report
 import ./shot { Focusing, Shot }
+import ./shot_name { ShotName, is_draft_of, is_picture_of, picture_file, report_file }
 import ./source { Unreadable }
 
 const unfinished = "unfinished\n"
 
-fn report_path(out: Path) -> Path { "{out}/shot.txt" }
+fn report_path(out: Path, name: ShotName) -> Path { "{out}/{report_file(name)}" }
 
-fn picture_path(out: Path, index: Size, color: Color) -> Path {
-  "{out}/shot-{(index + 1).zero_pad(6)}.{color.extension}"
-}
-
-fn is_picture_name(name: Str) -> Bool {
-  (digits, some(extension)) =
-    (name.strip_prefix("shot-") else return false).cut('.') else return false
-  digits.size == 6
-    and digits.bytes.all(byte => byte.is_digit())
-    and Color.all.any(color => extension == color.extension)
-}
-
-// A run that's killed may leave the hidden file that was to become a picture.
-fn is_draft_name(name: Str) -> Bool {
-  file_trees.is_unfinished(name) and is_picture_name(name.trim_prefix(".").first_bytes(15))
+fn picture_path(out: Path, name: ShotName, index: Size, color: Color) -> Path {
+  "{out}/{picture_file(name, index, color)}"
 }
 
 // The files that a run removes.
-fn old_pictures(out: Path) -> List<Path> {
-  names = io.list_names(out) catch io.Error { reason: :missing | :not_folder, .. } { return [] }
+fn old_pictures(out: Path, name: ShotName) -> List<Path> {
+  files = io.list_names(out) catch io.Error { reason: :missing | :not_folder, .. } { return [] }
   var pictures = List<Path>()
-  for name in names {
-    path: Path = "{out}/{name}"
-    if (is_picture_name(name) or is_draft_name(name)) and io.stat(path)?.kind != :folder {
+  for file in files {
+    path: Path = "{out}/{file}"
+    if (is_picture_of(name, file) or is_draft_of(name, file)) and io.stat(path)?.kind != :folder {
       pictures.push(path)
     }
   }
@@ -46,8 +33,9 @@ fn old_pictures(out: Path) -> List<Path> {
 }
 
 // Returns the first input that saving a shot to the folder could replace or remove.
-pub fn input_at_risk(out: Path, inputs: [Path]) -> Text? {
-  results = Set.of((old_pictures(out) + [report_path(out)]).filter_map(path => real_path(path)))
+pub fn input_at_risk(out: Path, name: ShotName, inputs: [Path]) -> Text? {
+  paths = old_pictures(out, name) + [report_path(out, name)]
+  results = Set.of(paths.filter_map(path => real_path(path)))
   inputs.first_where(input => real_path(input) is some(real) and results.has(real))?.display()
 }
 
@@ -58,16 +46,16 @@ fn real_path(path: Path) -> Text? {
 
 pub data AtRisk { file: Text }
 
-fn fail_if_foreign(out: Path) {
-  found = io.stat_no_follow(report_path(out)) else {
-    stray = io.list_names(out).first_where(name => is_picture_name(name)) else return
+fn fail_if_foreign(out: Path, name: ShotName) {
+  found = io.stat_no_follow(report_path(out, name)) else {
+    stray = io.list_names(out).first_where(file => is_picture_of(name, file)) else return
     fail Foreign { file: "{out.display()}/{stray}" }
   }
 
   // Saving through a link would change some other file.
-  start = if found.kind is :file { start_of(report_path(out)) } else { "" }
+  start = if found.kind is :file { start_of(report_path(out, name)) } else { "" }
   if not start.starts_with(unfinished) and report.spacing_in(start) is none {
-    fail Foreign { file: report_path(out).display() }
+    fail Foreign { file: report_path(out, name).display() }
   }
 }
 
@@ -75,12 +63,12 @@ fn fail_if_foreign(out: Path) {
 pub data StillMarked { cause: io.Error }
 
 // It prints the summary too, since a shot that can't do that has to be left unfinished.
-pub fn save(out: Path, shot: Shot, inputs: [Path]) -> Focusing {
+pub fn save(out: Path, name: ShotName, shot: Shot, inputs: [Path]) -> Focusing {
   // Nothing in the folder changes until it's locked, and found to hold no input or foreign file.
-  claim before input_at_risk(_, _) { is_locked(out) }
-  claim before fail_if_foreign(_) { is_locked(out) }
+  claim before input_at_risk(_, _, _) { is_locked(out) }
+  claim before fail_if_foreign(_, _) { is_locked(out) }
   claim before io.save(_, _, _) {
-    input_at_risk(out, inputs) returned none and fail_if_foreign(out) returned _
+    input_at_risk(out, name, inputs) returned none and fail_if_foreign(out, name) returned _
   }
 
   claim never uses files except [
@@ -94,13 +82,14 @@ pub fn save(out: Path, shot: Shot, inputs: [Path]) -> Focusing {
   ]
 
   // No picture changes until the shot is marked as unfinished for good.
-  claim before io.remove(_, _) { is_marked(out) }
-  claim before save_pictures(_, _, _) { is_marked(out) }
+  claim before io.remove(_, _) { is_marked(out, name) }
+  claim before save_pictures(_, _, _, _) { is_marked(out, name) }
 
   // The pictures are of this shot, at the focuses that were chosen for it.
   claim before Shot.focus(focused) { identical(focused, shot) }
-  claim before save_pictures(place, saved, focusing) {
+  claim before save_pictures(place, named, saved, focusing) {
     place == out
+      and named == name
       and identical(saved, shot)
       and any Shot.focus returned chosen { chosen == focusing }
   }
@@ -111,38 +100,38 @@ pub fn save(out: Path, shot: Shot, inputs: [Path]) -> Focusing {
   io.make_folders(out)
   _lock = io.lock(lock_path(out))
   stale = {
-    if input_at_risk(out, inputs) is some(file) { fail AtRisk { file } }
-    fail_if_foreign(out)
-    old_pictures(out)
+    if input_at_risk(out, name, inputs) is some(file) { fail AtRisk { file } }
+    fail_if_foreign(out, name)
+    old_pictures(out, name)
   } catch io.Error(error) {
     fail Unreadable { error }
   }
 
   focusing = shot.focus()
-  io.save(report_path(out), unfinished)
+  io.save(report_path(out, name), unfinished)
   for path in stale { io.remove(path, durable: false) }
-  save_pictures(out, shot, focusing)
+  save_pictures(out, name, shot, focusing)
 
   // A save that fails may still have replaced the file.
   {
-    io.save(report_path(out), report.shot_full(shot, focusing))
+    io.save(report_path(out, name), report.shot_full(shot, focusing))
     io.write_stdout(report.shot_summary(shot, focusing))
   } catch e {
-    io.save(report_path(out), unfinished) catch _ { fail StillMarked { cause: e } }
+    io.save(report_path(out, name), unfinished) catch _ { fail StillMarked { cause: e } }
     fail e
   }
 
   focusing
 }
 
-spec fn is_marked(out: Path) -> Bool {
+spec fn is_marked(out: Path, name: ShotName) -> Bool {
   any io.save(path, bytes, durable) returned _ {
-    path == report_path(out) and bytes == unfinished.bytes and durable
+    path == report_path(out, name) and bytes == unfinished.bytes and durable
   }
 }
 
 // Syncing each small picture by itself would take far longer than making it.
-fn save_pictures(out: Path, shot: Shot, focusing: Focusing) {
+fn save_pictures(out: Path, name: ShotName, shot: Shot, focusing: Focusing) {
   // Each frame's picture is made at that frame's focus, and is saved under that frame's number.
   claim before Shot.picture(pictured, index, focus) {
     identical(pictured, shot)
@@ -151,7 +140,7 @@ fn save_pictures(out: Path, shot: Shot, focusing: Focusing) {
   }
 
   claim before io.save(path, bytes, _) {
-    path == picture_path(out, io.save.calls.size, shot.plan.field.shape.color)
+    path == picture_path(out, name, io.save.calls.size, shot.plan.field.shape.color)
       and last Shot.picture returned made
       and bytes == made.file
   }
@@ -161,7 +150,8 @@ fn save_pictures(out: Path, shot: Shot, focusing: Focusing) {
     after io.save(_, _, _) returned _ { io.sync_all returned _ and io.sync(out) returned _ }
   }
 
-  paths = List.filled_by(shot.frames.size, i => picture_path(out, i, shot.plan.field.shape.color))
+  color = shot.plan.field.shape.color
+  paths = List.filled_by(shot.frames.size, i => picture_path(out, name, i, color))
   for index, path in paths {
     io.save(path, shot.picture(index, focusing.focuses[index]).file, durable: false)
   }
