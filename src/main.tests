@@ -1063,3 +1063,25 @@ test "a named shot spares the user's files and its inputs, and says which" with 
       and picture_in(file) == picture_in("a.pgm")
   })
 }
+
+test "a shot can't be named report, so it never replaces or stands in for refocus's"
+    with scenarios {
+  with_footage(() => {
+    ran = run_shot_on("a.pgm --name report")
+    expect ran.exit_code == 2 and ran.stderr.contains("--name") and not io.exists("o")
+
+    expect run_command("refocus a.pgm white.pgm --out o").exit_code == 0
+    is_finished = each(true, false)
+    if not is_finished { io.remove("o/report.txt") }
+    before = (listing("o"), read_file("o/report.txt"))
+    expect run_shot_on("b.pgm --name report") == ran
+    expect (listing("o"), read_file("o/report.txt")) == before
+
+    for name in ["Report", "reports", "report-1", "refocused", "views"] {
+      expect run_shot_on("b.pgm --name {name}").exit_code == 0
+    }
+
+    expect read_file("o/report.txt") == before.1
+    expect (run_command("weave --from o -o woven").exit_code == 0) == is_finished
+  })
+}
