@@ -228,6 +228,8 @@ fn run_shot(raws: Frames, options: ShotOptions) {
         "{late.cause}, and {report_file(name)} couldn't be marked as unfinished again",
       )
       shot_folder.AtRisk(input) => refuse_input(input.file)
+      shot_folder.Clash(clash) =>
+        stop(:bad_argument, "this disk ignores case, so --name {name} can't go beside {clash.file}")
       folder.Foreign(foreign) => refuse_foreign(foreign.file)
       Unreadable(input) => stop(:bad_argument, "{input.error}")
       io.Error(reason) => stop(:write_failed, "{reason}")

@@ -2,7 +2,8 @@
 import file_details
 import io
 import server/scenarios {
-  CommandResult, check_concurrent, power_loss, read_file, read_file_bytes, run_command, write_file,
+  CommandResult, check_concurrent, main_host, power_loss, read_file, read_file_bytes, run_command,
+  write_file,
 }
 import sim
 import tasks
@@ -1083,5 +1084,46 @@ test "a shot can't be named report, so it never replaces or stands in for refocu
 
     expect read_file("o/report.txt") == before.1
     expect (run_command("weave --from o -o woven").exit_code == 0) == is_finished
+  })
+}
+
+fn ignore_case() {
+  main_host().edit_disk(disk => { disk.ignores_case = true })
+}
+
+fn expect_clash(name: Str, file: Str) {
+  expect_shot_refused(
+    "c.pgm --white white.pgm --name {name}",
+    2,
+    "this disk ignores case, so --name {name} can't go beside o/{file}",
+  )
+}
+
+test "names that differ only in case share a folder, unless the disk ignores case" with scenarios {
+  with_footage(() => {
+    is_ignored = each(false, true)
+    if is_ignored { ignore_case() }
+    expect run_shot_on("a.pgm b.pgm --name take3").exit_code == 0
+    if is_ignored {
+      expect_clash("Take3", "take3-000001.pgm")
+      expect run_shot_on("a.pgm --name take3").exit_code == 0
+      io.remove("o/take3-000001.pgm")
+      expect_clash("Take3", "take3.txt")
+      expect run_shot_on("a.pgm --name Take3-b").exit_code == 0
+    } else {
+      expect run_shot_on("c.pgm --name Take3").exit_code == 0
+      expect run_shot_on("c.pgm --name Take3").exit_code == 0
+      expect io.list_names("o") == files_of("Take3", 1) + files_of("take3", 2)
+    }
+  })
+}
+
+test "on a disk that ignores case, Report.txt never takes the place of refocus's" with scenarios {
+  with_footage(() => {
+    ignore_case()
+    expect run_command("refocus a.pgm white.pgm --out o").exit_code == 0
+    expect_clash("Report", "report.txt")
+    io.remove("o/report.txt")
+    expect_clash("Report", "views")
   })
 }

@@ -7,7 +7,7 @@ import ./folder { Foreign, is_locked, lock_path, start_of }
 import ./picture { Color }
 import ./report
 import ./shot { Focusing, Shot }
-import ./shot_name { ShotName, is_draft_of, is_picture_of, picture_file, report_file }
+import ./shot_name { ShotName, is_draft_of, is_picture_of, picture_file, report_file, respelled }
 import ./source { Unreadable }
 
 const unfinished = "unfinished\n"
@@ -59,6 +59,24 @@ fn fail_if_foreign(out: Path, name: ShotName) {
   }
 }
 
+// The disk ignores case, and so can't keep this apart from the shot's own files.
+pub data Clash { file: Text }
+
+fn fail_if_clashing(out: Path, name: ShotName) {
+  files = Set.of(io.list_names(out))
+  for file in files {
+    own = respelled(name, file) else continue
+    if not files.has(own) and io.exists("{out}/{own}") {
+      fail Clash { file: "{out.display()}/{file}" }
+    }
+  }
+
+  // A refocus that was cut short has no report.txt, and Report.txt would pass for one.
+  if name.equals_no_case_ascii("report") and io.is_same_file("{out}/views", "{out}/VIEWS") {
+    fail Clash { file: "{out.display()}/views" }
+  }
+}
+
 // The last write failed, and so did taking back any report that it left.
 pub data StillMarked { cause: io.Error }
 
@@ -66,9 +84,12 @@ pub data StillMarked { cause: io.Error }
 pub fn save(out: Path, name: ShotName, shot: Shot, inputs: [Path]) -> Focusing {
   // Nothing in the folder changes until it's locked, and found to hold no input or foreign file.
   claim before input_at_risk(_, _, _) { is_locked(out) }
+  claim before fail_if_clashing(_, _) { is_locked(out) }
   claim before fail_if_foreign(_, _) { is_locked(out) }
   claim before io.save(_, _, _) {
-    input_at_risk(out, name, inputs) returned none and fail_if_foreign(out, name) returned _
+    input_at_risk(out, name, inputs) returned none
+      and fail_if_clashing(out, name) returned _
+      and fail_if_foreign(out, name) returned _
   }
 
   claim never uses files except [
@@ -101,6 +122,7 @@ pub fn save(out: Path, name: ShotName, shot: Shot, inputs: [Path]) -> Focusing {
   _lock = io.lock(lock_path(out))
   stale = {
     if input_at_risk(out, name, inputs) is some(file) { fail AtRisk { file } }
+    fail_if_clashing(out, name)
     fail_if_foreign(out, name)
     old_pictures(out, name)
   } catch io.Error(error) {

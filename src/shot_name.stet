@@ -34,3 +34,10 @@ pub fn is_draft_of(name: ShotName, file: Str) -> Bool {
   file_trees.is_unfinished(file)
     and is_picture_of(name, file.trim_prefix(".").first_bytes(name.size + ending_size))
 }
+
+// For a report or picture of this name in any case, returns the file as this name spells it.
+pub fn respelled(name: ShotName, file: Str) -> Text? {
+  if not file.starts_with_no_case_ascii(name) { return none }
+  own = "{name}{file[name.size..]}"
+  if own == report_file(name) or is_picture_of(name, own) { own } else { none }
+}

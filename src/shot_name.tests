@@ -27,3 +27,10 @@ test "a picture or its draft belongs to just its own name, however alike another
     expect not is_picture_of(other, file) and not is_draft_of(other, file)
   }
 }
+
+expect respelled("take3", "TAKE3.txt") == "take3.txt"
+expect respelled("Take3", "take3-000002.ppm") == "Take3-000002.ppm"
+
+test "only a report or picture of the same letters is respelled" {
+  expect respelled("take3", each("", "Take", "Take3-b.txt", "Take3.mov", "Takeé.txt")) is none
+}
