@@ -1127,3 +1127,43 @@ test "on a disk that ignores case, Report.txt never takes the place of refocus's
     expect_clash("Report", "views")
   })
 }
+
+fn contents_apart_from(files: [Text]) -> List<(Text, List<u8>)> {
+  contents_of("o").filter(((file, _)) => not files.has(file))
+}
+
+test "a named shot that's cut short spares the others, and clears away just what it left"
+    with scenarios {
+  set_time_limit(120s)
+  (name, other) = each(("take3", "take3-b"), ("x".repeat(64), "shot"))
+  with_footage(() => {
+    expect run_shot_on("a.pgm c.pgm --name {other} --key 1:0").exit_code == 0
+    others_draft = ".{other}-000003.pgm.92dbc71549c7fa69.saving~"
+    write_file("o/{others_draft}", "P5\n")
+    others = contents_of("o")
+    expect run_shot_on("a.pgm c.pgm a.pgm --name {name} --key 1:0").exit_code == 0
+    write_file("o/.{name}-000004.pgm.92dbc71549c7fa69.saving~", "P5\n")
+
+    ran = simulate(() => run_shot_on("b.pgm two.pgm --name {name} --key 1:2"))
+    if each(false, true) { power_loss() }
+
+    expect contents_apart_from(files_of(name, 3)) == others
+    expect ran.stderr.contains("{name}.txt couldn't be marked")
+      == ran.stderr.contains("couldn't be marked")
+
+    expect run_shot_on("c.pgm --name {name} --key 1:1").exit_code == 0
+    expect contents_apart_from(files_of(name, 1)) == others
+    expect io.list_names("o") == (files_of(name, 1) + files_of(other, 2) + [others_draft]).sorted()
+  })
+}
+
+test "shots of different names can run in one folder at once" with scenarios {
+  set_time_limit(120s)
+  with_footage(() => {
+    expect run_shot_on("a.pgm b.pgm --name take3-b --key 1:0").exit_code == 0
+    check_concurrent(
+      "shot a.pgm --white white.pgm -o o --name take3 --key 1:2",
+      "shot c.pgm --white white.pgm -o o --name take3-b --key 1:0",
+    )
+  })
+}

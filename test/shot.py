@@ -22,6 +22,10 @@ def contents(path):
         return file.read()
 
 
+def files_in(folder):
+    return {file: contents(f"{folder}/{file}") for file in os.listdir(folder)}
+
+
 def scores_in(path):
     table = contents(path).decode().split("sharpness\n")[1]
     return {int(line.split()[0]): int(line.split()[1]) for line in table.splitlines()}
@@ -69,3 +73,12 @@ for i in range(FRAMES):
 line = [65535 - Fraction(2 * 65535 * i, 4000) for i in range(4001)]
 pulled = [int(math.copysign(math.ceil(abs(exact) - Fraction(1, 2)), exact)) for exact in line]
 assert shoot(frames[:4001], "--key", "1:65535", "--key", "4001:-65535") == pulled
+
+# A shot with the longest name goes beside that one, and a shorter take replaces only itself.
+name, earlier = "shot-" + "x" * 59, files_in("out")
+for count in [FRAMES, 3]:
+    options = ["--name", name, *keys[-count:]]
+    run("shot", *frames[:count], "--white", "white.pgm", "--out", "out", *options)
+    now = files_in("out")
+    assert now.pop(f"{name}.txt").startswith(b"spacing: ")
+    assert now == earlier | {f"{name}-{i + 1:06}.pgm": singles[i % 7][2] for i in range(count)}
