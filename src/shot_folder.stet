@@ -12,24 +12,36 @@ import ./source { Unreadable }
 
 const unfinished = "unfinished\n"
 
-fn report_path(out: Path, name: ShotName) -> Path { "{out}/{report_file(name)}" }
+fn path_of(out: Path, file: Str) -> Path { "{out}/{file}" }
+
+fn report_path(out: Path, name: ShotName) -> Path { path_of(out, report_file(name)) }
 
 fn picture_path(out: Path, name: ShotName, index: Size, color: Color) -> Path {
-  "{out}/{picture_file(name, index, color)}"
+  path_of(out, picture_file(name, index, color))
 }
 
 // The files that a run removes.
 fn old_pictures(out: Path, name: ShotName) -> List<Path> {
+  claim if succeeds {
+    every path in result { is_old_picture(out, name, path) }
+  }
+
   files = io.list_names(out) catch io.Error { reason: :missing | :not_folder, .. } { return [] }
   var pictures = List<Path>()
   for file in files {
-    path: Path = "{out}/{file}"
+    path = path_of(out, file)
     if (is_picture_of(name, file) or is_draft_of(name, file)) and io.stat(path)?.kind != :folder {
       pictures.push(path)
     }
   }
 
   pictures
+}
+
+spec fn is_old_picture(out: Path, name: ShotName, path: Path) -> Bool {
+  any file: Text {
+    path == path_of(out, file) and (is_picture_of(name, file) or is_draft_of(name, file))
+  }
 }
 
 // Returns the first input that saving a shot to the folder could replace or remove.
@@ -101,6 +113,14 @@ pub fn save(out: Path, name: ShotName, shot: Shot, inputs: [Path]) -> Focusing {
     io.sync,
     io.sync_all,
   ]
+
+  // Only this name's files are removed or saved.
+  claim before io.remove(path, _) { is_old_picture(out, name, path) }
+  claim before io.save(path, _, _) {
+    path == report_path(out, name) or any index: Size {
+      path == picture_path(out, name, index, shot.plan.field.shape.color)
+    }
+  }
 
   // No picture changes until the shot is marked as unfinished for good.
   claim before io.remove(_, _) { is_marked(out, name) }

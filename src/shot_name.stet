@@ -41,3 +41,19 @@ pub fn respelled(name: ShotName, file: Str) -> Text? {
   own = "{name}{file[name.size..]}"
   if own == report_file(name) or is_picture_of(name, own) { own } else { none }
 }
+
+spec fn is_file_of(name: ShotName, file: Str) -> Bool {
+  file == report_file(name) or is_picture_of(name, file) or is_draft_of(name, file)
+}
+
+// However alike two names are, no file belongs to both.
+pub proof fn names_share_no_file(name: ShotName, other: ShotName, file: Str) {
+  require name != other
+  claim not (is_file_of(name, file) and is_file_of(other, file))
+}
+
+// So the next shot of this name finds it. A command line can't hold a million frames.
+pub proof fn picture_is_its_own(name: ShotName, index: Size, color: Color) {
+  require index < 999_999
+  claim is_picture_of(name, picture_file(name, index, color))
+}
