@@ -92,6 +92,11 @@ input, if shot.txt begins with neither `unfinished` nor a spacing line, or if th
 a file is named like a picture. A frame that changes before its last use stops the shot with exit
 code 2. The other exit codes and the warnings are those of `refocus`.
 
+With `--name take3`, the files are take3-000001.ppm and so on, and take3.txt, and all of the above is
+about those. So shots of different names can share a folder, and a run replaces only the one of its
+own name. A name is 1 to 64 ASCII letters, digits, hyphens or underscores, and begins with a letter
+or a digit. It can't be `report`, since report.txt belongs to `refocus`.
+
 Frames are used one at a time. A shot of 1,500 of the 8K frames above, all in the disk's cache, takes
 about a minute and 14 MB on four cores. With just a few keys it's about six times as fast.
 
@@ -145,6 +150,10 @@ read. They're about runs that finish, so that a good picture is accepted is only
 - **A shot is marked before it changes anything.** Under the folder's lock, it checks for inputs and
   your own files, and then saves `unfinished` before it removes or saves a picture. It makes its report
   only after every picture is saved. It asks whether a frame has changed after each search and picture.
+- **A shot keeps to its own name.** Even if it's cut short, it saves only the report and pictures of
+  the name that you gave, and removes only what counts as that name's pictures or their hidden
+  drafts. No file's name counts for two shots. How the files are spelled, which names are refused,
+  that their contents don't depend on the name, and disks that ignore case are only tested.
 - **The checks come before the writing.** No command writes a file until it has asked whether that
   would replace an input, and was told no. That the answer is right is only tested. `refocus` locks
   the folder and checks it for your own files before it changes anything there. It makes the views
@@ -169,8 +178,9 @@ read. They're about runs that finish, so that a good picture is accepted is only
 - A shot refuses a frame that's written over before any one of its file operations, from its check to
   its last use. That's seen by the file's identity, size and times, so a write within a tick of the
   disk's clock after the last one can go unnoticed.
-- Which files a shot removes, and which folders and frames it refuses. No crash, power cut, failed
-  write or second run leaves a part of a shot marked as finished, or a folder that the next refuses.
+- That a shot removes all the earlier pictures of its name, and which folders and frames it refuses.
+  No crash, power cut, failed write or second run leaves a part of a shot marked as finished, or a
+  folder that the next refuses.
 - The built program, on an 8K frame: a view, the woven frame, the refocused picture and a pull's
   pictures are compared byte for byte with a model in Python, and so are every score of a marked area
   and a few of the whole view's. A shot of 5,000 frames is run with 256 open files, and compared with
