@@ -114,9 +114,10 @@ about a minute and 14 MB on four cores. With just a few keys it's about six time
 - `weave` trusts the folder's report and views, so it doesn't notice if you've edited or swapped them.
 
 ## What's proved
-The proofs about pixels are of the tuned code, for a picture of any size. They start from the width,
-height and depth that were read from its header, and suppose that the file doesn't change while it's
-read. They're about runs that finish, so that a good picture is accepted is only tested.
+### Pictures and focus
+These hold for pictures of any size, in any run that finishes. They suppose that a picture's header
+was read correctly, and that its file doesn't change while it's read. They use the grid that was
+found. Finding your camera's real grid, and accepting a good picture, are only tested.
 
 - **Weaving is exact.** The bytes made for each view's file are its pixel of every complete cluster,
   and weaving such files gives back every one of those pixels. That covers the SIMD transposer.
@@ -135,9 +136,8 @@ read. They're about runs that finish, so that a good picture is accepted is only
   area, reach, limit and black level are the ones you gave, and the area and reach otherwise have the
   defaults above. Reading the command line and printing the report are only tested.
 - **The black level is just carried through.** On the same grid, adding N to every sample and giving
-  `--black-level N` changes no view's light. With the same views it adds just N to each refocused
-  sample that doesn't clip, and changes no score of an area that doesn't. That two whole runs agree
-  is only tested.
+  `--black-level N` changes no view's light. With the same views, and where nothing clips, it adds
+  just N to each refocused sample and changes no score. That two whole runs agree is only tested.
 - **A shot's frames are treated as single ones are.** The grid, the bright views, each frame's scores
   and each picture come from the code above, with your settings. Each frame's picture is made at that
   frame's focus, and saved once. That its file is named rightly, and has the bytes that a run of
@@ -147,18 +147,28 @@ read. They're about runs that finish, so that a good picture is accepted is only
 - **A pull meets its keys.** Each key's frame gets the focus that you gave, or the sharpest for your
   area of that frame. Between two keys it's the nearest to a straight line, with halves toward 0, and
   never overshoots or turns back. Outside them all it stays put. Reading the keys is only tested.
-- **A shot is marked before it changes anything.** Under the folder's lock, it checks for inputs and
-  your own files, and then saves `unfinished` before it removes or saves a picture. It makes its report
-  only after every picture is saved. It asks whether a frame has changed after each search and picture.
-- **A shot keeps to its own name.** Even if it's cut short, it saves only the report and pictures of
-  the name that you gave, and removes only what counts as that name's pictures or their hidden
-  drafts. No file's name counts for two shots. How the files are spelled, which names are refused,
-  that their contents don't depend on the name, and disks that ignore case are only tested.
-- **The checks come before the writing.** No command writes a file until it has asked whether that
-  would replace an input, and was told no. That the answer is right is only tested. `refocus` locks
-  the folder and checks it for your own files before it changes anything there. It makes the views
-  folder and removes the old report before it changes a result. It saves the new report only after
-  the views and the picture, and after checking that its inputs haven't changed.
+
+### Your files
+These hold even if a run is cut short. They say which steps a run takes, and in what order. It's only
+tested that each check gives the right answer, and that a run keeps the folder's lock until it's done.
+Nothing covers a folder that's moved or replaced during a run, which can mix two runs' results or
+overwrite your files (see REVIEWS.md).
+
+- **The check for inputs comes first.** No command writes a file until it has checked that this
+  wouldn't replace an input.
+- **`refocus` checks first, and saves its report last.** It locks the folder and checks it for your
+  own files before it changes anything there. It makes the views folder and removes the old report
+  before it changes a result. It saves the new report only after the views and the picture, and after
+  checking that its inputs haven't changed.
+- **A shot is marked as unfinished before any picture changes.** It locks the folder, checks it for
+  inputs and your own files, and saves `unfinished`, all before it removes or saves a picture. After
+  each search and picture, it checks that the frame hasn't changed. That the mark stays until the last
+  picture is saved is only tested.
+- **A shot keeps to its own name.** It saves only the report and pictures of the name that you gave.
+  It removes only files that it takes for that name's pictures or their hidden drafts, and no file
+  counts for two names. These are only tested: that it spares your other files, how its own are
+  spelled, which names are refused, that the name doesn't change what the files hold, and what happens
+  with links or on a disk that ignores case.
 
 ## What's only tested
 - Finding the grid, and refusing a picture that has none. This was tried on synthetic pictures with
