@@ -78,3 +78,80 @@ The documents name or allow each of these. I saw each, and it could hurt a user.
 7. Should `weave` notice a view from another frame? It wove one in, and exited with 0.
 8. Should `refocus` notice a frame that's written over and given its old time back? It exited with 0,
    with the first frame's views and a picture and focus that weren't that frame's.
+
+## 2027-01-09, a second look at the same code (commit b09f268)
+
+### What I tried
+I left out what the review above covers, and didn't try its bugs again.
+- 9,000 white pictures with a sensor's or a lamp's faults: stripes, column noise, flicker bands, light
+  from one side, halves of unequal gain, seams and sheared grids. That gave bugs 4 and 6.
+- 750 failed system calls and signals, injected with strace into the three built commands. None hung,
+  left mixed results marked as finished, or left a folder or a draft that the next run didn't clear.
+- Linked inputs and folders (bug 5), names that aren't UTF-8, files that resemble drafts, closed
+  standard streams, sockets and deleted files as input, and each way to spell an option.
+- One core, 40,000 frames with a key on each (4 s), and 8K frames with spacings from 2 to 1,000. The
+  widest took 17 s and 1.8 GB, for a million views. Nothing panicked.
+- I couldn't try a file that the user may not read or write, a network disk, or one that ignores case.
+
+### Bugs, worst first
+They're numbered on from those above. For 4 and 6, these spots go from 120 to 200, on an exact grid
+with an offset of 0,0. With a gain of 1, that grid is found at spacings of 15, 24 and 48.
+
+    import math
+    def wall(s, gain):
+        radius = lambda x, y: math.hypot(x % s - (s - 1) / 2, y % s - (s - 1) / 2) / (.55 * s)
+        spot = lambda x, y: max(120, 200 - 80 * radius(x, y) ** 2)
+        open("wall.pgm", "wb").write(b"P5 960 540 255\n" + bytes(
+            round(spot(x, y) * gain(x, y)) for y in range(540) for x in range(960)))
+
+Run `unpick refocus wall.pgm wall.pgm --out wall` on each.
+
+**4. A sensor's stripes are taken for the lenses, with no warning.** In
+`wall(24, lambda x, y: 1 + .06 * (x % 2))`, the odd columns are 6% brighter, as they can be when two
+amplifiers read a sensor. The spots are far stronger than that.
+- Right: `spacing: 24x24`, or at least a refusal. Rule 4 promises the real spacing.
+- Seen: exit code 0, `spacing: 2x24`, and 48 views that aren't viewpoints. Lenses 14 pixels apart
+  give 2x14 with stripes of 10%.
+- Fainter stripes hide a good grid. At 3%, lenses 15 pixels apart are refused since the spots "aren't
+  a whole number of pixels apart", and lenses 48 apart for having "no regular grid".
+- A flickering lamp's bands can do it too: `wall(24, lambda x, y: 1 + .2 * math.sin(math.tau * y / 48))`
+  gives 24x48. So can a Bayer mosaic (question 5): `wall(14, lambda x, y: [[.5, 1], [1, .7]][y % 2][x % 2])`
+  gives 2x2, though README.md only warns of dark views.
+
+**5. Footage can't be read through a link that's in the output folder.** A project's folder often has
+a link to the disk with the frames. With the pictures of `python3 test/camera.py`:
+
+    mkdir card project; cp raw.ppm card; cd project; ln -s ../card footage
+    unpick shot footage/raw.ppm --white ../white.ppm --out .
+
+- Right: the shot is saved, as it is with `--out out`, or with the frame given as ../card/raw.ppm.
+  The frame is readable and isn't at risk. NOTES.md only refuses a link that has a result's name.
+- Seen: exit code 2, "access is denied", and advice to edit package.stet, which a user doesn't have.
+  `refocus` does the same, and so does a link to a single frame. `weave --from F --out F/link/x.ppm`
+  is denied too, if the link leads out of F.
+
+**6. Light from one side moves the offset of wide clusters by a pixel.** In
+`wall(48, lambda x, y: 1 - .3 * y / 540)`, the wall is 30% darker at the bottom.
+- Right: `offset: 0,0`, and views of 20x11 pixels (rule 4).
+- Seen: exit code 0, `offset: 0,47`, and views of 20x10. A row of complete clusters is dropped, and
+  each view is saved under the next row's name. Spacings of 24 and 32 were right at 50% darker.
+
+**7. A shot misses a frame's change if the frame also gains a hard link.** That needs a backup by
+links and a write that keeps the time, both during the shot, so it's unlikely.
+
+    cp raw.ppm f.ppm; cp white.ppm other.ppm; touch -r f.ppm other.ppm
+    unpick shot $(yes raw.ppm | head -5000) f.ppm --white white.ppm --out long --key 1:3 &
+    sleep 1; ln f.ppm backup.ppm; cp -p other.ppm f.ppm; wait $!
+
+- Right: exit code 2, as without the `ln`. README.md says that a frame that changes stops the shot.
+- Seen: exit code 0, and a finished shot whose last picture is of the new contents.
+
+### For the owner to decide
+9. Should tagging a frame stop a shot? I set an extended attribute on one, as file managers and sync
+   tools do. The shot stopped with "it has changed since it was read", when the earlier shot was
+   already gone. Making a hard link and removing it did the same. NOTES.md lists neither as a change.
+10. Should a shot keep the folder's lock while it prints? I piped one of 55,000 frames into a script
+    that ran `refocus` on the same folder after the first line. Each waited for the other until I
+    stopped it. With 50,000 frames it worked.
+11. Should a socket count as a pipe? Some programs give a child one as its standard input. A picture
+    from /dev/stdin is then refused with exit code 2, though `weave` can write to one.
