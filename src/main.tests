@@ -1167,3 +1167,33 @@ test "shots of different names can run in one folder at once" with scenarios {
     )
   })
 }
+
+test "a shot spares the user's files in a folder that takes its own one's place" with scenarios {
+  with_footage(() => {
+    // The shot has checked its folder by the time that it marks it.
+    var operation = 1
+    loop {
+      io.remove_tree("o")
+      (ran, is_replaced) = sim.pause_at_file_operation(
+        operation,
+        1m,
+        () => run_shot_on("a.pgm b.pgm"),
+        _ => {
+          if not io.exists("o/shot.txt") { return false }
+          io.remove_tree("o")
+          io.make_folders("o")
+          for name in ["shot.txt", "shot-000001.pgm"] { write_file("o/{name}", "mine") }
+          true
+        },
+      )
+
+      if is_replaced != false {
+        expect read_file("o/shot.txt") == "mine" and read_file("o/shot-000001.pgm") == "mine"
+        expect ran == refusal(3, "o was moved or removed during the run")
+        break
+      }
+
+      operation += 1
+    }
+  })
+}
