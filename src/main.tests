@@ -1197,3 +1197,164 @@ test "a shot spares the user's files in a folder that takes its own one's place"
     }
   })
 }
+
+// Each file below the folder, with its bytes.
+fn tree_of(folder: Path) -> List<(Text, List<u8>)> {
+  if not io.exists(folder) { return [] }
+  files = io.walk(folder, _ => true).filter(entry => entry.stat.kind is :file)
+  files.map(entry => (entry.name, io.read(folder.inside(entry.name) else panic("it's below"))))
+}
+
+fn restore(folder: Path, tree: [(Text, List<u8>)]) {
+  io.remove_tree(folder)
+  if not tree.is_empty() { io.make_folders("{folder}/views") }
+  for (name, bytes) in tree { write_file("{folder.display()}/{name}", bytes) }
+}
+
+// What's left by a refocus and a shot of this frame.
+fn results_of(frame: Str) -> List<(Text, List<u8>)> {
+  expect run_command("refocus {frame} white.pgm -o made --reach 0").exit_code == 0
+  expect run_command("shot {frame} --white white.pgm -o made --key 1:0").exit_code == 0
+  tree_of("made")
+}
+
+type Newcomer = own_files | other_results | nothing
+
+fn Newcomer.tree(self) -> List<(Text, List<u8>)> {
+  names: [Str] = ["refocused.pgm", "report.txt", "shot-000001.pgm", "shot.txt", "woven"]
+  match self {
+    :nothing => []
+    :own_files => names.map(name => (copy name, copy "mine".bytes))
+    :other_results => results_of("two.pgm")
+  }
+}
+
+// What a command printed, and what's then in the folder o and in the one that was moved to old.
+data Aftermath {
+  ran: CommandResult,
+  in_place: List<(Text, List<u8>)>,
+  moved: List<(Text, List<u8>)>,
+}
+
+fn aftermath(ran: CommandResult) -> Aftermath {
+  Aftermath { ran, in_place: tree_of("o"), moved: tree_of("old") }
+}
+
+// Returns whether a run had the folder's lock.
+fn replace_folder(is_removed: Bool, newcomer: [(Text, List<u8>)]) -> Bool {
+  was_locked = {
+    _ = io.lock("o/", 0s)
+    false
+  } catch io.Error { reason: :busy, .. } {
+    true
+  }
+
+  if is_removed { io.remove_tree("o") } else { io.rename("o", "old") }
+  restore("o", newcomer)
+  was_locked
+}
+
+const replaced = refusal(3, "o was moved or removed during the run")
+
+// The folder is replaced just before each of the command's file operations in turn.
+test "a run keeps to one folder, whenever and by whatever that's replaced" with scenarios {
+  set_time_limit(120s)
+  (arguments, report_name) = each(
+    ("refocus a.pgm white.pgm -o o --reach 0", "report.txt"),
+    ("shot a.pgm b.pgm --white white.pgm -o o --key 1:2", "shot.txt"),
+    ("weave --from o -o woven", "report.txt"),
+    ("weave --from o -o o/woven", "report.txt"),
+  )
+
+  (is_removed, kind) = (each(false, true), each(Newcomer.all))
+  with_footage(() => {
+    (earlier, newcomer) = (results_of("c.pgm"), kind.tree())
+    restore("o", earlier)
+    alone = aftermath(run_command(arguments))
+    woven_alone = read_file_bytes("woven")
+    finished = Aftermath {
+      ran: alone.ran,
+      in_place: newcomer,
+      moved: if is_removed { [] } else { alone.in_place },
+    }
+
+    restore("o", earlier)
+    _ = replace_folder(is_removed, newcomer)
+    started_later = aftermath(run_command(arguments))
+
+    var operation = 1, has_locked = false
+    loop {
+      io.remove_tree("old")
+      restore("o", earlier)
+      (ran, some(was_locked)) = sim.pause_at_file_operation(
+        operation,
+        1m,
+        () => run_command(arguments),
+        _ => replace_folder(is_removed, newcomer),
+      ) else break
+
+      operation += 1
+      has_locked = has_locked or was_locked
+      left = aftermath(ran)
+      if not has_locked and left == started_later { continue }
+      if ran.exit_code == 0 {
+        expect left == finished and read_file_bytes("woven") == woven_alone
+      } else {
+        expect ran == replaced and left.in_place == newcomer
+        is_unfinished = read_file("old/{report_name}") is none | "unfinished\n"
+        expect is_unfinished or left.moved == earlier or left.moved == finished.moved
+      }
+    }
+
+    expect has_locked
+  })
+}
+
+test "a run that's waiting when its folder is moved doesn't barge into the new one" with scenarios {
+  arguments = each(
+    "refocus a.pgm white.pgm -o o --reach 0",
+    "shot a.pgm b.pgm --white white.pgm -o o --key 1:2",
+    "weave --from o -o woven",
+  )
+
+  with_footage(() => {
+    (earlier, newcomer) = (results_of("c.pgm"), results_of("two.pgm"))
+    restore("o", earlier)
+    (ran, _) = tasks.all(
+      () => {
+        _ = tasks.sleep(1s)
+        run_command(arguments)
+      },
+      () => {
+        old_turn = io.lock("o/")
+        _ = tasks.sleep(3s)
+        _ = replace_folder(false, newcomer)
+        _new_turn = io.lock("o/")
+        _ = take old_turn
+        _ = tasks.sleep(3s)
+      },
+    )
+
+    expect aftermath(ran) == Aftermath { ran: replaced, in_place: newcomer, moved: earlier }
+  })
+}
+
+test "a link to something else in the folder is followed" with scenarios {
+  with_footage(() => {
+    restore("o", results_of("c.pgm"))
+    io.rename("o/views", "o/kept")
+    file_details.make_symlink("kept", "o/views")
+    io.rename("o/report.txt", "o/first.txt")
+    file_details.make_symlink("first.txt", "o/report.txt")
+    io.rename("o/kept/view-01-01.pgm", "o/kept/middle.pgm")
+    file_details.make_symlink("middle.pgm", "o/kept/view-01-01.pgm")
+    expect run_command("weave --from o -o woven") == CommandResult {}
+    expect picture_in("woven") == picture_in("c.pgm")
+
+    file_details.make_symlink("kept", "o/shot-000009.pgm")
+    expect run_shot_on("a.pgm").exit_code == 0 and io.exists("o/shot-000009.pgm")
+    expect run_command("refocus a.pgm white.pgm -o o").exit_code == 0
+    expect run_command("weave --from o -o woven") == CommandResult {}
+    expect picture_in("woven") == picture_in("a.pgm") and io.list_names("o/kept").size == 10
+  })
+}
