@@ -31,6 +31,8 @@
     failed, or leaves a folder that the next run refuses.
 12. A name changes only what my shot's files are called.
 13. A shot, finished or cut short, never changes or removes the files of a shot with another name.
+14. A run changes only the folder that it checked, and no finished folder mixes two runs, even if
+    I move, remove or replace the folder meanwhile.
 
 ## Other rules
 - The two pictures must have the same width and height, but may differ in color. They may differ in
@@ -53,6 +55,11 @@
   The one about overexposure has its own line before that. A run that fails prints neither.
 - A run replaces an earlier run's views, refocused picture and report, and leaves files of other names
   alone. Runs on one folder take turns.
+- A run that's still waiting for its turn when the folder is moved exits with 3, and changes neither
+  folder. So does any run that fails after a move, whatever the cause, and a `weave` whose picture was
+  to go in the moved folder.
+- A link with a result's name is only followed to something below the folder that it's in, and not by
+  way of that folder's parent.
 - The folder is checked after the pictures and the area, so their refusals come first. A report.txt
   that can't be read, or is a folder, a pipe or a broken link, is refused with exit code 2.
 - A run that's cut short may leave a part of a view, but never with a report.

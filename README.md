@@ -36,6 +36,9 @@ A gray frame gives .pgm files. To put the views back together into the frame's c
 That's a report.txt that doesn't begin with a whole spacing line, or a refocused.pgm or refocused.ppm
 that has neither a report.txt nor a views folder beside it. It names the file, and changes nothing.
 
+If you move or remove the folder during a run, the run finishes in the moved folder or exits with 3.
+It changes nothing in another folder that takes the name.
+
 | Option of `refocus` | Meaning | Default |
 |-|-|-|
 | `--area X,Y,WIDTH,HEIGHT` | What to focus on, in a view's pixels from its top left | The whole view |
@@ -151,9 +154,10 @@ found. Finding your camera's real grid, and accepting a good picture, are only t
 ### Your files
 These hold even if a run is cut short. They say which steps a run takes, and in what order. It's only
 tested that each check gives the right answer, and that a run keeps the folder's lock until it's done.
-Nothing covers a folder that's moved or replaced during a run, which can mix two runs' results or
-overwrite your files (see REVIEWS.md).
 
+- **`refocus` and `shot` change only the folder that they checked.** They open it once, and lock,
+  check and change it through that handle, and never by its path. That `weave` reads one folder's
+  views, and the exit code after a move, are only tested.
 - **The check for inputs comes first.** No command writes a file until it has checked that this
   wouldn't replace an input.
 - **`refocus` checks first, and saves its report last.** It locks the folder and checks it for your

@@ -10,19 +10,17 @@ import queue
 import tasks
 import unix { Process }
 import ./light_field { LightField, View }
+import ./open_folder { OpenFolder }
 import ./picture { Color, Damaged, Side }
 import ./report
 import ./source { Source, Unreadable }
 import ./unpick { Plan, Unpicked, develop }
 import ./weave { Views }
 
-pub fn lock_path(folder: Path) -> Path { "{folder}/" }
+const views_name = "views"
+const report_name = "report.txt"
 
-fn views_path(folder: Path) -> Path { "{folder}/views" }
-
-fn report_path(folder: Path) -> Path { "{folder}/report.txt" }
-
-fn refocused_path(folder: Path, color: Color) -> Path { "{folder}/refocused.{color.extension}" }
+fn refocused_name(color: Color) -> Text { "refocused.{color.extension}" }
 
 fn view_name(view: View, color: Color) -> Text {
   "view-{view.row.zero_pad(2)}-{view.column.zero_pad(2)}.{color.extension}"
@@ -40,27 +38,35 @@ fn is_view_name(name: Str) -> Bool {
 
 // Whether saving to the folder could replace or remove this file.
 pub fn would_replace(folder: Path, file: Path) -> Bool {
+  is_within(file, "{folder}/views")
+    or is_within(file, "{folder}/report.txt")
+    or Color.all.any(color => is_within(file, "{folder}/refocused.{color.extension}"))
+}
+
+pub fn is_within(file: Path, place: Path) -> Bool {
   // A pipe holds nothing to lose, and one from a shell has no path that could be compared.
   if io.stat(file)?.kind == :pipe { return false }
 
-  io.is_within(file, views_path(folder))
-    or io.is_within(file, report_path(folder))
-    or Color.all.any(color => io.is_within(file, refocused_path(folder, color)))
+  // Neither has to exist, but this fails if a folder goes just while its path is being followed.
+  io.is_within(file, place) catch io.Error { reason: :missing, .. } { io.is_within(file, place) }
 }
+
+// An input that the run could replace or remove.
+pub data AtRisk { file: Text }
 
 // A file that has a result's name, but that no run seems to have written.
 pub data Foreign { file: Text }
 
-fn fail_if_foreign(folder: Path) {
-  if io.exists(report_path(folder)) {
-    if report.spacing_in(start_of(report_path(folder))) is not none { return }
-    fail Foreign { file: report_path(folder).display() }
+fn fail_if_foreign(out: OpenFolder) {
+  if out.files.exists(report_name) {
+    if report.spacing_in(start_of(out, report_name)) is not none { return }
+    fail Foreign { file: out.name_of(report_name) }
   }
 
-  if io.stat(views_path(folder))?.kind == :folder { return }
+  if out.stat(views_name)?.kind == :folder { return }
   for color in Color.all {
-    picture = refocused_path(folder, color)
-    if io.exists(picture) { fail Foreign { file: picture.display() } }
+    picture = refocused_name(color)
+    if out.files.exists(picture) { fail Foreign { file: out.name_of(picture) } }
   }
 }
 
@@ -68,38 +74,62 @@ fn fail_if_foreign(folder: Path) {
 const report_start_bytes = 4096
 
 // The user's own file may be huge, or not be text, or be a pipe that would never end.
-pub fn start_of(path: Path) -> Text {
-  if io.stat(path)?.kind != :file { return "" }
+pub fn start_of(out: OpenFolder, name: Str) -> Text {
+  if out.stat(name)?.kind != :file { return "" }
   var start = [u8(0); report_start_bytes]
-  size = io.open(path).read_at(0, edit start)
+  size = out.files.open(out.follow(name)).read_at(0, edit start)
   start[..size].utf8_lossy()
 }
 
 // The disk takes longer than all the rest. So the views are written first, and it works on them
 // while the focus is searched for.
-pub fn save(folder: Path, plan: Plan) -> Unpicked {
-  // Nothing in the folder changes until it's locked, and has been found to hold no foreign file.
-  claim before fail_if_foreign(_) { is_locked(folder) }
-  claim before io.make_folders(path, _) { path == folder or fail_if_foreign(folder) returned _ }
+pub fn save(out: OpenFolder, plan: Plan, inputs: [Path]) -> Unpicked {
+  // Nothing is changed by its path, which may lead to another folder by then.
+  claim never uses files except [
+    files.read,
+    io.Folder.lock,
+    io.Folder.make_folders,
+    io.Folder.remove,
+    io.Folder.create_new,
+    io.Folder.save,
+    io.Folder.sync,
+    io.File.write_at,
+    io.File.sync,
+  ]
+
+  // Nothing in the folder changes until it's locked, and found to hold no input or foreign file.
+  claim before would_replace(_, _) { out.is_locked() }
+  claim before fail_if_foreign(checked) { identical(checked, out) and out.is_locked() }
+  claim before io.Folder.make_folders(place, _, _, _) {
+    identical(place, out.files)
+      and (every input in inputs { would_replace(out.path, input) returned false })
+      and fail_if_foreign returned _
+  }
 
   // Nothing is removed until there's a views folder, which shows the next run whose picture this
   // is.
-  claim before io.remove(_, _) {
-    fail_if_foreign(folder) returned _
-      and io.make_folders(views_path(folder), durable: true) returned _
+  claim before io.Folder.remove(place, _, _) {
+    (identical(place, out.files) or is_views_of(out, place))
+      and fail_if_foreign returned _
+      and make_views returned _
   }
 
   // No result changes until the folder is locked, and its old report is gone for good.
-  claim before io.remove(path, durable) {
-    is_locked(folder) and ((path == report_path(folder) and durable) or has_no_report(folder))
+  claim before io.Folder.remove(_, name, durable) {
+    out.is_locked() and ((name == report_name and durable) or has_no_report(out))
   }
 
-  claim before write_views(_, _, _) { is_locked(folder) and has_no_report(folder) }
-  claim before io.save(_, _, _) { is_locked(folder) and has_no_report(folder) }
+  claim before write_views(place, _, _) {
+    is_views_of(out, place) and out.is_locked() and has_no_report(out)
+  }
+
+  claim before io.Folder.save(place, _, _, _, _) {
+    identical(place, out.files) and out.is_locked() and has_no_report(out)
+  }
 
   // Neither the picture nor the report is saved unless all the views were written, and the frame
   // was still the same once the picture had been made.
-  claim before io.save(_, _, _) {
+  claim before io.Folder.save(_, _, _, _, _) {
     write_views returned _
       and develop returned _
       and Source.fail_if_changed(plan.field.raw) returned _
@@ -110,10 +140,10 @@ pub fn save(folder: Path, plan: Plan) -> Unpicked {
   // The views, the picture and the report all come from this plan.
   claim before write_views(_, field, _) { identical(field, plan.field) }
   claim before develop(developed) { identical(developed, plan) }
-  claim before io.save(path, bytes, _) {
+  claim before io.Folder.save(_, name, bytes, _, _) {
     any develop returned done {
-      (path == refocused_path(folder, plan.field.shape.color) and bytes == done.refocused.file)
-        or (path == report_path(folder) and any report.full(reported) returned text {
+      (name == refocused_name(plan.field.shape.color) and bytes == done.refocused.file)
+        or (name == report_name and any report.full(reported) returned text {
           identical(reported, done) and bytes == text.bytes
         })
     }
@@ -121,34 +151,44 @@ pub fn save(folder: Path, plan: Plan) -> Unpicked {
 
   // The report comes last, once no sync has failed and the picture is saved.
   claim before report.full(_) {
-    io.sync(views_path(folder)) returned _
-      and io.save(refocused_path(folder, plan.field.shape.color)) returned _
+    any io.Folder.sync(place, below) returned _ { below == "" and is_views_of(out, place) }
+  }
+
+  claim before report.full(_) {
+    io.Folder.save(path: refocused_name(plan.field.shape.color)) returned _
       and io.File.sync never failed
   }
 
-  io.make_folders(folder)
-  _lock = io.lock(lock_path(folder))
-  fail_if_foreign(folder) catch io.Error(error) { fail Unreadable { error } }
+  _lock = out.files.lock()
+  {
+    for input in inputs {
+      if would_replace(out.path, input) { fail AtRisk { file: input.display() } }
+    }
 
-  views = views_path(folder)
-  io.make_folders(views)
-  io.remove(report_path(folder))
+    out.fail_if_moved()  // That was asked of its path.
+    fail_if_foreign(out)
+  } catch io.Error(error) {
+    fail Unreadable { error }
+  }
+
+  views = make_views(out)
+  out.files.remove(report_name)
 
   // An earlier run may have had more views, or another color.
-  old_views = io.list_names(views).filter(name => is_view_name(name))
-  _ = cores.map(old_views, name => io.remove("{views}/{name}", durable: false))
-  for color in Color.all { io.remove(refocused_path(folder, color)) }
+  old_views = views.files.list_names().filter(name => is_view_name(name))
+  _ = cores.map(old_views, name => views.files.remove(name, durable: false))
+  for color in Color.all { out.files.remove(refocused_name(color)) }
 
   // A view is open while it's written, while it waits in the queue and while it's synced.
   at_once = max(max_open_views() / 3, 1)
   (done, _) = with Unsynced = queue.Queue<io.File>.new(at_once) {
     tasks.all(
       () => {
-        write_views(views, plan.field, min(at_once, max_group_views))
+        write_views(views.files, plan.field, min(at_once, max_group_views))
         queue.close(unsynced)
         developed = develop(plan)
         plan.field.raw.fail_if_changed()
-        io.save(refocused_path(folder, plan.field.shape.color), developed.refocused.file)
+        out.files.save(refocused_name(plan.field.shape.color), developed.refocused.file)
         developed
       },
       () => tasks.map_index(min(min(at_once, max_syncs), plan.exposures.size), _ => {
@@ -157,14 +197,30 @@ pub fn save(folder: Path, plan: Plan) -> Unpicked {
     )
   }
 
-  io.sync(views)
-  io.save(report_path(folder), report.full(done))
+  views.files.sync()
+  if not out.is_moved() { views.fail_if_moved() }  // The report mustn't vouch for other views.
+  out.files.save(report_name, report.full(done))
   done
 }
 
-pub spec fn is_locked(folder: Path) -> Bool { io.lock(lock_path(folder), shared: false) returned _ }
+fn make_views(out: OpenFolder) -> OpenFolder {
+  claim if succeeds { io.Folder.make_folders(durable: true) returned _ }
 
-spec fn has_no_report(folder: Path) -> Bool { io.remove(report_path(folder)) returned _ }
+  out.files.make_folders(out.follow(views_name))
+  out.subfolder(views_name)
+}
+
+spec fn is_views_of(out: OpenFolder, place: io.Folder) -> Bool {
+  any OpenFolder.subfolder(parent, name) returned views {
+    identical(parent, out) and name == views_name and identical(views.files, place)
+  }
+}
+
+spec fn has_no_report(out: OpenFolder) -> Bool {
+  any io.Folder.remove(place, name, _) returned _ {
+    identical(place, out.files) and name == report_name
+  }
+}
 
 const max_syncs = 32
 const max_group_views = 32
@@ -178,12 +234,12 @@ fn unsynced(take request: queue.Request<io.File>) -> queue.Response<io.File> {
   Unsynced.handle(request)
 }
 
-fn write_views(views: Path, field: LightField, group_views: Side) {
+fn write_views(views: io.Folder, field: LightField, group_views: Side) {
   size = field.shape.file_size()
   starts = List.filled_by(size.ceil_div(piece_bytes), i => i * piece_bytes)
   for group in field.spacing.groups(group_views) {
     files = group.views().map(view => {
-      io.create_new("{views}/{view_name(view, field.shape.color)}", replacing: none)
+      views.create_new(view_name(view, field.shape.color), replacing: none)
     })
 
     _ = cores.map(starts, start => {
@@ -196,7 +252,7 @@ fn write_views(views: Path, field: LightField, group_views: Side) {
     })
 
     for file in take files {
-      if not queue.put(unsynced, file) { fail io.error(views, :canceled) }
+      if not queue.put(unsynced, file) { fail views.error("", :canceled) }
     }
 
     _ = tasks.sleep(0s)  // This lets their syncs start.
@@ -214,16 +270,18 @@ fn max_open_views() -> Size {
 
 // A later run removes a view before it writes one of that name, so an open view keeps its pixels
 // after the lock is gone.
-pub fn open_views(folder: Path) -> Views {
-  _lock = io.lock(lock_path(folder), shared: true)
-  text = io.read_text(report_path(folder)) catch io.Error { reason: :missing, .. } {
+pub fn open_views(from: OpenFolder) -> Views {
+  _lock = from.files.lock(shared: true)
+  from.fail_if_moved()
+  text = from.files.read_text(from.follow(report_name)) catch io.Error { reason: :missing, .. } {
     fail Unusable { message: "it has no report.txt, so no run has finished there" }
   }
 
   spacing = report.spacing_in(text) else fail Unusable { message: "its report.txt has no spacing" }
 
   // The spacing isn't trusted to size anything, since the report may have been edited.
-  names = Set.of(io.list_names(views_path(folder)))
+  place = from.subfolder(views_name)
+  names = Set.of(place.files.list_names())
   color = if names.has(view_name(View { row: 0, column: 0 }, :rgb)) {
     Color.rgb
   } else {
@@ -236,11 +294,11 @@ pub fn open_views(folder: Path) -> Views {
     for column in 0..spacing.x {
       name = view_name(View { row, column }, color)
       if not names.has(name) { fail Unusable { message: "{name} is missing" } }
-      path: Path = "{views_path(folder)}/{name}"
+      file = place.files.open(place.follow(name))
       view = (if views.size < max_open {
-        source.open(path)
+        source.of_file(file)
       } else {
-        source.load(path)
+        source.load(file)
       }) catch Damaged(damage) {
         fail Unusable { message: "{name}: {damage.message}" }
       }

@@ -10,6 +10,7 @@ import ./folder
 import ./footage
 import ./keys { KeyFrame }
 import ./large_file
+import ./open_folder { Moved, OpenFolder }
 import ./picture { Damaged }
 import ./report
 import ./shot { Shot }
@@ -94,6 +95,19 @@ fn refuse_foreign(file: Str) -> never {
   stop(:bad_argument, "{file} may be your own file, so move it or choose another --out")
 }
 
+fn open_results(path: Path) -> OpenFolder {
+  open_folder.to_edit(path) catch e { stop(:write_failed, "{e}") }
+}
+
+fn stop_as_moved(place: Str) -> never {
+  stop(:write_failed, "{place} was moved or removed during the run")
+}
+
+// That may cause any other failure, so it's the one to report.
+fn stop_if_moved(place: OpenFolder) {
+  if place.is_moved() { stop_as_moved(place.path.display()) }
+}
+
 fn open_picture(file: cli.File) -> Source {
   source.open(file.path()) catch Damaged(damage) {
     stop(:unusable, "{file.text()}: {damage.message}")
@@ -110,16 +124,20 @@ const min_bytes_for_threads = 1 << 20
 fn run_refocus(raw: cli.File, white: cli.File, options: RefocusOptions) {
   // Nothing is written unless both inputs are out of the way, and the white picture stayed the same
   // while it was measured.
-  claim before folder.save(results, _) {
+  claim before open_folder.to_edit(results) {
     folder.would_replace(results, raw.path()) returned false
       and folder.would_replace(results, white.path()) returned false
   }
 
-  claim before folder.save(_, _) {
+  claim before folder.save(results, _, spared) {
+    results.path == options.out.path() and spared.has(raw.path()) and spared.has(white.path())
+  }
+
+  claim before open_folder.to_edit(_) {
     after prepare(_, wall, _) returned _ { Source.fail_if_changed(wall) returned _ }
   }
 
-  claim never uses files except [files.read, folder.save]
+  claim never uses files except [files.read, open_folder.to_edit, folder.save]
 
   // The two pictures aren't mixed up, and the user's settings are the ones that are used.
   claim before prepare(frame, wall, choices) {
@@ -133,7 +151,7 @@ fn run_refocus(raw: cli.File, white: cli.File, options: RefocusOptions) {
       }
   }
 
-  claim before folder.save(_, plan) {
+  claim before folder.save(_, plan, _) {
     any prepare returned prepared { identical(prepared, plan) }
   }
 
@@ -159,8 +177,12 @@ fn run_refocus(raw: cli.File, white: cli.File, options: RefocusOptions) {
   }
 
   wall.fail_if_changed()
-  done = folder.save(out, plan) catch e {
+  results = open_results(out)
+  done = folder.save(results, plan, [raw.path(), white.path()]) catch e {
+    stop_if_moved(results)
     match e {
+      Moved(moved) => stop_as_moved(moved.folder)
+      folder.AtRisk(input) => refuse_input(input.file)
       folder.Foreign(foreign) => refuse_foreign(foreign.file)
       Unreadable(input) => stop(:bad_argument, "{input.error}")
       io.Error(reason) => stop(:write_failed, "{reason}")
@@ -174,13 +196,13 @@ fn run_refocus(raw: cli.File, white: cli.File, options: RefocusOptions) {
 fn run_shot(raws: Frames, options: ShotOptions) {
   // The folder is asked about every input, and nothing else is written.
   claim before shot_folder.save(results, name, _, spared) {
-    results == options.out.path()
+    results.path == options.out.path()
       and name == options.name
       and spared.has(options.white.path())
       and every file in raws { spared.has(file.path()) }
   }
 
-  claim never uses files except [files.read, shot_folder.save]
+  claim never uses files except [files.read, open_folder.to_edit, shot_folder.save]
 
   // The shot is made of the user's frames, in order, and of the user's keys and settings.
   claim before Shot.new(frames, given, wall, choices) {
@@ -200,7 +222,7 @@ fn run_shot(raws: Frames, options: ShotOptions) {
     any Shot.new returned made { identical(made, planned) }
   }
 
-  claim before shot_folder.save(_, _, _, _) {
+  claim before open_folder.to_edit(_) {
     after Shot.new(_, _, wall, _) returned _ { Source.fail_if_changed(wall) returned _ }
   }
 
@@ -221,13 +243,16 @@ fn run_shot(raws: Frames, options: ShotOptions) {
   if at_risk is some(input) { refuse_input(input) }
 
   planned = plan_shot(raws, key_frames, options)
-  focusing = shot_folder.save(out, name, planned, inputs) catch e {
+  results = open_results(out)
+  focusing = shot_folder.save(results, name, planned, inputs) catch e {
+    stop_if_moved(results)
     match e {
+      Moved(moved) => stop_as_moved(moved.folder)
       shot_folder.StillMarked(late) => stop(
         :write_failed,
         "{late.cause}, and {report_file(name)} couldn't be marked as unfinished again",
       )
-      shot_folder.AtRisk(input) => refuse_input(input.file)
+      folder.AtRisk(input) => refuse_input(input.file)
       shot_folder.Clash(clash) =>
         stop(:bad_argument, "this disk ignores case, so --name {name} can't go beside {clash.file}")
       folder.Foreign(foreign) => refuse_foreign(foreign.file)
@@ -272,7 +297,7 @@ fn run_weave(options: WeaveOptions) {
     folder.would_replace(options.from.path(), path) returned false
   }
 
-  claim never uses files except [files.read, io.lock, large_file.save]
+  claim never uses files except [files.read, io.Folder.lock, large_file.save]
 
   results = options.from.path()
   out = options.out.path()
@@ -281,8 +306,12 @@ fn run_weave(options: WeaveOptions) {
     stop(:bad_argument, "{options.out.text()} is where the results are, so choose another --out")
   }
 
-  views = folder.open_views(results) catch e {
+  is_inside = folder.is_within(out, results) catch e { stop(:bad_argument, "{e}") }
+  from = open_folder.to_read(results) catch e { stop(:bad_argument, "{e}") }
+  views = folder.open_views(from) catch e {
+    stop_if_moved(from)
     match e {
+      Moved(moved) => stop_as_moved(moved.folder)
       folder.Unusable(reason) =>
         stop(:unusable, "can't weave {options.from.text()}: {reason.message}")
       Unreadable(input) => stop(:bad_argument, "{input.error}")
@@ -294,9 +323,14 @@ fn run_weave(options: WeaveOptions) {
     out,
     views.woven_size(),
     (start, edit piece) => views.weave(start, edit piece),
-    () => for view in views.sources { view.fail_if_changed() },
+    () => {
+      for view in views.sources { view.fail_if_changed() }
+      if is_inside { from.fail_if_moved() }  // The picture would go to another folder.
+    },
   ) catch e {
+    if is_inside { stop_if_moved(from) }
     match e {
+      Moved(moved) => stop_as_moved(moved.folder)
       Unreadable(input) => stop(:bad_argument, "{input.error}")
       io.Error(reason) => stop(:write_failed, "{reason}")
     }

@@ -1280,6 +1280,7 @@ test "a run keeps to one folder, whenever and by whatever that's replaced" with 
 
     restore("o", earlier)
     _ = replace_folder(is_removed, newcomer)
+    never_opened = aftermath(refusal(3, `"o": no such file or folder`))
     started_later = aftermath(run_command(arguments))
 
     var operation = 1, has_locked = false
@@ -1296,7 +1297,7 @@ test "a run keeps to one folder, whenever and by whatever that's replaced" with 
       operation += 1
       has_locked = has_locked or was_locked
       left = aftermath(ran)
-      if not has_locked and left == started_later { continue }
+      if not has_locked and (left == started_later or left == never_opened) { continue }
       if ran.exit_code == 0 {
         expect left == finished and read_file_bytes("woven") == woven_alone
       } else {

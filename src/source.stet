@@ -23,13 +23,22 @@ const piece_bytes = 128 * 1024
 
 // With `is_checked`, a large file isn't read through for samples that are too high.
 pub fn open(path: Path, is_checked: Bool = false) -> Source fails Damaged | Unreadable {
-  open_file(path, is_checked) catch io.Error(error) { fail Unreadable { error } }
+  {
+    // A pipe can only be read once, and in order.
+    is_large_file =
+      io.stat(path) is some(found) and found.kind is :file and found.size > first_read_bytes
+    if is_large_file { open_file(io.open(path), is_checked) } else { of_bytes(io.read(path)) }
+  } catch io.Error(error) {
+    fail Unreadable { error }
+  }
 }
 
-// Unlike `open`, this keeps no file open.
-pub fn load(path: Path) -> Source fails Damaged | Unreadable {
-  of_bytes(io.read(path) catch error { fail Unreadable { error } })
+pub fn of_file(take file: io.File) -> Source {
+  if file.size() > first_read_bytes { open_file(file, is_checked: false) } else { load(file) }
 }
+
+// Unlike `of_file`, this keeps no file open.
+pub fn load(file: io.File) -> Source { of_bytes(file.read_all()) }
 
 pub fn of_bytes(take bytes: List<u8>) -> Source fails Damaged {
   header = read_header(bytes, bytes.size)
@@ -37,20 +46,14 @@ pub fn of_bytes(take bytes: List<u8>) -> Source fails Damaged {
   Source { shape: header.shape, header_size: header.size, store: :memory(bytes) }
 }
 
-fn open_file(path: Path, is_checked: Bool) -> Source {
-  // A pipe can only be read once, and in order.
-  is_large_file =
-    io.stat(path) is some(found) and found.kind is :file and found.size > first_read_bytes
-  if not is_large_file { return load(path) }
-
-  file = io.open(path)
+fn open_file(take file: io.File, is_checked: Bool) -> Source {
   stat = file.stat()
   header = header_of(file, stat.size) catch Damaged(damage) {
     fail_unless_same(file, stat)  // Parts of two good pictures may look like a damaged one.
     fail damage
   }
 
-  if header.shape.row_bytes() < min_row_bytes { return load(path) }
+  if header.shape.row_bytes() < min_row_bytes { return load(file) }
 
   source = Source { shape: header.shape, header_size: header.size, store: :file(file, stat) }
   if is_checked or source.shape.allows_any_sample() { return source }
