@@ -1359,3 +1359,43 @@ test "a link to something else in the folder is followed" with scenarios {
     expect picture_in("woven") == picture_in("a.pgm") and io.list_names("o/kept").size == 10
   })
 }
+
+test "a sample that's exactly halfway goes up" with scenarios {
+  // The nine views have 560 / 104 times the light of the brightest. 525 over that is 97.5.
+  (dim, rim, middle) = ("(".repeat(36), "(((777(((".repeat(4), "(((7U7(((".repeat(4))
+  raw = "{dim.repeat(3)}{rim}{middle}{rim}{dim.repeat(3)}".repeat(3)
+  white = "{"6<6".repeat(12)}{"<h<".repeat(12)}{"6<6".repeat(12)}".repeat(9)
+  scenarios.run(main, autostart: false, () => {
+    write_file("raw.pgm", "P5\n36 27\n255\n{raw}")
+    write_file("white.pgm", "P5\n36 27\n255\n{white}")
+    expect run_command("refocus raw.pgm white.pgm --out out --reach 0").stdout
+      == unshifted_summary(3, 3, 12, 9, bright_views: 9)
+    expected = paint(gray(12, 9), (x, y, _) => if x % 3 == 1 and y % 3 == 1 { 98 } else { 67 })
+    expect picture_in("out/refocused.pgm") == expected
+
+    again = "refocus out/refocused.pgm out/refocused.pgm --out check --reach 0 --black-level 97"
+    expect run_command(again)
+      == CommandResult { stdout: unshifted_summary(3, 3, 4, 3, bright_views: 1) }
+
+    expect run_command("shot raw.pgm --white white.pgm --out out --reach 0").exit_code == 0
+    expect picture_in("out/shot-000001.pgm") == expected
+
+    // Each of the 12 bright samples is 31 above its four neighbors.
+    for report_name in ["report.txt", "shot.txt"] {
+      expect io.read_text("out/{report_name}").ends_with(" {12 * 4 * 31 * 31}  chosen\n")
+    }
+  })
+}
+
+// What's printed at `--reach 0`, for clusters at offset 0.
+fn unshifted_summary(across: Int, down: Int, width: Int, height: Int, bright_views: Int) -> Text {
+  """
+    spacing: {across}x{down}
+    offset: 0,0
+    views: {across * down} of {width}x{height} pixels
+    bright views: {bright_views}
+    area: 0,0,{width},{height}
+    focus: 0 (tried 0 to 0)
+
+    """
+}
