@@ -5,7 +5,7 @@
 // only once.
 part proofs/blender
 
-import ./exposure { Aperture, BlackLevel }
+import ./exposure { Aperture, BlackLevel, Weight }
 import ./light_field { LightField, Stretch, View }
 import ./mixer { block_samples, is_all_zeros, mix, sum_at }
 import ./picture { Shape, Side }
@@ -44,7 +44,7 @@ pub type Blender {
   pub readonly strip: ProofOnly<Strip>,
   pub readonly y: Size? = none,  // the row that it has been moved to
   shape: Shape,                  // of each view
-  weight: F64,
+  weight: Weight,
   black_level: BlackLevel,
   rows: List<ViewRow>,
   span: Span,
@@ -59,7 +59,7 @@ pub type Blender {
   sums: List<i32>,
   totals: List<F64>,
 }
-  claim @shape == @strip.field.shape and identical(@weight, @strip.aperture.weight)
+  claim @shape == @strip.field.shape and @weight == @strip.aperture.weight
   claim @black_level == @strip.aperture.black_level
   claim are_rows(@strip, @rows, @span.bytes, @strip.aperture.views.size, @lines.size)
   claim are_places(@strip, @span, @places)

@@ -77,19 +77,20 @@ fn keep_bright(exposures: [Exposure], min_percent: Percent) -> List<Exposure> {
   exposures.filter(exposure => exposure.light > 0 and 100 * exposure.light >= min_percent * most)
 }
 
-// The views to refocus with. `weight` is their total light, counting the brightest view's as 1.
-// The bound keeps the views' total exact in a float.
-pub data Aperture { views: List<View>, weight: F64, black_level: BlackLevel }
+// What the views' sum is divided by: their total light, against the brightest view's.
+pub data Weight { total: Int, brightest: Int } where 0 < brightest <= total <= 1 << 62
+
+// The views to refocus with. The bound keeps the sum of their samples within 48 bits.
+pub data Aperture { views: List<View>, weight: Weight, black_level: BlackLevel }
   where views.size <= 1 << 32
 
 // Whether it has the bright views, and their weight.
 pub spec fn Aperture.is_for(self, exposures: [Exposure], min_percent: Int) -> Bool {
   bright = bright_ones(exposures, min_percent)
-  light = bright.sum(exposure => exposure.light)
   @views == bright.map(exposure => exposure.view)
-    and 0 <= light <= Int.max_value()
+    and @weight.total == bright.sum(exposure => exposure.light)
     and any brightest in exposures {
-      identical(@weight, F64(light) / F64(brightest.light))
+      @weight.brightest == brightest.light
         and every other in exposures { other.light <= brightest.light }
     }
 }
@@ -103,8 +104,8 @@ pub fn aperture(exposures: [Exposure], min_percent: Percent, black_level: BlackL
 
   views = bright_views(exposures, min_percent)
   if views.is_empty() { return none }
-  light = keep_bright(exposures, min_percent).sum(exposure => exposure.light)
-  Aperture { views, weight: F64(light) / F64(most_light(exposures)), black_level }
+  total = keep_bright(exposures, min_percent).sum(exposure => exposure.light)
+  Aperture { views, weight: Weight { total, brightest: most_light(exposures) }, black_level }
 }
 
 pub fn most_light(exposures: [Exposure]) -> Size {

@@ -22,7 +22,7 @@ expect kept([0, 1, 100], 1) == [1, 2]
 expect kept([1 << 55, 1 << 56], 50) == [0, 1]
 expect kept([0, 0], 50) == [] and kept([], 50) == []
 
-expect aperture(row_of([10, 80, 60]), 50, 0)?.weight == 1.75
+expect aperture(row_of([10, 80, 60]), 50, 0)?.weight == Weight { total: 140, brightest: 80 }
 expect aperture(row_of([0, 0]), 50, 0) is none
 
 test "a view's light is its sum over the complete clusters, above the black level" (

@@ -557,11 +557,11 @@ fn plain_unshifted(raw: Picture, white: Picture, level: Int, min_percent: Int) -
   most = try lights.max()
   if most == 0 { return none }
   used = List.filled_by(9, i => i).filter(i => 100 * lights[i] >= min_percent * most)
-  weight = F64(used.sum(i => lights[i])) / F64(most)
+  light = used.sum(i => lights[i])
   shape = Shape { ..raw.shape, width: raw.shape.width / 3, height: raw.shape.height / 3 }
   paint(shape, (x, y, c) => {
     total = used.sum(i => sample_at(raw, 3 * x + i % 3, 3 * y + i / 3, c) - level)
-    rounded = (F64(total) / weight + 0.5).floor().to_int() else panic("it's small")
+    rounded = (2 * total * most + light).floor_div(2 * light)
     (rounded + level).clamp(0, shape.max_value)
   })
 }

@@ -2,7 +2,7 @@
 part proofs/mixer
 
 import cpu/simd512
-import ./exposure { BlackLevel }
+import ./exposure { BlackLevel, Weight }
 import ./picture { MaxValue }
 import ./refocus { scaled }
 
@@ -33,7 +33,7 @@ pub spec fn is_all_zeros(totals: [F64]) -> Bool {
 pub inline fn mix(
   lines: [u8],
   starts: [Size],
-  weight: F64,
+  weight: Weight,
   black_level: BlackLevel,
   max_value: MaxValue,
   edit sums: [i32],
@@ -89,7 +89,15 @@ pub inline fn mix(
     subtracts_exactly(sum_at(lines, starts, 2 * i), black_total)
   }
 
-  scale(totals, sums, F64(black_total), weight, black_level, max_value, edit line)
+  scale(
+    totals,
+    sums,
+    F64(black_total),
+    F64(weight.total) / F64(weight.brightest),
+    black_level,
+    max_value,
+    edit line,
+  )
   if starts.size > batch_size { totals.fill(0.0) }
 }
 

@@ -6,7 +6,7 @@
 // but not at the others, and the search for the sharpest would then favor those others.
 import cores
 import ./blender { Blender }
-import ./exposure { Aperture, BlackLevel }
+import ./exposure { Aperture, BlackLevel, Weight }
 import ./light_field { LightField, View }
 import ./picture { MaxValue, Picture, Side }
 
@@ -59,16 +59,20 @@ pub spec fn total_of(
 }
 
 // `light` is the views' total above the black level, and is negative where noise takes it below.
-pub spec fn scaled(light: Int, weight: F64, black_level: BlackLevel, max_value: MaxValue) -> Int {
-  require light.abs() <= 1 << 48
-
+pub spec fn scaled(
+  light: Int,
+  weight: Weight,
+  black_level: BlackLevel,
+  max_value: MaxValue,
+) -> Int {
   (unclipped(light, weight) + black_level).clamp(0, max_value)
 }
 
-pub spec fn unclipped(light: Int, weight: F64) -> Int {
-  require light.abs() <= 1 << 48
+pub spec fn unclipped(light: Int, weight: Weight) -> Int {
+  // It's within a half of light * brightest / total, and above it if that's just halfway.
+  claim -weight.total < 2 * (result * weight.total - light * weight.brightest) <= weight.total
 
-  (F64(light) / weight + 0.5).floor().to_int_clamped()
+  (2 * light * weight.brightest + weight.total).floor_div(2 * weight.total)
 }
 
 pub spec fn exact_shift(focus: Int, place: Int, spacing: Side) -> Int {

@@ -76,7 +76,11 @@ test "dim views don't darken the picture, and a highlight clips at the largest v
   field = split(raw, whole_grid(2, 1, 2, 1))
   expect refocus(
     field,
-    Aperture { views: field.spacing.views(), weight: 1.5, black_level: 0 },
+    Aperture {
+      views: field.spacing.views(),
+      weight: Weight { total: 3, brightest: 2 },
+      black_level: 0,
+    },
     0,
   ).file.last_items(2) == [100, 200]
 }
@@ -86,10 +90,16 @@ test "black stays at its level, a half goes up on both sides of it, and both end
   samples = [50, 50, 50, 53, 50, 47, 50, 46, 0, 0, 200, 200]
   field = split(paint(shape, (x, _, _) => samples[x]), whole_grid(2, 1, 6, 1))
   views = field.spacing.views()
-  expect refocus(field, Aperture { views, weight: 2.0, black_level: 50 }, 0).file.last_items(6)
-    == [50, 52, 49, 48, 0, 200]
-  expect refocus(field, Aperture { views, weight: 1.5, black_level: 50 }, 0).file.last_items(6)
-    == [50, 52, 48, 47, 0, 200]
+  expect refocus(
+    field,
+    Aperture { views, weight: Weight { total: 2, brightest: 1 }, black_level: 50 },
+    0,
+  ).file.last_items(6) == [50, 52, 49, 48, 0, 200]
+  expect refocus(
+    field,
+    Aperture { views, weight: Weight { total: 3, brightest: 2 }, black_level: 50 },
+    0,
+  ).file.last_items(6) == [50, 52, 48, 47, 0, 200]
 }
 
 test "the black level is taken off each of very many views" {
@@ -98,4 +108,27 @@ test "the black level is taken off each of very many views" {
   views = List.filled((1 << 16) + 3, View { row: 0, column: 0 })
   aperture = Aperture { ..evenly_lit(views), black_level: each(1, 65_535) }
   expect refocus(split(raw, whole_grid(1, 1, 2, 1)), aperture, 0) == raw
+}
+
+type SmallLight = Int where 1 <= it <= 120
+
+test "every sample is the nearest to its exact value, with halves up, whatever the light" (
+  most: SmallLight,
+  black_level: u16,
+) {
+  // Small lights give many halves, and huge ones that are one more give many near misses.
+  (size, more) = each((1, 0), (1 << 43, 0), (1 << 43, 1))
+  (count, step) = each((1, 1), (7, 5), (9, 675), (300, 1))
+  shape = Shape { width: 96, height: 1, color: :gray, max_value: 65_535 }
+  raw = paint(shape, (x, _, _) => (black_level + (x - 20) * step).clamp(0, 65_535))
+  field = split(raw, whole_grid(1, 1, 96, 1))
+  views = List.filled(count, View { row: 0, column: 0 })
+  for sum in max(most, most * count / 2)..most * count / 2 + 130 by 3 {
+    (total, brightest) = (sum * size + more, most * size)
+    made = refocus(field, Aperture { views, weight: Weight { total, brightest }, black_level }, 0)
+    expect made == paint(shape, (x, _, _) => {
+      light = i128(count) * (sample_at(raw, x, 0, 0) - black_level)
+      Int(((2 * light * brightest + total).floor_div(2 * total) + black_level).clamp(0, 65_535))
+    })
+  }
 }

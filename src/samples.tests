@@ -1,6 +1,6 @@
 // Pictures for the other tests, and a plain way to look at them.
 import random
-import ./exposure { Aperture }
+import ./exposure { Aperture, Weight }
 import ./grid { Grid }
 import ./light_field { Group, LightField, View }
 import ./picture { Color, MaxValue, Picture, Shape }
@@ -107,7 +107,7 @@ pub fn two_walls(near: Int, far: Int, seed: u64) -> Picture {
 
 // Views that all get the same light, so that refocusing takes their plain average.
 pub fn evenly_lit(views: [View]) -> Aperture {
-  Aperture { views, weight: F64(views.size), black_level: 0 }
+  Aperture { views, weight: Weight { total: views.size, brightest: 1 }, black_level: 0 }
 }
 
 // Gray frames of 10 by 4 clusters of 3 pixels, whose samples are letters. The last has two depths.

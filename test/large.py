@@ -7,6 +7,7 @@ import struct
 import subprocess
 import sys
 import time
+from fractions import Fraction
 
 sys.dont_write_bytecode = True
 import camera
@@ -58,7 +59,7 @@ def refocused(views, weight, black, focus, area):
     """The area's rows of samples. Lines are added as huge numbers, in which nothing carries."""
     left, top, width, height = area
     shifted = [(lines, shift(focus, column), shift(focus, row)) for (column, row), lines in views]
-    rows = []
+    rows, (light, most) = [], weight.as_integer_ratio()
     for y in range(top, top + height):
         total = 0
         for lines, across, down in shifted:
@@ -66,7 +67,7 @@ def refocused(views, weight, black, focus, area):
             line = lines[min(max(y + down, 0), DOWN - 1)]
             total += int.from_bytes(line[start : start + 12 * width], "little")
         sums = struct.unpack(f"<{3 * width}I", total.to_bytes(12 * width, "little"))
-        scaled = (math.floor((sample - black * len(views)) / weight + 0.5) for sample in sums)
+        scaled = ((2 * (sample - black * len(views)) * most + light) // (2 * light) for sample in sums)
         rows.append([min(max(sample + black, 0), 65535) for sample in scaled])
     return rows
 
@@ -83,7 +84,7 @@ def aperture(black):
     most = max(lights.values())
     bright = [place for place in places if 2 * lights[place] >= most]
     views = [((x, y), [padded_line(row, x) for row in complete[y::SPACING]]) for x, y in bright]
-    return views, sum(lights[place] for place in bright) / most
+    return views, Fraction(sum(lights[place] for place in bright), most)
 
 
 def whole_picture(views, weight, black, focus):
