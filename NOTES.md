@@ -33,6 +33,7 @@
 13. A shot, finished or cut short, never changes or removes the files of a shot with another name.
 14. A run changes only the folder that it checked, and no finished folder mixes two runs, even if
     I move, remove or replace the folder meanwhile.
+15. Every refocused sample is its exact value, rounded with halves up, in shots and scores too.
 
 ## Other rules
 - The two pictures must have the same width and height, but may differ in color. They may differ in

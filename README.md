@@ -132,7 +132,8 @@ found. Finding your camera's real grid, and accepting a good picture, are only t
   came through. What the other views hold can't change the picture or a score.
 - **Each refocused sample is right.** It's the exact total of the used views' samples, each shifted
   to the nearest pixel and less the black level. That's divided by their light against the brightest
-  view's, in 64-bit floats, and rounded. Then the black level is added back, and it's clipped.
+  view's, and the exact quotient is rounded, with halves going up. Then the black level is added back,
+  and it's clipped.
 - **The sharpest focus is chosen.** Every focus within reach gets a score, which is the sharpness of
   the area in the picture at that focus. None is sharper than the chosen one, a tie goes to the focus
   nearest 0 and then to the negative one, and the picture that's saved is made at that focus. The

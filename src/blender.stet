@@ -5,11 +5,12 @@
 // only once.
 part proofs/blender
 
-import ./exposure { Aperture, BlackLevel, Weight }
+import ./exposure { Aperture, BlackLevel }
 import ./light_field { LightField, Stretch, View }
 import ./mixer { block_samples, is_all_zeros, mix, sum_at }
 import ./picture { Shape, Side }
 import ./refocus { Focus, exact_shift, refocused_sample, scaled, shift, total_of }
+import ./scaler { Scaler, Total }
 
 // The bright views of one row of the cluster, whose lines come from one row of the frame.
 data ViewRow {
@@ -44,7 +45,7 @@ pub type Blender {
   pub readonly strip: ProofOnly<Strip>,
   pub readonly y: Size? = none,  // the row that it has been moved to
   shape: Shape,                  // of each view
-  weight: Weight,
+  scaler: Scaler,
   black_level: BlackLevel,
   rows: List<ViewRow>,
   span: Span,
@@ -57,9 +58,9 @@ pub type Blender {
   frame_bytes: List<u8> = [],
   starts: List<Size>,
   sums: List<i32>,
-  totals: List<F64>,
+  totals: List<Total>,
 }
-  claim @shape == @strip.field.shape and @weight == @strip.aperture.weight
+  claim @shape == @strip.field.shape and @scaler.weight == @strip.aperture.weight
   claim @black_level == @strip.aperture.black_level
   claim are_rows(@strip, @rows, @span.bytes, @strip.aperture.views.size, @lines.size)
   claim are_places(@strip, @span, @places)
@@ -119,7 +120,7 @@ pub fn Blender.new(
   Blender {
     strip: proof_only(strip),
     shape: field.shape,
-    weight: aperture.weight,
+    scaler: Scaler(aperture.weight),
     black_level: aperture.black_level,
     rows,
     span,
@@ -127,7 +128,7 @@ pub fn Blender.new(
     places,
     starts: List.filled(aperture.views.size, 0),
     sums: List.filled(samples, i32(0)),
-    totals: List.filled(samples, 0.0),
+    totals: List.filled(samples, 0),
   }
 }
 
@@ -442,7 +443,7 @@ pub simd fn Blender.blend(edit self, focus_index: Size, edit line: [u16]) {
     }
   }
 
-  mix(@lines, @starts, @weight, @black_level, @shape.max_value, edit @sums, edit @totals, edit line)
+  mix(@lines, @starts, @scaler, @black_level, @shape.max_value, edit @sums, edit @totals, edit line)
   prove every frame: List<u8> {
     every i in 0..width * channels {
       if (old self).has_lines(frame) {

@@ -2,9 +2,10 @@
 part proofs/mixer
 
 import cpu/simd512
-import ./exposure { BlackLevel, Weight }
+import ./exposure { BlackLevel }
 import ./picture { MaxValue }
 import ./refocus { scaled }
+import ./scaler { Scaler, Total }
 
 // Samples are added a block at a time, which is as many as AVX2's registers have room for.
 const lanes = 32
@@ -25,19 +26,19 @@ spec fn byte_sum(lines: [u8], starts: [Size], at: Int) -> Int {
   starts.sum(start => Int(lines.get(start + at) else 0))
 }
 
-pub spec fn is_all_zeros(totals: [F64]) -> Bool {
-  every total in totals { identical(total, 0.0) }
+pub spec fn is_all_zeros(totals: [Total]) -> Bool {
+  every total in totals { total == 0 }
 }
 
 // Sets `line` to the scaled sum of the lines at `starts`. `totals` is all zeros before and after.
 pub inline fn mix(
   lines: [u8],
   starts: [Size],
-  weight: Weight,
+  scaler: Scaler,
   black_level: BlackLevel,
   max_value: MaxValue,
   edit sums: [i32],
-  edit totals: [F64],
+  edit totals: [Total],
   edit line: [u16],
 ) {
   require 0 < starts.size <= 1 << 32, sums.size % block_samples == 0
@@ -46,59 +47,29 @@ pub inline fn mix(
     is_all_zeros(totals) and every i in 0..line.size {
       line[i] == scaled(
         sum_at(lines, starts, 2 * i) - black_level * starts.size,
-        weight,
+        scaler.weight,
         black_level,
         max_value,
       )
     }
   }
 
-  // Floats hold these totals exactly, and unlike integers they can be divided in vectors.
   spec var carried = 0
   for batch in 0..starts.size by batch_size {
-    invariant if is_all_zeros(old totals) { has_totals(lines, starts[..carried], totals) }
+    invariant if is_all_zeros(old totals) {
+      every i in 0..totals.size { totals[i] == sum_at(lines, starts[..carried], 2 * i) }
+    }
+
     invariant batch == 0
       or every i in 0..sums.size { sums[i] == sum_at(lines, starts[carried..batch], 2 * i) }
 
-    spec before = totals
-    if batch > 0 {
-      carry(sums, edit totals)
-      prove every i in 0..totals.size {
-        if is_all_zeros(old totals) {
-          identical(totals[i], F64(sum_at(lines, starts[..batch], 2 * i)))
-        }
-      } by {
-        adds_exactly(lines, starts[..batch], carried, 2 * i)
-      }
-    }
-
+    if batch > 0 { carry(sums, edit totals) }
     spec carried = batch
     add_lines(lines, starts[batch..min(batch + batch_size, starts.size)], edit sums)
   }
 
-  black_total = black_level * starts.size
-  prove every i in 0..totals.size {
-    if is_all_zeros(old totals) {
-      identical(
-        totals[i] + F64(sums[i]) - F64(black_total),
-        F64(sum_at(lines, starts, 2 * i) - black_total),
-      )
-    }
-  } by {
-    adds_exactly(lines, starts, carried, 2 * i)
-    subtracts_exactly(sum_at(lines, starts, 2 * i), black_total)
-  }
-
-  scale(
-    totals,
-    sums,
-    F64(black_total),
-    F64(weight.total) / F64(weight.brightest),
-    black_level,
-    max_value,
-    edit line,
-  )
-  if starts.size > batch_size { totals.fill(0.0) }
+  scaler.scale(totals, sums, black_level * starts.size, black_level, max_value, edit line)
+  if starts.size > batch_size { totals.fill(0) }
 }
 
 // Sets `sums` to the sum of the lines at `starts`.
@@ -187,33 +158,9 @@ inline fn add_block(bytes: [u8], edit mixed: Block, edit lows: Block) {
   }
 }
 
-simd fn carry(sums: [i32], edit totals: [F64]) {
+simd fn carry(sums: [i32], edit totals: [Total]) {
   require sums.size == totals.size
-  claim every i in 0..sums.size { identical(totals[i], (old totals)[i] + F64(sums[i])) }
+  claim every i in 0..sums.size { totals[i] == (old totals)[i] + sums[i] }
 
-  for i in 0..sums.size { totals[i] += F64(sums[i]) }
-}
-
-// Scales what each total has above `black_total`, and rounds to the nearest value, and a half up. A
-// highlight that overloads even the dim views clips, and so does noise that's far below black.
-simd fn scale(
-  totals: [F64],
-  sums: [i32],
-  black_total: F64,
-  weight: F64,
-  black_level: BlackLevel,
-  max_value: MaxValue,
-  edit line: [u16],
-) {
-  require totals.size == line.size, sums.size == line.size
-  claim every i in 0..line.size {
-    rounded = ((totals[i] + F64(sums[i]) - black_total) / weight + 0.5).floor().to_int_clamped()
-    line[i] == (rounded + black_level).clamp(0, max_value)
-  }
-
-  simd512.enable()
-  for i in 0..line.size {
-    rounded = ((totals[i] + F64(sums[i]) - black_total) / weight + 0.5).floor()
-    line[i] = u16(rounded.to_int_clamped(-black_level, max_value - black_level) + black_level)
-  }
+  for i in 0..sums.size { totals[i] += sums[i] }
 }
