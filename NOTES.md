@@ -1,12 +1,7 @@
 # Notes
 
 ## Open questions about the spec
-- May a shot be named `report`? The ticket allows it, but its report.txt would be that of `refocus`.
-  It could replace that, make a cut-short `refocus` pass for finished (rule 6), or say `unfinished`,
-  which `refocus` refuses (rules 7 and 11). So that name is refused with exit code 2, in any folder.
-- Should `Report` be refused everywhere too? It only clashes on a disk that ignores case, where it's
-  refused if `refocus` has used the folder. A `refocus` that comes later takes Report.txt for its
-  report.txt there.
+None.
 
 ## Rules that must always hold
 1. Weaving my views back together gives me every pixel of the complete clusters, exactly.

@@ -98,7 +98,7 @@ code 2. The other exit codes and the warnings are those of `refocus`.
 With `--name take3`, the files are take3-000001.ppm and so on, and take3.txt, and all of the above is
 about those. So shots of different names can share a folder, and a run replaces only the one of its
 own name. A name is 1 to 64 ASCII letters, digits, hyphens or underscores, and begins with a letter
-or a digit. It can't be `report`, since report.txt belongs to `refocus`.
+or a digit. It can't be `report`, in any mix of capitals, since report.txt belongs to `refocus`.
 
 Frames are used one at a time. A shot of 1,500 of the 8K frames above, all in the disk's cache, takes
 about a minute and 14 MB on four cores. With just a few keys it's about six times as fast.

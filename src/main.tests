@@ -1078,7 +1078,7 @@ test "a shot can't be named report, so it never replaces or stands in for refocu
     expect run_shot_on("b.pgm --name report") == ran
     expect (listing("o"), read_file("o/report.txt")) == before
 
-    for name in ["Report", "reports", "report-1", "refocused", "views"] {
+    for name in ["Reports", "reports", "report-1", "refocused", "views"] {
       expect run_shot_on("b.pgm --name {name}").exit_code == 0
     }
 
@@ -1118,13 +1118,19 @@ test "names that differ only in case share a folder, unless the disk ignores cas
   })
 }
 
-test "on a disk that ignores case, Report.txt never takes the place of refocus's" with scenarios {
+test "report is refused in any mix of capitals, on every disk, before anything is written"
+    with scenarios {
+  name = each("Report", "REPORT", "rePorT")
   with_footage(() => {
-    ignore_case()
+    if each(false, true) { ignore_case() }
+    ran = run_shot_on("a.pgm --name {name}")
+    expect ran.exit_code == 2 and ran.stderr.contains("--name") and ran.stdout == ""
+    expect not io.exists("o")
+
     expect run_command("refocus a.pgm white.pgm --out o").exit_code == 0
-    expect_clash("Report", "report.txt")
-    io.remove("o/report.txt")
-    expect_clash("Report", "views")
+    if each(false, true) { io.remove("o/report.txt") }
+    before = listing("o")
+    expect run_shot_on("a.pgm --name {name}") == ran and listing("o") == before
   })
 }
 

@@ -65,12 +65,6 @@ fn fail_if_clashing(out: OpenFolder, name: ShotName) {
     own = respelled(name, file) else continue
     if not files.has(own) and out.files.exists(own) { fail Clash { file: out.name_of(file) } }
   }
-
-  // A refocus that was cut short has no report.txt, and Report.txt would pass for one.
-  if name.equals_no_case_ascii("report")
-      and io.is_same_file("{out.path}/views", "{out.path}/VIEWS") {
-    fail Clash { file: out.name_of("views") }
-  }
 }
 
 // The last write failed, and so did taking back any report that it left.

@@ -5,7 +5,8 @@ import ./picture { Color }
 pub type ShotName = Text
   where is_well_formed(it),
     "has to be 1 to 64 ASCII letters, digits, hyphens or underscores, and begin with a letter or a digit",
-    it != "report", "can't be report, since report.txt is where refocus keeps its report"
+    not it.equals_no_case_ascii("report"),
+    "can't be report, since report.txt is where refocus keeps its report"
 
 fn is_well_formed(name: Str) -> Bool {
   1 <= name.size <= 64
