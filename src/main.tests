@@ -10,7 +10,7 @@ import tasks
 import ./picture { Color, Picture, Shape }
 import ./samples {
   Depth, decode, frame_a, frame_b, frame_c, frame_two, gray, lenses, noise, paint, sample_at,
-  two_walls, unpicked, white_wall,
+  soft_spot, two_walls, unpicked, white_wall,
 }
 
 // A small color frame, with 3 by 2 complete clusters of 3 pixels, at offset 1,2.
@@ -1404,4 +1404,22 @@ fn unshifted_summary(across: Int, down: Int, width: Int, height: Int, bright_vie
     focus: 0 (tried 0 to 0)
 
     """
+}
+
+// Refocuses a gray white picture by itself, and expects clusters at offset 0 that are all bright.
+fn expect_grid(shape: Shape, across: Int, down: Int, level: pure fn(Int, Int) -> F64) {
+  white = paint(shape, (x, y, _) => level(x, y).round().to_int_clamped(0, 255))
+  summary =
+    unshifted_summary(across, down, shape.width / across, shape.height / down, across * down)
+  scenarios.run(main, autostart: false, () => {
+    write_file("white.pgm", white.file)
+    expect run_command("refocus white.pgm white.pgm --out out --reach 0")
+      == CommandResult { stdout: summary }
+  })
+}
+
+test "a wall that's 30% darker at the bottom gives the camera's offset" with scenarios {
+  expect_grid(gray(18, 480), 6, 48, (x, y) => {
+    (66.0 + 44.0 * soft_spot(6, 48, x, y)) * (1.0 - 0.3 * F64(y) / 480.0)
+  })
 }

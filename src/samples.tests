@@ -93,6 +93,12 @@ pub fn white_wall(shape: Shape, across: Lenses, down: Lenses) -> Picture {
   paint(shape, (x, y, _) => (F64(top) * light(across, down, x, y)).round().to_int_clamped(0, top))
 }
 
+// A soft spot's share of its peak at this pixel, for clusters of `across` by `down` at offset 0.
+pub fn soft_spot(across: Int, down: Int, x: Int, y: Int) -> F64 {
+  (u, v) = (lenses(across, 0).off_center(x), lenses(down, 0).off_center(y))
+  max(0.0, 1.0 - (u * u + v * v) / 1.21)
+}
+
 // What a camera with 5-pixel clusters sees of a wall of noise that's in focus at `near` left of
 // cluster 12, and at `far` from there on. It has 24 by 10 clusters, at offset 0.
 pub fn two_walls(near: Int, far: Int, seed: u64) -> Picture {
