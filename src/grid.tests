@@ -1,6 +1,6 @@
 import ./picture { Color, Picture, Shape }
 import ./samples {
-  Depth, Lenses, gray, lenses, light, noise, paint, sample_at, source_of, white_wall,
+  Depth, Lenses, gray, lenses, light, noise, paint, sample_at, soft_spot, source_of, white_wall,
 }
 
 fn find(white: Picture) -> Grid { calibrate(source_of(white)).grid }
@@ -336,3 +336,87 @@ test "a clear period is the one that comparing them all finds" (
 }
 
 expect clear_period(List.filled_by(30, i => F64(i % 3 - 1)), 15) == 3
+
+// A soft spot fades into its neighbors. A cell is flat, and has a dark line just before it, so that
+// two offsets suit it equally.
+type Spot = soft | disc | cell
+
+type WideSpacing = Int where 3 <= it <= 64
+type SomeClusters = Int where 4 <= it <= 9
+type FloorPercent = Int where 0 <= it <= 60
+
+// A camera with any spacing across, and a small one down, unless it's turned on its side.
+data Camera {
+  spacing: WideSpacing,
+  count: SomeClusters,
+  margins: [u8; 2],
+  other: Layout,
+  spot: Spot,
+  floor: FloorPercent,  // of the spots' peak
+  black: BlackLevel,
+  is_turned: Bool,
+}
+
+fn Camera.grid(self) -> Grid {
+  x = Axis { spacing: @spacing, offset: Int(@margins[0]) % @spacing, count: @count }
+  y = Axis { ..@other.axis(), count: @other.count + 1 }
+  if @is_turned { Grid { x: y, y: x } } else { Grid { x, y } }
+}
+
+fn Camera.shape(self) -> Shape {
+  Grid { x, y } = @grid()
+  gray(x.end() + Int(@margins[1]) % x.spacing, y.end() + Int(@other.after) % y.spacing)
+}
+
+// The light that a pixel gets from an even wall, up to 180.
+fn Camera.light_at(self, column: Int, row: Int) -> F64 {
+  Grid { x, y } = @grid()
+  (across, down) = ((column - x.offset).floor_mod(x.spacing), (row - y.offset).floor_mod(y.spacing))
+  soft = soft_spot(x.spacing, y.spacing, across, down)
+  share = match @spot {
+    :soft => soft
+    :disc => (4.0 * soft - 2.0).clamp(0.0, 1.0)
+    :cell => F64(Int(across > 0 and down > 0))
+  }
+
+  1.8 * (F64(@floor) + F64(100 - @floor) * share)
+}
+
+// The share of its light that the wall loses from one side to the other, in percent. It's negative
+// if the wall is darkest at the top or left.
+type Fade = Int where -50 <= it <= 50
+
+fn faded(percent: Int, at: Int, side: Int) -> F64 {
+  1.0 - F64(percent.abs() * if percent > 0 { at } else { side - 1 - at }) / F64(100 * (side - 1))
+}
+
+data Flaws { fade_across: Fade = 0, fade_down: Fade = 0 }
+
+// `lit` gives the light that each pixel would get from an even wall.
+fn Flaws.wall(self, shape: Shape, black: Int, lit: pure fn(Int, Int) -> F64) -> Picture {
+  paint(shape, (x, y, _) => {
+    gain = faded(@fade_across, x, shape.width) * faded(@fade_down, y, shape.height)
+    black + (gain * lit(x, y)).round().to_int_clamped(0, 200)
+  })
+}
+
+// Of two offsets that suit a cell, the lower is given.
+fn expect_camera_is_found(camera: Camera, flaws: Flaws) {
+  shape = camera.shape()
+  found = find(flaws.wall(shape, camera.black, (x, y) => camera.light_at(x, y)))
+  for (axis, real, side) in [
+    (found.x, camera.grid().x, shape.width),
+    (found.y, camera.grid().y, shape.height),
+  ] {
+    offset = if camera.spot is :cell and real.offset == real.spacing - 1 { 0 } else { real.offset }
+    expect axis == Axis { spacing: real.spacing, offset, count: (side - offset) / real.spacing }
+  }
+}
+
+test "light that falls by up to half, from any side, leaves the camera's grid" (
+  camera: Camera,
+  fade_across: Fade,
+  fade_down: Fade,
+) {
+  expect_camera_is_found(camera, Flaws { fade_across, fade_down })
+}
