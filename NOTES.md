@@ -42,6 +42,7 @@ None.
   edge to edge (an eighth of the spacing, if that's more) along either side. So is one whose
   neighboring clusters are unlike, which noise can cause if there are only a few and they're dim.
 - A spot has to be at least about a twentieth as wide as its cluster.
+- A spot that's within a 32nd of a pixel of halfway between two offsets gets the lower one.
 - Incomplete clusters along the edges are dropped.
 - Views are shifted by whole pixels, and repeat their edge pixels where a shift goes past them.
 - The refocused picture is scaled to be as bright as the brightest view, and highlights clip. Black

@@ -59,6 +59,9 @@ const min_shown = 0.1
 // that the halves miss makes them at least five times as clear.
 const max_smear = 3.0
 
+// A spot that's within one such part of a pixel from halfway between two offsets suits both.
+const tie_parts = 32
+
 // Some of the sums depend on the grid, which depends on the others. So they're all taken for a
 // guess, and the picture is only read again if that was wrong. The guess never affects the answer.
 pub fn calibrate(white: Source) -> Calibration fails NoGrid | Unreadable {
@@ -202,20 +205,27 @@ fn find_axis(sums: [Int], other_side: Side) -> Axis fails NoGrid {
   // Trying every period would take hours on a strip that's millions of pixels long and a few wide.
   longest = min(sums.size / 2, max(other_side, 1024))
   spacing = find_period(changes, longest) else fail :no_pattern
-  cluster = fold(sums, spacing)
-  darkest = cluster.min() else panic("a period isn't empty")
-  brightest = cluster.max() else panic("a period isn't empty")
-  contrast = brightest - darkest
-  if contrast * 100 < brightest * min_contrast_percent { fail :no_pattern }
+  if is_faint(fold(sums, spacing)) { fail :no_pattern }
 
   // Lenses that are 7.5 pixels apart repeat every 15, but with two spots in each period. Those that
   // are 7.01 apart nearly repeat every 7, but creep out of their clusters.
-  if count_spots(cluster, contrast / 5) > 1 { fail :not_whole_pixels }
+  cluster = level_fold(sums, spacing)
+  if count_spots(cluster, contrast_of(cluster) / 5) > 1 { fail :not_whole_pixels }
   half = changes.size / 2 / spacing * spacing
   if is_displaced(changes[..half], changes[half..], spacing) { fail :not_whole_pixels }
 
   offset = centering_offset(cluster)
   Axis { spacing, offset, count: (sums.size - offset) / spacing }
+}
+
+fn peak_of(cluster: [Int]) -> Int { cluster.max() else panic("a period isn't empty") }
+
+fn contrast_of(cluster: [Int]) -> Int {
+  peak_of(cluster) - (cluster.min() else panic("a period isn't empty"))
+}
+
+fn is_faint(cluster: [Int]) -> Bool {
+  contrast_of(cluster) * 100 < peak_of(cluster) * min_contrast_percent
 }
 
 fn find_period(changes: [F64], longest: Size) -> Side? {
@@ -289,6 +299,18 @@ fn fold(sums: [Int], period: Side) -> List<Int> {
   folded
 }
 
+// A plain fold of fading sums is brighter at one end of the period. This adds the folds that start
+// at each place in the first period, so that every place's sums have the same middle.
+fn level_fold(sums: [Int], period: Side) -> List<Int> {
+  var folded = List.filled(period, 0)
+  end = sums.size / period * period - 1
+  for i in 0..end {
+    folded[i % period] += sums[i] * min(min(i + 1, end - i), period)
+  }
+
+  folded
+}
+
 // Counts the peaks around the period that stand more than `margin` above the dips beside them.
 fn count_spots(cluster: [Int], margin: Int) -> Int {
   start = cluster.find_min_by(sum => sum) else panic("a period isn't empty")
@@ -344,5 +366,11 @@ fn centering_offset(cluster: [Int]) -> Size {
     spread
   })
 
-  spreads.find_min_by(spread => spread) else panic("a period isn't empty")
+  // A spot whose middle is between two offsets gets the lower, and rounding mustn't decide that.
+  // `bend` is what a move of the spot by one pixel does to the difference between two spreads.
+  best = spreads.find_min_by(spread => spread) else panic("a period isn't empty")
+  (before, after) = ((best + size - 1) % size, (best + 1) % size)
+  bend = spreads[before] + spreads[after] - 2 * spreads[best]
+  rival = if spreads[before] <= spreads[after] { before } else { after }
+  if (spreads[rival] - spreads[best]) * tie_parts <= bend { min(best, rival) } else { best }
 }
