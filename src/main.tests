@@ -1423,3 +1423,19 @@ test "a wall that's 30% darker at the bottom gives the camera's offset" with sce
     (66.0 + 44.0 * soft_spot(6, 48, x, y)) * (1.0 - 0.3 * F64(y) / 480.0)
   })
 }
+
+test "odd columns that are 6% brighter aren't taken for the lenses" with scenarios {
+  expect_grid(gray(144, 24), 24, 6, (x, y) => {
+    (66.0 + 44.0 * soft_spot(24, 6, x, y)) * (1.0 + 0.06 * F64(x % 2))
+  })
+}
+
+test "odd rows that are 3% brighter don't hide the lenses" with scenarios {
+  expect_grid(gray(24, 150), 6, 15, (x, y) => {
+    (66.0 + 44.0 * soft_spot(6, 15, x, y)) * (1.0 + 0.03 * F64(y % 2))
+  })
+}
+
+test "lenses that really are 2 pixels apart are found" with scenarios {
+  expect_grid(gray(16, 12), 2, 2, (x, y) => F64(60 + 30 * (x % 2) + 30 * (y % 2)))
+}
