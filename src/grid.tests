@@ -354,6 +354,7 @@ data Camera {
   spot: Spot,
   floor: FloorPercent,  // of the spots' peak
   black: BlackLevel,
+  is_deep: Bool,
   is_turned: Bool,
 }
 
@@ -365,10 +366,11 @@ fn Camera.grid(self) -> Grid {
 
 fn Camera.shape(self) -> Shape {
   Grid { x, y } = @grid()
-  gray(x.end() + Int(@margins[1]) % x.spacing, y.end() + Int(@other.after) % y.spacing)
+  shape = gray(x.end() + Int(@margins[1]) % x.spacing, y.end() + Int(@other.after) % y.spacing)
+  if @is_deep { Shape { ..shape, max_value: 65_535 } } else { shape }
 }
 
-// The light that a pixel gets from an even wall, up to 180.
+// The light that a pixel gets from an even wall, up to 150.
 fn Camera.light_at(self, column: Int, row: Int) -> F64 {
   Grid { x, y } = @grid()
   (across, down) = ((column - x.offset).floor_mod(x.spacing), (row - y.offset).floor_mod(y.spacing))
@@ -379,7 +381,7 @@ fn Camera.light_at(self, column: Int, row: Int) -> F64 {
     :cell => F64(Int(across > 0 and down > 0))
   }
 
-  1.8 * (F64(@floor) + F64(100 - @floor) * share)
+  1.5 * (F64(@floor) + F64(100 - @floor) * share)
 }
 
 // The share of its light that the wall loses from one side to the other, in percent. It's negative
@@ -390,17 +392,29 @@ fn faded(percent: Int, at: Int, side: Int) -> F64 {
   1.0 - F64(percent.abs() * if percent > 0 { at } else { side - 1 - at }) / F64(100 * (side - 1))
 }
 
-data Flaws { fade_across: Fade = 0, fade_down: Fade = 0 }
+// How much brighter the odd columns or rows are, in percent.
+type Stripe = Int where -10 <= it <= 10
+
+data Flaws {
+  fade_across: Fade = 0,
+  fade_down: Fade = 0,
+  odd_columns: Stripe = 0,
+  odd_rows: Stripe = 0,
+  is_black_striped: Bool = false,  // or else the black level is added after the stripes
+}
 
 // `lit` gives the light that each pixel would get from an even wall.
 fn Flaws.wall(self, shape: Shape, black: Int, lit: pure fn(Int, Int) -> F64) -> Picture {
   paint(shape, (x, y, _) => {
     gain = faded(@fade_across, x, shape.width) * faded(@fade_down, y, shape.height)
-    black + (gain * lit(x, y)).round().to_int_clamped(0, 200)
+    stripes = F64((100 + @odd_columns * (x % 2)) * (100 + @odd_rows * (y % 2))) / 10_000.0
+    dark = F64(black) * if @is_black_striped { stripes } else { 1.0 }
+    level = (dark + stripes * gain * lit(x, y)) * F64(shape.max_value) / 255.0
+    level.round().to_int_clamped(0, shape.max_value)
   })
 }
 
-// Of two offsets that suit a cell, the lower is given.
+// Of two offsets that suit a cell, the lower is given. But rounding to 8 bits can tilt a wide one.
 fn expect_camera_is_found(camera: Camera, flaws: Flaws) {
   shape = camera.shape()
   found = find(flaws.wall(shape, camera.black, (x, y) => camera.light_at(x, y)))
@@ -408,7 +422,17 @@ fn expect_camera_is_found(camera: Camera, flaws: Flaws) {
     (found.x, camera.grid().x, shape.width),
     (found.y, camera.grid().y, shape.height),
   ] {
-    offset = if camera.spot is :cell and real.offset == real.spacing - 1 { 0 } else { real.offset }
+    next = (real.offset + 1) % real.spacing
+    offset = if camera.spot is not :cell {
+      real.offset
+    } else if camera.is_deep {
+      min(real.offset, next)
+    } else if axis.offset == next {
+      next
+    } else {
+      real.offset
+    }
+
     expect axis == Axis { spacing: real.spacing, offset, count: (side - offset) / real.spacing }
   }
 }
@@ -419,4 +443,57 @@ test "light that falls by up to half, from any side, leaves the camera's grid" (
   fade_down: Fade,
 ) {
   expect_camera_is_found(camera, Flaws { fade_across, fade_down })
+}
+
+test "stripes of up to 10%, either way, leave the camera's grid" (
+  camera: Camera,
+  odd_columns: Stripe,
+  odd_rows: Stripe,
+  is_black_striped: Bool,
+) {
+  expect_camera_is_found(camera, Flaws { odd_columns, odd_rows, is_black_striped })
+}
+
+test "a 2-pixel grid that's as faint as stripes is found, if there's no other" (
+  fade_across: Fade,
+  seed: u64,
+) {
+  step = each(12, 16, 20, 40)
+  grain = noise(gray(40, 30), seed)
+  white = Flaws { fade_across }.wall(grain.shape, 0, (x, y) => {
+    F64(160 + step * (x % 2 + y % 2) + sample_at(grain, x, y, 0) / 128)
+  })
+
+  found = find(white)
+  expect (found.x.spacing, found.y.spacing) == (2, 2)
+}
+
+// Lenses that have no grid of whole pixels.
+type Misfit = half_pixel | creeping | turned | honeycomb
+
+fn Misfit.light_at(self, spacing: Int, x: Int, y: Int) -> F64 {
+  even = lenses(spacing, 0)
+  150.0 * match self {
+    :half_pixel => light(Lenses { ..even, spacing: F64(spacing) + 0.5 }, even, x, y)
+    :creeping => light(Lenses { ..even, spacing: F64(spacing) * 1.025 }, even, x, y)
+    :turned => light(
+      Lenses { ..even, offset: 0.04 * F64(y) },
+      Lenses { ..even, offset: -0.04 * F64(x) },
+      x,
+      y,
+    )
+    :honeycomb => light(Lenses { ..even, offset: F64(y / spacing % 2 * spacing) / 2.0 }, even, x, y)
+  }
+}
+
+type MisfitSpacing = Int where 5 <= it <= 12
+
+test "no flaw gets a fractional, rotated or staggered grid accepted" (
+  misfit: Misfit,
+  spacing: MisfitSpacing,
+  flaws: Flaws,
+  black: BlackLevel,
+) {
+  shape = gray(20 * spacing, 16 * spacing)
+  expect find(flaws.wall(shape, black, (x, y) => misfit.light_at(spacing, x, y))) fails _
 }
