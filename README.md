@@ -108,6 +108,12 @@ about a minute and 14 MB on four cores. With just a few keys it's about six time
   first. One isn't detected, and many of its red and blue views may count as dark.
 - The lenses have to be in rows and columns that follow the sensor's, each making one bright spot.
   Honeycombs and rotated arrays are refused, and a mirror lens's rings may be.
+- Alternate columns or rows may differ by up to 10%, if the spots are clearly stronger. What
+  alternates by up to a fifth only counts as a 2-pixel grid if nothing else repeats with 5% contrast.
+- Any other pattern that repeats, such as a flickering lamp's bands, can't be told from the lenses. A
+  strong one can give a wrong spacing with no warning, or a refusal, so use a steady light.
+- The light may fall evenly by up to half, from any side to the other. A spot that's just halfway
+  between two offsets may get either, if noise or rounding tips it.
 - If the lenses light only a small part of the frame, crop both pictures alike. A white picture whose
   lit circle is about half as wide as the frame is refused as having no grid.
 - Clipping below the header's largest value isn't seen, as when a 12-bit sensor's samples are saved

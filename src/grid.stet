@@ -6,7 +6,8 @@ import math { tau }
 import parallel
 import ./picture { Side }
 import ./source { Source, Unreadable }
-import ./survey { is_light_of }
+import ./stripes { Stripes, blurred, blurred_if_needed, unstriped }
+import ./survey { Survey, is_light_of }
 
 // Along one direction, there are `count` complete clusters, and the first starts at `offset`.
 pub data Axis { spacing: Side, offset: Size, count: Side } where offset < spacing
@@ -59,6 +60,14 @@ const min_shown = 0.1
 // that the halves miss makes them at least five times as clear.
 const max_smear = 3.0
 
+// Stripes seldom matter if they're under this share of the light, and under this share of the
+// changes from one sum to the next.
+const min_stripe_share = 0.01
+const min_stripe_fit = 0.1
+
+// By chance, noise seems to alternate as much as about one of the changes would.
+const min_stripe_evidence = 2.0
+
 // A spot that's within one such part of a pixel from halfway between two offsets suits both.
 const tie_parts = 32
 
@@ -76,28 +85,42 @@ pub fn calibrate(white: Source) -> Calibration fails NoGrid | Unreadable {
 
   guessed = guess(white)
   var sums = survey.take_for(white, guessed)
-  y = find_axis(added(sums.left, sums.right), white.shape.width)
-  x = find_axis(added(sums.top, sums.bottom), white.shape.height)
+  (columns, rows) = (added(sums.top, sums.bottom), added(sums.left, sums.right))
+  striped = Striping { x: stripes_in(columns, rows.size), y: stripes_in(rows, columns.size) }
+  y = find_axis(rows, striped.y, white.shape.width)
+  x = find_axis(columns, striped.x, white.shape.height)
   grid = Grid { x, y }
   if grid != guessed { sums = survey.take_for(white, grid) }
+  fail_unless_square(white, grid, sums, striped)
+  Calibration { grid, light: sums.light, clipped: sums.clipped }
+}
+
+data Striping { x: Stripes?, y: Stripes? }
+
+// Sums that repeat in both directions may still come from lenses that are staggered or rotated.
+fn fail_unless_square(white: Source, grid: Grid, sums: Survey, striped: Striping) {
+  Grid { x, y } = grid
 
   // The sums along the middle line of clusters, in each direction.
   across = survey.sum_patch(white, 0, y.middle_start(), white.shape.width, y.spacing).columns
   down = survey.sum_patch(white, x.middle_start(), 0, x.spacing, white.shape.height).rows
 
-  if is_staggered(sums.by_phase, x, y)
-      or has_longer_period(across, x.spacing)
-      or has_longer_period(down, y.spacing) {
+  by_phase = List.filled_by(sums.by_phase.size, row => {
+    unstriped(sums.by_phase[row], striped.x)
+      .map(sum => stripes.undo(striped.y, y.offset + row, sum))
+  })
+
+  if is_staggered(by_phase, x, y)
+      or has_longer_period(across, striped.x, x.spacing)
+      or has_longer_period(down, striped.y, y.spacing) {
     fail NoGrid.staggered
   }
 
-  if is_rotated(sums.top, sums.bottom, across, y.count, x.spacing)
-      or is_rotated(sums.left, sums.right, down, x.count, y.spacing)
+  if is_rotated(sums.top, sums.bottom, across, striped.x, y.count, x.spacing)
+      or is_rotated(sums.left, sums.right, down, striped.y, x.count, y.spacing)
       or has_many_spots(sums.light, x, y) {
     fail NoGrid.rotated
   }
-
-  Calibration { grid, light: sums.light, clipped: sums.clipped }
 }
 
 fn added(first: [Int], second: [Int]) -> List<Int> {
@@ -118,7 +141,7 @@ fn guess(white: Source) -> Grid {
 }
 
 fn guess_axis(patch_sums: [Int], patch_start: Size, side: Side) -> Axis {
-  axis = find_axis(patch_sums, patch_side) catch _ {
+  axis = find_axis(patch_sums, stripes_in(patch_sums, patch_side), patch_side) catch _ {
     return Axis { spacing: 1, offset: 0, count: side }
   }
 
@@ -154,8 +177,11 @@ fn variation(values: [F64]) -> F64 {
 
 // Lines of lenses that are out of step can add up to sums that repeat several times for each lens.
 // One line by itself then repeats far better with a multiple of that period.
-fn has_longer_period(line: [Int], period: Side) -> Bool {
-  changes = differences(line)
+fn has_longer_period(line: [Int], striped: Stripes?, period: Side) -> Bool {
+  // Or they add up to nothing but the sensor's stripes.
+  if period == 2 and stripes_in(line, 1) is not none { return true }
+
+  changes = changes_of(line, striped)
   needed = max(fit(changes, period), 0.0) + min_fit
   for multiple in 2..=min(line.size / 2 / period, max_multiple) {
     if fit(changes, multiple * period) > needed { return true }
@@ -166,9 +192,17 @@ fn has_longer_period(line: [Int], period: Side) -> Bool {
 
 // The sums of the picture's two halves show a slight turn, but they agree again once the spots have
 // drifted by a whole cluster in each. By then they're smeared, though one `line` is still clear.
-fn is_rotated(first: [Int], second: [Int], line: [Int], lines: Side, period: Side) -> Bool {
-  is_displaced(differences(first), differences(second), period)
-    or is_smeared(added(first, second), line, lines, period)
+fn is_rotated(
+  first: [Int],
+  second: [Int],
+  line: [Int],
+  striped: Stripes?,
+  lines: Side,
+  period: Side,
+) -> Bool {
+  (one, other) = (unstriped(first, striped), unstriped(second, striped))
+  is_displaced(differences(one), differences(other), period)
+    or is_smeared(added(one, other), unstriped(line, striped), lines, period)
 }
 
 // Whether the spots are far clearer in one line of lenses than in the sums of all the `lines`.
@@ -197,20 +231,57 @@ fn differences(sums: [Int]) -> List<F64> {
   List.filled_by(sums.size - 1, i => F64(sums[i + 1] - sums[i]))
 }
 
-fn find_axis(sums: [Int], other_side: Side) -> Axis fails NoGrid {
+fn changes_of(sums: [Int], striped: Stripes?) -> List<F64> {
+  differences(blurred_if_needed(unstriped(sums, striped), striped))
+}
+
+// Returns any stripes that are strong enough to matter. If the sums have no other pattern, what
+// alternates is taken for lenses that are 2 pixels apart.
+fn stripes_in(sums: [Int], other_side: Side) -> Stripes? {
+  if sums.size < 2 { return none }
+  longest = longest_period(sums, other_side)
+  period = try find_period(differences(blurred(sums)), longest)
+  found = try stripes.measure(sums, period)
+  even = unstriped(sums, found)
+
+  // Whatever still alternates isn't another pattern. A narrow, odd period has averaged it out.
+  cluster = level_fold(even, period)
+  if is_faint(if found.needs_blur or period % 2 == 0 { blurred(cluster) } else { cluster }) {
+    return none
+  }
+
+  // The edges of a few spots can pass for stripes, but undoing those makes the sums rougher.
+  is_strong = found.share.abs() >= min_stripe_share and roughness(even) < roughness(sums)
+  changes = differences(sums)
+  alternation = fit(changes, 2)
+
+  // Even fainter ones can make a few wide clusters seem a pixel wider or narrower.
+  is_misleading = alternation * F64(changes.size) >= min_stripe_evidence
+    and find_period(changes, longest) != period
+  if is_strong or alternation >= min_stripe_fit or is_misleading { found } else { none }
+}
+
+fn roughness(sums: [Int]) -> F64 { differences(sums).sum(change => change.abs()) }
+
+// Trying every period would take hours on a strip that's millions of pixels long and a few wide.
+fn longest_period(sums: [Int], other_side: Side) -> Size {
+  min(sums.size / 2, max(other_side, 1024))
+}
+
+fn find_axis(sums: [Int], striped: Stripes?, other_side: Side) -> Axis fails NoGrid {
   claim if succeeds { result.fills(sums.size) }
 
-  changes = differences(sums)
-
-  // Trying every period would take hours on a strip that's millions of pixels long and a few wide.
-  longest = min(sums.size / 2, max(other_side, 1024))
-  spacing = find_period(changes, longest) else fail :no_pattern
-  if is_faint(fold(sums, spacing)) { fail :no_pattern }
+  longest = longest_period(sums, other_side)
+  spacing = find_period(changes_of(sums, striped), longest) else fail :no_pattern
+  even = unstriped(sums, striped)
+  if is_faint(fold(even, spacing)) { fail :no_pattern }
 
   // Lenses that are 7.5 pixels apart repeat every 15, but with two spots in each period. Those that
   // are 7.01 apart nearly repeat every 7, but creep out of their clusters.
-  cluster = level_fold(sums, spacing)
-  if count_spots(cluster, contrast_of(cluster) / 5) > 1 { fail :not_whole_pixels }
+  cluster = level_fold(even, spacing)
+  outline = blurred_if_needed(cluster + [cluster[0]], striped)[..spacing]
+  if count_spots(outline, contrast_of(outline) / 5) > 1 { fail :not_whole_pixels }
+  changes = differences(even)
   half = changes.size / 2 / spacing * spacing
   if is_displaced(changes[..half], changes[half..], spacing) { fail :not_whole_pixels }
 

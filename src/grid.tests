@@ -454,10 +454,7 @@ test "stripes of up to 10%, either way, leave the camera's grid" (
   expect_camera_is_found(camera, Flaws { odd_columns, odd_rows, is_black_striped })
 }
 
-test "a 2-pixel grid that's as faint as stripes is found, if there's no other" (
-  fade_across: Fade,
-  seed: u64,
-) {
+fn expect_faint_grid_is_found(fade_across: Fade, seed: u64) {
   step = each(12, 16, 20, 40)
   grain = noise(gray(40, 30), seed)
   white = Flaws { fade_across }.wall(grain.shape, 0, (x, y) => {
@@ -466,6 +463,18 @@ test "a 2-pixel grid that's as faint as stripes is found, if there's no other" (
 
   found = find(white)
   expect (found.x.spacing, found.y.spacing) == (2, 2)
+}
+
+test "a 2-pixel grid that's as faint as stripes is found, if there's no other" (
+  fade_across: Fade,
+  seed: u64,
+) {
+  expect_faint_grid_is_found(fade_across, seed)
+}
+
+test "noise on a 2-pixel grid isn't taken for another" {
+  (fade_across, seed) = each((-39, 1), (0, 119))
+  expect_faint_grid_is_found(fade_across, u64(seed))
 }
 
 // Lenses that have no grid of whole pixels.
@@ -496,4 +505,35 @@ test "no flaw gets a fractional, rotated or staggered grid accepted" (
 ) {
   shape = gray(20 * spacing, 16 * spacing)
   expect find(flaws.wall(shape, black, (x, y) => misfit.light_at(spacing, x, y))) fails _
+}
+
+test "stripes don't split a narrow cell into two spots" {
+  white = paint(gray(12, 17), (x, y, _) => {
+    (if x % 3 > 0 and y % 4 != 1 { 150 } else { 84 }) * (100 - 8 * (y % 2)) / 100
+  })
+
+  expect find(white).y == Axis { spacing: 4, offset: 1, count: 4 }
+}
+
+test "faint stripes don't make a few wide clusters seem a pixel wider" {
+  white = Flaws { odd_rows: 1 }.wall(
+    gray(12, 236),
+    0,
+    (x, y) => 1.5 + 148.5 * soft_spot(3, 59, x % 3, y % 59),
+  )
+  expect find(white).y == Axis { spacing: 59, offset: 0, count: 4 }
+}
+
+test "stripes aren't judged by the rounding of nearly black gaps" {
+  white = Flaws { odd_rows: -5 }.wall(gray(28, 175), 0, (x, y) => {
+    1.5 + 148.5 * (4.0 * soft_spot(7, 35, x % 7, y % 35) - 2.0).clamp(0.0, 1.0)
+  })
+
+  expect find(white).y == Axis { spacing: 35, offset: 0, count: 5 }
+}
+
+test "stripes of 10% are allowed for, though the spots make them seem stronger" {
+  flaws = Flaws { odd_rows: -10, is_black_striped: true }
+  white = flaws.wall(gray(16, 112), 16, (x, y) => 150.0 * soft_spot(4, 28, x % 4, y % 28))
+  expect find(white).y == Axis { spacing: 28, offset: 0, count: 4 }
 }
