@@ -1439,3 +1439,9 @@ test "odd rows that are 3% brighter don't hide the lenses" with scenarios {
 test "lenses that really are 2 pixels apart are found" with scenarios {
   expect_grid(gray(16, 12), 2, 2, (x, y) => F64(60 + 30 * (x % 2) + 30 * (y % 2)))
 }
+
+test "four dark columns at the left don't hide the lenses" with scenarios {
+  expect_grid(gray(320, 18), 32, 6, (x, y) => {
+    if x < 4 { 33.0 } else { 84.0 + 38.0 * soft_spot(32, 6, x, y) }
+  })
+}
