@@ -395,12 +395,20 @@ fn faded(percent: Int, at: Int, side: Int) -> F64 {
 // How much brighter the odd columns or rows are, in percent.
 type Stripe = Int where -10 <= it <= 10
 
+type BorderWidth = Int where 0 <= it <= 48
+
 data Flaws {
+  // left, right, top and bottom, but at most an eighth of the side
+  borders: [BorderWidth; 4] = [0; 4],
   fade_across: Fade = 0,
   fade_down: Fade = 0,
   odd_columns: Stripe = 0,
   odd_rows: Stripe = 0,
   is_black_striped: Bool = false,  // or else the black level is added after the stripes
+}
+
+fn is_in_border(at: Int, side: Int, before: Int, after: Int) -> Bool {
+  at < min(before, side / 8) or at >= side - min(after, side / 8)
 }
 
 // `lit` gives the light that each pixel would get from an even wall.
@@ -409,7 +417,10 @@ fn Flaws.wall(self, shape: Shape, black: Int, lit: pure fn(Int, Int) -> F64) -> 
     gain = faded(@fade_across, x, shape.width) * faded(@fade_down, y, shape.height)
     stripes = F64((100 + @odd_columns * (x % 2)) * (100 + @odd_rows * (y % 2))) / 10_000.0
     dark = F64(black) * if @is_black_striped { stripes } else { 1.0 }
-    level = (dark + stripes * gain * lit(x, y)) * F64(shape.max_value) / 255.0
+    is_masked = is_in_border(x, shape.width, @borders[0], @borders[1])
+      or is_in_border(y, shape.height, @borders[2], @borders[3])
+    signal = if is_masked { 0.0 } else { stripes * gain * lit(x, y) }
+    level = (dark + signal) * F64(shape.max_value) / 255.0
     level.round().to_int_clamped(0, shape.max_value)
   })
 }
@@ -536,4 +547,31 @@ test "stripes of 10% are allowed for, though the spots make them seem stronger" 
   flaws = Flaws { odd_rows: -10, is_black_striped: true }
   white = flaws.wall(gray(16, 112), 16, (x, y) => 150.0 * soft_spot(4, 28, x % 4, y % 28))
   expect find(white).y == Axis { spacing: 28, offset: 0, count: 4 }
+}
+
+test "a dark border on any sides leaves the camera's grid, counted from the picture's corner" (
+  camera: Camera,
+  borders: [BorderWidth; 4],
+) {
+  expect_camera_is_found(camera, Flaws { borders })
+}
+
+test "stripes, side light and borders together leave the camera's grid" (
+  camera: Camera,
+  flaws: Flaws,
+) {
+  expect_camera_is_found(camera, flaws)
+}
+
+test "a border of 48 pixels all around is allowed for, and the clusters under it still count" {
+  spacing = each(3, 14, 32, 47, 64)
+  white = Flaws { borders: [48; 4] }.wall(gray(400, 390), 20, (x, y) => {
+    90.0 + 60.0 * soft_spot(spacing, spacing, (x + 1) % spacing, y % spacing)
+  })
+
+  offset = spacing - 1
+  found = calibrate(source_of(white))
+  expect found.grid.x == Axis { spacing, offset, count: (400 - offset) / spacing }
+  expect found.grid.y == Axis { spacing, offset: 0, count: 390 / spacing }
+  expect found.light == survey.take_for(source_of(white), found.grid).light
 }
