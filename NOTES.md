@@ -9,8 +9,8 @@ None.
    every other view is used.
 3. No focus that was tried is sharper in my area than the one I got, and my picture is made at that
    focus.
-4. I get my camera's real spacing and offset. If the white picture shows no whole-pixel grid, I'm
-   told so.
+4. I get my camera's real spacing and offset, even with the stripes, side light and borders that
+   README.md allows. If the white picture shows no whole-pixel grid, I'm told so.
 5. A command never overwrites the files that it reads.
 6. A run that was cut short never passes for a finished one, so I can't weave views of two frames
    together.
@@ -41,6 +41,8 @@ None.
 - A white picture is refused if its grid has under 5% contrast, or drifts by over about a pixel from
   edge to edge (an eighth of the spacing, if that's more) along either side. So is one whose
   neighboring clusters are unlike, which noise can cause if there are only a few and they're dim.
+- With a dark border, those limits are for what it leaves. If that's refused, the whole picture is
+  tried too, and a refusal gives its reason. A view's light includes its pixels under the border.
 - A spot has to be at least about a twentieth as wide as its cluster.
 - A spot that's within a 32nd of a pixel of halfway between two offsets gets the lower one.
 - Incomplete clusters along the edges are dropped.

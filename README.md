@@ -114,8 +114,11 @@ about a minute and 14 MB on four cores. With just a few keys it's about six time
   strong one can give a wrong spacing with no warning, or a refusal, so use a steady light.
 - The light may fall evenly by up to half, from any side to the other. A spot that's just halfway
   between two offsets may get either, if noise or rounding tips it.
+- A dark border may be up to 48 pixels wide on any sides, if it leaves two clusters each way. The
+  offset counts from the picture's corner, and the clusters under it are kept. With under six wide
+  clusters along a side, a faint border and side light together can put the spacing a pixel out.
 - If the lenses light only a small part of the frame, crop both pictures alike. A white picture whose
-  lit circle is about half as wide as the frame is refused as having no grid.
+  lit circle is about half as wide as the frame may be refused as having no grid.
 - Clipping below the header's largest value isn't seen, as when a 12-bit sensor's samples are saved
   under a header of 65535.
 - A view is too dark if it's under 50% as bright as the brightest, unless you choose another share.
@@ -183,7 +186,7 @@ tested that each check gives the right answer, and that a run keeps the folder's
 
 ## What's only tested
 - Finding the grid, and refusing a picture that has none. This was tried on synthetic pictures with
-  noise, dust and dark corners, and not on a real camera's. The sums that it's found from, and the
+  noise, dust, dark corners, stripes, side light and borders, and not on a real camera's. The sums that it's found from, and the
   shortcut that stops at a clear period, are compared with plain versions. All that's proved of the
   grid is that it has every complete cluster of its spacing and offset.
 - Refusing a rotated or staggered grid. One that tapers, so that just its corners stray by up to a

@@ -4,10 +4,11 @@
 // each cluster, and so do the sums of its rows. The two directions are worked out separately.
 import math { tau }
 import parallel
+import ./border { lit_part }
 import ./picture { Side }
 import ./source { Source, Unreadable }
 import ./stripes { Stripes, blurred, blurred_if_needed, unstriped }
-import ./survey { Survey, is_light_of }
+import ./survey { Patch, Survey, all_of, is_light_of }
 
 // Along one direction, there are `count` complete clusters, and the first starts at `offset`.
 pub data Axis { spacing: Side, offset: Size, count: Side } where offset < spacing
@@ -15,6 +16,12 @@ pub data Axis { spacing: Side, offset: Size, count: Side } where offset < spacin
 pub fn Axis.end(self) -> Size { @offset + @spacing * @count }
 
 fn Axis.middle_start(self) -> Size { @offset + @count / 2 * @spacing }
+
+// For an axis that was found from `start` on, returns that of the whole side.
+fn Axis.extended(self, start: Size, side: Side) -> Axis {
+  offset = (start + @offset) % @spacing
+  Axis { spacing: @spacing, offset, count: (side - offset) / @spacing }
+}
 
 // Whether it has every complete cluster of a picture's side, and nothing past that side's end.
 pub spec fn Axis.fills(self, side: Int) -> Bool {
@@ -86,24 +93,57 @@ pub fn calibrate(white: Source) -> Calibration fails NoGrid | Unreadable {
   guessed = guess(white)
   var sums = survey.take_for(white, guessed)
   (columns, rows) = (added(sums.top, sums.bottom), added(sums.left, sums.right))
-  striped = Striping { x: stripes_in(columns, rows.size), y: stripes_in(rows, columns.size) }
-  y = find_axis(rows, striped.y, white.shape.width)
-  x = find_axis(columns, striped.x, white.shape.height)
-  grid = Grid { x, y }
+
+  // A border can leave too few clusters to go by, so the whole picture is tried too.
+  if (grid_inside_border(white, columns, rows) catch NoGrid(_) { none }) is some(grid) {
+    if grid != guessed { sums = survey.take_for(white, grid) }
+    return Calibration { grid, light: sums.light, clipped: sums.clipped }
+  }
+
+  striped = Striping(columns, rows)
+  grid = find_axes(columns, rows, all_of(white), striped)
   if grid != guessed { sums = survey.take_for(white, grid) }
-  fail_unless_square(white, grid, sums, striped)
+  fail_unless_square(white, all_of(white), grid, sums, striped)
   Calibration { grid, light: sums.light, clipped: sums.clipped }
+}
+
+// Finds the grid of what a dark border leaves, and extends that under it. It's none if there's no
+// border.
+fn grid_inside_border(white: Source, all_columns: [Int], all_rows: [Int]) -> Grid? {
+  across = lit_part(all_columns, part => blurred_period(part, all_rows.size))
+  down = lit_part(all_rows, part => blurred_period(part, all_columns.size))
+  (columns, rows) = (all_columns[across.start..across.end], all_rows[down.start..down.end])
+  lit = Patch { left: across.start, top: down.start, width: columns.size, height: rows.size }
+  if lit == all_of(white) { return none }
+
+  striped = Striping(columns, rows)
+  grid = find_axes(columns, rows, lit, striped)
+  fail_unless_square(white, lit, grid, survey.take_in(white, lit, grid), striped)
+  Grid {
+    x: grid.x.extended(lit.left, white.shape.width),
+    y: grid.y.extended(lit.top, white.shape.height),
+  }
 }
 
 data Striping { x: Stripes?, y: Stripes? }
 
+fn Striping.new(columns: [Int], rows: [Int]) -> Striping {
+  Striping { x: stripes_in(columns, rows.size), y: stripes_in(rows, columns.size) }
+}
+
+fn find_axes(columns: [Int], rows: [Int], patch: Patch, striped: Striping) -> Grid {
+  y = find_axis(rows, patch.top, striped.y, patch.width)
+  Grid { x: find_axis(columns, patch.left, striped.x, patch.height), y }
+}
+
 // Sums that repeat in both directions may still come from lenses that are staggered or rotated.
-fn fail_unless_square(white: Source, grid: Grid, sums: Survey, striped: Striping) {
+fn fail_unless_square(white: Source, patch: Patch, grid: Grid, sums: Survey, striped: Striping) {
   Grid { x, y } = grid
+  Patch { left, top, width, height } = patch
 
   // The sums along the middle line of clusters, in each direction.
-  across = survey.sum_patch(white, 0, y.middle_start(), white.shape.width, y.spacing).columns
-  down = survey.sum_patch(white, x.middle_start(), 0, x.spacing, white.shape.height).rows
+  across = survey.sum_patch(white, left, top + y.middle_start(), width, y.spacing).columns
+  down = survey.sum_patch(white, left + x.middle_start(), top, x.spacing, height).rows
 
   by_phase = List.filled_by(sums.by_phase.size, row => {
     unstriped(sums.by_phase[row], striped.x)
@@ -141,12 +181,16 @@ fn guess(white: Source) -> Grid {
 }
 
 fn guess_axis(patch_sums: [Int], patch_start: Size, side: Side) -> Axis {
-  axis = find_axis(patch_sums, stripes_in(patch_sums, patch_side), patch_side) catch _ {
+  axis = find_axis(
+    patch_sums,
+    patch_start,
+    stripes_in(patch_sums, patch_side),
+    patch_side,
+  ) catch _ {
     return Axis { spacing: 1, offset: 0, count: side }
   }
 
-  offset = (patch_start + axis.offset) % axis.spacing
-  Axis { spacing: axis.spacing, offset, count: (side - offset) / axis.spacing }
+  axis.extended(patch_start, side)
 }
 
 // In a honeycomb each line of lenses fills the gaps of the one before. Whichever spacing its sums
@@ -238,9 +282,7 @@ fn changes_of(sums: [Int], striped: Stripes?) -> List<F64> {
 // Returns any stripes that are strong enough to matter. If the sums have no other pattern, what
 // alternates is taken for lenses that are 2 pixels apart.
 fn stripes_in(sums: [Int], other_side: Side) -> Stripes? {
-  if sums.size < 2 { return none }
-  longest = longest_period(sums, other_side)
-  period = try find_period(differences(blurred(sums)), longest)
+  period = try blurred_period(sums, other_side)
   found = try stripes.measure(sums, period)
   even = unstriped(sums, found)
 
@@ -257,8 +299,14 @@ fn stripes_in(sums: [Int], other_side: Side) -> Stripes? {
 
   // Even fainter ones can make a few wide clusters seem a pixel wider or narrower.
   is_misleading = alternation * F64(changes.size) >= min_stripe_evidence
-    and find_period(changes, longest) != period
+    and find_period(changes, longest_period(sums, other_side)) != period
   if is_strong or alternation >= min_stripe_fit or is_misleading { found } else { none }
+}
+
+// The period of the sums, leaving out whatever alternates.
+fn blurred_period(sums: [Int], other_side: Side) -> Side? {
+  if sums.size < 2 { return none }
+  find_period(differences(blurred(sums)), longest_period(sums, other_side))
 }
 
 fn roughness(sums: [Int]) -> F64 { differences(sums).sum(change => change.abs()) }
@@ -268,7 +316,8 @@ fn longest_period(sums: [Int], other_side: Side) -> Size {
   min(sums.size / 2, max(other_side, 1024))
 }
 
-fn find_axis(sums: [Int], striped: Stripes?, other_side: Side) -> Axis fails NoGrid {
+// The sums begin `start` lines into the picture, and the offset counts from there.
+fn find_axis(sums: [Int], start: Size, striped: Stripes?, other_side: Side) -> Axis fails NoGrid {
   claim if succeeds { result.fills(sums.size) }
 
   longest = longest_period(sums, other_side)
@@ -285,7 +334,7 @@ fn find_axis(sums: [Int], striped: Stripes?, other_side: Side) -> Axis fails NoG
   half = changes.size / 2 / spacing * spacing
   if is_displaced(changes[..half], changes[half..], spacing) { fail :not_whole_pixels }
 
-  offset = centering_offset(cluster)
+  offset = centering_offset(cluster, start)
   Axis { spacing, offset, count: (sums.size - offset) / spacing }
 }
 
@@ -426,7 +475,7 @@ fn phase_of(values: [F64], period: Side) -> F64 {
 }
 
 // Where to cut the period so that its light is nearest to the middle of the cluster.
-fn centering_offset(cluster: [Int]) -> Size {
+fn centering_offset(cluster: [Int], start: Size) -> Size {
   size = cluster.size
   spreads = List.filled_by(size, offset => {
     var spread = i128(0)
@@ -443,5 +492,6 @@ fn centering_offset(cluster: [Int]) -> Size {
   (before, after) = ((best + size - 1) % size, (best + 1) % size)
   bend = spreads[before] + spreads[after] - 2 * spreads[best]
   rival = if spreads[before] <= spreads[after] { before } else { after }
-  if (spreads[rival] - spreads[best]) * tie_parts <= bend { min(best, rival) } else { best }
+  is_tie = (spreads[rival] - spreads[best]) * tie_parts <= bend
+  if is_tie and (start + rival) % size < (start + best) % size { rival } else { best }
 }

@@ -556,11 +556,68 @@ test "a dark border on any sides leaves the camera's grid, counted from the pict
   expect_camera_is_found(camera, Flaws { borders })
 }
 
-test "stripes, side light and borders together leave the camera's grid" (
+// README.md gives the limit for fewer clusters.
+test "stripes, side light and borders together leave the grid of a camera with six clusters" (
   camera: Camera,
   flaws: Flaws,
 ) {
-  expect_camera_is_found(camera, flaws)
+  expect_camera_is_found(Camera { ..camera, count: max(camera.count, 6) }, flaws)
+}
+
+test "a border is found if it covers a narrow spot, a dim rim or just a cell's dark line" {
+  other = Layout { spacing: 3, count: 5, before: 0, after: 0 }
+  narrow = Camera {
+    spacing: 3,
+    count: 4,
+    margins: [0, 0],
+    other,
+    spot: :disc,
+    floor: 0,
+    black: 50,
+    is_deep: false,
+    is_turned: false,
+  }
+
+  expect_camera_is_found(narrow, Flaws { borders: [0, 0, 2, 2] })
+
+  wide = Camera {
+    ..narrow,
+    spacing: 64,
+    margins: [2, 0],
+    spot: :soft,
+    black: 15,
+    other: Layout { ..other, spacing: 5, count: 3 },
+  }
+
+  expect_camera_is_found(wide, Flaws { borders: [1, 0, 0, 0] })
+
+  cells = Camera {
+    ..narrow,
+    spot: :cell,
+    floor: 26,
+    black: 4,
+    is_turned: true,
+    other: Layout { ..other, spacing: 15, count: 4 },
+  }
+
+  expect_camera_is_found(cells, Flaws { borders: [1, 0, 1, 1], fade_across: -48, odd_columns: -10 })
+}
+
+test "a border with a soft edge doesn't hide the grid" {
+  white = paint(gray(320, 18), (x, y, _) => {
+    lit = (F64(x - 5) / 3.0).clamp(0.0, 1.0) * (150.0 + 40.0 * soft_spot(32, 6, x % 32, y % 6))
+    lit.round().to_int_clamped(0, 255)
+  })
+
+  expect find(white).x == Axis { spacing: 32, offset: 0, count: 10 }
+}
+
+test "a dead column doesn't hide a border" {
+  white = Flaws { borders: [4, 0, 0, 0] }.wall(gray(1280, 18), 30, (x, y) => {
+    if x == 700 { 0.0 } else { 54.0 + 90.0 * soft_spot(16, 6, x % 16, y % 6) }
+  })
+
+  expect lit_part(survey.sum_patch(source_of(white), 0, 0, 1280, 18).columns, _ => 16).start == 4
 }
 
 test "a border of 48 pixels all around is allowed for, and the clusters under it still count" {

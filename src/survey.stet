@@ -76,37 +76,51 @@ pub spec fn view_at(white: Source, file: [u8], grid: Grid, index: Int) -> WhiteV
   WhiteView { white, file, grid, row: index / grid.x.spacing, column: index % grid.x.spacing }
 }
 
-pub fn take_for(white: Source, grid: Grid) -> Survey {
-  require grid.x.end() <= white.shape.width, grid.y.end() <= white.shape.height
+// A rectangle of the picture.
+pub data Patch { left: Size, top: Size, width: Side, height: Side }
+
+pub fn all_of(white: Source) -> Patch {
+  Patch { left: 0, top: 0, width: white.shape.width, height: white.shape.height }
+}
+
+pub fn take_for(white: Source, grid: Grid) -> Survey { take_in(white, all_of(white), grid) }
+
+// Treats the patch as a picture of its own, so the grid counts from its corner.
+pub fn take_in(white: Source, patch: Patch, grid: Grid) -> Survey {
+  require grid.x.end() <= patch.width, grid.y.end() <= patch.height
+  spec is_whole = patch == all_of(white)
   claim if succeeds {
-    result.left.size == white.shape.height and result.top.size == white.shape.width
+    result.left.size == patch.height and result.top.size == patch.width
   }
 
   claim every file: List<u8> {
-    if succeeds and white.holds(file) { is_light_of(result.light, white, file, grid) }
+    if succeeds and is_whole and white.holds(file) { is_light_of(result.light, white, file, grid) }
   }
 
   empty = Survey {
-    top: List.filled(white.shape.width, 0),
-    bottom: List.filled(white.shape.width, 0),
-    left: List.filled(white.shape.height, 0),
-    right: List.filled(white.shape.height, 0),
+    top: List.filled(patch.width, 0),
+    bottom: List.filled(patch.width, 0),
+    left: List.filled(patch.height, 0),
+    right: List.filled(patch.height, 0),
     by_phase: List.filled(2 * grid.y.spacing, List.filled(2 * grid.x.spacing, 0)),
     light: List.filled(grid.x.spacing * grid.y.spacing, 0),
     clipped: 0,
   }
 
-  runs = runs_of(white.shape.height, grid.y)
+  runs = runs_of(patch.height, grid.y)
   whole = cores.fold(
     runs,
     :in_order,
     empty,
-    run => (run, sum_run(white, 0, white.shape.width, run, clusters: grid.x)),
+    run => {
+      moved = Run { ..run, first: patch.top + run.first }
+      (run, sum_run(white, patch.left, patch.width, moved, clusters: grid.x))
+    },
     (edit survey, take summed) => survey.add(grid, summed.0, summed.1),
   )
 
   prove every file: List<u8> {
-    if white.holds(file) {
+    if is_whole and white.holds(file) {
       every i in 0..whole.light.size {
         whole.light[i] == runs.sum(run => view_at(white, file, grid, i).share(run))
       }
@@ -119,7 +133,7 @@ pub fn take_for(white: Source, grid: Grid) -> Survey {
         == view_at(white, file, grid, i).light()
     }
   } by {
-    shares_add_up(view_at(white, file, grid, i), runs, white.shape.height)
+    shares_add_up(view_at(white, file, grid, i), runs, patch.height)
   }
 
   whole

@@ -101,3 +101,23 @@ test "a patch's sums are of just its own pixels, even if it takes several runs" 
 
   expect sum_patch(source_of(white), left, top, width, height) == plain
 }
+
+test "a patch's survey is that of a picture of just its pixels" (
+  across: [u8; 4],
+  down: [u8; 4],
+  corner: [u8; 2],
+  color: Color,
+  depth: Depth,
+  seed: u64,
+) {
+  ((x, width), (y, height)) = (any_axis(across), any_axis(down))
+  (left, top) = (Int(corner[0]) % 5, Int(corner[1]) % 5)
+  white =
+    noise(Shape { width: width + 4, height: height + 4, color, max_value: depth.max_value }, seed)
+  cropped = paint(
+    Shape { ..white.shape, width, height },
+    (i, k, c) => sample_at(white, left + i, top + k, c),
+  )
+  expect take_in(source_of(white), Patch { left, top, width, height }, Grid { x, y })
+    == plain_survey(cropped, Grid { x, y })
+}
