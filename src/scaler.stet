@@ -69,20 +69,14 @@ inline fn Scaler.nearest(self, light: Int) -> Int {
   proved require -@limit <= light <= @limit
   claim result == unclipped(light, @weight)
 
-  spec (total, step) = (@weight.total, 1 << @dropped_bits)
-  spec exact = light * @weight.brightest
   coarse = light >> @dropped_bits
-  prove 0 <= light - coarse * step < step and coarse.abs() <= 1 << 19
   estimate = (Int(i32.wrap(coarse)) * @ratio) >> fraction_bits
-  proof estimate_is_close(@weight, @limit, step, @ratio, light, coarse, estimate)
+  proof estimate_is_close(@weight, @limit, 1 << @dropped_bits, @ratio, light, coarse, estimate)
 
   // The products may wrap, but their difference is small.
   remainder = light *% @weight.brightest -% estimate *% @weight.total
-  prove remainder == exact - estimate * total
-  nearest = estimate + Int(remainder >= @weight.total.ceil_div(2))
-  prove -total < 2 * (nearest * total - exact) <= total
-  proof is_only_nearest(@weight, light, nearest)
-  nearest
+  prove remainder == light * @weight.brightest - estimate * @weight.total
+  estimate + Int(remainder >= @weight.total.ceil_div(2))
 }
 
 proof fn estimate_is_close(
@@ -110,10 +104,4 @@ proof fn estimate_is_close(
     == dropped * brightest * (1 << fraction_bits) + coarse * short + fraction * total
   prove 0 <= 4 * dropped * brightest <= total
   prove (coarse * short).abs() <= total * (1 << 19)
-  prove 0 <= fraction * total < total * (1 << fraction_bits)
-}
-
-proof fn is_only_nearest(weight: Weight, light: Int, nearest: Int) {
-  require -weight.total < 2 * (nearest * weight.total - light * weight.brightest) <= weight.total
-  claim nearest == unclipped(light, weight)
 }
