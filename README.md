@@ -105,11 +105,16 @@ about a minute and 14 MB on four cores. With just a few keys it's about six time
 
 ## Limits
 - Pictures are binary PGM or PPM, which raw converters and ffmpeg write. Demosaic a Bayer mosaic
-  first. One isn't detected, and many of its red and blue views may count as dark.
+  first. One isn't detected. It may give a spacing of 2, or many of its red and blue views may count
+  as dark.
 - The lenses have to be in rows and columns that follow the sensor's, each making one bright spot.
-  Honeycombs and rotated arrays are refused, and a mirror lens's rings may be.
+  Honeycombs and rotated arrays are refused, and a mirror lens's rings or a fast lens's cat's-eye
+  spots may be. No option gives the grid by hand.
+- An array that's turned by about 37 degrees can get a wrong spacing, with no warning: lenses 15 pixels
+  apart give 3x3. Nor is a tapered grid noticed, if just its corners stray by a few pixels.
 - Alternate columns or rows may differ by up to 10%, if the spots are clearly stronger. What
   alternates by up to a fifth only counts as a 2-pixel grid if nothing else repeats with 5% contrast.
+  So stripes over lenses that show no grid can give a spacing of 2.
 - Any other pattern that repeats, such as a flickering lamp's bands, can't be told from the lenses. A
   strong one can give a wrong spacing with no warning, or a refusal, so use a steady light.
 - The light may fall evenly by up to half, from any side to the other. A spot that's just halfway
@@ -124,6 +129,17 @@ about a minute and 14 MB on four cores. With just a few keys it's about six time
 - A view is too dark if it's under 50% as bright as the brightest, unless you choose another share.
   The area is always in a view's pixels, and not the frame's.
 - `weave` trusts the folder's report and views, so it doesn't notice if you've edited or swapped them.
+- A path that goes through a link in the output folder, to somewhere outside it, is refused with
+  "access is denied". That's so of `footage/raw.ppm` with `--out .`, if footage is a link to another
+  disk, and of a link in the folder that `weave` reads. Give the real path, or another `--out`.
+- Your own files aren't spared if they're named like views in a views folder, or like a refocused
+  picture beside one, or like a picture of an earlier shot of the same name.
+- `refocus` and `weave` miss an input that's written over during the run if it keeps its size and time.
+  So does a shot, if the frame also gains a hard link. Tagging a frame, or linking and unlinking it,
+  stops a shot as a change would.
+- A shot keeps its turn on the folder while it prints. With over about 50,000 frames, don't pipe it to
+  a script that runs `unpick` on that folder before it has read everything.
+- A picture can come from standard input if that's a pipe or a file, but not a socket.
 
 ## What's proved
 ### Pictures and focus
@@ -165,9 +181,9 @@ found. Finding your camera's real grid, and accepting a good picture, are only t
 These hold even if a run is cut short. They say which steps a run takes, and in what order. It's only
 tested that each check gives the right answer, and that a run keeps the folder's lock until it's done.
 
-- **`refocus` and `shot` change only the folder that they checked.** They open it once, and lock,
-  check and change it through that handle, and never by its path. That `weave` reads one folder's
-  views, and the exit code after a move, are only tested.
+- **`refocus` and `shot` change only the folder that they checked.** They open it once. They lock it,
+  check it for your own files and change it through that handle, and never by its path. That `weave`
+  reads one folder's views, and the exit code after a move, are only tested.
 - **The check for inputs comes first.** No command writes a file until it has checked that this
   wouldn't replace an input.
 - **`refocus` checks first, and saves its report last.** It locks the folder and checks it for your
@@ -189,8 +205,8 @@ tested that each check gives the right answer, and that a run keeps the folder's
   noise, dust, dark corners, stripes, side light and borders, and not on a real camera's. The sums that it's found from, and the
   shortcut that stops at a clear period, are compared with plain versions. All that's proved of the
   grid is that it has every complete cluster of its spacing and offset.
-- Refusing a rotated or staggered grid. One that tapers, so that just its corners stray by up to a
-  few pixels, isn't noticed. With only two clusters along a side, the spacing can be a pixel out.
+- Refusing a fractional, rotated or staggered grid. With only two or three clusters along a side, one
+  may be accepted, or the spacing can be a pixel out.
 - Parsing and writing the headers of PGM and PPM files, and refusing a damaged file.
 - Counting the white picture's clipped samples, and the warning that it's overexposed.
 - Telling your own report or picture from an earlier run's.

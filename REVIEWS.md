@@ -1,5 +1,8 @@
 # Reviews
 
+Bugs 1, 3, 4 and 6 have been fixed since. The owner left the other findings as they are, and
+README.md gives them as limits.
+
 ## 2027-01-09, of commit 63aff39
 
 ### What I tried
