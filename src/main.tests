@@ -1445,3 +1445,142 @@ test "four dark columns at the left don't hide the lenses" with scenarios {
     if x < 4 { 33.0 } else { 84.0 + 38.0 * soft_spot(32, 6, x, y) }
   })
 }
+
+// A gray picture whose samples are the letters of these rows.
+fn lettered(rows: [Text], max_value: Int = 255) -> Text {
+  "P5\n{rows[0].size} {rows.size}\n{max_value}\n{rows.join("")}"
+}
+
+// Repeats a tile of letters from the top left corner, until it fills the picture.
+fn tiled(tile: [Text], width: Size, height: Size) -> List<Text> {
+  List.filled_by(height, y => copy tile[y % tile.size].repeat(width).first_bytes(width))
+}
+
+// A 16-bit color frame with a comment in its header, and 8 by 5 clusters of 5 by 3 at offset 2,1.
+const take3: [u8] = embed "cases/take3.ppm"
+
+test "a woven frame has just the complete clusters, and can be refocused again" with scenarios {
+  scenarios.run(main, autostart: false, () => {
+    write_file("raw.ppm", take3)
+    write_file("white.pgm", lettered(tiled(["@((@P", "@((@P", "d<<dz"], 45, 17)))
+    write_file("cropped.pgm", lettered(tiled(["(@P@(", "<dzd<", "(@P@("], 40, 15)))
+    ran = run_command("refocus raw.ppm white.pgm --out out --area 5,1,3,3 --min-brightness 60")
+    expect ran.exit_code == 0 and ran.stdout == """
+      spacing: 5x3
+      offset: 2,1
+      views: 15 of 8x5 pixels
+      bright views: 5
+      area: 5,1,3,3
+      focus: -5 (tried -10 to 10)
+
+      """
+
+    expect run_command("weave --from out --out woven.ppm") == CommandResult {}
+    raw = picture_in("raw.ppm")
+    expect read_file_bytes("woven.ppm")
+      == paint(
+        Shape { ..raw.shape, width: 40, height: 15 },
+        (x, y, c) => sample_at(raw, x + 2, y + 1, c),
+      ).file
+
+    again =
+      run_command("refocus woven.ppm cropped.pgm --out again --area 0,1,3,3 --min-brightness 45")
+    expect again.exit_code == 0 and again.stdout == """
+      spacing: 5x3
+      offset: 0,0
+      views: 15 of 8x5 pixels
+      bright views: 11
+      area: 0,1,3,3
+      focus: 4 (tried -10 to 10)
+
+      """
+
+    before = tree_of("out")
+    expect run_command("weave --from out --out out/refocused.ppm")
+      == refusal(2, "out/refocused.ppm is where the results are, so choose another --out")
+    expect tree_of("out") == before
+  })
+}
+
+test "weave refuses whole views that have no report" with scenarios {
+  scenarios.run(main, autostart: false, () => {
+    io.make_folders("cut/views")
+    for view in ["00-00", "00-01", "01-00", "01-01"] {
+      write_file("cut/views/view-{view}.pgm", "P5\n2 2\n255\nabcd")
+    }
+
+    before = listing(".")
+    expect run_command("weave --from cut --out woven.pgm")
+      == refusal(1, "can't weave cut: it has no report.txt, so no run has finished there")
+    expect listing(".") == before
+  })
+}
+
+test "a flat frame gets focus 0, on a grid with stripes, side light and a border" with scenarios {
+  // These are a cluster's rows, from its rim to its middle.
+  rows: List<Text> = [
+    "IE:2121;BJKMHD91010:AIILFC81010:@HHJEA80/0/9?FGID@70/"
+      + "0/8>EEGB?6/./.7=CDFA>5....6<BBD@=4.-.-5;AAC?<4----49?",
+    "`^RH78ETYcbe^\\PG68DRW`_c\\ZNE67CPV^]aZXMD56BOT\\[^XV"
+      + "KC45AMRZY\\VTJB34?KPXWZTRH@34>JNUUWRPF?23=HLSRUPNE>12<FJQ",
+    "lj]TCEQ`eomqjh[SBCO^cljogeYQ@BN\\`jhlecWO?ALZ^geibaUN"
+      + ">@KX\\dcg`^SL=?IUYb`d]\\QJ<>GSW_^a[YOH;<FQU][^YWMG:;DOSZ",
+  ]
+
+  lit = List.filled_by(45, y => rows[min(y % 6, 5 - y % 6)] + "!!!!")
+  scenarios.run(main, autostart: false, () => {
+    write_file("flat.pgm", lettered(tiled(["P"], 110, 47)))
+    write_file("white.pgm", lettered(tiled(["!"], 110, 2) + lit))
+    warning = "the area is equally sharp at every focus, so mark one with more detail"
+    summary = """
+      spacing: 12x6
+      offset: 5,2
+      views: 72 of 8x7 pixels
+      bright views: 42
+      area: 0,0,8,7
+      focus: 0 (tried -3 to 3)
+
+      """
+    expect run_command("refocus flat.pgm white.pgm --out out --reach 3 --black-level 33")
+      == CommandResult { stdout: summary, stderr: "unpick: warning: {warning}\n" }
+  })
+}
+
+fn expect_no_grid(rows: [Text], reason: Str) {
+  scenarios.run(main, autostart: false, () => {
+    write_file("white.pgm", lettered(rows))
+    before = listing(".")
+    expect run_command("refocus white.pgm white.pgm --out out")
+      == refusal(1, "the white picture can't be used: {reason}")
+    expect listing(".") == before
+  })
+}
+
+test "a honeycomb is refused, and nothing is written" with scenarios {
+  spot: List<Text> = [
+    "((5@EE@5((",
+    "(<LV[[VL<(",
+    "8L[fkkf[L8",
+    "AUeottoeUA",
+    "DYhrwwrhYD",
+    "AUeottoeUA",
+    "8L[fkkf[L8",
+    "(<LV[[VL<(",
+    "((5@EE@5((",
+  ]
+
+  moved = spot.map(row => "{row[5..]}{row[..5]}")
+  expect_no_grid(tiled(spot + moved, 80, 54), "its spots are staggered, as in a honeycomb")
+}
+
+test "lenses that are 7.5 pixels apart are refused, and nothing is written" with scenarios {
+  two_spots: List<Text> = [
+    "(8HOLA-(-ALOH8(",
+    ">Wgmk`K.K`kmgW>",
+    "HaqxujV8VjuxqaH",
+    ">Wgmk`K.K`kmgW>",
+    "(8HOLA-(-ALOH8(",
+  ]
+
+  expect_no_grid(tiled(two_spots, 90, 30), "its spots aren't a whole number of pixels apart")
+}
