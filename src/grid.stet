@@ -2,9 +2,9 @@
 //
 // Each lens makes a bright spot there, so the sums of the picture's columns rise and fall once in
 // each cluster, and so do the sums of its rows. The two directions are worked out separately.
-import math { tau }
-import parallel
 import ./border { lit_part }
+import ./cluster { centering_offset, count_spots, fold, is_faint, level_fold }
+import ./periods { differences, find_period, fit, is_displaced, longest_period, min_fit }
 import ./picture { Side }
 import ./source { Source, Unreadable }
 import ./stripes { Stripes, blurred, blurred_if_needed, unstriped }
@@ -41,16 +41,6 @@ pub table NoGrid   | message: Str {
   rotated          | "its rows of spots don't follow the rows of pixels"
 }
 
-// A period has to explain this share of the changes from one sum to the next.
-const min_fit = 0.5
-
-// Multiples of the spacing fit about as well as it does, so the shortest period that has this share
-// of the best fit wins. Half the spacing seldom gets over 0.5.
-const near_best = 0.75
-
-// A pattern that's fainter than this is taken for the sensor's own stripes.
-const min_contrast_percent = 5
-
 // Dust and noise make a square grid's clusters unlike too, but by less than this share of their
 // pattern.
 const max_stagger = 0.25
@@ -74,9 +64,6 @@ const min_stripe_fit = 0.1
 
 // By chance, noise seems to alternate as much as about one of the changes would.
 const min_stripe_evidence = 2.0
-
-// A spot that's within one such part of a pixel from halfway between two offsets suits both.
-const tie_parts = 32
 
 // Some of the sums depend on the grid, which depends on the others. So they're all taken for a
 // guess, and the picture is only read again if that was wrong. The guess never affects the answer.
@@ -270,11 +257,6 @@ fn has_many_spots(light: [Int], x: Axis, y: Axis) -> Bool {
   shown < min_shown * variation(light.map(sum => F64(sum)))
 }
 
-// These leave out the slow fading of the whole picture toward its edges.
-fn differences(sums: [Int]) -> List<F64> {
-  List.filled_by(sums.size - 1, i => F64(sums[i + 1] - sums[i]))
-}
-
 fn changes_of(sums: [Int], striped: Stripes?) -> List<F64> {
   differences(blurred_if_needed(unstriped(sums, striped), striped))
 }
@@ -311,11 +293,6 @@ fn blurred_period(sums: [Int], other_side: Side) -> Side? {
 
 fn roughness(sums: [Int]) -> F64 { differences(sums).sum(change => change.abs()) }
 
-// Trying every period would take hours on a strip that's millions of pixels long and a few wide.
-fn longest_period(sums: [Int], other_side: Side) -> Size {
-  min(sums.size / 2, max(other_side, 1024))
-}
-
 // The sums begin `start` lines into the picture, and the offset counts from there.
 fn find_axis(sums: [Int], start: Size, striped: Stripes?, other_side: Side) -> Axis fails NoGrid {
   claim if succeeds { result.fills(sums.size) }
@@ -329,169 +306,11 @@ fn find_axis(sums: [Int], start: Size, striped: Stripes?, other_side: Side) -> A
   // are 7.01 apart nearly repeat every 7, but creep out of their clusters.
   cluster = level_fold(even, spacing)
   outline = blurred_if_needed(cluster + [cluster[0]], striped)[..spacing]
-  if count_spots(outline, contrast_of(outline) / 5) > 1 { fail :not_whole_pixels }
+  if count_spots(outline) > 1 { fail :not_whole_pixels }
   changes = differences(even)
   half = changes.size / 2 / spacing * spacing
   if is_displaced(changes[..half], changes[half..], spacing) { fail :not_whole_pixels }
 
   offset = centering_offset(cluster, start)
   Axis { spacing, offset, count: (sums.size - offset) / spacing }
-}
-
-fn peak_of(cluster: [Int]) -> Int { cluster.max() else panic("a period isn't empty") }
-
-fn contrast_of(cluster: [Int]) -> Int {
-  peak_of(cluster) - (cluster.min() else panic("a period isn't empty"))
-}
-
-fn is_faint(cluster: [Int]) -> Bool {
-  contrast_of(cluster) * 100 < peak_of(cluster) * min_contrast_percent
-}
-
-fn find_period(changes: [F64], longest: Size) -> Side? {
-  clear_period(changes, longest) else compare_all_periods(changes, longest)
-}
-
-// Trying periods one after another is quicker than trying them all on all cores up to about here.
-const longest_clear_period = 256
-
-// Returns what `compare_all_periods` would, or none. If the first period that fits at all is near
-// the best fit that there can be, the longer ones needn't be tried.
-fn clear_period(changes: [F64], longest: Size) -> Side? {
-  // Only rounding takes a fit over 1, and not by 1% unless the changes are nearly all alike.
-  max_fit = 1.01
-  if 2.0 * changes.sum().powi(2) > F64(changes.size) * changes.sum(change => change * change) {
-    return none
-  }
-
-  var share = fit(changes, 2)
-  for period in 2..=min(longest, longest_clear_period) {
-    next = fit(changes, period + 1)
-    if share >= next and share >= min_fit {
-      return if share >= near_best * max_fit { period } else { none }
-    }
-
-    share = next
-  }
-
-  none
-}
-
-fn compare_all_periods(changes: [F64], longest: Size) -> Side? {
-  fits = parallel.filled_by(longest + 2, period => fit(changes, period))
-  best = fits[..longest + 1].max_by(share => share) else panic("it has at least one")
-  for period in 2..=longest {
-    // With few and wide clusters, a period that's one pixel short fits well too.
-    is_peak = fits[period] >= fits[period + 1]
-    if is_peak and fits[period] >= max(min_fit, near_best * best) { return period }
-  }
-
-  none
-}
-
-// The share of the values' variance that repeats with this period. It's adjusted for the period's
-// length, since a long one would fit some of any noise.
-simd fn fit(values: [F64], period: Size) -> F64 {
-  if period < 2 or period >= values.size { return 0.0 }
-
-  var totals = List.filled(period, 0.0), squares = List.filled(period, 0.0)
-  for repeat in values.chunks(period) {
-    for phase, value in repeat {
-      totals[phase] += value
-      squares[phase] += value * value
-    }
-  }
-
-  var unexplained = 0.0
-  for phase, total in totals {
-    unexplained += squares[phase] - total * total / F64((values.size - phase).ceil_div(period))
-  }
-
-  variation = squares.sum() - totals.sum().powi(2) / F64(values.size)
-  if variation <= 0.0 { return 0.0 }
-  1.0 - (unexplained / F64(values.size - period)) / (variation / F64(values.size - 1))
-}
-
-// Adds up the whole periods of `sums`, place by place.
-fn fold(sums: [Int], period: Side) -> List<Int> {
-  var folded = List.filled(period, 0)
-  for i in 0..sums.size / period * period { folded[i % period] += sums[i] }
-  folded
-}
-
-// A plain fold of fading sums is brighter at one end of the period. This adds the folds that start
-// at each place in the first period, so that every place's sums have the same middle.
-fn level_fold(sums: [Int], period: Side) -> List<Int> {
-  var folded = List.filled(period, 0)
-  end = sums.size / period * period - 1
-  for i in 0..end {
-    folded[i % period] += sums[i] * min(min(i + 1, end - i), period)
-  }
-
-  folded
-}
-
-// Counts the peaks around the period that stand more than `margin` above the dips beside them.
-fn count_spots(cluster: [Int], margin: Int) -> Int {
-  start = cluster.find_min_by(sum => sum) else panic("a period isn't empty")
-  var spots = 0, is_in_spot = false, extreme = cluster[start]
-  for i in 0..cluster.size {
-    sum = cluster[(start + i) % cluster.size]
-    extreme = if is_in_spot { max(extreme, sum) } else { min(extreme, sum) }
-    if (sum - extreme).abs() > margin {
-      is_in_spot = not is_in_spot
-      spots += Int(is_in_spot)
-      extreme = sum
-    }
-  }
-
-  spots
-}
-
-// Whether the pattern is over half a pixel apart in two halves of the picture. Fading moves a wide
-// spot's middle a little too, so that's allowed more.
-fn is_displaced(first: [F64], second: [F64], period: Side) -> Bool {
-  if first.size < period or second.size < period { return false }
-  turns = (phase_of(first, period) - phase_of(second, period)) / tau
-  (turns - turns.round()).abs() * F64(period) > max(0.5, F64(period) / 16.0)
-}
-
-// The angle at which the wave of this period peaks, over the whole periods.
-fn phase_of(values: [F64], period: Side) -> F64 {
-  wave = List.filled_by(period, i => {
-    angle = tau * F64(i) / F64(period)
-    (angle.cos(), angle.sin())
-  })
-
-  var cosines = 0.0, sines = 0.0
-  for repeat in 0..values.size / period {
-    for i, value in values.chunk(repeat, period) {
-      cosines += value * wave[i].0
-      sines += value * wave[i].1
-    }
-  }
-
-  sines.atan2(cosines)
-}
-
-// Where to cut the period so that its light is nearest to the middle of the cluster.
-fn centering_offset(cluster: [Int], start: Size) -> Size {
-  size = cluster.size
-  spreads = List.filled_by(size, offset => {
-    var spread = i128(0)
-    for i in 0..size {
-      spread += i128(cluster[(offset + i) % size]) * (2 * i + 1 - size).pow(2)
-    }
-
-    spread
-  })
-
-  // A spot whose middle is between two offsets gets the lower, and rounding mustn't decide that.
-  // `bend` is what a move of the spot by one pixel does to the difference between two spreads.
-  best = spreads.find_min_by(spread => spread) else panic("a period isn't empty")
-  (before, after) = ((best + size - 1) % size, (best + 1) % size)
-  bend = spreads[before] + spreads[after] - 2 * spreads[best]
-  rival = if spreads[before] <= spreads[after] { before } else { after }
-  is_tie = (spreads[rival] - spreads[best]) * tie_parts <= bend
-  if is_tie and (start + rival) % size < (start + best) % size { rival } else { best }
 }
