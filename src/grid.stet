@@ -7,7 +7,9 @@ import ./cluster { centering_offset, count_spots, fold, is_faint, level_fold }
 import ./periods { differences, find_period, fit, is_displaced, longest_period, min_fit }
 import ./picture { Side }
 import ./source { Source, Unreadable }
-import ./stripes { Stripes, blurred, blurred_if_needed, unstriped }
+import ./stripes {
+  Stripes, Striping, blurred_if_needed, blurred_period, changes_of, stripes_in, unstriped,
+}
 import ./survey { Patch, Survey, all_of, is_light_of }
 
 // Along one direction, there are `count` complete clusters, and the first starts at `offset`.
@@ -57,14 +59,6 @@ const min_shown = 0.1
 // that the halves miss makes them at least five times as clear.
 const max_smear = 3.0
 
-// Stripes seldom matter if they're under this share of the light, and under this share of the
-// changes from one sum to the next.
-const min_stripe_share = 0.01
-const min_stripe_fit = 0.1
-
-// By chance, noise seems to alternate as much as about one of the changes would.
-const min_stripe_evidence = 2.0
-
 // Some of the sums depend on the grid, which depends on the others. So they're all taken for a
 // guess, and the picture is only read again if that was wrong. The guess never affects the answer.
 pub fn calibrate(white: Source) -> Calibration fails NoGrid | Unreadable {
@@ -112,12 +106,6 @@ fn grid_inside_border(white: Source, all_columns: [Int], all_rows: [Int]) -> Gri
   }
 }
 
-data Striping { x: Stripes?, y: Stripes? }
-
-fn Striping.new(columns: [Int], rows: [Int]) -> Striping {
-  Striping { x: stripes_in(columns, rows.size), y: stripes_in(rows, columns.size) }
-}
-
 fn find_axes(columns: [Int], rows: [Int], patch: Patch, striped: Striping) -> Grid {
   y = find_axis(rows, patch.top, striped.y, patch.width)
   Grid { x: find_axis(columns, patch.left, striped.x, patch.height), y }
@@ -132,12 +120,7 @@ fn fail_unless_square(white: Source, patch: Patch, grid: Grid, sums: Survey, str
   across = survey.sum_patch(white, left, top + y.middle_start(), width, y.spacing).columns
   down = survey.sum_patch(white, left + x.middle_start(), top, x.spacing, height).rows
 
-  by_phase = List.filled_by(sums.by_phase.size, row => {
-    unstriped(sums.by_phase[row], striped.x)
-      .map(sum => stripes.undo(striped.y, y.offset + row, sum))
-  })
-
-  if is_staggered(by_phase, x, y)
+  if is_staggered(striped.unstriped_rows(sums.by_phase, y.offset), x, y)
       or has_longer_period(across, striped.x, x.spacing)
       or has_longer_period(down, striped.y, y.spacing) {
     fail NoGrid.staggered
@@ -256,42 +239,6 @@ fn has_many_spots(light: [Int], x: Axis, y: Axis) -> Bool {
   shown = variation(rows) / F64(x.spacing) + variation(columns) / F64(y.spacing)
   shown < min_shown * variation(light.map(sum => F64(sum)))
 }
-
-fn changes_of(sums: [Int], striped: Stripes?) -> List<F64> {
-  differences(blurred_if_needed(unstriped(sums, striped), striped))
-}
-
-// Returns any stripes that are strong enough to matter. If the sums have no other pattern, what
-// alternates is taken for lenses that are 2 pixels apart.
-fn stripes_in(sums: [Int], other_side: Side) -> Stripes? {
-  period = try blurred_period(sums, other_side)
-  found = try stripes.measure(sums, period)
-  even = unstriped(sums, found)
-
-  // Whatever still alternates isn't another pattern. A narrow, odd period has averaged it out.
-  cluster = level_fold(even, period)
-  if is_faint(if found.needs_blur or period % 2 == 0 { blurred(cluster) } else { cluster }) {
-    return none
-  }
-
-  // The edges of a few spots can pass for stripes, but undoing those makes the sums rougher.
-  is_strong = found.share.abs() >= min_stripe_share and roughness(even) < roughness(sums)
-  changes = differences(sums)
-  alternation = fit(changes, 2)
-
-  // Even fainter ones can make a few wide clusters seem a pixel wider or narrower.
-  is_misleading = alternation * F64(changes.size) >= min_stripe_evidence
-    and find_period(changes, longest_period(sums, other_side)) != period
-  if is_strong or alternation >= min_stripe_fit or is_misleading { found } else { none }
-}
-
-// The period of the sums, leaving out whatever alternates.
-fn blurred_period(sums: [Int], other_side: Side) -> Side? {
-  if sums.size < 2 { return none }
-  find_period(differences(blurred(sums)), longest_period(sums, other_side))
-}
-
-fn roughness(sums: [Int]) -> F64 { differences(sums).sum(change => change.abs()) }
 
 // The sums begin `start` lines into the picture, and the offset counts from there.
 fn find_axis(sums: [Int], start: Size, striped: Stripes?, other_side: Side) -> Axis fails NoGrid {
