@@ -114,11 +114,12 @@ fn find_axes(columns: [Int], rows: [Int], patch: Patch, striped: Striping) -> Gr
 // Sums that repeat in both directions may still come from lenses that are staggered or rotated.
 fn fail_unless_square(white: Source, patch: Patch, grid: Grid, sums: Survey, striped: Striping) {
   Grid { x, y } = grid
-  Patch { left, top, width, height } = patch
 
   // The sums along the middle line of clusters, in each direction.
-  across = survey.sum_patch(white, left, top + y.middle_start(), width, y.spacing).columns
-  down = survey.sum_patch(white, left + x.middle_start(), top, x.spacing, height).rows
+  middle_row = Patch { ..patch, top: patch.top + y.middle_start(), height: y.spacing }
+  middle_column = Patch { ..patch, left: patch.left + x.middle_start(), width: x.spacing }
+  across = survey.sum_patch(white, middle_row).columns
+  down = survey.sum_patch(white, middle_column).rows
 
   if is_staggered(striped.unstriped_rows(sums.by_phase, y.offset), x, y)
       or has_longer_period(across, striped.x, x.spacing)
@@ -143,7 +144,7 @@ const patch_side = 256
 fn guess(white: Source) -> Grid {
   (width, height) = (min(white.shape.width, patch_side), min(white.shape.height, patch_side))
   (left, top) = ((white.shape.width - width) / 2, (white.shape.height - height) / 2)
-  sums = survey.sum_patch(white, left, top, width, height)
+  sums = survey.sum_patch(white, Patch { left, top, width, height })
   Grid {
     x: guess_axis(sums.columns, left, white.shape.width),
     y: guess_axis(sums.rows, top, white.shape.height),

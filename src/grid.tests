@@ -598,7 +598,8 @@ test "a dead column doesn't hide a border" {
     if x == 700 { 0.0 } else { 54.0 + 90.0 * soft_spot(16, 6, x % 16, y % 6) }
   })
 
-  expect lit_part(survey.sum_patch(source_of(white), 0, 0, 1280, 18).columns, _ => 16).start == 4
+  sums = survey.sum_patch(source_of(white), Patch { left: 0, top: 0, width: 1280, height: 18 })
+  expect lit_part(sums.columns, _ => 16).start == 4
 }
 
 test "a border of 48 pixels all around is allowed for, and the clusters under it still count" {

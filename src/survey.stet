@@ -235,17 +235,18 @@ fn add_periods(sums: [u32], edit totals: [Int]) {
 
 pub data PatchSums { rows: List<Int>, columns: List<Int> }
 
-// Adds up the rows and the columns of a rectangle.
-pub fn sum_patch(white: Source, left: Size, top: Size, width: Side, height: Side) -> PatchSums {
-  var patch = PatchSums { rows: [], columns: List.filled(width, 0) }
+// Adds up the rows and the columns of a patch.
+pub fn sum_patch(white: Source, patch: Patch) -> PatchSums {
+  Patch { left, top, width, height } = patch
+  var totals = PatchSums { rows: [], columns: List.filled(width, 0) }
   for first in top..top + height by max_run_rows {
     run = Run { first, step: 1, count: min(top + height - first, max_run_rows) }
     sums = sum_run(white, left, width, run)
-    for halves in sums.rows { patch.rows.push(halves.0 + halves.1) }
-    add_periods(sums.columns, edit patch.columns)
+    for halves in sums.rows { totals.rows.push(halves.0 + halves.1) }
+    add_periods(sums.columns, edit totals.columns)
   }
 
-  patch
+  totals
 }
 
 // Adds up the rows and the columns of a run, in `width` columns from `left` on. It counts the

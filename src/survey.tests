@@ -99,7 +99,7 @@ test "a patch's sums are of just its own pixels, even if it takes several runs" 
     }
   }
 
-  expect sum_patch(source_of(white), left, top, width, height) == plain
+  expect sum_patch(source_of(white), Patch { left, top, width, height }) == plain
 }
 
 test "a patch's survey is that of a picture of just its pixels" (
