@@ -25,6 +25,11 @@ pub data Survey {
   clipped: Int,
 }
 
+// Joins the sums of two halves.
+pub fn added(first: [Int], second: [Int]) -> List<Int> {
+  List.filled_by(first.size, i => first[i] + second[i])
+}
+
 // A run's rows are few enough that a column's sum fits in a u32.
 const max_run_rows = 256
 type RunRows = Int where 1 <= it <= max_run_rows
