@@ -1,5 +1,19 @@
 // Finds the dark lines at the ends of a picture's sums, such as a sensor's masked pixels.
 import ./picture { Side }
+import ./stripes { blurred_period }
+import ./survey { Patch, PatchSums }
+
+// Returns what any dark border leaves of the picture.
+pub fn lit_patch(totals: PatchSums) -> Patch {
+  across = lit_part(totals.columns, part => blurred_period(part, totals.rows.size))
+  down = lit_part(totals.rows, part => blurred_period(part, totals.columns.size))
+  Patch {
+    left: across.start,
+    top: down.start,
+    width: across.end - across.start,
+    height: down.end - down.start,
+  }
+}
 
 // The lines from `start` up to `end` get light from the lenses.
 pub data Lit { start: Size, end: Size }

@@ -2,16 +2,18 @@
 //
 // Each lens makes a bright spot there, so the sums of the picture's columns rise and fall once in
 // each cluster, and so do the sums of its rows. The two directions are worked out separately.
-import ./border { lit_part }
+//
+// This module joins the steps. survey.stet takes the sums, and border.stet and stripes.stet take a
+// sensor's flaws out of them. periods.stet finds the spacing, cluster.stet finds the offset, and
+// crooked.stet refuses lenses that aren't in straight rows and columns.
+import ./border { lit_patch }
 import ./cluster { centering_offset, count_spots, fold, is_faint, level_fold }
 import ./crooked { fail_unless_square }
 import ./periods { differences, find_period, is_displaced, longest_period }
 import ./picture { Side }
 import ./source { Source, Unreadable }
-import ./stripes {
-  Stripes, Striping, blurred_if_needed, blurred_period, changes_of, stripes_in, unstriped,
-}
-import ./survey { Patch, Survey, added, all_of, is_light_of }
+import ./stripes { Stripes, Striping, blurred_if_needed, changes_of, stripes_in, unstriped }
+import ./survey { Patch, PatchSums, Survey, all_of, is_light_of }
 
 // Along one direction, there are `count` complete clusters, and the first starts at `offset`.
 pub data Axis { spacing: Side, offset: Size, count: Side } where offset < spacing
@@ -54,44 +56,79 @@ pub fn calibrate(white: Source) -> Calibration fails NoGrid | Unreadable {
     if succeeds and white.holds(file) { is_light_of(result.light, white, file, result.grid) }
   }
 
-  guessed = guess(white)
-  var sums = survey.take_for(white, guessed)
-  (columns, rows) = (added(sums.top, sums.bottom), added(sums.left, sums.right))
+  whole = all_of(white)
+  first = Reading(white, whole, guess(white))
+  totals = first.sums.totals()
 
   // A border can leave too few clusters to go by, so the whole picture is tried too.
-  if (grid_inside_border(white, columns, rows) catch NoGrid(_) { none }) is some(grid) {
-    if grid != guessed { sums = survey.take_for(white, grid) }
-    return Calibration { grid, light: sums.light, clipped: sums.clipped }
+  lit = lit_patch(totals)
+  if lit != whole and (find_in(white, lit, totals, first) catch NoGrid(_) { none }) is some(inner) {
+    return first.retaken(white, whole, inner.extended_grid(white)).calibration()
   }
 
-  striped = Striping(columns, rows)
-  grid = find_axes(columns, rows, all_of(white), striped)
-  if grid != guessed { sums = survey.take_for(white, grid) }
-  fail_unless_square(white, all_of(white), grid, sums, striped)
-  Calibration { grid, light: sums.light, clipped: sums.clipped }
+  find_in(white, whole, totals, first).calibration()
 }
 
-// Finds the grid of what a dark border leaves, and extends that under it. It's none if there's no
-// border.
-fn grid_inside_border(white: Source, all_columns: [Int], all_rows: [Int]) -> Grid? {
-  across = lit_part(all_columns, part => blurred_period(part, all_rows.size))
-  down = lit_part(all_rows, part => blurred_period(part, all_columns.size))
-  (columns, rows) = (all_columns[across.start..across.end], all_rows[down.start..down.end])
-  lit = Patch { left: across.start, top: down.start, width: columns.size, height: rows.size }
-  if lit == all_of(white) { return none }
+// The sums of a patch, and the grid that they were taken for, which counts from the patch's corner.
+data Reading { patch: Patch, grid: Grid, sums: Frozen<Survey> }
 
-  striped = Striping(columns, rows)
-  grid = find_axes(columns, rows, lit, striped)
-  fail_unless_square(white, lit, grid, survey.take_in(white, lit, grid), striped)
+fn Reading.new(white: Source, patch: Patch, grid: Grid) -> Reading {
+  Reading { patch, grid, sums: Frozen.of(survey.take_in(white, patch, grid)) }
+}
+
+// The picture is only read again if the patch or the grid is another.
+fn Reading.retaken(self, white: Source, patch: Patch, grid: Grid) -> Reading {
+  if patch == @patch and grid == @grid { self } else { Reading(white, patch, grid) }
+}
+
+// The grid of the whole picture, which goes on under any border.
+fn Reading.extended_grid(self, white: Source) -> Grid {
   Grid {
-    x: grid.x.extended(lit.left, white.shape.width),
-    y: grid.y.extended(lit.top, white.shape.height),
+    x: @grid.x.extended(@patch.left, white.shape.width),
+    y: @grid.y.extended(@patch.top, white.shape.height),
   }
 }
 
-fn find_axes(columns: [Int], rows: [Int], patch: Patch, striped: Striping) -> Grid {
+fn Reading.calibration(self) -> Calibration {
+  Calibration { grid: @grid, light: @sums.light, clipped: @sums.clipped }
+}
+
+// Finds the grid of a patch, and checks it against that patch's sums. `totals` and `first` are of
+// the whole picture.
+fn find_in(white: Source, patch: Patch, totals: PatchSums, first: Reading) -> Reading {
+  columns = totals.columns[patch.left..patch.left + patch.width]
+  rows = totals.rows[patch.top..patch.top + patch.height]
+  striped = Striping(columns, rows)
+
+  // The order only decides which reason the user is given if both are refused, which is y's.
   y = find_axis(rows, patch.top, striped.y, patch.width)
-  Grid { x: find_axis(columns, patch.left, striped.x, patch.height), y }
+  x = find_axis(columns, patch.left, striped.x, patch.height)
+
+  found = first.retaken(white, patch, Grid { x, y })
+  fail_unless_square(white, patch, found.grid, found.sums, striped)
+  found
+}
+
+// The sums begin `start` lines into the picture, and the offset counts from there.
+fn find_axis(sums: [Int], start: Size, striped: Stripes?, other_side: Side) -> Axis fails NoGrid {
+  claim if succeeds { result.fills(sums.size) }
+
+  longest = longest_period(sums, other_side)
+  spacing = find_period(changes_of(sums, striped), longest) else fail :no_pattern
+  even = unstriped(sums, striped)
+  if is_faint(fold(even, spacing)) { fail :no_pattern }
+
+  // Lenses that are 7.5 pixels apart repeat every 15, but with two spots in each period. Those that
+  // are 7.01 apart nearly repeat every 7, but creep out of their clusters.
+  cluster = level_fold(even, spacing)
+  outline = blurred_if_needed(cluster + [cluster[0]], striped)[..spacing]
+  if count_spots(outline) > 1 { fail :not_whole_pixels }
+  changes = differences(even)
+  half = changes.size / 2 / spacing * spacing
+  if is_displaced(changes[..half], changes[half..], spacing) { fail :not_whole_pixels }
+
+  offset = centering_offset(cluster, start)
+  Axis { spacing, offset, count: (sums.size - offset) / spacing }
 }
 
 const patch_side = 256
@@ -118,26 +155,4 @@ fn guess_axis(patch_sums: [Int], patch_start: Size, side: Side) -> Axis {
   }
 
   axis.extended(patch_start, side)
-}
-
-// The sums begin `start` lines into the picture, and the offset counts from there.
-fn find_axis(sums: [Int], start: Size, striped: Stripes?, other_side: Side) -> Axis fails NoGrid {
-  claim if succeeds { result.fills(sums.size) }
-
-  longest = longest_period(sums, other_side)
-  spacing = find_period(changes_of(sums, striped), longest) else fail :no_pattern
-  even = unstriped(sums, striped)
-  if is_faint(fold(even, spacing)) { fail :no_pattern }
-
-  // Lenses that are 7.5 pixels apart repeat every 15, but with two spots in each period. Those that
-  // are 7.01 apart nearly repeat every 7, but creep out of their clusters.
-  cluster = level_fold(even, spacing)
-  outline = blurred_if_needed(cluster + [cluster[0]], striped)[..spacing]
-  if count_spots(outline) > 1 { fail :not_whole_pixels }
-  changes = differences(even)
-  half = changes.size / 2 / spacing * spacing
-  if is_displaced(changes[..half], changes[half..], spacing) { fail :not_whole_pixels }
-
-  offset = centering_offset(cluster, start)
-  Axis { spacing, offset, count: (sums.size - offset) / spacing }
 }

@@ -1,3 +1,4 @@
+import ./border { lit_part }
 import ./picture { Color, Picture, Shape }
 import ./samples {
   Depth, Lenses, gray, lenses, light, noise, paint, sample_at, soft_spot, source_of, white_wall,
@@ -92,6 +93,14 @@ test "lenses that aren't a whole number of pixels apart are refused" {
   uneven = Lenses { spacing: each(2.5, 3.5, 4.25, 5.04, 7.5, 8.92, 9.2), offset: 0.0 }
   expect find(white_wall(gray(200, 40), uneven, lenses(5, 0))) fails _
   expect find(white_wall(gray(200, 200), uneven, uneven)) fails :not_whole_pixels
+}
+
+test "if both directions are refused, the reason is that of the rows' sums" {
+  uneven = Lenses { spacing: 7.5, offset: 0.0 }
+  level =
+    List.filled_by(90, at => (250.0 * light(uneven, lenses(1, 0), at, 0)).to_int_clamped(0, 255))
+  expect find(paint(gray(90, 90), (x, _, _) => level[x])) fails :no_pattern
+  expect find(paint(gray(90, 90), (_, y, _) => level[y])) fails :not_whole_pixels
 }
 
 test "a grid that creeps by less than a pixel in all is accepted" {

@@ -25,6 +25,10 @@ pub data Survey {
   clipped: Int,
 }
 
+pub fn Survey.totals(self) -> PatchSums {
+  PatchSums { rows: added(@left, @right), columns: added(@top, @bottom) }
+}
+
 // Joins the sums of two halves.
 pub fn added(first: [Int], second: [Int]) -> List<Int> {
   List.filled_by(first.size, i => first[i] + second[i])
@@ -87,8 +91,6 @@ pub data Patch { left: Size, top: Size, width: Side, height: Side }
 pub fn all_of(white: Source) -> Patch {
   Patch { left: 0, top: 0, width: white.shape.width, height: white.shape.height }
 }
-
-pub fn take_for(white: Source, grid: Grid) -> Survey { take_in(white, all_of(white), grid) }
 
 // Treats the patch as a picture of its own, so the grid counts from its corner.
 pub fn take_in(white: Source, patch: Patch, grid: Grid) -> Survey {

@@ -1,6 +1,8 @@
 import ./picture { Color, MaxValue, Picture, Shape }
 import ./samples { Depth, noise, paint, sample_at, source_of }
 
+pub fn take_for(white: Source, grid: Grid) -> Survey { take_in(white, all_of(white), grid) }
+
 fn plain_survey(white: Picture, grid: Grid) -> Survey {
   Shape { width, height, color, max_value } = white.shape
   var survey = Survey {
