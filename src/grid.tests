@@ -6,11 +6,11 @@ import ./samples {
 
 fn find(white: Picture) -> Grid { calibrate(source_of(white)).grid }
 
-type Spacing = Int where 3 <= it <= 16
+type NarrowSpacing = Int where 3 <= it <= 16
 type Clusters = Int where 3 <= it <= 7
 
 // A direction of a sensor, with a part of a cluster before and after the complete ones.
-data Layout { spacing: Spacing, count: Clusters, before: u8, after: u8 }
+data Layout { spacing: NarrowSpacing, count: Clusters, before: u8, after: u8 }
 
 fn Layout.axis(self) -> Axis {
   Axis { spacing: @spacing, offset: Int(@before) % @spacing, count: @count }
@@ -162,14 +162,14 @@ test "a honeycomb of small spots isn't taken for a grid of a quarter of its spac
 type DiscSpacing = Int where 4 <= it <= 24
 type DiscCount = Int where 3 <= it <= 12
 type FillPercent = Int where 60 <= it <= 100
-type BlackLevel = Int where 0 <= it <= 55
+type LowBlackLevel = Int where 0 <= it <= 55
 
 test "the same spots give the camera's grid if they're in line, and a refusal if they're staggered" (
   spacing: DiscSpacing,
   across: DiscCount,
   down: DiscCount,
   fill: FillPercent,
-  black: BlackLevel,
+  black: LowBlackLevel,
   is_packed: Bool,
   is_turned: Bool,
 ) {
@@ -242,7 +242,7 @@ fn expect_own_grid_or_refusal(grid: Grid, drift: F64) {
 type ManyClusters = Int where 6 <= it <= 40
 
 test "no grid is given that the lenses stray from, whatever the frame's shape and the angle" (
-  spacing: Spacing,
+  spacing: NarrowSpacing,
   across: ManyClusters,
   down: ManyClusters,
   margins: [u8; 2],
@@ -343,7 +343,7 @@ data Camera {
   other: Layout,
   spot: Spot,
   floor: FloorPercent,  // of the spots' peak
-  black: BlackLevel,
+  black: LowBlackLevel,
   is_deep: Bool,
   is_turned: Bool,
 }
@@ -502,7 +502,7 @@ test "no flaw gets a fractional, rotated or staggered grid accepted" (
   misfit: Misfit,
   spacing: MisfitSpacing,
   flaws: Flaws,
-  black: BlackLevel,
+  black: LowBlackLevel,
 ) {
   shape = gray(20 * spacing, 16 * spacing)
   expect find(flaws.wall(shape, black, (x, y) => misfit.light_at(spacing, x, y))) fails _

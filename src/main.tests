@@ -325,33 +325,54 @@ test "weave refuses a view that changes midway" with scenarios {
   })
 }
 
-// A gray frame of 6 by 4 clusters of 3 pixels, which is sharpest at focus 2. Its samples are
-// letters.
-const letters = [
-  "NSNOSNOYNOYONYOPNOSN^NYNYNSNdN^NYYoNNNNOSNOYNOYONYOPNO",
-  "OSNO^NOYOO^ON^OOSOSYSYYSYdSYdYNdYdNYNNONSNONNNYNONOO^N",
-  "OSNPYNOdONYPPNOOdN^YNYoS^d^^oYSo^YY^NSNOSNOYNOYONYOPNO",
-  "NSPPNNNdNPSPNdNNSPYYSddSYzYNdddNY^zNOSNO^NOYOO^ON^OOSO",
-]
-
-// Writes that frame, and a white picture with 122 in the middle of each cluster, 100 beside it and
-// 80 in the corners.
-fn write_letters(raw_max: Int = 255, white_max: Int = 255) {
-  write_file("raw.pgm", "P5\n18 12\n{raw_max}\n{letters.join("")}")
-  (rim, middle) = ("PdP".repeat(6), "dzd".repeat(6))
-  write_file("white.pgm", "P5\n18 12\n{white_max}\n{"{rim}{middle}{rim}".repeat(4)}")
+// A gray picture whose samples are the letters of these rows.
+fn lettered(rows: [Text], max_value: Int = 255) -> Text {
+  "P5\n{rows[0].size} {rows.size}\n{max_value}\n{rows.join("")}"
 }
 
-fn letters_summary(bright_views: Int, focus: Int) -> Text {
+// Repeats a tile of letters from the top left corner, until it fills the picture.
+fn tiled(tile: [Text], width: Size, height: Size) -> List<Text> {
+  List.filled_by(height, y => copy tile[y % tile.size].repeat(width).first_bytes(width))
+}
+
+// It has 122 in the middle of each cluster of 3 by 3, 100 beside that and 80 in the corners.
+fn write_lettered_white(width: Size, max_value: Int = 255) {
+  write_file("white.pgm", lettered(tiled(["PdP", "dzd", "PdP"], width, 12), max_value))
+}
+
+// The views of a camera whose clusters are at offset 0, as a command describes them.
+data Camera { across: Int = 3, down: Int = 3, width: Int, height: Int, bright_views: Int = 9 }
+
+fn camera_lines(camera: Camera) -> Text {
+  Camera { across, down, width, height, bright_views } = camera
   """
-    spacing: 3x3
+    spacing: {across}x{down}
     offset: 0,0
-    views: 9 of 6x4 pixels
+    views: {across * down} of {width}x{height} pixels
     bright views: {bright_views}
-    area: 0,0,6,4
-    focus: {focus} (tried -6 to 6)
 
     """
+}
+
+// What refocus prints if no area is marked.
+fn refocus_summary(camera: Camera, focus: Int = 0, reach: Int = 0) -> Text {
+  area = "area: 0,0,{camera.width},{camera.height}"
+  "{camera_lines(camera)}{area}\nfocus: {focus} (tried {-reach} to {reach})\n"
+}
+
+// A gray frame of 6 by 4 clusters of 3 pixels, which is sharpest at focus 2. Its samples are
+// letters.
+const letters: List<Text> = [
+  "NSNOSNOYNOYONYOPNO", "SN^NYNYNSNdN^NYYoN", "NNNOSNOYNOYONYOPNO", "OSNO^NOYOO^ON^OOSO",
+  "SYSYYSYdSYdYNdYdNY", "NNONSNONNNYNONOO^N", "OSNPYNOdONYPPNOOdN", "^YNYoS^d^^oYSo^YY^",
+  "NSNOSNOYNOYONYOPNO", "NSPPNNNdNPSPNdNNSP", "YYSddSYzYNdddNY^zN", "OSNO^NOYOO^ON^OOSO",
+]
+
+const letters_camera = Camera { width: 6, height: 4 }
+
+fn write_letters(raw_max: Int = 255, white_max: Int = 255) {
+  write_file("raw.pgm", lettered(letters, raw_max))
+  write_lettered_white(18, white_max)
 }
 
 test "a folder that has the user's own report or picture is refused" with scenarios {
@@ -378,7 +399,7 @@ test "a folder that a run left unfinished is used again" with scenarios {
     write_file("cut/refocused.pgm", "P5\n1 1\n255\na")
     write_file("cut/notes.txt", "Keep this.\n")
     expect run_command("refocus raw.pgm white.pgm --out cut")
-      == CommandResult { stdout: letters_summary(9, 2) }
+      == CommandResult { stdout: refocus_summary(letters_camera, focus: 2, reach: 6) }
     expect read_file("cut/notes.txt") == "Keep this.\n"
   })
 }
@@ -451,7 +472,7 @@ test "a folder is refused, and left as it was, just when a result's name isn't a
     } else if views is :file {
       expect ran.exit_code == 3 and listing("o") == before
     } else {
-      expect ran == CommandResult { stdout: letters_summary(9, 2) }
+      expect ran == CommandResult { stdout: refocus_summary(letters_camera, focus: 2, reach: 6) }
       expect io.list_names("o") == ["refocused.pgm", "report.txt", "views"]
     }
   })
@@ -488,12 +509,14 @@ test "the black level isn't counted as light" with scenarios {
     io.make_folders("old")
     write_file("old/report.txt", "spacing: 5x5\noffset: 0,0\n")
     write_file("old/refocused.ppm", "P6\n1 1\n255\nabc")
-    expect run_command("refocus raw.pgm white.pgm --out old --black-level 78")
-      == CommandResult { stdout: letters_summary(5, 2) }
+    expect run_command("refocus raw.pgm white.pgm --out old --black-level 78") == CommandResult {
+      stdout: refocus_summary(Camera { ..letters_camera, bright_views: 5 }, focus: 2, reach: 6),
+    }
+
     expect picture_in("old/refocused.pgm").file.last_items(24)[..6] == [81, 88, 82, 100, 82, 100]
 
     expect run_command("refocus raw.pgm white.pgm --out old --black-level 79").stdout
-      == letters_summary(1, 0)
+      == refocus_summary(Camera { ..letters_camera, bright_views: 1 }, reach: 6)
     expect picture_in("old/refocused.pgm") == picture_in("old/views/view-01-01.pgm")
 
     before = listing("old")
@@ -515,7 +538,7 @@ test "a black level has to be in range, and both pictures on its scale" with sce
 
     expect not io.exists("o")
     expect run_command("refocus raw.pgm white.pgm --out o --black-level 0")
-      == CommandResult { stdout: letters_summary(9, 2) }
+      == CommandResult { stdout: refocus_summary(letters_camera, focus: 2, reach: 6) }
   })
 }
 
@@ -595,8 +618,11 @@ test "an overexposed white picture gets a warning, and the same results" with sc
     write_letters()
     expect run_command("refocus raw.pgm white.pgm --out good").stderr == ""
     write_letters(white_max: 122)
-    expect run_command("refocus raw.pgm white.pgm --out o")
-      == CommandResult { stdout: letters_summary(9, 2), stderr: overexposed }
+    expect run_command("refocus raw.pgm white.pgm --out o") == CommandResult {
+      stdout: refocus_summary(letters_camera, focus: 2, reach: 6),
+      stderr: overexposed,
+    }
+
     expect read_file("o/report.txt") == read_file("good/report.txt")
     expect picture_in("o/refocused.pgm") == picture_in("good/refocused.pgm")
 
@@ -632,29 +658,25 @@ test "the warning comes just when over 1% of the complete clusters' samples are 
   })
 }
 
-// Writes those frames, and a white picture like that of `write_letters`.
+// Runs the scene with the frames a.pgm, b.pgm, c.pgm and two.pgm, and their camera's white.pgm.
 fn with_footage(scene: fn()) {
   scenarios.run(main, autostart: false, () => {
     for (name, rows) in [("a", frame_a), ("b", frame_b), ("c", frame_c), ("two", frame_two)] {
       write_file("{name}.pgm", "P5\n30 12\n255\n{rows.join("")}")
     }
 
-    write_footage_white(255)
+    write_lettered_white(30)
     scene()
   })
-}
-
-fn write_footage_white(max_value: Int) {
-  (rim, middle) = ("PdP".repeat(10), "dzd".repeat(10))
-  write_file("white.pgm", "P5\n30 12\n{max_value}\n{"{rim}{middle}{rim}".repeat(4)}")
 }
 
 fn run_shot_on(arguments: Str) -> CommandResult {
   run_command("shot {arguments} --white white.pgm --out o")
 }
 
+// What a shot of the frames of `with_footage` prints.
 fn shot_summary(focuses: [Int], bright_views: Int = 9) -> Text {
-  var text = "spacing: 3x3\noffset: 0,0\nviews: 9 of 10x4 pixels\nbright views: {bright_views}\n"
+  var text = camera_lines(Camera { width: 10, height: 4, bright_views })
   for index, focus in focuses { text.add("frame {index + 1}: focus {focus}\n") }
   text
 }
@@ -688,7 +710,7 @@ test "a shot of one frame has the picture and the scores of refocus, in one fold
 
 test "a shot takes over an unfinished one's folder, and warns once of overexposure" with scenarios {
   with_footage(() => {
-    write_footage_white(122)
+    write_lettered_white(30, max_value: 122)
     io.make_folders("o")
     write_file("o/shot.txt", "unfinished\n")
     write_file("o/shot-000003.pgm", "P5\n10 4\n")
@@ -930,12 +952,8 @@ test "a shot refuses a white picture that changes while it's measured" with scen
   })
 }
 
-// Each file in the folder that isn't hidden, with its bytes.
-fn contents_of(folder: Path) -> List<(Text, List<u8>)> {
-  if not io.exists(folder) { return [] }
-  names = io.list_names(folder).filter(name => not name.starts_with("."))
-  names.map(name => (name, io.read("{folder}/{name}")))
-}
+// A run that's killed may leave hidden files.
+fn without_drafts(tree: Tree) -> Tree { tree.filter(((name, _)) => not name.starts_with(".")) }
 
 test "a shot that's cut short never passes for finished, and the next one clears it away"
     with scenarios {
@@ -947,20 +965,20 @@ test "a shot that's cut short never passes for finished, and the next one clears
       expect run_shot_on("a.pgm c.pgm a.pgm --key 1:0").exit_code == 0
     }
 
-    earlier = contents_of("o")
+    earlier = tree_of("o")
 
     ran = simulate(() => run_shot_on(arguments))
     if each(false, true) { power_loss() }
 
-    left = contents_of("o")
+    left = without_drafts(tree_of("o"))
     is_unfinished = read_file("o/shot.txt") == "unfinished\n"
     if ran.exit_code == 0 {
-      expect left == contents_of("whole")
+      expect left == tree_of("whole")
     } else if ran.exit_code is 2 | 3 and not ran.stderr.contains("couldn't be marked") {
       expect is_unfinished or left == earlier
     } else {
       // It may have been killed just after it finished, or have lost its disk then.
-      expect is_unfinished or left == earlier or left == contents_of("whole")
+      expect is_unfinished or left == earlier or left == tree_of("whole")
     }
 
     expect run_shot_on("c.pgm --key 1:1").exit_code == 0
@@ -1026,8 +1044,9 @@ test "a name changes only what the files are called" with scenarios {
     plain = run_command("shot a.ppm b.ppm --white small.ppm {options} -o plain")
     expect plain.exit_code == 0
     expect run_command("shot a.ppm b.ppm --white small.ppm {options} -o o --name {name}") == plain
-    expect contents_of("o")
-      == contents_of("plain").map(((file, bytes)) => (file.replace("shot", name), bytes))
+    expect tree_of("o")
+      == tree_of("plain").map(((file, bytes)) => (file.replace("shot", name), bytes))
+    expect io.list_names("o").size == 3
   })
 }
 
@@ -1134,8 +1153,8 @@ test "report is refused in any mix of capitals, on every disk, before anything i
   })
 }
 
-fn contents_apart_from(files: [Text]) -> List<(Text, List<u8>)> {
-  contents_of("o").filter(((file, _)) => not files.has(file))
+fn contents_apart_from(files: [Text]) -> Tree {
+  without_drafts(tree_of("o")).filter(((file, _)) => not files.has(file))
 }
 
 test "a named shot that's cut short spares the others, and clears away just what it left"
@@ -1146,7 +1165,7 @@ test "a named shot that's cut short spares the others, and clears away just what
     expect run_shot_on("a.pgm c.pgm --name {other} --key 1:0").exit_code == 0
     others_draft = ".{other}-000003.pgm.92dbc71549c7fa69.saving~"
     write_file("o/{others_draft}", "P5\n")
-    others = contents_of("o")
+    others = without_drafts(tree_of("o"))
     expect run_shot_on("a.pgm c.pgm a.pgm --name {name} --key 1:0").exit_code == 0
     write_file("o/.{name}-000004.pgm.92dbc71549c7fa69.saving~", "P5\n")
 
@@ -1204,21 +1223,23 @@ test "a shot spares the user's files in a folder that takes its own one's place"
   })
 }
 
-// Each file below the folder, with its bytes.
-fn tree_of(folder: Path) -> List<(Text, List<u8>)> {
+// Each file below a folder, with its bytes.
+type Tree = List<(Text, List<u8>)>
+
+fn tree_of(folder: Path) -> Tree {
   if not io.exists(folder) { return [] }
   files = io.walk(folder, _ => true).filter(entry => entry.stat.kind is :file)
   files.map(entry => (entry.name, io.read(folder.inside(entry.name) else panic("it's below"))))
 }
 
-fn restore(folder: Path, tree: [(Text, List<u8>)]) {
+fn restore(folder: Path, tree: Tree) {
   io.remove_tree(folder)
   if not tree.is_empty() { io.make_folders("{folder}/views") }
   for (name, bytes) in tree { write_file("{folder.display()}/{name}", bytes) }
 }
 
 // What's left by a refocus and a shot of this frame.
-fn results_of(frame: Str) -> List<(Text, List<u8>)> {
+fn results_of(frame: Str) -> Tree {
   expect run_command("refocus {frame} white.pgm -o made --reach 0").exit_code == 0
   expect run_command("shot {frame} --white white.pgm -o made --key 1:0").exit_code == 0
   tree_of("made")
@@ -1226,7 +1247,7 @@ fn results_of(frame: Str) -> List<(Text, List<u8>)> {
 
 type Newcomer = own_files | other_results | nothing
 
-fn Newcomer.tree(self) -> List<(Text, List<u8>)> {
+fn Newcomer.tree(self) -> Tree {
   names: [Str] = ["refocused.pgm", "report.txt", "shot-000001.pgm", "shot.txt", "woven"]
   match self {
     :nothing => []
@@ -1236,18 +1257,14 @@ fn Newcomer.tree(self) -> List<(Text, List<u8>)> {
 }
 
 // What a command printed, and what's then in the folder o and in the one that was moved to old.
-data Aftermath {
-  ran: CommandResult,
-  in_place: List<(Text, List<u8>)>,
-  moved: List<(Text, List<u8>)>,
-}
+data Aftermath { ran: CommandResult, in_place: Tree, moved: Tree }
 
 fn aftermath(ran: CommandResult) -> Aftermath {
   Aftermath { ran, in_place: tree_of("o"), moved: tree_of("old") }
 }
 
 // Returns whether a run had the folder's lock.
-fn replace_folder(is_removed: Bool, newcomer: [(Text, List<u8>)]) -> Bool {
+fn replace_folder(is_removed: Bool, newcomer: Tree) -> Bool {
   was_locked = {
     _ = io.lock("o/", 0s)
     false
@@ -1375,13 +1392,13 @@ test "a sample that's exactly halfway goes up" with scenarios {
     write_file("raw.pgm", "P5\n36 27\n255\n{raw}")
     write_file("white.pgm", "P5\n36 27\n255\n{white}")
     expect run_command("refocus raw.pgm white.pgm --out out --reach 0").stdout
-      == unshifted_summary(3, 3, 12, 9, bright_views: 9)
+      == refocus_summary(Camera { width: 12, height: 9 })
     expected = paint(gray(12, 9), (x, y, _) => if x % 3 == 1 and y % 3 == 1 { 98 } else { 67 })
     expect picture_in("out/refocused.pgm") == expected
 
     again = "refocus out/refocused.pgm out/refocused.pgm --out check --reach 0 --black-level 97"
     expect run_command(again)
-      == CommandResult { stdout: unshifted_summary(3, 3, 4, 3, bright_views: 1) }
+      == CommandResult { stdout: refocus_summary(Camera { width: 4, height: 3, bright_views: 1 }) }
 
     expect run_command("shot raw.pgm --white white.pgm --out out --reach 0").exit_code == 0
     expect picture_in("out/shot-000001.pgm") == expected
@@ -1393,24 +1410,11 @@ test "a sample that's exactly halfway goes up" with scenarios {
   })
 }
 
-// What's printed at `--reach 0`, for clusters at offset 0.
-fn unshifted_summary(across: Int, down: Int, width: Int, height: Int, bright_views: Int) -> Text {
-  """
-    spacing: {across}x{down}
-    offset: 0,0
-    views: {across * down} of {width}x{height} pixels
-    bright views: {bright_views}
-    area: 0,0,{width},{height}
-    focus: 0 (tried 0 to 0)
-
-    """
-}
-
 // Refocuses a gray white picture by itself, and expects clusters at offset 0 that are all bright.
 fn expect_grid(shape: Shape, across: Int, down: Int, level: pure fn(Int, Int) -> F64) {
   white = paint(shape, (x, y, _) => level(x, y).round().to_int_clamped(0, 255))
-  summary =
-    unshifted_summary(across, down, shape.width / across, shape.height / down, across * down)
+  (width, height) = (shape.width / across, shape.height / down)
+  summary = refocus_summary(Camera { across, down, width, height, bright_views: across * down })
   scenarios.run(main, autostart: false, () => {
     write_file("white.pgm", white.file)
     expect run_command("refocus white.pgm white.pgm --out out --reach 0")
@@ -1444,16 +1448,6 @@ test "four dark columns at the left don't hide the lenses" with scenarios {
   expect_grid(gray(320, 18), 32, 6, (x, y) => {
     if x < 4 { 33.0 } else { 84.0 + 38.0 * soft_spot(32, 6, x, y) }
   })
-}
-
-// A gray picture whose samples are the letters of these rows.
-fn lettered(rows: [Text], max_value: Int = 255) -> Text {
-  "P5\n{rows[0].size} {rows.size}\n{max_value}\n{rows.join("")}"
-}
-
-// Repeats a tile of letters from the top left corner, until it fills the picture.
-fn tiled(tile: [Text], width: Size, height: Size) -> List<Text> {
-  List.filled_by(height, y => copy tile[y % tile.size].repeat(width).first_bytes(width))
 }
 
 // A 16-bit color frame with a comment in its header, and 8 by 5 clusters of 5 by 3 at offset 2,1.
