@@ -251,6 +251,24 @@ fn outcome_of(arguments: Str, outputs: [Str]) -> Outcome {
   Outcome { ran, outputs: outputs.map(path => read_file_bytes(path)) }
 }
 
+// Runs a command once for each of its file operations, and calls `meddle` just before that one.
+// Each run comes after `reset`, and `check` gets the results of `run` and `meddle`.
+fn at_each_file_operation<A, B>(
+  reset: fn(),
+  run: concurrent fn() -> A,
+  meddle: concurrent fn() -> B,
+  check: fn(A, B),
+) {
+  var operation = 1
+  loop {
+    reset()
+    (ran, some(meddled)) =
+      sim.pause_at_file_operation(operation, 1m, () => run(), _ => meddle()) else return
+    check(ran, meddled)
+    operation += 1
+  }
+}
+
 // Writes `later` over an input in place, just before each of a command's file operations in turn.
 // The command has to use just the later picture, then refuse, and then use just the earlier one.
 fn expect_change_is_refused(arguments: Str, input: Path, later: Picture, outputs: [Str]) {
@@ -260,24 +278,19 @@ fn expect_change_is_refused(arguments: Str, input: Path, later: Picture, outputs
   io.save(input, earlier)
   from_earlier = outcome_of(arguments, outputs)
 
-  var outcomes = List<Outcome>(), operation = 1
-  loop {
-    io.save(input, earlier)
-    for path in outputs { io.remove(system.any_path(path)) }
-    (outcome, change) = sim.pause_at_file_operation(
-      operation,
-      1m,
-      () => outcome_of(arguments, outputs),
-      _ => {
-        _ = tasks.sleep(1s)  // A change within one tick of the disk's clock can't be seen.
-        io.open_to_write(input).write_at(0, later.file)
-      },
-    )
-
-    if change is none { break }
-    outcomes.push(outcome)
-    operation += 1
-  }
+  var outcomes = List<Outcome>()
+  at_each_file_operation(
+    reset: () => {
+      io.save(input, earlier)
+      for path in outputs { io.remove(system.any_path(path)) }
+    },
+    run: () => outcome_of(arguments, outputs),
+    meddle: () => {
+      _ = tasks.sleep(1s)  // A change within one tick of the disk's clock can't be seen.
+      io.open_to_write(input).write_at(0, later.file)
+    },
+    check: (outcome, _) => outcomes.push(outcome),
+  )
 
   refused = Outcome {
     ran: refusal(2, "{io.error(input, :changed)}"),
@@ -1084,24 +1097,34 @@ test "a named shot spares the user's files and its inputs, and says which" with 
   })
 }
 
-test "a shot can't be named report, so it never replaces or stands in for refocus's"
+test "report is refused in any mix of capitals, on every disk, before anything is written"
     with scenarios {
+  name = each("report", "Report", "REPORT", "rePorT")
   with_footage(() => {
-    ran = run_shot_on("a.pgm --name report")
-    expect ran.exit_code == 2 and ran.stderr.contains("--name") and not io.exists("o")
+    if each(false, true) { ignore_case() }
+    ran = run_shot_on("a.pgm --name {name}")
+    expect ran.exit_code == 2 and ran.stderr.contains("--name") and ran.stdout == ""
+    expect not io.exists("o")
 
+    expect run_command("refocus a.pgm white.pgm --out o").exit_code == 0
+    if each(false, true) { io.remove("o/report.txt") }
+    before = (listing("o"), tree_of("o"))
+    expect run_shot_on("{each("a.pgm", "b.pgm")} --name {name}") == ran
+    expect (listing("o"), tree_of("o")) == before
+  })
+}
+
+test "a shot of a similar name never replaces or stands in for refocus's report" with scenarios {
+  with_footage(() => {
     expect run_command("refocus a.pgm white.pgm --out o").exit_code == 0
     is_finished = each(true, false)
     if not is_finished { io.remove("o/report.txt") }
-    before = (listing("o"), read_file("o/report.txt"))
-    expect run_shot_on("b.pgm --name report") == ran
-    expect (listing("o"), read_file("o/report.txt")) == before
-
+    before = read_file("o/report.txt")
     for name in ["Reports", "reports", "report-1", "refocused", "views"] {
       expect run_shot_on("b.pgm --name {name}").exit_code == 0
     }
 
-    expect read_file("o/report.txt") == before.1
+    expect read_file("o/report.txt") == before
     expect (run_command("weave --from o -o woven").exit_code == 0) == is_finished
   })
 }
@@ -1134,22 +1157,6 @@ test "names that differ only in case share a folder, unless the disk ignores cas
       expect run_shot_on("c.pgm --name Take3").exit_code == 0
       expect io.list_names("o") == files_of("Take3", 1) + files_of("take3", 2)
     }
-  })
-}
-
-test "report is refused in any mix of capitals, on every disk, before anything is written"
-    with scenarios {
-  name = each("Report", "REPORT", "rePorT")
-  with_footage(() => {
-    if each(false, true) { ignore_case() }
-    ran = run_shot_on("a.pgm --name {name}")
-    expect ran.exit_code == 2 and ran.stderr.contains("--name") and ran.stdout == ""
-    expect not io.exists("o")
-
-    expect run_command("refocus a.pgm white.pgm --out o").exit_code == 0
-    if each(false, true) { io.remove("o/report.txt") }
-    before = listing("o")
-    expect run_shot_on("a.pgm --name {name}") == ran and listing("o") == before
   })
 }
 
@@ -1195,31 +1202,25 @@ test "shots of different names can run in one folder at once" with scenarios {
 
 test "a shot spares the user's files in a folder that takes its own one's place" with scenarios {
   with_footage(() => {
-    // The shot has checked its folder by the time that it marks it.
-    var operation = 1
-    loop {
-      io.remove_tree("o")
-      (ran, is_replaced) = sim.pause_at_file_operation(
-        operation,
-        1m,
-        () => run_shot_on("a.pgm b.pgm"),
-        _ => {
-          if not io.exists("o/shot.txt") { return false }
-          io.remove_tree("o")
-          io.make_folders("o")
-          for name in ["shot.txt", "shot-000001.pgm"] { write_file("o/{name}", "mine") }
-          true
-        },
-      )
-
-      if is_replaced != false {
+    var endings = List<CommandResult>()
+    at_each_file_operation(
+      reset: () => io.remove_tree("o"),
+      run: () => run_shot_on("a.pgm b.pgm"),
+      meddle: () => {
+        // The shot has checked its folder by the time that it marks it.
+        if not io.exists("o/shot.txt") { return false }
+        io.remove_tree("o")
+        io.make_folders("o")
+        for name in ["shot.txt", "shot-000001.pgm"] { write_file("o/{name}", "mine") }
+        true
+      },
+      check: (ran, is_replaced) => if is_replaced {
         expect read_file("o/shot.txt") == "mine" and read_file("o/shot-000001.pgm") == "mine"
-        expect ran == refusal(3, "o was moved or removed during the run")
-        break
-      }
+        endings.push(ran)
+      },
+    )
 
-      operation += 1
-    }
+    expect endings.first() == replaced
   })
 }
 
@@ -1306,29 +1307,27 @@ test "a run keeps to one folder, whenever and by whatever that's replaced" with 
     never_opened = aftermath(refusal(3, `"o": no such file or folder`))
     started_later = aftermath(run_command(arguments))
 
-    var operation = 1, has_locked = false
-    loop {
-      io.remove_tree("old")
-      restore("o", earlier)
-      (ran, some(was_locked)) = sim.pause_at_file_operation(
-        operation,
-        1m,
-        () => run_command(arguments),
-        _ => replace_folder(is_removed, newcomer),
-      ) else break
-
-      operation += 1
-      has_locked = has_locked or was_locked
-      left = aftermath(ran)
-      if not has_locked and (left == started_later or left == never_opened) { continue }
-      if ran.exit_code == 0 {
-        expect left == finished and read_file_bytes("woven") == woven_alone
-      } else {
-        expect ran == replaced and left.in_place == newcomer
-        is_unfinished = read_file("old/{report_name}") is none | "unfinished\n"
-        expect is_unfinished or left.moved == earlier or left.moved == finished.moved
-      }
-    }
+    var has_locked = false
+    at_each_file_operation(
+      reset: () => {
+        io.remove_tree("old")
+        restore("o", earlier)
+      },
+      run: () => run_command(arguments),
+      meddle: () => replace_folder(is_removed, newcomer),
+      check: (ran, was_locked) => {
+        has_locked = has_locked or was_locked
+        left = aftermath(ran)
+        if not has_locked and (left == started_later or left == never_opened) { return }
+        if ran.exit_code == 0 {
+          expect left == finished and read_file_bytes("woven") == woven_alone
+        } else {
+          expect ran == replaced and left.in_place == newcomer
+          is_unfinished = read_file("old/{report_name}") is none | "unfinished\n"
+          expect is_unfinished or left.moved == earlier or left.moved == finished.moved
+        }
+      },
+    )
 
     expect has_locked
   })
