@@ -1,43 +1,22 @@
 // These tests run the real main on a simulated machine.
 import file_details
 import io
+import tasks
 import server/scenarios {
   CommandResult, check_concurrent, main_host, power_loss, read_file, read_file_bytes, run_command,
   write_file,
 }
-import sim
-import tasks
+import ./commands/helpers {
+  Camera, Report, Tree, at_each_file_operation, camera_lines, expect_change_is_refused, lettered,
+  letters_camera, lifted, listing, overexposed, picture_in, refocus_summary, refusal, small, tiled,
+  tree_of, wide, with_footage, with_tool, write_lettered_white, write_letters,
+}
 import ./picture { Color, Picture, Shape }
 import ./samples {
-  Depth, decode, frame_a, frame_b, frame_c, frame_two, gray, lenses, noise, paint, sample_at,
-  soft_spot, two_walls, unpicked, white_wall,
+  Depth, frame_c, gray, lenses, noise, paint, sample_at, soft_spot, unpicked, white_wall,
 }
 
-// A small color frame, with 3 by 2 complete clusters of 3 pixels, at offset 1,2.
-const small = Shape { width: 11, height: 9, color: :rgb, max_value: 4095 }
-
-fn with_tool(scene: fn()) {
-  scenarios.run(main, autostart: false, () => {
-    write_file("raw.pgm", two_walls(-3, 8, 1).file)
-    wall = white_wall(Shape { ..gray(120, 50), max_value: 254 }, lenses(5, 0), lenses(5, 0))
-    write_file("white.pgm", lifted(wall, gray(120, 50), 0).file)  // It isn't overexposed.
-    write_file("a.ppm", noise(small, 1).file)
-    write_file("b.ppm", noise(small, 2).file)
-    write_file("small.ppm", white_wall(small, lenses(3, 1), lenses(3, 2)).file)
-    scene()
-  })
-}
-
-// The picture under another header, with `level` added to each sample.
-fn lifted(image: Picture, shape: Shape, level: Int) -> Picture {
-  paint(shape, (x, y, c) => sample_at(image, x, y, c) + level)
-}
-
-fn picture_in(path: Str) -> Picture { decode(read_file_bytes(path) else panic("no {path}")) }
-
-fn refusal(exit_code: Int, message: Str) -> CommandResult {
-  CommandResult { exit_code, stderr: "unpick: {message}\n" }
-}
+pub fn on_machine(scene: fn()) { scenarios.run(main, autostart: false, scene) }
 
 test "refocus writes every view, the refocused picture and a report" with scenarios {
   with_tool(() => {
@@ -151,7 +130,7 @@ test "both commands keep across and down apart, at any offset and depth" (
   complete = Shape { width: 4 * across, height: 3 * down, color, max_value: depth.max_value }
   shape = Shape { ..complete, width: left + complete.width + 2, height: top + complete.height + 1 }
   raw = noise(shape, 1)
-  scenarios.run(main, autostart: false, () => {
+  on_machine(() => {
     write_file("raw", raw.file)
     write_file(
       "white",
@@ -236,71 +215,6 @@ test "two commands on one folder act as if one ran after the other" with scenari
   })
 }
 
-// Such a picture is too large to be read whole, so it stays open during a run.
-const wide = Shape { width: 87, height: 9, color: :rgb, max_value: 4095 }
-
-// What a command printed, and what its output files then hold. An unfinished shot's don't count.
-data Outcome { ran: CommandResult, outputs: List<List<u8>?> }
-
-fn outcome_of(arguments: Str, outputs: [Str]) -> Outcome {
-  ran = run_command(arguments)
-  if read_file("o/shot.txt") == "unfinished\n" {
-    return Outcome { ran, outputs: outputs.map(_ => none) }
-  }
-
-  Outcome { ran, outputs: outputs.map(path => read_file_bytes(path)) }
-}
-
-// Runs a command once for each of its file operations, and calls `meddle` just before that one.
-// Each run comes after `reset`, and `check` gets the results of `run` and `meddle`.
-fn at_each_file_operation<A, B>(
-  reset: fn(),
-  run: concurrent fn() -> A,
-  meddle: concurrent fn() -> B,
-  check: fn(A, B),
-) {
-  var operation = 1
-  loop {
-    reset()
-    (ran, some(meddled)) =
-      sim.pause_at_file_operation(operation, 1m, () => run(), _ => meddle()) else return
-    check(ran, meddled)
-    operation += 1
-  }
-}
-
-// Writes `later` over an input in place, just before each of a command's file operations in turn.
-// The command has to use just the later picture, then refuse, and then use just the earlier one.
-fn expect_change_is_refused(arguments: Str, input: Path, later: Picture, outputs: [Str]) {
-  earlier = io.read(input)
-  io.save(input, later.file)
-  from_later = outcome_of(arguments, outputs)
-  io.save(input, earlier)
-  from_earlier = outcome_of(arguments, outputs)
-
-  var outcomes = List<Outcome>()
-  at_each_file_operation(
-    reset: () => {
-      io.save(input, earlier)
-      for path in outputs { io.remove(system.any_path(path)) }
-    },
-    run: () => outcome_of(arguments, outputs),
-    meddle: () => {
-      _ = tasks.sleep(1s)  // A change within one tick of the disk's clock can't be seen.
-      io.open_to_write(input).write_at(0, later.file)
-    },
-    check: (outcome, _) => outcomes.push(outcome),
-  )
-
-  refused = Outcome {
-    ran: refusal(2, "{io.error(input, :changed)}"),
-    outputs: outputs.map(_ => none),
-  }
-
-  outcomes.dedup()
-  expect outcomes == [from_later, refused, from_earlier]
-}
-
 test "refocus refuses an input that changes midway" with scenarios {
   set_time_limit(120s)
   with_tool(() => {
@@ -338,58 +252,8 @@ test "weave refuses a view that changes midway" with scenarios {
   })
 }
 
-// A gray picture whose samples are the letters of these rows.
-fn lettered(rows: [Text], max_value: Int = 255) -> Text {
-  "P5\n{rows[0].size} {rows.size}\n{max_value}\n{rows.join("")}"
-}
-
-// Repeats a tile of letters from the top left corner, until it fills the picture.
-fn tiled(tile: [Text], width: Size, height: Size) -> List<Text> {
-  List.filled_by(height, y => copy tile[y % tile.size].repeat(width).first_bytes(width))
-}
-
-// It has 122 in the middle of each cluster of 3 by 3, 100 beside that and 80 in the corners.
-fn write_lettered_white(width: Size, max_value: Int = 255) {
-  write_file("white.pgm", lettered(tiled(["PdP", "dzd", "PdP"], width, 12), max_value))
-}
-
-// The views of a camera whose clusters are at offset 0, as a command describes them.
-data Camera { across: Int = 3, down: Int = 3, width: Int, height: Int, bright_views: Int = 9 }
-
-fn camera_lines(camera: Camera) -> Text {
-  Camera { across, down, width, height, bright_views } = camera
-  """
-    spacing: {across}x{down}
-    offset: 0,0
-    views: {across * down} of {width}x{height} pixels
-    bright views: {bright_views}
-
-    """
-}
-
-// What refocus prints if no area is marked.
-fn refocus_summary(camera: Camera, focus: Int = 0, reach: Int = 0) -> Text {
-  area = "area: 0,0,{camera.width},{camera.height}"
-  "{camera_lines(camera)}{area}\nfocus: {focus} (tried {-reach} to {reach})\n"
-}
-
-// A gray frame of 6 by 4 clusters of 3 pixels, which is sharpest at focus 2. Its samples are
-// letters.
-const letters: List<Text> = [
-  "NSNOSNOYNOYONYOPNO", "SN^NYNYNSNdN^NYYoN", "NNNOSNOYNOYONYOPNO", "OSNO^NOYOO^ON^OOSO",
-  "SYSYYSYdSYdYNdYdNY", "NNONSNONNNYNONOO^N", "OSNPYNOdONYPPNOOdN", "^YNYoS^d^^oYSo^YY^",
-  "NSNOSNOYNOYONYOPNO", "NSPPNNNdNPSPNdNNSP", "YYSddSYzYNdddNY^zN", "OSNO^NOYOO^ON^OOSO",
-]
-
-const letters_camera = Camera { width: 6, height: 4 }
-
-fn write_letters(raw_max: Int = 255, white_max: Int = 255) {
-  write_file("raw.pgm", lettered(letters, raw_max))
-  write_lettered_white(18, white_max)
-}
-
 test "a folder that has the user's own report or picture is refused" with scenarios {
-  scenarios.run(main, autostart: false, () => {
+  on_machine(() => {
     write_letters()
     write_file("report.txt", "Camera report, day 3\n")
     expect run_command("refocus raw.pgm white.pgm --out .")
@@ -405,7 +269,7 @@ test "a folder that has the user's own report or picture is refused" with scenar
 }
 
 test "a folder that a run left unfinished is used again" with scenarios {
-  scenarios.run(main, autostart: false, () => {
+  on_machine(() => {
     write_letters()
     io.make_folders("cut/views")
     write_file("cut/views/view-00-00.pgm", "P5\n6 4\n")
@@ -417,49 +281,14 @@ test "a folder that a run left unfinished is used again" with scenarios {
   })
 }
 
-table Report         | is_foreign: Bool {
-  missing            | false
-  whole              | false
-  binary_after_line  | false
-  empty              | true
-  prose              | true
-  binary             | true
-  cut_in_spacing     | true
-  more_after_spacing | true
-  spacing_further_on | true
-  folder             | true
-  broken_link        | true
-}
-
-fn Report.put_at(self, path: Path) {
-  match self {
-    :missing => {}
-    :whole => io.save(path, "spacing: 5x12\noffset: 0,0\n")
-    :binary_after_line => io.save(path, concat(["spacing: 9x9\n", [0xff; 5000]]))
-    :empty => io.save(path, "")
-    :prose => io.save(path, "Camera report, day 3\n")
-    :binary => io.save(path, [0xff, 0xfe, '\n'])
-    :cut_in_spacing => io.save(path, "spacing: 3x1")
-    :more_after_spacing => io.save(path, "spacing: 3x3 meters\n")
-    :spacing_further_on => io.save(path, "\nspacing: 3x3\n")
-    :folder => io.make_folders(path)
-    :broken_link => file_details.make_symlink("elsewhere", path)
-  }
-}
-
 type ViewsEntry = missing | folder | file
-
-// Each name below the folder, with its size, time and identity.
-fn listing(folder: Path) -> List<(Text, io.Stat)> {
-  io.walk(folder, _ => true).map(entry => (entry.name, entry.stat))
-}
 
 test "a folder is refused, and left as it was, just when a result's name isn't a run's"
     with scenarios {
   (old_report, views) = (each(Report.all), each(ViewsEntry.all))
   pictures =
     each("", "refocused.pgm", "refocused.ppm", "refocused.pgm refocused.ppm").words().list()
-  scenarios.run(main, autostart: false, () => {
+  on_machine(() => {
     write_letters()
     io.make_folders("o")
     old_report.put_at("o/report.txt")
@@ -517,7 +346,7 @@ test "a run doesn't refuse the folder that another is halfway through" with scen
 }
 
 test "the black level isn't counted as light" with scenarios {
-  scenarios.run(main, autostart: false, () => {
+  on_machine(() => {
     write_letters()
     io.make_folders("old")
     write_file("old/report.txt", "spacing: 5x5\noffset: 0,0\n")
@@ -540,7 +369,7 @@ test "the black level isn't counted as light" with scenarios {
 }
 
 test "a black level has to be in range, and both pictures on its scale" with scenarios {
-  scenarios.run(main, autostart: false, () => {
+  on_machine(() => {
     write_letters(raw_max: 127)
     expect run_command("refocus raw.pgm white.pgm --out o --black-level {each(1, 78)}")
       == refusal(1, "a black level can't fit both headers, whose largest values are 127 and 255")
@@ -571,7 +400,7 @@ test "a black level that's added to both pictures is just added to the refocused
     lenses(3, 2),
   )
 
-  scenarios.run(main, autostart: false, () => {
+  on_machine(() => {
     for (out, added) in [("plain", 0), ("lifted", level)] {
       write_file("raw", lifted(raw, Shape { ..raw.shape, max_value: 65_535 }, added).file)
       write_file("white", lifted(white, Shape { ..white.shape, max_value: 65_535 }, added).file)
@@ -610,7 +439,7 @@ test "any black level gives the picture of a plain version, though samples are b
 ) with scenarios {
   raw = noise(Shape { ..gray(18, 12), color }, seed)
   white = white_wall(gray(18, 12), lenses(3, 0), lenses(3, 0))
-  scenarios.run(main, autostart: false, () => {
+  on_machine(() => {
     write_file("raw", raw.file)
     write_file("white", white.file)
     options = "--reach 0 --black-level {level} --min-brightness {min_percent}"
@@ -623,11 +452,8 @@ test "any black level gives the picture of a plain version, though samples are b
   })
 }
 
-const overexposed =
-  "unpick: warning: the white picture is overexposed, so dark views may count as bright\n"
-
 test "an overexposed white picture gets a warning, and the same results" with scenarios {
-  scenarios.run(main, autostart: false, () => {
+  on_machine(() => {
     write_letters()
     expect run_command("refocus raw.pgm white.pgm --out good").stderr == ""
     write_letters(white_max: 122)
@@ -662,24 +488,12 @@ test "the warning comes just when over 1% of the complete clusters' samples are 
     if is_middle and is_clipped { shape.max_value } else { sample_at(wall, x, y, c) }
   })
 
-  scenarios.run(main, autostart: false, () => {
+  on_machine(() => {
     write_file("raw", paint(gray(56, 27), (_, _, _) => 255).file)  // This one doesn't count.
     write_file("white", white.file)
     ran = run_command("refocus raw white -o o --reach 0")
     expect ran.exit_code == 0 and ran.stdout.starts_with("spacing: 5x5\noffset: 3,4\n")
     expect ran.stderr == if excess > 0 { overexposed } else { "" }
-  })
-}
-
-// Runs the scene with the frames a.pgm, b.pgm, c.pgm and two.pgm, and their camera's white.pgm.
-fn with_footage(scene: fn()) {
-  scenarios.run(main, autostart: false, () => {
-    for (name, rows) in [("a", frame_a), ("b", frame_b), ("c", frame_c), ("two", frame_two)] {
-      write_file("{name}.pgm", "P5\n30 12\n255\n{rows.join("")}")
-    }
-
-    write_lettered_white(30)
-    scene()
   })
 }
 
@@ -942,7 +756,7 @@ test "a shot refuses a frame that changes at any time between its check and its 
   arguments =
     each("raw other --reach 1", "other raw --key 2:0,0,2,2 --reach 1", "raw raw --key 1:2")
   later = noise(each(shape, Shape { ..shape, max_value: 65_535 }), 2)
-  scenarios.run(main, autostart: false, () => {
+  on_machine(() => {
     write_file("raw", noise(shape, 1).file)
     write_file("other", noise(shape, 3).file)
     write_file("white", white_wall(shape, lenses(3, 0), lenses(3, 0)).file)
@@ -953,7 +767,7 @@ test "a shot refuses a frame that changes at any time between its check and its 
 
 test "a shot refuses a white picture that changes while it's measured" with scenarios {
   set_time_limit(120s)
-  scenarios.run(main, autostart: false, () => {
+  on_machine(() => {
     write_file("raw", noise(wide, 1).file)
     write_file("white", white_wall(wide, lenses(3, 0), lenses(3, 0)).file)
     expect_change_is_refused(
@@ -1224,15 +1038,6 @@ test "a shot spares the user's files in a folder that takes its own one's place"
   })
 }
 
-// Each file below a folder, with its bytes.
-type Tree = List<(Text, List<u8>)>
-
-fn tree_of(folder: Path) -> Tree {
-  if not io.exists(folder) { return [] }
-  files = io.walk(folder, _ => true).filter(entry => entry.stat.kind is :file)
-  files.map(entry => (entry.name, io.read(folder.inside(entry.name) else panic("it's below"))))
-}
-
 fn restore(folder: Path, tree: Tree) {
   io.remove_tree(folder)
   if not tree.is_empty() { io.make_folders("{folder}/views") }
@@ -1387,7 +1192,7 @@ test "a sample that's exactly halfway goes up" with scenarios {
   (dim, rim, middle) = ("(".repeat(36), "(((777(((".repeat(4), "(((7U7(((".repeat(4))
   raw = "{dim.repeat(3)}{rim}{middle}{rim}{dim.repeat(3)}".repeat(3)
   white = "{"6<6".repeat(12)}{"<h<".repeat(12)}{"6<6".repeat(12)}".repeat(9)
-  scenarios.run(main, autostart: false, () => {
+  on_machine(() => {
     write_file("raw.pgm", "P5\n36 27\n255\n{raw}")
     write_file("white.pgm", "P5\n36 27\n255\n{white}")
     expect run_command("refocus raw.pgm white.pgm --out out --reach 0").stdout
@@ -1414,7 +1219,7 @@ fn expect_grid(shape: Shape, across: Int, down: Int, level: pure fn(Int, Int) ->
   white = paint(shape, (x, y, _) => level(x, y).round().to_int_clamped(0, 255))
   (width, height) = (shape.width / across, shape.height / down)
   summary = refocus_summary(Camera { across, down, width, height, bright_views: across * down })
-  scenarios.run(main, autostart: false, () => {
+  on_machine(() => {
     write_file("white.pgm", white.file)
     expect run_command("refocus white.pgm white.pgm --out out --reach 0")
       == CommandResult { stdout: summary }
@@ -1453,7 +1258,7 @@ test "four dark columns at the left don't hide the lenses" with scenarios {
 const take3: [u8] = embed "cases/take3.ppm"
 
 test "a woven frame has just the complete clusters, and can be refocused again" with scenarios {
-  scenarios.run(main, autostart: false, () => {
+  on_machine(() => {
     write_file("raw.ppm", take3)
     write_file("white.pgm", lettered(tiled(["@((@P", "@((@P", "d<<dz"], 45, 17)))
     write_file("cropped.pgm", lettered(tiled(["(@P@(", "<dzd<", "(@P@("], 40, 15)))
@@ -1496,7 +1301,7 @@ test "a woven frame has just the complete clusters, and can be refocused again" 
 }
 
 test "weave refuses whole views that have no report" with scenarios {
-  scenarios.run(main, autostart: false, () => {
+  on_machine(() => {
     io.make_folders("cut/views")
     for view in ["00-00", "00-01", "01-00", "01-01"] {
       write_file("cut/views/view-{view}.pgm", "P5\n2 2\n255\nabcd")
@@ -1521,7 +1326,7 @@ test "a flat frame gets focus 0, on a grid with stripes, side light and a border
   ]
 
   lit = List.filled_by(45, y => rows[min(y % 6, 5 - y % 6)] + "!!!!")
-  scenarios.run(main, autostart: false, () => {
+  on_machine(() => {
     write_file("flat.pgm", lettered(tiled(["P"], 110, 47)))
     write_file("white.pgm", lettered(tiled(["!"], 110, 2) + lit))
     warning = "the area is equally sharp at every focus, so mark one with more detail"
@@ -1540,7 +1345,7 @@ test "a flat frame gets focus 0, on a grid with stripes, side light and a border
 }
 
 fn expect_no_grid(rows: [Text], reason: Str) {
-  scenarios.run(main, autostart: false, () => {
+  on_machine(() => {
     write_file("white.pgm", lettered(rows))
     before = listing(".")
     expect run_command("refocus white.pgm white.pgm --out out")
