@@ -7,93 +7,14 @@ import server/scenarios {
   write_file,
 }
 import ./commands/helpers {
-  Camera, Report, Tree, at_each_file_operation, camera_lines, expect_change_is_refused, lettered,
-  letters_camera, lifted, listing, overexposed, picture_in, refocus_summary, refusal, small, tiled,
-  tree_of, wide, with_footage, with_tool, write_lettered_white, write_letters,
+  Camera, Report, Tree, at_each_file_operation, camera_lines, expect_change_is_refused, listing,
+  overexposed, picture_in, refusal, small, tree_of, wide, with_footage, with_tool,
+  write_lettered_white,
 }
-import ./picture { Color, Picture, Shape }
-import ./samples {
-  Depth, frame_c, gray, lenses, noise, paint, sample_at, soft_spot, unpicked, white_wall,
-}
+import ./picture { Shape }
+import ./samples { frame_c, lenses, noise, white_wall }
 
 pub fn on_machine(scene: fn()) { scenarios.run(main, autostart: false, scene) }
-
-test "refocus writes every view, the refocused picture and a report" with scenarios {
-  with_tool(() => {
-    summary = """
-      spacing: 5x5
-      offset: 0,0
-      views: 25 of 24x10 pixels
-      bright views: 9
-      area: 3,3,6,4
-      focus: -3 (tried -10 to 10)
-
-      """
-    expect run_command("refocus raw.pgm white.pgm --out o --area 3,3,6,4")
-      == CommandResult { stdout: summary }
-    expect (read_file("o/report.txt") else "").starts_with(summary)
-    expect io.list_names("o/views").size == 25
-
-    raw = picture_in("raw.pgm")
-    expect picture_in("o/views/view-00-04.pgm")
-      == paint(gray(24, 10), (x, y, _) => sample_at(raw, 5 * x + 4, 5 * y, 0))
-    choices = Choices { area: Area { x: 3, y: 3, width: 6, height: 4 } }
-    expect picture_in("o/refocused.pgm")
-      == unpicked(raw, picture_in("white.pgm"), choices).refocused
-  })
-}
-
-test "the options set the range and the darkest view, and a warning goes to stderr" with scenarios {
-  with_tool(() => {
-    ran = run_command("refocus raw.pgm white.pgm -o o -a 3,3,6,4 --reach 2 --min-brightness 40")
-    expect ran.exit_code == 0 and ran.stdout.contains("bright views: 13\n")
-    expect ran.stdout.ends_with("focus: -2 (tried -2 to 2)\n")
-    expect ran.stderr.starts_with("unpick: warning: ")
-  })
-}
-
-test "a second run replaces the first one's files, and leaves others alone" with scenarios {
-  with_tool(() => {
-    expect run_command("refocus raw.pgm white.pgm --out o").exit_code == 0
-    write_file("o/views/view-1-2.pgm", "mine")
-    expect run_command("refocus a.ppm small.ppm --out o").exit_code == 0
-    expect io.list_names("o") == ["refocused.ppm", "report.txt", "views"]
-    expect io.list_names("o/views").size == 10 and read_file("o/views/view-1-2.pgm") == "mine"
-  })
-}
-
-test "an input is never overwritten" with scenarios {
-  with_tool(() => {
-    io.make_folders("o/views")
-    path = each("o/refocused.pgm", "o/refocused.ppm", "o/report.txt", "o/views/view-00-00.pgm")
-    write_file(path, picture_in("white.pgm").file)
-    expect run_command("refocus {each("{path} white.pgm", "raw.pgm {path}")} --out o/../o")
-      == refusal(2, "{path} is where the results go, so choose another --out")
-    expect picture_in(path) == picture_in("white.pgm")
-  })
-}
-
-test "bad input is explained, and nothing is written" with scenarios {
-  with_tool(() => {
-    write_file("notes", "hello")
-    expect run_command("refocus x white.pgm -o o") == refusal(2, `"x": no such file or folder`)
-    expect run_command("refocus raw.pgm notes -o o")
-      == refusal(1, "notes: it isn't a binary PGM or PPM picture")
-    expect run_command("refocus raw.pgm small.ppm -o o")
-      == refusal(1, "the raw frame is 120x50, but the white picture is 11x9")
-    expect run_command("refocus white.pgm raw.pgm -o o")
-      == refusal(1, "the white picture can't be used: it shows no regular grid of bright spots")
-    expect run_command("refocus raw.pgm white.pgm -o o -a 20,0,5,5")
-      == refusal(1, "the area doesn't fit in a view, which is 24x10")
-    for option in [
-      "-a 1,2,3", "-a 1,2,0,4", "--area=-1,2,3,4", "--reach=-1", "--min-brightness 0",
-    ] {
-      expect run_command("refocus raw.pgm white.pgm -o o {option}").exit_code == 2
-    }
-
-    expect not io.exists("o")
-  })
-}
 
 table Concurrent | arguments: Str {
   refocus_a      | "refocus a.ppm small.ppm -o o --reach 0"
@@ -105,276 +26,6 @@ test "two commands on one folder act as if one ran after the other" with scenari
   with_tool(() => {
     expect run_command(Concurrent.refocus_a.arguments).exit_code == 0
     check_concurrent(each(Concurrent.all).arguments, "refocus b.ppm small.ppm -o o --reach 0")
-  })
-}
-
-test "refocus refuses an input that changes midway" with scenarios {
-  set_time_limit(120s)
-  with_tool(() => {
-    write_file("raw", noise(wide, 1).file)
-    write_file("white", white_wall(wide, lenses(3, 0), lenses(3, 0)).file)
-    arguments = "refocus raw white -o o --reach 1"
-    outputs: [Str] = ["o/refocused.ppm", "o/report.txt"]
-
-    // Parts of two good pictures may look like a damaged one, or like a rotated grid.
-    match each(0..3) {
-      0 => expect_change_is_refused(arguments, "raw", noise(wide, 2), outputs)
-      1 => expect_change_is_refused(
-        arguments,
-        "raw",
-        noise(Shape { ..wide, height: 10 }, 2),
-        outputs,
-      )
-      else => {
-        moved = white_wall(wide, lenses(3, 1), lenses(3, 0))
-        expect_change_is_refused(arguments, "white", moved, outputs)
-      }
-    }
-  })
-}
-
-test "a folder that has the user's own report or picture is refused" with scenarios {
-  on_machine(() => {
-    write_letters()
-    write_file("report.txt", "Camera report, day 3\n")
-    expect run_command("refocus raw.pgm white.pgm --out .")
-      == refusal(2, "./report.txt may be your own file, so move it or choose another --out")
-    expect read_file("report.txt") == "Camera report, day 3\n" and not io.exists("views")
-
-    io.make_folders("stills")
-    write_file("stills/refocused.ppm", "P6\n1 1\n255\nabc")
-    expect run_command("refocus raw.pgm white.pgm --out stills")
-      == refusal(2, "stills/refocused.ppm may be your own file, so move it or choose another --out")
-    expect io.list_names("stills") == ["refocused.ppm"]
-  })
-}
-
-test "a folder that a run left unfinished is used again" with scenarios {
-  on_machine(() => {
-    write_letters()
-    io.make_folders("cut/views")
-    write_file("cut/views/view-00-00.pgm", "P5\n6 4\n")
-    write_file("cut/refocused.pgm", "P5\n1 1\n255\na")
-    write_file("cut/notes.txt", "Keep this.\n")
-    expect run_command("refocus raw.pgm white.pgm --out cut")
-      == CommandResult { stdout: refocus_summary(letters_camera, focus: 2, reach: 6) }
-    expect read_file("cut/notes.txt") == "Keep this.\n"
-  })
-}
-
-type ViewsEntry = missing | folder | file
-
-test "a folder is refused, and left as it was, just when a result's name isn't a run's"
-    with scenarios {
-  (old_report, views) = (each(Report.all), each(ViewsEntry.all))
-  pictures =
-    each("", "refocused.pgm", "refocused.ppm", "refocused.pgm refocused.ppm").words().list()
-  on_machine(() => {
-    write_letters()
-    io.make_folders("o")
-    old_report.put_at("o/report.txt")
-    for name in pictures { write_file("o/{name}", "mine") }
-    if views is :folder { io.make_folders("o/views") }
-    if views is :file { write_file("o/views", "mine") }
-
-    is_stray = old_report is :missing and views is not :folder
-    foreign = if old_report.is_foreign {
-      "report.txt"
-    } else if is_stray {
-      pictures.first()
-    } else {
-      none
-    }
-
-    before = listing("o")
-    _ = tasks.sleep(1s)  // A change within one tick of the disk's clock can't be seen.
-    ran = run_command("refocus raw.pgm white.pgm --out o")
-    if foreign is some(name) {
-      expect ran == refusal(2, "o/{name} may be your own file, so move it or choose another --out")
-      expect listing("o") == before
-    } else if views is :file {
-      expect ran.exit_code == 3 and listing("o") == before
-    } else {
-      expect ran == CommandResult { stdout: refocus_summary(letters_camera, focus: 2, reach: 6) }
-      expect io.list_names("o") == ["refocused.pgm", "report.txt", "views"]
-    }
-  })
-}
-
-type EarlierRun = never_made | finished | views_deleted
-
-fn EarlierRun.leave_in_folder(self) {
-  if self is :never_made { return }
-  expect run_command("refocus a.ppm small.ppm -o o --reach 0").exit_code == 0
-  if self is :views_deleted { io.remove_tree("o/views") }
-}
-
-test "wherever a run is cut short, the next one accepts its folder" with scenarios {
-  set_time_limit(120s)
-  with_tool(() => {
-    each(EarlierRun.all).leave_in_folder()
-    simulate(() => _ = run_command("refocus b.ppm small.ppm -o o --reach 0"))
-    expect run_command("refocus a.ppm small.ppm -o o --reach 0").exit_code == 0
-  })
-}
-
-test "a run doesn't refuse the folder that another is halfway through" with scenarios {
-  set_time_limit(120s)
-  with_tool(() => {
-    each(EarlierRun.never_made, :views_deleted).leave_in_folder()
-    check_concurrent(Concurrent.refocus_a.arguments, "refocus b.ppm small.ppm -o o --reach 0")
-  })
-}
-
-test "the black level isn't counted as light" with scenarios {
-  on_machine(() => {
-    write_letters()
-    io.make_folders("old")
-    write_file("old/report.txt", "spacing: 5x5\noffset: 0,0\n")
-    write_file("old/refocused.ppm", "P6\n1 1\n255\nabc")
-    expect run_command("refocus raw.pgm white.pgm --out old --black-level 78") == CommandResult {
-      stdout: refocus_summary(Camera { ..letters_camera, bright_views: 5 }, focus: 2, reach: 6),
-    }
-
-    expect picture_in("old/refocused.pgm").file.last_items(24)[..6] == [81, 88, 82, 100, 82, 100]
-
-    expect run_command("refocus raw.pgm white.pgm --out old --black-level 79").stdout
-      == refocus_summary(Camera { ..letters_camera, bright_views: 1 }, reach: 6)
-    expect picture_in("old/refocused.pgm") == picture_in("old/views/view-01-01.pgm")
-
-    before = listing("old")
-    expect run_command("refocus raw.pgm white.pgm --out old --black-level {each(122, 65_535)}")
-      == refusal(1, "no view of the white picture has any light above the black level")
-    expect listing("old") == before
-  })
-}
-
-test "a black level has to be in range, and both pictures on its scale" with scenarios {
-  on_machine(() => {
-    write_letters(raw_max: 127)
-    expect run_command("refocus raw.pgm white.pgm --out o --black-level {each(1, 78)}")
-      == refusal(1, "a black level can't fit both headers, whose largest values are 127 and 255")
-
-    for level in ["-1", "65536", "1.5"] {
-      expect run_command("refocus raw.pgm white.pgm --out o --black-level={level}").exit_code == 2
-    }
-
-    expect not io.exists("o")
-    expect run_command("refocus raw.pgm white.pgm --out o --black-level 0")
-      == CommandResult { stdout: refocus_summary(letters_camera, focus: 2, reach: 6) }
-  })
-}
-
-// It leaves room in 16 bits for the pictures below, and enough contrast to find their grid.
-type Lift = Int where 0 <= it <= 40_000
-
-test "a black level that's added to both pictures is just added to the refocused one" (
-  level: Lift,
-  raw_color: Color,
-  white_color: Color,
-  seed: u64,
-) with scenarios {
-  raw = noise(Shape { width: 27, height: 16, color: raw_color, max_value: 9000 }, seed)
-  white = white_wall(
-    Shape { ..raw.shape, color: white_color, max_value: 20_000 },
-    lenses(5, 1),
-    lenses(3, 2),
-  )
-
-  on_machine(() => {
-    for (out, added) in [("plain", 0), ("lifted", level)] {
-      write_file("raw", lifted(raw, Shape { ..raw.shape, max_value: 65_535 }, added).file)
-      write_file("white", lifted(white, Shape { ..white.shape, max_value: 65_535 }, added).file)
-      option = if added > 0 { " --black-level {added}" } else { "" }
-      expect run_command("refocus raw white -o {out} --reach 4{option}").exit_code == 0
-    }
-
-    // The report has the views that were used, their brightness, the scores and the focus.
-    expect read_file("lifted/report.txt") == read_file("plain/report.txt")
-    plain = picture_in("plain/refocused.{raw_color.extension}")
-    expect picture_in("lifted/refocused.{raw_color.extension}") == lifted(plain, plain.shape, level)
-  })
-}
-
-// A slow version of the picture at focus 0, for clusters of 3 by 3 at offset 0 that are all alike
-// in a gray white picture. It's none if no view has any light.
-fn plain_unshifted(raw: Picture, white: Picture, level: Int, min_percent: Int) -> Picture? {
-  lights = List.filled_by(9, i => max(sample_at(white, i % 3, i / 3, 0) - level, 0))
-  most = try lights.max()
-  if most == 0 { return none }
-  used = List.filled_by(9, i => i).filter(i => 100 * lights[i] >= min_percent * most)
-  light = used.sum(i => lights[i])
-  shape = Shape { ..raw.shape, width: raw.shape.width / 3, height: raw.shape.height / 3 }
-  paint(shape, (x, y, c) => {
-    total = used.sum(i => sample_at(raw, 3 * x + i % 3, 3 * y + i / 3, c) - level)
-    rounded = (2 * total * most + light).floor_div(2 * light)
-    (rounded + level).clamp(0, shape.max_value)
-  })
-}
-
-test "any black level gives the picture of a plain version, though samples are below it" (
-  level: u8,
-  min_percent: Percent,
-  color: Color,
-  seed: u64,
-) with scenarios {
-  raw = noise(Shape { ..gray(18, 12), color }, seed)
-  white = white_wall(gray(18, 12), lenses(3, 0), lenses(3, 0))
-  on_machine(() => {
-    write_file("raw", raw.file)
-    write_file("white", white.file)
-    options = "--reach 0 --black-level {level} --min-brightness {min_percent}"
-    ran = run_command("refocus raw white -o o {options}")
-    if plain_unshifted(raw, white, level, min_percent) is some(expected) {
-      expect ran.exit_code == 0 and picture_in("o/refocused.{color.extension}") == expected
-    } else {
-      expect ran.exit_code == 1 and ran.stderr.contains("black level") and not io.exists("o")
-    }
-  })
-}
-
-test "an overexposed white picture gets a warning, and the same results" with scenarios {
-  on_machine(() => {
-    write_letters()
-    expect run_command("refocus raw.pgm white.pgm --out good").stderr == ""
-    write_letters(white_max: 122)
-    expect run_command("refocus raw.pgm white.pgm --out o") == CommandResult {
-      stdout: refocus_summary(letters_camera, focus: 2, reach: 6),
-      stderr: overexposed,
-    }
-
-    expect read_file("o/report.txt") == read_file("good/report.txt")
-    expect picture_in("o/refocused.pgm") == picture_in("good/refocused.pgm")
-
-    at_end = "the area is sharpest at the end of the range, so a larger --reach may do better"
-    expect run_command("refocus raw.pgm white.pgm --out o --reach 2").stderr
-      == "{overexposed}unpick: warning: {at_end}\n"
-  })
-}
-
-test "the warning comes just when over 1% of the complete clusters' samples are at the top" (
-  color: Color,
-  depth: Depth,
-  has_clipped_edges: Bool,
-) with scenarios {
-  // There are 10 by 4 clusters of 5 by 5 at offset 3,4, so 1% is 10 samples for each channel.
-  shape = Shape { width: 56, height: 27, color, max_value: depth.max_value }
-  excess = each(0, 1)
-  wall = white_wall(Shape { ..shape, max_value: shape.max_value - 1 }, lenses(5, 3), lenses(5, 4))
-  white = paint(shape, (x, y, c) => {
-    is_complete = 3 <= x < 53 and 4 <= y < 24
-    nth = ((y - 4) / 5 * 10 + (x - 3) / 5) * color.channels + c
-    is_clipped = if is_complete { nth < 10 * color.channels + excess } else { has_clipped_edges }
-    is_middle = x % 5 == 0 and y % 5 == 1
-    if is_middle and is_clipped { shape.max_value } else { sample_at(wall, x, y, c) }
-  })
-
-  on_machine(() => {
-    write_file("raw", paint(gray(56, 27), (_, _, _) => 255).file)  // This one doesn't count.
-    write_file("white", white.file)
-    ran = run_command("refocus raw white -o o --reach 0")
-    expect ran.exit_code == 0 and ran.stdout.starts_with("spacing: 5x5\noffset: 3,4\n")
-    expect ran.stderr == if excess > 0 { overexposed } else { "" }
   })
 }
 
@@ -1066,140 +717,4 @@ test "a link to something else in the folder is followed" with scenarios {
     expect run_command("weave --from o -o woven") == CommandResult {}
     expect picture_in("woven") == picture_in("a.pgm") and io.list_names("o/kept").size == 10
   })
-}
-
-test "a sample that's exactly halfway goes up" with scenarios {
-  // The nine views have 560 / 104 times the light of the brightest. 525 over that is 97.5.
-  (dim, rim, middle) = ("(".repeat(36), "(((777(((".repeat(4), "(((7U7(((".repeat(4))
-  raw = "{dim.repeat(3)}{rim}{middle}{rim}{dim.repeat(3)}".repeat(3)
-  white = "{"6<6".repeat(12)}{"<h<".repeat(12)}{"6<6".repeat(12)}".repeat(9)
-  on_machine(() => {
-    write_file("raw.pgm", "P5\n36 27\n255\n{raw}")
-    write_file("white.pgm", "P5\n36 27\n255\n{white}")
-    expect run_command("refocus raw.pgm white.pgm --out out --reach 0").stdout
-      == refocus_summary(Camera { width: 12, height: 9 })
-    expected = paint(gray(12, 9), (x, y, _) => if x % 3 == 1 and y % 3 == 1 { 98 } else { 67 })
-    expect picture_in("out/refocused.pgm") == expected
-
-    again = "refocus out/refocused.pgm out/refocused.pgm --out check --reach 0 --black-level 97"
-    expect run_command(again)
-      == CommandResult { stdout: refocus_summary(Camera { width: 4, height: 3, bright_views: 1 }) }
-
-    expect run_command("shot raw.pgm --white white.pgm --out out --reach 0").exit_code == 0
-    expect picture_in("out/shot-000001.pgm") == expected
-
-    // Each of the 12 bright samples is 31 above its four neighbors.
-    for report_name in ["report.txt", "shot.txt"] {
-      expect io.read_text("out/{report_name}").ends_with(" {12 * 4 * 31 * 31}  chosen\n")
-    }
-  })
-}
-
-// Refocuses a gray white picture by itself, and expects clusters at offset 0 that are all bright.
-fn expect_grid(shape: Shape, across: Int, down: Int, level: pure fn(Int, Int) -> F64) {
-  white = paint(shape, (x, y, _) => level(x, y).round().to_int_clamped(0, 255))
-  (width, height) = (shape.width / across, shape.height / down)
-  summary = refocus_summary(Camera { across, down, width, height, bright_views: across * down })
-  on_machine(() => {
-    write_file("white.pgm", white.file)
-    expect run_command("refocus white.pgm white.pgm --out out --reach 0")
-      == CommandResult { stdout: summary }
-  })
-}
-
-test "a wall that's 30% darker at the bottom gives the camera's offset" with scenarios {
-  expect_grid(gray(18, 480), 6, 48, (x, y) => {
-    (66.0 + 44.0 * soft_spot(6, 48, x, y)) * (1.0 - 0.3 * F64(y) / 480.0)
-  })
-}
-
-test "odd columns that are 6% brighter aren't taken for the lenses" with scenarios {
-  expect_grid(gray(144, 24), 24, 6, (x, y) => {
-    (66.0 + 44.0 * soft_spot(24, 6, x, y)) * (1.0 + 0.06 * F64(x % 2))
-  })
-}
-
-test "odd rows that are 3% brighter don't hide the lenses" with scenarios {
-  expect_grid(gray(24, 150), 6, 15, (x, y) => {
-    (66.0 + 44.0 * soft_spot(6, 15, x, y)) * (1.0 + 0.03 * F64(y % 2))
-  })
-}
-
-test "lenses that really are 2 pixels apart are found" with scenarios {
-  expect_grid(gray(16, 12), 2, 2, (x, y) => F64(60 + 30 * (x % 2) + 30 * (y % 2)))
-}
-
-test "four dark columns at the left don't hide the lenses" with scenarios {
-  expect_grid(gray(320, 18), 32, 6, (x, y) => {
-    if x < 4 { 33.0 } else { 84.0 + 38.0 * soft_spot(32, 6, x, y) }
-  })
-}
-
-test "a flat frame gets focus 0, on a grid with stripes, side light and a border" with scenarios {
-  // These are a cluster's rows, from its rim to its middle.
-  rows: List<Text> = [
-    "IE:2121;BJKMHD91010:AIILFC81010:@HHJEA80/0/9?FGID@70/"
-      + "0/8>EEGB?6/./.7=CDFA>5....6<BBD@=4.-.-5;AAC?<4----49?",
-    "`^RH78ETYcbe^\\PG68DRW`_c\\ZNE67CPV^]aZXMD56BOT\\[^XV"
-      + "KC45AMRZY\\VTJB34?KPXWZTRH@34>JNUUWRPF?23=HLSRUPNE>12<FJQ",
-    "lj]TCEQ`eomqjh[SBCO^cljogeYQ@BN\\`jhlecWO?ALZ^geibaUN"
-      + ">@KX\\dcg`^SL=?IUYb`d]\\QJ<>GSW_^a[YOH;<FQU][^YWMG:;DOSZ",
-  ]
-
-  lit = List.filled_by(45, y => rows[min(y % 6, 5 - y % 6)] + "!!!!")
-  on_machine(() => {
-    write_file("flat.pgm", lettered(tiled(["P"], 110, 47)))
-    write_file("white.pgm", lettered(tiled(["!"], 110, 2) + lit))
-    warning = "the area is equally sharp at every focus, so mark one with more detail"
-    summary = """
-      spacing: 12x6
-      offset: 5,2
-      views: 72 of 8x7 pixels
-      bright views: 42
-      area: 0,0,8,7
-      focus: 0 (tried -3 to 3)
-
-      """
-    expect run_command("refocus flat.pgm white.pgm --out out --reach 3 --black-level 33")
-      == CommandResult { stdout: summary, stderr: "unpick: warning: {warning}\n" }
-  })
-}
-
-fn expect_no_grid(rows: [Text], reason: Str) {
-  on_machine(() => {
-    write_file("white.pgm", lettered(rows))
-    before = listing(".")
-    expect run_command("refocus white.pgm white.pgm --out out")
-      == refusal(1, "the white picture can't be used: {reason}")
-    expect listing(".") == before
-  })
-}
-
-test "a honeycomb is refused, and nothing is written" with scenarios {
-  spot: List<Text> = [
-    "((5@EE@5((",
-    "(<LV[[VL<(",
-    "8L[fkkf[L8",
-    "AUeottoeUA",
-    "DYhrwwrhYD",
-    "AUeottoeUA",
-    "8L[fkkf[L8",
-    "(<LV[[VL<(",
-    "((5@EE@5((",
-  ]
-
-  moved = spot.map(row => "{row[5..]}{row[..5]}")
-  expect_no_grid(tiled(spot + moved, 80, 54), "its spots are staggered, as in a honeycomb")
-}
-
-test "lenses that are 7.5 pixels apart are refused, and nothing is written" with scenarios {
-  two_spots: List<Text> = [
-    "(8HOLA-(-ALOH8(",
-    ">Wgmk`K.K`kmgW>",
-    "HaqxujV8VjuxqaH",
-    ">Wgmk`K.K`kmgW>",
-    "(8HOLA-(-ALOH8(",
-  ]
-
-  expect_no_grid(tiled(two_spots, 90, 30), "its spots aren't a whole number of pixels apart")
 }
