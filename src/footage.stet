@@ -33,20 +33,24 @@ pub fn Frame.open(self) -> Source fails Unreadable {
   opened
 }
 
-pub fn Frame.fail_if_changed(self) fails Unreadable { fail_unless_same(@path, @metadata) }
+pub fn Frame.fail_if_changed(self) fails Unreadable {
+  fail_if_touched_or_replaced(@path, @metadata)
+}
 
 fn open_if_same(path: Path, at_first: Metadata, is_checked: Bool) -> Source
     fails Damaged | Unreadable {
   opened = source.open(path, is_checked) catch Damaged(damage) {
-    fail_unless_same(path, at_first)  // A good picture that's half written looks damaged.
+    // A good picture that's half written looks damaged.
+    fail_if_touched_or_replaced(path, at_first)
     fail damage
   }
 
-  fail_unless_same(path, at_first)
+  fail_if_touched_or_replaced(path, at_first)
   opened
 }
 
-fn fail_unless_same(path: Path, at_first: Metadata) fails Unreadable {
+// A frame is opened again by its path, so that has to lead to the same file, untouched.
+fn fail_if_touched_or_replaced(path: Path, at_first: Metadata) fails Unreadable {
   now = metadata_at(path)
 
   // `changed` shows even a write that puts `modified` back. But it also moves when the file gains

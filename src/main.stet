@@ -12,12 +12,15 @@ import ./keys { KeyFrame }
 import ./large_file
 import ./open_folder { Moved, OpenFolder }
 import ./picture { Damaged }
+import ./refocus_folder
 import ./report
 import ./shot { Shot }
 import ./shot_folder
 import ./shot_name { ShotName, report_file }
 import ./source { Source, Unreadable }
+import ./spared { AtRisk, Foreign, is_within }
 import ./unpick { Choices, Refusal, prepare }
+import ./weave_folder
 
 // Separates a lens-array camera's frame into its views, and refocuses it. Pictures are binary PGM
 // or PPM files.
@@ -129,7 +132,7 @@ fn run_refocus(raw: cli.File, white: cli.File, options: RefocusOptions) {
       and folder.would_replace(results, white.path()) returned false
   }
 
-  claim before folder.save(results, _, spared) {
+  claim before refocus_folder.save(results, _, spared) {
     results.path == options.out.path() and spared.has(raw.path()) and spared.has(white.path())
   }
 
@@ -137,7 +140,7 @@ fn run_refocus(raw: cli.File, white: cli.File, options: RefocusOptions) {
     after prepare(_, wall, _) returned _ { Source.fail_if_changed(wall) returned _ }
   }
 
-  claim never uses files except [files.read, open_folder.to_edit, folder.save]
+  claim never uses files except [files.read, open_folder.to_edit, refocus_folder.save]
 
   // The two pictures aren't mixed up, and the user's settings are the ones that are used.
   claim before prepare(frame, wall, choices) {
@@ -151,7 +154,7 @@ fn run_refocus(raw: cli.File, white: cli.File, options: RefocusOptions) {
       }
   }
 
-  claim before folder.save(_, plan, _) {
+  claim before refocus_folder.save(_, plan, _) {
     any prepare returned prepared { identical(prepared, plan) }
   }
 
@@ -178,12 +181,12 @@ fn run_refocus(raw: cli.File, white: cli.File, options: RefocusOptions) {
 
   wall.fail_if_changed()
   results = open_results(out)
-  done = folder.save(results, plan, [raw.path(), white.path()]) catch e {
+  done = refocus_folder.save(results, plan, [raw.path(), white.path()]) catch e {
     stop_if_moved(results)
     match e {
       Moved(moved) => stop_as_moved(moved.folder)
-      folder.AtRisk(input) => refuse_input(input.file)
-      folder.Foreign(foreign) => refuse_foreign(foreign.file)
+      AtRisk(input) => refuse_input(input.file)
+      Foreign(foreign) => refuse_foreign(foreign.file)
       Unreadable(input) => stop(:bad_argument, "{input.error}")
       io.Error(reason) => stop(:write_failed, "{reason}")
     }
@@ -252,10 +255,10 @@ fn run_shot(raws: Frames, options: ShotOptions) {
         :write_failed,
         "{late.cause}, and {report_file(name)} couldn't be marked as unfinished again",
       )
-      folder.AtRisk(input) => refuse_input(input.file)
+      AtRisk(input) => refuse_input(input.file)
       shot_folder.Clash(clash) =>
         stop(:bad_argument, "this disk ignores case, so --name {name} can't go beside {clash.file}")
-      folder.Foreign(foreign) => refuse_foreign(foreign.file)
+      Foreign(foreign) => refuse_foreign(foreign.file)
       Unreadable(input) => stop(:bad_argument, "{input.error}")
       io.Error(reason) => stop(:write_failed, "{reason}")
     }
@@ -306,13 +309,13 @@ fn run_weave(options: WeaveOptions) {
     stop(:bad_argument, "{options.out.text()} is where the results are, so choose another --out")
   }
 
-  is_inside = folder.is_within(out, results) catch e { stop(:bad_argument, "{e}") }
+  is_inside = is_within(out, results) catch e { stop(:bad_argument, "{e}") }
   from = open_folder.to_read(results) catch e { stop(:bad_argument, "{e}") }
-  views = folder.open_views(from) catch e {
+  views = weave_folder.open_views(from) catch e {
     stop_if_moved(from)
     match e {
       Moved(moved) => stop_as_moved(moved.folder)
-      folder.Unusable(reason) =>
+      weave_folder.Unusable(reason) =>
         stop(:unusable, "can't weave {options.from.text()}: {reason.message}")
       Unreadable(input) => stop(:bad_argument, "{input.error}")
       io.Error(reason) => stop(:bad_argument, "{reason}")

@@ -55,3 +55,15 @@ pub fn OpenFolder.follow(self, name: Str) -> Text {
 pub fn OpenFolder.stat(self, name: Str) -> io.Stat? {
   @files.stat(@follow(name) catch io.Error { reason: :missing | :not_folder, .. } { return none })
 }
+
+// The first line of a run's report is far shorter than this.
+const start_bytes = 4096
+
+// Reads enough of a file to tell whose it is. The user's own may be huge, or not be text, or be a
+// pipe that would never end.
+pub fn OpenFolder.start_of(self, name: Str) -> Text {
+  if @stat(name)?.kind != :file { return "" }
+  var start = [u8(0); start_bytes]
+  size = @files.open(@follow(name)).read_at(0, edit start)
+  start[..size].utf8_lossy()
+}

@@ -3,12 +3,12 @@
 // NAME.txt says `unfinished` before any picture changes, and gets the report last. It's never
 // removed, so a run's pictures always have it beside them.
 import io
-import ./folder { AtRisk, Foreign, start_of }
 import ./open_folder { OpenFolder }
 import ./report
 import ./shot { Focusing, Shot }
 import ./shot_name { ShotName, is_draft_of, is_picture_of, picture_file, report_file, respelled }
 import ./source { Unreadable }
+import ./spared { AtRisk, Foreign }
 
 const unfinished = "unfinished\n"
 
@@ -50,7 +50,7 @@ fn fail_if_foreign(out: OpenFolder, name: ShotName) {
   }
 
   // Saving through a link would change some other file.
-  start = if found.kind is :file { start_of(out, report_file(name)) } else { "" }
+  start = if found.kind is :file { out.start_of(report_file(name)) } else { "" }
   if not start.starts_with(unfinished) and report.spacing_in(start) is none {
     fail Foreign { file: out.name_of(report_file(name)) }
   }

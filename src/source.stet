@@ -49,7 +49,8 @@ pub fn of_bytes(take bytes: List<u8>) -> Source fails Damaged {
 fn open_file(take file: io.File, is_checked: Bool) -> Source {
   stat = file.stat()
   header = header_of(file, stat.size) catch Damaged(damage) {
-    fail_unless_same(file, stat)  // Parts of two good pictures may look like a damaged one.
+    // Parts of two good pictures may look like a damaged one.
+    fail_if_size_or_time_changed(file, stat)
     fail damage
   }
 
@@ -156,10 +157,11 @@ spec fn is_on_disk(file: [u8]) -> Bool {
 
 // Call this after the last read, so that pieces of two pictures don't pass for one.
 pub fn Source.fail_if_changed(self) fails Unreadable {
-  if @store is :file(file, at_first) { fail_unless_same(file, at_first) }
+  if @store is :file(file, at_first) { fail_if_size_or_time_changed(file, at_first) }
 }
 
-fn fail_unless_same(file: io.File, at_first: io.Stat) fails Unreadable {
+// It looks at the open file, so one that's just renamed or replaced is still the same.
+fn fail_if_size_or_time_changed(file: io.File, at_first: io.Stat) fails Unreadable {
   now = file.stat() catch error { fail Unreadable { error } }
   if now != at_first { fail Unreadable { error: file.error(:changed) } }
 }

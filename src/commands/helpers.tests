@@ -43,6 +43,10 @@ pub fn with_footage(scene: fn()) {
   })
 }
 
+pub fn run_shot_on(arguments: Str) -> CommandResult {
+  run_command("shot {arguments} --white white.pgm --out o")
+}
+
 // A gray picture whose samples are the letters of these rows.
 pub fn lettered(rows: [Text], max_value: Int = 255) -> Text {
   "P5\n{rows[0].size} {rows.size}\n{max_value}\n{rows.join("")}"
@@ -83,6 +87,8 @@ pub fn picture_in(path: Str) -> Picture { decode(read_file_bytes(path) else pani
 pub fn refusal(exit_code: Int, message: Str) -> CommandResult {
   CommandResult { exit_code, stderr: "unpick: {message}\n" }
 }
+
+pub const replaced = refusal(3, "o was moved or removed during the run")
 
 pub const overexposed =
   "unpick: warning: the white picture is overexposed, so dark views may count as bright\n"

@@ -1,5 +1,7 @@
 // What the refocus command replaces in its folder, and what it spares.
+import file_details
 import io
+import system
 import tasks
 import server/scenarios { CommandResult, check_concurrent, read_file, run_command, write_file }
 import /src/main { on_machine }
@@ -25,6 +27,26 @@ test "an input is never overwritten" with scenarios {
     expect run_command("refocus {each("{path} white.pgm", "raw.pgm {path}")} --out o/../o")
       == refusal(2, "{path} is where the results go, so choose another --out")
     expect picture_in(path) == picture_in("white.pgm")
+  })
+}
+
+test "a views link that goes by way of the folder's parent, or to the folder itself, is refused"
+    with scenarios {
+  (target, reason) =
+    each(("../o/k", "access is denied"), (".", "it's a symbolic link, which isn't followed"))
+  on_machine(() => {
+    write_letters()
+    io.make_folders("o/k")
+    file_details.make_symlink(system.any_path(target), "o/views")
+    before = listing("o")
+    ran = run_command("refocus raw.pgm white.pgm --out o")
+    expect ran.exit_code == 2 and ran.stderr.ends_with("unpick: \"o/views\": {reason}\n")
+    expect listing("o") == before
+
+    // An input that such a link leads to is still known to be at risk.
+    write_file("o/k/raw.pgm", io.read("raw.pgm"))
+    expect run_command("refocus o/k/raw.pgm white.pgm --out o")
+      == refusal(2, "o/k/raw.pgm is where the results go, so choose another --out")
   })
 }
 
