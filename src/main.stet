@@ -4,8 +4,6 @@ import cli
 import cores
 import io
 import system
-import ./autofocus { Area, Reach }
-import ./exposure { BlackLevel, Percent }
 import ./folder
 import ./footage
 import ./keys { KeyFrame }
@@ -33,24 +31,18 @@ type Command =
   | weave(WeaveOptions)
 
 data RefocusOptions {
-  out: cli.File,                 // the folder to write to
-  area: Area?,                   // what to focus on, in a view's pixels (default: all of it)
-  reach: Reach?,                 // try each focus from -N to N (default: twice the spacing)
-  min_brightness: Percent = 50,  // leave out views that are darker, against the brightest
-  black_level: BlackLevel = 0,   // what a sample reads in the dark
+  out: cli.File,  // the folder to write to
+  choices: Choices,
 }
 
 type Frames = List<cli.File> where it.size > 0
 
 data ShotOptions {
-  white: cli.File,               // the picture of a white wall
-  out: cli.File,                 // the folder to write to
-  name: ShotName = "shot",       // what the names of the shot's files begin with
-  key: List<KeyFrame>,           // set frame N's focus, or focus it on an area X,Y,WIDTH,HEIGHT
-  area: Area?,                   // what to focus on, in a view's pixels (default: all of it)
-  reach: Reach?,                 // try each focus from -N to N (default: twice the spacing)
-  min_brightness: Percent = 50,  // leave out views that are darker, against the brightest
-  black_level: BlackLevel = 0,   // what a sample reads in the dark
+  white: cli.File,          // the picture of a white wall
+  out: cli.File,            // the folder to write to
+  name: ShotName = "shot",  // what the names of the shot's files begin with
+  key: List<KeyFrame>,      // set frame N's focus, or focus it on an area X,Y,WIDTH,HEIGHT
+  choices: Choices,
 }
 
 data WeaveOptions {
@@ -61,23 +53,10 @@ data WeaveOptions {
 Command is cli.Cli
 WeaveOptions is cli.Cli { from as "--from FOLDER", out as "-o --out FILE" }
 
-RefocusOptions is cli.Cli {
-  out as "-o --out FOLDER",
-  area as "-a --area X,Y,WIDTH,HEIGHT",
-  reach as "--reach N",
-  min_brightness as "--min-brightness PERCENT",
-  black_level as "--black-level N"
-}
+RefocusOptions is cli.Cli { out as "-o --out FOLDER" }
 
 ShotOptions is cli.Cli {
-  white as "--white WHITE",
-  out as "-o --out FOLDER",
-  name as "--name NAME",
-  key as "--key N:FOCUS",
-  area as "-a --area X,Y,WIDTH,HEIGHT",
-  reach as "--reach N",
-  min_brightness as "--min-brightness PERCENT",
-  black_level as "--black-level N"
+  white as "--white WHITE", out as "-o --out FOLDER", name as "--name NAME", key as "--key N:FOCUS"
 }
 
 table Problem  | exit_code: u8 {
@@ -144,14 +123,7 @@ fn run_refocus(raw: cli.File, white: cli.File, options: RefocusOptions) {
 
   // The two pictures aren't mixed up, and the user's settings are the ones that are used.
   claim before prepare(frame, wall, choices) {
-    is_opened(raw, frame)
-      and is_opened(white, wall)
-      and choices == Choices {
-        area: options.area,
-        reach: options.reach,
-        min_percent: options.min_brightness,
-        black_level: options.black_level,
-      }
+    is_opened(raw, frame) and is_opened(white, wall) and choices == options.choices
   }
 
   claim before refocus_folder.save(_, plan, _) {
@@ -164,17 +136,10 @@ fn run_refocus(raw: cli.File, white: cli.File, options: RefocusOptions) {
     if is_at_risk { refuse_input(input.text()) }
   }
 
-  choices = Choices {
-    area: options.area,
-    reach: options.reach,
-    min_percent: options.min_brightness,
-    black_level: options.black_level,
-  }
-
   frame = open_picture(raw)
   wall = open_picture(white)
   if frame.shape.file_size() < min_bytes_for_threads { cores.at_most(1) }
-  plan = prepare(frame, wall, choices) catch Refusal(refusal) {
+  plan = prepare(frame, wall, options.choices) catch Refusal(refusal) {
     wall.fail_if_changed()  // Parts of two good pictures may show no grid.
     stop(:unusable, refusal.message())
   }
@@ -213,12 +178,7 @@ fn run_shot(raws: Frames, options: ShotOptions) {
       and (every i, frame in frames { frame.path == raws[i].path() })
       and is_permutation(given, options.key)
       and is_opened(options.white, wall)
-      and choices == Choices {
-        area: options.area,
-        reach: options.reach,
-        min_percent: options.min_brightness,
-        black_level: options.black_level,
-      }
+      and choices == options.choices
   }
 
   claim before shot_folder.save(_, _, planned, _) {
@@ -229,7 +189,7 @@ fn run_shot(raws: Frames, options: ShotOptions) {
     after Shot.new(_, _, wall, _) returned _ { Source.fail_if_changed(wall) returned _ }
   }
 
-  if not options.key.is_empty() and options.area is not none {
+  if not options.key.is_empty() and options.choices.area is not none {
     stop(:bad_argument, "--key can't go with --area, so give each key its own area")
   }
 
@@ -272,20 +232,13 @@ fn run_shot(raws: Frames, options: ShotOptions) {
 fn plan_shot(raws: Frames, key_frames: [KeyFrame], options: ShotOptions) -> Shot {
   proved require keys.suit(key_frames, raws.size)
 
-  choices = Choices {
-    area: options.area,
-    reach: options.reach,
-    min_percent: options.min_brightness,
-    black_level: options.black_level,
-  }
-
   frames = raws.map(file => footage.check(file.path()) catch Damaged(damage) {
     stop(:unusable, "{file.text()}: {damage.message}")
   })
 
   wall = open_picture(options.white)
   if frames[0].shape.file_size() < min_bytes_for_threads / frames.size { cores.at_most(1) }
-  planned = Shot(frames, key_frames, wall, choices) catch shot.Unusable(refusal) {
+  planned = Shot(frames, key_frames, wall, options.choices) catch shot.Unusable(refusal) {
     wall.fail_if_changed()  // Parts of two good pictures may show no grid.
     stop(:unusable, refusal.message)
   }

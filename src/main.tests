@@ -13,6 +13,23 @@ import ./commands/helpers {
 
 pub fn on_machine(scene: fn()) { scenarios.run(main, autostart: false, scene) }
 
+test "refocus and shot end their help with the same four settings" with scenarios {
+  settings: List<Text> = [
+    "-a, --area X,Y,WIDTH,HEIGHT  what to focus on, in a view's pixels (default: all of it)",
+    "--reach N                    try each focus from -N to N (default: twice the spacing)"
+      + " (0 to 65535)",
+    "--min-brightness PERCENT     leave out views that are darker, against the brightest"
+      + " (1 to 100) (50 by default)",
+    "--black-level N              what a sample reads in the dark (0 to 65535) (0 by default)",
+    "-h, --help",
+  ]
+
+  on_machine(() => {
+    ran = run_command("{each("refocus", "shot")} --help")
+    expect ran.exit_code == 0 and ran.stdout.ends_with("\n  {settings.join("\n  ")}\n")
+  })
+}
+
 table Concurrent | arguments: Str {
   refocus_a      | "refocus a.ppm small.ppm -o o --reach 0"
   weave          | "weave --from o -o woven"

@@ -1,4 +1,5 @@
 // The whole job, from two pictures to the views and a refocused picture. It writes no files.
+import cli
 import ./autofocus { Area, Marked, Reach, Search, search }
 import ./exposure {
   Aperture, BlackLevel, Exposure, Percent, aperture, bright_ones, exposures_of, is_overexposed,
@@ -11,11 +12,19 @@ import ./refocus { is_refocused, max_focus, refocus }
 import ./source { Source, Unreadable }
 import ./survey { view_at }
 
+// The settings that refocus and shot share. The comments beside them are their lines of --help.
 pub data Choices {
-  area: Area? = none,
-  reach: Reach? = none,
-  min_percent: Percent = 50,
-  black_level: BlackLevel = 0,
+  area: Area? = none,           // what to focus on, in a view's pixels (default: all of it)
+  reach: Reach? = none,         // try each focus from -N to N (default: twice the spacing)
+  min_percent: Percent = 50,    // leave out views that are darker, against the brightest
+  black_level: BlackLevel = 0,  // what a sample reads in the dark
+}
+
+pub Choices is cli.Cli {
+  area as "-a --area X,Y,WIDTH,HEIGHT",
+  reach as "--reach N",
+  min_percent as "--min-brightness PERCENT",
+  black_level as "--black-level N"
 }
 
 // All that's settled before anything is written. Nothing is refused after this.
