@@ -8,13 +8,13 @@ import ./folder
 import ./footage
 import ./keys { KeyFrame }
 import ./large_file
-import ./open_folder { Moved, OpenFolder }
+import ./open_folder { Moved }
 import ./picture { Damaged }
 import ./refocus_folder
 import ./report
 import ./shot { Shot }
-import ./shot_folder
-import ./shot_name { ShotName, report_file }
+import ./shot_folder { Clash, StillMarked }
+import ./shot_name { ShotName }
 import ./source { Source, Unreadable }
 import ./spared { AtRisk, Foreign, is_within }
 import ./unpick { Choices, Refusal, prepare }
@@ -69,31 +69,12 @@ data Failure { problem: Problem, message: Text }
 
 fn stop(problem: Problem, message: Str) -> never { fail Failure { problem, message } }
 
-fn refuse_input(file: Str) -> never {
-  stop(:bad_argument, "{file} is where the results go, so choose another --out")
-}
-
-fn refuse_foreign(file: Str) -> never {
-  stop(:bad_argument, "{file} may be your own file, so move it or choose another --out")
-}
-
-fn open_results(path: Path) -> OpenFolder {
-  open_folder.to_edit(path) catch e { stop(:write_failed, "{e}") }
-}
-
-fn stop_as_moved(place: Str) -> never {
-  stop(:write_failed, "{place} was moved or removed during the run")
-}
-
-// That may cause any other failure, so it's the one to report.
-fn stop_if_moved(place: OpenFolder) {
-  if place.is_moved() { stop_as_moved(place.path.display()) }
+fn refuse_damaged(file: cli.File, damage: Damaged) -> never {
+  stop(:unusable, "{file.text()}: {damage.message}")
 }
 
 fn open_picture(file: cli.File) -> Source {
-  source.open(file.path()) catch Damaged(damage) {
-    stop(:unusable, "{file.text()}: {damage.message}")
-  }
+  source.open(file.path()) catch Damaged(damage) { refuse_damaged(file, damage) }
 }
 
 spec fn is_opened(file: cli.File, picture: Source) -> Bool {
@@ -132,8 +113,8 @@ fn run_refocus(raw: cli.File, white: cli.File, options: RefocusOptions) {
 
   out = options.out.path()
   for input in [raw, white] {
-    is_at_risk = folder.would_replace(out, input.path()) catch e { stop(:bad_argument, "{e}") }
-    if is_at_risk { refuse_input(input.text()) }
+    is_at_risk = folder.would_replace(out, input.path()) catch error { fail Unreadable { error } }
+    if is_at_risk { fail AtRisk { file: input.text() } }
   }
 
   frame = open_picture(raw)
@@ -145,19 +126,13 @@ fn run_refocus(raw: cli.File, white: cli.File, options: RefocusOptions) {
   }
 
   wall.fail_if_changed()
-  results = open_results(out)
+  results = open_folder.to_edit(out)
   done = refocus_folder.save(results, plan, [raw.path(), white.path()]) catch e {
-    stop_if_moved(results)
-    match e {
-      Moved(moved) => stop_as_moved(moved.folder)
-      AtRisk(input) => refuse_input(input.file)
-      Foreign(foreign) => refuse_foreign(foreign.file)
-      Unreadable(input) => stop(:bad_argument, "{input.error}")
-      io.Error(reason) => stop(:write_failed, "{reason}")
-    }
+    results.fail_if_moved()  // A move may cause any other failure, so it's the one to report.
+    fail e
   }
 
-  io.write_stdout(report.summary(done)) catch e { stop(:write_failed, "{e}") }
+  io.write_stdout(report.summary(done))
   for warning in report.warnings(done) { io.print_error("unpick: warning: {warning}") }
 }
 
@@ -202,26 +177,14 @@ fn run_shot(raws: Frames, options: ShotOptions) {
   inputs = raws.map(file => file.path()) + [options.white.path()]
 
   // This is asked again under the lock. It's asked now because a result may not pass for a frame.
-  at_risk = shot_folder.input_at_risk(out, name, inputs) catch e { stop(:bad_argument, "{e}") }
-  if at_risk is some(input) { refuse_input(input) }
+  at_risk = shot_folder.input_at_risk(out, name, inputs) catch error { fail Unreadable { error } }
+  if at_risk is some(file) { fail AtRisk { file } }
 
   planned = plan_shot(raws, key_frames, options)
-  results = open_results(out)
+  results = open_folder.to_edit(out)
   focusing = shot_folder.save(results, name, planned, inputs) catch e {
-    stop_if_moved(results)
-    match e {
-      Moved(moved) => stop_as_moved(moved.folder)
-      shot_folder.StillMarked(late) => stop(
-        :write_failed,
-        "{late.cause}, and {report_file(name)} couldn't be marked as unfinished again",
-      )
-      AtRisk(input) => refuse_input(input.file)
-      shot_folder.Clash(clash) =>
-        stop(:bad_argument, "this disk ignores case, so --name {name} can't go beside {clash.file}")
-      Foreign(foreign) => refuse_foreign(foreign.file)
-      Unreadable(input) => stop(:bad_argument, "{input.error}")
-      io.Error(reason) => stop(:write_failed, "{reason}")
-    }
+    results.fail_if_moved()  // A move may cause any other failure, so it's the one to report.
+    fail e
   }
 
   for warning in report.shot_warnings(planned, focusing) {
@@ -233,7 +196,7 @@ fn plan_shot(raws: Frames, key_frames: [KeyFrame], options: ShotOptions) -> Shot
   proved require keys.suit(key_frames, raws.size)
 
   frames = raws.map(file => footage.check(file.path()) catch Damaged(damage) {
-    stop(:unusable, "{file.text()}: {damage.message}")
+    refuse_damaged(file, damage)
   })
 
   wall = open_picture(options.white)
@@ -257,21 +220,20 @@ fn run_weave(options: WeaveOptions) {
 
   results = options.from.path()
   out = options.out.path()
-  is_at_risk = folder.would_replace(results, out) catch e { stop(:bad_argument, "{e}") }
+  is_at_risk = folder.would_replace(results, out) catch error { fail Unreadable { error } }
   if is_at_risk {
     stop(:bad_argument, "{options.out.text()} is where the results are, so choose another --out")
   }
 
-  is_inside = is_within(out, results) catch e { stop(:bad_argument, "{e}") }
-  from = open_folder.to_read(results) catch e { stop(:bad_argument, "{e}") }
+  is_inside = is_within(out, results) catch error { fail Unreadable { error } }
+  from = open_folder.to_read(results) catch error { fail Unreadable { error } }
   views = weave_folder.open_views(from) catch e {
-    stop_if_moved(from)
+    from.fail_if_moved()
     match e {
-      Moved(moved) => stop_as_moved(moved.folder)
       weave_folder.Unusable(reason) =>
         stop(:unusable, "can't weave {options.from.text()}: {reason.message}")
-      Unreadable(input) => stop(:bad_argument, "{input.error}")
-      io.Error(reason) => stop(:bad_argument, "{reason}")
+      io.Error(error) => fail Unreadable { error }
+      else => fail e
     }
   }
 
@@ -284,12 +246,8 @@ fn run_weave(options: WeaveOptions) {
       if is_inside { from.fail_if_moved() }  // The picture would go to another folder.
     },
   ) catch e {
-    if is_inside { stop_if_moved(from) }
-    match e {
-      Moved(moved) => stop_as_moved(moved.folder)
-      Unreadable(input) => stop(:bad_argument, "{input.error}")
-      io.Error(reason) => stop(:write_failed, "{reason}")
-    }
+    if is_inside { from.fail_if_moved() }  // Otherwise the open views are all that it needs.
+    fail e
   }
 }
 
@@ -300,12 +258,26 @@ fn main() -> u8 {
     :shot(frames, options) => run_shot(frames, options)
     :weave(options) => run_weave(options)
   } catch e {
-    failure = match e {
-      Failure(stopped) => stopped
-      Unreadable(input) => Failure { problem: :bad_argument, message: "{input.error}" }
+    (problem, message): (Problem, Text) = match e {
+      Failure(stopped) => (stopped.problem, stopped.message)
+      AtRisk(input) =>
+        (:bad_argument, "{input.file} is where the results go, so choose another --out")
+      Foreign(own) =>
+        (:bad_argument, "{own.file} may be your own file, so move it or choose another --out")
+      Clash(clash) => (
+        :bad_argument,
+        "this disk ignores case, so --name {clash.name} can't go beside {clash.file}",
+      )
+      Moved(moved) => (:write_failed, "{moved.folder} was moved or removed during the run")
+      StillMarked(late) =>
+        (:write_failed, "{late.cause}, and {late.file} couldn't be marked as unfinished again")
+
+      // A step that reads has to fail with Unreadable, since any other file error is the output's.
+      Unreadable(input) => (:bad_argument, "{input.error}")
+      io.Error(error) => (:write_failed, "{error}")
     }
 
-    return io.report(failure.problem.exit_code, "unpick: {system.unquoted_line(failure.message)}")
+    return io.report(problem.exit_code, "unpick: {system.unquoted_line(message)}")
   }
 
   0

@@ -57,18 +57,18 @@ fn fail_if_foreign(out: OpenFolder, name: ShotName) {
 }
 
 // The disk ignores case, and so can't keep this apart from the shot's own files.
-pub data Clash { file: Text }
+pub data Clash { name: ShotName, file: Text }
 
 fn fail_if_clashing(out: OpenFolder, name: ShotName) {
   files = Set.of(out.files.list_names())
   for file in files {
     own = respelled(name, file) else continue
-    if not files.has(own) and out.files.exists(own) { fail Clash { file: out.name_of(file) } }
+    if not files.has(own) and out.files.exists(own) { fail Clash { name, file: out.name_of(file) } }
   }
 }
 
 // The last write failed, and so did taking back any report that it left.
-pub data StillMarked { cause: io.Error }
+pub data StillMarked { file: Text, cause: io.Error }
 
 // It prints the summary too, since a shot that can't do that has to be left unfinished.
 pub fn save(out: OpenFolder, name: ShotName, shot: Shot, inputs: [Path]) -> Focusing {
@@ -141,7 +141,10 @@ pub fn save(out: OpenFolder, name: ShotName, shot: Shot, inputs: [Path]) -> Focu
     out.files.save(report_file(name), report.shot_full(shot, focusing))
     io.write_stdout(report.shot_summary(shot, focusing))
   } catch e {
-    out.files.save(report_file(name), unfinished) catch _ { fail StillMarked { cause: e } }
+    out.files.save(report_file(name), unfinished) catch _ {
+      fail StillMarked { file: report_file(name), cause: e }
+    }
+
     fail e
   }
 
