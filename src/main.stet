@@ -12,12 +12,12 @@ import ./open_folder { Moved }
 import ./picture { Damaged }
 import ./refocus_folder
 import ./report
-import ./shot { Shot }
+import ./shot { Searched, Shot }
 import ./shot_folder { Clash, StillMarked }
 import ./shot_name { ShotName }
 import ./source { Source, Unreadable }
 import ./spared { AtRisk, Foreign, is_within }
-import ./unpick { Choices, Refusal, prepare }
+import ./unpick { Choices, Plan, Refusal, prepare }
 import ./weave_folder
 
 // Separates a lens-array camera's frame into its views, and refocuses it. Pictures are binary PGM
@@ -81,6 +81,10 @@ spec fn is_opened(file: cli.File, picture: Source) -> Bool {
   any source.open(path) returned opened { path == file.path() and identical(opened, picture) }
 }
 
+fn warn(plan: Plan, searches: [Searched]) {
+  for warning in report.warnings(plan, searches) { io.print_error("unpick: warning: {warning}") }
+}
+
 // Starting threads would take longer than the work on a smaller frame.
 const min_bytes_for_threads = 1 << 20
 
@@ -111,6 +115,11 @@ fn run_refocus(raw: cli.File, white: cli.File, options: RefocusOptions) {
     any prepare returned prepared { identical(prepared, plan) }
   }
 
+  // The summary is of what was really used.
+  claim before report.summary(plan, _) {
+    any prepare returned prepared { identical(prepared, plan) }
+  }
+
   out = options.out.path()
   for input in [raw, white] {
     is_at_risk = folder.would_replace(out, input.path()) catch error { fail Unreadable { error } }
@@ -132,8 +141,8 @@ fn run_refocus(raw: cli.File, white: cli.File, options: RefocusOptions) {
     fail e
   }
 
-  io.write_stdout(report.summary(done))
-  for warning in report.warnings(done) { io.print_error("unpick: warning: {warning}") }
+  io.write_stdout(report.summary(plan, done))
+  warn(plan, [Searched { frame: none, area: plan.area, search: done.search }])
 }
 
 fn run_shot(raws: Frames, options: ShotOptions) {
@@ -187,9 +196,7 @@ fn run_shot(raws: Frames, options: ShotOptions) {
     fail e
   }
 
-  for warning in report.shot_warnings(planned, focusing) {
-    io.print_error("unpick: warning: {warning}")
-  }
+  warn(planned.plan, focusing.searches)
 }
 
 fn plan_shot(raws: Frames, key_frames: [KeyFrame], options: ShotOptions) -> Shot {

@@ -80,18 +80,18 @@ pub fn save(out: OpenFolder, plan: Plan, inputs: [Path]) -> Unpicked {
   claim before io.Folder.save(_, name, bytes, _, _) {
     any develop returned done {
       (name == refocused_name(plan.field.shape.color) and bytes == done.refocused.file)
-        or (name == report_name and any report.full(reported) returned text {
-          identical(reported, done) and bytes == text.bytes
+        or (name == report_name and any report.full(planned, reported) returned text {
+          identical(planned, plan) and identical(reported, done) and bytes == text.bytes
         })
     }
   }
 
   // The report comes last, once no sync has failed and the picture is saved.
-  claim before report.full(_) {
+  claim before report.full(_, _) {
     any io.Folder.sync(place, below) returned _ { below == "" and is_views_of(out, place) }
   }
 
-  claim before report.full(_) {
+  claim before report.full(_, _) {
     io.Folder.save(path: refocused_name(plan.field.shape.color)) returned _
       and io.File.sync never failed
   }
@@ -136,7 +136,7 @@ pub fn save(out: OpenFolder, plan: Plan, inputs: [Path]) -> Unpicked {
 
   views.files.sync()
   if not out.is_moved() { views.fail_if_moved() }  // The report mustn't vouch for other views.
-  out.files.save(report_name, report.full(done))
+  out.files.save(report_name, report.full(plan, done))
   done
 }
 

@@ -1,43 +1,43 @@
 // Tells the user what was found, and what was chosen.
 import unicode
 import ./autofocus { Search }
-import ./exposure { Aperture, most_light }
+import ./exposure { most_light }
 import ./grid { Grid }
 import ./light_field { Spacing }
 import ./picture { Side }
-import ./shot { Focusing, Shot }
-import ./unpick { Unpicked }
+import ./shot { Focusing, Searched, Shot }
+import ./unpick { Plan, Unpicked }
 
-pub fn summary(done: Unpicked) -> Text {
+pub fn summary(plan: Plan, done: Unpicked) -> Text {
   """
-    {camera_lines(done.grid, done.used)}
-    area: {done.area}
-    focus: {done.search.best.focus} (tried {-done.reach} to {done.reach})
+    {camera_lines(plan)}
+    area: {plan.area}
+    focus: {done.search.best.focus} (tried {-plan.reach} to {plan.reach})
 
     """
 }
 
-fn camera_lines(grid: Grid, used: Aperture) -> Text {
-  Grid { x, y } = grid
+fn camera_lines(plan: Plan) -> Text {
+  Grid { x, y } = plan.field.grid
   """
     spacing: {x.spacing}x{y.spacing}
     offset: {x.offset},{y.offset}
     views: {x.spacing * y.spacing} of {x.count}x{y.count} pixels
-    bright views: {used.views.size}
+    bright views: {plan.used.views.size}
     """
 }
 
-pub fn full(done: Unpicked) -> Text {
+pub fn full(plan: Plan, done: Unpicked) -> Text {
   """
-    {summary(done)}
+    {summary(plan, done)}
     Each view's brightness, in percent of the brightest. Those in brackets were left out.
-    {brightness_map(done)}
+    {brightness_map(plan)}
     {scores(done.search)}
     """
 }
 
 pub fn shot_summary(shot: Shot, focusing: Focusing) -> Text {
-  var text = "{camera_lines(shot.plan.field.grid, shot.plan.used)}\n"
+  var text = "{camera_lines(shot.plan)}\n"
   for index, focus in focusing.focuses { text.add("frame {index + 1}: focus {focus}\n") }
   text
 }
@@ -59,11 +59,11 @@ pub fn spacing_in(report: Str) -> Spacing? {
   Spacing { x: try Side.of(try x.to_int()), y: try Side.of(try (try y).to_int()) }
 }
 
-fn brightness_map(done: Unpicked) -> Text {
-  most = most_light(done.exposures)
-  used = Set.of(done.used.views)
+fn brightness_map(plan: Plan) -> Text {
+  most = most_light(plan.exposures)
+  used = Set.of(plan.used.views)
   var map = ""
-  for row in done.exposures.chunks(done.grid.x.spacing) {
+  for row in plan.exposures.chunks(plan.field.grid.x.spacing) {
     cells = row.map(exposure => {
       percent = "{100 * exposure.light / most}"
       (if used.has(exposure.view) { "{percent} " } else { "[{percent}]" }).pad_start(5)
@@ -87,17 +87,10 @@ fn scores(search: Search) -> Text {
 
 const overexposed = "the white picture is overexposed, so dark views may count as bright"
 
-pub fn warnings(done: Unpicked) -> List<Text> {
+pub fn warnings(plan: Plan, searches: [Searched]) -> List<Text> {
   var found = List<Text>()
-  if done.is_overexposed { found.push(overexposed) }
-  if focus_warning(done.search) is some(warning) { found.push(warning) }
-  found
-}
-
-pub fn shot_warnings(shot: Shot, focusing: Focusing) -> List<Text> {
-  var found = List<Text>()
-  if shot.plan.is_overexposed { found.push(overexposed) }
-  for done in focusing.searches {
+  if plan.is_overexposed { found.push(overexposed) }
+  for done in searches {
     warning = focus_warning(done.search) else continue
     found.push(if done.frame is some(frame) { "frame {frame}: {warning}" } else { warning })
   }

@@ -1,7 +1,12 @@
 import ./autofocus { Area }
 import ./picture { Picture }
-import ./samples { gray, lenses, paint, sample_at, two_walls, unpicked, white_wall }
-import ./unpick { Choices }
+import ./samples { gray, lenses, paint, planned, sample_at, two_walls, unpicked, white_wall }
+import ./unpick { Choices, develop }
+
+fn report_of(raw: Picture, white: Picture, choices: Choices) -> Text {
+  plan = planned(raw, white, choices)
+  full(plan, develop(plan))
+}
 
 test "the whole report" {
   white = white_wall(gray(16, 11), lenses(3, 1), lenses(3, 2))
@@ -13,7 +18,7 @@ test "the whole report" {
   })
 
   choices = Choices { area: Area { x: 0, y: 1, width: 5, height: 1 }, reach: 2 }
-  expect full(unpicked(raw, white, choices)) == """
+  expect report_of(raw, white, choices) == """
     spacing: 3x3
     offset: 1,2
     views: 9 of 5x3 pixels
@@ -43,7 +48,7 @@ test "a report gives its run's spacing, and no other wherever it's cut" (
   y: AnySpacing,
 ) {
   white = white_wall(gray(3 * x, 3 * y), lenses(x, 0), lenses(y, 0))
-  text = full(unpicked(white, white, Choices { reach: 0 }))
+  text = report_of(white, white, Choices { reach: 0 })
   expect spacing_in(text) == Spacing { x, y }
   for size in 0..text.size {
     if spacing_in(text.first_bytes(size)) is some(found) { expect found == Spacing { x, y } }

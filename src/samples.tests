@@ -5,7 +5,7 @@ import ./grid { Grid }
 import ./light_field { Group, LightField, View }
 import ./picture { Color, MaxValue, Picture, Shape }
 import ./source { Source }
-import ./unpick { Choices, Unpicked, develop, prepare }
+import ./unpick { Choices, Plan, Unpicked, develop, prepare }
 
 // Paints a picture from a function of x, y and the channel.
 pub fn paint(shape: Shape, sample: pure fn(Int, Int, Int) -> Int) -> Picture {
@@ -29,8 +29,12 @@ pub fn decode(take file: List<u8>) -> Picture {
   })
 }
 
+pub fn planned(raw: Picture, white: Picture, choices: Choices) -> Plan {
+  prepare(source_of(raw), source_of(white), choices)
+}
+
 pub fn unpicked(raw: Picture, white: Picture, choices: Choices) -> Unpicked {
-  develop(prepare(source_of(raw), source_of(white), choices))
+  develop(planned(raw, white, choices))
 }
 
 pub fn split(raw: Picture, grid: Grid) -> LightField { LightField(source_of(raw), grid) }

@@ -69,7 +69,7 @@ fn fault_of(frame: Frame, message: Str) -> Unusable {
   Unusable { message: "{frame.path.display()}: {message}" }
 }
 
-// A search with no `frame` is of the whole shot.
+// A search with no `frame` is of all the run's frames.
 pub data Searched { frame: Size?, area: Area, search: Search }
 
 // Each frame's focus, and the searches that led to them.

@@ -37,16 +37,8 @@ pub data Plan {
   reach: Reach,
 }
 
-pub data Unpicked {
-  grid: Grid,
-  exposures: List<Exposure>,
-  is_overexposed: Bool,
-  used: Aperture,
-  area: Area,
-  reach: Reach,
-  search: Search,
-  refocused: Picture,
-}
+// What a plan leads to.
+pub data Unpicked { search: Search, refocused: Picture }
 
 pub type Refusal =
   | sizes_differ(Shape, Shape)
@@ -203,27 +195,8 @@ pub fn develop(plan: Plan) -> Unpicked {
     }
   }
 
-  // The report is told what was really used.
-  claim if succeeds {
-    result.grid == plan.field.grid
-      and result.exposures == plan.exposures
-      and result.is_overexposed == plan.is_overexposed
-      and identical(result.used, plan.used)
-      and result.area == plan.area
-      and result.reach == plan.reach
-  }
-
   searched = search(plan.field, plan.used, plan.area, plan.reach)
-  Unpicked {
-    grid: plan.field.grid,
-    exposures: plan.exposures,
-    is_overexposed: plan.is_overexposed,
-    used: plan.used,
-    area: plan.area,
-    reach: plan.reach,
-    refocused: refocus(plan.field, plan.used, searched.best.focus),
-    search: searched,
-  }
+  Unpicked { refocused: refocus(plan.field, plan.used, searched.best.focus), search: searched }
 }
 
 // This is enough for things that move two pixels from one view to the next.

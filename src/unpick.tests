@@ -1,6 +1,7 @@
 import ./light_field { View }
 import ./samples {
-  gray, lenses, noise, paint, picture_of, sample_at, split, two_walls, unpicked, white_wall,
+  gray, lenses, noise, paint, picture_of, planned, sample_at, split, two_walls, unpicked,
+  white_wall,
 }
 
 // A cluster's middle row is 124, 222, 255, 222, 124, and the next is 92, 190, 222, 190, 92. So just
@@ -40,10 +41,11 @@ test "the marked wall comes out as the middle view sees it, and the other is blu
 
   // With the nine views evenly lit, nothing is scaled.
   even = paint(gray(120, 50), (x, y, _) => 200 * Int(is_middle(x, y)))
-  done = unpicked(two_walls(-3, 8, 1), even, choices)
-  expect done.search.best.focus == -3 and done.reach == 10
+  plan = planned(two_walls(-3, 8, 1), even, choices)
+  done = develop(plan)
+  expect done.search.best.focus == -3 and plan.reach == 10
 
-  middle = picture_of(split(two_walls(-3, 8, 1), done.grid), View { row: 2, column: 2 })
+  middle = picture_of(split(two_walls(-3, 8, 1), plan.field.grid), View { row: 2, column: 2 })
   for x in 3..9 {
     expect sample_at(done.refocused, x, 5, 0) == sample_at(middle, x, 5, 0)
   }
@@ -52,7 +54,7 @@ test "the marked wall comes out as the middle view sees it, and the other is blu
 }
 
 test "a lower limit lets dimmer views in" {
-  expect unpicked(white(), white(), Choices { min_percent: 40, reach: 0 }).used.views.size == 13
+  expect planned(white(), white(), Choices { min_percent: 40, reach: 0 }).used.views.size == 13
 }
 
 test "pictures and areas that don't fit are refused" {
