@@ -46,26 +46,6 @@ pub spec fn is_too_dark(exposure: Exposure, exposures: [Exposure], min_percent: 
   exposure.light == 0 or any other in exposures { 100 * exposure.light < min_percent * other.light }
 }
 
-pub fn bright_views(exposures: [Exposure], min_percent: Percent) -> List<View> {
-  // A view that's too dark is left out, and no other is.
-  claim every view in result {
-    any exposure in exposures {
-      exposure.view == view and not is_too_dark(exposure, exposures, min_percent)
-    }
-  }
-
-  claim every exposure in exposures {
-    is_too_dark(exposure, exposures, min_percent) or result.has(exposure.view)
-  }
-
-  claim result == bright_ones(exposures, min_percent).map(exposure => exposure.view)
-
-  // No setting leaves the user with nothing to refocus, if any light came through.
-  claim result.is_empty() == every exposure in exposures { exposure.light == 0 }
-
-  keep_bright(exposures, min_percent).map(exposure => exposure.view)
-}
-
 pub spec fn bright_ones(exposures: [Exposure], min_percent: Int) -> List<Exposure> {
   exposures.filter(exposure => not is_too_dark(exposure, exposures, min_percent))
 }
@@ -97,15 +77,37 @@ pub spec fn Aperture.is_for(self, exposures: [Exposure], min_percent: Int) -> Bo
 
 // Returns none if every view is black.
 pub fn aperture(exposures: [Exposure], min_percent: Percent, black_level: BlackLevel) -> Aperture? {
+  // No setting leaves the user with nothing to refocus, if any light came through.
   claim (result is none) == every exposure in exposures { exposure.light == 0 }
   claim if result is some(found) {
-    found.is_for(exposures, min_percent) and found.black_level == black_level
+    not found.views.is_empty()
+      and found.is_for(exposures, min_percent)
+      and found.black_level == black_level
   }
 
-  views = bright_views(exposures, min_percent)
-  if views.is_empty() { return none }
-  total = keep_bright(exposures, min_percent).sum(exposure => exposure.light)
-  Aperture { views, weight: Weight { total, brightest: most_light(exposures) }, black_level }
+  // A view that's too dark is left out, and no other is.
+  claim if result is some(found) {
+    every view in found.views {
+      any exposure in exposures {
+        exposure.view == view and not is_too_dark(exposure, exposures, min_percent)
+      }
+    }
+  }
+
+  claim if result is some(found) {
+    every exposure in exposures {
+      is_too_dark(exposure, exposures, min_percent) or found.views.has(exposure.view)
+    }
+  }
+
+  bright = keep_bright(exposures, min_percent)
+  if bright.is_empty() { return none }
+  total = bright.sum(exposure => exposure.light)
+  Aperture {
+    views: bright.map(exposure => exposure.view),
+    weight: Weight { total, brightest: most_light(exposures) },
+    black_level,
+  }
 }
 
 pub fn most_light(exposures: [Exposure]) -> Size {

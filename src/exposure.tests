@@ -5,7 +5,8 @@ import ./survey
 
 // The columns of the views that are kept, from one row of views with this much light.
 fn kept(lights: [Int], min_percent: Percent) -> List<Int> {
-  bright_views(row_of(lights), min_percent).map(view => view.column)
+  used = aperture(row_of(lights), min_percent, 0) else return []
+  used.views.map(view => view.column)
 }
 
 fn row_of(lights: [Int]) -> List<Exposure> {
