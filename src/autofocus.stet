@@ -109,11 +109,6 @@ pub fn search(field: LightField, aperture: Aperture, area: Area, reach: Reach) -
     every i, trial in result.trials { trial.focus == i - reach }
   }
 
-  claim if succeeds { result.trials.has(result.best) }
-  claim if succeeds {
-    every trial in result.trials { trial.sharpness <= result.best.sharpness }
-  }
-
   claim if succeeds { result.has_sharpest() }
   claim every frame: List<u8> {
     if succeeds and field.raw.holds(frame) {

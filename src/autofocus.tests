@@ -1,7 +1,7 @@
 import ./grid { Axis, Grid }
 import ./picture { Color, Picture }
 import ./refocus { refocus }
-import ./samples { Depth, evenly_lit, gray, noise, paint, sample_at, split, two_walls }
+import ./samples { Depth, evenly_lit, gray, noise, paint, sample_at, split, two_walls, views_of }
 
 fn field_of(raw: Picture, spacing: Int) -> LightField {
   split(raw, Grid {
@@ -33,7 +33,7 @@ test "each score is that of the area in the whole refocused picture" (
 ) {
   field =
     field_of(noise(Shape { width: 40, height: 40, color, max_value: depth.max_value }, seed), 2)
-  views = evenly_lit(field.spacing.views())
+  views = evenly_lit(views_of(field))
   (x, y) = (Int(corners[0]) % 20, Int(corners[1]) % 20)
   area = Area {
     x,
@@ -50,7 +50,7 @@ test "each score is that of the area in the whole refocused picture" (
 test "the focus goes to the depth of whichever area is marked" {
   near = each(-7, 0, 3)
   field = field_of(two_walls(near, 5, 1), 5)
-  views = evenly_lit(field.spacing.views())
+  views = evenly_lit(views_of(field))
   expect search(field, views, Area { x: 3, y: 3, width: 6, height: 4 }, 10).best.focus == near
 
   // With 5 views across, 4 rounds to the same shifts as 5 does, and wins the tie.
@@ -59,12 +59,8 @@ test "the focus goes to the depth of whichever area is marked" {
 
 test "an area with no detail stays at focus 0" {
   field = field_of(paint(gray(12, 12), (_, _, _) => 9), 3)
-  found = search(
-    field,
-    evenly_lit(field.spacing.views()),
-    Area { x: 0, y: 0, width: 4, height: 4 },
-    each(0, 6),
-  )
+  found =
+    search(field, evenly_lit(views_of(field)), Area { x: 0, y: 0, width: 4, height: 4 }, each(0, 6))
   expect found.best == Trial { focus: 0, sharpness: 0 }
 }
 
@@ -75,7 +71,7 @@ test "no row, column or focus is missed or counted twice at a tile's edge" (
   color: Color,
 ) {
   field = field_of(noise(Shape { width: 27, height: 36, color, max_value: 65_535 }, 1), 3)
-  views = evenly_lit(field.spacing.views())
+  views = evenly_lit(views_of(field))
   area = Area { x: 1, y: 1, width: 8, height: 10 }
   tiling = Tiling {
     width: 1 + Int(sizes[0]) % 9,
@@ -90,7 +86,7 @@ test "no row, column or focus is missed or counted twice at a tile's edge" (
 
 test "a reach may shift the views far past their edges" {
   field = field_of(noise(gray(15, 12), 1), 3)
-  views = evenly_lit(field.spacing.views())
+  views = evenly_lit(views_of(field))
   area = Area { x: each(0, 2), y: 0, width: 3, height: 4 }
   for trial in search(field, views, area, max_tile_focuses + 9).trials {
     expect trial.sharpness == plain_sharpness(refocus(field, views, trial.focus), area)

@@ -12,11 +12,6 @@ pub data View { row: Size, column: Size }
 // The size of a cluster, which is also how many views there are in each direction.
 pub data Spacing { x: Side, y: Side }
 
-// Lists the views row by row.
-pub fn Spacing.views(self) -> List<View> {
-  List.filled_by(@x * @y, i => View { row: i / @x, column: i % @x })
-}
-
 pub type LightField {
   pub readonly raw: Source,
   pub readonly grid: Grid,

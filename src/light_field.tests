@@ -1,6 +1,6 @@
 import ./grid { Axis }
 import ./picture { Color, Picture }
-import ./samples { Depth, decode, gray, noise, paint, picture_of, sample_at, split }
+import ./samples { Depth, decode, gray, noise, paint, picture_of, sample_at, split, views_of }
 import ./source
 import ./weave { Views }
 
@@ -40,7 +40,7 @@ test "a view has the same place of every cluster" (
   (raw, grid) = frame(across, down, color, depth, seed)
   field = split(raw, grid)
   shape = Shape { ..raw.shape, width: across.count, height: down.count }
-  for view in field.spacing.views() {
+  for view in views_of(field) {
     left = grid.x.offset + view.column
     top = grid.y.offset + view.row
     expect picture_of(field, view) == paint(
@@ -60,7 +60,7 @@ test "weaving the views restores every pixel of the complete clusters" (
 ) {
   (raw, grid) = frame(across, down, color, depth, seed)
   field = split(raw, grid)
-  sources = field.spacing.views().map(view => source.of_bytes(picture_of(field, view).file))
+  sources = views_of(field).map(view => source.of_bytes(picture_of(field, view).file))
   views = Views { sources, spacing: field.spacing }
 
   // The pieces end anywhere, in the header or in a row.
@@ -102,5 +102,5 @@ test "a view's file is the same in any groups and pieces" (
     }
   }
 
-  expect files == field.spacing.views().map(view => picture_of(field, view).file)
+  expect files == views_of(field).map(view => picture_of(field, view).file)
 }

@@ -1,7 +1,7 @@
 import ./grid { Axis, Grid }
 import ./light_field { View }
 import ./picture { Color, Shape }
-import ./samples { Depth, evenly_lit, gray, noise, paint, sample_at, split }
+import ./samples { Depth, evenly_lit, gray, noise, paint, sample_at, split, views_of }
 
 // A slow version, which reads the raw frame itself.
 fn plain_refocus(raw: Picture, grid: Grid, views: [View], focus: Int) -> Picture {
@@ -48,7 +48,7 @@ test "refocusing matches a plain version" (
   raw = noise(shape, left_out)
   grid = whole_grid(across, down, width, 4)
   field = split(raw, grid)
-  views = field.spacing.views().filter(view => (left_out >> (4 * view.row + view.column)) & 1 == 0)
+  views = views_of(field).filter(view => (left_out >> (4 * view.row + view.column)) & 1 == 0)
   if views.is_empty() { return }
   expect refocus(field, evenly_lit(views), focus) == plain_refocus(raw, grid, views, focus)
 }
@@ -57,7 +57,7 @@ test "a point is sharp at its own focus, and spread out at another" {
   // The point is one pixel farther right in each of the three views.
   raw = paint(gray(15, 1), (x, _, _) => if x / 3 == 1 + x % 3 { 90 } else { 0 })
   field = split(raw, whole_grid(3, 1, 5, 1))
-  all_views = evenly_lit(field.spacing.views())
+  all_views = evenly_lit(views_of(field))
   expect refocus(field, all_views, 3).file.last_items(5) == [0, 0, 90, 0, 0]
   expect refocus(field, all_views, 0).file.last_items(5) == [0, 30, 30, 30, 0]
   expect refocus(field, all_views, -3).file.last_items(5) == [30, 0, 30, 0, 30]
@@ -76,11 +76,7 @@ test "dim views don't darken the picture, and a highlight clips at the largest v
   field = split(raw, whole_grid(2, 1, 2, 1))
   expect refocus(
     field,
-    Aperture {
-      views: field.spacing.views(),
-      weight: Weight { total: 3, brightest: 2 },
-      black_level: 0,
-    },
+    Aperture { views: views_of(field), weight: Weight { total: 3, brightest: 2 }, black_level: 0 },
     0,
   ).file.last_items(2) == [100, 200]
 }
@@ -89,7 +85,7 @@ test "black stays at its level, a half goes up on both sides of it, and both end
   shape = Shape { width: 12, height: 1, color: :gray, max_value: 200 }
   samples = [50, 50, 50, 53, 50, 47, 50, 46, 0, 0, 200, 200]
   field = split(paint(shape, (x, _, _) => samples[x]), whole_grid(2, 1, 6, 1))
-  views = field.spacing.views()
+  views = views_of(field)
   expect refocus(
     field,
     Aperture { views, weight: Weight { total: 2, brightest: 1 }, black_level: 50 },

@@ -39,6 +39,12 @@ pub fn unpicked(raw: Picture, white: Picture, choices: Choices) -> Unpicked {
 
 pub fn split(raw: Picture, grid: Grid) -> LightField { LightField(source_of(raw), grid) }
 
+// Lists the views row by row.
+pub fn views_of(field: LightField) -> List<View> {
+  across = field.spacing.x
+  List.filled_by(across * field.spacing.y, i => View { row: i / across, column: i % across })
+}
+
 pub fn picture_of(field: LightField, view: View) -> Picture {
   var file = List<u8>()
   group = Group { row: view.row, first_column: 0, columns: field.spacing.x }

@@ -6,7 +6,7 @@ import ./picture { Shape, Side }
 import ./source { Source }
 import ./transpose { Layout, swapped, transpose }
 
-// The views are in the order of `spacing.views()`.
+// The views are listed row by row.
 pub data Views { sources: List<Source>, spacing: Spacing }
   where sources.size == spacing.x * spacing.y
     and every source in sources { source.shape == sources[0].shape }
