@@ -207,9 +207,10 @@ The ones that you're likeliest to meet come first, both among the groups and wit
 ## What's proved
 
 The program is written in Stet, whose compiler can prove that a rule holds for every input. A rule
-that's only tested was tried on many inputs, but could still fail on another. In short, the pictures
-that are made on a given grid are proved right, and so is the order in which files are checked and
-saved. Finding the grid, reading the files' headers and the checks themselves are only tested.
+that's only tested was tried on many inputs, but could still fail on another. In short, it's proved
+that the right samples are computed on a given grid, and that a run checks its folder before it
+changes any result. Finding the grid, reading the files' headers and the checks themselves are only
+tested.
 
 ### Pictures and focus
 These hold for pictures of any size, in any run that finishes. They suppose that a picture's header
